@@ -1,0 +1,105 @@
+const inward = Controls { running: printer.all_sections, gate: :to_flipper, flipper: :inward }
+const outward = Controls { running: printer.all_sections, gate: :to_exit, flipper: :outward }
+
+fn Simulator.run(edit self, controls: Controls, ticks: Int) {
+  for _ in 0..ticks { @drive(controls) }
+}
+
+// Picks up a sheet, and moves it this far.
+fn Simulator.feed(edit self, controls: Controls, ticks: Int) {
+  @drive(Controls { ..controls, pickup: true })
+  @run(controls, ticks - 1)
+}
+
+test "a sheet covers a sensor for as many ticks as it is long" {
+  paper = each(Paper.all)
+  var simulator = Simulator.new(paper, 1)
+  simulator.feed(outward, 59)
+  expect not simulator.has_paper()
+  for _ in 0..paper.length {
+    simulator.drive(outward)
+    expect simulator.covered().has(:feed)
+  }
+
+  simulator.drive(outward)
+  expect not simulator.covered().has(:feed)
+}
+
+test "a sheet that goes through the flipper is printed on both faces" {
+  var simulator = Simulator.new(:a4, 1)
+  simulator.feed(inward, 190)
+  expect simulator.covered().list() == [:feed, :registration]
+  simulator.print("front")
+
+  simulator.run(inward, 410 + 25 + 297)
+  expect simulator.covered().list() == []
+  simulator.run(outward, 1)
+  expect simulator.covered().list() == [:flipper]
+
+  simulator.run(outward, 24 + 938 + 40)
+  expect simulator.covered().list() == [:registration]
+  simulator.print("back")
+
+  simulator.run(outward, 410 + 150 + 296)
+  expect simulator.covered().list() == [:exit] and simulator.output == []
+  simulator.run(outward, 1)
+  expect simulator.output == [Printed { front: copy "front".bytes, back: copy "back".bytes }]
+  expect simulator.mistakes == []
+}
+
+test "a sheet waits unharmed while its sections are stopped" {
+  var simulator = Simulator.new(:a4, 1)
+  simulator.feed(outward, 200)
+  simulator.run(Controls { running: Sections.of([:flipper, :loop, :exit]) }, 2000)
+  expect simulator.covered().list() == [:feed, :registration] and simulator.mistakes == []
+}
+
+test "a sheet tears between a running section and a stopped one" {
+  var simulator = Simulator.new(:a4, 1)
+  simulator.feed(Controls { running: Sections.of([:feed]) }, 200)
+  expect simulator.mistakes == [:tear]
+}
+
+test "a sheet tears if the flipper reverses before it has all of it" {
+  var simulator = Simulator.new(:a4, 1)
+  simulator.feed(inward, 700)
+  simulator.drive(Controls { ..inward, flipper: :outward })
+  expect simulator.mistakes == [:tear]
+}
+
+test "a sheet that's picked up too soon runs into the one before it" {
+  var simulator = Simulator.new(:a4, 2)
+  simulator.feed(outward, 200)
+  simulator.feed(outward, 1)
+  expect simulator.mistakes == [:collision]
+}
+
+test "the flipper holds only one sheet" {
+  var simulator = Simulator.new(:a4, 2)
+  simulator.feed(inward, 350)
+  simulator.feed(inward, 572)
+  simulator.run(Controls { ..inward, flipper: :outward }, 29)
+  expect simulator.mistakes == [:collision]
+}
+
+test "a sheet crumples at the end of the flipper" {
+  var simulator = Simulator.new(:a4, 1)
+  simulator.feed(inward, 1100)
+  expect simulator.mistakes == [:collision]
+}
+
+test "the gate catches a sheet if it swings too late" {
+  var simulator = Simulator.new(:a4, 1)
+  simulator.feed(outward, 595)
+  simulator.run(inward, 20)
+  expect simulator.mistakes == [:caught_in_gate]
+}
+
+test "an image needs a blank face under it" {
+  var simulator = Simulator.new(:a4, 1)
+  simulator.print("too early")
+  simulator.feed(outward, 190)
+  simulator.print("front")
+  simulator.print("again")
+  expect simulator.mistakes == [:wasted_image, :wasted_image]
+}
