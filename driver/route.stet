@@ -1,0 +1,38 @@
+// The route that every sheet takes. A place on it is a *mark*: how far the rollers have moved the
+// sheet since its pickup. A sheet with a blank back goes round too, or it would overtake the
+// others.
+
+import ../printer { Paper, Section, Sensor }
+
+pub table Leg | section: Section {
+  feed        | :feed
+  front_pass  | :engine
+  flip        | :flipper
+  loop        | :loop
+  back_pass   | :engine
+  exit        | :exit
+}
+
+const gate_mark = Section.feed.length + Section.engine.length
+
+// The mark at which a sheet's leading edge starts this leg.
+pub fn Leg.start(self, paper: Paper) -> Int {
+  loop_start = reversal_mark(paper) + Sensor.flipper.offset
+  match self {
+    :feed => 0
+    :front_pass => Section.feed.length
+    :flip => gate_mark
+    :loop => loop_start
+    :back_pass => loop_start + Section.loop.length
+    :exit => loop_start + Section.loop.length + Section.engine.length
+  }
+}
+
+// The mark at which a sheet's trailing edge has left this leg.
+pub fn Leg.end(self, paper: Paper) -> Int {
+  left_by_nose = if self == :flip { Leg.loop.start(paper) } else { @start(paper) + @section.length }
+  left_by_nose + paper.length
+}
+
+// The flipper reverses as soon as a sheet's trailing edge has cleared its sensor.
+pub fn reversal_mark(paper: Paper) -> Int { gate_mark + Sensor.flipper.offset + paper.length }
