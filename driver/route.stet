@@ -36,3 +36,24 @@ pub fn Leg.end(self, paper: Paper) -> Int {
 
 // The flipper reverses as soon as a sheet's trailing edge has cleared its sensor.
 pub fn reversal_mark(paper: Paper) -> Int { gate_mark + Sensor.flipper.offset + paper.length }
+
+// Each time that a sheet passes a sensor, in order.
+pub table Checkpoint | leg: Leg    | sensor: Sensor {
+  feed               | :feed       | :feed
+  front_registration | :front_pass | :registration
+  front_fuser        | :front_pass | :fuser
+  flipper_in         | :flip       | :flipper
+  flipper_out        | :flip       | :flipper
+  loop               | :loop       | :loop
+  back_registration  | :back_pass  | :registration
+  back_fuser         | :back_pass  | :fuser
+  exit               | :exit       | :exit
+}
+
+// The mark at which a sheet covers the sensor.
+pub fn Checkpoint.arrival(self, paper: Paper) -> Int {
+  if self == :flipper_out { reversal_mark(paper) + 1 } else { @leg.start(paper) + @sensor.offset }
+}
+
+// The mark at which it uncovers the sensor again.
+pub fn Checkpoint.departure(self, paper: Paper) -> Int { @arrival(paper) + paper.length }

@@ -1,0 +1,66 @@
+data Edge { time: Int, sensor: Sensor, is_leading: Bool }
+
+// The 18 edges of a sheet that's picked up at time 0 and keeps to its timetable.
+fn punctual_edges(paper: Paper) -> List<Edge> {
+  var edges = List<Edge>()
+  for checkpoint in Checkpoint.all {
+    sensor = checkpoint.sensor
+    edges.push(Edge { time: checkpoint.arrival(paper), sensor, is_leading: true })
+    edges.push(Edge { time: checkpoint.departure(paper), sensor, is_leading: false })
+  }
+
+  edges.sorted_by(edge => edge.time)
+}
+
+fn Transit.accepts(edit self, edge: Edge, delay: Int) -> Bool {
+  now = edge.time + delay
+  (if edge.is_leading { @arrive(edge.sensor, now) } else { @depart(edge.sensor, now) }) is not none
+}
+
+fn after_edges(paper: Paper, count: Int) -> Transit {
+  var sheet = Transit.new(paper, 0)
+  for edge in punctual_edges(paper)[..count] { expect sheet.accepts(edge, 0) }
+  sheet
+}
+
+test "a sheet is delivered only when the exit has run on after its last edge" {
+  sheet = after_edges(:a4, 18)
+  expect not sheet.is_delivered(2782 + 19) and sheet.is_delivered(2782 + 20)
+  expect sheet.overdue(9999) is none
+  expect not after_edges(:a4, 17).is_delivered(9999)
+}
+
+test "any edge may be up to 6 ticks early or 8 late" {
+  paper = each(Paper.all)
+  for count, edge in punctual_edges(paper) {
+    for delay in -10..=10 {
+      var sheet = after_edges(paper, count)
+      expect sheet.accepts(edge, delay) == (-6 <= delay <= 8)
+    }
+  }
+}
+
+test "a missing edge raises its alarm on the last tick that it could have come" {
+  paper = each(Paper.all)
+  for count, edge in punctual_edges(paper) {
+    sheet = after_edges(paper, count)
+    symptom: Symptom = if edge.is_leading { :late } else { :overlong }
+    expect sheet.overdue(edge.time + 7) is none
+    expect sheet.overdue(edge.time + 8) == Alarm { sensor: edge.sensor, symptom }
+  }
+}
+
+test "small slips can't add up to more than the booking allows" {
+  edges = punctual_edges(:a4)
+  var sheet = Transit.new(:a4, 0)
+  for count in 0..4 { expect sheet.accepts(edges[count], 6 * (count + 1)) }
+  expect sheet.overdue(edges[4].time + 23) is none and sheet.overdue(edges[4].time + 24) is not none
+  expect not sheet.accepts(edges[4], 25)
+}
+
+test "an edge at another sensor isn't this sheet's" {
+  var sheet = Transit.new(:a4, 0)
+  expect sheet.arrive(:loop, 60) is none and sheet.depart(:feed, 60) is none
+  expect sheet.arrive(:feed, 60) == :feed
+  expect sheet.is_over(:feed) and not sheet.is_over(:loop)
+}
