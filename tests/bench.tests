@@ -1,0 +1,70 @@
+// A driver, a simulated printer and a renderer, wired together for the other tests.
+
+import paperpath { Driver, Page, Renderer, Status }
+import ../printer { Paper, Printer }
+import ../simulator { Printed, Simulator }
+
+pub fn label(document: Int, page: Int) -> List<u8> { copy "{document}:{page}".bytes }
+
+// Draws each page as its label, at the end of whatever the buffer has.
+pub type Labeler { pub ticks_per_page: Int = 1, pub rendered: List<Page> = [], spent: Int = 0 }
+
+pub Labeler is Renderer {
+  fn render(edit self, page: Page, edit image: List<u8>) -> Bool {
+    @spent += 1
+    if @spent < @ticks_per_page { return false }
+    @spent = 0
+    @rendered.push(page)
+    image.extend(label(page.document, page.number))
+    true
+  }
+}
+
+pub data Bench {
+  driver: Driver,
+  printer: Simulator,
+  renderer: Labeler = Labeler {},
+  // What the output tray should end up with, worked out from the page counts alone.
+  wanted: List<Printed> = [],
+  documents: Int = 0,
+}
+
+pub fn Bench.new(paper: Paper, page_counts: [Int], image_limit: Int = 4) -> Bench {
+  var bench = Bench { driver: Driver.new(paper, image_limit), printer: Simulator.new(paper, 9999) }
+  for pages in page_counts { bench.submit(pages) }
+  bench
+}
+
+pub fn Bench.submit(edit self, pages: Int) {
+  expect @driver.submit(pages) == @documents
+  for page in 1..=pages by 2 {
+    back = if page < pages { label(@documents, page + 1) } else { none }
+    @wanted.push(Printed { front: label(@documents, page), back })
+  }
+
+  @documents += 1
+}
+
+pub fn Bench.tick(edit self) -> Status {
+  with Printer = edit @printer, Renderer = edit @renderer { @driver.tick() }
+}
+
+pub fn Bench.run_for(edit self, ticks: Int) {
+  for _ in 0..ticks { _ = @tick() }
+}
+
+// Runs until the driver has finished or needs help.
+pub fn Bench.run(edit self) -> Status {
+  loop {
+    status = @tick()
+    if status != :busy { return status }
+    expect @printer.ticks < 1_000_000
+  }
+}
+
+pub fn Bench.expect_to_finish(edit self) {
+  expect @run() == :idle
+  expect @printer.output == @wanted
+  expect @printer.mistakes == []
+  expect @driver.delivered_sheets() == @wanted.size and @driver.finished_documents() == @documents
+}
