@@ -5,6 +5,7 @@
 
 pub module
 
+import random
 import ./printer { Controls, Gate, Paper, Printer, Section, Sections, Sensor, Sensors }
 
 // An image lands on a sheet whose leading edge is this close to the registration sensor.
@@ -13,7 +14,25 @@ const print_reach = 16
 // What's on a sheet. The front is the face that was up in the paper tray.
 pub data Printed { front: List<u8>? = none, back: List<u8>? = none }
 
-// Harm that a driver has done.
+// How far the second sheet of a double feed sticks out behind the first.
+pub type Overhang = Int where 0 <= it <= 90
+
+// Something that goes wrong with the printer. The first four happen to one sheet, which is the next
+// that's picked up, or the next that moves with its leading edge in that section.
+pub type Fault =
+  | misfeed
+  | double_feed(Overhang)
+  | stall(Section)
+  | slip(Section, Size)  // The sheet loses this many millimeters.
+  | stuck_gate
+  | blind_sensor(Sensor)
+  | blocked_sensor(Sensor)
+  | flicker(Sensor)  // The sensor reads wrong for one tick.
+
+// A sheet in the path, and the sections that it lies in.
+pub data Lying { printed: Printed, sections: Sections }
+
+// Harm that a driver has done. What follows from a fault, such as a pile-up, isn't counted.
 pub type Mistake =
   | collision       // One sheet ran into another, or into the end of the flipper.
   | tear            // Two sections' rollers pulled a sheet different ways.
@@ -29,8 +48,14 @@ type Sheet {
   nose: Int = 0,
   came_from: Section? = none,
   is_flipped: Bool = false,
-  is_stuck: Bool = false,
   printed: Printed = Printed {},
+  is_double: Bool = false,
+  is_stuck: Bool = false,
+  // A fault has put it somewhere other than where a driver could expect it.
+  is_astray: Bool = false,
+  // The millimeters that it's about to lose, and how often worn rollers add one.
+  slip_left: Size = 0,
+  slip_interval: Size? = none,
 }
 
 // The section that has the sheet's trailing part, if that isn't the one with its leading edge.
@@ -67,6 +92,8 @@ pub type Simulator {
   path: List<Sheet> = [],
   swing_left: Size = 0,
   gate: Gate = :to_exit,
+  faults: List<Fault> = [],
+  wear: random.Rng? = none,
 }
 
 pub fn Simulator.new(paper: Paper, sheets: Size) -> Simulator {
@@ -74,6 +101,27 @@ pub fn Simulator.new(paper: Paper, sheets: Size) -> Simulator {
 }
 
 pub fn Simulator.load_paper(edit self, sheets: Size) { @paper_left += sheets }
+
+// From now on, each sheet is up to 2 mm long or short, and slips by up to 1 mm in 150. That's
+// ordinary wear, which a driver should print through.
+pub fn Simulator.wear_out(edit self, seed: Int) { @wear = random.new(seed) }
+
+pub fn Simulator.inject(edit self, fault: Fault) { @faults.push(fault) }
+
+// Mends the gate and the sensors, and cancels the faults that haven't struck yet.
+pub fn Simulator.repair(edit self) { @faults.clear() }
+
+pub fn Simulator.sheets_in_path(self) -> List<Lying> {
+  @path.map(sheet => Lying { printed: sheet.printed, sections: sheet.sections() })
+}
+
+// Takes out every sheet that's even partly in this section.
+pub fn Simulator.empty_section(edit self, section: Section) {
+  @path.retain(sheet => not sheet.sections().has(section))
+}
+
+// Takes off whatever lies on top of this many sheets in the output tray.
+pub fn Simulator.trim_output(edit self, sheets: Size) { @output.truncate(sheets) }
 
 pub Simulator is Printer {
   fn covered(self) -> Sensors {
@@ -84,7 +132,7 @@ pub Simulator is Printer {
       }
     }
 
-    covered
+    if @faults.is_empty() { covered } else { @misread(covered) }
   }
 
   fn has_paper(self) -> Bool { @paper_left > 0 }
@@ -99,18 +147,46 @@ pub Simulator is Printer {
       return
     }
 
-    @mistakes.push(:wasted_image)
+    if @faults.is_empty() { @mistakes.push(:wasted_image) }
   }
 
   fn drive(edit self, controls: Controls) {
     @ticks += 1
     @controls = controls
+    @faults.retain(fault => fault is not :flicker(_))
     @swing_gate()
     if controls.pickup { @pick_up() }
     for index in 0..@path.size { @move(index) }
     for index in 0..@path.size { @look_for_harm(index) }
-    if @path.find_where(has_left) is some(index) { @output.push(@path.remove(index).printed) }
+    if @path.find_where(has_left) is some(index) { @stack(@path.remove(index)) }
   }
+}
+
+fn Simulator.misread(self, covered: Sensors) -> Sensors {
+  var read = printer.no_sensors
+  for sensor in Sensor.all {
+    if @faults.has(:blind_sensor(sensor)) { continue }
+    is_flickering = @faults.has(:flicker(sensor))
+    if @faults.has(:blocked_sensor(sensor)) or covered.has(sensor) != is_flickering {
+      read.add(sensor)
+    }
+  }
+
+  read
+}
+
+fn Simulator.stack(edit self, take sheet: Sheet) {
+  if sheet.is_double {
+    @output.push(Printed { front: sheet.printed.front })
+    @output.push(Printed { back: sheet.printed.back })
+  } else {
+    @output.push(sheet.printed)
+  }
+}
+
+// Uses up the first waiting fault of this kind.
+fn Simulator.strike(edit self, is_due: fn(Fault) -> Bool) -> Fault? {
+  @faults.remove(try @faults.find_where(is_due))
 }
 
 fn has_left(sheet: Sheet) -> Bool {
@@ -118,7 +194,7 @@ fn has_left(sheet: Sheet) -> Bool {
 }
 
 fn Simulator.swing_gate(edit self) {
-  if @gate != @controls.gate {
+  if @gate != @controls.gate and not @faults.has(:stuck_gate) {
     @gate = @controls.gate
     @swing_left = printer.gate_swing
   } else if @swing_left > 0 {
@@ -127,15 +203,43 @@ fn Simulator.swing_gate(edit self) {
 }
 
 fn Simulator.pick_up(edit self) {
-  if @paper_left == 0 { return }
+  fault = @strike(fault => fault is :misfeed | :double_feed(_))
+  if @paper_left == 0 or fault == :misfeed { return }
   @paper_left -= 1
-  @path.push(Sheet { length: @paper.length })
+  var sheet = Sheet { length: @paper.length }
+  if edit @wear is some(rng) {
+    sheet.length += rng.between(-2, 2)
+    sheet.slip_interval = rng.between(150, 1000)
+  }
+
+  if fault is some(:double_feed(overhang)) and @paper_left > 0 {
+    @paper_left -= 1
+    sheet.length += overhang
+    (sheet.is_double, sheet.is_astray) = (true, true)
+  }
+
+  @path.push(sheet)
+}
+
+// Whether the sheet goes along with its rollers in this tick.
+fn Simulator.keeps_grip(edit self, index: Size) -> Bool {
+  section = @path[index].section
+  fault = @strike(fault => fault is :stall(place) | :slip(place, _) and place == section)
+  edit sheet = @path[index]
+  if fault is not none { sheet.is_astray = true }
+  if fault is some(:stall(_)) { sheet.is_stuck = true }
+  if fault is some(:slip(_, distance)) { sheet.slip_left += distance }
+  if sheet.slip_interval is some(interval) and @ticks % interval == 0 { sheet.slip_left += 1 }
+  if sheet.slip_left == 0 { return not sheet.is_stuck }
+  sheet.slip_left -= 1
+  false
 }
 
 fn Simulator.move(edit self, index: Size) {
+  gripped_by = @path[index].sections()
+  if @path[index].is_stuck or not gripped_by.overlaps(@controls.running) { return }
+  if not @keeps_grip(index) { return }
   edit sheet = @path[index]
-  gripped_by = sheet.sections()
-  if sheet.is_stuck or not gripped_by.overlaps(@controls.running) { return }
 
   // A sheet that's wholly in the flipper turns around when the rollers do.
   if sheet.section == :flipper and sheet.behind() is none and @controls.flipper == :outward {
@@ -157,6 +261,7 @@ fn Simulator.move(edit self, index: Size) {
 
   sheet.nose += 1
   if sheet.nose > sheet.section.length and section_after(sheet.section, @gate) is some(next) {
+    if sheet.section == :engine and @gate != @controls.gate { sheet.is_astray = true }
     sheet.came_from = sheet.section
     sheet.section = next
     sheet.nose = 1
@@ -177,7 +282,8 @@ fn Simulator.look_for_harm(edit self, index: Size) {
     @wreck(index, :caught_in_gate)
   } else if sheet.section == :flipper and sheet.nose > Section.flipper.length {
     @wreck(index, :collision)
-  } else if @obstacle(index) is not none {
+  } else if @obstacle(index) is some(other) {
+    if @path[other].is_astray { @path[index].is_astray = true }
     @wreck(index, :collision)
   }
 }
@@ -201,6 +307,7 @@ fn Simulator.obstacle(self, index: Size) -> Size? {
 }
 
 fn Simulator.wreck(edit self, index: Size, mistake: Mistake) {
-  @path[index].is_stuck = true
-  @mistakes.push(mistake)
+  edit sheet = @path[index]
+  if not sheet.is_astray { @mistakes.push(mistake) }
+  (sheet.is_stuck, sheet.is_astray) = (true, true)
 }

@@ -103,3 +103,71 @@ test "an image needs a blank face under it" {
   simulator.print("again")
   expect simulator.mistakes == [:wasted_image, :wasted_image]
 }
+
+// Sends one sheet straight through, and returns the ticks for which this sensor read as covered.
+fn Simulator.pulse(edit self, sensor: Sensor) -> List<Int> {
+  var ticks = List<Int>()
+  for tick in 1..=1200 {
+    @drive(Controls { ..outward, pickup: tick == 1 })
+    if @covered().has(sensor) { ticks.push(tick) }
+  }
+
+  ticks
+}
+
+fn fuser_pulse(fault: Fault) -> (Int?, Int) {
+  var simulator = Simulator.new(:a4, 2)
+  simulator.inject(fault)
+  ticks = simulator.pulse(:fuser)
+  (ticks.first(), ticks.size)
+}
+
+// When the pulse starts, and how long it lasts.
+test fuser_pulse {
+  :stall(:loop)           => (585, 297)
+  :misfeed                => (none, 0)
+  :double_feed(40)        => (585, 337)
+  :stall(:engine)         => (none, 0)
+  :stall(:exit)           => (585, 616)
+  :slip(:feed, 30)        => (615, 297)
+  :slip(:exit, 30)        => (585, 327)
+  :blind_sensor(:fuser)   => (none, 0)
+  :blocked_sensor(:fuser) => (1, 1200)
+}
+
+test "a flicker lasts for one tick" {
+  var simulator = Simulator.new(:a4, 0)
+  simulator.inject(:flicker(:loop))
+  expect simulator.covered().list() == [:loop]
+  simulator.drive(outward)
+  expect simulator.covered().list() == []
+}
+
+test "a stuck gate sends a sheet the wrong way until it's repaired" {
+  var simulator = Simulator.new(:a4, 2)
+  simulator.inject(:stuck_gate)
+  simulator.feed(inward, 1100)
+  expect simulator.output == [Printed {}]
+  simulator.repair()
+  simulator.feed(inward, 700)
+  expect simulator.sheets_in_path()[0].sections.list() == [:engine, :flipper]
+}
+
+test "a pile-up isn't the driver's mistake, and opening a section takes its sheets out" {
+  var simulator = Simulator.new(:a4, 2)
+  simulator.inject(:stall(:exit))
+  simulator.feed(outward, 694)
+  simulator.feed(outward, 694)
+  expect simulator.mistakes == []
+  expect simulator.sheets_in_path().map(sheet => sheet.sections.list())
+    == [[:engine, :exit], [:feed, :engine]]
+  simulator.empty_section(:exit)
+  expect simulator.sheets_in_path().map(sheet => sheet.sections.list()) == [[:feed, :engine]]
+}
+
+test "wear changes a pulse only a little" (seed: Int) {
+  var simulator = Simulator.new(:a4, 1)
+  simulator.wear_out(seed)
+  ticks = simulator.pulse(:fuser)
+  expect 585 <= ticks[0] <= 589 and 295 <= ticks.size <= 302
+}

@@ -91,3 +91,9 @@ test "paper of the wrong size jams, and none of it is delivered" {
   bench.printer = Simulator.new(each(Paper.letter, Paper.legal), 9)
   expect bench.run() == :jammed and bench.printer.output == []
 }
+
+test "a worn printer prints without a jam" (paper: Paper, seed: Int) {
+  var bench = Bench.new(paper, [5, 6, 3])
+  bench.printer.wear_out(seed)
+  bench.expect_to_finish()
+}
