@@ -27,6 +27,7 @@ pub type Status =
   | idle  // Everything that was submitted has been delivered.
   | busy
   | out_of_paper  // Printing carries on by itself once there's more.
+  | stopping      // A section has stopped, and the sheets ahead of the trouble are being finished.
   | jammed
 
 // It's unique because a copy would print the same sheets again.
@@ -75,6 +76,7 @@ pub fn Driver.tick(edit self) -> Status uses Printer, Renderer {
 
 fn Driver.status(self, has_paper: Bool) -> Status {
   if @path.is_jammed() { return :jammed }
+  if not @path.alarms.is_empty() { return :stopping }
   if @queue.delivered == @queue.submitted { return :idle }
   if @path.sheets.is_empty() and not has_paper { :out_of_paper } else { :busy }
 }

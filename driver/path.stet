@@ -1,5 +1,9 @@
 // The sheets in the paper path, and the controls that move them. It takes in what the sensors see
 // and says what to do, but uses no port.
+//
+// An alarm holds its sheet, and stops the sections that the sheet may be in. The other sheets go on
+// until they'd meet a stopped section, and are then held in turn. Once the oldest sheet is held,
+// nothing more can be delivered in order, so everything stops.
 
 import ../printer { Controls, Direction, Gate, Paper, Sections, Sensor, Sensors }
 import ./queue { Side }
@@ -44,9 +48,10 @@ pub fn PaperPath.sense(edit self, covered: Sensors) -> Registered? {
   }
 
   for index in 0..@sheets.size {
-    if not @is_jammed() and @sheets[index].overdue(@now) is some(alarm) { @raise(alarm) }
+    if @sheets[index].overdue(@now) is some(alarm) { @raise(alarm, index) }
   }
 
+  if not @alarms.is_empty() { @spread_stop() }
   registered
 }
 
@@ -67,7 +72,9 @@ fn PaperPath.take_leading_edge(edit self, sensor: Sensor) -> Registered? {
     return none
   }
 
-  @raise(Alarm { sensor, symptom: :unexpected })
+  // There's no telling where the rest of this paper lies, or whose it is.
+  @alarms.push(Alarm { sensor, symptom: :unexpected })
+  @stopped = printer.all_sections
   none
 }
 
@@ -77,20 +84,39 @@ fn PaperPath.take_trailing_edge(edit self, sensor: Sensor) {
     match @sheets[index].depart(sensor, @now) {
       some(:flipper_in) => @flipper = :outward
       some(_) => {}
-      none => @raise(Alarm { sensor, symptom: :short })
+      none => @raise(Alarm { sensor, symptom: :short }, index)
     }
   }
 }
 
-fn PaperPath.raise(edit self, alarm: Alarm) {
+fn PaperPath.raise(edit self, alarm: Alarm, index: Size) {
   @alarms.push(alarm)
-  @stopped = printer.all_sections
+  @stopped.add(alarm.sensor.section)
+  @hold(index)
+}
+
+fn PaperPath.hold(edit self, index: Size) {
+  @sheets[index].hold(@now)
+  @stopped = @stopped.union(@sheets[index].possible_sections(@now))
+}
+
+// Each sheet that's held stops more sections, which may hold more sheets.
+fn PaperPath.spread_stop(edit self) {
+  for _ in 0..=@sheets.size {
+    if @sheets.first() is some(oldest) and oldest.is_held() { @stopped = printer.all_sections }
+    index = @sheets.find_where(sheet => @is_blocked(sheet)) else return
+    @hold(index)
+  }
+}
+
+fn PaperPath.is_blocked(self, sheet: Transit) -> Bool {
+  not sheet.is_held() and sheet.needed_sections(@now).overlaps(@stopped)
 }
 
 // Forgets the oldest sheet if it's now in the output tray, and says whether it was.
 pub fn PaperPath.take_delivered(edit self) -> Bool {
   oldest = @sheets.first() else return false
-  if @is_jammed() or not oldest.is_delivered(@now) { return false }
+  if not oldest.is_delivered(@now) { return false }
   @sheets.remove(0)
   true
 }

@@ -4,12 +4,16 @@
 // it that was seen. Each edge has to come within `tolerance` of that reckoning, and also keep the
 // sheet inside its booking.
 
-import ../printer { Paper, Sensor }
-import ./route { Checkpoint }
+import ../printer { Paper, Sections, Sensor }
+import ./route { Checkpoint, Leg }
 import ./timetable { max_ahead, max_behind }
 
 // How far a sheet may slip between two edges. It also allows for sheets that are cut unevenly.
 pub const tolerance = 8
+
+// How far a sheet that will meet its next edge may be from where it's reckoned to be: its slip, and
+// a little for an uneven cut.
+const margin = tolerance + 4
 
 // How long the exit runs after a sheet has cleared its sensor, before the sheet counts as
 // delivered. A sensor that drops out a little early can't then confirm a sheet that's still there.
@@ -31,10 +35,13 @@ pub type Transit {
   // How many checkpoints the leading edge has reached, and how many the trailing edge has cleared.
   reached: Size = 0,
   cleared: Size = 0,
-  // How far behind its timetable the sheet was at the last edge.
+  // The mark of the last edge, and how far behind its timetable the sheet was there.
+  last_seen: Int = 0,
   drift: Int = 0,
   // The age by which the next edge has to come. It's kept so that a quiet tick costs one test.
   deadline: Int,
+  // Its reckoned mark when it was stopped. A sheet that's held never moves again.
+  held_at: Int? = none,
 }
   claim @cleared <= @reached <= checkpoint_count
 
@@ -55,8 +62,7 @@ pub fn Transit.is_over(self, sensor: Sensor) -> Bool {
 // A sensor has just been covered. Returns the checkpoint, if that's this sheet arriving on time.
 pub fn Transit.arrive(edit self, sensor: Sensor, now: Size) -> Checkpoint? {
   checkpoint = try Checkpoint.all.get(@reached)
-  if checkpoint.sensor != sensor { return none }
-  @drift = try @drift_if_on_time(checkpoint.arrival(@paper), now)
+  if checkpoint.sensor != sensor or not @take_fix(checkpoint.arrival(@paper), now) { return none }
   @reached += 1
   @deadline = @next_deadline()
   checkpoint
@@ -66,17 +72,19 @@ pub fn Transit.arrive(edit self, sensor: Sensor, now: Size) -> Checkpoint? {
 pub fn Transit.depart(edit self, sensor: Sensor, now: Size) -> Checkpoint? {
   if @cleared == @reached { return none }
   checkpoint = Checkpoint.all[@cleared]
-  if checkpoint.sensor != sensor { return none }
-  @drift = try @drift_if_on_time(checkpoint.departure(@paper), now)
+  if checkpoint.sensor != sensor or not @take_fix(checkpoint.departure(@paper), now) { return none }
   @cleared += 1
   @deadline = @next_deadline()
   checkpoint
 }
 
-fn Transit.drift_if_on_time(self, mark: Int, now: Size) -> Int? {
+// Corrects the reckoning to this mark, if the sheet could be there now.
+fn Transit.take_fix(edit self, mark: Int, now: Size) -> Bool {
   drift = now - @picked_at - mark
-  is_on_time = (drift - @drift).abs() <= tolerance and -max_ahead <= drift <= max_behind
-  if is_on_time { drift } else { none }
+  if @is_held() or (drift - @drift).abs() > tolerance { return false }
+  if drift < -max_ahead or drift > max_behind { return false }
+  (@last_seen, @drift) = (mark, drift)
+  true
 }
 
 // The next edge that's due: its mark, and the alarm if it doesn't come.
@@ -103,11 +111,47 @@ fn Transit.next_deadline(self) -> Int {
 
 // Ask once this tick's edges have been taken in.
 pub fn Transit.overdue(self, now: Size) -> Alarm? {
-  if now - @picked_at < @deadline { return none }
+  if now - @picked_at < @deadline or @is_held() { return none }
   (_, alarm) = try @next_edge()
   alarm
 }
 
 pub fn Transit.is_delivered(self, now: Size) -> Bool {
-  @has_cleared(:exit) and now - @picked_at >= @deadline
+  @has_cleared(:exit) and not @is_held() and now - @picked_at >= @deadline
+}
+
+fn Transit.reckoned_mark(self, now: Size) -> Int { @held_at else (now - @picked_at - @drift) }
+
+pub fn Transit.is_held(self) -> Bool { @held_at is not none }
+
+// Gives up on the sheet. The caller has to stop all of its `possible_sections`.
+pub fn Transit.hold(edit self, now: Size) { @held_at = @reckoned_mark(now) }
+
+// The sections that have to run for a sheet that's on time to move in the coming tick.
+pub fn Transit.needed_sections(self, now: Size) -> Sections {
+  mark = @reckoned_mark(now)
+  @sections_between(mark - margin, mark + margin + 1)
+}
+
+// Everywhere that the sheet could be. It may have stuck at any time since its last edge, and if no
+// sensor has seen it since the gate, it may have gone the wrong way.
+pub fn Transit.possible_sections(self, now: Size) -> Sections {
+  furthest = @reckoned_mark(now) + margin
+  var sections = @sections_between(@last_seen - margin, furthest)
+  if furthest > Leg.flip.start(@paper) and not @has_reached(:flipper_in) { sections.add(:exit) }
+  if furthest > Leg.exit.start(@paper) and not @has_reached(:exit) { sections.add(:flipper) }
+  sections
+}
+
+// The sections that have a part of the sheet at any mark from `first` to `last`. It counts as in
+// the exit until it's delivered.
+fn Transit.sections_between(self, first: Int, last: Int) -> Sections {
+  var sections = printer.no_sections
+  for leg in Leg.all {
+    if leg.start(@paper) < last and (first < leg.end(@paper) or leg == :exit) {
+      sections.add(leg.section)
+    }
+  }
+
+  sections
 }

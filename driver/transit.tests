@@ -64,3 +64,17 @@ test "an edge at another sensor isn't this sheet's" {
   expect sheet.arrive(:feed, 60) == :feed
   expect sheet.is_over(:feed) and not sheet.is_over(:loop)
 }
+
+test "a sheet that's missed at the flipper may have gone through the gate either way" {
+  var sheet = after_edges(:a4, 5)
+  expect sheet.overdue(633) == Alarm { sensor: :flipper, symptom: :late }
+  sheet.hold(633)
+  expect sheet.possible_sections(9999).list() == [:engine, :flipper, :exit]
+  expect sheet.overdue(9999) is none
+}
+
+test "a sheet that's held is never delivered" {
+  var sheet = after_edges(:a4, 18)
+  sheet.hold(2790)
+  expect not sheet.is_delivered(9999) and sheet.possible_sections(9999).list() == [:exit]
+}

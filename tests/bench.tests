@@ -57,7 +57,7 @@ pub fn Bench.run_for(edit self, ticks: Int) {
 pub fn Bench.run(edit self) -> Status {
   loop {
     status = @tick()
-    if status != :busy { return status }
+    if status is not :busy | :stopping { return status }
     expect @printer.ticks < 1_000_000
   }
 }

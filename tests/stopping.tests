@@ -1,0 +1,64 @@
+import ../printer { Section }
+import ../simulator { Fault }
+import ./bench { Bench }
+
+const everything: List<Section> = [:feed, :engine, :flipper, :loop, :exit]
+
+// Prints a long document until its fourth sheet is about to be picked up. The first is then in the
+// engine for its back, the second is in the loop, and the third is entering the flipper.
+fn busy_bench() -> Bench {
+  var bench = Bench.new(:a4, [20])
+  while bench.printer.sheets_in_path().is_empty() { _ = bench.tick() }
+  bench.run_for(3 * 694 - 5)
+  bench
+}
+
+// The sections that stop first, and how many sheets are delivered in the end.
+fn outcome(fault: Fault, delay: Int) -> (List<Section>, Int) {
+  var bench = busy_bench()
+  bench.run_for(delay)
+  bench.printer.inject(fault)
+  while bench.tick() == :busy {}
+  stopped = printer.all_sections.without(bench.printer.controls.running)
+
+  expect bench.run() == :jammed
+  expect bench.printer.controls.running == printer.no_sections
+  expect bench.printer.mistakes == []
+  delivered = bench.driver.delivered_sheets()
+  expect bench.printer.output == bench.wanted[..delivered]
+  (stopped.list(), delivered)
+}
+
+test outcome {
+  // The sheets ahead of a late pulse at the feed all finish.
+  :misfeed, 0                 => ([:feed], 3)
+  :stall(:feed), 0            => ([:feed], 3)
+
+  // After a late or an overlong pulse in the loop, the sheet that's leaving the engine finishes.
+  :blind_sensor(:loop), 200   => ([:loop], 1)
+  :blocked_sensor(:loop), 200 => ([:flipper, :loop], 1)
+  :stall(:loop), 200          => ([:flipper, :loop], 1)
+
+  // These hold the oldest sheet, so nothing is left that could be delivered in order.
+  :double_feed(40), 0         => (everything, 0)
+  :stall(:exit), 0            => (everything, 0)
+  :stuck_gate, 0              => (everything, 0)
+
+  // Nor does anything move after a pulse that no sheet accounts for.
+  :flicker(:feed), 0          => (everything, 0)
+}
+
+test "a small slip stops nothing" {
+  var bench = busy_bench()
+  bench.printer.inject(:slip(each(Section.all), 8))
+  bench.expect_to_finish()
+}
+
+test "no sheet is picked up once there's an alarm" {
+  var bench = busy_bench()
+  bench.printer.inject(:misfeed)
+  paper_left = bench.printer.paper_left
+  expect bench.run() == :jammed
+  bench.run_for(3000)
+  expect bench.printer.paper_left == paper_left and bench.tick() == :jammed
+}
