@@ -4,14 +4,23 @@
 pub module
 
 import ./driver/images { Face, Images }
+import ./driver/jam
 import ./driver/path { PaperPath }
 import ./driver/queue { Queue }
-import ./printer { Paper, Printer }
+import ./driver/transit
+import ./printer { Paper, Printer, Sensor }
+
+pub type Side = queue.Side
 
 pub type DocumentId = queue.DocumentId
 pub type Page = queue.Page
+pub type Sheet = queue.Sheet
 pub type BadPageCount = queue.BadPageCount
 pub type ImageLimit = images.ImageLimit
+pub type Jam = jam.Jam
+pub type Removal = jam.Removal
+pub type Alarm = transit.Alarm
+pub type Symptom = transit.Symptom
 
 // The fewest images that keep the engine at full speed on every size of paper.
 pub const default_image_limit = 4
@@ -28,7 +37,18 @@ pub type Status =
   | busy
   | out_of_paper  // Printing carries on by itself once there's more.
   | stopping      // A section has stopped, and the sheets ahead of the trouble are being finished.
-  | jammed
+  | jammed        // Everything has stopped. See `jam` and `resume`.
+
+pub type CannotResume = not_jammed | paper_at(Sensor)
+
+CannotResume is Shown {
+  fn text(self) -> Text {
+    match self {
+      :not_jammed => "the printer isn't stopped by a jam"
+      :paper_at(sensor) => "there's still paper at the {sensor} sensor"
+    }
+  }
+}
 
 // It's unique because a copy would print the same sheets again.
 pub unique type Driver { queue: Queue, images: Images, path: PaperPath }
@@ -79,4 +99,19 @@ fn Driver.status(self, has_paper: Bool) -> Status {
   if not @path.alarms.is_empty() { return :stopping }
   if @queue.delivered == @queue.submitted { return :idle }
   if @path.sheets.is_empty() and not has_paper { :out_of_paper } else { :busy }
+}
+
+// What to take out of the printer. It's none until everything has stopped, so that nobody is sent
+// to reach into moving rollers.
+pub fn Driver.jam(self) -> Jam? {
+  if @path.is_jammed() { jam.describe(@path, @queue) } else { none }
+}
+
+// Call this once the listed sheets are out. Printing starts again from the first sheet that isn't
+// confirmed as delivered.
+pub fn Driver.resume(edit self) fails CannotResume uses Printer {
+  if not @path.is_jammed() { fail :not_jammed }
+  if Printer.covered().list().first() is some(sensor) { fail :paper_at(sensor) }
+  @path = PaperPath.new(@path.paper)
+  @images.rewind(@queue.delivered)
 }

@@ -6,6 +6,7 @@
 pub module
 
 import random
+import ./paperpath { Jam }
 import ./printer { Controls, Gate, Paper, Printer, Section, Sections, Sensor, Sensors }
 
 // An image lands on a sheet whose leading edge is this close to the registration sensor.
@@ -122,6 +123,13 @@ pub fn Simulator.empty_section(edit self, section: Section) {
 
 // Takes off whatever lies on top of this many sheets in the output tray.
 pub fn Simulator.trim_output(edit self, sheets: Size) { @output.truncate(sheets) }
+
+// Does what the driver's list asks of an operator, and no more, and repairs the faults.
+pub fn Simulator.clear_jam(edit self, jam: Jam) {
+  for section in jam.sections_to_open() { @empty_section(section) }
+  if jam.remove.any(listed => listed.may_be_in_output_tray) { @trim_output(jam.delivered_sheets) }
+  @repair()
+}
 
 pub Simulator is Printer {
   fn covered(self) -> Sensors {

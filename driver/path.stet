@@ -20,7 +20,7 @@ pub type PaperPath {
   pub readonly alarms: List<Alarm> = [],
   stopped: Sections = printer.no_sections,
   // The ticks since a sheet last entered an empty path, which is when the beat starts.
-  now: Size = 0,
+  pub readonly now: Size = 0,
   covered: Sensors = printer.no_sensors,
   gate: Gate = :to_exit,
   flipper: Direction = :outward,

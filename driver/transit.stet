@@ -143,6 +143,11 @@ pub fn Transit.possible_sections(self, now: Size) -> Sections {
   sections
 }
 
+// Whether the sheet could have dropped into the output tray, confirmed or not.
+pub fn Transit.may_have_left(self, now: Size) -> Bool {
+  @reckoned_mark(now) + margin >= Leg.exit.end(@paper)
+}
+
 // The sections that have a part of the sheet at any mark from `first` to `last`. It counts as in
 // the exit until it's delivered.
 fn Transit.sections_between(self, first: Int, last: Int) -> Sections {

@@ -1,6 +1,6 @@
 // A driver, a simulated printer and a renderer, wired together for the other tests.
 
-import paperpath { Driver, Page, Renderer, Status }
+import paperpath { Driver, Jam, Page, Renderer, Status }
 import ../printer { Paper, Printer }
 import ../simulator { Printed, Simulator }
 
@@ -60,6 +60,21 @@ pub fn Bench.run(edit self) -> Status {
     if status is not :busy | :stopping { return status }
     expect @printer.ticks < 1_000_000
   }
+}
+
+// Runs until the first sheet has moved this far.
+pub fn Bench.run_to_mark(edit self, mark: Int) {
+  while not @printer.controls.pickup { _ = @tick() }
+  @run_for(mark - 1)
+}
+
+pub fn Bench.run_to_jam(edit self) -> Jam {
+  expect @run() == :jammed
+  @driver.jam() else panic("a driver that's jammed has a list")
+}
+
+pub fn Bench.resume(edit self) {
+  with Printer = edit @printer { @driver.resume() }
 }
 
 pub fn Bench.expect_to_finish(edit self) {

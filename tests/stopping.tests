@@ -8,8 +8,7 @@ const everything: List<Section> = [:feed, :engine, :flipper, :loop, :exit]
 // engine for its back, the second is in the loop, and the third is entering the flipper.
 fn busy_bench() -> Bench {
   var bench = Bench.new(:a4, [20])
-  while bench.printer.sheets_in_path().is_empty() { _ = bench.tick() }
-  bench.run_for(3 * 694 - 5)
+  bench.run_to_mark(3 * 694 - 4)
   bench
 }
 

@@ -1,0 +1,81 @@
+// What the operator is told after a jam.
+
+import ../printer { Section, Sections }
+import ./path { PaperPath }
+import ./queue { Page, Queue, Sheet }
+import ./transit { Alarm, Transit }
+
+// A sheet that was picked up and isn't confirmed as delivered. It will be printed again.
+pub data Removal {
+  sheet: Sheet,
+  // The pages that it has on it, which may be none.
+  printed: List<Page>,
+  // It's somewhere in these sections, unless it never left the paper tray or it's in the output.
+  sections: Sections,
+  may_be_in_output_tray: Bool,
+}
+
+pub data Jam {
+  // In the order that they were raised, so the first is nearest to the cause.
+  alarms: List<Alarm>,
+  remove: List<Removal>,
+  // How many sheets are confirmed, since the driver was made. Any more in the output tray have to
+  // come out.
+  delivered_sheets: Size,
+}
+
+pub fn describe(path: PaperPath, documents: Queue) -> Jam {
+  require documents.delivered + path.sheets.size <= documents.submitted
+
+  var remove = List<Removal>()
+  for index, transit in path.sheets {
+    remove.push(removal(documents.sheet(documents.delivered + index), transit, path.now))
+  }
+
+  Jam { alarms: path.alarms, remove, delivered_sheets: documents.delivered }
+}
+
+fn removal(sheet: Sheet, transit: Transit, now: Size) -> Removal {
+  var printed = List<Page>()
+  if transit.has_reached(:front_registration) and sheet.page(:front) is some(page) {
+    printed.push(page)
+  }
+
+  if transit.has_reached(:back_registration) and sheet.page(:back) is some(page) {
+    printed.push(page)
+  }
+
+  sections = transit.possible_sections(now)
+  Removal { sheet, printed, sections, may_be_in_output_tray: transit.may_have_left(now) }
+}
+
+// Where the listed sheets may be, and where any other paper was seen.
+pub fn Jam.sections_to_open(self) -> List<Section> {
+  Section.all.filter(section => {
+    @remove.any(listed => listed.sections.has(section))
+      or @alarms.any(alarm => alarm.sensor.section == section)
+  })
+}
+
+Jam is Shown {
+  fn text(self) -> Text {
+    var lines = @alarms.map(alarm => "Jam: {alarm.symptom} pulse at the {alarm.sensor} sensor.")
+    lines.push("Open and empty: {names(@sections_to_open())}.")
+    for listed in @remove { lines.push(instruction(listed)) }
+    lines.join("\n")
+  }
+}
+
+fn instruction(listed: Removal) -> Text {
+  pages = match listed.printed {
+    [front] => "page {front.number}"
+    [front, back] => "pages {front.number} and {back.number}"
+    else => "blank"
+  }
+
+  places = names(listed.sections.list())
+  tray = if listed.may_be_in_output_tray { ", or on top of the output tray" } else { "" }
+  "Remove sheet {listed.sheet.number} of document {listed.sheet.document} ({pages}): {places}{tray}."
+}
+
+fn names(sections: [Section]) -> Text { sections.map(section => section.name).join(", ") }

@@ -1,0 +1,88 @@
+import ./bench { Bench }
+
+test "the list says which sheets to remove, what's on them and where they are" {
+  var bench = Bench.new(:a4, [3, 8])
+  bench.run_to_mark(2200)
+  bench.printer.inject(:stall(:loop))
+  jam = bench.run_to_jam()
+  expect jam.delivered_sheets == 1
+  expect jam.text() == """
+    Jam: overlong pulse at the loop sensor.
+    Open and empty: engine, flipper, loop.
+    Remove sheet 2 of document 0 (page 3): loop.
+    Remove sheet 1 of document 1 (page 1): flipper, loop.
+    Remove sheet 2 of document 1 (page 3): engine.
+    """
+}
+
+test "only the sheets that weren't delivered are printed again" {
+  var bench = Bench.new(:a4, [3, 4])
+  bench.run_to_mark(2200)
+  bench.printer.inject(:stall(:loop))
+  bench.printer.clear_jam(bench.run_to_jam())
+  bench.renderer.rendered.clear()
+  bench.resume()
+  bench.expect_to_finish()
+  expect bench.renderer.rendered.map(page => (page.document, page.number))
+    == [(0, 3), (1, 1), (1, 2), (1, 3), (1, 4)]
+}
+
+test "a misfeed lists one blank sheet, and wastes nothing that was printed" {
+  var bench = Bench.new(:a4, [10])
+  bench.run_to_mark(2000)
+  bench.printer.inject(:misfeed)
+  jam = bench.run_to_jam()
+  expect jam.remove.map(listed => (listed.sheet.number, listed.printed.size)) == [(4, 0)]
+  expect jam.sections_to_open() == [:feed]
+  bench.resume()
+  bench.expect_to_finish()
+}
+
+test "a sheet that lands in the tray unconfirmed is listed, and printed again" {
+  var bench = Bench.new(:a4, [2])
+  bench.run_to_mark(2600)
+  bench.printer.inject(:blocked_sensor(:exit))
+  jam = bench.run_to_jam()
+  expect bench.printer.output.size == 1 and jam.delivered_sheets == 0
+  expect jam.text().ends_with("(pages 1 and 2): engine, exit, or on top of the output tray.")
+  bench.printer.clear_jam(jam)
+  bench.resume()
+  bench.expect_to_finish()
+}
+
+test "a flicker just before a sheet leaves doesn't confirm it" {
+  var bench = Bench.new(:a4, [2])
+  bench.run_to_mark(2782 - 5)
+  bench.printer.inject(:flicker(:exit))
+  jam = bench.run_to_jam()
+  expect bench.printer.output == [] and jam.delivered_sheets == 0 and jam.remove.size == 1
+}
+
+test "there's no list, and no resuming, until everything has stopped" {
+  var bench = Bench.new(:a4, [10])
+  bench.run_to_mark(2000)
+  expect bench.driver.jam() is none
+  expect bench.resume() fails :not_jammed
+  bench.printer.inject(:misfeed)
+  while bench.tick() == :busy {}
+  expect bench.tick() == :stopping and bench.driver.jam() is none
+  expect bench.resume() fails :not_jammed
+}
+
+test "it won't resume with paper on a sensor, and keeps the list" {
+  var bench = Bench.new(:a4, [2])
+  bench.printer.inject(:stall(:exit))
+  jam = bench.run_to_jam()
+  expect bench.resume() fails :paper_at(:fuser)
+  expect bench.driver.jam() == jam
+}
+
+test "a document that's submitted during a jam waits its turn" {
+  var bench = Bench.new(:letter, [5])
+  bench.printer.inject(:stall(:flipper))
+  jam = bench.run_to_jam()
+  bench.submit(2)
+  bench.printer.clear_jam(jam)
+  bench.resume()
+  bench.expect_to_finish()
+}
