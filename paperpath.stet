@@ -97,6 +97,7 @@ pub fn Driver.tick(edit self) -> Status uses Printer, Renderer {
 fn Driver.status(self, has_paper: Bool) -> Status {
   if @path.is_jammed() { return :jammed }
   if not @path.alarms.is_empty() { return :stopping }
+  if @path.is_sweeping() { return :busy }
   if @queue.delivered == @queue.submitted { return :idle }
   if @path.sheets.is_empty() and not has_paper { :out_of_paper } else { :busy }
 }
@@ -107,8 +108,8 @@ pub fn Driver.jam(self) -> Jam? {
   if @path.is_jammed() { jam.describe(@path, @queue) } else { none }
 }
 
-// Call this once the listed sheets are out. Printing starts again from the first sheet that isn't
-// confirmed as delivered.
+// Call this once the listed sheets are out. The driver runs the path empty, to find any that was
+// missed, and then starts again from the first sheet that isn't confirmed as delivered.
 pub fn Driver.resume(edit self) fails CannotResume uses Printer {
   if not @path.is_jammed() { fail :not_jammed }
   if Printer.covered().list().first() is some(sensor) { fail :paper_at(sensor) }

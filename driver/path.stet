@@ -10,6 +10,11 @@ import ./queue { Side }
 import ./timetable { ever_clash, is_on_beat }
 import ./transit { Alarm, Transit }
 
+// A sheet can lie between two sensors unseen. So at the start, and after each jam, the rollers run
+// with nothing picked up, for long enough to bring one to the next sensor. The widest gap is the
+// one from the flipper's sensor to the loop's.
+const sweep_ticks = Sensor.flipper.offset + Sensor.loop.offset
+
 // The sheet at this index is ready for this side's image.
 pub data Registered { index: Size, side: Side }
 
@@ -22,6 +27,7 @@ pub type PaperPath {
   // The ticks since a sheet last entered an empty path, which is when the beat starts.
   pub readonly now: Size = 0,
   covered: Sensors = printer.no_sensors,
+  sweep_left: Size = sweep_ticks,
   gate: Gate = :to_exit,
   flipper: Direction = :outward,
 }
@@ -30,6 +36,8 @@ pub fn PaperPath.new(paper: Paper) -> PaperPath { PaperPath { paper } }
 
 // Whether everything has stopped, and is waiting for the operator.
 pub fn PaperPath.is_jammed(self) -> Bool { @stopped == printer.all_sections }
+
+pub fn PaperPath.is_sweeping(self) -> Bool { @sweep_left > 0 }
 
 // Takes in this tick's reading of the sensors.
 pub fn PaperPath.sense(edit self, covered: Sensors) -> Registered? {
@@ -122,7 +130,7 @@ pub fn PaperPath.take_delivered(edit self) -> Bool {
 }
 
 pub fn PaperPath.can_pick_up(self) -> Bool {
-  if not @alarms.is_empty() { return false }
+  if not @alarms.is_empty() or @is_sweeping() { return false }
   newest = @sheets.last() else return true
   newest.picked_at < @now and is_on_beat(@paper, @now)
 }
@@ -134,6 +142,8 @@ pub fn PaperPath.advance(edit self, pickup: Bool) -> Controls {
   if @sheets.is_empty() { @now = 0 }
   if pickup { @sheets.push(Transit.new(@paper, @now)) }
   @now += 1
-  wanted = if @sheets.is_empty() { printer.no_sections } else { printer.all_sections }
+  is_needed = @is_sweeping() or not @sheets.is_empty()
+  if @is_sweeping() { @sweep_left -= 1 }
+  wanted = if is_needed { printer.all_sections } else { printer.no_sections }
   Controls { running: wanted.without(@stopped), pickup, gate: @gate, flipper: @flipper }
 }

@@ -67,7 +67,7 @@ test "a slow renderer delays sheets, and each page is rendered once" {
 
 test "a document can be submitted at any moment" {
   var bench = Bench.new(:letter, [3])
-  bench.run_for(each(0..45) * 101)
+  bench.run_for(each(0..45) * 113)
   bench.submit(4)
   bench.expect_to_finish()
 }

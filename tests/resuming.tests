@@ -1,3 +1,5 @@
+import paperpath
+import ../printer { Paper, Printer }
 import ./bench { Bench }
 
 test "the list says which sheets to remove, what's on them and where they are" {
@@ -85,4 +87,39 @@ test "a document that's submitted during a jam waits its turn" {
   bench.printer.clear_jam(jam)
   bench.resume()
   bench.expect_to_finish()
+}
+
+// Stops the printer with one sheet at this mark, by a flicker of a sensor that it isn't over.
+fn jam_with_sheet_at(paper: Paper, mark: Int) -> Bench {
+  var bench = Bench.new(paper, [2])
+  bench.run_to_mark(mark)
+  bench.printer.inject(:flicker(if mark < 1000 { :loop } else { :feed }))
+  _ = bench.run_to_jam()
+  bench
+}
+
+test "a sheet that's left in the path is found before anything is picked up" {
+  var bench = jam_with_sheet_at(each(Paper.all), 3 + 47 * each(0..57))
+  paper_left = bench.printer.paper_left
+  covered = with Printer = edit bench.printer { Printer.covered() }
+  if covered != printer.no_sensors {
+    expect bench.resume() fails :paper_at(_)
+    return
+  }
+
+  bench.resume()
+  jam = bench.run_to_jam()
+  expect jam.alarms.map(alarm => alarm.symptom) == [:unexpected]
+  expect bench.printer.paper_left == paper_left and bench.printer.output == []
+  bench.printer.clear_jam(jam)
+  bench.resume()
+  bench.expect_to_finish()
+}
+
+test "a new driver finds a sheet that an earlier one left behind" {
+  var bench = Bench.new(:a4, [2])
+  bench.run_to_mark(1300)
+  bench.driver = paperpath.Driver.new(:a4)
+  jam = bench.run_to_jam()
+  expect jam.sections_to_open() == [:loop] and jam.remove == []
 }
