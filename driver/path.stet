@@ -28,7 +28,8 @@ pub type PaperPath {
   pub readonly now: Size = 0,
   covered: Sensors = printer.no_sensors,
   sweep_left: Size = sweep_ticks,
-  gate: Gate = :to_exit,
+  // It starts shut, so that a sheet left in the path can't get out even if sensors miss it.
+  gate: Gate = :to_flipper,
   flipper: Direction = :outward,
 }
 

@@ -1,0 +1,141 @@
+// Breaks the printer in every way, at every stage of a job, and checks each of the driver's lists
+// against where the sheets really are.
+
+import paperpath { Jam, Removal }
+import random
+import ../printer { Paper, Section, Sensor }
+import ../simulator { Fault, Printed }
+import ./bench { Bench, label }
+
+fn labels(printed: Printed) -> List<List<u8>> { [printed.front, printed.back].filter_map(it => it) }
+
+fn Bench.expect_true_list(self, jam: Jam) {
+  delivered = jam.delivered_sheets
+  output = @printer.output
+  expect output.size >= delivered and output[..delivered] == @wanted[..delivered]
+
+  // The list is of the sheets that come next.
+  for offset, listed in jam.remove {
+    front = label(listed.sheet.document, 2 * listed.sheet.number - 1)
+    expect @wanted[delivered + offset].front == front
+  }
+
+  // Only the oldest of them can be in the output tray.
+  if output.size > delivered {
+    expect output.size == delivered + 1 and jam.remove[0].may_be_in_output_tray
+  }
+
+  // Each sheet in the path has its own line, which says what's on it and names all of its sections.
+  var unmatched = copy jam.remove
+  for lying in @printer.sheets_in_path() {
+    index = unmatched.find_where(listed => {
+      listed.printed.map(page => label(page.document, page.number)) == labels(lying.printed)
+        and lying.sections.without(listed.sections) == printer.no_sections
+    })
+
+    expect index is not none
+    if index is some(found) { unmatched.remove(found) }
+  }
+}
+
+// Clears the jam by the list alone, and expects that to leave nothing behind.
+fn Bench.recover(edit self, jam: Jam) {
+  @printer.clear_jam(jam)
+  expect @printer.sheets_in_path() == []
+  expect @printer.output == @wanted[..jam.delivered_sheets]
+  @renderer.rendered.clear()
+  @resume()
+}
+
+fn every_fault() -> List<Fault> {
+  var faults: List<Fault> = [:misfeed, :double_feed(9), :double_feed(90), :stuck_gate]
+  for section in Section.all {
+    faults.extend([:stall(section), :slip(section, 9), :slip(section, 60), :slip(section, 694)])
+  }
+
+  for sensor in Sensor.all {
+    faults.extend([:blind_sensor(sensor), :blocked_sensor(sensor), :flicker(sensor)])
+  }
+
+  faults
+}
+
+fn survive(paper: Paper, mark: Int, fault: Fault) {
+  var bench = Bench.new(paper, [3, 4, 4])
+  bench.run_to_mark(mark)
+  bench.printer.inject(fault)
+  if bench.run() == :jammed {
+    jam = bench.run_to_jam()
+    bench.expect_true_list(jam)
+    bench.recover(jam)
+    bench.expect_to_finish()
+
+    // What was rendered afterward is just the pages of the sheets that weren't confirmed.
+    expect bench.renderer.rendered.map(page => label(page.document, page.number))
+      == bench.wanted[jam.delivered_sheets..].flat_map(labels)
+  }
+
+  bench.expect_to_finish()
+}
+
+test "any one fault leaves the output right, and harms no other sheet" {
+  set_time_limit(120s)
+  paper = each(Paper.all)
+  for count, fault in every_fault() {
+    for mark in 1 + 7 * count..4000 by 997 { survive(paper, mark, fault) }
+  }
+}
+
+// The faults strike close together or far apart, on a worn printer, and some operators resume
+// without opening anything.
+fn weather(paper: Paper, seed: Int) {
+  var rng = random.new(seed), bench = Bench.new(paper, [3, 4, 1, 6])
+  bench.printer.wear_out(seed)
+  faults = every_fault().filter(fault => fault != :double_feed(9)) + [Fault.double_feed(11)]
+  for _ in 0..6 {
+    bench.run_for(rng.below(if rng.chance(0.5) { 40 } else { 3000 }))
+    bench.printer.inject(faults[rng.below(faults.size)])
+    if bench.driver.jam() is some(jam) { bench.attend(jam, is_careless: rng.chance(0.3)) }
+  }
+
+  while bench.run() == :jammed { bench.attend(bench.run_to_jam(), is_careless: false) }
+  expect bench.printer.output == bench.wanted
+}
+
+fn Bench.attend(edit self, jam: Jam, is_careless: Bool) {
+  expect @printer.output[..jam.delivered_sheets] == @wanted[..jam.delivered_sheets]
+  if is_careless {
+    @printer.clear_jam(Jam {
+      ..jam,
+      alarms: [],
+      remove: jam.remove.map(listed => Removal { ..listed, sections: printer.no_sections }),
+    })
+  } else {
+    @printer.clear_jam(jam)
+  }
+
+  loop {
+    @resume() catch :paper_at(sensor) {
+      @printer.empty_section(sensor.section)
+      continue
+    }
+
+    return
+  }
+}
+
+test "several faults at once leave the output right" (paper: Paper, seed: Int) {
+  set_time_limit(120s)
+  weather(paper, seed)
+}
+
+// A long search found this: the sheet used to be swept into the output tray, and printed again too.
+test "a sheet that's left behind doesn't get out past two blind sensors" { weather(:legal, 11279) }
+
+// This is the first open question in NOTES.md.
+test "a double feed with no overhang can't be seen" {
+  var bench = Bench.new(:a4, [2])
+  bench.printer.inject(:double_feed(0))
+  expect bench.run() == :idle
+  expect bench.printer.output == [Printed { front: label(0, 1) }, Printed { back: label(0, 2) }]
+}
