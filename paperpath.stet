@@ -3,6 +3,8 @@
 
 pub module
 
+must only panic explicitly
+
 import ./driver/images { Face, Images }
 import ./driver/jam
 import ./driver/path { PaperPath }
@@ -52,6 +54,11 @@ CannotResume is Shown {
 
 // It's unique because a copy would print the same sheets again.
 pub unique type Driver { queue: Queue, images: Images, path: PaperPath }
+  // Sheets are rendered, picked up and delivered in one order, and none gets ahead of a step.
+  claim @queue.delivered + @path.sheets.size <= @images.next.serial <= @queue.submitted
+
+// The serial number of the sheet that's picked up next. The path has those from `delivered` to it.
+fn Driver.next_sheet(self) -> Int { @queue.delivered + @path.sheets.size }
 
 pub fn Driver.new(paper: Paper, image_limit: ImageLimit = default_image_limit) -> Driver {
   Driver { queue: Queue.new(), images: Images.new(image_limit), path: PaperPath.new(paper) }
@@ -72,7 +79,20 @@ pub fn Driver.images_held(self) -> Size { @images.held() }
 
 // Reads the sensors, sets the controls, and then gives the renderer its turn.
 pub fn Driver.tick(edit self) -> Status uses Printer, Renderer {
-  // The path's sheets are the queue's next few, so the first has the serial number `delivered`.
+  // Each pickup is of the next sheet, and each delivery is of the oldest.
+  claim Printer.drive.calls.size == 1
+  claim every Printer.drive(controls) returned _ {
+    @next_sheet() == (old self).next_sheet() + Int(controls.pickup)
+  }
+
+  claim old @queue.delivered <= @queue.delivered <= old @queue.delivered + 1
+  claim before Queue.confirm_delivery(_) { PaperPath.take_delivered returned true }
+
+  // A section with an alarm doesn't run, from the very tick in which it's raised.
+  claim every Printer.drive(controls) returned _ {
+    every alarm in @path.alarms { not controls.running.has(alarm.sensor.section) }
+  }
+
   if @path.sense(Printer.covered()) is some(sheet) {
     face = Face { serial: @queue.delivered + sheet.index, side: sheet.side }
     if @queue.sheet(face.serial).page(face.side) is not none {
@@ -84,7 +104,7 @@ pub fn Driver.tick(edit self) -> Status uses Printer, Renderer {
 
   // With both of its images in hand, a sheet never has to wait in the path for the renderer.
   has_paper = Printer.has_paper()
-  is_ready = @images.is_ready(@queue.delivered + @path.sheets.size)
+  is_ready = @images.is_ready(@next_sheet())
   Printer.drive(@path.advance(pickup: is_ready and has_paper and @path.can_pick_up()))
 
   if @path.alarms.is_empty() {
@@ -105,12 +125,30 @@ fn Driver.status(self, has_paper: Bool) -> Status {
 // What to take out of the printer. It's none until everything has stopped, so that nobody is sent
 // to reach into moving rollers.
 pub fn Driver.jam(self) -> Jam? {
+  // It lists just the sheets that were picked up and aren't confirmed.
+  claim (result is not none) == @path.is_jammed()
+  claim if result is some(report) {
+    report.remove.size == @next_sheet() - @queue.delivered
+      and every index, listed in report.remove {
+        listed.sheet == @queue.sheet(@queue.delivered + index)
+      }
+  }
+
   if @path.is_jammed() { jam.describe(@path, @queue) } else { none }
 }
 
 // Call this once the listed sheets are out. The driver runs the path empty, to find any that was
 // missed, and then starts again from the first sheet that isn't confirmed as delivered.
 pub fn Driver.resume(edit self) fails CannotResume uses Printer {
+  claim succeeds == ((old self).path.is_jammed() and Printer.covered returned printer.no_sensors)
+  claim identical(@queue, old @queue)
+  claim if succeeds {
+    @next_sheet() == @queue.delivered
+      and @images.next == Face { serial: @queue.delivered, side: :front }
+  } else {
+    identical(@path, old @path) and identical(@images, old @images)
+  }
+
   if not @path.is_jammed() { fail :not_jammed }
   if Printer.covered().list().first() is some(sensor) { fail :paper_at(sensor) }
   @path = PaperPath.new(@path.paper)

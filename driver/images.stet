@@ -10,6 +10,8 @@ pub type ImageLimit = Int where it >= 2
 pub data Face { serial: Size, side: Side }
 
 fn Face.next(self) -> Face {
+  require Size.of(@serial + 1) is not none
+
   match @side {
     :front => Face { serial: @serial, side: :back }
     :back => Face { serial: @serial + 1, side: :front }
@@ -23,20 +25,17 @@ pub type Images {
   pub readonly limit: ImageLimit,
   buffers: List<Buffer> = [],
   // Every face before this one has been rendered.
-  next: Face = Face { serial: 0, side: :front },
+  pub readonly next: Face = Face { serial: 0, side: :front },
   // The buffer that has the first part of `next`.
   drawing: Size? = none,
 }
   claim @buffers.size <= @limit
+  claim if @drawing is some(index) { index < @buffers.size }
 
 pub fn Images.new(limit: ImageLimit) -> Images { Images { limit } }
 
 // How many images are held, counting one that's partly rendered.
-pub fn Images.held(self) -> Size {
-  claim result <= @limit
-
-  @buffers.count(buffer => buffer.face is not none)
-}
+pub fn Images.held(self) -> Size { @buffers.count(buffer => buffer.face is not none) }
 
 // Whether all of this sheet's pages have been rendered.
 pub fn Images.is_ready(self, serial: Int) -> Bool { serial < @next.serial }
@@ -44,6 +43,8 @@ pub fn Images.is_ready(self, serial: Int) -> Bool { serial < @next.serial }
 // Works on the next page, if there's one and a buffer for it. `draw` adds to the image, and returns
 // true once it's complete.
 pub fn Images.render(edit self, queue: Queue, draw: fn(Page, edit List<u8>) -> Bool) {
+  require queue.delivered <= @next.serial
+
   if @next.serial >= queue.submitted { return }
   if queue.sheet(@next.serial).page(@next.side) is some(page) {
     index = @drawing else @take_buffer() else return

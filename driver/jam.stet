@@ -26,6 +26,10 @@ pub data Jam {
 
 pub fn describe(path: PaperPath, documents: Queue) -> Jam {
   require documents.delivered + path.sheets.size <= documents.submitted
+  claim result.delivered_sheets == documents.delivered and result.remove.size == path.sheets.size
+  claim every index, listed in result.remove {
+    listed.sheet == documents.sheet(documents.delivered + index)
+  }
 
   var remove = List<Removal>()
   for index, transit in path.sheets {

@@ -32,8 +32,33 @@ pub type PaperPath {
   gate: Gate = :to_flipper,
   flipper: Direction = :outward,
 }
+  claim every sheet in @sheets {
+    sheet.paper == @paper and sheet.picked_at < @now and is_on_beat(@paper, sheet.picked_at)
+  }
 
-pub fn PaperPath.new(paper: Paper) -> PaperPath { PaperPath { paper } }
+  claim every i in 0..@sheets.size {
+    every j in 0..i { @sheets[j].picked_at < @sheets[i].picked_at }
+  }
+
+  claim every alarm in @alarms { @stopped.has(alarm.sensor.section) }
+
+// Two sheets are never scheduled into the same stretch of path.
+pub proof fn sheets_never_clash(path: PaperPath, first: Size, second: Size) {
+  require first < second < path.sheets.size
+  claim not ever_clash(path.paper, path.sheets[first].picked_at, path.sheets[second].picked_at)
+
+  timetable.beats_never_clash(
+    path.paper,
+    path.sheets[first].picked_at,
+    path.sheets[second].picked_at,
+  )
+}
+
+pub fn PaperPath.new(paper: Paper) -> PaperPath {
+  claim result.sheets.is_empty() and result.alarms.is_empty()
+
+  PaperPath { paper }
+}
 
 // Whether everything has stopped, and is waiting for the operator.
 pub fn PaperPath.is_jammed(self) -> Bool { @stopped == printer.all_sections }
@@ -42,6 +67,13 @@ pub fn PaperPath.is_sweeping(self) -> Bool { @sweep_left > 0 }
 
 // Takes in this tick's reading of the sensors.
 pub fn PaperPath.sense(edit self, covered: Sensors) -> Registered? {
+  claim @sheets.size == old @sheets.size
+  claim if result is some(registered) { registered.index < @sheets.size }
+
+  // No sheet goes on past its deadline, and after an alarm none goes on into a stopped section.
+  claim every sheet in @sheets { sheet.overdue(@now) is none }
+  claim @alarms.is_empty() or every sheet in @sheets { not @is_blocked(sheet) }
+
   var registered: Registered? = none
   if covered != @covered {
     for sensor in Sensor.all {
@@ -99,19 +131,25 @@ fn PaperPath.take_trailing_edge(edit self, sensor: Sensor) {
 }
 
 fn PaperPath.raise(edit self, alarm: Alarm, index: Size) {
+  require index < @sheets.size
+
   @alarms.push(alarm)
   @stopped.add(alarm.sensor.section)
   @hold(index)
 }
 
 fn PaperPath.hold(edit self, index: Size) {
+  require index < @sheets.size
+
   @sheets[index].hold(@now)
   @stopped = @stopped.union(@sheets[index].possible_sections(@now))
 }
 
 // Each sheet that's held stops more sections, which may hold more sheets.
 fn PaperPath.spread_stop(edit self) {
-  for _ in 0..=@sheets.size {
+  loop {
+    decreases @sheets.count(sheet => not sheet.is_held())
+
     if @sheets.first() is some(oldest) and oldest.is_held() { @stopped = printer.all_sections }
     index = @sheets.find_where(sheet => @is_blocked(sheet)) else return
     @hold(index)
@@ -124,6 +162,12 @@ fn PaperPath.is_blocked(self, sheet: Transit) -> Bool {
 
 // Forgets the oldest sheet if it's now in the output tray, and says whether it was.
 pub fn PaperPath.take_delivered(edit self) -> Bool {
+  claim result == (old @sheets.size > 0 and old @sheets[0].is_delivered(@now))
+  claim @sheets.size == old @sheets.size - Int(result)
+  claim if result {
+    old @sheets[0].has_cleared(:exit) and not old @sheets[0].is_held()
+  }
+
   oldest = @sheets.first() else return false
   if not oldest.is_delivered(@now) { return false }
   @sheets.remove(0)
@@ -139,6 +183,8 @@ pub fn PaperPath.can_pick_up(self) -> Bool {
 // Ends the tick, and returns the controls for the next millimeter.
 pub fn PaperPath.advance(edit self, pickup: Bool) -> Controls {
   require not pickup or @can_pick_up()
+  claim result.pickup == pickup and @sheets.size == old @sheets.size + Int(pickup)
+  claim every alarm in @alarms { not result.running.has(alarm.sensor.section) }
 
   if @sheets.is_empty() { @now = 0 }
   if pickup { @sheets.push(Transit.new(@paper, @now)) }

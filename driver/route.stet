@@ -51,9 +51,9 @@ pub table Checkpoint | leg: Leg    | sensor: Sensor {
 }
 
 // The mark at which a sheet covers the sensor.
-pub fn Checkpoint.arrival(self, paper: Paper) -> Int {
+pub fn Checkpoint.arrival(self, paper: Paper) -> Size {
   if self == :flipper_out { reversal_mark(paper) + 1 } else { @leg.start(paper) + @sensor.offset }
 }
 
 // The mark at which it uncovers the sensor again.
-pub fn Checkpoint.departure(self, paper: Paper) -> Int { @arrival(paper) + paper.length }
+pub fn Checkpoint.departure(self, paper: Paper) -> Size { @arrival(paper) + paper.length }

@@ -27,6 +27,9 @@ pub type Symptom =
 
 pub data Alarm { sensor: Sensor, symptom: Symptom }
 
+// A sheet that's still being timed is never reckoned to be outside its booking.
+type Drift = Int where -max_ahead <= it <= max_behind
+
 const checkpoint_count = Checkpoint.all.size
 
 pub type Transit {
@@ -36,17 +39,14 @@ pub type Transit {
   reached: Size = 0,
   cleared: Size = 0,
   // The mark of the last edge, and how far behind its timetable the sheet was there.
-  last_seen: Int = 0,
-  drift: Int = 0,
+  last_seen: Size = 0,
+  drift: Drift = 0,
   // The age by which the next edge has to come. It's kept so that a quiet tick costs one test.
   deadline: Int,
-  // Its reckoned mark when it was stopped. A sheet that's held never moves again.
-  held_at: Int? = none,
+  // When it was stopped. A sheet that's held never moves again.
+  held_at: Size? = none,
 }
   claim @cleared <= @reached <= checkpoint_count
-
-  // A sheet that's still being timed is never reckoned to be outside its booking.
-  claim -max_ahead <= @drift <= max_behind
 
 pub fn Transit.new(paper: Paper, now: Size) -> Transit {
   Transit { paper, picked_at: now, deadline: Checkpoint.feed.arrival(paper) + tolerance }
@@ -79,7 +79,7 @@ pub fn Transit.depart(edit self, sensor: Sensor, now: Size) -> Checkpoint? {
 }
 
 // Corrects the reckoning to this mark, if the sheet could be there now.
-fn Transit.take_fix(edit self, mark: Int, now: Size) -> Bool {
+fn Transit.take_fix(edit self, mark: Size, now: Size) -> Bool {
   drift = now - @picked_at - mark
   if @is_held() or (drift - @drift).abs() > tolerance { return false }
   if drift < -max_ahead or drift > max_behind { return false }
@@ -88,8 +88,8 @@ fn Transit.take_fix(edit self, mark: Int, now: Size) -> Bool {
 }
 
 // The next edge that's due: its mark, and the alarm if it doesn't come.
-fn Transit.next_edge(self) -> (Int, Alarm)? {
-  var next: (Int, Alarm)? = none
+fn Transit.next_edge(self) -> (Size, Alarm)? {
+  var next: (Size, Alarm)? = none
   if Checkpoint.all.get(@reached) is some(ahead) {
     next = (ahead.arrival(@paper), Alarm { sensor: ahead.sensor, symptom: :late })
   }
@@ -120,12 +120,14 @@ pub fn Transit.is_delivered(self, now: Size) -> Bool {
   @has_cleared(:exit) and not @is_held() and now - @picked_at >= @deadline
 }
 
-fn Transit.reckoned_mark(self, now: Size) -> Int { @held_at else (now - @picked_at - @drift) }
+fn Transit.reckoned_mark(self, now: Size) -> Int { (@held_at else now) - @picked_at - @drift }
 
 pub fn Transit.is_held(self) -> Bool { @held_at is not none }
 
 // Gives up on the sheet. The caller has to stop all of its `possible_sections`.
-pub fn Transit.hold(edit self, now: Size) { @held_at = @reckoned_mark(now) }
+pub fn Transit.hold(edit self, now: Size) {
+  if not @is_held() { @held_at = now }
+}
 
 // The sections that have to run for a sheet that's on time to move in the coming tick.
 pub fn Transit.needed_sections(self, now: Size) -> Sections {
