@@ -36,6 +36,7 @@ test "a misfeed lists one blank sheet, and wastes nothing that was printed" {
   jam = bench.run_to_jam()
   expect jam.remove.map(listed => (listed.sheet.number, listed.printed.size)) == [(4, 0)]
   expect jam.sections_to_open() == [:feed]
+  expect jam.text().ends_with("Remove sheet 4 of document 0 (blank): feed.")
   bench.resume()
   bench.expect_to_finish()
 }
@@ -122,4 +123,19 @@ test "a new driver finds a sheet that an earlier one left behind" {
   bench.driver = paperpath.Driver.new(:a4)
   jam = bench.run_to_jam()
   expect jam.sections_to_open() == [:loop] and jam.remove == []
+}
+
+test "the sweep lets nothing out, even past blind sensors" {
+  var bench = jam_with_sheet_at(:a4, 2280)
+  bench.resume()
+  bench.printer.inject(:blind_sensor(:fuser))
+  bench.printer.inject(:blind_sensor(:exit))
+  _ = bench.run_to_jam()
+  expect bench.printer.output == []
+}
+
+test "a refusal says why" {
+  expect "{paperpath.CannotResume.not_jammed}" == "the printer isn't stopped by a jam"
+  expect "{paperpath.CannotResume.paper_at(:loop)}" == "there's still paper at the loop sensor"
+  expect "{paperpath.BadPageCount { pages: 0 }}" == "a document can't have 0 pages"
 }
