@@ -61,6 +61,8 @@ pub unique type Driver { queue: Queue, images: Images, path: PaperPath }
 fn Driver.next_sheet(self) -> Int { @queue.delivered + @path.sheets.size }
 
 pub fn Driver.new(paper: Paper, image_limit: ImageLimit = default_image_limit) -> Driver {
+  claim result.images.limit == image_limit and result.path.paper == paper
+
   Driver { queue: Queue.new(), images: Images.new(image_limit), path: PaperPath.new(paper) }
 }
 

@@ -30,6 +30,7 @@ pub type Images {
   drawing: Size? = none,
 }
   claim @buffers.size <= @limit
+  claim every method { @limit == old @limit }
   claim if @drawing is some(index) { index < @buffers.size }
 
 pub fn Images.new(limit: ImageLimit) -> Images { Images { limit } }
