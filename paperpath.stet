@@ -68,6 +68,9 @@ pub fn Driver.new(paper: Paper, image_limit: ImageLimit = default_image_limit) -
 
 // Adds a document to the end of the queue. It starts on a sheet of its own.
 pub fn Driver.submit(edit self, pages: Int) -> DocumentId fails BadPageCount {
+  claim if succeeds { Queue.submit(pages: pages) returned result }
+  claim Queue.submit.calls.size == 1
+
   @queue.submit(pages)
 }
 
