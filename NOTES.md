@@ -18,3 +18,19 @@
 5. After a jam, the list has every sheet that has to come out, and none that was delivered.
 6. After a jam, exactly the sheets that weren't confirmed as delivered are printed again.
 7. The driver never holds more page images than it was allowed.
+
+## Other rules
+- A pulse's edge is late if it's over 8 mm later than the sheet's last edge implies, or if the sheet
+  is over 24 mm behind its timetable. An edge that's too early is a jam too.
+- After a late, overlong or short pulse, the other sections run only while they can still deliver a
+  sheet in order. So if the oldest sheet is caught up in it, the whole path stops at once.
+- A pulse that no sheet accounts for stops the whole path.
+- Good sheets behind a jammed one are removed and printed again, since they can't be kept in order.
+- A sheet is confirmed once the exit has run 20 mm past its trailing edge.
+- At the start and after each jam, the path runs empty for 2 seconds. Paper that it finds is a new
+  jam, which names a section and no sheet.
+- A document with an odd number of pages has a blank last back. That sheet still goes round the loop.
+- A document needs at least one page.
+- A sheet isn't picked up until both of its pages are rendered.
+- An empty paper tray isn't a jam. Printing carries on when it's filled.
+- The driver saves nothing. A program that has to survive a restart keeps its own record.
