@@ -47,6 +47,7 @@ pub proof fn sheets_never_clash(path: PaperPath, first: Size, second: Size) {
   require first < second < path.sheets.size
   claim not ever_clash(path.paper, path.sheets[first].picked_at, path.sheets[second].picked_at)
 
+  // The path's own claims say that the two were picked up on different beats.
   timetable.beats_never_clash(
     path.paper,
     path.sheets[first].picked_at,

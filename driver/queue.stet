@@ -109,11 +109,7 @@ fn Queue.find(self, serial: Int) -> Size {
   claim result < @entries.size and @entries[result].first <= serial < @entries[result].end
 
   var index = 0
-  while @entries[index].end <= serial {
-    invariant index < @entries.size and @entries[index].first <= serial
-
-    index += 1
-  }
+  while @entries[index].end <= serial { index += 1 }
 
   index
 }
