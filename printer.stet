@@ -78,6 +78,7 @@ pub const no_sensors: Sensors = Sensors {}
 
 pub fn Sensors.has(self, sensor: Sensor) -> Bool { (@bits & (1 << Int(sensor))) != 0 }
 pub fn Sensors.add(edit self, sensor: Sensor) { @bits |= 1 << Int(sensor) }
+pub fn Sensors.union(self, other: Sensors) -> Sensors { Sensors { bits: @bits | other.bits } }
 pub fn Sensors.list(self) -> List<Sensor> { Sensor.all.filter(sensor => @has(sensor)) }
 
 pub type Gate = to_flipper | to_exit

@@ -7,10 +7,12 @@ test "a set of sections behaves like a list of them" (a: List<Section>, b: List<
   expect first.overlaps(second) == a.any(section => b.has(section))
 }
 
-test "a set of sensors has just those that were added" (added: List<Sensor>) {
-  var set = no_sensors
+test "a set of sensors has just those that were added" (added: List<Sensor>, more: List<Sensor>) {
+  var set = no_sensors, other = no_sensors
   for sensor in added { set.add(sensor) }
+  for sensor in more { other.add(sensor) }
   expect set.list() == Sensor.all.filter(sensor => added.has(sensor))
+  expect set.union(other).list() == Sensor.all.filter(sensor => (added + more).has(sensor))
 }
 
 test "every sensor is inside its section" {

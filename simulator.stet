@@ -12,6 +12,10 @@ import ./printer { Controls, Gate, Paper, Printer, Section, Sections, Sensor, Se
 // An image lands on a sheet whose leading edge is this close to the registration sensor.
 const print_reach = 16
 
+// A driver has to keep a sheet from harm until it's this far from where the sensors last put it.
+// That's the 8 mm that raise no alarm, and 2 mm that an uneven cut can hide.
+const unseen_slip = 10
+
 // What's on a sheet. The front is the face that was up in the paper tray.
 pub data Printed { front: List<u8>? = none, back: List<u8>? = none }
 
@@ -33,7 +37,8 @@ pub type Fault =
 // A sheet in the path, and the sections that it lies in.
 pub data Lying { printed: Printed, sections: Sections }
 
-// Harm that a driver has done. What follows from a fault, such as a pile-up, isn't counted.
+// Harm that a driver has done. It isn't counted if the sheet, or the one that it ran into, had
+// stalled, gone the wrong way, or slipped or stuck out by more than 10 mm between two sensors.
 pub type Mistake =
   | collision       // One sheet ran into another, or into the end of the flipper.
   | tear            // Two sections' rollers pulled a sheet different ways.
@@ -50,10 +55,14 @@ type Sheet {
   came_from: Section? = none,
   is_flipped: Bool = false,
   printed: Printed = Printed {},
-  is_double: Bool = false,
+  // It's some for two sheets that were fed as one.
+  overhang: Overhang? = none,
   is_stuck: Bool = false,
   // A fault has put it somewhere other than where a driver could expect it.
   is_astray: Bool = false,
+  // The sensors that it's over, and the millimeters that it has lost since they last changed.
+  sensors: Sensors = printer.no_sensors,
+  lag: Size = 0,
   // The millimeters that it's about to lose, and how often worn rollers add one.
   slip_left: Size = 0,
   slip_interval: Size? = none,
@@ -81,6 +90,15 @@ fn Sheet.covers(self, section: Section, offset: Int) -> Bool {
 }
 
 fn Sheet.is_in_gate(self) -> Bool { @behind() == :engine }
+
+fn Sheet.note_sensors(edit self) {
+  var sensors = printer.no_sensors
+  for sensor in Sensor.all {
+    if @covers(sensor.section, sensor.offset) { sensors.add(sensor) }
+  }
+
+  if sensors != @sensors { (@sensors, @lag) = (sensors, 0) }
+}
 
 pub type Simulator {
   paper: Paper,
@@ -134,12 +152,7 @@ pub fn Simulator.clear_jam(edit self, jam: Jam) {
 pub Simulator is Printer {
   fn covered(self) -> Sensors {
     var covered = printer.no_sensors
-    for sheet in @path {
-      for sensor in Sensor.all {
-        if sheet.covers(sensor.section, sensor.offset) { covered.add(sensor) }
-      }
-    }
-
+    for sheet in @path { covered = covered.union(sheet.sensors) }
     if @faults.is_empty() { covered } else { @misread(covered) }
   }
 
@@ -155,7 +168,9 @@ pub Simulator is Printer {
       return
     }
 
-    if @faults.is_empty() { @mistakes.push(:wasted_image) }
+    is_misled =
+      @faults.any(fault => fault is :blocked_sensor(:registration) | :flicker(:registration))
+    if not is_misled { @mistakes.push(:wasted_image) }
   }
 
   fn drive(edit self, controls: Controls) {
@@ -184,7 +199,7 @@ fn Simulator.misread(self, covered: Sensors) -> Sensors {
 }
 
 fn Simulator.stack(edit self, take sheet: Sheet) {
-  if sheet.is_double {
+  if sheet.overhang is not none {
     @output.push(Printed { front: sheet.printed.front })
     @output.push(Printed { back: sheet.printed.back })
   } else {
@@ -223,7 +238,7 @@ fn Simulator.pick_up(edit self) {
   if fault is some(:double_feed(overhang)) and @paper_left > 0 {
     @paper_left -= 1
     sheet.length += overhang
-    (sheet.is_double, sheet.is_astray) = (true, true)
+    (sheet.overhang, sheet.is_astray) = (overhang, overhang > unseen_slip)
   }
 
   @path.push(sheet)
@@ -234,12 +249,13 @@ fn Simulator.keeps_grip(edit self, index: Size) -> Bool {
   section = @path[index].section
   fault = @strike(fault => fault is :stall(place) | :slip(place, _) and place == section)
   edit sheet = @path[index]
-  if fault is not none { sheet.is_astray = true }
-  if fault is some(:stall(_)) { sheet.is_stuck = true }
+  if fault is some(:stall(_)) { (sheet.is_stuck, sheet.is_astray) = (true, true) }
   if fault is some(:slip(_, distance)) { sheet.slip_left += distance }
   if sheet.slip_interval is some(interval) and @ticks % interval == 0 { sheet.slip_left += 1 }
   if sheet.slip_left == 0 { return not sheet.is_stuck }
   sheet.slip_left -= 1
+  sheet.lag += 1
+  if sheet.lag + (sheet.overhang else 0) > unseen_slip { sheet.is_astray = true }
   false
 }
 
@@ -274,6 +290,8 @@ fn Simulator.move(edit self, index: Size) {
     sheet.section = next
     sheet.nose = 1
   }
+
+  sheet.note_sensors()
 }
 
 table section_after(section: Section, gate: Gate) -> Section? {

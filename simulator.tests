@@ -171,3 +171,47 @@ test "wear changes a pulse only a little" (seed: Int) {
   ticks = simulator.pulse(:fuser)
   expect 585 <= ticks[0] <= 589 and 295 <= ticks.size <= 302
 }
+
+// Stops the engine, and drives a sheet into it from the feed.
+fn mistakes_after(fault: Fault) -> List<Mistake> {
+  var simulator = Simulator.new(:a4, 2)
+  simulator.inject(fault)
+  simulator.feed(Controls { running: Sections.of([:feed]) }, 200)
+  simulator.mistakes
+}
+
+// Only a fault that's large enough to raise an alarm excuses the tear.
+test mistakes_after {
+  :slip(:feed, 1)  => [:tear]
+  :slip(:feed, 10) => [:tear]
+  :slip(:feed, 11) => []
+  :double_feed(10) => [:tear]
+  :double_feed(11) => []
+}
+
+test "small slips don't add up to an excuse if a sensor sees the sheet between them" {
+  (gap, is_excused) = each((20, true), (100, false))
+  feed_only = Controls { running: Sections.of([:feed]) }
+  var simulator = Simulator.new(:a4, 1)
+  simulator.inject(:slip(:feed, 8))
+  simulator.feed(feed_only, gap)
+  simulator.inject(:slip(:feed, 8))
+  simulator.run(feed_only, 200)
+  expect simulator.mistakes.is_empty() == is_excused
+}
+
+fn wasted_images(fault: Fault) -> Int {
+  var simulator = Simulator.new(:a4, 1)
+  simulator.inject(fault)
+  simulator.print("nothing under it")
+  simulator.mistakes.size
+}
+
+// Only a registration sensor that makes up a sheet excuses an image that lands on none.
+test wasted_images {
+  :blocked_sensor(:registration) => 0
+  :flicker(:registration)        => 0
+  :blind_sensor(:registration)   => 1
+  :flicker(:loop)                => 1
+  :stall(:exit)                  => 1
+}

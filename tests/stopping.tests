@@ -61,3 +61,32 @@ test "no sheet is picked up once there's an alarm" {
   bench.run_for(3000)
   expect bench.printer.paper_left == paper_left and bench.tick() == :jammed
 }
+
+test "a slip that's large enough for the simulator to excuse raises an alarm" (seed: Int) {
+  // Each section, and the last mark at which a sheet's leading edge is sure to be in it.
+  (section, last_mark) = each(
+    (Section.feed, 150),
+    (Section.flipper, 915),
+    (Section.loop, 1880),
+    (Section.engine, 2330),
+    (Section.exit, 2775),
+  )
+
+  var bench = Bench.new(:a4, [2])
+  bench.printer.wear_out(seed)
+  bench.run_to_mark(1 + seed.floor_mod(last_mark))
+  bench.printer.inject(:slip(section, 11))
+  expect bench.run() == :jammed
+}
+
+test "a sheet that has slipped unseen isn't torn when the section behind it stops" {
+  var bench = Bench.new(:a4, [20])
+  bench.run_to_mark(2000)
+  bench.printer.inject(:slip(:engine, each(0, 4, 8)))
+
+  // The first sheet is due to leave the loop at mark 2182, and the second is over its sensor.
+  bench.run_for(each(175..205))
+  bench.printer.inject(:blind_sensor(:loop))
+  expect bench.run() == :jammed
+  expect bench.printer.mistakes == []
+}
