@@ -34,8 +34,8 @@ pub type Fault =
   | blocked_sensor(Sensor)
   | flicker(Sensor)  // The sensor reads wrong for one tick.
 
-// A sheet in the path, and the sections that it lies in.
-pub data Lying { printed: Printed, sections: Sections }
+// A sheet in the path, which pickup brought it in (from 0), and the sections that it lies in.
+pub data Lying { pickup: Size, printed: Printed, sections: Sections }
 
 // Harm that a driver has done. It isn't counted if the sheet, or the one that it ran into, had
 // stalled, gone the wrong way, or slipped or stuck out by more than 10 mm between two sensors.
@@ -47,6 +47,7 @@ pub type Mistake =
 
 // No section that a sheet can run through is so short that the sheet could lie in three.
 type Sheet {
+  pickup: Size,
   length: Int,
   // The leading edge is `nose` mm into `section`. That's negative while a sheet backs out of the
   // flipper and hasn't reached the loop yet.
@@ -108,6 +109,8 @@ pub type Simulator {
   pub readonly mistakes: List<Mistake> = [],
   pub readonly controls: Controls = Controls {},
   pub readonly ticks: Size = 0,
+  // How often the pickup roller has turned, whether or not it took a sheet.
+  pub readonly pickups: Size = 0,
   path: List<Sheet> = [],
   swing_left: Size = 0,
   gate: Gate = :to_exit,
@@ -131,7 +134,11 @@ pub fn Simulator.inject(edit self, fault: Fault) { @faults.push(fault) }
 pub fn Simulator.repair(edit self) { @faults.clear() }
 
 pub fn Simulator.sheets_in_path(self) -> List<Lying> {
-  @path.map(sheet => Lying { printed: sheet.printed, sections: sheet.sections() })
+  @path.map(sheet => Lying {
+    pickup: sheet.pickup,
+    printed: sheet.printed,
+    sections: sheet.sections(),
+  })
 }
 
 // Takes out every sheet that's even partly in this section.
@@ -227,9 +234,10 @@ fn Simulator.swing_gate(edit self) {
 
 fn Simulator.pick_up(edit self) {
   fault = @strike(fault => fault is :misfeed | :double_feed(_))
+  @pickups += 1
   if @paper_left == 0 or fault == :misfeed { return }
   @paper_left -= 1
-  var sheet = Sheet { length: @paper.length }
+  var sheet = Sheet { pickup: @pickups - 1, length: @paper.length }
   if edit @wear is some(rng) {
     sheet.length += rng.between(-2, 2)
     sheet.slip_interval = rng.between(150, 1000)

@@ -1,14 +1,13 @@
 // Prints 5,000 documents on a worn printer that breaks about every 20 sheets, and checks every
-// page in the output tray.
+// line of each list, that no sheet is harmed, and every page in the output tray.
 
 import paperpath { Driver, Page, Renderer }
 import random
 import ../printer { Printer, Section, Sensor }
 import ../simulator { Fault, Printed, Simulator }
+import ../tests/audit { label }
 
 const document_count = 5000
-
-fn label(document: Int, page: Int) -> List<u8> { copy "{document}:{page}".bytes }
 
 type Labeler {}
 
@@ -61,6 +60,11 @@ fn main() -> u8 {
       :out_of_paper => machine.load_paper(500)
       :jammed => if driver.jam() is some(jam) {
         jams += 1
+        if audit.falsehoods(jam, machine, wanted).first() is some(falsehood) {
+          Log.line("the list after jam {jams} is false: {falsehood}")
+          return 1
+        }
+
         machine.clear_jam(jam)
         with Printer = edit machine { driver.resume() }
       }
@@ -69,6 +73,11 @@ fn main() -> u8 {
 
   took = Clock.monotonic() - start
   Console.print("{wanted.size} sheets, {jams} jams and {machine.ticks} ticks in {took}")
+  if not machine.mistakes.is_empty() {
+    Log.line("the driver did harm: {machine.mistakes}")
+    return 1
+  }
+
   if machine.output == wanted and jams > 0 { return 0 }
   Log.line("the output tray is wrong, or nothing jammed")
   1

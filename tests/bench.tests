@@ -3,8 +3,7 @@
 import paperpath { Driver, Jam, Page, Renderer, Status }
 import ../printer { Paper, Printer }
 import ../simulator { Printed, Simulator }
-
-pub fn label(document: Int, page: Int) -> List<u8> { copy "{document}:{page}".bytes }
+import ./audit { label }
 
 // Draws each page as its label, at the end of whatever the buffer has.
 pub type Labeler { pub ticks_per_page: Int = 1, pub rendered: List<Page> = [], spent: Int = 0 }

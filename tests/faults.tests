@@ -5,38 +5,10 @@ import paperpath { Jam, Removal }
 import random
 import ../printer { Paper, Section, Sensor }
 import ../simulator { Fault, Printed }
-import ./bench { Bench, label }
+import ./audit { label, labels }
+import ./bench { Bench }
 
-fn labels(printed: Printed) -> List<List<u8>> { [printed.front, printed.back].filter_map(it => it) }
-
-fn Bench.expect_true_list(self, jam: Jam) {
-  delivered = jam.delivered_sheets
-  output = @printer.output
-  expect output.size >= delivered and output[..delivered] == @wanted[..delivered]
-
-  // The list is of the sheets that come next.
-  for offset, listed in jam.remove {
-    front = label(listed.sheet.document, 2 * listed.sheet.number - 1)
-    expect @wanted[delivered + offset].front == front
-  }
-
-  // Only the oldest of them can be in the output tray.
-  if output.size > delivered {
-    expect output.size == delivered + 1 and jam.remove[0].may_be_in_output_tray
-  }
-
-  // Each sheet in the path has its own line, which says what's on it and names all of its sections.
-  var unmatched = copy jam.remove
-  for lying in @printer.sheets_in_path() {
-    index = unmatched.find_where(listed => {
-      listed.printed.map(page => label(page.document, page.number)) == labels(lying.printed)
-        and lying.sections.without(listed.sections) == printer.no_sections
-    })
-
-    expect index is not none
-    if index is some(found) { unmatched.remove(found) }
-  }
-}
+fn Bench.expect_true_list(self, jam: Jam) { expect audit.falsehoods(jam, @printer, @wanted) == [] }
 
 // Clears the jam by the list alone, and expects that to leave nothing behind.
 fn Bench.recover(edit self, jam: Jam) {

@@ -1,7 +1,8 @@
 import paperpath { Driver }
 import ../printer { Paper, Printer }
 import ../simulator { Printed, Simulator }
-import ./bench { Bench, label }
+import ./audit { label }
+import ./bench { Bench }
 
 test "documents come out in order, and each starts on its own sheet" {
   var bench = Bench.new(each(Paper.all), [3, 1, 2])

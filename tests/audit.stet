@@ -1,0 +1,56 @@
+// Judges a driver's list by where the simulator's sheets really are. The tests and the script in
+// test/ share it.
+
+import paperpath { Jam }
+import ../printer
+import ../simulator { Printed, Simulator }
+
+// The image that the tests draw for a page.
+pub fn label(document: Int, page: Int) -> List<u8> { copy "{document}:{page}".bytes }
+
+pub fn labels(printed: Printed) -> List<List<u8>> {
+  [printed.front, printed.back].filter_map(it => it)
+}
+
+// A way in which a list is false. Each number is that of a line, from 0.
+pub type Falsehood =
+  | wrong_deliveries    // The tray doesn't start with the sheets that are said to be delivered.
+  | unlisted_in_output  // Only the first line's sheet can lie on top of those.
+  | wrong_sheet(Int)    // The line isn't for the sheet that comes next.
+  | wrong_pages(Int)
+  | wrong_place(Int)
+  | unlisted_in_path
+
+// `wanted` is what the output tray should end up with.
+pub fn falsehoods(jam: Jam, machine: Simulator, wanted: [Printed]) -> List<Falsehood> {
+  delivered = jam.delivered_sheets
+  if machine.output.first_items(delivered) != wanted[..delivered] { return [:wrong_deliveries] }
+
+  var found = List<Falsehood>()
+  extra = machine.output[delivered..]
+  if extra.size > min(jam.remove.size, 1) { found.push(:unlisted_in_output) }
+
+  // The lines are for the latest pickups, in order.
+  first_pickup = machine.pickups - jam.remove.size
+  in_path = machine.sheets_in_path()
+  if in_path.any(lying => lying.pickup < first_pickup) { found.push(:unlisted_in_path) }
+  for line, listed in jam.remove {
+    front = label(listed.sheet.document, 2 * listed.sheet.number - 1)
+    if wanted[delivered + line].front != front { found.push(:wrong_sheet(line)) }
+    pages = listed.printed.map(page => label(page.document, page.number))
+    if in_path.first_where(lying => lying.pickup == first_pickup + line) is some(lying) {
+      if labels(lying.printed) != pages { found.push(:wrong_pages(line)) }
+      if lying.sections.without(listed.sections) != printer.no_sections {
+        found.push(:wrong_place(line))
+      }
+    } else if line < extra.size {
+      if labels(extra[line]) != pages { found.push(:wrong_pages(line)) }
+      if not listed.may_be_in_output_tray { found.push(:wrong_place(line)) }
+    } else if not pages.is_empty() {
+      // It never left the paper tray.
+      found.push(:wrong_pages(line))
+    }
+  }
+
+  found
+}
