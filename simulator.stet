@@ -35,10 +35,11 @@ pub type Fault =
   | flicker(Sensor)  // The sensor reads wrong for one tick.
 
 // A sheet in the path, which pickup brought it in (from 0), and the sections that it lies in.
-pub data Lying { pickup: Size, printed: Printed, sections: Sections }
+pub data Lying { pickup: Size, printed: Printed, sections: Sections, is_left_behind: Bool }
 
 // Harm that a driver has done. It isn't counted if the sheet, or the one that it ran into, had
-// stalled, gone the wrong way, or slipped or stuck out by more than 10 mm between two sensors.
+// stalled, gone the wrong way, or slipped or stuck out by more than 10 mm between two sensors. Nor
+// is it if that sheet was left in the path after a jam, and has since reached a blind sensor.
 pub type Mistake =
   | collision       // One sheet ran into another, or into the end of the flipper.
   | tear            // Two sections' rollers pulled a sheet different ways.
@@ -59,6 +60,8 @@ type Sheet {
   // It's some for two sheets that were fed as one.
   overhang: Overhang? = none,
   is_stuck: Bool = false,
+  // It was still in the path after a jam was cleared.
+  is_left_behind: Bool = false,
   // A fault has put it somewhere other than where a driver could expect it.
   is_astray: Bool = false,
   // The sensors that it's over, and the millimeters that it has lost since they last changed.
@@ -138,6 +141,7 @@ pub fn Simulator.sheets_in_path(self) -> List<Lying> {
     pickup: sheet.pickup,
     printed: sheet.printed,
     sections: sheet.sections(),
+    is_left_behind: sheet.is_left_behind,
   })
 }
 
@@ -153,6 +157,7 @@ pub fn Simulator.trim_output(edit self, sheets: Size) { @output.truncate(sheets)
 pub fn Simulator.clear_jam(edit self, jam: Jam) {
   for section in jam.sections_to_open() { @empty_section(section) }
   if jam.remove.any(listed => listed.may_be_in_output_tray) { @trim_output(jam.delivered_sheets) }
+  for edit sheet in @path { sheet.is_left_behind = true }
   @repair()
 }
 
@@ -300,6 +305,10 @@ fn Simulator.move(edit self, index: Size) {
   }
 
   sheet.note_sensors()
+  if sheet.is_left_behind {
+    is_missed = sheet.sensors.list().any(sensor => @faults.has(:blind_sensor(sensor)))
+    if is_missed { sheet.is_astray = true }
+  }
 }
 
 table section_after(section: Section, gate: Gate) -> Section? {

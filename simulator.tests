@@ -215,3 +215,13 @@ test wasted_images {
   :flicker(:loop)                => 1
   :stall(:exit)                  => 1
 }
+
+test "harm to a sheet that was left behind is excused only once a blind sensor has missed it" {
+  sensor = each(Sensor.fuser, Sensor.loop)
+  var simulator = Simulator.new(:a4, 1)
+  simulator.feed(inward, 500)
+  simulator.clear_jam(Jam { alarms: [], remove: [], delivered_sheets: 0 })
+  simulator.inject(:blind_sensor(sensor))
+  simulator.run(Controls { ..inward, flipper: :outward }, 200)
+  expect simulator.mistakes.is_empty() == (sensor == :fuser)
+}

@@ -32,7 +32,9 @@ pub fn falsehoods(jam: Jam, machine: Simulator, wanted: [Printed]) -> List<False
 
   // The lines are for the latest pickups, in order.
   first_pickup = machine.pickups - jam.remove.size
-  in_path = machine.sheets_in_path()
+
+  // A sheet that the operator left behind was on an earlier list.
+  in_path = machine.sheets_in_path().filter(lying => not lying.is_left_behind)
   if in_path.any(lying => lying.pickup < first_pickup) { found.push(:unlisted_in_path) }
   for line, listed in jam.remove {
     front = label(listed.sheet.document, 2 * listed.sheet.number - 1)

@@ -20,16 +20,26 @@ pub Labeler is Renderer {
 }
 
 pub data Bench {
+  paper: Paper,
   driver: Driver,
   printer: Simulator,
   renderer: Labeler = Labeler {},
   // What the output tray should end up with, worked out from the page counts alone.
   wanted: List<Printed> = [],
   documents: Int = 0,
+  // The printer's tick count before each pickup.
+  pickup_times: List<Int> = [],
+  // Whether printing has restarted with a sheet from before the last jam still in the path.
+  has_sweep_missed: Bool = false,
 }
 
 pub fn Bench.new(paper: Paper, page_counts: [Int], image_limit: Int = 4) -> Bench {
-  var bench = Bench { driver: Driver.new(paper, image_limit), printer: Simulator.new(paper, 9999) }
+  var bench = Bench {
+    paper,
+    driver: Driver.new(paper, image_limit),
+    printer: Simulator.new(paper, 9999),
+  }
+
   for pages in page_counts { bench.submit(pages) }
   bench
 }
@@ -45,7 +55,13 @@ pub fn Bench.submit(edit self, pages: Int) {
 }
 
 pub fn Bench.tick(edit self) -> Status {
-  with Printer = edit @printer, Renderer = edit @renderer { @driver.tick() }
+  status = with Printer = edit @printer, Renderer = edit @renderer { @driver.tick() }
+  if @printer.controls.pickup {
+    @pickup_times.push(@printer.ticks - 1)
+    if @printer.sheets_in_path().any(lying => lying.is_left_behind) { @has_sweep_missed = true }
+  }
+
+  status
 }
 
 pub fn Bench.run_for(edit self, ticks: Int) {
@@ -74,6 +90,7 @@ pub fn Bench.run_to_jam(edit self) -> Jam {
 
 pub fn Bench.resume(edit self) {
   with Printer = edit @printer { @driver.resume() }
+  @has_sweep_missed = false
 }
 
 pub fn Bench.expect_to_finish(edit self) {

@@ -3,6 +3,7 @@
 
 import paperpath { Jam, Removal }
 import random
+import ../driver/route { Checkpoint }
 import ../printer { Paper, Section, Sensor }
 import ../simulator { Fault, Printed }
 import ./audit { label, labels }
@@ -58,24 +59,50 @@ test "any one fault leaves the output right, and harms no other sheet" {
   }
 }
 
+// Whether a sheet's edge could pass this sensor now or on the next tick, without being a jam.
+fn Bench.is_edge_due(self, sensor: Sensor) -> Bool {
+  Checkpoint.all.any(checkpoint => {
+    marks = [checkpoint.arrival(@paper), checkpoint.departure(@paper)]
+    checkpoint.sensor == sensor
+      and @pickup_times.any(time => marks.any(mark => -7 <= @printer.ticks - time - mark <= 24))
+  })
+}
+
+// A sensor that fails just as an edge is due fakes that edge, and no driver could tell it from a
+// real one. So such a fault waits here.
+fn Bench.inject_between_edges(edit self, fault: Fault) {
+  if fault is :blind_sensor(sensor) | :blocked_sensor(sensor) | :flicker(sensor) {
+    while @is_edge_due(sensor) { _ = @tick() }
+  }
+
+  @printer.inject(fault)
+}
+
 // The faults strike close together or far apart, on a worn printer, and some operators resume
 // without opening anything.
-fn weather(paper: Paper, seed: Int) {
+fn weather(paper: Paper, seed: Int, faults: [Fault]) {
   var rng = random.new(seed), bench = Bench.new(paper, [3, 4, 1, 6])
   bench.printer.wear_out(seed)
-  faults = every_fault().filter(fault => fault != :double_feed(9)) + [Fault.double_feed(11)]
   for _ in 0..6 {
     bench.run_for(rng.below(if rng.chance(0.5) { 40 } else { 3000 }))
-    bench.printer.inject(faults[rng.below(faults.size)])
+    bench.inject_between_edges(faults[rng.below(faults.size)])
     if bench.driver.jam() is some(jam) { bench.attend(jam, is_careless: rng.chance(0.3)) }
   }
 
   while bench.run() == :jammed { bench.attend(bench.run_to_jam(), is_careless: false) }
-  expect bench.printer.output == bench.wanted
+  bench.expect_to_finish()
+}
+
+// An uneven cut can hide 2 mm of a double feed's overhang.
+fn faults_when_worn() -> List<Fault> {
+  every_fault().filter(fault => fault != :double_feed(9)) + [Fault.double_feed(11)]
 }
 
 fn Bench.attend(edit self, jam: Jam, is_careless: Bool) {
   expect @printer.output[..jam.delivered_sheets] == @wanted[..jam.delivered_sheets]
+
+  // A sheet that the sweep missed can take a new one's place, and no sensor could tell them apart.
+  if not @has_sweep_missed { @expect_true_list(jam) }
   if is_careless {
     @printer.clear_jam(Jam {
       ..jam,
@@ -96,13 +123,43 @@ fn Bench.attend(edit self, jam: Jam, is_careless: Bool) {
   }
 }
 
-test "several faults at once leave the output right" (paper: Paper, seed: Int) {
+test "several faults at once harm nothing, and each list is true" (paper: Paper, seed: Int) {
   set_time_limit(120s)
-  weather(paper, seed)
+  weather(paper, seed, faults_when_worn())
+}
+
+test "so do faults among slips that raise no alarm" (paper: Paper, seed: Int) {
+  set_time_limit(120s)
+  var faults = faults_when_worn()
+  for section in Section.all {
+    for distance in 1..=8 { faults.push(:slip(section, distance)) }
+  }
+
+  weather(paper, seed, faults)
 }
 
 // A long search found this: the sheet used to be swept into the output tray, and printed again too.
-test "a sheet that's left behind doesn't get out past two blind sensors" { weather(:legal, 11279) }
+test "a sheet that's left behind doesn't get out past two blind sensors" {
+  var bench = Bench.new(:legal, [3, 4, 1, 6])
+  bench.printer.wear_out(11279)
+  faults: List<(Int, Fault)> = [
+    (1835, :stall(:feed)),
+    (1862, :slip(:exit, 694)),
+    (2853, :flicker(:registration)),
+    (5065, :misfeed),
+    (5081, :blind_sensor(:fuser)),
+    (5097, :blind_sensor(:exit)),
+  ]
+
+  for (time, fault) in faults {
+    bench.run_for(time - bench.printer.ticks)
+    bench.printer.inject(fault)
+    if fault == :misfeed { bench.attend(bench.run_to_jam(), is_careless: true) }
+  }
+
+  bench.attend(bench.run_to_jam(), is_careless: false)
+  bench.expect_to_finish()
+}
 
 // This is the first open question in NOTES.md.
 test "a double feed with no overhang can't be seen" {
