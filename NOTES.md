@@ -8,6 +8,17 @@
 - **Who checks the output tray?** If the exit sensor fails while a sheet is under it, the sheet can
   land in the tray unconfirmed. It's listed for removal and printed again. No sensor can tell whether
   the operator took it out, and if they didn't, that document has the sheet twice.
+- **What if a sensor fails just as a sheet's edge is due there?** Within about 8 mm of its time, the
+  false reading passes for that edge. Alone, that does no harm. It matters if that sheet has also
+  stalled or gone the wrong way:
+  - If it stalls in the exit and that sensor goes blind, it's confirmed though it never reached the
+    tray. It's on no list and isn't printed again, so its document lacks a sheet. This breaks rules
+    1 and 5, and it would take a second sensor, at the tray, to see it.
+  - Anywhere else it's still listed and printed again. Its line can name a page that never landed,
+    or leave out one of the sections that it lies in.
+- **What if the operator leaves a sheet in, and the empty run misses it?** That run finds only a sheet
+  that moves past a working sensor. One that it misses can be taken for a new sheet until the two
+  jam, and that list can be wrong about which of them is where, and what's on it.
 - **Which printer is it?** SPEC.md gives no sizes or speeds, so those in printer.stet are our own.
 
 ## Rules that must always hold

@@ -69,7 +69,7 @@ fn Bench.is_edge_due(self, sensor: Sensor) -> Bool {
 }
 
 // A sensor that fails just as an edge is due fakes that edge, and no driver could tell it from a
-// real one. So such a fault waits here.
+// real one. So such a fault waits here, and fooled_sensors.tests has that case.
 fn Bench.inject_between_edges(edit self, fault: Fault) {
   if fault is :blind_sensor(sensor) | :blocked_sensor(sensor) | :flicker(sensor) {
     while @is_edge_due(sensor) { _ = @tick() }
