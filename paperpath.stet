@@ -57,11 +57,23 @@ pub unique type Driver { queue: Queue, images: Images, path: PaperPath }
   // Sheets are rendered, picked up and delivered in one order, and none gets ahead of a step.
   claim @queue.delivered + @path.sheets.size <= @images.next.serial <= @queue.submitted
 
+  // Only a tick makes or changes an image.
+  claim every method except [tick] {
+    every face: Face {
+      @images.image(face) is none or @images.image(face) == (old self).images.image(face)
+    }
+  }
+
+// So the claims on `tick` are about every image that's drawn or printed.
+claim never uses Printer.print except [Driver.tick]
+claim never uses Renderer except [Driver.tick]
+
 // The serial number of the sheet that's picked up next. The path has those from `delivered` to it.
 fn Driver.next_sheet(self) -> Int { @queue.delivered + @path.sheets.size }
 
 pub fn Driver.new(paper: Paper, image_limit: ImageLimit = default_image_limit) -> Driver {
   claim result.images.limit == image_limit and result.path.paper == paper
+  claim every face: Face { result.images.image(face) is none }
 
   Driver { queue: Queue.new(), images: Images.new(image_limit), path: PaperPath.new(paper) }
 }
@@ -96,6 +108,38 @@ pub fn Driver.tick(edit self) -> Status uses Printer, Renderer {
   // A section with an alarm doesn't run, from the very tick in which it's raised.
   claim every Printer.drive(controls) returned _ {
     every alarm in @path.alarms { not controls.running.has(alarm.sensor.section) }
+  }
+
+  // The engine gets the image that's held for the face that has just reached it.
+  claim before Printer.print(image) {
+    any PaperPath.sense(_, _) returned some(sheet) {
+      (old self).images.image(Face { serial: old @queue.delivered + sheet.index, side: sheet.side })
+        == image
+    }
+  }
+
+  // The renderer is asked for the next face's page, and starts from nothing or its own last work.
+  spec drawn = old @images.next
+  claim Renderer.render.calls.size <= 1
+  claim before Renderer.render(page, image) {
+    page == (old self).queue.sheet(drawn.serial).page(drawn.side)
+      and image == ((old self).images.image(drawn) else [])
+  }
+
+  // What it leaves is held for that face, which counts as rendered only if it says so.
+  claim every Renderer.render(_, image) returned is_complete {
+    @images.image(drawn) == image and is_complete == (@images.next != drawn)
+  }
+
+  // No other image is made or changed, and no sheet's pages change.
+  claim every serial in @queue.delivered..@queue.submitted {
+    @queue.sheet(serial) == (old self).queue.sheet(serial)
+  }
+
+  claim every face: Face {
+    @images.image(face) is none
+      or @images.image(face) == (old self).images.image(face)
+      or (face == drawn and Renderer.render called)
   }
 
   if @path.sense(Printer.covered()) is some(sheet) {

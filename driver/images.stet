@@ -9,8 +9,12 @@ pub type ImageLimit = Int where it >= 2
 // One side of the sheet that has this serial number.
 pub data Face { serial: Size, side: Side }
 
+// Its place in reading order.
+pub spec fn Face.position(self) -> Int { 2 * @serial + Int(@side == :back) }
+
 fn Face.next(self) -> Face {
   require Size.of(@serial + 1) is not none
+  claim result.position() == @position() + 1
 
   match @side {
     :front => Face { serial: @serial, side: :back }
@@ -31,9 +35,27 @@ pub type Images {
 }
   claim @buffers.size <= @limit
   claim every method { @limit == old @limit }
-  claim if @drawing is some(index) { index < @buffers.size }
+  claim if @drawing is some(index) { index < @buffers.size and @buffers[index].face == @next }
 
-pub fn Images.new(limit: ImageLimit) -> Images { Images { limit } }
+  // A face has at most one buffer, and none before its turn.
+  claim every i, buffer in @buffers {
+    if buffer.face is some(face) { face.position() < @next.position() or @drawing == i }
+  }
+
+  claim every i, buffer in @buffers {
+    every j in 0..i { buffer.face is none or @buffers[j].face != buffer.face }
+  }
+
+// The image that's held for a face. For `next`, it's the part that has been drawn so far.
+pub spec fn Images.image(self, face: Face) -> [u8]? {
+  @buffers[try @buffers.find_where(buffer => buffer.face == face)].image
+}
+
+pub fn Images.new(limit: ImageLimit) -> Images {
+  claim every face: Face { result.image(face) is none }
+
+  Images { limit }
+}
 
 // How many images are held, counting one that's partly rendered.
 pub fn Images.held(self) -> Size { @buffers.count(buffer => buffer.face is not none) }
@@ -45,19 +67,23 @@ pub fn Images.is_ready(self, serial: Int) -> Bool { serial < @next.serial }
 // true once it's complete.
 pub fn Images.render(edit self, queue: Queue, draw: fn(Page, edit List<u8>) -> Bool) {
   require queue.delivered <= @next.serial
+  claim every face: Face { face == old @next or @image(face) == (old self).image(face) }
 
   if @next.serial >= queue.submitted { return }
   if queue.sheet(@next.serial).page(@next.side) is some(page) {
     index = @drawing else @take_buffer() else return
-    @drawing = index
     if not draw(page, edit @buffers[index].image) { return }
-    @drawing = none
   }
 
-  @next = @next.next()
+  (@next, @drawing) = (@next.next(), none)
 }
 
 fn Images.take_buffer(edit self) -> Size? {
+  proved require @drawing is none
+  claim result == @drawing and @next == old @next
+  claim if result is some(index) { @buffers[index].image.is_empty() }
+  claim every face: Face { face == @next or @image(face) == (old self).image(face) }
+
   index = @buffers.find_where(buffer => buffer.face is none) else {
     if @buffers.size == @limit { return none }
     @buffers.push(Buffer {})
@@ -65,6 +91,7 @@ fn Images.take_buffer(edit self) -> Size? {
   }
 
   @buffers[index].face = @next
+  @drawing = index
 
   // Nothing of the last page, which may be another customer's, can be left to show through.
   @buffers[index].image.clear()
@@ -74,6 +101,8 @@ fn Images.take_buffer(edit self) -> Size? {
 // Lends out a face's image, and then frees its buffer.
 pub fn Images.spend(edit self, face: Face, print: fn([u8])) {
   require @is_ready(face.serial)
+  claim @image(face) is none
+  claim every other: Face { other == face or @image(other) == (old self).image(other) }
 
   index = @buffers.find_where(buffer => buffer.face == face) else panic("a face is printed once")
   print(@buffers[index].image)
@@ -82,6 +111,8 @@ pub fn Images.spend(edit self, face: Face, print: fn([u8])) {
 
 // Drops every image, and starts again from the front of this sheet.
 pub fn Images.rewind(edit self, serial: Size) {
+  claim every face: Face { @image(face) is none }
+
   for edit buffer in @buffers { buffer.face = none }
   @drawing = none
   @next = Face { serial, side: :front }
