@@ -110,6 +110,9 @@ pub fn Driver.tick(edit self) -> Status uses Printer, Renderer {
     every alarm in @path.alarms { not controls.running.has(alarm.sensor.section) }
   }
 
+  // No sheet is driven into a stopped section, and none that's held is driven at all.
+  claim every Printer.drive(controls) returned _ { @path.is_safe_under(controls) }
+
   // The engine gets the image that's held for the face that has just reached it.
   claim before Printer.print(image) {
     any PaperPath.sense(_, _) returned some(sheet) {

@@ -5,7 +5,7 @@
 // until they'd meet a stopped section, and are then held in turn. Once the oldest sheet is held,
 // nothing more can be delivered in order, so everything stops.
 
-import ../printer { Controls, Direction, Gate, Paper, Sections, Sensor, Sensors }
+import ../printer { Controls, Direction, Gate, Paper, Section, Sections, Sensor, Sensors }
 import ./queue { Side }
 import ./timetable { ever_clash, is_on_beat }
 import ./transit { Alarm, Transit }
@@ -42,6 +42,24 @@ pub type PaperPath {
 
   claim every alarm in @alarms { @stopped.has(alarm.sensor.section) }
 
+  // Wherever a held sheet may be is stopped.
+  claim every sheet in @sheets {
+    every section: Section {
+      if sheet.is_held() and sheet.may_lie_in(@now, section) { @stopped.has(section) }
+    }
+  }
+
+  // Nothing stops without an alarm, and nothing starts again. Resuming makes a new path.
+  claim if @alarms.is_empty() {
+    @stopped == printer.no_sections and every sheet in @sheets { not sheet.is_held() }
+  }
+
+  claim every method {
+    (old @alarms).is_prefix_of(@alarms) and every section: Section {
+      if old @stopped.has(section) { @stopped.has(section) }
+    }
+  }
+
 // Two sheets are never scheduled into the same stretch of path.
 pub proof fn sheets_never_clash(path: PaperPath, first: Size, second: Size) {
   require first < second < path.sheets.size
@@ -53,6 +71,34 @@ pub proof fn sheets_never_clash(path: PaperPath, first: Size, second: Size) {
     path.sheets[first].picked_at,
     path.sheets[second].picked_at,
   )
+}
+
+// Whether these controls, which led to this state, were safe for every sheet. Wherever a held sheet
+// may be was stopped. Any other had all of its sections running, from where it was to where it is.
+pub spec fn PaperPath.is_safe_under(self, controls: Controls) -> Bool {
+  opaque
+
+  every sheet in @sheets {
+    every section: Section {
+      if sheet.is_held() {
+        if sheet.may_lie_in(@now, section) { not controls.running.has(section) }
+      } else if sheet.is_near(@now - 1, section) or sheet.is_near(@now, section) {
+        controls.running.has(section)
+      }
+    }
+  }
+}
+
+// Whether the stop has spread as far as it has to.
+spec fn PaperPath.is_settled(self) -> Bool {
+  every sheet in @sheets { not @is_blocked(sheet) }
+}
+
+// Whether no sheet has changed, except by being held.
+spec fn PaperPath.has_only_held_since(self, before: PaperPath) -> Bool {
+  @now == before.now
+    and @sheets.size == before.sheets.size
+    and every i, sheet in @sheets { sheet.is_unmoved_from(before.sheets[i], @now) }
 }
 
 pub fn PaperPath.new(paper: Paper) -> PaperPath {
@@ -71,9 +117,9 @@ pub fn PaperPath.sense(edit self, covered: Sensors) -> Registered? {
   claim @sheets.size == old @sheets.size
   claim if result is some(registered) { registered.index < @sheets.size }
 
-  // No sheet goes on past its deadline, and after an alarm none goes on into a stopped section.
+  // No sheet goes on past its deadline, and none goes on into a stopped section.
   claim every sheet in @sheets { sheet.overdue(@now) is none }
-  claim @alarms.is_empty() or every sheet in @sheets { not @is_blocked(sheet) }
+  claim @is_settled()
 
   var registered: Registered? = none
   if covered != @covered {
@@ -90,6 +136,9 @@ pub fn PaperPath.sense(edit self, covered: Sensors) -> Registered? {
   }
 
   for index in 0..@sheets.size {
+    invariant @sheets.size == old @sheets.size
+    invariant every i in 0..index { @sheets[i].overdue(@now) is none }
+
     if @sheets[index].overdue(@now) is some(alarm) { @raise(alarm, index) }
   }
 
@@ -133,6 +182,8 @@ fn PaperPath.take_trailing_edge(edit self, sensor: Sensor) {
 
 fn PaperPath.raise(edit self, alarm: Alarm, index: Size) {
   require index < @sheets.size
+  claim @has_only_held_since(old self) and @sheets[index].is_held()
+  claim @alarms == old @alarms + [alarm]
 
   @alarms.push(alarm)
   @stopped.add(alarm.sensor.section)
@@ -141,6 +192,8 @@ fn PaperPath.raise(edit self, alarm: Alarm, index: Size) {
 
 fn PaperPath.hold(edit self, index: Size) {
   require index < @sheets.size
+  proved require not @alarms.is_empty()
+  claim @has_only_held_since(old self) and @sheets[index].is_held()
 
   @sheets[index].hold(@now)
   @stopped = @stopped.union(@sheets[index].possible_sections(@now))
@@ -148,7 +201,11 @@ fn PaperPath.hold(edit self, index: Size) {
 
 // Each sheet that's held stops more sections, which may hold more sheets.
 fn PaperPath.spread_stop(edit self) {
+  proved require not @alarms.is_empty()
+  claim @has_only_held_since(old self) and @is_settled()
+
   loop {
+    invariant @has_only_held_since(old self)
     decreases @sheets.count(sheet => not sheet.is_held())
 
     if @sheets.first() is some(oldest) and oldest.is_held() { @stopped = printer.all_sections }
@@ -165,6 +222,7 @@ fn PaperPath.is_blocked(self, sheet: Transit) -> Bool {
 pub fn PaperPath.take_delivered(edit self) -> Bool {
   claim result == (old @sheets.size > 0 and old @sheets[0].is_delivered(@now))
   claim @sheets.size == old @sheets.size - Int(result)
+  claim if (old self).is_settled() { @is_settled() }
   claim if result {
     old @sheets[0].has_cleared(:exit) and not old @sheets[0].is_held()
   }
@@ -186,6 +244,7 @@ pub fn PaperPath.advance(edit self, pickup: Bool) -> Controls {
   require not pickup or @can_pick_up()
   claim result.pickup == pickup and @sheets.size == old @sheets.size + Int(pickup)
   claim every alarm in @alarms { not result.running.has(alarm.sensor.section) }
+  claim if (old self).is_settled() { @is_safe_under(result) }
 
   if @sheets.is_empty() { @now = 0 }
   if pickup { @sheets.push(Transit.new(@paper, @now)) }

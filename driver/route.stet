@@ -34,6 +34,13 @@ pub fn Leg.end(self, paper: Paper) -> Int {
   left_by_nose + paper.length
 }
 
+// Whether a sheet at this mark has a part in this section. It's in the exit until it's delivered.
+pub spec fn lies_in(paper: Paper, mark: Int, section: Section) -> Bool {
+  any leg: Leg {
+    leg.section == section and leg.start(paper) < mark and (mark < leg.end(paper) or leg == :exit)
+  }
+}
+
 // The flipper reverses as soon as a sheet's trailing edge has cleared its sensor.
 pub fn reversal_mark(paper: Paper) -> Int { gate_mark + Sensor.flipper.offset + paper.length }
 

@@ -4,8 +4,8 @@
 // it that was seen. Each edge has to come within `tolerance` of that reckoning, and also keep the
 // sheet inside its booking.
 
-import ../printer { Paper, Sections, Sensor }
-import ./route { Checkpoint, Leg }
+import ../printer { Paper, Section, Sections, Sensor }
+import ./route { Checkpoint, Leg, lies_in }
 import ./timetable { max_ahead, max_behind }
 
 // How far a sheet may slip between two edges. It also allows for sheets that are cut unevenly.
@@ -124,13 +124,45 @@ fn Transit.reckoned_mark(self, now: Size) -> Int { (@held_at else now) - @picked
 
 pub fn Transit.is_held(self) -> Bool { @held_at is not none }
 
+// Whether it's as it was, except that it may have been stopped just now.
+pub spec fn Transit.is_unmoved_from(self, before: Transit, now: Int) -> Bool {
+  self == before
+    or (@held_at is some(time) and time == now and before == Transit { ..self, held_at: none })
+}
+
 // Gives up on the sheet. The caller has to stop all of its `possible_sections`.
 pub fn Transit.hold(edit self, now: Size) {
   if not @is_held() { @held_at = now }
 }
 
+// The claims below give their own numbers, so that a slip in a constant can't change them too.
+
+// Whether it has a part in this section, if it's within 12 mm of where it's reckoned to be.
+pub spec fn Transit.is_near(self, now: Int, section: Section) -> Bool {
+  any mark: Int {
+    (mark - @mark_at(now)).abs() <= 12 and lies_in(@paper, mark, section)
+  }
+}
+
+// The same, if it may also have stuck at any time since its last edge, or been sent the wrong way.
+pub spec fn Transit.may_lie_in(self, now: Int, section: Section) -> Bool {
+  furthest = @mark_at(now) + 12
+  (any mark: Int {
+    @last_seen - 12 <= mark <= furthest and lies_in(@paper, mark, section)
+  })
+    or (section == :exit and furthest > Leg.flip.start(@paper) and not @has_reached(:flipper_in))
+    or (section == :flipper and furthest > Leg.exit.start(@paper) and not @has_reached(:exit))
+}
+
+// Where it's reckoned to be.
+pub spec fn Transit.mark_at(self, now: Int) -> Int { (@held_at else now) - @picked_at - @drift }
+
 // The sections that have to run for a sheet that's on time to move in the coming tick.
 pub fn Transit.needed_sections(self, now: Size) -> Sections {
+  claim every section: Section {
+    if @is_near(now, section) or @is_near(now + 1, section) { result.has(section) }
+  }
+
   mark = @reckoned_mark(now)
   @sections_between(mark - margin, mark + margin + 1)
 }
@@ -138,6 +170,10 @@ pub fn Transit.needed_sections(self, now: Size) -> Sections {
 // Everywhere that the sheet could be. It may have stuck at any time since its last edge, and if no
 // sensor has seen it since the gate, it may have gone the wrong way.
 pub fn Transit.possible_sections(self, now: Size) -> Sections {
+  claim every section: Section {
+    if @may_lie_in(now, section) { result.has(section) }
+  }
+
   furthest = @reckoned_mark(now) + margin
   var sections = @sections_between(@last_seen - margin, furthest)
   if furthest > Leg.flip.start(@paper) and not @has_reached(:flipper_in) { sections.add(:exit) }
@@ -153,6 +189,12 @@ pub fn Transit.may_have_left(self, now: Size) -> Bool {
 // The sections that have a part of the sheet at any mark from `first` to `last`. It counts as in
 // the exit until it's delivered.
 fn Transit.sections_between(self, first: Int, last: Int) -> Sections {
+  claim every section: Section {
+    every mark in first..=last {
+      if lies_in(@paper, mark, section) { result.has(section) }
+    }
+  }
+
   var sections = printer.no_sections
   for leg in Leg.all {
     if leg.start(@paper) < last and (first < leg.end(@paper) or leg == :exit) {
