@@ -110,6 +110,9 @@ pub fn Driver.tick(edit self) -> Status uses Printer, Renderer {
     every alarm in @path.alarms { not controls.running.has(alarm.sensor.section) }
   }
 
+  // A sheet with a late or overlong pulse is held, in that very tick.
+  claim every sheet in @path.sheets { sheet.is_held() or sheet.is_on_time(@path.now - 1) }
+
   // No sheet is driven into a stopped section, and none that's held is driven at all.
   claim every Printer.drive(controls) returned _ { @path.is_safe_under(controls) }
 

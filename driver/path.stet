@@ -40,6 +40,7 @@ pub type PaperPath {
     every j in 0..i { @sheets[j].picked_at < @sheets[i].picked_at }
   }
 
+  claim every sheet in @sheets { sheet.has_fresh_deadline() }
   claim every alarm in @alarms { @stopped.has(alarm.sensor.section) }
 
   // Wherever a held sheet may be is stopped.
@@ -54,11 +55,13 @@ pub type PaperPath {
     @stopped == printer.no_sections and every sheet in @sheets { not sheet.is_held() }
   }
 
-  claim every method {
-    (old @alarms).is_prefix_of(@alarms) and every section: Section {
-      if old @stopped.has(section) { @stopped.has(section) }
-    }
+  claim every method { @keeps_stops_of(old self) }
+
+spec fn PaperPath.keeps_stops_of(self, before: PaperPath) -> Bool {
+  before.alarms.is_prefix_of(@alarms) and every section: Section {
+    if before.stopped.has(section) { @stopped.has(section) }
   }
+}
 
 // Two sheets are never scheduled into the same stretch of path.
 pub proof fn sheets_never_clash(path: PaperPath, first: Size, second: Size) {
@@ -94,6 +97,26 @@ spec fn PaperPath.is_settled(self) -> Bool {
   every sheet in @sheets { not @is_blocked(sheet) }
 }
 
+spec fn PaperPath.has_alarm_for(self, sheet: Transit) -> Bool {
+  any alarm in @alarms {
+    sheet.deserves(alarm, @now) or (alarm.symptom == :short and sheet.is_over(alarm.sensor))
+  }
+}
+
+// Whether each sheet that has been held since then has raised an alarm of its own.
+spec fn PaperPath.has_held_for_cause_since(self, before: PaperPath) -> Bool {
+  @now == before.now
+    and @sheets.size == before.sheets.size
+    and @keeps_stops_of(before)
+    and every i, sheet in @sheets {
+      if before.sheets[i].is_held() {
+        sheet == before.sheets[i]
+      } else {
+        not sheet.is_held() or @has_alarm_for(sheet)
+      }
+    }
+}
+
 // Whether no sheet has changed, except by being held.
 spec fn PaperPath.has_only_held_since(self, before: PaperPath) -> Bool {
   @now == before.now
@@ -119,11 +142,20 @@ pub fn PaperPath.sense(edit self, covered: Sensors) -> Registered? {
 
   // No sheet goes on past its deadline, and none goes on into a stopped section.
   claim every sheet in @sheets { sheet.overdue(@now) is none }
+  claim every sheet in @sheets { sheet.is_held() or sheet.is_on_time(@now) }
   claim @is_settled()
+
+  // A late or overlong pulse raises its alarm, unless that sheet has just raised another.
+  claim every i, sheet in @sheets {
+    old @sheets[i].is_held() or sheet.is_on_time(@now) or @has_alarm_for(sheet)
+  }
 
   var registered: Registered? = none
   if covered != @covered {
     for sensor in Sensor.all {
+      invariant @has_held_for_cause_since(old self)
+      invariant if registered is some(sheet) { sheet.index < @sheets.size }
+
       if covered.has(sensor) == @covered.has(sensor) or @stopped.has(sensor.section) { continue }
       if not covered.has(sensor) {
         @take_trailing_edge(sensor)
@@ -136,7 +168,7 @@ pub fn PaperPath.sense(edit self, covered: Sensors) -> Registered? {
   }
 
   for index in 0..@sheets.size {
-    invariant @sheets.size == old @sheets.size
+    invariant @has_held_for_cause_since(old self)
     invariant every i in 0..index { @sheets[i].overdue(@now) is none }
 
     if @sheets[index].overdue(@now) is some(alarm) { @raise(alarm, index) }
@@ -147,6 +179,9 @@ pub fn PaperPath.sense(edit self, covered: Sensors) -> Registered? {
 }
 
 fn PaperPath.take_leading_edge(edit self, sensor: Sensor) -> Registered? {
+  claim @has_held_for_cause_since(old self)
+  claim if result is some(registered) { registered.index < @sheets.size }
+
   for index in 0..@sheets.size {
     checkpoint = @sheets[index].arrive(sensor, @now) else continue
     match checkpoint {
@@ -170,7 +205,11 @@ fn PaperPath.take_leading_edge(edit self, sensor: Sensor) -> Registered? {
 }
 
 fn PaperPath.take_trailing_edge(edit self, sensor: Sensor) {
+  claim @has_held_for_cause_since(old self)
+
   for index in 0..@sheets.size {
+    invariant @has_held_for_cause_since(old self)
+
     if not @sheets[index].is_over(sensor) { continue }
     match @sheets[index].depart(sensor, @now) {
       some(:flipper_in) => @flipper = :outward
@@ -184,6 +223,7 @@ fn PaperPath.raise(edit self, alarm: Alarm, index: Size) {
   require index < @sheets.size
   claim @has_only_held_since(old self) and @sheets[index].is_held()
   claim @alarms == old @alarms + [alarm]
+  claim every i, sheet in @sheets { i == index or sheet == old @sheets[i] }
 
   @alarms.push(alarm)
   @stopped.add(alarm.sensor.section)

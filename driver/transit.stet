@@ -109,8 +109,38 @@ fn Transit.next_deadline(self) -> Int {
   mark + min(@drift + tolerance, max_behind)
 }
 
+pub spec fn Transit.has_fresh_deadline(self) -> Bool { @deadline == @next_deadline() }
+
+// Whether an edge that's due at this mark has run out of time. It gets 8 mm more than the last edge
+// implies, and at most 24 mm more than the timetable.
+spec fn Transit.has_missed(self, mark: Int, now: Int) -> Bool {
+  @mark_at(now) >= mark + 8 or @mark_at(now) + @drift >= mark + 24
+}
+
+// Whether one of its pulses is late or overlong, as this alarm says.
+pub spec fn Transit.deserves(self, alarm: Alarm, now: Int) -> Bool {
+  any checkpoint: Checkpoint {
+    checkpoint.sensor == alarm.sensor
+      and if not @has_reached(checkpoint) {
+        alarm.symptom == :late and @has_missed(checkpoint.arrival(@paper), now)
+      } else {
+        alarm.symptom == :overlong
+          and not @has_cleared(checkpoint)
+          and @has_missed(checkpoint.departure(@paper), now)
+      }
+  }
+}
+
+pub spec fn Transit.is_on_time(self, now: Int) -> Bool {
+  every alarm: Alarm { not @deserves(alarm, now) }
+}
+
 // Ask once this tick's edges have been taken in.
 pub fn Transit.overdue(self, now: Size) -> Alarm? {
+  claim if @has_fresh_deadline() {
+    if result is some(alarm) { @deserves(alarm, now) } else { @is_held() or @is_on_time(now) }
+  }
+
   if now - @picked_at < @deadline or @is_held() { return none }
   (_, alarm) = try @next_edge()
   alarm
