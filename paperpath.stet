@@ -105,6 +105,10 @@ pub fn Driver.tick(edit self) -> Status uses Printer, Renderer {
   claim old @queue.delivered <= @queue.delivered <= old @queue.delivered + 1
   claim before Queue.confirm_delivery(_) { PaperPath.take_delivered returned true }
 
+  // The path takes in the printer's own reading, and moves on by one tick.
+  claim before PaperPath.sense(_, covered) { last Printer.covered returned covered }
+  claim PaperPath.sense.calls.size == 1 and PaperPath.advance.calls.size == 1
+
   // A section with an alarm doesn't run, from the very tick in which it's raised.
   claim every Printer.drive(controls) returned _ {
     every alarm in @path.alarms { not controls.running.has(alarm.sensor.section) }

@@ -76,6 +76,27 @@ pub proof fn sheets_never_clash(path: PaperPath, first: Size, second: Size) {
   )
 }
 
+// Nor are two moving sheets ever reckoned to be in the same stretch, or within 20 mm of it.
+pub proof fn sheets_keep_apart(
+  path: PaperPath,
+  first: Size,
+  second: Size,
+  section: Section,
+  offset: Int,
+) {
+  require first < second < path.sheets.size
+  require not path.sheets[first].is_held(), not path.sheets[second].is_held()
+  require path.sheets[first].takes_up(path.now, section, offset)
+  claim not path.sheets[second].takes_up(path.now, section, offset)
+
+  // Each is inside its own booking, and those don't overlap.
+  sheets_never_clash(path, first, second)
+  transit.stays_in_booking(path.sheets[first], path.now, section, offset)
+  if path.sheets[second].takes_up(path.now, section, offset) {
+    transit.stays_in_booking(path.sheets[second], path.now, section, offset)
+  }
+}
+
 // Whether these controls, which led to this state, were safe for every sheet. Wherever a held sheet
 // may be was stopped. Any other had all of its sections running, from where it was to where it is.
 pub spec fn PaperPath.is_safe_under(self, controls: Controls) -> Bool {
@@ -117,6 +138,13 @@ spec fn PaperPath.has_held_for_cause_since(self, before: PaperPath) -> Bool {
     }
 }
 
+// Whether each sheet has changed only as this reading allows.
+spec fn PaperPath.follows(self, before: PaperPath, covered: Sensors) -> Bool {
+  @now == before.now and @sheets.size == before.sheets.size and every i, sheet in @sheets {
+    sheet.follows(before.sheets[i], @now, before.covered, covered)
+  }
+}
+
 // Whether no sheet has changed, except by being held.
 spec fn PaperPath.has_only_held_since(self, before: PaperPath) -> Bool {
   @now == before.now
@@ -140,6 +168,8 @@ pub fn PaperPath.sense(edit self, covered: Sensors) -> Registered? {
   claim @sheets.size == old @sheets.size
   claim if result is some(registered) { registered.index < @sheets.size }
 
+  claim @follows(old self, covered) and @covered == covered
+
   // No sheet goes on past its deadline, and none goes on into a stopped section.
   claim every sheet in @sheets { sheet.overdue(@now) is none }
   claim every sheet in @sheets { sheet.is_held() or sheet.is_on_time(@now) }
@@ -154,6 +184,7 @@ pub fn PaperPath.sense(edit self, covered: Sensors) -> Registered? {
   if covered != @covered {
     for sensor in Sensor.all {
       invariant @has_held_for_cause_since(old self)
+      invariant @follows(old self, covered) and @covered == old @covered
       invariant if registered is some(sheet) { sheet.index < @sheets.size }
 
       if covered.has(sensor) == @covered.has(sensor) or @stopped.has(sensor.section) { continue }
@@ -169,6 +200,7 @@ pub fn PaperPath.sense(edit self, covered: Sensors) -> Registered? {
 
   for index in 0..@sheets.size {
     invariant @has_held_for_cause_since(old self)
+    invariant @follows(old self, covered)
     invariant every i in 0..index { @sheets[i].overdue(@now) is none }
 
     if @sheets[index].overdue(@now) is some(alarm) { @raise(alarm, index) }
@@ -181,6 +213,9 @@ pub fn PaperPath.sense(edit self, covered: Sensors) -> Registered? {
 fn PaperPath.take_leading_edge(edit self, sensor: Sensor) -> Registered? {
   claim @has_held_for_cause_since(old self)
   claim if result is some(registered) { registered.index < @sheets.size }
+  claim every covered: Sensors {
+    if covered.has(sensor) and not @covered.has(sensor) { @follows(old self, covered) }
+  }
 
   for index in 0..@sheets.size {
     checkpoint = @sheets[index].arrive(sensor, @now) else continue
@@ -206,9 +241,15 @@ fn PaperPath.take_leading_edge(edit self, sensor: Sensor) -> Registered? {
 
 fn PaperPath.take_trailing_edge(edit self, sensor: Sensor) {
   claim @has_held_for_cause_since(old self)
+  claim every covered: Sensors {
+    if @covered.has(sensor) and not covered.has(sensor) { @follows(old self, covered) }
+  }
 
   for index in 0..@sheets.size {
     invariant @has_held_for_cause_since(old self)
+    invariant every covered: Sensors {
+      if @covered.has(sensor) and not covered.has(sensor) { @follows(old self, covered) }
+    }
 
     if not @sheets[index].is_over(sensor) { continue }
     match @sheets[index].depart(sensor, @now) {
@@ -262,6 +303,7 @@ fn PaperPath.is_blocked(self, sheet: Transit) -> Bool {
 pub fn PaperPath.take_delivered(edit self) -> Bool {
   claim result == (old @sheets.size > 0 and old @sheets[0].is_delivered(@now))
   claim @sheets.size == old @sheets.size - Int(result)
+  claim @sheets == (old @sheets)[Int(result)..] and @now == old @now
   claim if (old self).is_settled() { @is_settled() }
   claim if result {
     old @sheets[0].has_cleared(:exit) and not old @sheets[0].is_held()
@@ -283,6 +325,11 @@ pub fn PaperPath.can_pick_up(self) -> Bool {
 pub fn PaperPath.advance(edit self, pickup: Bool) -> Controls {
   require not pickup or @can_pick_up()
   claim result.pickup == pickup and @sheets.size == old @sheets.size + Int(pickup)
+
+  // Each sheet gets one tick older, and a new one starts from the paper tray.
+  claim @sheets == old @sheets + if pickup { [Transit.new(@paper, @now - 1)] } else { [] }
+  claim (old @sheets).is_empty() or @now == old @now + 1
+
   claim every alarm in @alarms { not result.running.has(alarm.sensor.section) }
   claim if (old self).is_settled() { @is_safe_under(result) }
 

@@ -41,6 +41,18 @@ pub spec fn lies_in(paper: Paper, mark: Int, section: Section) -> Bool {
   }
 }
 
+// Whether a sheet at this mark is on this millimeter of the path. It takes up the whole flipper.
+pub spec fn covers(paper: Paper, mark: Int, section: Section, offset: Int) -> Bool {
+  1 <= offset <= section.length and any leg: Leg {
+    leg.section == section
+      and if leg == :flip {
+        leg.start(paper) < mark < leg.end(paper)
+      } else {
+        mark - paper.length < leg.start(paper) + offset <= mark
+      }
+  }
+}
+
 // The flipper reverses as soon as a sheet's trailing edge has cleared its sensor.
 pub fn reversal_mark(paper: Paper) -> Int { gate_mark + Sensor.flipper.offset + paper.length }
 
@@ -64,3 +76,15 @@ pub fn Checkpoint.arrival(self, paper: Paper) -> Size {
 
 // The mark at which it uncovers the sensor again.
 pub fn Checkpoint.departure(self, paper: Paper) -> Size { @arrival(paper) + paper.length }
+
+// The marks at which sheets are timed agree with where the sensors are.
+pub proof fn pulses_match_the_route(paper: Paper, checkpoint: Checkpoint) {
+  spec sensor = checkpoint.sensor
+  claim every mark in checkpoint.arrival(paper)..checkpoint.departure(paper) {
+    covers(paper, mark, sensor.section, sensor.offset)
+  }
+
+  claim sensor == :flipper
+    or (not covers(paper, checkpoint.arrival(paper) - 1, sensor.section, sensor.offset)
+      and not covers(paper, checkpoint.departure(paper), sensor.section, sensor.offset))
+}

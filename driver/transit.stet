@@ -4,9 +4,9 @@
 // it that was seen. Each edge has to come within `tolerance` of that reckoning, and also keep the
 // sheet inside its booking.
 
-import ../printer { Paper, Section, Sections, Sensor }
-import ./route { Checkpoint, Leg, lies_in }
-import ./timetable { max_ahead, max_behind }
+import ../printer { Paper, Section, Sections, Sensor, Sensors }
+import ./route { Checkpoint, Leg, covers, lies_in }
+import ./timetable { has_booked, max_ahead, max_behind }
 
 // How far a sheet may slip between two edges. It also allows for sheets that are cut unevenly.
 pub const tolerance = 8
@@ -49,6 +49,8 @@ pub type Transit {
   claim @cleared <= @reached <= checkpoint_count
 
 pub fn Transit.new(paper: Paper, now: Size) -> Transit {
+  claim result.mark_at(now) == 0 and result.last_seen == 0 and result.reached == 0
+
   Transit { paper, picked_at: now, deadline: Checkpoint.feed.arrival(paper) + tolerance }
 }
 
@@ -58,6 +60,67 @@ pub fn Transit.has_cleared(self, checkpoint: Checkpoint) -> Bool { Int(checkpoin
 pub fn Transit.is_over(self, sensor: Sensor) -> Bool {
   Checkpoint.all[@cleared..@reached].any(checkpoint => checkpoint.sensor == sensor)
 }
+
+// Whether it could have come from `before`, as the sensors' reading went from `was` to `covered`.
+pub spec fn Transit.follows(
+  self,
+  before: Transit,
+  now: Int,
+  was: Sensors,
+  covered: Sensors,
+) -> Bool {
+  is_same_sheet = @paper == before.paper and @picked_at == before.picked_at
+  is_newly_held = not before.is_held() and @held_at is some(time) and time == now
+  is_same_sheet
+    and (@held_at == before.held_at or is_newly_held)
+    and @is_reckoned_from_last_edge(before, now)
+    and @passes_only_real_edges(before, now, was, covered)
+}
+
+// A new edge puts the reckoning at that edge's mark, and nothing else changes it.
+spec fn Transit.is_reckoned_from_last_edge(self, before: Transit, now: Int) -> Bool {
+  if @reached == before.reached and @cleared == before.cleared {
+    return @drift == before.drift and @last_seen == before.last_seen
+  }
+
+  @reached >= before.reached
+    and @cleared >= before.cleared
+    and not before.is_held()
+    and @mark_at(now) == @last_seen
+    and any checkpoint: Checkpoint {
+      (@has_just_reached(checkpoint, before) and @last_seen == checkpoint.arrival(@paper))
+        or (@has_just_cleared(checkpoint, before) and @last_seen == checkpoint.departure(@paper))
+    }
+}
+
+// An edge counts only if its sensor has just changed that way, and it's due there.
+spec fn Transit.passes_only_real_edges(
+  self,
+  before: Transit,
+  now: Int,
+  was: Sensors,
+  covered: Sensors,
+) -> Bool {
+  every checkpoint: Checkpoint {
+    sensor = checkpoint.sensor
+    has_come =
+      covered.has(sensor) and not was.has(sensor) and @is_due(checkpoint.arrival(@paper), now)
+    has_gone =
+      was.has(sensor) and not covered.has(sensor) and @is_due(checkpoint.departure(@paper), now)
+    (has_come or not @has_just_reached(checkpoint, before))
+      and (has_gone or not @has_just_cleared(checkpoint, before))
+  }
+}
+
+spec fn Transit.has_just_reached(self, checkpoint: Checkpoint, before: Transit) -> Bool {
+  @has_reached(checkpoint) and not before.has_reached(checkpoint)
+}
+
+spec fn Transit.has_just_cleared(self, checkpoint: Checkpoint, before: Transit) -> Bool {
+  @has_cleared(checkpoint) and not before.has_cleared(checkpoint)
+}
+
+spec fn Transit.is_due(self, mark: Int, now: Int) -> Bool { -6 <= now - @picked_at - mark <= 24 }
 
 // A sensor has just been covered. Returns the checkpoint, if that's this sheet arriving on time.
 pub fn Transit.arrive(edit self, sensor: Sensor, now: Size) -> Checkpoint? {
@@ -182,6 +245,19 @@ pub spec fn Transit.may_lie_in(self, now: Int, section: Section) -> Bool {
   })
     or (section == :exit and furthest > Leg.flip.start(@paper) and not @has_reached(:flipper_in))
     or (section == :flipper and furthest > Leg.exit.start(@paper) and not @has_reached(:exit))
+}
+
+// Whether it's reckoned to be on this millimeter, or would be if it were up to 20 mm further back.
+pub spec fn Transit.takes_up(self, now: Int, section: Section, offset: Int) -> Bool {
+  any mark: Int {
+    0 <= @mark_at(now) - mark <= 20 and covers(@paper, mark, section, offset)
+  }
+}
+
+// A sheet that's moving is always reckoned to be inside its booking.
+pub proof fn stays_in_booking(sheet: Transit, now: Size, section: Section, offset: Int) {
+  require not sheet.is_held(), sheet.takes_up(now, section, offset)
+  claim has_booked(sheet.paper, now - sheet.picked_at, section, offset)
 }
 
 // Where it's reckoned to be.
