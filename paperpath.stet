@@ -10,7 +10,7 @@ import ./driver/jam
 import ./driver/path { PaperPath }
 import ./driver/queue { Queue }
 import ./driver/transit
-import ./printer { Paper, Printer, Sensor }
+import ./printer { Controls, Paper, Printer, Sensor }
 
 pub type Side = queue.Side
 
@@ -56,20 +56,47 @@ CannotResume is Shown {
 pub unique type Driver { queue: Queue, images: Images, path: PaperPath }
   // Sheets are rendered, picked up and delivered in one order, and none gets ahead of a step.
   claim @queue.delivered + @path.sheets.size <= @images.next.serial <= @queue.submitted
+  claim @images.next.position() <= 2 * @queue.submitted
 
-  // Only a tick makes or changes an image.
-  claim every method except [tick] {
+  // It holds an image for each rendered face that's still to be printed, and none that it won't
+  // print.
+  claim every face: Face {
+    if @images.image(face) is none {
+      not @owes(face) or face.position() >= @images.next.position()
+    } else {
+      @owes(face)
+    }
+  }
+
+  // No sheet's pages ever change.
+  claim every method {
+    every serial in @queue.delivered..old @queue.submitted {
+      @queue.sheet(serial) == (old self).queue.sheet(serial)
+    }
+  }
+
+  // Only `render` makes or changes an image.
+  claim every method except [tick, render] {
     every face: Face {
       @images.image(face) is none or @images.image(face) == (old self).images.image(face)
     }
   }
 
-// So the claims on `tick` are about every image that's drawn or printed.
-claim never uses Printer.print except [Driver.tick]
-claim never uses Renderer except [Driver.tick]
+// So the claims on these two are about every image that's drawn or printed.
+claim never uses Printer.print except [Driver.sense_and_print]
+claim never uses Renderer except [Driver.render]
+claim never uses Images.render except [Driver.render]
 
 // The serial number of the sheet that's picked up next. The path has those from `delivered` to it.
 fn Driver.next_sheet(self) -> Int { @queue.delivered + @path.sheets.size }
+
+// Whether this face has a page that's still to be printed.
+spec fn Driver.owes(self, face: Face) -> Bool {
+  index = face.serial - @queue.delivered
+  @queue.delivered <= face.serial < @queue.submitted
+    and @queue.sheet(face.serial).page(face.side) is not none
+    and not (index < @path.sheets.size and @path.sheets[index].has_registered(face.side))
+}
 
 pub fn Driver.new(paper: Paper, image_limit: ImageLimit = default_image_limit) -> Driver {
   claim result.images.limit == image_limit and result.path.paper == paper
@@ -120,6 +147,29 @@ pub fn Driver.tick(edit self) -> Status uses Printer, Renderer {
   // No sheet is driven into a stopped section, and none that's held is driven at all.
   claim every Printer.drive(controls) returned _ { @path.is_safe_under(controls) }
 
+  // No page is skipped or printed twice, so a sheet is confirmed only after all of its pages.
+  claim Printer.print.calls.size <= 1
+  claim every face: Face {
+    if (old self).owes(face) and not @owes(face) {
+      any Printer.print(image) returned _ { (old self).images.image(face) == image }
+    } else {
+      @owes(face) == (old self).owes(face)
+    }
+  }
+
+  @sense_and_print()
+  @confirm_delivery()
+
+  // With both of its images in hand, a sheet never has to wait in the path for the renderer.
+  has_paper = Printer.has_paper()
+  is_ready = @images.is_ready(@next_sheet())
+  Printer.drive(@advance(pickup: is_ready and has_paper and @path.can_pick_up()))
+
+  if @path.alarms.is_empty() { @render() }
+  @status(has_paper)
+}
+
+fn Driver.sense_and_print(edit self) {
   // The engine gets the image that's held for the face that has just reached it.
   claim before Printer.print(image) {
     any PaperPath.sense(_, _) returned some(sheet) {
@@ -128,6 +178,35 @@ pub fn Driver.tick(edit self) -> Status uses Printer, Renderer {
     }
   }
 
+  claim every face: Face {
+    if (old self).owes(face) and not @owes(face) {
+      any Printer.print(image) returned _ { (old self).images.image(face) == image }
+    } else {
+      @owes(face) == (old self).owes(face)
+    }
+  }
+
+  sheet = @path.sense(Printer.covered()) else return
+  face = Face { serial: @queue.delivered + sheet.index, side: sheet.side }
+  if @queue.sheet(face.serial).page(face.side) is not none {
+    @images.spend(face, image => Printer.print(image))
+  }
+}
+
+fn Driver.confirm_delivery(edit self) {
+  claim every face: Face { @owes(face) == (old self).owes(face) }
+
+  if @path.take_delivered() { @queue.confirm_delivery() }
+}
+
+fn Driver.advance(edit self, pickup: Bool) -> Controls {
+  require not pickup or (@images.is_ready(@next_sheet()) and @path.can_pick_up())
+  claim every face: Face { @owes(face) == (old self).owes(face) }
+
+  @path.advance(pickup)
+}
+
+fn Driver.render(edit self) {
   // The renderer is asked for the next face's page, and starts from nothing or its own last work.
   spec drawn = old @images.next
   claim Renderer.render.calls.size <= 1
@@ -141,36 +220,17 @@ pub fn Driver.tick(edit self) -> Status uses Printer, Renderer {
     @images.image(drawn) == image and is_complete == (@images.next != drawn)
   }
 
-  // No other image is made or changed, and no sheet's pages change.
-  claim every serial in @queue.delivered..@queue.submitted {
-    @queue.sheet(serial) == (old self).queue.sheet(serial)
-  }
+  claim Renderer.render called
+    or (@images.image(drawn) == (old self).images.image(drawn)
+      and (@images.next == drawn or not @owes(drawn)))
 
   claim every face: Face {
-    @images.image(face) is none
-      or @images.image(face) == (old self).images.image(face)
-      or (face == drawn and Renderer.render called)
+    face == drawn or @images.image(face) == (old self).images.image(face)
   }
 
-  if @path.sense(Printer.covered()) is some(sheet) {
-    face = Face { serial: @queue.delivered + sheet.index, side: sheet.side }
-    if @queue.sheet(face.serial).page(face.side) is not none {
-      @images.spend(face, image => Printer.print(image))
-    }
-  }
+  claim identical(@queue, old @queue) and identical(@path, old @path)
 
-  if @path.take_delivered() { @queue.confirm_delivery() }
-
-  // With both of its images in hand, a sheet never has to wait in the path for the renderer.
-  has_paper = Printer.has_paper()
-  is_ready = @images.is_ready(@next_sheet())
-  Printer.drive(@path.advance(pickup: is_ready and has_paper and @path.can_pick_up()))
-
-  if @path.alarms.is_empty() {
-    @images.render(@queue, (page, edit image) => Renderer.render(page, edit image))
-  }
-
-  @status(has_paper)
+  @images.render(@queue, (page, edit image) => Renderer.render(page, edit image))
 }
 
 fn Driver.status(self, has_paper: Bool) -> Status {

@@ -67,6 +67,8 @@ pub fn Images.is_ready(self, serial: Int) -> Bool { serial < @next.serial }
 // true once it's complete.
 pub fn Images.render(edit self, queue: Queue, draw: fn(Page, edit List<u8>) -> Bool) {
   require queue.delivered <= @next.serial
+  claim @next == old @next
+    or (old @next.serial < queue.submitted and @next.position() == old @next.position() + 1)
   claim every face: Face { face == old @next or @image(face) == (old self).image(face) }
 
   if @next.serial >= queue.submitted { return }
@@ -101,6 +103,7 @@ fn Images.take_buffer(edit self) -> Size? {
 // Lends out a face's image, and then frees its buffer.
 pub fn Images.spend(edit self, face: Face, print: fn([u8])) {
   require @is_ready(face.serial)
+  proved require @image(face) is not none
   claim @image(face) is none
   claim every other: Face { other == face or @image(other) == (old self).image(other) }
 

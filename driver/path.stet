@@ -145,6 +145,20 @@ spec fn PaperPath.follows(self, before: PaperPath, covered: Sensors) -> Bool {
   }
 }
 
+// Whether `registered` is the one face that has reached the engine since then, or none if none has.
+spec fn PaperPath.is_all_registered_since(
+  self,
+  before: PaperPath,
+  registered: Registered?,
+) -> Bool {
+  @sheets.size == before.sheets.size and every index, sheet in @sheets {
+    every side: Side {
+      is_new = sheet.has_registered(side) and not before.sheets[index].has_registered(side)
+      is_new == (registered is some(face) and face.index == index and face.side == side)
+    }
+  }
+}
+
 // Whether no sheet has changed, except by being held.
 spec fn PaperPath.has_only_held_since(self, before: PaperPath) -> Bool {
   @now == before.now
@@ -169,6 +183,7 @@ pub fn PaperPath.sense(edit self, covered: Sensors) -> Registered? {
   claim if result is some(registered) { registered.index < @sheets.size }
 
   claim @follows(old self, covered) and @covered == covered
+  claim @is_all_registered_since(old self, result)
 
   // No sheet goes on past its deadline, and none goes on into a stopped section.
   claim every sheet in @sheets { sheet.overdue(@now) is none }
@@ -182,7 +197,9 @@ pub fn PaperPath.sense(edit self, covered: Sensors) -> Registered? {
 
   var registered: Registered? = none
   if covered != @covered {
-    for sensor in Sensor.all {
+    for at, sensor in Sensor.all {
+      invariant @is_all_registered_since(old self, registered)
+      invariant registered is none or at > Int(Sensor.registration)
       invariant @has_held_for_cause_since(old self)
       invariant @follows(old self, covered) and @covered == old @covered
       invariant if registered is some(sheet) { sheet.index < @sheets.size }
@@ -201,6 +218,7 @@ pub fn PaperPath.sense(edit self, covered: Sensors) -> Registered? {
   for index in 0..@sheets.size {
     invariant @has_held_for_cause_since(old self)
     invariant @follows(old self, covered)
+    invariant @is_all_registered_since(old self, registered)
     invariant every i in 0..index { @sheets[i].overdue(@now) is none }
 
     if @sheets[index].overdue(@now) is some(alarm) { @raise(alarm, index) }
@@ -213,6 +231,7 @@ pub fn PaperPath.sense(edit self, covered: Sensors) -> Registered? {
 fn PaperPath.take_leading_edge(edit self, sensor: Sensor) -> Registered? {
   claim @has_held_for_cause_since(old self)
   claim if result is some(registered) { registered.index < @sheets.size }
+  claim @is_all_registered_since(old self, result) and (result is none or sensor == :registration)
   claim every covered: Sensors {
     if covered.has(sensor) and not @covered.has(sensor) { @follows(old self, covered) }
   }
@@ -241,12 +260,14 @@ fn PaperPath.take_leading_edge(edit self, sensor: Sensor) -> Registered? {
 
 fn PaperPath.take_trailing_edge(edit self, sensor: Sensor) {
   claim @has_held_for_cause_since(old self)
+  claim @is_all_registered_since(old self, none)
   claim every covered: Sensors {
     if @covered.has(sensor) and not covered.has(sensor) { @follows(old self, covered) }
   }
 
   for index in 0..@sheets.size {
     invariant @has_held_for_cause_since(old self)
+    invariant @is_all_registered_since(old self, none)
     invariant every covered: Sensors {
       if @covered.has(sensor) and not covered.has(sensor) { @follows(old self, covered) }
     }

@@ -5,6 +5,7 @@
 // sheet inside its booking.
 
 import ../printer { Paper, Section, Sections, Sensor, Sensors }
+import ./queue { Side }
 import ./route { Checkpoint, Leg, covers, lies_in }
 import ./timetable { has_booked, max_ahead, max_behind }
 
@@ -56,6 +57,11 @@ pub fn Transit.new(paper: Paper, now: Size) -> Transit {
 
 pub fn Transit.has_reached(self, checkpoint: Checkpoint) -> Bool { Int(checkpoint) < @reached }
 pub fn Transit.has_cleared(self, checkpoint: Checkpoint) -> Bool { Int(checkpoint) < @cleared }
+
+// Whether this side has come to the place where it gets its image.
+pub spec fn Transit.has_registered(self, side: Side) -> Bool {
+  @has_reached(if side == :front { :front_registration } else { :back_registration })
+}
 
 pub fn Transit.is_over(self, sensor: Sensor) -> Bool {
   Checkpoint.all[@cleared..@reached].any(checkpoint => checkpoint.sensor == sensor)
