@@ -10,7 +10,14 @@ import ./driver/jam
 import ./driver/path { PaperPath }
 import ./driver/queue { Queue }
 import ./driver/transit
-import ./printer { Controls, Paper, Printer, Sensor }
+import ./printer { Controls, Paper, Printer, Section, Sensor }
+import ./driver/route
+
+pub type Leg = route.Leg
+
+pub type Checkpoint = route.Checkpoint
+
+pub type Transit = transit.Transit
 
 pub type Side = queue.Side
 
@@ -68,6 +75,13 @@ pub unique type Driver { queue: Queue, images: Images, path: PaperPath }
     }
   }
 
+  claim every method {
+    @images.limit == old @images.limit and @path.paper == old @path.paper
+  }
+  claim every pub method except [tick, resume] {
+    @queue.delivered == old @queue.delivered and identical(@path, old @path)
+  }
+
   // No sheet's pages ever change.
   claim every method {
     every serial in @queue.delivered..old @queue.submitted {
@@ -117,7 +131,20 @@ pub fn Driver.submit(edit self, pages: Int) -> DocumentId fails BadPageCount {
 pub fn Driver.delivered_sheets(self) -> Size { @queue.delivered }
 
 // How many documents are complete. Those with a lower id will never be rendered again.
-pub fn Driver.finished_documents(self) -> Size { @queue.finished_documents }
+pub fn Driver.finished_documents(self) -> Size {
+  claim result
+    == if @queue.delivered < @queue.submitted {
+      @queue.sheet(@queue.delivered).document
+    } else {
+      @queue.documents()
+    }
+
+  claim every serial in @queue.delivered..@queue.submitted {
+    @queue.sheet(serial).document >= result
+  }
+
+  @queue.finished_documents
+}
 
 pub fn Driver.images_held(self) -> Size { @images.held() }
 
@@ -146,6 +173,13 @@ pub fn Driver.tick(edit self) -> Status uses Printer, Renderer {
 
   // No sheet is driven into a stopped section, and none that's held is driven at all.
   claim every Printer.drive(controls) returned _ { @path.is_safe_under(controls) }
+
+  // It's idle only when everything has been delivered, and jammed only when nothing runs.
+  claim if result == :idle { @queue.delivered == @queue.submitted }
+  claim (result == :jammed) == @path.is_jammed()
+  claim every Printer.drive(controls) returned _ {
+    not @path.is_jammed() or every section: Section { not controls.running.has(section) }
+  }
 
   // No page is skipped or printed twice, so a sheet is confirmed only after all of its pages.
   claim Printer.print.calls.size <= 1
@@ -247,9 +281,12 @@ pub fn Driver.jam(self) -> Jam? {
   // It lists just the sheets that were picked up and aren't confirmed.
   claim (result is not none) == @path.is_jammed()
   claim if result is some(report) {
-    report.remove.size == @next_sheet() - @queue.delivered
+    report.delivered_sheets == @queue.delivered
+      and report.alarms == @path.alarms
+      and report.remove.size == @next_sheet() - @queue.delivered
       and every index, listed in report.remove {
         listed.sheet == @queue.sheet(@queue.delivered + index)
+          and listed.describes(@path.sheets[index], @path.now)
       }
   }
 

@@ -2,7 +2,8 @@
 
 import ../printer { Section, Sections }
 import ./path { PaperPath }
-import ./queue { Page, Queue, Sheet }
+import ./queue { Page, Queue, Sheet, Side }
+import ./route { Leg }
 import ./transit { Alarm, Transit }
 
 // A sheet that was picked up and isn't confirmed as delivered. It will be printed again.
@@ -13,6 +14,18 @@ pub data Removal {
   // It's somewhere in these sections, unless it never left the paper tray or it's in the output.
   sections: Sections,
   may_be_in_output_tray: Bool,
+}
+
+// Whether this line agrees with all that the sensors have shown of a sheet.
+pub spec fn Removal.describes(self, transit: Transit, now: Int) -> Bool {
+  opaque
+
+  sides = [Side.front, Side.back].filter(side => transit.has_registered(side))
+  @printed == sides.filter_map(side => @sheet.page(side))
+    and @may_be_in_output_tray == (transit.mark_at(now) + 12 >= Leg.exit.end(transit.paper))
+    and every section: Section {
+      if transit.may_lie_in(now, section) { @sections.has(section) }
+    }
 }
 
 pub data Jam {
@@ -29,7 +42,10 @@ pub fn describe(path: PaperPath, documents: Queue) -> Jam {
   claim result.delivered_sheets == documents.delivered and result.remove.size == path.sheets.size
   claim every index, listed in result.remove {
     listed.sheet == documents.sheet(documents.delivered + index)
+      and listed.describes(path.sheets[index], path.now)
   }
+
+  claim result.alarms == path.alarms
 
   var remove = List<Removal>()
   for index, transit in path.sheets {
@@ -40,6 +56,8 @@ pub fn describe(path: PaperPath, documents: Queue) -> Jam {
 }
 
 fn removal(sheet: Sheet, transit: Transit, now: Size) -> Removal {
+  claim result.sheet == sheet and result.describes(transit, now)
+
   var printed = List<Page>()
   if transit.has_reached(:front_registration) and sheet.page(:front) is some(page) {
     printed.push(page)
@@ -55,6 +73,14 @@ fn removal(sheet: Sheet, transit: Transit, now: Size) -> Removal {
 
 // Where the listed sheets may be, and where any other paper was seen.
 pub fn Jam.sections_to_open(self) -> List<Section> {
+  claim every listed in @remove {
+    every section: Section {
+      if listed.sections.has(section) { result.has(section) }
+    }
+  }
+
+  claim every alarm in @alarms { result.has(alarm.sensor.section) }
+
   Section.all.filter(section => {
     @remove.any(listed => listed.sections.has(section))
       or @alarms.any(alarm => alarm.sensor.section == section)

@@ -7,6 +7,7 @@
 
 import ../printer { Controls, Direction, Gate, Paper, Section, Sections, Sensor, Sensors }
 import ./queue { Side }
+import ./route { Checkpoint }
 import ./timetable { ever_clash, is_on_beat }
 import ./transit { Alarm, Transit }
 
@@ -327,7 +328,9 @@ pub fn PaperPath.take_delivered(edit self) -> Bool {
   claim @sheets == (old @sheets)[Int(result)..] and @now == old @now
   claim if (old self).is_settled() { @is_settled() }
   claim if result {
-    old @sheets[0].has_cleared(:exit) and not old @sheets[0].is_held()
+    old @sheets[0].has_cleared(:exit)
+      and not old @sheets[0].is_held()
+      and old @sheets[0].mark_at(@now) >= Checkpoint.exit.departure(@paper) + 20
   }
 
   oldest = @sheets.first() else return false

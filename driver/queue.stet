@@ -61,8 +61,11 @@ pub type Queue {
   claim @finished_documents + @entries.size <= @submitted
   claim every i in 0..@entries.size { @finished_documents + i <= @entries[i].first }
 
+// How many documents have ever been submitted.
+pub spec fn Queue.documents(self) -> Int { @finished_documents + @entries.size }
+
 pub fn Queue.new() -> Queue {
-  claim result.delivered == 0 and result.submitted == 0
+  claim result.delivered == 0 and result.submitted == 0 and result.documents() == 0
 
   Queue {}
 }
@@ -71,6 +74,10 @@ pub fn Queue.submit(edit self, pages: Int) -> DocumentId fails BadPageCount {
   claim fails == (pages < 1 or Size.of(old @submitted + pages.ceil_div(2)) is none)
   claim @delivered == old @delivered
   claim @submitted == old @submitted + if succeeds { pages.ceil_div(2) } else { 0 }
+
+  // No two documents get the same number.
+  claim @documents() == (old self).documents() + Int(succeeds)
+  claim if succeeds { result == (old self).documents() }
 
   // The document gets new sheets of its own, in order, after all the others.
   claim every serial in @delivered..old @submitted { @sheet(serial) == (old self).sheet(serial) }
@@ -118,6 +125,7 @@ fn Queue.find(self, serial: Int) -> Size {
 pub fn Queue.confirm_delivery(edit self) {
   require @delivered < @submitted
   claim @delivered == old @delivered + 1 and @submitted == old @submitted
+  claim @documents() == (old self).documents()
   claim every serial in @delivered..@submitted { @sheet(serial) == (old self).sheet(serial) }
 
   @delivered += 1
