@@ -75,6 +75,7 @@ pub unique type Driver { queue: Queue, images: Images, path: PaperPath }
     }
   }
 
+  // Its settings are fixed, and only a tick or a resume does anything to the path.
   claim every method {
     @images.limit == old @images.limit and @path.paper == old @path.paper
   }
@@ -254,6 +255,7 @@ fn Driver.render(edit self) {
     @images.image(drawn) == image and is_complete == (@images.next != drawn)
   }
 
+  // Without the renderer, only a blank face is passed over. Nothing else changes.
   claim Renderer.render called
     or (@images.image(drawn) == (old self).images.image(drawn)
       and (@images.next == drawn or not @owes(drawn)))

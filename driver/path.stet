@@ -58,12 +58,6 @@ pub type PaperPath {
 
   claim every method { @keeps_stops_of(old self) }
 
-spec fn PaperPath.keeps_stops_of(self, before: PaperPath) -> Bool {
-  before.alarms.is_prefix_of(@alarms) and every section: Section {
-    if before.stopped.has(section) { @stopped.has(section) }
-  }
-}
-
 // Two sheets are never scheduled into the same stretch of path.
 pub proof fn sheets_never_clash(path: PaperPath, first: Size, second: Size) {
   require first < second < path.sheets.size
@@ -98,75 +92,6 @@ pub proof fn sheets_keep_apart(
   }
 }
 
-// Whether these controls, which led to this state, were safe for every sheet. Wherever a held sheet
-// may be was stopped. Any other had all of its sections running, from where it was to where it is.
-pub spec fn PaperPath.is_safe_under(self, controls: Controls) -> Bool {
-  opaque
-
-  every sheet in @sheets {
-    every section: Section {
-      if sheet.is_held() {
-        if sheet.may_lie_in(@now, section) { not controls.running.has(section) }
-      } else if sheet.is_near(@now - 1, section) or sheet.is_near(@now, section) {
-        controls.running.has(section)
-      }
-    }
-  }
-}
-
-// Whether the stop has spread as far as it has to.
-spec fn PaperPath.is_settled(self) -> Bool {
-  every sheet in @sheets { not @is_blocked(sheet) }
-}
-
-spec fn PaperPath.has_alarm_for(self, sheet: Transit) -> Bool {
-  any alarm in @alarms {
-    sheet.deserves(alarm, @now) or (alarm.symptom == :short and sheet.is_over(alarm.sensor))
-  }
-}
-
-// Whether each sheet that has been held since then has raised an alarm of its own.
-spec fn PaperPath.has_held_for_cause_since(self, before: PaperPath) -> Bool {
-  @now == before.now
-    and @sheets.size == before.sheets.size
-    and @keeps_stops_of(before)
-    and every i, sheet in @sheets {
-      if before.sheets[i].is_held() {
-        sheet == before.sheets[i]
-      } else {
-        not sheet.is_held() or @has_alarm_for(sheet)
-      }
-    }
-}
-
-// Whether each sheet has changed only as this reading allows.
-spec fn PaperPath.follows(self, before: PaperPath, covered: Sensors) -> Bool {
-  @now == before.now and @sheets.size == before.sheets.size and every i, sheet in @sheets {
-    sheet.follows(before.sheets[i], @now, before.covered, covered)
-  }
-}
-
-// Whether `registered` is the one face that has reached the engine since then, or none if none has.
-spec fn PaperPath.is_all_registered_since(
-  self,
-  before: PaperPath,
-  registered: Registered?,
-) -> Bool {
-  @sheets.size == before.sheets.size and every index, sheet in @sheets {
-    every side: Side {
-      is_new = sheet.has_registered(side) and not before.sheets[index].has_registered(side)
-      is_new == (registered is some(face) and face.index == index and face.side == side)
-    }
-  }
-}
-
-// Whether no sheet has changed, except by being held.
-spec fn PaperPath.has_only_held_since(self, before: PaperPath) -> Bool {
-  @now == before.now
-    and @sheets.size == before.sheets.size
-    and every i, sheet in @sheets { sheet.is_unmoved_from(before.sheets[i], @now) }
-}
-
 pub fn PaperPath.new(paper: Paper) -> PaperPath {
   claim result.sheets.is_empty() and result.alarms.is_empty()
 
@@ -183,8 +108,9 @@ pub fn PaperPath.sense(edit self, covered: Sensors) -> Registered? {
   claim @sheets.size == old @sheets.size
   claim if result is some(registered) { registered.index < @sheets.size }
 
+  // It records only what the sensors show, and reports each face that reaches the engine.
   claim @follows(old self, covered) and @covered == covered
-  claim @is_all_registered_since(old self, result)
+  claim @has_registered_only(old self, result)
 
   // No sheet goes on past its deadline, and none goes on into a stopped section.
   claim every sheet in @sheets { sheet.overdue(@now) is none }
@@ -199,7 +125,7 @@ pub fn PaperPath.sense(edit self, covered: Sensors) -> Registered? {
   var registered: Registered? = none
   if covered != @covered {
     for at, sensor in Sensor.all {
-      invariant @is_all_registered_since(old self, registered)
+      invariant @has_registered_only(old self, registered)
       invariant registered is none or at > Int(Sensor.registration)
       invariant @has_held_for_cause_since(old self)
       invariant @follows(old self, covered) and @covered == old @covered
@@ -219,7 +145,7 @@ pub fn PaperPath.sense(edit self, covered: Sensors) -> Registered? {
   for index in 0..@sheets.size {
     invariant @has_held_for_cause_since(old self)
     invariant @follows(old self, covered)
-    invariant @is_all_registered_since(old self, registered)
+    invariant @has_registered_only(old self, registered)
     invariant every i in 0..index { @sheets[i].overdue(@now) is none }
 
     if @sheets[index].overdue(@now) is some(alarm) { @raise(alarm, index) }
@@ -232,7 +158,7 @@ pub fn PaperPath.sense(edit self, covered: Sensors) -> Registered? {
 fn PaperPath.take_leading_edge(edit self, sensor: Sensor) -> Registered? {
   claim @has_held_for_cause_since(old self)
   claim if result is some(registered) { registered.index < @sheets.size }
-  claim @is_all_registered_since(old self, result) and (result is none or sensor == :registration)
+  claim @has_registered_only(old self, result) and (result is none or sensor == :registration)
   claim every covered: Sensors {
     if covered.has(sensor) and not @covered.has(sensor) { @follows(old self, covered) }
   }
@@ -261,14 +187,14 @@ fn PaperPath.take_leading_edge(edit self, sensor: Sensor) -> Registered? {
 
 fn PaperPath.take_trailing_edge(edit self, sensor: Sensor) {
   claim @has_held_for_cause_since(old self)
-  claim @is_all_registered_since(old self, none)
+  claim @has_registered_only(old self, none)
   claim every covered: Sensors {
     if @covered.has(sensor) and not covered.has(sensor) { @follows(old self, covered) }
   }
 
   for index in 0..@sheets.size {
     invariant @has_held_for_cause_since(old self)
-    invariant @is_all_registered_since(old self, none)
+    invariant @has_registered_only(old self, none)
     invariant every covered: Sensors {
       if @covered.has(sensor) and not covered.has(sensor) { @follows(old self, covered) }
     }
@@ -364,4 +290,79 @@ pub fn PaperPath.advance(edit self, pickup: Bool) -> Controls {
   if @is_sweeping() { @sweep_left -= 1 }
   wanted = if is_needed { printer.all_sections } else { printer.no_sections }
   Controls { running: wanted.without(@stopped), pickup, gate: @gate, flipper: @flipper }
+}
+
+// The rest defines the words that the claims use.
+
+// Whether every alarm and every stop from before is still there.
+spec fn PaperPath.keeps_stops_of(self, before: PaperPath) -> Bool {
+  before.alarms.is_prefix_of(@alarms) and every section: Section {
+    if before.stopped.has(section) { @stopped.has(section) }
+  }
+}
+
+// Whether these controls, which led to this state, were safe for every sheet. Wherever a held sheet
+// may be was stopped. Any other had all of its sections running, from where it was to where it is.
+pub spec fn PaperPath.is_safe_under(self, controls: Controls) -> Bool {
+  opaque
+
+  every sheet in @sheets {
+    every section: Section {
+      if sheet.is_held() {
+        if sheet.may_lie_in(@now, section) { not controls.running.has(section) }
+      } else if sheet.is_near(@now - 1, section) or sheet.is_near(@now, section) {
+        controls.running.has(section)
+      }
+    }
+  }
+}
+
+// Whether the stop has spread as far as it has to.
+spec fn PaperPath.is_settled(self) -> Bool {
+  every sheet in @sheets { not @is_blocked(sheet) }
+}
+
+// Whether there's an alarm about one of this sheet's own pulses.
+spec fn PaperPath.has_alarm_for(self, sheet: Transit) -> Bool {
+  any alarm in @alarms {
+    sheet.deserves(alarm, @now) or (alarm.symptom == :short and sheet.is_over(alarm.sensor))
+  }
+}
+
+// Whether each sheet that has been held since then has raised an alarm of its own.
+spec fn PaperPath.has_held_for_cause_since(self, before: PaperPath) -> Bool {
+  @now == before.now
+    and @sheets.size == before.sheets.size
+    and @keeps_stops_of(before)
+    and every i, sheet in @sheets {
+      if before.sheets[i].is_held() {
+        sheet == before.sheets[i]
+      } else {
+        not sheet.is_held() or @has_alarm_for(sheet)
+      }
+    }
+}
+
+// Whether each sheet has changed only as this reading allows.
+spec fn PaperPath.follows(self, before: PaperPath, covered: Sensors) -> Bool {
+  @now == before.now and @sheets.size == before.sheets.size and every i, sheet in @sheets {
+    sheet.follows(before.sheets[i], @now, before.covered, covered)
+  }
+}
+
+// Whether `registered` is the one face that has reached the engine since then, or none if none has.
+spec fn PaperPath.has_registered_only(self, before: PaperPath, registered: Registered?) -> Bool {
+  @sheets.size == before.sheets.size and every index, sheet in @sheets {
+    every side: Side {
+      is_new = sheet.has_registered(side) and not before.sheets[index].has_registered(side)
+      is_new == (registered is some(face) and face.index == index and face.side == side)
+    }
+  }
+}
+
+// Whether no sheet has changed, except by being held.
+spec fn PaperPath.has_only_held_since(self, before: PaperPath) -> Bool {
+  @now == before.now
+    and @sheets.size == before.sheets.size
+    and every i, sheet in @sheets { sheet.is_unmoved_from(before.sheets[i], @now) }
 }

@@ -58,13 +58,138 @@ pub fn Transit.new(paper: Paper, now: Size) -> Transit {
 pub fn Transit.has_reached(self, checkpoint: Checkpoint) -> Bool { Int(checkpoint) < @reached }
 pub fn Transit.has_cleared(self, checkpoint: Checkpoint) -> Bool { Int(checkpoint) < @cleared }
 
+pub fn Transit.is_over(self, sensor: Sensor) -> Bool {
+  Checkpoint.all[@cleared..@reached].any(checkpoint => checkpoint.sensor == sensor)
+}
+
+// A sensor has just been covered. Returns the checkpoint, if that's this sheet arriving on time.
+pub fn Transit.arrive(edit self, sensor: Sensor, now: Size) -> Checkpoint? {
+  checkpoint = try Checkpoint.all.get(@reached)
+  if checkpoint.sensor != sensor or not @take_fix(checkpoint.arrival(@paper), now) { return none }
+  @reached += 1
+  @deadline = @next_deadline()
+  checkpoint
+}
+
+// A sensor has just been uncovered. Returns the checkpoint, if that's this sheet leaving on time.
+pub fn Transit.depart(edit self, sensor: Sensor, now: Size) -> Checkpoint? {
+  if @cleared == @reached { return none }
+  checkpoint = Checkpoint.all[@cleared]
+  if checkpoint.sensor != sensor or not @take_fix(checkpoint.departure(@paper), now) { return none }
+  @cleared += 1
+  @deadline = @next_deadline()
+  checkpoint
+}
+
+// Corrects the reckoning to this mark, if the sheet could be there now.
+fn Transit.take_fix(edit self, mark: Size, now: Size) -> Bool {
+  drift = now - @picked_at - mark
+  if @is_held() or (drift - @drift).abs() > tolerance { return false }
+  if drift < -max_ahead or drift > max_behind { return false }
+  (@last_seen, @drift) = (mark, drift)
+  true
+}
+
+// The next edge that's due: its mark, and the alarm if it doesn't come.
+fn Transit.next_edge(self) -> (Size, Alarm)? {
+  var next: (Size, Alarm)? = none
+  if Checkpoint.all.get(@reached) is some(ahead) {
+    next = (ahead.arrival(@paper), Alarm { sensor: ahead.sensor, symptom: :late })
+  }
+
+  if @cleared < @reached {
+    over = Checkpoint.all[@cleared]
+    mark = over.departure(@paper)
+    if next is some((arrival, _)) and arrival < mark { return next }
+    next = (mark, Alarm { sensor: over.sensor, symptom: :overlong })
+  }
+
+  next
+}
+
+fn Transit.next_deadline(self) -> Int {
+  (mark, _) = @next_edge() else return Checkpoint.exit.departure(@paper) + @drift + run_out
+  mark + min(@drift + tolerance, max_behind)
+}
+
+// Ask once this tick's edges have been taken in.
+pub fn Transit.overdue(self, now: Size) -> Alarm? {
+  claim if @has_fresh_deadline() {
+    if result is some(alarm) { @deserves(alarm, now) } else { @is_held() or @is_on_time(now) }
+  }
+
+  if now - @picked_at < @deadline or @is_held() { return none }
+  (_, alarm) = try @next_edge()
+  alarm
+}
+
+pub fn Transit.is_delivered(self, now: Size) -> Bool {
+  @has_cleared(:exit) and not @is_held() and now - @picked_at >= @deadline
+}
+
+fn Transit.reckoned_mark(self, now: Size) -> Int { (@held_at else now) - @picked_at - @drift }
+
+pub fn Transit.is_held(self) -> Bool { @held_at is not none }
+
+// Gives up on the sheet. The caller has to stop all of its `possible_sections`.
+pub fn Transit.hold(edit self, now: Size) {
+  if not @is_held() { @held_at = now }
+}
+
+// The sections that have to run for a sheet that's on time to move in the coming tick.
+pub fn Transit.needed_sections(self, now: Size) -> Sections {
+  claim every section: Section {
+    if @is_near(now, section) or @is_near(now + 1, section) { result.has(section) }
+  }
+
+  mark = @reckoned_mark(now)
+  @sections_between(mark - margin, mark + margin + 1)
+}
+
+// Everywhere that the sheet could be. It may have stuck at any time since its last edge, and if no
+// sensor has seen it since the gate, it may have gone the wrong way.
+pub fn Transit.possible_sections(self, now: Size) -> Sections {
+  claim every section: Section {
+    if @may_lie_in(now, section) { result.has(section) }
+  }
+
+  furthest = @reckoned_mark(now) + margin
+  var sections = @sections_between(@last_seen - margin, furthest)
+  if furthest > Leg.flip.start(@paper) and not @has_reached(:flipper_in) { sections.add(:exit) }
+  if furthest > Leg.exit.start(@paper) and not @has_reached(:exit) { sections.add(:flipper) }
+  sections
+}
+
+// Whether the sheet could have dropped into the output tray, confirmed or not.
+pub fn Transit.may_have_left(self, now: Size) -> Bool {
+  @reckoned_mark(now) + margin >= Leg.exit.end(@paper)
+}
+
+// The sections that have a part of the sheet at any mark from `first` to `last`. It counts as in
+// the exit until it's delivered.
+fn Transit.sections_between(self, first: Int, last: Int) -> Sections {
+  claim every section: Section {
+    every mark in first..=last {
+      if lies_in(@paper, mark, section) { result.has(section) }
+    }
+  }
+
+  var sections = printer.no_sections
+  for leg in Leg.all {
+    if leg.start(@paper) < last and (first < leg.end(@paper) or leg == :exit) {
+      sections.add(leg.section)
+    }
+  }
+
+  sections
+}
+
+// The rest is for the claims. It gives its own numbers, so that a slip in a constant above can't
+// change the claims too.
+
 // Whether this side has come to the place where it gets its image.
 pub spec fn Transit.has_registered(self, side: Side) -> Bool {
   @has_reached(if side == :front { :front_registration } else { :back_registration })
-}
-
-pub fn Transit.is_over(self, sensor: Sensor) -> Bool {
-  Checkpoint.all[@cleared..@reached].any(checkpoint => checkpoint.sensor == sensor)
 }
 
 // Whether it could have come from `before`, as the sensors' reading went from `was` to `covered`.
@@ -128,56 +253,6 @@ spec fn Transit.has_just_cleared(self, checkpoint: Checkpoint, before: Transit) 
 
 spec fn Transit.is_due(self, mark: Int, now: Int) -> Bool { -6 <= now - @picked_at - mark <= 24 }
 
-// A sensor has just been covered. Returns the checkpoint, if that's this sheet arriving on time.
-pub fn Transit.arrive(edit self, sensor: Sensor, now: Size) -> Checkpoint? {
-  checkpoint = try Checkpoint.all.get(@reached)
-  if checkpoint.sensor != sensor or not @take_fix(checkpoint.arrival(@paper), now) { return none }
-  @reached += 1
-  @deadline = @next_deadline()
-  checkpoint
-}
-
-// A sensor has just been uncovered. Returns the checkpoint, if that's this sheet leaving on time.
-pub fn Transit.depart(edit self, sensor: Sensor, now: Size) -> Checkpoint? {
-  if @cleared == @reached { return none }
-  checkpoint = Checkpoint.all[@cleared]
-  if checkpoint.sensor != sensor or not @take_fix(checkpoint.departure(@paper), now) { return none }
-  @cleared += 1
-  @deadline = @next_deadline()
-  checkpoint
-}
-
-// Corrects the reckoning to this mark, if the sheet could be there now.
-fn Transit.take_fix(edit self, mark: Size, now: Size) -> Bool {
-  drift = now - @picked_at - mark
-  if @is_held() or (drift - @drift).abs() > tolerance { return false }
-  if drift < -max_ahead or drift > max_behind { return false }
-  (@last_seen, @drift) = (mark, drift)
-  true
-}
-
-// The next edge that's due: its mark, and the alarm if it doesn't come.
-fn Transit.next_edge(self) -> (Size, Alarm)? {
-  var next: (Size, Alarm)? = none
-  if Checkpoint.all.get(@reached) is some(ahead) {
-    next = (ahead.arrival(@paper), Alarm { sensor: ahead.sensor, symptom: :late })
-  }
-
-  if @cleared < @reached {
-    over = Checkpoint.all[@cleared]
-    mark = over.departure(@paper)
-    if next is some((arrival, _)) and arrival < mark { return next }
-    next = (mark, Alarm { sensor: over.sensor, symptom: :overlong })
-  }
-
-  next
-}
-
-fn Transit.next_deadline(self) -> Int {
-  (mark, _) = @next_edge() else return Checkpoint.exit.departure(@paper) + @drift + run_out
-  mark + min(@drift + tolerance, max_behind)
-}
-
 pub spec fn Transit.has_fresh_deadline(self) -> Bool { @deadline == @next_deadline() }
 
 // Whether an edge that's due at this mark has run out of time. It gets 8 mm more than the last edge
@@ -204,37 +279,11 @@ pub spec fn Transit.is_on_time(self, now: Int) -> Bool {
   every alarm: Alarm { not @deserves(alarm, now) }
 }
 
-// Ask once this tick's edges have been taken in.
-pub fn Transit.overdue(self, now: Size) -> Alarm? {
-  claim if @has_fresh_deadline() {
-    if result is some(alarm) { @deserves(alarm, now) } else { @is_held() or @is_on_time(now) }
-  }
-
-  if now - @picked_at < @deadline or @is_held() { return none }
-  (_, alarm) = try @next_edge()
-  alarm
-}
-
-pub fn Transit.is_delivered(self, now: Size) -> Bool {
-  @has_cleared(:exit) and not @is_held() and now - @picked_at >= @deadline
-}
-
-fn Transit.reckoned_mark(self, now: Size) -> Int { (@held_at else now) - @picked_at - @drift }
-
-pub fn Transit.is_held(self) -> Bool { @held_at is not none }
-
 // Whether it's as it was, except that it may have been stopped just now.
 pub spec fn Transit.is_unmoved_from(self, before: Transit, now: Int) -> Bool {
   self == before
     or (@held_at is some(time) and time == now and before == Transit { ..self, held_at: none })
 }
-
-// Gives up on the sheet. The caller has to stop all of its `possible_sections`.
-pub fn Transit.hold(edit self, now: Size) {
-  if not @is_held() { @held_at = now }
-}
-
-// The claims below give their own numbers, so that a slip in a constant can't change them too.
 
 // Whether it has a part in this section, if it's within 12 mm of where it's reckoned to be.
 pub spec fn Transit.is_near(self, now: Int, section: Section) -> Bool {
@@ -268,51 +317,3 @@ pub proof fn stays_in_booking(sheet: Transit, now: Size, section: Section, offse
 
 // Where it's reckoned to be.
 pub spec fn Transit.mark_at(self, now: Int) -> Int { (@held_at else now) - @picked_at - @drift }
-
-// The sections that have to run for a sheet that's on time to move in the coming tick.
-pub fn Transit.needed_sections(self, now: Size) -> Sections {
-  claim every section: Section {
-    if @is_near(now, section) or @is_near(now + 1, section) { result.has(section) }
-  }
-
-  mark = @reckoned_mark(now)
-  @sections_between(mark - margin, mark + margin + 1)
-}
-
-// Everywhere that the sheet could be. It may have stuck at any time since its last edge, and if no
-// sensor has seen it since the gate, it may have gone the wrong way.
-pub fn Transit.possible_sections(self, now: Size) -> Sections {
-  claim every section: Section {
-    if @may_lie_in(now, section) { result.has(section) }
-  }
-
-  furthest = @reckoned_mark(now) + margin
-  var sections = @sections_between(@last_seen - margin, furthest)
-  if furthest > Leg.flip.start(@paper) and not @has_reached(:flipper_in) { sections.add(:exit) }
-  if furthest > Leg.exit.start(@paper) and not @has_reached(:exit) { sections.add(:flipper) }
-  sections
-}
-
-// Whether the sheet could have dropped into the output tray, confirmed or not.
-pub fn Transit.may_have_left(self, now: Size) -> Bool {
-  @reckoned_mark(now) + margin >= Leg.exit.end(@paper)
-}
-
-// The sections that have a part of the sheet at any mark from `first` to `last`. It counts as in
-// the exit until it's delivered.
-fn Transit.sections_between(self, first: Int, last: Int) -> Sections {
-  claim every section: Section {
-    every mark in first..=last {
-      if lies_in(@paper, mark, section) { result.has(section) }
-    }
-  }
-
-  var sections = printer.no_sections
-  for leg in Leg.all {
-    if leg.start(@paper) < last and (first < leg.end(@paper) or leg == :exit) {
-      sections.add(leg.section)
-    }
-  }
-
-  sections
-}
