@@ -127,9 +127,7 @@ pub fn PaperPath.sense(edit self, covered: Sensors) -> Registered? {
     for at, sensor in Sensor.all {
       invariant @has_registered_only(old self, registered)
       invariant registered is none or at > Int(Sensor.registration)
-      invariant @has_held_for_cause_since(old self)
       invariant @follows(old self, covered) and @covered == old @covered
-      invariant if registered is some(sheet) { sheet.index < @sheets.size }
 
       if covered.has(sensor) == @covered.has(sensor) or @stopped.has(sensor.section) { continue }
       if not covered.has(sensor) {
@@ -144,8 +142,8 @@ pub fn PaperPath.sense(edit self, covered: Sensors) -> Registered? {
 
   for index in 0..@sheets.size {
     invariant @has_held_for_cause_since(old self)
-    invariant @follows(old self, covered)
-    invariant @has_registered_only(old self, registered)
+
+    // A sheet that raises an alarm is held, and so is no longer overdue.
     invariant every i in 0..index { @sheets[i].overdue(@now) is none }
 
     if @sheets[index].overdue(@now) is some(alarm) { @raise(alarm, index) }
@@ -194,7 +192,6 @@ fn PaperPath.take_trailing_edge(edit self, sensor: Sensor) {
 
   for index in 0..@sheets.size {
     invariant @has_held_for_cause_since(old self)
-    invariant @has_registered_only(old self, none)
     invariant every covered: Sensors {
       if @covered.has(sensor) and not covered.has(sensor) { @follows(old self, covered) }
     }
@@ -234,7 +231,6 @@ fn PaperPath.spread_stop(edit self) {
   claim @has_only_held_since(old self) and @is_settled()
 
   loop {
-    invariant @has_only_held_since(old self)
     decreases @sheets.count(sheet => not sheet.is_held())
 
     if @sheets.first() is some(oldest) and oldest.is_held() { @stopped = printer.all_sections }
