@@ -303,6 +303,7 @@ pub fn Driver.resume(edit self) fails CannotResume uses Printer {
   claim if succeeds {
     @next_sheet() == @queue.delivered
       and @images.next == Face { serial: @queue.delivered, side: :front }
+      and every face: Face { @images.image(face) is none }
   } else {
     identical(@path, old @path) and identical(@images, old @images)
   }
