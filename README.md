@@ -73,29 +73,71 @@ the driver about 30 ns. With the simulator, 5,000 documents and 1,000 jams take 
 
 ## What's proved
 
+The proofs are about what the driver is told and what it commands. It *reckons* where a sheet is from
+the last edge that a sensor showed, and *holds* a sheet that it has given up on. That real paper is
+where the driver reckons is only tested.
+
+**Pages**
+- Each document gets a new number and sheets of its own, after those of all earlier ones. A sheet's
+  front and back are assigned consecutive pages of one document.
+- The renderer begins each page on an empty image, and nothing else changes that image.
+- When a sheet's face reaches the registration sensor, the engine gets exactly the image that the
+  renderer finished for that face's page. That image is always there, and nothing else is printed.
+- Between one resume and the next, no page is printed twice. No sheet is confirmed until all of its
+  pages have been sent to the engine.
+- The driver never has more image buffers than its limit.
+
+**The path**
 - No two sheets in the path ever have the same millimeter booked at once, or the flipper. A booking
   allows for a sheet being 24 mm behind or 6 mm ahead, with 20 mm to spare.
-- Each document gets sheets of its own, after those of all earlier ones. A sheet's front and back
-  are assigned consecutive pages of one document.
-- Each pickup is of the next sheet. Sheets are confirmed one at a time, and only when the oldest is
-  recorded as having cleared the exit sensor without being stopped.
-- A section doesn't run while one of its sensors has an alarm, starting with the tick that raises it.
-- The list after a jam has exactly the sheets that were picked up and not confirmed. Resuming goes
-  back to the first of them, and a refused resume changes nothing.
-- The driver never has more image buffers than its limit.
-- The driver has no index out of range, and no overflow except in a counter.
+- A moving sheet is always reckoned to be inside its booking, so any two are reckoned to be at least
+  20 mm apart along their route.
+- An edge counts only if its sensor has just changed that way, while that sheet is due there.
+
+**Stops**
+- A late or overlong pulse holds its sheet in that tick, and raises an alarm at one of the sensors
+  where that sheet's pulse is bad. A section doesn't run while one of its sensors has an alarm.
+- No section runs in which a held sheet may be. That allows for it having stuck at any time since
+  its last edge, or gone the wrong way at the gate.
+- Any other sheet has every section running that's within 12 mm of it, so none is driven into a
+  stopped one. Nothing runs while the status is `jammed`.
+
+**Delivery and jams**
+- Each pickup is of the next sheet. Sheets are confirmed one at a time, and only when the oldest has
+  cleared the exit sensor and run 20 mm further without being held. The status is `idle` only once
+  every sheet is confirmed.
+- The list after a jam has exactly the sheets that were picked up and not confirmed. Each line has
+  the pages that were sent for its sheet, and every section in which it may be.
+- Resuming goes back to the first of them, and a refused resume changes nothing.
+
+The driver also has no index out of range, and no overflow except in a counter.
 
 ## What's only tested
 
-These are tested against the simulator, which knows where each sheet really is.
+These are tested against the simulator, which knows where each sheet really is. It counts any harm
+to a sheet as the driver's mistake, unless a fault has put that sheet, or the one that it hit, where
+no driver could know. A slip of up to 10 mm is no excuse.
 
-- The right image lands on the right face, and every job finishes, in order and at full speed. That
-  an image is there when its sheet arrives is also checked at run time, by a panic.
-- The bookings match the real path, so that no sheet collides, tears or is caught in the gate.
-- A bad pulse raises its alarm, the stop spreads in time, and the sheets ahead of it finish.
-- The list is right about where each sheet is, and what's printed on it.
-- The output is right after each kind of fault at several stages of a job, and after random mixes of
-  faults with worn rollers and an operator who leaves sheets in the path.
+- Every job finishes, in order and at full speed, and a healthy printer raises no alarm.
+- The reckoning matches the real path, and the gate and the flipper move in time. So each image
+  lands on its face, and no sheet collides, tears or is caught in the gate.
+- A short or unexpected pulse raises its alarm. A stop spreads no further than it has to, and the
+  sheets ahead of it finish.
+- The empty run finds a sheet that was left in the path.
+- The wording of the list.
+- The output is right, no sheet is harmed, and each line of each list is true of its own sheet. That's
+  checked after each kind of fault at several stages of a job, after random mixes of faults with worn
+  rollers and an operator who leaves sheets in the path, and over 5,000 documents.
 
-Timing can't reveal a double feed whose sheets overlap almost exactly, or an unconfirmed sheet that
-the operator leaves in the output tray. NOTES.md starts with both.
+## What timing can't reveal
+
+NOTES.md starts with these, and says what each can do.
+
+- A double feed whose sheets overlap almost exactly.
+- An unconfirmed sheet that the operator leaves in the output tray.
+- A sensor that fails just when a stalled or misdirected sheet's edge is due there. At the exit, that
+  can confirm a sheet that never reached the tray. The random mixes leave out faults at such moments.
+- A sheet that the operator leaves in and the empty run misses. The random mixes then judge the
+  output and the harm, but not the next list.
+
+tests/fooled_sensors.tests has the last two.
