@@ -2,7 +2,9 @@
 // finished documents out of it.
 
 import paperpath { Driver }
-import ../simulator { Printed }
+import ../driver/route { Checkpoint }
+import ../printer { Paper }
+import ../simulator { Fault, Printed }
 import ./audit { label }
 import ./bench { Bench }
 
@@ -30,4 +32,28 @@ test "clearing a jam takes the listed sheet out of a tray that was emptied earli
   bench.printer.trim_output(0)
   bench.print_through_jam_at_exit()
   expect bench.printer.output == [Printed { front: label(1, 1) }]
+}
+
+// The jam comes as the second sheet leaves: before it lands, before it's confirmed, or just after.
+test "each sheet is handed over once, whatever the tray held and whenever it was emptied" {
+  set_time_limit(120s)
+  paper = each(Paper.all)
+  var bench = Bench.new(paper, each([], [1], [4, 3])), collected = List<Printed>()
+  bench.expect_to_finish()
+  (bench.driver, bench.documents) = (Driver.new(paper), 0)
+  bench.submit(5)
+  bench.run_to_mark(Checkpoint.exit.departure(paper) + 100)
+  if each(false, true) {
+    collected = bench.printer.output
+    bench.printer.trim_output(0)
+  }
+
+  second_pickup = bench.pickup_times[bench.pickup_times.size - 2]
+  lands_at = second_pickup + Checkpoint.exit.departure(paper)
+  bench.run_for(lands_at + each(-30, -1, 0, 19, 20) - bench.printer.ticks)
+  bench.printer.inject(each(Fault.blocked_sensor(:exit), Fault.flicker(:feed)))
+  bench.printer.clear_jam(bench.run_to_jam())
+  bench.resume()
+  expect bench.run() == :idle
+  expect collected + bench.printer.output == bench.wanted
 }
