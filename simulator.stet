@@ -114,6 +114,8 @@ pub type Simulator {
   pub readonly ticks: Size = 0,
   // How often the pickup roller has turned, whether or not it took a sheet.
   pub readonly pickups: Size = 0,
+  // Which pickup brought in each sheet of `output`.
+  output_pickups: List<Size> = [],
   path: List<Sheet> = [],
   swing_left: Size = 0,
   gate: Gate = :to_exit,
@@ -151,12 +153,22 @@ pub fn Simulator.empty_section(edit self, section: Section) {
 }
 
 // Takes off whatever lies on top of this many sheets in the output tray.
-pub fn Simulator.trim_output(edit self, sheets: Size) { @output.truncate(sheets) }
+pub fn Simulator.trim_output(edit self, sheets: Size) {
+  @output.truncate(sheets)
+  @output_pickups.truncate(sheets)
+}
 
 // Does what the driver's list asks of an operator, and no more, and repairs the faults.
 pub fn Simulator.clear_jam(edit self, jam: Jam) {
   for section in jam.sections_to_open() { @empty_section(section) }
-  if jam.remove.any(listed => listed.may_be_in_output_tray) { @trim_output(jam.delivered_sheets) }
+  for line, listed in jam.remove {
+    // The lines are for the latest pickups, in order.
+    pickup = @pickups - jam.remove.size + line
+    while listed.may_be_in_output_tray and @output_pickups.last() == pickup {
+      @trim_output(@output.size - 1)
+    }
+  }
+
   for edit sheet in @path { sheet.is_left_behind = true }
   @repair()
 }
@@ -217,6 +229,8 @@ fn Simulator.stack(edit self, take sheet: Sheet) {
   } else {
     @output.push(sheet.printed)
   }
+
+  @output_pickups.grow_to(@output.size, sheet.pickup)
 }
 
 // Uses up the first waiting fault of this kind.

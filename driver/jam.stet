@@ -32,8 +32,8 @@ pub data Jam {
   // In the order that they were raised, so the first is nearest to the cause.
   alarms: List<Alarm>,
   remove: List<Removal>,
-  // How many sheets are confirmed, since the driver was made. Any more in the output tray have to
-  // come out.
+  // How many sheets are confirmed, since the driver was made. It isn't how many to leave in the
+  // output tray, which may hold an earlier job or have been emptied. Go by `remove` for that.
   delivered_sheets: Size,
 }
 

@@ -34,6 +34,13 @@ test "clearing a jam takes the listed sheet out of a tray that was emptied earli
   expect bench.printer.output == [Printed { front: label(1, 1) }]
 }
 
+test "two sheets that land as one are taken out as one" {
+  var bench = Bench.new(:a4, [])
+  bench.printer.inject(:double_feed(0))
+  bench.print_through_jam_at_exit()
+  expect bench.printer.output == [Printed { front: label(0, 1) }]
+}
+
 // The jam comes as the second sheet leaves: before it lands, before it's confirmed, or just after.
 test "each sheet is handed over once, whatever the tray held and whenever it was emptied" {
   set_time_limit(120s)
