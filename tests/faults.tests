@@ -1,10 +1,10 @@
 // Breaks the printer in every way, at every stage of a job, and checks each of the driver's lists
 // against where the sheets really are.
 
-import paperpath { Jam, Removal }
+import paperpath { Driver, Jam, Removal }
 import random
 import ../driver/route { Checkpoint }
-import ../printer { Paper, Section, Sensor }
+import ../printer { Paper, Printer, Section, Sensor }
 import ../simulator { Fault, Printed }
 import ./audit { label, labels }
 import ./bench { Bench }
@@ -136,6 +136,25 @@ test "so do faults among slips that raise no alarm" (paper: Paper, seed: Int) {
   }
 
   weather(paper, seed, faults)
+}
+
+test "the list names every section whose sensor shows paper" (paper: Paper, seed: Int) {
+  set_time_limit(120s)
+  var rng = random.new(seed), bench = Bench.new(paper, [12])
+  bench.run_for(rng.below(5000))
+  if rng.chance(0.5) { bench.driver = Driver.new(paper) }
+
+  // They all strike in the same tick.
+  faults = every_fault()
+  for _ in 0..rng.below(9) { bench.printer.inject(faults[rng.below(faults.size)]) }
+
+  loop {
+    covered = with Printer = edit bench.printer { Printer.covered() }
+    if bench.tick() == :idle { return }
+    jam = bench.driver.jam() else continue
+    for sensor in covered.list() { expect jam.sections_to_open().has(sensor.section) }
+    return
+  }
 }
 
 // A long search found this: the sheet used to be swept into the output tray, and printed again too.
