@@ -169,6 +169,9 @@ pub fn Driver.tick(edit self) -> Status uses Printer, Renderer {
     every alarm in @path.alarms { not controls.running.has(alarm.sensor.section) }
   }
 
+  // An alarm about an unexpected pulse stops everything at once.
+  claim every alarm in @path.alarms { alarm.symptom != :unexpected or result == :jammed }
+
   // A sheet with a late or overlong pulse is held, in that very tick.
   claim every sheet in @path.sheets { sheet.is_held() or sheet.is_on_time(@path.now - 1) }
 

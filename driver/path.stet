@@ -116,6 +116,7 @@ pub fn PaperPath.sense(edit self, covered: Sensors) -> Registered? {
   claim every sheet in @sheets { sheet.overdue(@now) is none }
   claim every sheet in @sheets { sheet.is_held() or sheet.is_on_time(@now) }
   claim @is_settled()
+  claim every alarm in @alarms { alarm.symptom != :unexpected or @is_jammed() }
 
   // A late or overlong pulse raises its alarm, unless that sheet has just raised another.
   claim every i, sheet in @sheets {
@@ -177,9 +178,9 @@ fn PaperPath.take_leading_edge(edit self, sensor: Sensor) -> Registered? {
     return none
   }
 
-  // There's no telling where the rest of this paper lies, or whose it is.
+  // The rest of the path stops in `spread_stop`, once its sensors have been looked at too.
   @alarms.push(Alarm { sensor, symptom: :unexpected })
-  @stopped = printer.all_sections
+  @stopped.add(sensor.section)
   none
 }
 
@@ -229,10 +230,13 @@ fn PaperPath.hold(edit self, index: Size) {
 fn PaperPath.spread_stop(edit self) {
   proved require not @alarms.is_empty()
   claim @has_only_held_since(old self) and @is_settled()
+  claim every alarm in @alarms { alarm.symptom != :unexpected or @is_jammed() }
 
   loop {
     decreases @sheets.count(sheet => not sheet.is_held())
 
+    // There's no telling where the rest of some unexpected paper lies, or whose it is.
+    if @alarms.any(alarm => alarm.symptom == :unexpected) { @stopped = printer.all_sections }
     if @sheets.first() is some(oldest) and oldest.is_held() { @stopped = printer.all_sections }
     index = @sheets.find_where(sheet => @is_blocked(sheet)) else return
     @hold(index)
