@@ -17,3 +17,9 @@ test "a new driver names every section in which it sees paper" {
   var bench = take_over(:a4, 2402)
   expect bench.run_to_jam().sections_to_open() == [:feed, :engine, :flipper, :loop]
 }
+
+test "a new driver doesn't swing the gate on a sheet that's leaving" {
+  var bench = take_over(:a4, 2402)
+  _ = bench.run_to_jam()
+  expect bench.printer.mistakes == []
+}
