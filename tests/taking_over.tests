@@ -3,7 +3,12 @@
 
 import paperpath { Driver }
 import ../printer { Paper }
+import ../simulator { Printed }
+import ./audit { label }
 import ./bench { Bench }
+
+// By the last of these, the path has been full for a whole beat.
+type Mark = Int where 1 <= it <= 4000
 
 // Replaces the driver once the first sheet of a long job has moved this far.
 fn take_over(paper: Paper, mark: Int) -> Bench {
@@ -22,4 +27,19 @@ test "a new driver doesn't swing the gate on a sheet that's leaving" {
   var bench = take_over(:a4, 2402)
   _ = bench.run_to_jam()
   expect bench.printer.mistakes == []
+}
+
+test "a new driver harms nothing, and its lists alone clear the path" (paper: Paper, mark: Mark) {
+  set_time_limit(120s)
+  var bench = take_over(paper, mark)
+  earlier = bench.printer.output
+  _ = bench.driver.submit(1)
+  while bench.run() == :jammed {
+    bench.printer.clear_jam(bench.run_to_jam())
+    bench.resume()
+  }
+
+  expect bench.printer.mistakes == []
+  expect bench.printer.sheets_in_path() == []
+  expect bench.printer.output == earlier + [Printed { front: label(0, 1) }]
 }
