@@ -178,11 +178,15 @@ pub fn Driver.tick(edit self) -> Status uses Printer, Renderer {
   // No sheet is driven into a stopped section, and none that's held is driven at all.
   claim every Printer.drive(controls) returned _ { @path.is_safe_under(controls) }
 
-  // It's idle only when everything has been delivered, and jammed only when nothing runs.
+  // It's idle only when everything has been delivered, and jammed only when nothing moves.
   claim if result == :idle { @queue.delivered == @queue.submitted }
   claim (result == :jammed) == @path.is_jammed()
   claim every Printer.drive(controls) returned _ {
-    not @path.is_jammed() or every section: Section { not controls.running.has(section) }
+    if @path.is_jammed() {
+      controls.gate is none
+        and not controls.pickup
+        and every section: Section { not controls.running.has(section) }
+    }
   }
 
   // No page is skipped or printed twice, so a sheet is confirmed only after all of its pages.

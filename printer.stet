@@ -88,7 +88,8 @@ pub data Controls {
   running: Sections = no_sections,
   // Turns the pickup roller, which hands the paper tray's top sheet to the feed.
   pickup: Bool = false,
-  gate: Gate = :to_exit,
+  // If it's none, the gate is left as it is.
+  gate: Gate? = none,
   flipper: Direction = :outward,
 }
 

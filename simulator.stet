@@ -243,8 +243,8 @@ fn has_left(sheet: Sheet) -> Bool {
 }
 
 fn Simulator.swing_gate(edit self) {
-  if @gate != @controls.gate and not @faults.has(:stuck_gate) {
-    @gate = @controls.gate
+  if @controls.gate is some(wanted) and @gate != wanted and not @faults.has(:stuck_gate) {
+    @gate = wanted
     @swing_left = printer.gate_swing
   } else if @swing_left > 0 {
     @swing_left -= 1
@@ -312,7 +312,8 @@ fn Simulator.move(edit self, index: Size) {
 
   sheet.nose += 1
   if sheet.nose > sheet.section.length and section_after(sheet.section, @gate) is some(next) {
-    if sheet.section == :engine and @gate != @controls.gate { sheet.is_astray = true }
+    is_gate_wrong = @controls.gate is some(wanted) and @gate != wanted
+    if sheet.section == :engine and is_gate_wrong { sheet.is_astray = true }
     sheet.came_from = sheet.section
     sheet.section = next
     sheet.nose = 1

@@ -95,6 +95,14 @@ test "the gate catches a sheet if it swings too late" {
   expect simulator.mistakes == [:caught_in_gate]
 }
 
+test "the gate stays as it is when the controls don't set it" {
+  controls = each(inward, outward)
+  var simulator = Simulator.new(:a4, 1)
+  simulator.feed(controls, 650)
+  simulator.run(Controls { ..controls, gate: none }, 20)
+  expect simulator.mistakes == []
+}
+
 test "an image needs a blank face under it" {
   var simulator = Simulator.new(:a4, 1)
   simulator.print("too early")

@@ -29,7 +29,7 @@ pub type PaperPath {
   pub readonly now: Size = 0,
   covered: Sensors = printer.no_sensors,
   sweep_left: Size = sweep_ticks,
-  // It starts shut, so that a sheet left in the path can't get out even if sensors miss it.
+  // It starts shut, so that a sheet left before it can't get out even if sensors miss it.
   gate: Gate = :to_flipper,
   flipper: Direction = :outward,
 }
@@ -289,7 +289,11 @@ pub fn PaperPath.advance(edit self, pickup: Bool) -> Controls {
   is_needed = @is_sweeping() or not @sheets.is_empty()
   if @is_sweeping() { @sweep_left -= 1 }
   wanted = if is_needed { printer.all_sections } else { printer.no_sections }
-  Controls { running: wanted.without(@stopped), pickup, gate: @gate, flipper: @flipper }
+
+  // A new driver can't tell which way the gate is set, and the paper that it has found may be in
+  // it.
+  gate = if @is_jammed() { none } else { @gate }
+  Controls { running: wanted.without(@stopped), pickup, gate, flipper: @flipper }
 }
 
 // The rest defines the words that the claims use.
