@@ -1,6 +1,6 @@
 // Faults that look to the sensors just like a sheet that's on time. NOTES.md starts with them.
 
-import paperpath { Jam }
+import paperpath { Alarm, Jam }
 import ../driver/route { Checkpoint }
 import ../printer { Section }
 import ../simulator { Fault }
@@ -102,4 +102,31 @@ test "a sheet that gets past a blind sensor can take a new one's image, but isn'
   var bench = leave_sheet_in_loop()
   bench.printer.inject(:blind_sensor(:loop))
   expect bench.finish() == [:wrong_pages(0)]
+}
+
+test "the list after a false confirmation doesn't mention the sheet that the operator takes out" {
+  var bench = Bench.new(:a4, [4])
+  bench.run_to_mark(mark_of(:exit, :trailing) - 20)
+  bench.printer.inject(:stall(:exit))
+  bench.run_for(20)
+  bench.printer.inject(:blind_sensor(:exit))
+  jam = bench.run_to_jam()
+  expect jam.alarms == [Alarm { sensor: :exit, symptom: :late }]
+  expect jam.remove.map(listed => listed.sheet.number) == [2]
+  bench.printer.clear_jam(jam)
+  bench.resume()
+  expect bench.run() == :idle and bench.printer.output == bench.wanted[1..]
+}
+
+test "a sheet that's left in the exit gets out if that sensor is blind, and is printed again too" {
+  var bench = Bench.new(:a4, [2])
+  bench.run_to_mark(2700)
+  bench.printer.inject(:blind_sensor(:exit))
+  _ = bench.run_to_jam()
+
+  // The operator neither takes the sheet out nor mends the sensor until the second jam.
+  bench.resume()
+  bench.printer.clear_jam(bench.run_to_jam())
+  bench.resume()
+  expect bench.run() == :idle and bench.printer.output == bench.wanted + bench.wanted
 }

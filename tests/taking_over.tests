@@ -43,3 +43,13 @@ test "a new driver harms nothing, and its lists alone clear the path" (paper: Pa
   expect bench.printer.sheets_in_path() == []
   expect bench.printer.output == earlier + [Printed { front: label(0, 1) }]
 }
+
+// This is one of the open questions in NOTES.md.
+test "a sheet that has landed unconfirmed when the program restarts is on no list" {
+  var bench = Bench.new(:a4, [2])
+  bench.run_to_mark(2790)
+  expect bench.driver.delivered_sheets() == 0
+  bench.driver = Driver.new(:a4)
+  _ = bench.driver.submit(2)
+  expect bench.run() == :idle and bench.printer.output == bench.wanted + bench.wanted
+}
