@@ -40,6 +40,19 @@ test "any edge may be up to 6 ticks early or 8 late" {
   }
 }
 
+test "a sheet that has fallen behind can't make up more than 8 ticks at one edge" {
+  paper = each(Paper.all)
+  edges = punctual_edges(paper)
+  for count in 2..edges.size {
+    for early in 0..=20 {
+      var sheet = Transit.new(paper, 0)
+      expect sheet.accepts(edges[0], 8)
+      for edge in edges[1..count] { expect sheet.accepts(edge, 16) }
+      expect sheet.accepts(edges[count], 16 - early) == (early <= 8)
+    }
+  }
+}
+
 test "a missing edge raises its alarm on the last tick that it could have come" {
   paper = each(Paper.all)
   for count, edge in punctual_edges(paper) {
