@@ -2,23 +2,31 @@
 
 ## Open questions
 - **Can the printer tell two sheets that are stuck together from one?** Paper sensors only see a
-  double feed that makes the pulse too long. Two sheets that overlap to within 8 mm pass as one, and
-  could carry a front on one and its back on the other. SPEC.md names no thickness sensor, so there
-  is none.
-- **Who checks the output tray?** If the exit sensor fails while a sheet is under it, the sheet can
-  land in the tray unconfirmed. It's listed for removal and printed again. No sensor can tell whether
-  the operator took it out, and if they didn't, that document has the sheet twice.
+  double feed that makes the pulse too long. Two sheets that overlap to within 8 mm pass as one, or
+  10 mm if they're cut short. The front lands on one and its back on the other, with no alarm. This
+  breaks rule 2. SPEC.md names no thickness sensor, so there is none.
+- **Who checks the output tray?** A sheet can land there unconfirmed, and is then printed again. No
+  sensor can tell whether the first copy was taken out, and if it wasn't, that document has the sheet
+  twice.
+  - If the exit sensor fails under it, or the path stops in the 80 ms after it lands, it's listed.
+  - If the program restarts in those 80 ms, it's on no list.
 - **What if a sensor fails just as a sheet's edge is due there?** Within about 8 mm of its time, the
   false reading passes for that edge. Alone, that does no harm. It matters if that sheet has also
-  stalled or gone the wrong way:
-  - If it stalls in the exit and that sensor goes blind, it's confirmed though it never reached the
-    tray. It's on no list and isn't printed again, so its document lacks a sheet. This breaks rules
-    1 and 5, and it would take a second sensor, at the tray, to see it.
+  stalled, slipped badly or gone the wrong way:
+  - If it's held up in the exit and that sensor goes blind, it's confirmed though it hasn't reached
+    the tray. The next sheet jams, the operator empties the exit, and the confirmed one isn't printed
+    again, so its document lacks a sheet. This breaks rules 1 and 5. Only a second sensor, at the
+    tray, could be sure of it. Short of that, the list after a late pulse at the exit could ask the
+    operator to check that the last confirmed sheet is in the tray.
   - Anywhere else it's still listed and printed again. Its line can name a page that never landed,
-    or leave out one of the sections that it lies in.
+    or leave out one of the sections that it lies in. Stopping and listing both ways from the gate
+    until a whole pulse has been seen would cover the wrong way, but widen ordinary jams.
 - **What if the operator leaves a sheet in, and the empty run misses it?** That run finds only a sheet
-  that moves past a working sensor. One that it misses can be taken for a new sheet until the two
-  jam, and that list can be wrong about which of them is where, and what's on it.
+  that moves past a working sensor, and nothing checks that a failed sensor was mended.
+  - One that's left in the exit, with that sensor blind, is pushed into the tray and printed again
+    too. The next sheet jams, but its list doesn't mention the extra one. This breaks rule 1.
+  - Anywhere else it can be taken for a new sheet until the two jam, and that list can be wrong about
+    which of them is where, and what's on it.
 - **Which printer is it?** SPEC.md gives no sizes or speeds, so those in printer.stet are our own.
 
 ## Rules that must always hold
@@ -39,7 +47,8 @@
 - Good sheets behind a jammed one are removed and printed again, since they can't be kept in order.
 - A sheet is confirmed once the exit has run 20 mm past its trailing edge.
 - At the start and after each jam, the path runs empty for 2 seconds. Paper that it finds is a new
-  jam, which names a section and no sheet.
+  jam, which names no sheet, but each section whose sensor shows paper. A sheet between two sensors
+  is found by a later run.
 - A document with an odd number of pages has a blank last back. That sheet still goes round the loop.
 - A document needs at least one page.
 - A sheet isn't picked up until both of its pages are rendered.

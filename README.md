@@ -66,7 +66,8 @@ demo/main.stet is a longer one: `stet build demo/main.stet -o tmp/demo && tmp/de
 
 You provide `Renderer`, which has to be able to draw any page of an unfinished document again. To
 drive something other than the simulator, provide `Printer` too. printer.stet has that port and a
-drawing of the path, and simulator.stet lists the faults that you can inject.
+drawing of the path, and simulator.stet lists the faults that you can inject. Your printer has to
+leave its gate as it is when `Controls.gate` is none.
 
 At full speed it prints 21.6 sheets a minute on A4, 22.0 on letter and 13.6 on legal. A tick costs
 the driver about 30 ns. With the simulator, 5,000 documents and 1,000 jams take 2 seconds.
@@ -92,7 +93,8 @@ where the driver reckons is only tested.
   allows for a sheet being 24 mm behind or 6 mm ahead, with 20 mm to spare.
 - A moving sheet is always reckoned to be inside its booking, so any two are reckoned to be at least
   20 mm apart along their route.
-- An edge counts only if its sensor has just changed that way, while that sheet is due there.
+- An edge counts only if its sensor has just changed that way, while that sheet is due there by its
+  timetable.
 
 **Stops**
 - A late or overlong pulse holds its sheet in that tick, and raises an alarm at one of the sensors
@@ -100,7 +102,9 @@ where the driver reckons is only tested.
 - No section runs in which a held sheet may be. That allows for it having stuck at any time since
   its last edge, or gone the wrong way at the gate.
 - Any other sheet has every section running that's within 12 mm of it, so none is driven into a
-  stopped one. Nothing runs while the status is `jammed`.
+  stopped one.
+- An alarm about an unexpected pulse makes the status `jammed` in that tick. While it's `jammed`, no
+  roller runs and the gate isn't told to move.
 
 **Delivery and jams**
 - Each pickup is of the next sheet. Sheets are confirmed one at a time, and only when the oldest has
@@ -121,9 +125,13 @@ no driver could know. A slip of up to 10 mm is no excuse.
 - Every job finishes, in order and at full speed, and a healthy printer raises no alarm.
 - The reckoning matches the real path, and the gate and the flipper move in time. So each image
   lands on its face, and no sheet collides, tears or is caught in the gate.
-- A short or unexpected pulse raises its alarm. A stop spreads no further than it has to, and the
-  sheets ahead of it finish.
-- The empty run finds a sheet that was left in the path.
+- A short or unexpected pulse raises its alarm, and so does an edge that's over 8 mm early. A stop
+  spreads no further than it has to, and the sheets ahead of it finish.
+- The list names every section whose sensor shows paper.
+- The empty run finds a sheet that was left in the path, and a new driver can take over in the middle
+  of a job without harming one.
+- Clearing a jam by its list takes just the unconfirmed sheet out of the output tray, whatever else
+  the tray holds.
 - The wording of the list.
 - The output is right, no sheet is harmed, and each line of each list is true of its own sheet. That's
   checked after each kind of fault at several stages of a job, after random mixes of faults with worn
@@ -134,10 +142,12 @@ no driver could know. A slip of up to 10 mm is no excuse.
 NOTES.md starts with these, and says what each can do.
 
 - A double feed whose sheets overlap almost exactly.
-- An unconfirmed sheet that the operator leaves in the output tray.
+- An unconfirmed sheet that stays in the output tray, because the operator leaves it there or the
+  program restarts just as it lands.
 - A sensor that fails just when a stalled or misdirected sheet's edge is due there. At the exit, that
   can confirm a sheet that never reached the tray. The random mixes leave out faults at such moments.
-- A sheet that the operator leaves in and the empty run misses. The random mixes then judge the
-  output and the harm, but not the next list.
+- A sheet that the operator leaves in and the empty run misses. If it's in the exit and that sensor is
+  still blind, it reaches the tray as an extra copy. In the random mixes the sensors are mended at
+  each jam, and the list after such a miss isn't judged.
 
 tests/fooled_sensors.tests has the last two.

@@ -290,8 +290,7 @@ pub fn PaperPath.advance(edit self, pickup: Bool) -> Controls {
   if @is_sweeping() { @sweep_left -= 1 }
   wanted = if is_needed { printer.all_sections } else { printer.no_sections }
 
-  // A new driver can't tell which way the gate is set, and the paper that it has found may be in
-  // it.
+  // A new driver can't tell which way the gate is set, and may have found a sheet in it.
   gate = if @is_jammed() { none } else { @gate }
   Controls { running: wanted.without(@stopped), pickup, gate, flipper: @flipper }
 }
