@@ -99,3 +99,10 @@ pub fn Bench.expect_to_finish(edit self) {
   expect @printer.mistakes == []
   expect @driver.delivered_sheets() == @wanted.size and @driver.finished_documents() == @documents
 }
+
+// Clears this jam by its list, and expects the job to finish without another.
+pub fn Bench.finish_after(edit self, jam: Jam) {
+  @printer.clear_jam(jam)
+  @resume()
+  @expect_to_finish()
+}
