@@ -1,6 +1,8 @@
 // Two sheets that are picked up as one.
 
 import paperpath { Sheet }
+import ../printer { Paper }
+import ../simulator { Overhang }
 import ./audit
 import ./bench { Bench }
 
@@ -28,5 +30,26 @@ test "the sheets ahead of a double feed finish" {
   jam = bench.run_to_jam()
   expect jam.sections_to_open() == [:feed]
   expect jam.remove.map(listed => (listed.sheet.number, listed.printed.size)) == [(4, 0)]
+  bench.finish_after(jam)
+}
+
+type Pickup = Int where 0 <= it < 6
+
+test "no double feed is printed on or delivered" (
+  paper: Paper,
+  overhang: Overhang,
+  pickup: Pickup,
+  seed: Int,
+) {
+  set_time_limit(120s)
+  var bench = Bench.new(paper, [3, 4, 4])
+  bench.printer.wear_out(seed)
+  while bench.printer.pickups < pickup { _ = bench.tick() }
+  bench.printer.inject(:double_feed(overhang))
+
+  jam = bench.run_to_jam()
+  expect audit.falsehoods(jam, bench.printer, bench.wanted) == []
+  pair = bench.printer.sheets_in_path().filter(lying => lying.pickup == pickup)
+  expect pair.map(lying => audit.labels(lying.printed).size) == [0]
   bench.finish_after(jam)
 }
