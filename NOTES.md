@@ -1,10 +1,6 @@
 # Notes
 
 ## Open questions
-- **Can the printer tell two sheets that are stuck together from one?** Paper sensors only see a
-  double feed that makes the pulse too long. Two sheets that overlap to within 8 mm pass as one, or
-  10 mm if they're cut short. The front lands on one and its back on the other, with no alarm. This
-  breaks rule 2. SPEC.md names no thickness sensor, so there is none.
 - **Who checks the output tray?** A sheet can land there unconfirmed, and is then printed again. No
   sensor can tell whether the first copy was taken out, and if it wasn't, that document has the sheet
   twice.
@@ -37,13 +33,18 @@
 5. After a jam, the list has every sheet that has to come out, and none that was delivered.
 6. After a jam, exactly the sheets that weren't confirmed as delivered are printed again.
 7. The driver never holds more page images than it was allowed.
+8. Nothing is printed on paper after it's been reported as a double feed, and it's never confirmed.
 
 ## Other rules
 - A pulse's edge is late if it's over 8 mm later than the sheet's last edge implies, or if the sheet
   is over 24 mm behind its timetable. An edge that's too early is a jam too.
-- After a late, overlong or short pulse, the other sections run only while they can still deliver a
-  sheet in order. So if the oldest sheet is caught up in it, the whole path stops at once.
-- A pulse that no sheet accounts for stops the whole path.
+- In the first tick of a report from the thickness sensor, the sheet that's over the feed sensor is
+  held as a double feed. The pair gets one line in the list.
+- After a double feed or a late, overlong or short pulse, the other sections run only while they can
+  still deliver a sheet in order. So if the oldest sheet is caught up in it, the whole path stops at
+  once.
+- A pulse that no sheet accounts for stops the whole path, unless its own section has stopped
+  already. A report from the thickness sensor with no sheet there is one.
 - Good sheets behind a jammed one are removed and printed again, since they can't be kept in order.
 - A sheet is confirmed once the exit has run 20 mm past its trailing edge.
 - At the start and after each jam, the path runs empty for 2 seconds. Paper that it finds is a new

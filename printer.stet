@@ -9,6 +9,8 @@
 // Each o is a sensor. A sheet gets its front in the engine, runs into the flipper, backs out into
 // the loop, and passes the engine again for its back. It lands face down.
 //
+// The thickness sensor is at the same spot as the feed's.
+//
 // Distances are in millimeters. Time is in ticks, and in one tick the rollers move paper 1 mm.
 
 pub module
@@ -34,9 +36,11 @@ pub table Section | length: Int {
   exit            | 150
 }
 
-// A sensor's offset is from the start of its section.
+// A sensor's offset is from the start of its section. The driver takes in a reading in this order,
+// so it knows whose paper is too thick before that paper can get an image.
 pub table Sensor | section: Section | offset: Int {
   feed           | :feed            | 60
+  thickness      | :feed            | 60
   registration   | :engine          | 40
   fuser          | :engine          | 435
   flipper        | :flipper         | 25
@@ -94,7 +98,7 @@ pub data Controls {
 }
 
 pub port Printer {
-  // The sensors that have paper over them.
+  // The sensors that have paper over them. The thickness sensor needs more than one sheet.
   covered() readonly -> Sensors
 
   // Whether there's any paper in the paper tray.

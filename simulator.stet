@@ -64,7 +64,8 @@ type Sheet {
   is_left_behind: Bool = false,
   // A fault has put it somewhere other than where a driver could expect it.
   is_astray: Bool = false,
-  // The sensors that it's over, and the millimeters that it has lost since they last changed.
+  // The sensors that time it and that it's over, and the millimeters that it has lost since they
+  // last changed.
   sensors: Sensors = printer.no_sensors,
   lag: Size = 0,
   // The millimeters that it's about to lose, and how often worn rollers add one.
@@ -95,9 +96,17 @@ fn Sheet.covers(self, section: Section, offset: Int) -> Bool {
 
 fn Sheet.is_in_gate(self) -> Bool { @behind() == :engine }
 
+// Whether both sheets of a double feed lie over the thickness sensor.
+fn Sheet.is_seen_double(self) -> Bool {
+  overhang = @overhang else return false
+  spot = Sensor.thickness.offset
+  @covers(:feed, spot + overhang) and @covers(:feed, spot - overhang)
+}
+
 fn Sheet.note_sensors(edit self) {
   var sensors = printer.no_sensors
   for sensor in Sensor.all {
+    if sensor == :thickness { continue }
     if @covers(sensor.section, sensor.offset) { sensors.add(sensor) }
   }
 
@@ -176,7 +185,11 @@ pub fn Simulator.clear_jam(edit self, jam: Jam) {
 pub Simulator is Printer {
   fn covered(self) -> Sensors {
     var covered = printer.no_sensors
-    for sheet in @path { covered = covered.union(sheet.sensors) }
+    for sheet in @path {
+      covered = covered.union(sheet.sensors)
+      if sheet.is_seen_double() { covered.add(:thickness) }
+    }
+
     if @faults.is_empty() { covered } else { @misread(covered) }
   }
 

@@ -143,6 +143,22 @@ test fuser_pulse {
   :blocked_sensor(:fuser) => (1, 1200)
 }
 
+fn thickness_pulse(fault: Fault) -> (Int?, Int) {
+  var simulator = Simulator.new(:a4, 2)
+  simulator.inject(fault)
+  ticks = simulator.pulse(:thickness)
+  (ticks.first(), ticks.size)
+}
+
+// It lasts from the second sheet's leading edge to the first one's trailing edge.
+test thickness_pulse {
+  :stall(:loop)               => (none, 0)
+  :double_feed(0)             => (60, 297)
+  :double_feed(8)             => (68, 289)
+  :double_feed(90)            => (150, 207)
+  :blocked_sensor(:thickness) => (1, 1200)
+}
+
 test "a flicker lasts for one tick" {
   var simulator = Simulator.new(:a4, 0)
   simulator.inject(:flicker(:loop))

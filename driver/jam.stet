@@ -89,11 +89,16 @@ pub fn Jam.sections_to_open(self) -> List<Section> {
 
 Jam is Shown {
   fn text(self) -> Text {
-    var lines = @alarms.map(alarm => "Jam: {alarm.symptom} pulse at the {alarm.sensor} sensor.")
+    var lines = @alarms.map(headline)
     lines.push("Open and empty: {names(@sections_to_open())}.")
     for listed in @remove { lines.push(instruction(listed)) }
     lines.join("\n")
   }
+}
+
+fn headline(alarm: Alarm) -> Text {
+  trouble = if alarm.symptom == :double_feed { "double feed" } else { "{alarm.symptom} pulse" }
+  "Jam: {trouble} at the {alarm.sensor} sensor."
 }
 
 fn instruction(listed: Removal) -> Text {

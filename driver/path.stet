@@ -130,8 +130,12 @@ pub fn PaperPath.sense(edit self, covered: Sensors) -> Registered? {
       invariant registered is none or at > Int(Sensor.registration)
       invariant @follows(old self, covered) and @covered == old @covered
 
-      if covered.has(sensor) == @covered.has(sensor) or @stopped.has(sensor.section) { continue }
-      if not covered.has(sensor) {
+      if covered.has(sensor) == @covered.has(sensor) { continue }
+      if sensor == :thickness {
+        if covered.has(sensor) { @take_thickness_report() }
+      } else if @stopped.has(sensor.section) {
+        continue
+      } else if not covered.has(sensor) {
         @take_trailing_edge(sensor)
       } else if @take_leading_edge(sensor) is some(sheet) {
         registered = sheet
@@ -178,9 +182,7 @@ fn PaperPath.take_leading_edge(edit self, sensor: Sensor) -> Registered? {
     return none
   }
 
-  // The rest of the path stops in `spread_stop`, once its sensors have been looked at too.
-  @alarms.push(Alarm { sensor, symptom: :unexpected })
-  @stopped.add(sensor.section)
+  @raise_unexpected(sensor)
   none
 }
 
@@ -204,6 +206,23 @@ fn PaperPath.take_trailing_edge(edit self, sensor: Sensor) {
       none => @raise(Alarm { sensor, symptom: :short }, index)
     }
   }
+}
+
+fn PaperPath.take_thickness_report(edit self) {
+  for index in 0..@sheets.size {
+    if @sheets[index].is_over(:feed) and not @sheets[index].is_held() {
+      @raise(Alarm { sensor: :thickness, symptom: :double_feed }, index)
+    }
+  }
+
+  // Any sheet that's there has stopped the feed by now.
+  if not @stopped.has(:feed) { @raise_unexpected(:thickness) }
+}
+
+// The rest of the path stops in `spread_stop`, once its sensors have been looked at too.
+fn PaperPath.raise_unexpected(edit self, sensor: Sensor) {
+  @alarms.push(Alarm { sensor, symptom: :unexpected })
+  @stopped.add(sensor.section)
 }
 
 fn PaperPath.raise(edit self, alarm: Alarm, index: Size) {

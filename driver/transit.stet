@@ -21,10 +21,11 @@ const margin = tolerance + 4
 pub const run_out = 20
 
 pub type Symptom =
-  | late        // A sheet didn't reach the sensor in time.
-  | overlong    // A sheet covered the sensor for too long.
-  | short       // A sheet uncovered the sensor too soon.
-  | unexpected  // Something covered the sensor when no sheet was due.
+  | late         // A sheet didn't reach the sensor in time.
+  | overlong     // A sheet covered the sensor for too long.
+  | short        // A sheet uncovered the sensor too soon.
+  | unexpected   // Something covered the sensor when no sheet was due.
+  | double_feed  // A pickup brought in more than one sheet.
 
 pub data Alarm { sensor: Sensor, symptom: Symptom }
 

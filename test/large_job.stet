@@ -23,7 +23,7 @@ fn random_fault(edit rng: random.Rng) -> Fault {
   sensor = Sensor.all[rng.below(Sensor.all.size)]
   match rng.below(8) {
     0 => :misfeed
-    1 => :double_feed(rng.between(11, 90))
+    1 => :double_feed(rng.between(0, 90))
     2 => :stall(section)
     3 => :slip(section, rng.below(100))
     4 => :stuck_gate
@@ -47,10 +47,15 @@ fn main() -> u8 {
   }
 
   start = Clock.monotonic()
-  var jams = 0, next_fault = 0
+  var jams = 0, next_fault = 0, unmended = List<Fault>()
   loop {
     if machine.ticks == next_fault {
-      machine.inject(random_fault(edit rng))
+      fault = random_fault(edit rng)
+      if not audit.hides_double_feed(unmended + [fault]) {
+        machine.inject(fault)
+        unmended.push(fault)
+      }
+
       next_fault += rng.between(1, 30_000)
     }
 
@@ -66,6 +71,7 @@ fn main() -> u8 {
         }
 
         machine.clear_jam(jam)
+        unmended.clear()
         with Printer = edit machine { driver.resume() }
       }
     }

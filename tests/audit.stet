@@ -3,13 +3,20 @@
 
 import paperpath { Jam }
 import ../printer
-import ../simulator { Printed, Simulator }
+import ../simulator { Fault, Printed, Simulator }
 
 // The image that the tests draw for a page.
 pub fn label(document: Int, page: Int) -> List<u8> { copy "{document}:{page}".bytes }
 
 pub fn labels(printed: Printed) -> List<List<u8>> {
   [printed.front, printed.back].filter_map(it => it)
+}
+
+// Whether these faults together could get a double feed past every sensor, which README.md gives as
+// a limit. Timing allows for 8 mm of overhang, and an uneven cut can hide 2 more.
+pub fn hides_double_feed(faults: [Fault]) -> Bool {
+  faults.has(:blind_sensor(:thickness))
+    and faults.any(fault => fault is :double_feed(overhang) and overhang <= 10)
 }
 
 // A way in which a list is false. Each number is that of a line, from 0.

@@ -5,7 +5,7 @@ import paperpath { Driver, Jam, Removal }
 import random
 import ../driver/route { Checkpoint }
 import ../printer { Paper, Printer, Section, Sensor }
-import ../simulator { Fault, Printed }
+import ../simulator { Fault }
 import ./audit { label, labels }
 import ./bench { Bench }
 
@@ -21,7 +21,8 @@ fn Bench.recover(edit self, jam: Jam) {
 }
 
 fn every_fault() -> List<Fault> {
-  var faults: List<Fault> = [:misfeed, :double_feed(9), :double_feed(90), :stuck_gate]
+  var faults: List<Fault> = [:misfeed, :stuck_gate]
+  for overhang in [0, 9, 11, 90] { faults.push(:double_feed(overhang)) }
   for section in Section.all {
     faults.extend([:stall(section), :slip(section, 9), :slip(section, 60), :slip(section, 694)])
   }
@@ -81,21 +82,24 @@ fn Bench.inject_between_edges(edit self, fault: Fault) {
 // The faults strike close together or far apart, on a worn printer, and some operators resume
 // without opening anything.
 fn weather(paper: Paper, seed: Int, faults: [Fault]) {
-  var rng = random.new(seed), bench = Bench.new(paper, [3, 4, 1, 6])
+  var rng = random.new(seed), bench = Bench.new(paper, [3, 4, 1, 6]), unmended = List<Fault>()
   bench.printer.wear_out(seed)
   for _ in 0..6 {
     bench.run_for(rng.below(if rng.chance(0.5) { 40 } else { 3000 }))
-    bench.inject_between_edges(faults[rng.below(faults.size)])
-    if bench.driver.jam() is some(jam) { bench.attend(jam, is_careless: rng.chance(0.3)) }
+    fault = faults[rng.below(faults.size)]
+    if not audit.hides_double_feed(unmended + [fault]) {
+      bench.inject_between_edges(fault)
+      unmended.push(fault)
+    }
+
+    if bench.driver.jam() is some(jam) {
+      bench.attend(jam, is_careless: rng.chance(0.3))
+      unmended.clear()
+    }
   }
 
   while bench.run() == :jammed { bench.attend(bench.run_to_jam(), is_careless: false) }
   bench.expect_to_finish()
-}
-
-// An uneven cut can hide 2 mm of a double feed's overhang.
-fn faults_when_worn() -> List<Fault> {
-  every_fault().filter(fault => fault != :double_feed(9)) + [Fault.double_feed(11)]
 }
 
 fn Bench.attend(edit self, jam: Jam, is_careless: Bool) {
@@ -125,12 +129,12 @@ fn Bench.attend(edit self, jam: Jam, is_careless: Bool) {
 
 test "several faults at once harm nothing, and each list is true" (paper: Paper, seed: Int) {
   set_time_limit(120s)
-  weather(paper, seed, faults_when_worn())
+  weather(paper, seed, every_fault())
 }
 
 test "so do faults among slips that raise no alarm" (paper: Paper, seed: Int) {
   set_time_limit(120s)
-  var faults = faults_when_worn()
+  var faults = every_fault()
   for section in Section.all {
     for distance in 1..=8 { faults.push(:slip(section, distance)) }
   }
@@ -178,12 +182,4 @@ test "a sheet that's left behind doesn't get out past two blind sensors" {
 
   bench.attend(bench.run_to_jam(), is_careless: false)
   bench.expect_to_finish()
-}
-
-// This is the first open question in NOTES.md.
-test "a double feed with no overhang can't be seen" {
-  var bench = Bench.new(:a4, [2])
-  bench.printer.inject(:double_feed(0))
-  expect bench.run() == :idle
-  expect bench.printer.output == [Printed { front: label(0, 1) }, Printed { back: label(0, 2) }]
 }

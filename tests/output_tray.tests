@@ -36,6 +36,7 @@ test "clearing a jam takes the listed sheet out of a tray that was emptied earli
 
 test "two sheets that land as one are taken out as one" {
   var bench = Bench.new(:a4, [])
+  bench.printer.inject(:blind_sensor(:thickness))
   bench.printer.inject(:double_feed(0))
   bench.print_through_jam_at_exit()
   expect bench.printer.output == [Printed { front: label(0, 1) }]

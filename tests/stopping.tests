@@ -33,13 +33,16 @@ test outcome {
   :misfeed, 0                 => ([:feed], 3)
   :stall(:feed), 0            => ([:feed], 3)
 
+  // So do those ahead of a double feed that's reported before it nears the engine.
+  :double_feed(40), 0         => ([:feed], 3)
+
   // After a late or an overlong pulse in the loop, the sheet that's leaving the engine finishes.
   :blind_sensor(:loop), 200   => ([:loop], 1)
   :blocked_sensor(:loop), 200 => ([:flipper, :loop], 1)
   :stall(:loop), 200          => ([:flipper, :loop], 1)
 
   // These hold the oldest sheet, so nothing is left that could be delivered in order.
-  :double_feed(40), 0         => (everything, 0)
+  :double_feed(90), 0         => (everything, 0)
   :stall(:exit), 0            => (everything, 0)
   :stuck_gate, 0              => (everything, 0)
 
