@@ -1,6 +1,10 @@
 // What lands in the output tray, and what the driver makes of it.
 
 import paperpath { Jam }
+import random
+import ../driver/route { Checkpoint }
+import ../printer { Paper }
+import ../simulator { Fault }
 import ./bench { Bench }
 
 // The first sheet stalls 20 mm before it would land, and the exit sensor then fakes its leaving.
@@ -22,4 +26,31 @@ test "a sheet that stalls in the exit just as that sensor goes blind isn't confi
   expect jam.delivered_sheets == 0 and bench.driver.finished_documents() == 0
   expect listed_sheets(jam) == [1, 2][..pages / 2]
   bench.finish_after(jam)
+}
+
+test "whatever the exit sensor shows, each confirmed sheet is in the tray" (
+  paper: Paper,
+  seed: Int,
+) {
+  set_time_limit(120s)
+  var rng = random.new(seed), bench = Bench.new(paper, [3, 2])
+  if rng.chance(0.5) { bench.printer.wear_out(seed) }
+
+  // One of the sheets is held up shortly before it lands, and the sensor fails about when it's due.
+  sheet = rng.below(3)
+  while bench.pickup_times.size <= sheet { _ = bench.tick() }
+  lands_at = bench.pickup_times[sheet] + Checkpoint.exit.departure(paper)
+  bench.run_for(lands_at - rng.between(10, 200) - bench.printer.ticks)
+  bench.printer.inject(if rng.chance(0.3) { :stall(:exit) } else { :slip(:exit, rng.below(40)) })
+  bench.run_for(lands_at + rng.between(-10, 16) - bench.printer.ticks)
+  bench.printer.inject(if rng.chance(0.8) { :blind_sensor(:exit) } else { :flicker(:exit) })
+
+  while bench.tick() != :idle {
+    expect bench.driver.delivered_sheets() <= bench.printer.output.size
+    jam = bench.driver.jam() else continue
+    bench.printer.clear_jam(jam)
+    bench.resume()
+  }
+
+  bench.expect_to_finish()
 }
