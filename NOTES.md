@@ -9,12 +9,7 @@
 - **What if a sensor fails just as a sheet's edge is due there?** Within about 8 mm of its time, the
   false reading passes for that edge. Alone, that does no harm. It matters if that sheet has also
   stalled, slipped badly or gone the wrong way:
-  - If it's held up in the exit and that sensor goes blind, it's confirmed though it hasn't reached
-    the tray. The next sheet jams, the operator empties the exit, and the confirmed one isn't printed
-    again, so its document lacks a sheet. This breaks rules 1 and 5. Only a second sensor, at the
-    tray, could be sure of it. Short of that, the list after a late pulse at the exit could ask the
-    operator to check that the last confirmed sheet is in the tray.
-  - Anywhere else it's still listed and printed again. Its line can name a page that never landed,
+  - It's still listed and printed again. Its line can name a page that never landed,
     or leave out one of the sections that it lies in. Stopping and listing both ways from the gate
     until a whole pulse has been seen would cover the wrong way, but widen ordinary jams.
 - **What if the operator leaves a sheet in, and the empty run misses it?** That run finds only a sheet
@@ -34,6 +29,8 @@
 6. After a jam, exactly the sheets that weren't confirmed as delivered are printed again.
 7. The driver never holds more page images than it was allowed.
 8. Nothing is printed on paper after it's been reported as a double feed, and it's never confirmed.
+9. No sheet is confirmed unless the tray sensor reported its landing, and no landing confirms two
+   sheets.
 
 ## Other rules
 - A pulse's edge is late if it's over 8 mm later than the sheet's last edge implies, or if the sheet
@@ -44,9 +41,14 @@
   still deliver a sheet in order. So if the oldest sheet is caught up in it, the whole path stops at
   once.
 - A pulse that no sheet accounts for stops the whole path, unless its own section has stopped
-  already. A report from the thickness sensor with no sheet there is one.
+  already. A report from the thickness sensor with no sheet there is one. A landing that no sheet
+  accounts for is one too, and counts whatever has stopped.
 - Good sheets behind a jammed one are removed and printed again, since they can't be kept in order.
-- A sheet is confirmed once the exit has run 20 mm past its trailing edge.
+- A sheet is confirmed once the exit has run 20 mm past its trailing edge, if its landing has been
+  reported by then. Otherwise that's a late pulse at the tray sensor, and everything stops.
+- A landing is the oldest sheet's if that sheet is moving, has had none, and is reckoned to be within
+  12 mm of leaving the exit, or past it. Each tick of a report counts as a landing.
+- Resuming is refused while any sensor reports, except the tray's.
 - At the start and after each jam, the path runs empty for 2 seconds. Paper that it finds is a new
   jam, which names no sheet, but each section whose sensor shows paper. A sheet between two sensors
   is found by a later run.

@@ -305,7 +305,12 @@ pub fn Driver.jam(self) -> Jam? {
 // Call this once the listed sheets are out. The driver runs the path empty, to find any that was
 // missed, and then starts again from the first sheet that isn't confirmed as delivered.
 pub fn Driver.resume(edit self) fails CannotResume uses Printer {
-  claim succeeds == ((old self).path.is_jammed() and Printer.covered returned printer.no_sensors)
+  claim succeeds
+    == ((old self).path.is_jammed()
+      and any Printer.covered() returned covered {
+        every sensor: Sensor { sensor == :tray or not covered.has(sensor) }
+      })
+
   claim identical(@queue, old @queue)
   claim if succeeds {
     @next_sheet() == @queue.delivered
@@ -316,7 +321,13 @@ pub fn Driver.resume(edit self) fails CannotResume uses Printer {
   }
 
   if not @path.is_jammed() { fail :not_jammed }
-  if Printer.covered().list().first() is some(sensor) { fail :paper_at(sensor) }
+
+  // A landing isn't paper in the path, and a refusal would send the operator to a good sheet.
+  covered = Printer.covered()
+  if Sensor.all.first_where(sensor => sensor != :tray and covered.has(sensor)) is some(sensor) {
+    fail :paper_at(sensor)
+  }
+
   @path = PaperPath.new(@path.paper)
   @images.rewind(@queue.delivered)
 }

@@ -9,7 +9,8 @@
 // Each o is a sensor. A sheet gets its front in the engine, runs into the flipper, backs out into
 // the loop, and passes the engine again for its back. It lands face down.
 //
-// The thickness sensor is at the same spot as the feed's.
+// The thickness sensor is at the same spot as the feed's. The tray sensor sees paper drop out of
+// the exit, and is independent of the exit's own.
 //
 // Distances are in millimeters. Time is in ticks, and in one tick the rollers move paper 1 mm.
 
@@ -46,6 +47,7 @@ pub table Sensor | section: Section | offset: Int {
   flipper        | :flipper         | 25
   loop           | :loop            | 480
   exit           | :exit            | 150
+  tray           | :exit            | 150
 }
 
 // A set of sections, with a bit for each.
@@ -74,7 +76,7 @@ pub fn Sections.overlaps(self, other: Sections) -> Bool { (@bits & other.bits) !
 pub fn Sections.list(self) -> List<Section> { Section.all.filter(section => @has(section)) }
 
 // A set of sensors, with a bit for each.
-pub type Sensors { bits: u8 = 0 } where bits < 1 << Sensor.all.size
+pub type Sensors { bits: u8 = 0 }
 
 Sensors is Equal
 
@@ -98,7 +100,8 @@ pub data Controls {
 }
 
 pub port Printer {
-  // The sensors that have paper over them. The thickness sensor needs more than one sheet.
+  // The sensors that have paper over them. The thickness sensor needs more than one sheet. The
+  // tray sensor is among them for just one tick each time that paper lands in the output tray.
   covered() readonly -> Sensors
 
   // Whether there's any paper in the paper tray.

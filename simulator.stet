@@ -106,7 +106,7 @@ fn Sheet.is_seen_double(self) -> Bool {
 fn Sheet.note_sensors(edit self) {
   var sensors = printer.no_sensors
   for sensor in Sensor.all {
-    if sensor == :thickness { continue }
+    if sensor is :thickness | :tray { continue }
     if @covers(sensor.section, sensor.offset) { sensors.add(sensor) }
   }
 
@@ -125,6 +125,8 @@ pub type Simulator {
   pub readonly pickups: Size = 0,
   // Which pickup brought in each sheet of `output`.
   output_pickups: List<Size> = [],
+  // Whether paper landed there in the last tick.
+  has_landing: Bool = false,
   path: List<Sheet> = [],
   swing_left: Size = 0,
   gate: Gate = :to_exit,
@@ -190,6 +192,7 @@ pub Simulator is Printer {
       if sheet.is_seen_double() { covered.add(:thickness) }
     }
 
+    if @has_landing { covered.add(:tray) }
     if @faults.is_empty() { covered } else { @misread(covered) }
   }
 
@@ -213,6 +216,7 @@ pub Simulator is Printer {
   fn drive(edit self, controls: Controls) {
     @ticks += 1
     @controls = controls
+    @has_landing = false
     @faults.retain(fault => fault is not :flicker(_))
     @swing_gate()
     if controls.pickup { @pick_up() }
@@ -244,6 +248,7 @@ fn Simulator.stack(edit self, take sheet: Sheet) {
   }
 
   @output_pickups.grow_to(@output.size, sheet.pickup)
+  @has_landing = true
 }
 
 // Uses up the first waiting fault of this kind.

@@ -159,6 +159,24 @@ test thickness_pulse {
   :blocked_sensor(:thickness) => (1, 1200)
 }
 
+fn tray_pulse(fault: Fault) -> (Int?, Int) {
+  var simulator = Simulator.new(:a4, 2)
+  simulator.inject(fault)
+  ticks = simulator.pulse(:tray)
+  (ticks.first(), ticks.size)
+}
+
+// It comes as the trailing edge leaves the exit, whatever the exit sensor shows.
+test tray_pulse {
+  :stall(:loop)          => (1047, 1)
+  :stall(:exit)          => (none, 0)
+  :slip(:exit, 30)       => (1077, 1)
+  :blind_sensor(:exit)   => (1047, 1)
+  :blocked_sensor(:exit) => (1047, 1)
+  :blind_sensor(:tray)   => (none, 0)
+  :blocked_sensor(:tray) => (1, 1200)
+}
+
 test "a flicker lasts for one tick" {
   var simulator = Simulator.new(:a4, 0)
   simulator.inject(:flicker(:loop))

@@ -123,6 +123,9 @@ pub fn PaperPath.sense(edit self, covered: Sensors) -> Registered? {
     old @sheets[i].is_held() or sheet.is_on_time(@now) or @has_alarm_for(sheet)
   }
 
+  // Each tick of this sensor's report is a landing, so one that's stuck on can't pass for a sheet.
+  if covered.has(:tray) { @take_landing() }
+
   var registered: Registered? = none
   if covered != @covered {
     for at, sensor in Sensor.all {
@@ -130,7 +133,7 @@ pub fn PaperPath.sense(edit self, covered: Sensors) -> Registered? {
       invariant registered is none or at > Int(Sensor.registration)
       invariant @follows(old self, covered) and @covered == old @covered
 
-      if covered.has(sensor) == @covered.has(sensor) { continue }
+      if covered.has(sensor) == @covered.has(sensor) or sensor == :tray { continue }
       if sensor == :thickness {
         if covered.has(sensor) { @take_thickness_report() }
       } else if @stopped.has(sensor.section) {
@@ -219,9 +222,17 @@ fn PaperPath.take_thickness_report(edit self) {
   if not @stopped.has(:feed) { @raise_unexpected(:thickness) }
 }
 
+// Sheets leave in order, so only the oldest can have landed.
+fn PaperPath.take_landing(edit self) {
+  if not @sheets.is_empty() and @sheets[0].land(@now) { return }
+
+  // This counts even if the exit has stopped, since the paper is in the tray all the same.
+  @raise_unexpected(:tray)
+}
+
 // The rest of the path stops in `spread_stop`, once its sensors have been looked at too.
 fn PaperPath.raise_unexpected(edit self, sensor: Sensor) {
-  @alarms.push(Alarm { sensor, symptom: :unexpected })
+  @alarms.push_unique(Alarm { sensor, symptom: :unexpected })
   @stopped.add(sensor.section)
 }
 

@@ -40,6 +40,8 @@ pub type Transit {
   // How many checkpoints the leading edge has reached, and how many the trailing edge has cleared.
   reached: Size = 0,
   cleared: Size = 0,
+  // Whether the tray sensor has reported it.
+  pub readonly has_landed: Bool = false,
   // The mark of the last edge, and how far behind its timetable the sheet was there.
   last_seen: Size = 0,
   drift: Drift = 0,
@@ -82,6 +84,14 @@ pub fn Transit.depart(edit self, sensor: Sensor, now: Size) -> Checkpoint? {
   checkpoint
 }
 
+// The tray sensor has just reported a landing. Returns whether that's this sheet's. It doesn't wait
+// for the exit sensor, which may have failed, and it doesn't correct the reckoning.
+pub fn Transit.land(edit self, now: Size) -> Bool {
+  if @has_landed or @is_held() or not @may_have_left(now) { return false }
+  @has_landed = true
+  true
+}
+
 // Corrects the reckoning to this mark, if the sheet could be there now.
 fn Transit.take_fix(edit self, mark: Size, now: Size) -> Bool {
   drift = now - @picked_at - mark
@@ -120,12 +130,12 @@ pub fn Transit.overdue(self, now: Size) -> Alarm? {
   }
 
   if now - @picked_at < @deadline or @is_held() { return none }
-  (_, alarm) = try @next_edge()
-  alarm
+  if @next_edge() is some((_, alarm)) { return alarm }
+  if @has_landed { none } else { Alarm { sensor: :tray, symptom: :late } }
 }
 
 pub fn Transit.is_delivered(self, now: Size) -> Bool {
-  @has_cleared(:exit) and not @is_held() and now - @picked_at >= @deadline
+  @has_cleared(:exit) and @has_landed and not @is_held() and now - @picked_at >= @deadline
 }
 
 fn Transit.reckoned_mark(self, now: Size) -> Int { (@held_at else now) - @picked_at - @drift }
@@ -264,6 +274,13 @@ spec fn Transit.has_missed(self, mark: Int, now: Int) -> Bool {
 
 // Whether one of its pulses is late or overlong, as this alarm says.
 pub spec fn Transit.deserves(self, alarm: Alarm, now: Int) -> Bool {
+  if alarm.sensor == :tray {
+    return alarm.symptom == :late
+      and @has_cleared(:exit)
+      and not @has_landed
+      and @mark_at(now) >= Checkpoint.exit.departure(@paper) + 20
+  }
+
   any checkpoint: Checkpoint {
     checkpoint.sensor == alarm.sensor
       and if not @has_reached(checkpoint) {

@@ -24,10 +24,26 @@ fn after_edges(paper: Paper, count: Int) -> Transit {
 }
 
 test "a sheet is delivered only when the exit has run on after its last edge" {
-  sheet = after_edges(:a4, 18)
+  var sheet = after_edges(:a4, 18)
+  expect sheet.land(2782)
   expect not sheet.is_delivered(2782 + 19) and sheet.is_delivered(2782 + 20)
   expect sheet.overdue(9999) is none
-  expect not after_edges(:a4, 17).is_delivered(9999)
+  sheet = after_edges(:a4, 17)
+  expect sheet.land(2782) and not sheet.is_delivered(9999)
+}
+
+test "a sheet with no landing is late at the tray when it would have been delivered" {
+  sheet = after_edges(:a4, 18)
+  expect sheet.overdue(2782 + 19) is none
+  expect sheet.overdue(2782 + 20) == Alarm { sensor: :tray, symptom: :late }
+  expect not sheet.is_delivered(9999)
+}
+
+test "a sheet accounts for one landing, from 12 ticks before it's due" {
+  var sheet = after_edges(:a4, 17)
+  expect not sheet.land(2782 - 13)
+  expect sheet.land(2782 - 12)
+  expect not sheet.land(2782)
 }
 
 test "any edge may be up to 6 ticks early or 8 late" {
@@ -88,6 +104,7 @@ test "a sheet that's missed at the flipper may have gone through the gate either
 
 test "a sheet that's held is never delivered" {
   var sheet = after_edges(:a4, 18)
+  expect sheet.land(2782)
   sheet.hold(2790)
   expect not sheet.is_delivered(9999) and sheet.possible_sections(9999).list() == [:exit]
 }

@@ -1,6 +1,6 @@
 // Faults that look to the sensors just like a sheet that's on time. NOTES.md starts with them.
 
-import paperpath { Alarm, Jam }
+import paperpath { Jam }
 import ../driver/route { Checkpoint }
 import ../printer { Section }
 import ../simulator { Fault }
@@ -56,14 +56,14 @@ fn stall_and_fake(checkpoint: Checkpoint, edge: Edge, fake: Fault) -> Bench {
 test "a stalled sheet behind a faked edge is found, though it may be listed with a page too many" {
   (checkpoint, edge) = (each(Checkpoint.all), each(Edge.all))
   fake = each(fakes(checkpoint, edge))
-  if fake == :blind_sensor(:exit) { return }  // That's the next test.
   var bench = stall_and_fake(checkpoint, edge, fake), expected = List<Falsehood>()
   if checkpoint.sensor == :registration and edge == :leading { expected.push(:wrong_pages(0)) }
   expect bench.finish() == expected
 }
 
-test "a sheet that stalls in the exit just as that sensor goes blind is confirmed all the same" {
+test "a stalled sheet is confirmed if the tray sensor fakes its landing too" {
   var bench = stall_and_fake(:exit, :trailing, :blind_sensor(:exit))
+  bench.printer.inject(:flicker(:tray))
   expect bench.run() == :idle and bench.driver.delivered_sheets() == 1
   expect bench.printer.output == []
 }
@@ -102,20 +102,6 @@ test "a sheet that gets past a blind sensor can take a new one's image, but isn'
   var bench = leave_sheet_in_loop()
   bench.printer.inject(:blind_sensor(:loop))
   expect bench.finish() == [:wrong_pages(0)]
-}
-
-test "the list after a false confirmation doesn't mention the sheet that the operator takes out" {
-  var bench = Bench.new(:a4, [4])
-  bench.run_to_mark(mark_of(:exit, :trailing) - 20)
-  bench.printer.inject(:stall(:exit))
-  bench.run_for(20)
-  bench.printer.inject(:blind_sensor(:exit))
-  jam = bench.run_to_jam()
-  expect jam.alarms == [Alarm { sensor: :exit, symptom: :late }]
-  expect jam.remove.map(listed => listed.sheet.number) == [2]
-  bench.printer.clear_jam(jam)
-  bench.resume()
-  expect bench.run() == :idle and bench.printer.output == bench.wanted[1..]
 }
 
 test "a sheet that's left in the exit gets out if that sensor is blind, and is printed again too" {

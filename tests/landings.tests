@@ -1,6 +1,6 @@
 // What lands in the output tray, and what the driver makes of it.
 
-import paperpath { Jam }
+import paperpath { Alarm, Jam }
 import random
 import ../driver/route { Checkpoint }
 import ../printer { Paper }
@@ -23,6 +23,7 @@ test "a sheet that stalls in the exit just as that sensor goes blind isn't confi
   pages = each(2, 4)
   var bench = stall_behind_blind_exit(pages)
   jam = bench.run_to_jam()
+  expect jam.alarms == [Alarm { sensor: :tray, symptom: :late }]
   expect jam.delivered_sheets == 0 and bench.driver.finished_documents() == 0
   expect listed_sheets(jam) == [1, 2][..pages / 2]
   bench.finish_after(jam)
@@ -53,4 +54,26 @@ test "whatever the exit sensor shows, each confirmed sheet is in the tray" (
   }
 
   bench.expect_to_finish()
+}
+
+test "a sheet is confirmed 20 ticks after it lands" {
+  var bench = Bench.new(:a4, [2])
+  while bench.printer.output.is_empty() { _ = bench.tick() }
+  bench.run_for(20)
+  expect bench.driver.delivered_sheets() == 0
+  expect bench.tick() == :idle
+}
+
+test "a sheet that lands with the tray sensor silent is listed, and printed again" {
+  var bench = Bench.new(:a4, [2])
+  bench.printer.inject(:blind_sensor(:tray))
+  jam = bench.run_to_jam()
+  expect bench.printer.output.size == 1 and jam.delivered_sheets == 0
+  expect jam.text() == """
+    Jam: late pulse at the tray sensor.
+    Open and empty: exit.
+    Remove sheet 1 of document 0 (pages 1 and 2): exit, or on top of the output tray.
+    """
+
+  bench.finish_after(jam)
 }
