@@ -77,3 +77,16 @@ test "a sheet that lands with the tray sensor silent is listed, and printed agai
 
   bench.finish_after(jam)
 }
+
+test "a sheet that the empty run pushes out past a blind sensor isn't handed over twice" {
+  var bench = Bench.new(:a4, [2])
+  bench.run_to_mark(2700)
+  bench.printer.inject(:blind_sensor(:exit))
+  _ = bench.run_to_jam()
+
+  // The operator neither takes the sheet out nor mends the sensor.
+  bench.resume()
+  while bench.printer.output.is_empty() { expect bench.tick() == :busy }
+  expect bench.tick() == :jammed and bench.printer.pickups == 1
+  bench.finish_after(bench.run_to_jam())
+}
