@@ -93,6 +93,18 @@ pub fn Bench.resume(edit self) {
   @has_sweep_missed = false
 }
 
+// Empties a section only when the driver refuses to resume with paper in it.
+pub fn Bench.resume_with_least_effort(edit self) {
+  loop {
+    @resume() catch :paper_at(sensor) {
+      @printer.empty_section(sensor.section)
+      continue
+    }
+
+    return
+  }
+}
+
 pub fn Bench.expect_to_finish(edit self) {
   expect @run() == :idle
   expect @printer.output == @wanted

@@ -117,14 +117,7 @@ fn Bench.attend(edit self, jam: Jam, is_careless: Bool) {
     @printer.clear_jam(jam)
   }
 
-  loop {
-    @resume() catch :paper_at(sensor) {
-      @printer.empty_section(sensor.section)
-      continue
-    }
-
-    return
-  }
+  @resume_with_least_effort()
 }
 
 test "several faults at once harm nothing, and each list is true" (paper: Paper, seed: Int) {

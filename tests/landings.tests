@@ -1,10 +1,10 @@
 // What lands in the output tray, and what the driver makes of it.
 
-import paperpath { Alarm, Jam }
+import paperpath { Alarm, Driver, Jam }
 import random
 import ../driver/route { Checkpoint }
 import ../printer { Paper }
-import ../simulator { Fault }
+import ../simulator { Printed }
 import ./bench { Bench }
 
 // The first sheet stalls 20 mm before it would land, and the exit sensor then fakes its leaving.
@@ -89,4 +89,38 @@ test "a sheet that the empty run pushes out past a blind sensor isn't handed ove
   while bench.printer.output.is_empty() { expect bench.tick() == :busy }
   expect bench.tick() == :jammed and bench.printer.pickups == 1
   bench.finish_after(bench.run_to_jam())
+}
+
+test "paper that's left in the path never ends up in a document" (paper: Paper, seed: Int) {
+  set_time_limit(120s)
+  var rng = random.new(seed), bench = Bench.new(paper, []), collected = List<Printed>()
+  if rng.chance(0.5) { bench.printer.wear_out(seed) }
+  if rng.chance(0.5) {
+    // The tray starts with an earlier driver's job.
+    bench.submit(1)
+    bench.expect_to_finish()
+    (bench.driver, bench.documents) = (Driver.new(paper), 0)
+  }
+
+  // The exit sensor goes blind under one of the sheets, and isn't mended at that jam.
+  bench.submit(5)
+  pickup = bench.pickup_times.size + rng.below(3)
+  while bench.pickup_times.size <= pickup { _ = bench.tick() }
+  lands_at = bench.pickup_times[pickup] + Checkpoint.exit.departure(paper)
+  bench.run_for(lands_at - rng.between(10, 400) - bench.printer.ticks)
+  bench.printer.inject(:blind_sensor(:exit))
+  _ = bench.run_to_jam()
+  if rng.chance(0.3) {
+    collected = bench.printer.output
+    bench.printer.trim_output(0)
+  }
+
+  bench.resume_with_least_effort()
+  while bench.run() == :jammed {
+    bench.printer.clear_jam(bench.run_to_jam())
+    bench.resume_with_least_effort()
+  }
+
+  expect collected + bench.printer.output == bench.wanted
+  expect bench.printer.mistakes == []
 }
