@@ -14,9 +14,7 @@
     until a whole pulse has been seen would cover the wrong way, but widen ordinary jams.
 - **What if the operator leaves a sheet in, and the empty run misses it?** That run finds only a sheet
   that moves past a working sensor, and nothing checks that a failed sensor was mended.
-  - One that's left in the exit, with that sensor blind, is pushed into the tray and printed again
-    too. The next sheet jams, but its list doesn't mention the extra one. This breaks rule 1.
-  - Anywhere else it can be taken for a new sheet until the two jam, and that list can be wrong about
+  - It can be taken for a new sheet until the two jam, and that list can be wrong about
     which of them is where, and what's on it.
 - **Which printer is it?** SPEC.md gives no sizes or speeds, so those in printer.stet are our own.
 
@@ -43,6 +41,9 @@
 - A pulse that no sheet accounts for stops the whole path, unless its own section has stopped
   already. A report from the thickness sensor with no sheet there is one. A landing that no sheet
   accounts for is one too, and counts whatever has stopped.
+- After such a landing, the list warns of stray paper on top of the output tray, and names the last
+  sheet that this driver confirmed, if any, as the one to stay. It has the exit opened too. A landing
+  during a jam adds the warning to that jam's list.
 - Good sheets behind a jammed one are removed and printed again, since they can't be kept in order.
 - A sheet is confirmed once the exit has run 20 mm past its trailing edge, if its landing has been
   reported by then. Otherwise that's a late pulse at the tray sensor, and everything stops.

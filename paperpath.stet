@@ -28,6 +28,7 @@ pub type BadPageCount = queue.BadPageCount
 pub type ImageLimit = images.ImageLimit
 pub type Jam = jam.Jam
 pub type Removal = jam.Removal
+pub type StrayPaper = jam.StrayPaper
 pub type Alarm = transit.Alarm
 pub type Symptom = transit.Symptom
 

@@ -127,6 +127,9 @@ pub type Simulator {
   output_pickups: List<Size> = [],
   // Whether paper landed there in the last tick.
   has_landing: Bool = false,
+  // The pickup of the latest paper that the driver met with a jam as it landed. It can't have been
+  // confirmed, so this is how the operator, who can't read the images, knows stray paper.
+  stray_pickup: Size? = none,
   path: List<Sheet> = [],
   swing_left: Size = 0,
   gate: Gate = :to_exit,
@@ -172,16 +175,19 @@ pub fn Simulator.trim_output(edit self, sheets: Size) {
 // Does what the driver's list asks of an operator, and no more, and repairs the faults.
 pub fn Simulator.clear_jam(edit self, jam: Jam) {
   for section in jam.sections_to_open() { @empty_section(section) }
+  if jam.stray is not none and @stray_pickup is some(pickup) { @take_off_top(pickup) }
   for line, listed in jam.remove {
     // The lines are for the latest pickups, in order.
-    pickup = @pickups - jam.remove.size + line
-    while listed.may_be_in_output_tray and @output_pickups.last() == pickup {
-      @trim_output(@output.size - 1)
-    }
+    if listed.may_be_in_output_tray { @take_off_top(@pickups - jam.remove.size + line) }
   }
 
   for edit sheet in @path { sheet.is_left_behind = true }
   @repair()
+}
+
+// Takes this pickup's paper out of the output tray, if it's on top.
+fn Simulator.take_off_top(edit self, pickup: Int) {
+  while @output_pickups.last() == pickup { @trim_output(@output.size - 1) }
 }
 
 pub Simulator is Printer {
@@ -216,7 +222,12 @@ pub Simulator is Printer {
   fn drive(edit self, controls: Controls) {
     @ticks += 1
     @controls = controls
+
+    // A driver that has only run out of work stops the rollers too, but still sets the gate.
+    is_jammed = controls.running == printer.no_sections and controls.gate is none
+    if @has_landing and is_jammed { @stray_pickup = @output_pickups.last() }
     @has_landing = false
+
     @faults.retain(fault => fault is not :flicker(_))
     @swing_gate()
     if controls.pickup { @pick_up() }

@@ -28,6 +28,13 @@ pub spec fn Removal.describes(self, transit: Transit, now: Int) -> Bool {
     }
 }
 
+// A warning that paper which is on no line of the list may be on top of the output tray. The report
+// may be false, so only what lies on top of the last confirmed sheet is to be taken off.
+pub data StrayPaper {
+  // It has to stay. It's none if this driver hasn't confirmed a sheet.
+  last_confirmed: Sheet?,
+}
+
 pub data Jam {
   // In the order that they were raised, so the first is nearest to the cause.
   alarms: List<Alarm>,
@@ -35,6 +42,8 @@ pub data Jam {
   // How many sheets are confirmed, since the driver was made. It isn't how many to leave in the
   // output tray, which may hold an earlier job or have been emptied. Go by `remove` for that.
   delivered_sheets: Size,
+  // It's some after a landing that no sheet accounts for.
+  stray: StrayPaper? = none,
 }
 
 pub fn describe(path: PaperPath, documents: Queue) -> Jam {
@@ -52,7 +61,9 @@ pub fn describe(path: PaperPath, documents: Queue) -> Jam {
     remove.push(removal(documents.sheet(documents.delivered + index), transit, path.now))
   }
 
-  Jam { alarms: path.alarms, remove, delivered_sheets: documents.delivered }
+  has_stray = path.alarms.has(Alarm { sensor: :tray, symptom: :unexpected })
+  stray = if has_stray { StrayPaper { last_confirmed: documents.last_delivered } } else { none }
+  Jam { alarms: path.alarms, remove, delivered_sheets: documents.delivered, stray }
 }
 
 fn removal(sheet: Sheet, transit: Transit, now: Size) -> Removal {
@@ -92,6 +103,7 @@ Jam is Shown {
     var lines = @alarms.map(headline)
     lines.push("Open and empty: {names(@sections_to_open())}.")
     for listed in @remove { lines.push(instruction(listed)) }
+    if @stray is some(stray) { lines.push(warning(stray)) }
     lines.join("\n")
   }
 }
@@ -111,6 +123,15 @@ fn instruction(listed: Removal) -> Text {
   places = names(listed.sections.list())
   tray = if listed.may_be_in_output_tray { ", or on top of the output tray" } else { "" }
   "Remove sheet {listed.sheet.number} of document {listed.sheet.document} ({pages}): {places}{tray}."
+}
+
+fn warning(stray: StrayPaper) -> Text {
+  advice = match stray.last_confirmed {
+    some(sheet) => "Take off any that's above sheet {sheet.number} of document {sheet.document}, which has to stay."
+    none => "Take off any that you find, but leave earlier jobs."
+  }
+
+  "Stray paper may be on top of the output tray. {advice}"
 }
 
 fn names(sections: [Section]) -> Text { sections.map(section => section.name).join(", ") }

@@ -45,6 +45,8 @@ pub type Queue {
   // These two count sheets.
   pub readonly delivered: Size = 0,
   pub readonly submitted: Size = 0,
+  // It's kept here because its document may be finished, and so forgotten.
+  pub readonly last_delivered: Sheet? = none,
 }
   claim if @entries.size == 0 {
     @delivered == @submitted
@@ -128,6 +130,7 @@ pub fn Queue.confirm_delivery(edit self) {
   claim @documents() == (old self).documents()
   claim every serial in @delivered..@submitted { @sheet(serial) == (old self).sheet(serial) }
 
+  @last_delivered = @sheet(@delivered)
   @delivered += 1
   if @delivered == @entries[0].end {
     @entries.pop_front()

@@ -104,13 +104,14 @@ test "a sheet that gets past a blind sensor can take a new one's image, but isn'
   expect bench.finish() == [:wrong_pages(0)]
 }
 
-test "a sheet that's left in the exit gets out if that sensor is blind, and is printed again too" {
+test "a sheet that's left in the exit is handed over twice if the tray sensor is silent too" {
   var bench = Bench.new(:a4, [2])
   bench.run_to_mark(2700)
   bench.printer.inject(:blind_sensor(:exit))
   _ = bench.run_to_jam()
+  bench.printer.inject(:blind_sensor(:tray))
 
-  // The operator neither takes the sheet out nor mends the sensor until the second jam.
+  // The operator neither takes the sheet out nor mends the sensors until the second jam.
   bench.resume()
   bench.printer.clear_jam(bench.run_to_jam())
   bench.resume()

@@ -1,6 +1,6 @@
 // What lands in the output tray, and what the driver makes of it.
 
-import paperpath { Alarm, Driver, Jam }
+import paperpath { Alarm, Driver, Jam, Sheet, StrayPaper }
 import random
 import ../driver/route { Checkpoint }
 import ../printer { Paper }
@@ -88,7 +88,74 @@ test "a sheet that the empty run pushes out past a blind sensor isn't handed ove
   bench.resume()
   while bench.printer.output.is_empty() { expect bench.tick() == :busy }
   expect bench.tick() == :jammed and bench.printer.pickups == 1
+  jam = bench.run_to_jam()
+  expect jam.stray == StrayPaper { last_confirmed: none }
+  expect jam.text() == """
+    Jam: unexpected pulse at the tray sensor.
+    Open and empty: exit.
+    Stray paper may be on top of the output tray. Take off any that you find, but leave earlier jobs.
+    """
+
+  bench.finish_after(jam)
+}
+
+test "a false landing stops everything, and the sheet on top of the tray stays" {
+  var bench = Bench.new(:a4, [8])
+  while bench.driver.delivered_sheets() < 2 { _ = bench.tick() }
+  bench.run_for(99)
+  bench.printer.inject(:flicker(:tray))
+  expect bench.tick() == :jammed
+
+  jam = bench.run_to_jam()
+  expect jam.stray
+    == StrayPaper { last_confirmed: Sheet { document: 0, number: 2, has_back: true } }
+  expect listed_sheets(jam) == [3, 4]
+  expect jam.text().ends_with("above sheet 2 of document 0, which has to stay.")
+  bench.printer.clear_jam(jam)
+  expect bench.printer.output == bench.wanted[..2]
+  bench.resume()
+  bench.expect_to_finish()
+}
+
+test "the sheet to stay is still named after its document has finished, and after a resume" {
+  var bench = Bench.new(:a4, [2, 3])
+  bench.expect_to_finish()
+  for _ in 0..2 {
+    bench.printer.inject(:flicker(:tray))
+    jam = bench.run_to_jam()
+    expect jam.stray?.last_confirmed == Sheet { document: 1, number: 2, has_back: false }
+    bench.finish_after(jam)
+  }
+}
+
+test "a sheet that's confirmed as it lands isn't taken for stray paper" {
+  var bench = Bench.new(:a4, [2])
+  bench.run_to_mark(2762)
+  bench.printer.inject(:slip(:exit, 20))
+  bench.run_for(20)
+  bench.printer.inject(:blind_sensor(:exit))
+  while bench.printer.output.is_empty() { _ = bench.tick() }
+  expect bench.tick() == :idle
+  bench.printer.inject(:flicker(:tray))
   bench.finish_after(bench.run_to_jam())
+}
+
+test "a tray sensor that's stuck on gives one warning, and jams again after a resume" {
+  var bench = Bench.new(:a4, [2])
+  bench.printer.inject(:blocked_sensor(:tray))
+  bench.run_for(10)
+  expect bench.run_to_jam().alarms == [Alarm { sensor: :tray, symptom: :unexpected }]
+  bench.resume()
+  expect bench.tick() == :jammed
+  bench.finish_after(bench.run_to_jam())
+}
+
+test "a landing is warned of even when the exit has stopped already" {
+  var bench = Bench.new(:a4, [2])
+  bench.printer.inject(:stall(:exit))
+  expect bench.run_to_jam().stray is none
+  bench.printer.inject(:flicker(:tray))
+  expect bench.run_to_jam().stray is not none
 }
 
 test "paper that's left in the path never ends up in a document" (paper: Paper, seed: Int) {
@@ -109,7 +176,11 @@ test "paper that's left in the path never ends up in a document" (paper: Paper, 
   lands_at = bench.pickup_times[pickup] + Checkpoint.exit.departure(paper)
   bench.run_for(lands_at - rng.between(10, 400) - bench.printer.ticks)
   bench.printer.inject(:blind_sensor(:exit))
-  _ = bench.run_to_jam()
+
+  // An empty list tells the simulator that the sheets are left in, so that it doesn't blame the
+  // driver for shutting the gate on one that no sensor shows.
+  bench.printer.clear_jam(Jam { ..bench.run_to_jam(), alarms: [], remove: [] })
+  bench.printer.inject(:blind_sensor(:exit))
   if rng.chance(0.3) {
     collected = bench.printer.output
     bench.printer.trim_output(0)

@@ -2,7 +2,7 @@
 // paper in the path.
 
 import paperpath { Driver }
-import ../printer { Paper }
+import ../printer { Paper, Printer }
 import ../simulator { Printed }
 import ./audit { label }
 import ./bench { Bench }
@@ -32,7 +32,10 @@ test "a new driver doesn't swing the gate on a sheet that's leaving" {
 test "a new driver harms nothing, and its lists alone clear the path" (paper: Paper, mark: Mark) {
   set_time_limit(120s)
   var bench = take_over(paper, mark)
-  earlier = bench.printer.output
+
+  // A sheet that's landing at that very tick is stray paper to the new driver.
+  is_landing = with Printer = edit bench.printer { Printer.covered().has(:tray) }
+  earlier = copy bench.printer.output[..bench.printer.output.size - Int(is_landing)]
   _ = bench.driver.submit(1)
   while bench.run() == :jammed {
     bench.printer.clear_jam(bench.run_to_jam())
@@ -44,7 +47,16 @@ test "a new driver harms nothing, and its lists alone clear the path" (paper: Pa
   expect bench.printer.output == earlier + [Printed { front: label(0, 1) }]
 }
 
-// This is one of the open questions in NOTES.md.
+test "a sheet that a new driver sees land is taken off as stray paper" {
+  var bench = Bench.new(:a4, [2])
+  bench.run_to_mark(each(2700, 2782))
+  bench.printer.inject(:blind_sensor(:exit))
+  bench.driver = Driver.new(:a4)
+  _ = bench.driver.submit(2)
+  bench.finish_after(bench.run_to_jam())
+}
+
+// This is one of the limits in README.md.
 test "a sheet that has landed unconfirmed when the program restarts is on no list" {
   var bench = Bench.new(:a4, [2])
   bench.run_to_mark(2790)
