@@ -51,7 +51,7 @@ fn main() -> u8 {
   loop {
     if machine.ticks == next_fault {
       fault = random_fault(edit rng)
-      if not audit.hides_double_feed(unmended + [fault]) {
+      if not audit.would_hide_double_feed(fault, unmended) {
         machine.inject(fault)
         unmended.push(fault)
       }

@@ -12,9 +12,10 @@ pub fn labels(printed: Printed) -> List<List<u8>> {
   [printed.front, printed.back].filter_map(it => it)
 }
 
-// Whether these faults together could get a double feed past every sensor, which README.md gives as
-// a limit. Timing allows for 8 mm of overhang, and an uneven cut can hide 2 more.
-pub fn hides_double_feed(faults: [Fault]) -> Bool {
+// Whether one more fault could get a double feed past every sensor, which README.md gives as a
+// limit. Timing allows for 8 mm of overhang, and an uneven cut can hide 2 more.
+pub fn would_hide_double_feed(next: Fault, unmended: [Fault]) -> Bool {
+  faults = unmended + [next]
   faults.has(:blind_sensor(:thickness))
     and faults.any(fault => fault is :double_feed(overhang) and overhang <= 10)
 }

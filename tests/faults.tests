@@ -87,7 +87,7 @@ fn weather(paper: Paper, seed: Int, faults: [Fault]) {
   for _ in 0..6 {
     bench.run_for(rng.below(if rng.chance(0.5) { 40 } else { 3000 }))
     fault = faults[rng.below(faults.size)]
-    if not audit.hides_double_feed(unmended + [fault]) {
+    if not audit.would_hide_double_feed(fault, unmended) {
       bench.inject_between_edges(fault)
       unmended.push(fault)
     }
