@@ -84,6 +84,16 @@ pub unique type Driver { queue: Queue, images: Images, path: PaperPath }
     @queue.delivered == old @queue.delivered and identical(@path, old @path)
   }
 
+  // It remembers the last sheet that it confirmed.
+  claim every method {
+    @queue.last_delivered
+      == if @queue.delivered == old @queue.delivered {
+        old @queue.last_delivered
+      } else {
+        (old self).queue.sheet(@queue.delivered - 1)
+      }
+  }
+
   // No sheet's pages ever change.
   claim every method {
     every serial in @queue.delivered..old @queue.submitted {
@@ -105,6 +115,9 @@ claim never uses Images.render except [Driver.render]
 
 // The serial number of the sheet that's picked up next. The path has those from `delivered` to it.
 fn Driver.next_sheet(self) -> Int { @queue.delivered + @path.sheets.size }
+
+// How many sheets have been credited with a landing: those that are confirmed, and one that's next.
+spec fn Driver.landings(self) -> Int { @queue.delivered + Int(@path.has_landed_sheet()) }
 
 // Whether this face has a page that's still to be printed.
 spec fn Driver.owes(self, face: Face) -> Bool {
@@ -160,6 +173,29 @@ pub fn Driver.tick(edit self) -> Status uses Printer, Renderer {
 
   claim old @queue.delivered <= @queue.delivered <= old @queue.delivered + 1
   claim before Queue.confirm_delivery(_) { PaperPath.take_delivered returned true }
+
+  // Each confirmed sheet has used up a landing of its own. Any other landing stops everything.
+  claim Printer.covered.calls.size == 1
+  claim every Printer.covered() returned covered {
+    credited = @landings() - (old self).landings()
+    if covered.has(:tray) {
+      credited == 1 or (credited == 0 and @path.has_stray_alarm() and result == :jammed)
+    } else {
+      credited == 0
+    }
+  }
+
+  // Paper that's reported as a double feed is held, and a sheet that's held stays as it is.
+  claim every Printer.covered() returned covered {
+    if (old self).path.is_new_thickness_report(covered) {
+      every sheet in @path.sheets { sheet.is_held() or not sheet.is_at_feed() }
+    }
+  }
+
+  claim every index, sheet in old @path.sheets {
+    now_at = index - (@queue.delivered - old @queue.delivered)
+    not sheet.is_held() or (now_at >= 0 and @path.sheets[now_at] == sheet)
+  }
 
   // The path takes in the printer's own reading, and moves on by one tick.
   claim before PaperPath.sense(_, covered) { last Printer.covered returned covered }
@@ -298,6 +334,12 @@ pub fn Driver.jam(self) -> Jam? {
         listed.sheet == @queue.sheet(@queue.delivered + index)
           and listed.describes(@path.sheets[index], @path.now)
       }
+  }
+
+  // After a stray landing it warns of that, and names the last confirmed sheet.
+  claim if result is some(report) {
+    (report.stray is not none) == @path.has_stray_alarm()
+      and (if report.stray is some(stray) { stray.last_confirmed == @queue.last_delivered })
   }
 
   if @path.is_jammed() { jam.describe(@path, @queue) } else { none }

@@ -55,6 +55,8 @@ pub fn describe(path: PaperPath, documents: Queue) -> Jam {
   }
 
   claim result.alarms == path.alarms
+  claim (result.stray is not none) == path.has_stray_alarm()
+  claim if result.stray is some(stray) { stray.last_confirmed == documents.last_delivered }
 
   var remove = List<Removal>()
   for index, transit in path.sheets {

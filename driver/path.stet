@@ -41,6 +41,9 @@ pub type PaperPath {
     every j in 0..i { @sheets[j].picked_at < @sheets[i].picked_at }
   }
 
+  // So one landing is never put down to two sheets.
+  claim every i in 1..@sheets.size { not @sheets[i].has_landed }
+
   claim every sheet in @sheets { sheet.has_fresh_deadline() }
   claim every alarm in @alarms { @stopped.has(alarm.sensor.section) }
 
@@ -123,48 +126,77 @@ pub fn PaperPath.sense(edit self, covered: Sensors) -> Registered? {
     old @sheets[i].is_held() or sheet.is_on_time(@now) or @has_alarm_for(sheet)
   }
 
+  // A sheet that's held stays just as it is, so it gets no more images and is never delivered.
+  claim every i, sheet in old @sheets { not sheet.is_held() or @sheets[i] == sheet }
+
+  // Paper that's reported as too thick is held at once, and misses even this tick's image.
+  claim if (old self).is_new_thickness_report(covered) { @keeps_feed_from_engine(result) }
+
+  // A landing is the oldest sheet's first, or else an alarm.
+  claim if covered.has(:tray) { @has_taken_landing_since(old self) }
+
   // Each tick of this sensor's report is a landing, so one that's stuck on can't pass for a sheet.
   if covered.has(:tray) { @take_landing() }
+  registered = if covered == @covered { none } else { @take_edges(covered) }
+  @raise_overdue()
+  if not @alarms.is_empty() { @spread_stop() }
+  registered
+}
+
+// Takes in each sensor that has changed, apart from the tray's.
+fn PaperPath.take_edges(edit self, covered: Sensors) -> Registered? {
+  spec is_too_thick = (old self).is_new_thickness_report(covered)
+  claim @has_held_for_cause_since(old self) and @has_landings_of(old self)
+  claim if result is some(registered) { registered.index < @sheets.size }
+  claim @follows(old self, covered) and @covered == covered
+  claim @has_registered_only(old self, result)
+  claim if is_too_thick { @keeps_feed_from_engine(result) }
 
   var registered: Registered? = none
-  if covered != @covered {
-    for at, sensor in Sensor.all {
-      invariant @has_registered_only(old self, registered)
-      invariant registered is none or at > Int(Sensor.registration)
-      invariant @follows(old self, covered) and @covered == old @covered
+  for at, sensor in Sensor.all {
+    invariant @has_registered_only(old self, registered)
+    invariant registered is none or at > Int(Sensor.registration)
+    invariant @follows(old self, covered) and @covered == old @covered
+    invariant @has_held_for_cause_since(old self) and @has_landings_of(old self)
+    invariant if is_too_thick and at > Int(Sensor.thickness) { @keeps_feed_from_engine(registered) }
 
-      if covered.has(sensor) == @covered.has(sensor) or sensor == :tray { continue }
-      if sensor == :thickness {
-        if covered.has(sensor) { @take_thickness_report() }
-      } else if @stopped.has(sensor.section) {
-        continue
-      } else if not covered.has(sensor) {
-        @take_trailing_edge(sensor)
-      } else if @take_leading_edge(sensor) is some(sheet) {
-        registered = sheet
-      }
+    if covered.has(sensor) == @covered.has(sensor) or sensor == :tray { continue }
+    if sensor == :thickness {
+      if covered.has(sensor) { @take_thickness_report() }
+    } else if @stopped.has(sensor.section) {
+      continue
+    } else if not covered.has(sensor) {
+      @take_trailing_edge(sensor)
+    } else if @take_leading_edge(sensor) is some(sheet) {
+      registered = sheet
     }
-
-    @covered = covered
   }
 
+  @covered = covered
+  registered
+}
+
+fn PaperPath.raise_overdue(edit self) {
+  claim @has_held_for_cause_since(old self) and @has_only_held_since(old self)
+  claim every sheet in @sheets { sheet.overdue(@now) is none }
+
   for index in 0..@sheets.size {
-    invariant @has_held_for_cause_since(old self)
+    invariant @has_held_for_cause_since(old self) and @has_only_held_since(old self)
 
     // A sheet that raises an alarm is held, and so is no longer overdue.
     invariant every i in 0..index { @sheets[i].overdue(@now) is none }
 
     if @sheets[index].overdue(@now) is some(alarm) { @raise(alarm, index) }
   }
-
-  if not @alarms.is_empty() { @spread_stop() }
-  registered
 }
 
 fn PaperPath.take_leading_edge(edit self, sensor: Sensor) -> Registered? {
   claim @has_held_for_cause_since(old self)
   claim if result is some(registered) { registered.index < @sheets.size }
   claim @has_registered_only(old self, result) and (result is none or sensor == :registration)
+  claim @has_landings_of(old self)
+  claim if result is some(registered) { not old @sheets[registered.index].is_held() }
+  claim sensor == :feed or @has_no_more_at_feed_than(old self)
   claim every covered: Sensors {
     if covered.has(sensor) and not @covered.has(sensor) { @follows(old self, covered) }
   }
@@ -192,6 +224,7 @@ fn PaperPath.take_leading_edge(edit self, sensor: Sensor) -> Registered? {
 fn PaperPath.take_trailing_edge(edit self, sensor: Sensor) {
   claim @has_held_for_cause_since(old self)
   claim @has_registered_only(old self, none)
+  claim @has_landings_of(old self) and @has_no_more_at_feed_than(old self)
   claim every covered: Sensors {
     if @covered.has(sensor) and not covered.has(sensor) { @follows(old self, covered) }
   }
@@ -212,7 +245,13 @@ fn PaperPath.take_trailing_edge(edit self, sensor: Sensor) {
 }
 
 fn PaperPath.take_thickness_report(edit self) {
+  claim @has_held_for_cause_since(old self) and @has_only_held_since(old self)
+  claim @keeps_feed_from_engine(none)
+
   for index in 0..@sheets.size {
+    invariant @has_held_for_cause_since(old self) and @has_only_held_since(old self)
+    invariant every i in 0..index { @sheets[i].is_held() or not @sheets[i].is_at_feed() }
+
     if @sheets[index].is_over(:feed) and not @sheets[index].is_held() {
       @raise(Alarm { sensor: :thickness, symptom: :double_feed }, index)
     }
@@ -285,6 +324,7 @@ pub fn PaperPath.take_delivered(edit self) -> Bool {
   claim if (old self).is_settled() { @is_settled() }
   claim if result {
     old @sheets[0].has_cleared(:exit)
+      and old @sheets[0].has_landed
       and not old @sheets[0].is_held()
       and old @sheets[0].mark_at(@now) >= Checkpoint.exit.departure(@paper) + 20
   }
@@ -358,7 +398,9 @@ spec fn PaperPath.is_settled(self) -> Bool {
 // Whether there's an alarm about one of this sheet's own pulses.
 spec fn PaperPath.has_alarm_for(self, sheet: Transit) -> Bool {
   any alarm in @alarms {
-    sheet.deserves(alarm, @now) or (alarm.symptom == :short and sheet.is_over(alarm.sensor))
+    sheet.deserves(alarm, @now)
+      or (alarm.symptom == :short and sheet.is_over(alarm.sensor))
+      or (alarm.symptom == :double_feed and sheet.is_at_feed())
   }
 }
 
@@ -374,6 +416,45 @@ spec fn PaperPath.has_held_for_cause_since(self, before: PaperPath) -> Bool {
         not sheet.is_held() or @has_alarm_for(sheet)
       }
     }
+}
+
+// Whether this reading is the first tick of a report from the thickness sensor.
+pub spec fn PaperPath.is_new_thickness_report(self, covered: Sensors) -> Bool {
+  covered.has(:thickness) and not @covered.has(:thickness)
+}
+
+// Whether the feed has stopped, and any sheet at its sensor is held and isn't the one to be
+// printed.
+spec fn PaperPath.keeps_feed_from_engine(self, registered: Registered?) -> Bool {
+  @stopped.has(:feed) and every index, sheet in @sheets {
+    if sheet.is_at_feed() {
+      sheet.is_held() and not (registered is some(face) and face.index == index)
+    }
+  }
+}
+
+// Whether no sheet has come to the feed sensor since then.
+spec fn PaperPath.has_no_more_at_feed_than(self, before: PaperPath) -> Bool {
+  @sheets.size == before.sheets.size
+    and every i, sheet in @sheets { before.sheets[i].is_at_feed() or not sheet.is_at_feed() }
+}
+
+// Whether the same sheets have landed as then.
+spec fn PaperPath.has_landings_of(self, before: PaperPath) -> Bool {
+  @sheets.size == before.sheets.size
+    and every i, sheet in @sheets { sheet.has_landed == before.sheets[i].has_landed }
+}
+
+// Whether the oldest sheet has landed since then, or there's an alarm about stray paper.
+spec fn PaperPath.has_taken_landing_since(self, before: PaperPath) -> Bool {
+  (@has_landed_sheet() and not before.has_landed_sheet()) or @has_stray_alarm()
+}
+
+// Whether a sheet has landed, and is yet to be confirmed.
+pub spec fn PaperPath.has_landed_sheet(self) -> Bool { @sheets.size > 0 and @sheets[0].has_landed }
+
+pub spec fn PaperPath.has_stray_alarm(self) -> Bool {
+  @alarms.has(Alarm { sensor: :tray, symptom: :unexpected })
 }
 
 // Whether each sheet has changed only as this reading allows.

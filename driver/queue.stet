@@ -68,13 +68,14 @@ pub spec fn Queue.documents(self) -> Int { @finished_documents + @entries.size }
 
 pub fn Queue.new() -> Queue {
   claim result.delivered == 0 and result.submitted == 0 and result.documents() == 0
+  claim result.last_delivered is none
 
   Queue {}
 }
 
 pub fn Queue.submit(edit self, pages: Int) -> DocumentId fails BadPageCount {
   claim fails == (pages < 1 or Size.of(old @submitted + pages.ceil_div(2)) is none)
-  claim @delivered == old @delivered
+  claim @delivered == old @delivered and @last_delivered == old @last_delivered
   claim @submitted == old @submitted + if succeeds { pages.ceil_div(2) } else { 0 }
 
   // No two documents get the same number.
@@ -128,6 +129,7 @@ pub fn Queue.confirm_delivery(edit self) {
   require @delivered < @submitted
   claim @delivered == old @delivered + 1 and @submitted == old @submitted
   claim @documents() == (old self).documents()
+  claim @last_delivered == (old self).sheet(old @delivered)
   claim every serial in @delivered..@submitted { @sheet(serial) == (old self).sheet(serial) }
 
   @last_delivered = @sheet(@delivered)

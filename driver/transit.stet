@@ -54,6 +54,7 @@ pub type Transit {
 
 pub fn Transit.new(paper: Paper, now: Size) -> Transit {
   claim result.mark_at(now) == 0 and result.last_seen == 0 and result.reached == 0
+  claim not result.has_landed
 
   Transit { paper, picked_at: now, deadline: Checkpoint.feed.arrival(paper) + tolerance }
 }
@@ -203,6 +204,9 @@ pub spec fn Transit.has_registered(self, side: Side) -> Bool {
   @has_reached(if side == :front { :front_registration } else { :back_registration })
 }
 
+// Whether it's the paper that the thickness sensor would be measuring.
+pub spec fn Transit.is_at_feed(self) -> Bool { @has_reached(:feed) and not @has_cleared(:feed) }
+
 // Whether it could have come from `before`, as the sensors' reading went from `was` to `covered`.
 pub spec fn Transit.follows(
   self,
@@ -217,6 +221,19 @@ pub spec fn Transit.follows(
     and (@held_at == before.held_at or is_newly_held)
     and @is_reckoned_from_last_edge(before, now)
     and @passes_only_real_edges(before, now, was, covered)
+    and @lands_only_when_reported(before, now, covered)
+}
+
+// A landing counts only if the tray sensor reports one, and the sheet could be there by its
+// timetable. That's 6 mm for being ahead of it, and 12 for the reckoning.
+spec fn Transit.lands_only_when_reported(
+  self,
+  before: Transit,
+  now: Int,
+  covered: Sensors,
+) -> Bool {
+  is_due = now - @picked_at >= Checkpoint.exit.departure(@paper) - 18
+  @has_landed == before.has_landed or (@has_landed and covered.has(:tray) and is_due)
 }
 
 // A new edge puts the reckoning at that edge's mark, and nothing else changes it.
