@@ -84,6 +84,13 @@ pub unique type Driver { queue: Queue, images: Images, path: PaperPath }
     @queue.delivered == old @queue.delivered and identical(@path, old @path)
   }
 
+  // Until a resume, a sheet that's held stays as it is, so it gets no image and isn't confirmed.
+  claim every method except [resume] {
+    every serial: Int {
+      (old self).held_sheet(serial) is none or @held_sheet(serial) == (old self).held_sheet(serial)
+    }
+  }
+
   // It remembers the last sheet that it confirmed.
   claim every method {
     @queue.last_delivered
@@ -115,6 +122,12 @@ claim never uses Images.render except [Driver.render]
 
 // The serial number of the sheet that's picked up next. The path has those from `delivered` to it.
 fn Driver.next_sheet(self) -> Int { @queue.delivered + @path.sheets.size }
+
+// The sheet with this serial number, if it's in the path and held.
+spec fn Driver.held_sheet(self, serial: Int) -> Transit? {
+  sheet = try @path.sheets.get(serial - @queue.delivered)
+  if sheet.is_held() { sheet } else { none }
+}
 
 // How many sheets have been credited with a landing: those that are confirmed, and one that's next.
 spec fn Driver.landings(self) -> Int { @queue.delivered + Int(@path.has_landed_sheet()) }
@@ -178,23 +191,13 @@ pub fn Driver.tick(edit self) -> Status uses Printer, Renderer {
   claim Printer.covered.calls.size == 1
   claim every Printer.covered() returned covered {
     credited = @landings() - (old self).landings()
-    if covered.has(:tray) {
-      credited == 1 or (credited == 0 and @path.has_stray_alarm() and result == :jammed)
-    } else {
-      credited == 0
-    }
+    credited == Int(covered.has(:tray))
+      or (credited == 0 and @path.has_stray_alarm() and result == :jammed)
   }
 
-  // Paper that's reported as a double feed is held, and a sheet that's held stays as it is.
+  // Paper that's reported as a double feed is held, in that very tick.
   claim every Printer.covered() returned covered {
-    if (old self).path.is_new_thickness_report(covered) {
-      every sheet in @path.sheets { sheet.is_held() or not sheet.is_at_feed() }
-    }
-  }
-
-  claim every index, sheet in old @path.sheets {
-    now_at = index - (@queue.delivered - old @queue.delivered)
-    not sheet.is_held() or (now_at >= 0 and @path.sheets[now_at] == sheet)
+    if (old self).path.is_new_thickness_report(covered) { @path.holds_feed() }
   }
 
   // The path takes in the printer's own reading, and moves on by one tick.
@@ -265,6 +268,20 @@ fn Driver.sense_and_print(edit self) {
     }
   }
 
+  // These are steps toward the claims of `tick`.
+  claim identical(@queue, old @queue) and @next_sheet() == (old self).next_sheet()
+  claim @path.has_reacted()
+  claim Printer.covered.calls.size == 1 and PaperPath.sense.calls.size == 1
+  claim Printer.print.calls.size <= 1
+  claim every Printer.covered() returned covered {
+    credited = @landings() - (old self).landings()
+    credited == Int(covered.has(:tray)) or (credited == 0 and @path.has_stray_alarm())
+  }
+
+  claim every Printer.covered() returned covered {
+    if (old self).path.is_new_thickness_report(covered) { @path.holds_feed() }
+  }
+
   sheet = @path.sense(Printer.covered()) else return
   face = Face { serial: @queue.delivered + sheet.index, side: sheet.side }
   if @queue.sheet(face.serial).page(face.side) is not none {
@@ -274,6 +291,11 @@ fn Driver.sense_and_print(edit self) {
 
 fn Driver.confirm_delivery(edit self) {
   claim every face: Face { @owes(face) == (old self).owes(face) }
+  claim @landings() == (old self).landings() and @next_sheet() == (old self).next_sheet()
+  claim old @queue.delivered <= @queue.delivered <= old @queue.delivered + 1
+  claim @path.alarms == old @path.alarms and @path.is_jammed() == (old self).path.is_jammed()
+  claim if (old self).path.has_reacted() { @path.has_reacted() }
+  claim if (old self).path.holds_feed() { @path.holds_feed() }
 
   if @path.take_delivered() { @queue.confirm_delivery() }
 }
@@ -281,6 +303,21 @@ fn Driver.confirm_delivery(edit self) {
 fn Driver.advance(edit self, pickup: Bool) -> Controls {
   require not pickup or (@images.is_ready(@next_sheet()) and @path.can_pick_up())
   claim every face: Face { @owes(face) == (old self).owes(face) }
+  claim @landings() == (old self).landings() and identical(@queue, old @queue)
+  claim result.pickup == pickup and @next_sheet() == (old self).next_sheet() + Int(pickup)
+  claim @path.alarms == old @path.alarms and @path.is_jammed() == (old self).path.is_jammed()
+  claim if (old self).path.holds_feed() { @path.holds_feed() }
+  claim if (old self).path.has_reacted() { @path.is_safe_under(result) }
+  claim if (old self).path.has_reacted() {
+    every sheet in @path.sheets { sheet.is_held() or sheet.is_on_time(@path.now - 1) }
+  }
+
+  claim every alarm in @path.alarms { not result.running.has(alarm.sensor.section) }
+  claim if @path.is_jammed() {
+    result.gate is none
+      and not pickup
+      and every section: Section { not result.running.has(section) }
+  }
 
   @path.advance(pickup)
 }

@@ -157,7 +157,6 @@ fn PaperPath.take_edges(edit self, covered: Sensors) -> Registered? {
     invariant @has_registered_only(old self, registered)
     invariant registered is none or at > Int(Sensor.registration)
     invariant @follows(old self, covered) and @covered == old @covered
-    invariant @has_held_for_cause_since(old self) and @has_landings_of(old self)
     invariant if is_too_thick and at > Int(Sensor.thickness) { @keeps_feed_from_engine(registered) }
 
     if covered.has(sensor) == @covered.has(sensor) or sensor == :tray { continue }
@@ -231,9 +230,6 @@ fn PaperPath.take_trailing_edge(edit self, sensor: Sensor) {
 
   for index in 0..@sheets.size {
     invariant @has_held_for_cause_since(old self)
-    invariant every covered: Sensors {
-      if @covered.has(sensor) and not covered.has(sensor) { @follows(old self, covered) }
-    }
 
     if not @sheets[index].is_over(sensor) { continue }
     match @sheets[index].depart(sensor, @now) {
@@ -393,6 +389,18 @@ pub spec fn PaperPath.is_safe_under(self, controls: Controls) -> Bool {
 // Whether the stop has spread as far as it has to.
 spec fn PaperPath.is_settled(self) -> Bool {
   every sheet in @sheets { not @is_blocked(sheet) }
+}
+
+// Whether every bad pulse so far has stopped all that it has to.
+pub spec fn PaperPath.has_reacted(self) -> Bool {
+  @is_settled()
+    and (every sheet in @sheets { sheet.is_held() or sheet.is_on_time(@now) })
+    and every alarm in @alarms { alarm.symptom != :unexpected or @is_jammed() }
+}
+
+// Whether any sheet that's at the feed sensor is held.
+pub spec fn PaperPath.holds_feed(self) -> Bool {
+  every sheet in @sheets { sheet.is_held() or not sheet.is_at_feed() }
 }
 
 // Whether there's an alarm about one of this sheet's own pulses.
