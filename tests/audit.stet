@@ -28,6 +28,7 @@ pub type Falsehood =
   | wrong_pages(Int)
   | wrong_place(Int)
   | unlisted_in_path
+  | wrong_sheet_to_stay  // The warning of stray paper doesn't name the last confirmed sheet.
 
 // `wanted` is what the output tray should end up with.
 pub fn falsehoods(jam: Jam, machine: Simulator, wanted: [Printed]) -> List<Falsehood> {
@@ -37,6 +38,11 @@ pub fn falsehoods(jam: Jam, machine: Simulator, wanted: [Printed]) -> List<False
   var found = List<Falsehood>()
   extra = machine.output[delivered..]
   if extra.size > min(jam.remove.size, 1) { found.push(:unlisted_in_output) }
+
+  if jam.stray is some(stray) {
+    named = stray.last_confirmed.map(sheet => label(sheet.document, 2 * sheet.number - 1))
+    if named != wanted[..delivered].last()?.front { found.push(:wrong_sheet_to_stay) }
+  }
 
   // The lines are for the latest pickups, in order.
   first_pickup = machine.pickups - jam.remove.size

@@ -60,6 +60,14 @@ test "any one fault leaves the output right, and harms no other sheet" {
   }
 }
 
+test "so does a fault in the exit or tray sensor, on any tick around a landing" {
+  set_time_limit(120s)
+  sensor = each(Sensor.exit, Sensor.tray)
+  fault: Fault =
+    each(Fault.blind_sensor(sensor), Fault.blocked_sensor(sensor), Fault.flicker(sensor))
+  for mark in 2782 - 14..=2782 + 22 { survive(:a4, mark, fault) }
+}
+
 // Whether a sheet's edge could pass this sensor now or on the next tick, without being a jam.
 fn Bench.is_edge_due(self, sensor: Sensor) -> Bool {
   Checkpoint.all.any(checkpoint => {

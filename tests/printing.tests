@@ -98,3 +98,21 @@ test "a worn printer prints without a jam" (paper: Paper, seed: Int) {
   bench.printer.wear_out(seed)
   bench.expect_to_finish()
 }
+
+test "a worn printer prints a hundred documents without an alarm" {
+  set_time_limit(120s)
+  var bench = Bench.new(:a4, List.filled(100, 2))
+  bench.printer.wear_out(each(1..=3))
+  bench.expect_to_finish()
+}
+
+fn sheets_a_minute(paper: Paper) -> Text {
+  time = printer.tick_time * (ticks_to_print(paper, 11, 4) - ticks_to_print(paper, 1, 4))
+  (10.0 * 60.0 / time.float_seconds()).to_fixed(1)
+}
+
+test sheets_a_minute {
+  :a4     => "21.6"
+  :letter => "22.0"
+  :legal  => "13.6"
+}
