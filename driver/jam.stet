@@ -124,16 +124,18 @@ fn instruction(listed: Removal) -> Text {
 
   places = names(listed.sections.list())
   tray = if listed.may_be_in_output_tray { ", or on top of the output tray" } else { "" }
-  "Remove sheet {listed.sheet.number} of document {listed.sheet.document} ({pages}): {places}{tray}."
+  "Remove {sheet_name(listed.sheet)} ({pages}): {places}{tray}."
 }
 
 fn warning(stray: StrayPaper) -> Text {
   advice = match stray.last_confirmed {
-    some(sheet) => "Take off any that's above sheet {sheet.number} of document {sheet.document}, which has to stay."
+    some(sheet) => "Take off any that's above {sheet_name(sheet)}, which has to stay."
     none => "Take off any that you find, but leave earlier jobs."
   }
 
   "Stray paper may be on top of the output tray. {advice}"
 }
+
+fn sheet_name(sheet: Sheet) -> Text { "sheet {sheet.number} of document {sheet.document}" }
 
 fn names(sections: [Section]) -> Text { sections.map(section => section.name).join(", ") }
