@@ -1,22 +1,7 @@
 # Notes
 
 ## Open questions
-- **Who checks the output tray?** A sheet can land there unconfirmed, and is then printed again. No
-  sensor can tell whether the first copy was taken out, and if it wasn't, that document has the sheet
-  twice.
-  - If the exit sensor fails under it, or the path stops in the 80 ms after it lands, it's listed.
-  - If the program restarts in those 80 ms, it's on no list.
-- **What if a sensor fails just as a sheet's edge is due there?** Within about 8 mm of its time, the
-  false reading passes for that edge. Alone, that does no harm. It matters if that sheet has also
-  stalled, slipped badly or gone the wrong way:
-  - It's still listed and printed again. Its line can name a page that never landed,
-    or leave out one of the sections that it lies in. Stopping and listing both ways from the gate
-    until a whole pulse has been seen would cover the wrong way, but widen ordinary jams.
-- **What if the operator leaves a sheet in, and the empty run misses it?** That run finds only a sheet
-  that moves past a working sensor, and nothing checks that a failed sensor was mended.
-  - It can be taken for a new sheet until the two jam, and that list can be wrong about
-    which of them is where, and what's on it.
-- **Which printer is it?** SPEC.md gives no sizes or speeds, so those in printer.stet are our own.
+None. The limits that the owner has accepted are at the end of README.md.
 
 ## Rules that must always hold
 1. Every document reaches the output tray complete and in order, with nothing else among its sheets.
@@ -29,6 +14,8 @@
 8. Nothing is printed on paper after it's been reported as a double feed, and it's never confirmed.
 9. No sheet is confirmed unless the tray sensor reported its landing, and no landing confirms two
    sheets.
+10. No single fault, in any sensor or anywhere else, spoils a document when the operator follows
+    the list.
 
 ## Other rules
 - A pulse's edge is late if it's over 8 mm later than the sheet's last edge implies, or if the sheet
@@ -49,7 +36,8 @@
   reported by then. Otherwise that's a late pulse at the tray sensor, and everything stops.
 - A landing is the oldest sheet's if that sheet is moving, has had none, and is reckoned to be within
   12 mm of leaving the exit, or past it. Each tick of a report counts as a landing.
-- Resuming is refused while any sensor reports, except the tray's.
+- Resuming is refused while any sensor reports, except the tray's. If that one goes on reporting, the
+  next tick is a new jam.
 - At the start and after each jam, the path runs empty for 2 seconds. Paper that it finds is a new
   jam, which names no sheet, but each section whose sensor shows paper. A sheet between two sensors
   is found by a later run.

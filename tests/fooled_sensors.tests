@@ -1,4 +1,4 @@
-// Faults that look to the sensors just like a sheet that's on time. NOTES.md starts with them.
+// Faults that look to the sensors just like a sheet that's on time. README.md ends with them.
 
 import paperpath { Jam }
 import ../driver/route { Checkpoint }
