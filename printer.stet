@@ -76,7 +76,7 @@ pub fn Sections.overlaps(self, other: Sections) -> Bool { (@bits & other.bits) !
 pub fn Sections.list(self) -> List<Section> { Section.all.filter(section => @has(section)) }
 
 // A set of sensors, with a bit for each.
-pub type Sensors { bits: u8 = 0 }
+pub type Sensors { bits: u8 = 0 } where bits < 1 << Sensor.all.size
 
 Sensors is Equal
 

@@ -434,11 +434,11 @@ pub spec fn PaperPath.is_new_thickness_report(self, covered: Sensors) -> Bool {
 // Whether the feed has stopped, and any sheet at its sensor is held and isn't the one to be
 // printed.
 spec fn PaperPath.keeps_feed_from_engine(self, registered: Registered?) -> Bool {
-  @stopped.has(:feed) and every index, sheet in @sheets {
-    if sheet.is_at_feed() {
-      sheet.is_held() and not (registered is some(face) and face.index == index)
+  @stopped.has(:feed)
+    and @holds_feed()
+    and if registered is some(face) {
+      face.index < @sheets.size and not @sheets[face.index].is_at_feed()
     }
-  }
 }
 
 // Whether no sheet has come to the feed sensor since then.
