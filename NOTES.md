@@ -1,7 +1,10 @@
 # Notes
 
 ## Open questions
-None. The limits that the owner has accepted are at the end of README.md.
+- May the reject bin hold a customer's page? A thickness report can come after a sheet's front is
+  printed, if it's false. That sheet is run out like any double feed, and its front is printed again.
+
+The limits that the owner has accepted are at the end of README.md.
 
 ## Rules that must always hold
 1. Every document reaches the output tray complete and in order, with nothing else among its sheets.
@@ -16,6 +19,10 @@ None. The limits that the owner has accepted are at the end of README.md.
    sheets.
 10. No single fault, in any sensor or anywhere else, spoils a document when the operator follows
     the list.
+11. Paper is run out only when no other sheet is in the path, and nothing is picked up, printed or
+    confirmed until that ends.
+12. Paper that's run out never reaches the output tray without a warning, and no sheet in the bin
+    counts as delivered.
 
 ## Other rules
 - A pulse's edge is late if it's over 8 mm later than the sheet's last edge implies, or if the sheet
@@ -24,7 +31,7 @@ None. The limits that the owner has accepted are at the end of README.md.
   held as a double feed. The pair gets one line in the list.
 - After a double feed or a late, overlong or short pulse, the other sections run only while they can
   still deliver a sheet in order. So if the oldest sheet is caught up in it, the whole path stops at
-  once.
+  once, unless that sheet is to be run out.
 - A pulse that no sheet accounts for stops the whole path, unless its own section has stopped
   already. A report from the thickness sensor with no sheet there is one. A landing that no sheet
   accounts for is one too, and counts whatever has stopped.
@@ -36,8 +43,8 @@ None. The limits that the owner has accepted are at the end of README.md.
   reported by then. Otherwise that's a late pulse at the tray sensor, and everything stops.
 - A landing is the oldest sheet's if that sheet is moving, has had none, and is reckoned to be within
   12 mm of leaving the exit, or past it. Each tick of a report counts as a landing.
-- Resuming is refused while any sensor reports, except the tray's. If that one goes on reporting, the
-  next tick is a new jam.
+- Resuming is refused while any sensor reports, except the tray's and the bin's. If one of those goes
+  on reporting, the next tick is a new jam.
 - At the start and after each jam, the path runs empty for 2 seconds. Paper that it finds is a new
   jam, which names no sheet, but each section whose sensor shows paper. A sheet between two sensors
   is found by a later run.
@@ -46,3 +53,28 @@ None. The limits that the owner has accepted are at the end of README.md.
 - A sheet isn't picked up until both of its pages are rendered.
 - An empty paper tray isn't a jam. Printing carries on when it's filled.
 - The driver saves nothing. A program that has to survive a restart keeps its own record.
+
+## Other rules for an unattended driver
+- Any other driver never sets the diverter, and ignores the bin sensor.
+- The diverter is set when the paper that's to leave reaches the fuser sensor, and so never during an
+  empty run or a jam.
+- After a misfeed or a double feed, the status is `stopping` for at least a tick, and `busy` during
+  the run-out. The next pickup comes in the tick after the run-out ends, if its pages are rendered.
+- Misfeeds and double feeds share a sheet's three pickups.
+- The alarm that led to a run-out isn't on the list of a jam that comes during it.
+- Paper that comes after a misfeed is timed from the feed sensor, once that has shown it for two
+  ticks. So a flicker there is ignored during the wait too.
+- A thickness report about paper that's being run out isn't an alarm. That paper is then timed as a
+  pair, and its run-out is counted only for what began it.
+- A bin landing ends a run-out from 12 mm before a single sheet would be due. It's overdue 20 mm after
+  the exit sensor has cleared. A sensor that still reports at the end has an overlong pulse.
+- If a run-out jams once its paper may have left the exit, its line says that it may be in the bin or
+  on top of the output tray, and the list warns of stray paper. A stuck diverter with a silent tray
+  sensor looks just like a silent bin sensor.
+- Each tick of a report from the bin sensor counts as a landing, whatever has stopped.
+- A change that's too early for an edge raises its alarm on the next tick, even if an edge could have
+  come by then. If something else jams the printer first, that alarm comes with it, so that the list
+  is complete.
+- If a sensor shows paper in the first tick after a start or a resume, the rollers and the gate wait
+  for the next reading. That tick still counts toward the empty run.
+- A flicker is counted even if its section has stopped.
