@@ -388,7 +388,7 @@ pub fn Driver.resume(edit self) fails CannotResume uses Printer {
   claim succeeds
     == ((old self).path.is_jammed()
       and any Printer.covered() returned covered {
-        every sensor: Sensor { sensor == :tray or not covered.has(sensor) }
+        every sensor: Sensor { sensor is :tray | :bin or not covered.has(sensor) }
       })
 
   claim identical(@queue, old @queue)
@@ -404,7 +404,8 @@ pub fn Driver.resume(edit self) fails CannotResume uses Printer {
 
   // A landing isn't paper in the path, and a refusal would send the operator to a good sheet.
   covered = Printer.covered()
-  if Sensor.all.first_where(sensor => sensor != :tray and covered.has(sensor)) is some(sensor) {
+  if Sensor.all.first_where(sensor => not sensor.reports_landings() and covered.has(sensor))
+      is some(sensor) {
     fail :paper_at(sensor)
   }
 

@@ -1,8 +1,8 @@
 // The printer that the driver is written for: its paper path, its sensors and its controls.
 //
-//                            registration      fuser  gate
+//                            registration      fuser  gate         diverter
 //     paper tray ─── feed ──┬──o──── engine ─────o─────┬──── exit ────o output tray
-//                     o     │                          │
+//                     o     │                          │              └ reject bin
 //                           └──────── loop ───o────────┤
 //                                                      o flipper
 //
@@ -11,6 +11,9 @@
 //
 // The thickness sensor is at the same spot as the feed's. The tray sensor sees paper drop out of
 // the exit, and is independent of the exit's own.
+//
+// Only an unattended driver needs the reject bin. The diverter is at the exit sensor's spot, and
+// sends paper by how it's set when the leading edge gets there. The bin sensor is like the tray's.
 //
 // Distances are in millimeters. Time is in ticks, and in one tick the rollers move paper 1 mm.
 
@@ -21,6 +24,9 @@ pub const tick_time = 4ms
 
 // The gate takes this many ticks to swing, and no sheet may be in it meanwhile.
 pub const gate_swing = 10
+
+// The same goes for the diverter.
+pub const diverter_swing = 10
 
 pub table Paper | length: Int {
   a4            | 297
@@ -48,7 +54,11 @@ pub table Sensor | section: Section | offset: Int {
   loop           | :loop            | 480
   exit           | :exit            | 150
   tray           | :exit            | 150
+  bin            | :exit            | 150
 }
+
+// Whether it reports paper that has left the path, and not paper that's in it.
+pub fn Sensor.reports_landings(self) -> Bool { self is :tray | :bin }
 
 // A set of sections, with a bit for each.
 pub type Sections { bits: u8 = 0 }
@@ -76,7 +86,7 @@ pub fn Sections.overlaps(self, other: Sections) -> Bool { (@bits & other.bits) !
 pub fn Sections.list(self) -> List<Section> { Section.all.filter(section => @has(section)) }
 
 // A set of sensors, with a bit for each.
-pub type Sensors { bits: u8 = 0 } where bits < 1 << Sensor.all.size
+pub type Sensors { bits: u16 = 0 } where bits < 1 << Sensor.all.size
 
 Sensors is Equal
 
@@ -88,6 +98,7 @@ pub fn Sensors.union(self, other: Sensors) -> Sensors { Sensors { bits: @bits | 
 pub fn Sensors.list(self) -> List<Sensor> { Sensor.all.filter(sensor => @has(sensor)) }
 
 pub type Gate = to_flipper | to_exit
+pub type Diverter = to_tray | to_bin
 pub type Direction = inward | outward
 
 pub data Controls {
@@ -97,11 +108,14 @@ pub data Controls {
   // If it's none, the gate is left as it is.
   gate: Gate? = none,
   flipper: Direction = :outward,
+  // If it's none, the diverter is left as it is. Only an unattended driver sets it.
+  diverter: Diverter? = none,
 }
 
 pub port Printer {
   // The sensors that have paper over them. The thickness sensor needs more than one sheet. The
-  // tray sensor is among them for just one tick each time that paper lands in the output tray.
+  // tray sensor is among them for just one tick each time that paper lands in the output tray, and
+  // so is the bin sensor for the bin.
   covered() readonly -> Sensors
 
   // Whether there's any paper in the paper tray.

@@ -7,7 +7,7 @@ pub module
 
 import random
 import ./paperpath { Jam }
-import ./printer { Controls, Gate, Paper, Printer, Section, Sections, Sensor, Sensors }
+import ./printer { Controls, Diverter, Gate, Paper, Printer, Section, Sections, Sensor, Sensors }
 
 // An image lands on a sheet whose leading edge is this close to the registration sensor.
 const print_reach = 16
@@ -30,6 +30,7 @@ pub type Fault =
   | stall(Section)
   | slip(Section, Size)  // The sheet loses this many millimeters.
   | stuck_gate
+  | stuck_diverter
   | blind_sensor(Sensor)
   | blocked_sensor(Sensor)
   | flicker(Sensor)  // The sensor reads wrong for one tick.
@@ -41,10 +42,11 @@ pub data Lying { pickup: Size, printed: Printed, sections: Sections, is_left_beh
 // stalled, gone the wrong way, or slipped or stuck out by more than 10 mm between two sensors. Nor
 // is it if that sheet was left in the path after a jam, and has since reached a blind sensor.
 pub type Mistake =
-  | collision       // One sheet ran into another, or into the end of the flipper.
-  | tear            // Two sections' rollers pulled a sheet different ways.
-  | caught_in_gate  // The gate swung with a sheet in it.
-  | wasted_image    // There was no blank face to print on.
+  | collision           // One sheet ran into another, or into the end of the flipper.
+  | tear                // Two sections' rollers pulled a sheet different ways.
+  | caught_in_gate      // The gate swung with a sheet in it.
+  | caught_in_diverter  // So did the diverter.
+  | wasted_image        // There was no blank face to print on.
 
 // No section that a sheet can run through is so short that the sheet could lie in three.
 type Sheet {
@@ -56,6 +58,8 @@ type Sheet {
   nose: Int = 0,
   came_from: Section? = none,
   is_flipped: Bool = false,
+  // How the diverter was set when the leading edge got there.
+  sent: Diverter? = none,
   printed: Printed = Printed {},
   // It's some for two sheets that were fed as one.
   overhang: Overhang? = none,
@@ -95,6 +99,13 @@ fn Sheet.covers(self, section: Section, offset: Int) -> Bool {
 }
 
 fn Sheet.is_in_gate(self) -> Bool { @behind() == :engine }
+fn Sheet.is_in_diverter(self) -> Bool { @covers(:exit, Sensor.exit.offset) }
+
+// What it leaves where it lands, which is two sheets if it's a double feed.
+fn Sheet.landed(self) -> List<Printed> {
+  if @overhang is none { return [@printed] }
+  [Printed { front: @printed.front }, Printed { back: @printed.back }]
+}
 
 // Whether both sheets of a double feed lie over the thickness sensor.
 fn Sheet.is_seen_double(self) -> Bool {
@@ -106,7 +117,7 @@ fn Sheet.is_seen_double(self) -> Bool {
 fn Sheet.note_sensors(edit self) {
   var sensors = printer.no_sensors
   for sensor in Sensor.all {
-    if sensor is :thickness | :tray { continue }
+    if sensor is :thickness | :tray | :bin { continue }
     if @covers(sensor.section, sensor.offset) { sensors.add(sensor) }
   }
 
@@ -118,6 +129,8 @@ pub type Simulator {
   pub readonly paper_left: Size,
   // The output tray, from the bottom up.
   pub readonly output: List<Printed> = [],
+  // The reject bin, from the bottom up. It never fills.
+  pub readonly bin: List<Printed> = [],
   pub readonly mistakes: List<Mistake> = [],
   pub readonly controls: Controls = Controls {},
   pub readonly ticks: Size = 0,
@@ -127,12 +140,17 @@ pub type Simulator {
   output_pickups: List<Size> = [],
   // Whether paper landed there in the last tick.
   has_landing: Bool = false,
+  // The same two, for the bin.
+  pub readonly bin_pickups: List<Size> = [],
+  has_bin_landing: Bool = false,
   // The pickup of the latest paper that the driver met with a jam as it landed. It can't have been
   // confirmed, so this is how the operator, who can't read the images, knows stray paper.
   stray_pickup: Size? = none,
   path: List<Sheet> = [],
   swing_left: Size = 0,
   gate: Gate = :to_exit,
+  diverter_swing_left: Size = 0,
+  diverter: Diverter = :to_tray,
   faults: List<Fault> = [],
   wear: random.Rng? = none,
 }
@@ -149,7 +167,7 @@ pub fn Simulator.wear_out(edit self, seed: Int) { @wear = random.new(seed) }
 
 pub fn Simulator.inject(edit self, fault: Fault) { @faults.push(fault) }
 
-// Mends the gate and the sensors, and cancels the faults that haven't struck yet.
+// Mends the gate, the diverter and the sensors, and cancels the faults that haven't struck yet.
 pub fn Simulator.repair(edit self) { @faults.clear() }
 
 pub fn Simulator.sheets_in_path(self) -> List<Lying> {
@@ -199,6 +217,7 @@ pub Simulator is Printer {
     }
 
     if @has_landing { covered.add(:tray) }
+    if @has_bin_landing { covered.add(:bin) }
     if @faults.is_empty() { covered } else { @misread(covered) }
   }
 
@@ -226,10 +245,11 @@ pub Simulator is Printer {
     // A driver that has only run out of work stops the rollers too, but still sets the gate.
     is_jammed = controls.running == printer.no_sections and controls.gate is none
     if @has_landing and is_jammed { @stray_pickup = @output_pickups.last() }
-    @has_landing = false
+    (@has_landing, @has_bin_landing) = (false, false)
 
     @faults.retain(fault => fault is not :flicker(_))
     @swing_gate()
+    @swing_diverter()
     if controls.pickup { @pick_up() }
     for index in 0..@path.size { @move(index) }
     for index in 0..@path.size { @look_for_harm(index) }
@@ -251,15 +271,15 @@ fn Simulator.misread(self, covered: Sensors) -> Sensors {
 }
 
 fn Simulator.stack(edit self, take sheet: Sheet) {
-  if sheet.overhang is not none {
-    @output.push(Printed { front: sheet.printed.front })
-    @output.push(Printed { back: sheet.printed.back })
+  if sheet.sent == :to_bin {
+    @bin.append(sheet.landed())
+    @bin_pickups.grow_to(@bin.size, sheet.pickup)
+    @has_bin_landing = true
   } else {
-    @output.push(sheet.printed)
+    @output.append(sheet.landed())
+    @output_pickups.grow_to(@output.size, sheet.pickup)
+    @has_landing = true
   }
-
-  @output_pickups.grow_to(@output.size, sheet.pickup)
-  @has_landing = true
 }
 
 // Uses up the first waiting fault of this kind.
@@ -277,6 +297,17 @@ fn Simulator.swing_gate(edit self) {
     @swing_left = printer.gate_swing
   } else if @swing_left > 0 {
     @swing_left -= 1
+  }
+}
+
+fn Simulator.swing_diverter(edit self) {
+  if @controls.diverter is some(wanted)
+      and @diverter != wanted
+      and not @faults.has(:stuck_diverter) {
+    @diverter = wanted
+    @diverter_swing_left = printer.diverter_swing
+  } else if @diverter_swing_left > 0 {
+    @diverter_swing_left -= 1
   }
 }
 
@@ -348,6 +379,7 @@ fn Simulator.move(edit self, index: Size) {
     sheet.nose = 1
   }
 
+  if sheet.sent is none and sheet.is_in_diverter() { sheet.sent = @diverter }
   sheet.note_sensors()
   if sheet.is_left_behind {
     is_missed = sheet.sensors.list().any(sensor => @faults.has(:blind_sensor(sensor)))
@@ -367,6 +399,8 @@ fn Simulator.look_for_harm(edit self, index: Size) {
   if sheet.is_stuck { return }
   if @swing_left > 0 and sheet.is_in_gate() {
     @wreck(index, :caught_in_gate)
+  } else if @diverter_swing_left > 0 and sheet.is_in_diverter() {
+    @wreck(index, :caught_in_diverter)
   } else if sheet.section == :flipper and sheet.nose > Section.flipper.length {
     @wreck(index, :collision)
   } else if @obstacle(index) is some(other) {

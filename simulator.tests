@@ -267,3 +267,55 @@ test "harm to a sheet that was left behind is excused only once a blind sensor h
   simulator.run(Controls { ..inward, flipper: :outward }, 200)
   expect simulator.mistakes.is_empty() == (sensor == :fuser)
 }
+
+const to_bin = Controls { ..outward, diverter: :to_bin }
+
+test "the diverter sends paper to the bin, whose sensor reports it for one tick" {
+  var simulator = Simulator.new(:a4, 3)
+  simulator.inject(:double_feed(40))
+  simulator.feed(to_bin, 1086)
+  expect simulator.covered().list() == [:exit] and simulator.bin == []
+  simulator.run(to_bin, 1)
+  expect simulator.covered().list() == [:bin] and simulator.bin == [Printed {}, Printed {}]
+  simulator.run(to_bin, 1)
+  expect simulator.covered().list() == []
+
+  // It stays as it is when the controls don't set it.
+  simulator.feed(outward, 1047)
+  expect simulator.bin_pickups == [0, 0, 1] and simulator.output == [] and simulator.mistakes == []
+}
+
+// The sheets in the bin and the mistakes, if the diverter is set once a sheet has moved this far.
+fn divert_at(mark: Int) -> (Int, List<Mistake>) {
+  var simulator = Simulator.new(:a4, 1)
+  simulator.feed(outward, mark)
+  simulator.run(to_bin, 400)
+  (simulator.bin.size, simulator.mistakes)
+}
+
+// The sheet is in the diverter from mark 750 to mark 1046.
+test divert_at {
+  739  => (1, [])
+  740  => (0, [:caught_in_diverter])
+  1045 => (0, [:caught_in_diverter])
+  1046 => (0, [])
+}
+
+test "a stuck diverter sends paper the wrong way until it's repaired" {
+  var simulator = Simulator.new(:a4, 2)
+  simulator.inject(:stuck_diverter)
+  simulator.feed(to_bin, 1047)
+  expect simulator.covered().list() == [:tray] and simulator.bin == []
+  simulator.repair()
+  simulator.feed(to_bin, 1047)
+  expect simulator.output.size == 1 and simulator.bin.size == 1
+}
+
+test "the bin sensor can fail like any other" {
+  (fault, reports) = each((Fault.blind_sensor(:bin), 0), (Fault.blocked_sensor(:bin), 1200))
+
+  var simulator = Simulator.new(:a4, 1)
+  simulator.drive(to_bin)
+  simulator.inject(fault)
+  expect simulator.pulse(:bin).size == reports and simulator.bin.size == 1
+}

@@ -143,7 +143,7 @@ pub fn PaperPath.sense(edit self, covered: Sensors) -> Registered? {
   registered
 }
 
-// Takes in each sensor that has changed, apart from the tray's.
+// Takes in each sensor that has changed, apart from those that report landings.
 fn PaperPath.take_edges(edit self, covered: Sensors) -> Registered? {
   spec is_too_thick = (old self).is_new_thickness_report(covered)
   claim @has_held_for_cause_since(old self) and @has_landings_of(old self)
@@ -159,7 +159,7 @@ fn PaperPath.take_edges(edit self, covered: Sensors) -> Registered? {
     invariant @follows(old self, covered) and @covered == old @covered
     invariant if is_too_thick and at > Int(Sensor.thickness) { @keeps_feed_from_engine(registered) }
 
-    if covered.has(sensor) == @covered.has(sensor) or sensor == :tray { continue }
+    if covered.has(sensor) == @covered.has(sensor) or sensor.reports_landings() { continue }
     if sensor == :thickness {
       if covered.has(sensor) { @take_thickness_report() }
     } else if @stopped.has(sensor.section) {
