@@ -78,7 +78,9 @@ pub unique type Driver { queue: Queue, images: Images, path: PaperPath }
 
   // Its settings are fixed, and only a tick or a resume does anything to the path.
   claim every method {
-    @images.limit == old @images.limit and @path.paper == old @path.paper
+    @images.limit == old @images.limit
+      and @path.paper == old @path.paper
+      and @path.is_unattended == old @path.is_unattended
   }
   claim every pub method except [tick, resume] {
     @queue.delivered == old @queue.delivered and identical(@path, old @path)
@@ -140,11 +142,21 @@ spec fn Driver.owes(self, face: Face) -> Bool {
     and not (index < @path.sheets.size and @path.sheets[index].has_registered(face.side))
 }
 
-pub fn Driver.new(paper: Paper, image_limit: ImageLimit = default_image_limit) -> Driver {
+// An unattended driver needs a printer with a reject bin.
+pub fn Driver.new(
+  paper: Paper,
+  image_limit: ImageLimit = default_image_limit,
+  is_unattended: Bool = false,
+) -> Driver {
   claim result.images.limit == image_limit and result.path.paper == paper
+  claim result.path.is_unattended == is_unattended
   claim every face: Face { result.images.image(face) is none }
 
-  Driver { queue: Queue.new(), images: Images.new(image_limit), path: PaperPath.new(paper) }
+  Driver {
+    queue: Queue.new(),
+    images: Images.new(image_limit),
+    path: PaperPath.new(paper, is_unattended),
+  }
 }
 
 // Adds a document to the end of the queue. It starts on a sheet of its own.
@@ -409,6 +421,6 @@ pub fn Driver.resume(edit self) fails CannotResume uses Printer {
     fail :paper_at(sensor)
   }
 
-  @path = PaperPath.new(@path.paper)
+  @path = PaperPath.new(@path.paper, @path.is_unattended)
   @images.rewind(@queue.delivered)
 }

@@ -14,6 +14,8 @@ pub data Removal {
   // It's somewhere in these sections, unless it never left the paper tray or it's in the output.
   sections: Sections,
   may_be_in_output_tray: Bool,
+  // If it's in the reject bin, it can stay there.
+  may_be_in_bin: Bool = false,
 }
 
 // Whether this line agrees with all that the sensors have shown of a sheet.
@@ -58,9 +60,12 @@ pub fn describe(path: PaperPath, documents: Queue) -> Jam {
   claim (result.stray is not none) == path.has_stray_alarm()
   claim if result.stray is some(stray) { stray.last_confirmed == documents.last_delivered }
 
+  has_binned = path.alarms.has(Alarm { sensor: :bin, symptom: :unexpected })
   var remove = List<Removal>()
   for index, transit in path.sheets {
-    remove.push(removal(documents.sheet(documents.delivered + index), transit, path.now))
+    remove.push(
+      removal(documents.sheet(documents.delivered + index), transit, path.now, has_binned)
+    )
   }
 
   has_stray = path.alarms.has(Alarm { sensor: :tray, symptom: :unexpected })
@@ -68,7 +73,7 @@ pub fn describe(path: PaperPath, documents: Queue) -> Jam {
   Jam { alarms: path.alarms, remove, delivered_sheets: documents.delivered, stray }
 }
 
-fn removal(sheet: Sheet, transit: Transit, now: Size) -> Removal {
+fn removal(sheet: Sheet, transit: Transit, now: Size, has_binned: Bool) -> Removal {
   claim result.sheet == sheet and result.describes(transit, now)
 
   var printed = List<Page>()
@@ -81,7 +86,14 @@ fn removal(sheet: Sheet, transit: Transit, now: Size) -> Removal {
   }
 
   sections = transit.possible_sections(now)
-  Removal { sheet, printed, sections, may_be_in_output_tray: transit.may_have_left(now) }
+  may_have_left = transit.may_have_left(now)
+  Removal {
+    sheet,
+    printed,
+    sections,
+    may_be_in_output_tray: may_have_left,
+    may_be_in_bin: may_have_left and has_binned,
+  }
 }
 
 // Where the listed sheets may be, and where any other paper was seen.
@@ -124,7 +136,8 @@ fn instruction(listed: Removal) -> Text {
 
   places = names(listed.sections.list())
   tray = if listed.may_be_in_output_tray { ", or on top of the output tray" } else { "" }
-  "Remove {sheet_name(listed.sheet)} ({pages}): {places}{tray}."
+  bin = if listed.may_be_in_bin { " It may be in the bin, where it can stay." } else { "" }
+  "Remove {sheet_name(listed.sheet)} ({pages}): {places}{tray}.{bin}"
 }
 
 fn warning(stray: StrayPaper) -> Text {

@@ -5,7 +5,7 @@
 // until they'd meet a stopped section, and are then held in turn. Once the oldest sheet is held,
 // nothing more can be delivered in order, so everything stops.
 
-import ../printer { Controls, Direction, Gate, Paper, Section, Sections, Sensor, Sensors }
+import ../printer { Controls, Direction, Diverter, Gate, Paper, Section, Sections, Sensor, Sensors }
 import ./queue { Side }
 import ./route { Checkpoint }
 import ./timetable { ever_clash, is_on_beat }
@@ -21,6 +21,7 @@ pub data Registered { index: Size, side: Side }
 
 pub type PaperPath {
   pub readonly paper: Paper,
+  pub readonly is_unattended: Bool,
   // In the order that they were picked up, which is also the order that they leave in.
   pub readonly sheets: List<Transit> = [],
   pub readonly alarms: List<Alarm> = [],
@@ -32,6 +33,8 @@ pub type PaperPath {
   // It starts shut, so that a sheet left before it can't get out even if sensors miss it.
   gate: Gate = :to_flipper,
   flipper: Direction = :outward,
+  // It's left alone until paper is on its way there, since the empty run may find a sheet in it.
+  diverter: Diverter? = none,
 }
   claim every sheet in @sheets {
     sheet.paper == @paper and sheet.picked_at < @now and is_on_beat(@paper, sheet.picked_at)
@@ -95,10 +98,10 @@ pub proof fn sheets_keep_apart(
   }
 }
 
-pub fn PaperPath.new(paper: Paper) -> PaperPath {
+pub fn PaperPath.new(paper: Paper, is_unattended: Bool) -> PaperPath {
   claim result.sheets.is_empty() and result.alarms.is_empty()
 
-  PaperPath { paper }
+  PaperPath { paper, is_unattended }
 }
 
 // Whether everything has stopped, and is waiting for the operator.
@@ -137,6 +140,7 @@ pub fn PaperPath.sense(edit self, covered: Sensors) -> Registered? {
 
   // Each tick of this sensor's report is a landing, so one that's stuck on can't pass for a sheet.
   if covered.has(:tray) { @take_landing() }
+  if covered.has(:bin) and @is_unattended { @raise_unexpected(:bin) }
   registered = if covered == @covered { none } else { @take_edges(covered) }
   @raise_overdue()
   if not @alarms.is_empty() { @spread_stop() }
@@ -209,7 +213,7 @@ fn PaperPath.take_leading_edge(edit self, sensor: Sensor) -> Registered? {
       // The sheet ahead is clear of both the gate and the flipper by now, or this one would have
       // been booked too close to it.
       :front_fuser => (@gate, @flipper) = (:to_flipper, :inward)
-      :back_fuser => @gate = :to_exit
+      :back_fuser => (@gate, @diverter) = (:to_exit, :to_tray)
       :feed | :flipper_in | :flipper_out | :loop | :exit => {}
     }
 
@@ -358,7 +362,8 @@ pub fn PaperPath.advance(edit self, pickup: Bool) -> Controls {
 
   // A new driver can't tell which way the gate is set, and may have found a sheet in it.
   gate = if @is_jammed() { none } else { @gate }
-  Controls { running: wanted.without(@stopped), pickup, gate, flipper: @flipper }
+  diverter = if @is_jammed() or not @is_unattended { none } else { @diverter }
+  Controls { running: wanted.without(@stopped), pickup, gate, flipper: @flipper, diverter }
 }
 
 // The rest defines the words that the claims use.

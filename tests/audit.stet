@@ -62,6 +62,9 @@ pub fn falsehoods(jam: Jam, machine: Simulator, wanted: [Printed]) -> List<False
     } else if line < extra.size {
       if labels(extra[line]) != pages { found.push(:wrong_pages(line)) }
       if not listed.may_be_in_output_tray { found.push(:wrong_place(line)) }
+    } else if machine.bin_pickups.find(first_pickup + line) is some(at) {
+      if labels(machine.bin[at]) != pages { found.push(:wrong_pages(line)) }
+      if not listed.may_be_in_bin { found.push(:wrong_place(line)) }
     } else if not pages.is_empty() {
       // It never left the paper tray.
       found.push(:wrong_pages(line))

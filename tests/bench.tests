@@ -33,15 +33,24 @@ pub data Bench {
   has_sweep_missed: Bool = false,
 }
 
-pub fn Bench.new(paper: Paper, page_counts: [Int], image_limit: Int = 4) -> Bench {
+pub fn Bench.new(
+  paper: Paper,
+  page_counts: [Int],
+  image_limit: Int = 4,
+  is_unattended: Bool = false,
+) -> Bench {
   var bench = Bench {
     paper,
-    driver: Driver.new(paper, image_limit),
+    driver: Driver.new(paper, image_limit, is_unattended),
     printer: Simulator.new(paper, 9999),
   }
 
   for pages in page_counts { bench.submit(pages) }
   bench
+}
+
+pub fn Bench.unattended(paper: Paper, page_counts: [Int]) -> Bench {
+  Bench.new(paper, page_counts, is_unattended: true)
 }
 
 pub fn Bench.submit(edit self, pages: Int) {

@@ -1,6 +1,9 @@
 // The diverter and the reject bin, apart from running paper out.
 
+import paperpath { Alarm }
+import ../printer { Controls, Paper, Printer }
 import ../simulator { Fault }
+import ./audit { falsehoods }
 import ./bench { Bench }
 
 test "a driver that isn't unattended never sets the diverter, and ignores the bin sensor" {
@@ -8,4 +11,69 @@ test "a driver that isn't unattended never sets the diverter, and ignores the bi
   bench.printer.inject(each(Fault.blocked_sensor(:bin), Fault.flicker(:bin)))
   while bench.tick() == :busy { expect bench.printer.controls.diverter is none }
   bench.expect_to_finish()
+}
+
+test "an unattended driver is as fast as any other" {
+  (paper, limit) = (each(Paper.all), each(2, 4))
+  var attended = Bench.new(paper, [7, 4], limit)
+  var unattended = Bench.new(paper, [7, 4], limit, is_unattended: true)
+  attended.expect_to_finish()
+  unattended.expect_to_finish()
+  expect unattended.pickup_times == attended.pickup_times
+  expect unattended.printer.ticks == attended.printer.ticks
+}
+
+fn left_toward_bin(pages: Int) -> Bench {
+  var bench = Bench.unattended(:a4, [pages])
+  with Printer = edit bench.printer { Printer.drive(Controls { diverter: :to_bin }) }
+  bench
+}
+
+test "a diverter that was left toward the bin is turned before the first sheet gets there" {
+  var bench = left_toward_bin(4)
+  bench.expect_to_finish()
+  expect bench.printer.bin == []
+}
+
+test "a sheet that lands in the bin stops everything, and its line says where it may be" {
+  var bench = left_toward_bin(4)
+  bench.printer.inject(:stuck_diverter)
+  while bench.printer.bin.is_empty() { expect bench.tick() == :busy }
+  expect bench.tick() == :jammed
+
+  var jam = bench.run_to_jam()
+  expect jam.delivered_sheets == 0 and falsehoods(jam, bench.printer, bench.wanted) == []
+  expect jam.remove.map(listed => listed.may_be_in_bin) == [true, false]
+  expect jam.text() == """
+    Jam: unexpected pulse at the bin sensor.
+    Open and empty: engine, loop, exit.
+    Remove sheet 1 of document 0 (pages 1 and 2): engine, exit, or on top of the output tray. It may be in the bin, where it can stay.
+    Remove sheet 2 of document 0 (pages 3 and 4): engine, loop.
+    """
+
+  // The audit would notice if it didn't.
+  jam.remove[0].may_be_in_bin = false
+  expect falsehoods(jam, bench.printer, bench.wanted) == [:wrong_place(0)]
+  bench.finish_after(jam)
+  expect bench.printer.bin == bench.wanted[..1]
+}
+
+test "a sheet in the bin isn't confirmed, even if the tray sensor fakes its landing" {
+  var bench = left_toward_bin(2)
+  bench.printer.inject(:stuck_diverter)
+  bench.run_to_mark(2782 + each(-12, -1, 0))
+  bench.printer.inject(:flicker(:tray))
+  jam = bench.run_to_jam()
+  expect jam.delivered_sheets == 0 and jam.remove[0].may_be_in_bin
+  bench.finish_after(jam)
+}
+
+test "a bin sensor that's stuck on doesn't refuse a resume, but jams again" {
+  var bench = Bench.unattended(:a4, [2])
+  bench.printer.inject(:blocked_sensor(:bin))
+  bench.run_for(10)
+  expect bench.run_to_jam().alarms == [Alarm { sensor: :bin, symptom: :unexpected }]
+  bench.resume()
+  expect bench.tick() == :jammed
+  bench.finish_after(bench.run_to_jam())
 }
