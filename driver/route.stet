@@ -13,7 +13,7 @@ pub table Leg | section: Section {
   exit        | :exit
 }
 
-const gate_mark = Section.feed.length + Section.engine.length
+pub const gate_mark = Section.feed.length + Section.engine.length
 
 // The mark at which a sheet's leading edge starts this leg.
 pub fn Leg.start(self, paper: Paper) -> Int {

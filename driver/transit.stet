@@ -14,11 +14,11 @@ pub const tolerance = 8
 
 // How far a sheet that will meet its next edge may be from where it's reckoned to be: its slip, and
 // a little for an uneven cut.
-const margin = tolerance + 4
+pub const margin = tolerance + 4
 
 // How long the exit runs after a sheet has cleared its sensor, before the sheet counts as
 // delivered. A sensor that drops out a little early can't then confirm a sheet that's still there.
-pub const run_out = 20
+pub const run_on = 20
 
 pub type Symptom =
   | late         // A sheet didn't reach the sensor in time.
@@ -30,7 +30,11 @@ pub type Symptom =
 pub data Alarm { sensor: Sensor, symptom: Symptom }
 
 // A sheet that's still being timed is never reckoned to be outside its booking.
-type Drift = Int where -max_ahead <= it <= max_behind
+pub type Drift = Int where -max_ahead <= it <= max_behind
+
+// The least and the most that a sheet may be behind at its next edge, given its drift at the last.
+pub fn earliest(drift: Drift) -> Drift { max(drift - tolerance, -max_ahead) }
+pub fn latest(drift: Drift) -> Drift { min(drift + tolerance, max_behind) }
 
 const checkpoint_count = Checkpoint.all.size
 
@@ -43,8 +47,8 @@ pub type Transit {
   // Whether the tray sensor has reported it.
   pub readonly has_landed: Bool = false,
   // The mark of the last edge, and how far behind its timetable the sheet was there.
-  last_seen: Size = 0,
-  drift: Drift = 0,
+  internal readonly last_seen: Size = 0,
+  internal readonly drift: Drift = 0,
   // The age by which the next edge has to come. It's kept so that a quiet tick costs one test.
   deadline: Int,
   // When it was stopped. A sheet that's held never moves again.
@@ -96,8 +100,7 @@ pub fn Transit.land(edit self, now: Size) -> Bool {
 // Corrects the reckoning to this mark, if the sheet could be there now.
 fn Transit.take_fix(edit self, mark: Size, now: Size) -> Bool {
   drift = now - @picked_at - mark
-  if @is_held() or (drift - @drift).abs() > tolerance { return false }
-  if drift < -max_ahead or drift > max_behind { return false }
+  if @is_held() or not (earliest(@drift) <= drift <= latest(@drift)) { return false }
   (@last_seen, @drift) = (mark, drift)
   true
 }
@@ -120,8 +123,8 @@ fn Transit.next_edge(self) -> (Size, Alarm)? {
 }
 
 fn Transit.next_deadline(self) -> Int {
-  (mark, _) = @next_edge() else return Checkpoint.exit.departure(@paper) + @drift + run_out
-  mark + min(@drift + tolerance, max_behind)
+  (mark, _) = @next_edge() else return Checkpoint.exit.departure(@paper) + @drift + run_on
+  mark + latest(@drift)
 }
 
 // Ask once this tick's edges have been taken in.
@@ -139,7 +142,10 @@ pub fn Transit.is_delivered(self, now: Size) -> Bool {
   @has_cleared(:exit) and @has_landed and not @is_held() and now - @picked_at >= @deadline
 }
 
-fn Transit.reckoned_mark(self, now: Size) -> Int { (@held_at else now) - @picked_at - @drift }
+// The ticks for which it has moved.
+pub fn Transit.age(self, now: Size) -> Int { (@held_at else now) - @picked_at }
+
+fn Transit.reckoned_mark(self, now: Size) -> Int { @age(now) - @drift }
 
 pub fn Transit.is_held(self) -> Bool { @held_at is not none }
 

@@ -1,0 +1,153 @@
+// Times the paper that's run out after a misfeed or a double feed. It goes once through the engine
+// and straight on through the exit, with the path to itself, so any alarm stops everything.
+
+import ../printer { Paper, Section, Sections, Sensor }
+import ./route { gate_mark }
+import ./transit { Alarm, Drift, Transit, earliest, latest, margin }
+
+// How much longer than a sheet's the pulses of a double feed may be.
+const max_overhang = 90
+
+// The sensors that the paper passes, in order.
+const sensors: [Sensor; 4] = [:feed, :registration, :fuser, :exit]
+
+// The mark at which the paper covers one of those sensors.
+fn arrival(sensor: Sensor) -> Size {
+  start = match sensor.section {
+    :feed => 0
+    :engine => Section.feed.length
+    else => gate_mark
+  }
+
+  start + sensor.offset
+}
+
+pub type RunOut {
+  paper: Paper,
+  // A false report of a double feed can come after the front is printed.
+  pub readonly has_front: Bool,
+  is_pair: Bool,
+  // Its mark by its timetable, which stands still whenever the rollers do.
+  age: Size,
+  // The ticks that are left for paper to reach the feed sensor, if none has.
+  wait_left: Size,
+  // These four are as in a Transit.
+  reached: Size,
+  cleared: Size = 0,
+  last_seen: Size,
+  drift: Drift,
+  // Its age at its last trailing edge.
+  cleared_at: Size = 0,
+}
+  claim @cleared <= @reached <= sensors.size
+
+// Takes over from a sheet that was held before it had cleared the feed sensor.
+pub fn RunOut.new(sheet: Transit, now: Size, is_pair: Bool, wait: Size) -> RunOut {
+  has_front = sheet.has_reached(:front_registration)
+  RunOut {
+    paper: sheet.paper,
+    has_front,
+    is_pair,
+    age: sheet.age(now),
+    wait_left: wait,
+    reached: Int(sheet.has_reached(:feed)) + Int(has_front),
+    last_seen: sheet.last_seen,
+    drift: sheet.drift,
+  }
+}
+
+// Whether no paper has reached the feed sensor, so that there may be none.
+pub fn RunOut.is_awaited(self) -> Bool { @reached == 0 }
+
+pub fn RunOut.has_waited_in_vain(self) -> Bool { @is_awaited() and @wait_left == 0 }
+
+pub fn RunOut.is_over(self, sensor: Sensor) -> Bool { sensors[@cleared..@reached].has(sensor) }
+
+// The rollers move it 1 mm.
+pub fn RunOut.advance(edit self) {
+  @age += 1
+  if @wait_left > 0 { @wait_left -= 1 }
+}
+
+// The awaited paper has reached the feed sensor, which starts its timetable.
+pub fn RunOut.come(edit self) {
+  require @is_awaited()
+
+  (@reached, @last_seen, @drift) = (1, arrival(:feed), 0)
+  @age = arrival(:feed)
+}
+
+// The thickness sensor has reported it. Paper that came late can be a double feed too.
+pub fn RunOut.take_as_pair(edit self) { @is_pair = true }
+
+// A sensor has just been covered. Returns whether that's this paper arriving on time.
+pub fn RunOut.arrive(edit self, sensor: Sensor) -> Bool {
+  if @is_awaited() or sensors.get(@reached) != sensor { return false }
+  drift = @age - arrival(sensor)
+  if not (earliest(@drift) <= drift <= latest(@drift)) { return false }
+  (@last_seen, @drift) = (arrival(sensor), drift)
+  @reached += 1
+  true
+}
+
+// A sensor has just been uncovered. Returns whether that's this paper leaving on time.
+pub fn RunOut.depart(edit self, sensor: Sensor) -> Bool {
+  if @cleared == @reached or sensors[@cleared] != sensor { return false }
+  drift = @age - @departure(sensor)
+  if not (earliest(@drift) <= drift <= latest(@drift) + @overhang()) { return false }
+
+  // A pair's length isn't known, so its trailing edge can't correct the reckoning.
+  if not @is_pair { @drift = drift }
+  (@last_seen, @cleared_at) = (@departure(sensor), @age)
+  @cleared += 1
+  true
+}
+
+// Ask once this tick's edges have been taken in, unless its landing has been reported.
+pub fn RunOut.overdue(self) -> Alarm? {
+  if @is_awaited() { return none }
+  if @cleared == sensors.size {
+    return if @age >= @cleared_at + transit.run_on {
+      Alarm { sensor: :bin, symptom: :late }
+    } else {
+      none
+    }
+  }
+
+  if @cleared < @reached {
+    sensor = sensors[@cleared]
+    if @age >= @departure(sensor) + latest(@drift) + @overhang() {
+      return Alarm { sensor, symptom: :overlong }
+    }
+  }
+
+  sensor = try sensors.get(@reached)
+  if @age >= arrival(sensor) + latest(@drift) { Alarm { sensor, symptom: :late } } else { none }
+}
+
+// Whether it could have dropped out of the exit.
+pub fn RunOut.may_have_left(self) -> Bool { @furthest() >= @departure(:exit) }
+
+// Everywhere that it could be. It may have stuck at any time since its last edge, or gone the wrong
+// way at the gate. Paper that's awaited may have passed the feed sensor unseen.
+pub fn RunOut.possible_sections(self) -> Sections {
+  tail = @last_seen - margin - @paper.length - @overhang()
+  var sections = printer.no_sections
+  if tail < Section.feed.length { sections.add(:feed) }
+  if tail < gate_mark and @furthest() > Section.feed.length { sections.add(:engine) }
+  if @furthest() > gate_mark {
+    sections.add(:exit)
+    if @reached < sensors.size { sections.add(:flipper) }
+  }
+
+  sections
+}
+
+fn RunOut.furthest(self) -> Int { @age - @drift + margin }
+
+fn RunOut.overhang(self) -> Size {
+  if @is_pair { max_overhang } else { 0 }
+}
+
+// The mark at which a single sheet would uncover the sensor.
+fn RunOut.departure(self, sensor: Sensor) -> Size { arrival(sensor) + @paper.length }
