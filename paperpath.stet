@@ -5,6 +5,7 @@ pub module
 
 must only panic explicitly
 
+import ./driver/counts
 import ./driver/images { Face, Images }
 import ./driver/jam
 import ./driver/path { PaperPath }
@@ -31,6 +32,7 @@ pub type Removal = jam.Removal
 pub type StrayPaper = jam.StrayPaper
 pub type Alarm = transit.Alarm
 pub type Symptom = transit.Symptom
+pub type Counts = counts.Counts
 
 // The fewest images that keep the engine at full speed on every size of paper.
 pub const default_image_limit = 4
@@ -142,7 +144,7 @@ spec fn Driver.owes(self, face: Face) -> Bool {
     and not (index < @path.sheets.size and @path.sheets[index].has_registered(face.side))
 }
 
-// An unattended driver needs a printer with a reject bin.
+// An unattended driver runs misfeeds and double feeds out to the printer's reject bin.
 pub fn Driver.new(
   paper: Paper,
   image_limit: ImageLimit = default_image_limit,
@@ -155,7 +157,7 @@ pub fn Driver.new(
   Driver {
     queue: Queue.new(),
     images: Images.new(image_limit),
-    path: PaperPath.new(paper, is_unattended),
+    path: PaperPath.new(paper, is_unattended, Counts {}),
   }
 }
 
@@ -187,6 +189,9 @@ pub fn Driver.finished_documents(self) -> Size {
 }
 
 pub fn Driver.images_held(self) -> Size { @images.held() }
+
+// A resume doesn't reset these.
+pub fn Driver.counts(self) -> Counts { @path.counts }
 
 // Reads the sensors, sets the controls, and then gives the renderer its turn.
 pub fn Driver.tick(edit self) -> Status uses Printer, Renderer {
@@ -251,6 +256,7 @@ pub fn Driver.tick(edit self) -> Status uses Printer, Renderer {
     }
   }
 
+  if @path.can_run_out() { @begin_run_out() }
   @sense_and_print()
   @confirm_delivery()
 
@@ -261,6 +267,14 @@ pub fn Driver.tick(edit self) -> Status uses Printer, Renderer {
 
   if @path.alarms.is_empty() { @render() }
   @status(has_paper)
+}
+
+fn Driver.begin_run_out(edit self) {
+  require @path.can_run_out()
+
+  // If the front has been printed, its image is gone.
+  if @path.sheets[0].has_reached(:front_registration) { @images.rewind(@queue.delivered) }
+  @path.begin_run_out()
 }
 
 fn Driver.sense_and_print(edit self) {
@@ -365,7 +379,7 @@ fn Driver.render(edit self) {
 fn Driver.status(self, has_paper: Bool) -> Status {
   if @path.is_jammed() { return :jammed }
   if not @path.alarms.is_empty() { return :stopping }
-  if @path.is_sweeping() { return :busy }
+  if @path.is_sweeping() or @path.run_out is not none { return :busy }
   if @queue.delivered == @queue.submitted { return :idle }
   if @path.sheets.is_empty() and not has_paper { :out_of_paper } else { :busy }
 }
@@ -421,6 +435,6 @@ pub fn Driver.resume(edit self) fails CannotResume uses Printer {
     fail :paper_at(sensor)
   }
 
-  @path = PaperPath.new(@path.paper, @path.is_unattended)
+  @path = PaperPath.new(@path.paper, @path.is_unattended, @path.counts)
   @images.rewind(@queue.delivered)
 }

@@ -4,6 +4,7 @@ import ../printer { Section, Sections }
 import ./path { PaperPath }
 import ./queue { Page, Queue, Sheet, Side }
 import ./route { Leg }
+import ./run_out { RunOut }
 import ./transit { Alarm, Transit }
 
 // A sheet that was picked up and isn't confirmed as delivered. It will be printed again.
@@ -44,7 +45,7 @@ pub data Jam {
   // How many sheets are confirmed, since the driver was made. It isn't how many to leave in the
   // output tray, which may hold an earlier job or have been emptied. Go by `remove` for that.
   delivered_sheets: Size,
-  // It's some after a landing that no sheet accounts for.
+  // It's some after a landing that no sheet accounts for, or if a run-out may have ended there.
   stray: StrayPaper? = none,
 }
 
@@ -68,7 +69,14 @@ pub fn describe(path: PaperPath, documents: Queue) -> Jam {
     )
   }
 
-  has_stray = path.alarms.has(Alarm { sensor: :tray, symptom: :unexpected })
+  var has_stray = path.alarms.has(Alarm { sensor: :tray, symptom: :unexpected })
+  if path.run_out is some(paper) {
+    remove.push(run_out_removal(documents.sheet(documents.delivered), paper))
+
+    // The diverter may have stuck, and the tray sensor may have missed the landing.
+    if paper.may_have_left() { has_stray = true }
+  }
+
   stray = if has_stray { StrayPaper { last_confirmed: documents.last_delivered } } else { none }
   Jam { alarms: path.alarms, remove, delivered_sheets: documents.delivered, stray }
 }
@@ -93,6 +101,16 @@ fn removal(sheet: Sheet, transit: Transit, now: Size, has_binned: Bool) -> Remov
     sections,
     may_be_in_output_tray: may_have_left,
     may_be_in_bin: may_have_left and has_binned,
+  }
+}
+
+fn run_out_removal(sheet: Sheet, paper: RunOut) -> Removal {
+  Removal {
+    sheet,
+    printed: if paper.has_front and sheet.page(:front) is some(page) { [page] } else { [] },
+    sections: paper.possible_sections(),
+    may_be_in_output_tray: paper.may_have_left(),
+    may_be_in_bin: paper.may_have_left(),
   }
 }
 

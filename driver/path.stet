@@ -3,11 +3,14 @@
 //
 // An alarm holds its sheet, and stops the sections that the sheet may be in. The other sheets go on
 // until they'd meet a stopped section, and are then held in turn. Once the oldest sheet is held,
-// nothing more can be delivered in order, so everything stops.
+// nothing more can be delivered in order, so everything stops. But if that's just a misfeed or a
+// double feed, an unattended driver runs the paper out to the bin, and picks the sheet up again.
 
 import ../printer { Controls, Direction, Diverter, Gate, Paper, Section, Sections, Sensor, Sensors }
+import ./counts { Counts }
 import ./queue { Side }
 import ./route { Checkpoint }
+import ./run_out { RunOut }
 import ./timetable { ever_clash, is_on_beat }
 import ./transit { Alarm, Transit }
 
@@ -15,6 +18,12 @@ import ./transit { Alarm, Transit }
 // with nothing picked up, for long enough to bring one to the next sensor. The widest gap is the
 // one from the flipper's sensor to the loop's.
 const sweep_ticks = Sensor.flipper.offset + Sensor.loop.offset
+
+// How many pickups an unattended driver gives a sheet.
+const max_pickups = 3
+
+const misfeed = Alarm { sensor: :feed, symptom: :late }
+const double_feed = Alarm { sensor: :thickness, symptom: :double_feed }
 
 // The sheet at this index is ready for this side's image.
 pub data Registered { index: Size, side: Side }
@@ -24,6 +33,11 @@ pub type PaperPath {
   pub readonly is_unattended: Bool,
   // In the order that they were picked up, which is also the order that they leave in.
   pub readonly sheets: List<Transit> = [],
+  // Paper that's on its way to the bin. It's no longer one of the sheets.
+  pub readonly run_out: RunOut? = none,
+  // How many pickups of the first unconfirmed sheet have been run out.
+  failed_pickups: Size = 0,
+  pub readonly counts: Counts,
   pub readonly alarms: List<Alarm> = [],
   stopped: Sections = printer.no_sections,
   // The ticks since a sheet last entered an empty path, which is when the beat starts.
@@ -98,10 +112,10 @@ pub proof fn sheets_keep_apart(
   }
 }
 
-pub fn PaperPath.new(paper: Paper, is_unattended: Bool) -> PaperPath {
+pub fn PaperPath.new(paper: Paper, is_unattended: Bool, counts: Counts) -> PaperPath {
   claim result.sheets.is_empty() and result.alarms.is_empty()
 
-  PaperPath { paper, is_unattended }
+  PaperPath { paper, is_unattended, counts }
 }
 
 // Whether everything has stopped, and is waiting for the operator.
@@ -140,9 +154,10 @@ pub fn PaperPath.sense(edit self, covered: Sensors) -> Registered? {
 
   // Each tick of this sensor's report is a landing, so one that's stuck on can't pass for a sheet.
   if covered.has(:tray) { @take_landing() }
-  if covered.has(:bin) and @is_unattended { @raise_unexpected(:bin) }
+  if covered.has(:bin) and @is_unattended { @take_bin_landing() }
   registered = if covered == @covered { none } else { @take_edges(covered) }
   @raise_overdue()
+  if @alarms.is_empty() { @watch_run_out() }
   if not @alarms.is_empty() { @spread_stop() }
   registered
 }
@@ -165,7 +180,7 @@ fn PaperPath.take_edges(edit self, covered: Sensors) -> Registered? {
 
     if covered.has(sensor) == @covered.has(sensor) or sensor.reports_landings() { continue }
     if sensor == :thickness {
-      if covered.has(sensor) { @take_thickness_report() }
+      if covered.has(sensor) { @take_thickness_report(covered) }
     } else if @stopped.has(sensor.section) {
       continue
     } else if not covered.has(sensor) {
@@ -204,6 +219,14 @@ fn PaperPath.take_leading_edge(edit self, sensor: Sensor) -> Registered? {
     if covered.has(sensor) and not @covered.has(sensor) { @follows(old self, covered) }
   }
 
+  if edit @run_out is some(paper) {
+    if paper.is_awaited() and sensor == :feed { return none }
+    if paper.arrive(sensor) {
+      if sensor == :fuser { (@gate, @diverter) = (:to_exit, :to_bin) }
+      return none
+    }
+  }
+
   for index in 0..@sheets.size {
     checkpoint = @sheets[index].arrive(sensor, @now) else continue
     match checkpoint {
@@ -232,6 +255,10 @@ fn PaperPath.take_trailing_edge(edit self, sensor: Sensor) {
     if @covered.has(sensor) and not covered.has(sensor) { @follows(old self, covered) }
   }
 
+  if edit @run_out is some(paper) and paper.is_over(sensor) and not paper.depart(sensor) {
+    @sound(Alarm { sensor, symptom: :short })
+  }
+
   for index in 0..@sheets.size {
     invariant @has_held_for_cause_since(old self)
 
@@ -244,17 +271,22 @@ fn PaperPath.take_trailing_edge(edit self, sensor: Sensor) {
   }
 }
 
-fn PaperPath.take_thickness_report(edit self) {
+fn PaperPath.take_thickness_report(edit self, covered: Sensors) {
   claim @has_held_for_cause_since(old self) and @has_only_held_since(old self)
   claim @keeps_feed_from_engine(none)
+
+  if edit @run_out is some(paper) {
+    if paper.is_over(:feed) or (paper.is_awaited() and covered.has(:feed)) {
+      paper.take_as_pair()
+      return
+    }
+  }
 
   for index in 0..@sheets.size {
     invariant @has_held_for_cause_since(old self) and @has_only_held_since(old self)
     invariant every i in 0..index { @sheets[i].is_held() or not @sheets[i].is_at_feed() }
 
-    if @sheets[index].is_over(:feed) and not @sheets[index].is_held() {
-      @raise(Alarm { sensor: :thickness, symptom: :double_feed }, index)
-    }
+    if @sheets[index].is_over(:feed) and not @sheets[index].is_held() { @raise(double_feed, index) }
   }
 
   // Any sheet that's there has stopped the feed by now.
@@ -269,10 +301,65 @@ fn PaperPath.take_landing(edit self) {
   @raise_unexpected(:tray)
 }
 
+// The only paper that's meant for the bin is what's being run out.
+fn PaperPath.take_bin_landing(edit self) {
+  if @alarms.is_empty() and @run_out is some(paper) and paper.may_have_left() { return }
+  @raise_unexpected(:bin)
+}
+
+// Whether the only trouble is a misfeed or a double feed, and every sheet ahead of it is confirmed.
+pub fn PaperPath.can_run_out(self) -> Bool {
+  @is_unattended
+    and @alarms.size == 1
+    and (@alarms[0] == misfeed or @alarms[0] == double_feed)
+    and @sheets.size == 1
+    and @failed_pickups < max_pickups - 1
+}
+
+// Gives up on the sheet's pickup, and starts the rollers again. It's done before a tick's reading.
+pub fn PaperPath.begin_run_out(edit self) {
+  require @can_run_out()
+
+  is_pair = @alarms[0] == double_feed
+  if is_pair { @counts.double_feeds += 1 } else { @counts.misfeeds += 1 }
+  @failed_pickups += 1
+  var paper = RunOut.new(@sheets[0], @now, is_pair, wait: sweep_ticks)
+
+  // A sheet that's held in the very tick that it's due for its front has missed that edge.
+  if @covered.has(:registration) { _ = paper.arrive(:registration) }
+
+  (@sheets, @run_out) = ([], paper)
+  (@alarms, @stopped) = ([], printer.no_sections)
+}
+
+// Ends any run-out that's done, and raises the alarm if it's overdue.
+fn PaperPath.watch_run_out(edit self) {
+  edit paper = @run_out else return
+  if paper.is_awaited() and @covered.has(:feed) { paper.come() }
+
+  // A landing that wasn't this paper's would have raised an alarm.
+  if @covered.has(:bin) or paper.has_waited_in_vain() {
+    for sensor in Sensor.all {
+      if @covered.has(sensor) and not sensor.reports_landings() {
+        @sound(Alarm { sensor, symptom: :overlong })
+      }
+    }
+
+    if @alarms.is_empty() { @run_out = none }
+  } else if paper.overdue() is some(alarm) {
+    @sound(alarm)
+  }
+}
+
 // The rest of the path stops in `spread_stop`, once its sensors have been looked at too.
 fn PaperPath.raise_unexpected(edit self, sensor: Sensor) {
-  @alarms.push_unique(Alarm { sensor, symptom: :unexpected })
-  @stopped.add(sensor.section)
+  @sound(Alarm { sensor, symptom: :unexpected })
+}
+
+// Raises an alarm that holds none of the sheets.
+fn PaperPath.sound(edit self, alarm: Alarm) {
+  @alarms.push_unique(alarm)
+  @stopped.add(alarm.sensor.section)
 }
 
 fn PaperPath.raise(edit self, alarm: Alarm, index: Size) {
@@ -306,7 +393,11 @@ fn PaperPath.spread_stop(edit self) {
 
     // There's no telling where the rest of some unexpected paper lies, or whose it is.
     if @alarms.any(alarm => alarm.symptom == :unexpected) { @stopped = printer.all_sections }
-    if @sheets.first() is some(oldest) and oldest.is_held() { @stopped = printer.all_sections }
+    if @run_out is not none { @stopped = printer.all_sections }
+    if @sheets.first() is some(oldest) and oldest.is_held() and not @can_run_out() {
+      @stopped = printer.all_sections
+    }
+
     index = @sheets.find_where(sheet => @is_blocked(sheet)) else return
     @hold(index)
   }
@@ -332,11 +423,12 @@ pub fn PaperPath.take_delivered(edit self) -> Bool {
   oldest = @sheets.first() else return false
   if not oldest.is_delivered(@now) { return false }
   @sheets.remove(0)
+  @failed_pickups = 0
   true
 }
 
 pub fn PaperPath.can_pick_up(self) -> Bool {
-  if not @alarms.is_empty() or @is_sweeping() { return false }
+  if not @alarms.is_empty() or @is_sweeping() or @run_out is not none { return false }
   newest = @sheets.last() else return true
   newest.picked_at < @now and is_on_beat(@paper, @now)
 }
@@ -356,7 +448,8 @@ pub fn PaperPath.advance(edit self, pickup: Bool) -> Controls {
   if @sheets.is_empty() { @now = 0 }
   if pickup { @sheets.push(Transit.new(@paper, @now)) }
   @now += 1
-  is_needed = @is_sweeping() or not @sheets.is_empty()
+  if @alarms.is_empty() and edit @run_out is some(paper) { paper.advance() }
+  is_needed = @is_sweeping() or not @sheets.is_empty() or @run_out is not none
   if @is_sweeping() { @sweep_left -= 1 }
   wanted = if is_needed { printer.all_sections } else { printer.no_sections }
 

@@ -37,7 +37,10 @@ pub fn falsehoods(jam: Jam, machine: Simulator, wanted: [Printed]) -> List<False
 
   var found = List<Falsehood>()
   extra = machine.output[delivered..]
-  if extra.size > min(jam.remove.size, 1) { found.push(:unlisted_in_output) }
+
+  // A pair that's run out has one line, and the warning of stray paper too.
+  may_be_pair = jam.remove.size == 1 and jam.remove[0].may_be_in_bin and jam.stray is not none
+  if extra.size > min(jam.remove.size, 1) + Int(may_be_pair) { found.push(:unlisted_in_output) }
 
   if jam.stray is some(stray) {
     named = stray.last_confirmed.map(sheet => label(sheet.document, 2 * sheet.number - 1))

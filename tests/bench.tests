@@ -2,7 +2,7 @@
 
 import paperpath { Driver, Jam, Page, Renderer, Status }
 import ../printer { Paper, Printer }
-import ../simulator { Printed, Simulator }
+import ../simulator { Fault, Printed, Simulator }
 import ./audit { label }
 
 // Draws each page as its label, at the end of whatever the buffer has.
@@ -90,6 +90,12 @@ pub fn Bench.run(edit self) -> Status {
 pub fn Bench.run_to_mark(edit self, mark: Int) {
   while not @printer.controls.pickup { _ = @tick() }
   @run_for(mark - 1)
+}
+
+// Runs until this pickup, from 1, is the next, and then injects the fault.
+pub fn Bench.inject_at_pickup(edit self, pickup: Int, fault: Fault) {
+  while @printer.pickups < pickup - 1 { expect @tick() is :busy | :stopping }
+  @printer.inject(fault)
 }
 
 pub fn Bench.run_to_jam(edit self) -> Jam {
