@@ -1,0 +1,170 @@
+// What else can happen before, during and after a run-out.
+
+import paperpath { Alarm, Counts, Jam }
+import ../printer { Paper }
+import ../simulator { Fault, Overhang, Printed, Simulator }
+import ./audit { falsehoods, label }
+import ./bench { Bench }
+
+type Pickup = Int where 1 <= it <= 6
+
+test "paper is run out alone, and nothing else happens meanwhile" (
+  paper: Paper,
+  overhang: Overhang,
+  pickup: Pickup,
+  seed: Int,
+) {
+  set_time_limit(120s)
+  var bench = Bench.unattended(paper, [3, 4, 4])
+  bench.printer.wear_out(seed)
+
+  // A longer overhang can be in the way of the sheets ahead.
+  fault: Fault = each(
+    Fault.double_feed(if pickup == 1 { overhang } else { overhang % 71 }),
+    Fault.slip(:feed, 9 + overhang),
+  )
+  while bench.printer.pickups < pickup - 1 { _ = bench.tick() }
+  if pickup > 1 { bench.run_for(200) }
+  bench.printer.inject(fault)
+  while bench.driver.counts() == Counts {} { expect bench.tick() is :busy | :stopping }
+  while bench.printer.bin.is_empty() {
+    expect bench.printer.sheets_in_path().map(lying => lying.pickup) == [pickup - 1]
+    expect bench.printer.pickups == pickup and bench.driver.delivered_sheets() == pickup - 1
+    expect bench.tick() == :busy
+  }
+
+  bench.expect_to_finish()
+  expect bench.printer.bin.all(sheet => sheet == Printed {}) and bench.printer.pickups == 7
+}
+
+test "each sheet gets three pickups of its own, and three more after a resume" {
+  var bench = Bench.unattended(:a4, [4])
+  bench.printer.inject(:misfeed)
+  bench.printer.inject(:double_feed(5))
+
+  // The third pickup is the first sheet's last, and the second sheet fails with that in the path.
+  bench.inject_at_pickup(4, :double_feed(0))
+  for _ in 0..2 { bench.printer.inject(:misfeed) }
+  expect bench.run_to_jam().delivered_sheets == 1 and bench.printer.pickups == 6
+
+  bench.resume()
+  for _ in 0..2 { bench.printer.inject(:misfeed) }
+  bench.expect_to_finish()
+  expect bench.driver.counts() == Counts { misfeeds: 4, double_feeds: 2 }
+}
+
+test "a pair that comes late is run out as one misfeed" {
+  var bench = Bench.unattended(:a4, [2])
+  bench.printer.inject(:double_feed(each(0, 1, 90)))
+  bench.printer.inject(:slip(:feed, 100))
+  bench.expect_to_finish()
+  expect bench.printer.bin.size == 2 and bench.driver.counts() == Counts { misfeeds: 1 }
+}
+
+test "a sheet that's falsely reported as a double feed is printed again, even if it has its front" {
+  mark = each(60, 189, 190, 191, 356)
+  var bench = Bench.new(:a4, [3], image_limit: each(2, 4), is_unattended: true)
+  bench.run_to_mark(mark)
+  bench.printer.inject(:flicker(:thickness))
+  bench.expect_to_finish()
+  expect bench.printer.bin == [Printed { front: if mark > 190 { label(0, 1) } else { none } }]
+}
+
+test "a run-out that took the last paper is finished before the driver asks for more" {
+  var bench = Bench.unattended(:a4, [2])
+  bench.printer = Simulator.new(:a4, 2)
+  bench.printer.inject(:double_feed(0))
+  expect bench.run() == :out_of_paper and bench.printer.bin.size == 2
+  bench.printer.load_paper(1)
+  bench.expect_to_finish()
+}
+
+test "nothing is run out after another alarm" {
+  var bench = Bench.unattended(:a4, [8])
+  bench.inject_at_pickup(4, :double_feed(0))
+  while bench.tick() == :busy {}
+  bench.printer.inject(each(Fault.stall(:loop), Fault.blind_sensor(:tray), Fault.flicker(:bin)))
+  bench.finish_after(bench.run_to_jam())
+  expect bench.printer.bin == [] and bench.driver.counts() == Counts {}
+}
+
+// The first pickup fails, and a second fault strikes this many ticks after it.
+fn jam_in_run_out(first: Fault, delay: Int, second: Fault) -> Jam {
+  var bench = Bench.unattended(:a4, [2])
+  bench.printer.inject(first)
+  bench.run_to_mark(delay)
+  bench.printer.inject(second)
+  jam = bench.run_to_jam()
+  expect jam.remove.size == 1 and bench.printer.pickups == 1
+  expect falsehoods(jam, bench.printer, bench.wanted) == []
+  bench.finish_after(jam)
+  jam
+}
+
+fn alarms_in_run_out(first: Fault, delay: Int, second: Fault) -> List<Text> {
+  jam_in_run_out(first, delay, second).alarms.map(alarm => "{alarm.sensor} {alarm.symptom}")
+}
+
+test alarms_in_run_out {
+  :double_feed(0), 100, :blind_sensor(:feed)        => ["feed short"]
+  :double_feed(0), 100, :blocked_sensor(:feed)      => ["feed overlong"]
+  :double_feed(0), 100, :blocked_sensor(:loop)      => ["loop unexpected"]
+  :double_feed(0), 100, :stuck_gate                 => ["exit late"]
+  :double_feed(0), 100, :blind_sensor(:bin)         => ["bin late"]
+  :double_feed(0), 100, :flicker(:bin)              => ["bin unexpected"]
+  :double_feed(0), 500, :flicker(:thickness)        => ["thickness unexpected"]
+  :double_feed(90), 800, :slip(:exit, 9)            => ["fuser overlong"]
+  :slip(:feed, 50), 900, :slip(:exit, 9)            => ["fuser overlong"]
+  :misfeed, 100, :flicker(:bin)                     => ["bin unexpected"]
+  :misfeed, 100, :flicker(:thickness)               => ["thickness unexpected"]
+
+  // The paper wasn't late at all.
+  :blind_sensor(:feed), 100, :stuck_diverter        => ["registration unexpected"]
+
+  // These sensors still report at the end.
+  :double_feed(0), 100, :blocked_sensor(:thickness) => ["thickness overlong"]
+  :double_feed(0), 1040, :blocked_sensor(:exit)     => ["exit overlong"]
+  :double_feed(90), 1040, :flicker(:bin)            => ["exit overlong"]
+}
+
+test "a pair that lands in the output tray unreported is warned of all the same" {
+  var bench = Bench.unattended(:a4, [2])
+  for fault in [Fault.double_feed(0), Fault.stuck_diverter, Fault.blind_sensor(:tray)] {
+    bench.printer.inject(fault)
+  }
+
+  jam = bench.run_to_jam()
+  expect bench.printer.output.size == 2
+  expect jam.text() == """
+    Jam: late pulse at the bin sensor.
+    Open and empty: exit.
+    Remove sheet 1 of document 0 (blank): exit, or on top of the output tray. It may be in the bin, where it can stay.
+    Stray paper may be on top of the output tray. Take off any that you find, but leave earlier jobs.
+    """
+
+  bench.finish_after(jam)
+}
+
+test "a sensor that reports at the end of a wait for paper is a jam" {
+  var bench = Bench.unattended(:a4, [4])
+  bench.inject_at_pickup(2, :misfeed)
+  while bench.tick() == :busy {}
+
+  // It's ignored at first, since the feed has stopped.
+  bench.printer.inject(:blocked_sensor(:thickness))
+  jam = bench.run_to_jam()
+  expect jam.alarms == [Alarm { sensor: :thickness, symptom: :overlong }]
+  expect jam.remove.size == 1 and jam.delivered_sheets == 1 and bench.printer.pickups == 2
+  bench.finish_after(jam)
+}
+
+// This is one of the limits in README.md.
+test "later pickups run into a sheet that's stuck short of the feed sensor" {
+  var bench = Bench.unattended(:a4, [2])
+  bench.run_to_mark(30)
+  bench.printer.inject(:stall(:feed))
+  jam = bench.run_to_jam()
+  expect bench.printer.sheets_in_path().size == 3
+  expect jam.remove.size == 1 and jam.sections_to_open() == [:feed]
+  bench.finish_after(jam)
+}
