@@ -144,7 +144,8 @@ spec fn Driver.owes(self, face: Face) -> Bool {
     and not (index < @path.sheets.size and @path.sheets[index].has_registered(face.side))
 }
 
-// An unattended driver runs misfeeds and double feeds out to the printer's reject bin.
+// An unattended driver runs misfeeds and double feeds out to the printer's reject bin, and ignores
+// a timing sensor that misreads for one tick.
 pub fn Driver.new(
   paper: Paper,
   image_limit: ImageLimit = default_image_limit,

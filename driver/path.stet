@@ -43,6 +43,10 @@ pub type PaperPath {
   // The ticks since a sheet last entered an empty path, which is when the beat starts.
   pub readonly now: Size = 0,
   covered: Sensors = printer.no_sensors,
+  // The sensors that have just changed with no edge due, which may be flickers, and those of them
+  // that raise an alarm if they aren't. Only an unattended driver has any.
+  doubted: Sensors = printer.no_sensors,
+  suspects: Sensors = printer.no_sensors,
   sweep_left: Size = sweep_ticks,
   // It starts shut, so that a sheet left before it can't get out even if sensors miss it.
   gate: Gate = :to_flipper,
@@ -155,10 +159,12 @@ pub fn PaperPath.sense(edit self, covered: Sensors) -> Registered? {
   // Each tick of this sensor's report is a landing, so one that's stuck on can't pass for a sheet.
   if covered.has(:tray) { @take_landing() }
   if covered.has(:bin) and @is_unattended { @take_bin_landing() }
-  registered = if covered == @covered { none } else { @take_edges(covered) }
+  is_quiet = covered == @covered and @doubted == printer.no_sensors
+  registered = if is_quiet { none } else { @take_edges(covered) }
   @raise_overdue()
   if @alarms.is_empty() { @watch_run_out() }
   if not @alarms.is_empty() { @spread_stop() }
+  if @is_jammed() { @raise_suspects() }
   registered
 }
 
@@ -171,6 +177,8 @@ fn PaperPath.take_edges(edit self, covered: Sensors) -> Registered? {
   claim @has_registered_only(old self, result)
   claim if is_too_thick { @keeps_feed_from_engine(result) }
 
+  doubted = replace(edit @doubted, printer.no_sensors)
+  suspects = replace(edit @suspects, printer.no_sensors)
   var registered: Registered? = none
   for at, sensor in Sensor.all {
     invariant @has_registered_only(old self, registered)
@@ -178,11 +186,19 @@ fn PaperPath.take_edges(edit self, covered: Sensors) -> Registered? {
     invariant @follows(old self, covered) and @covered == old @covered
     invariant if is_too_thick and at > Int(Sensor.thickness) { @keeps_feed_from_engine(registered) }
 
-    if covered.has(sensor) == @covered.has(sensor) or sensor.reports_landings() { continue }
-    if sensor == :thickness {
+    has_changed = covered.has(sensor) != @covered.has(sensor)
+    if doubted.has(sensor) {
+      if has_changed {
+        @counts.flickers[Int(sensor)] += 1
+      } else if suspects.has(sensor) {
+        @raise_untimely(sensor, is_covered: covered.has(sensor))
+      }
+    } else if not has_changed or sensor.reports_landings() {
+      continue
+    } else if sensor == :thickness {
       if covered.has(sensor) { @take_thickness_report(covered) }
     } else if @stopped.has(sensor.section) {
-      continue
+      if @is_unattended { @doubted.add(sensor) }
     } else if not covered.has(sensor) {
       @take_trailing_edge(sensor)
     } else if @take_leading_edge(sensor) is some(sheet) {
@@ -220,7 +236,12 @@ fn PaperPath.take_leading_edge(edit self, sensor: Sensor) -> Registered? {
   }
 
   if edit @run_out is some(paper) {
-    if paper.is_awaited() and sensor == :feed { return none }
+    // If it's no flicker, `watch_run_out` takes it for the paper on the next tick.
+    if paper.is_awaited() and sensor == :feed {
+      @doubted.add(sensor)
+      return none
+    }
+
     if paper.arrive(sensor) {
       if sensor == :fuser { (@gate, @diverter) = (:to_exit, :to_bin) }
       return none
@@ -243,7 +264,7 @@ fn PaperPath.take_leading_edge(edit self, sensor: Sensor) -> Registered? {
     return none
   }
 
-  @raise_unexpected(sensor)
+  @take_untimely(sensor, is_covered: true)
   none
 }
 
@@ -255,20 +276,44 @@ fn PaperPath.take_trailing_edge(edit self, sensor: Sensor) {
     if @covered.has(sensor) and not covered.has(sensor) { @follows(old self, covered) }
   }
 
-  if edit @run_out is some(paper) and paper.is_over(sensor) and not paper.depart(sensor) {
-    @sound(Alarm { sensor, symptom: :short })
-  }
-
+  if edit @run_out is some(paper) and paper.depart(sensor) { return }
   for index in 0..@sheets.size {
-    invariant @has_held_for_cause_since(old self)
-
-    if not @sheets[index].is_over(sensor) { continue }
-    match @sheets[index].depart(sensor, @now) {
-      some(:flipper_in) => @flipper = :outward
-      some(_) => {}
-      none => @raise(Alarm { sensor, symptom: :short }, index)
-    }
+    checkpoint = @sheets[index].depart(sensor, @now) else continue
+    if checkpoint == :flipper_in { @flipper = :outward }
+    return
   }
+
+  @take_untimely(sensor, is_covered: false)
+}
+
+// A sensor has changed with no edge due. An unattended driver gives it a tick to change back.
+fn PaperPath.take_untimely(edit self, sensor: Sensor, is_covered: Bool) {
+  if @is_unattended {
+    @doubted.add(sensor)
+    @suspects.add(sensor)
+  } else {
+    @raise_untimely(sensor, is_covered)
+  }
+}
+
+fn PaperPath.raise_untimely(edit self, sensor: Sensor, is_covered: Bool) {
+  if is_covered { return @raise_unexpected(sensor) }
+  short = Alarm { sensor, symptom: :short }
+  if @run_out is some(paper) and paper.is_over(sensor) { @sound(short) }
+  for index in 0..@sheets.size {
+    if @sheets[index].is_over(sensor) { @raise(short, index) }
+  }
+}
+
+// Once everything has stopped, the list may be read at once, so no alarm can wait for another tick.
+fn PaperPath.raise_suspects(edit self) {
+  for sensor in @suspects.list() { @raise_untimely(sensor, is_covered: @covered.has(sensor)) }
+  (@doubted, @suspects) = (printer.no_sensors, printer.no_sensors)
+}
+
+// Whether a sensor is taken to be covered. A change that may be a flicker doesn't count yet.
+fn PaperPath.shows_paper(self, sensor: Sensor) -> Bool {
+  @covered.has(sensor) != @doubted.has(sensor)
 }
 
 fn PaperPath.take_thickness_report(edit self, covered: Sensors) {
@@ -334,13 +379,14 @@ pub fn PaperPath.begin_run_out(edit self) {
 
 // Ends any run-out that's done, and raises the alarm if it's overdue.
 fn PaperPath.watch_run_out(edit self) {
+  is_at_feed = @shows_paper(:feed)
   edit paper = @run_out else return
-  if paper.is_awaited() and @covered.has(:feed) { paper.come() }
+  if paper.is_awaited() and is_at_feed { paper.come() }
 
   // A landing that wasn't this paper's would have raised an alarm.
-  if @covered.has(:bin) or paper.has_waited_in_vain() {
+  if @covered.has(:bin) or (paper.has_waited_in_vain() and not @covered.has(:feed)) {
     for sensor in Sensor.all {
-      if @covered.has(sensor) and not sensor.reports_landings() {
+      if @shows_paper(sensor) and not sensor.reports_landings() {
         @sound(Alarm { sensor, symptom: :overlong })
       }
     }
@@ -449,12 +495,16 @@ pub fn PaperPath.advance(edit self, pickup: Bool) -> Controls {
   if pickup { @sheets.push(Transit.new(@paper, @now)) }
   @now += 1
   if @alarms.is_empty() and edit @run_out is some(paper) { paper.advance() }
-  is_needed = @is_sweeping() or not @sheets.is_empty() or @run_out is not none
+
+  // A new driver can't tell which way the gate and the flipper are set, and may have found a sheet
+  // in them. So it starts nothing until it knows whether its first reading was a flicker.
+  is_unsure = @sweep_left == sweep_ticks and @suspects != printer.no_sensors
+  is_needed = (@is_sweeping() and not is_unsure) or not @sheets.is_empty() or @run_out is not none
   if @is_sweeping() { @sweep_left -= 1 }
   wanted = if is_needed { printer.all_sections } else { printer.no_sections }
 
-  // A new driver can't tell which way the gate is set, and may have found a sheet in it.
-  gate = if @is_jammed() { none } else { @gate }
+  // Nor does it move the gate once it has jammed.
+  gate = if @is_jammed() or is_unsure { none } else { @gate }
   diverter = if @is_jammed() or not @is_unattended { none } else { @diverter }
   Controls { running: wanted.without(@stopped), pickup, gate, flipper: @flipper, diverter }
 }

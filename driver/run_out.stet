@@ -69,12 +69,12 @@ pub fn RunOut.advance(edit self) {
   if @wait_left > 0 { @wait_left -= 1 }
 }
 
-// The awaited paper has reached the feed sensor, which starts its timetable.
+// The awaited paper reached the feed sensor a tick ago, which starts its timetable.
 pub fn RunOut.come(edit self) {
   require @is_awaited()
 
   (@reached, @last_seen, @drift) = (1, arrival(:feed), 0)
-  @age = arrival(:feed)
+  @age = arrival(:feed) + 1
 }
 
 // The thickness sensor has reported it. Paper that came late can be a double feed too.

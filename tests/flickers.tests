@@ -1,0 +1,131 @@
+// An unattended driver ignores a timing sensor that misreads for one tick.
+
+import paperpath { Alarm, Counts, Driver }
+import ../driver/route { Checkpoint }
+import ../printer { Controls, Sensor }
+import ../simulator { Fault }
+import ./audit { falsehoods }
+import ./bench { Bench }
+
+const timing_sensors: List<Sensor> = [:feed, :registration, :fuser, :flipper, :loop, :exit]
+
+fn flickers(counts: Counts) -> List<(Sensor, Int)> {
+  Sensor.all.map(sensor => (sensor, Int(counts.flickers_at(sensor)))).filter(pair => pair.1 > 0)
+}
+
+// Whether one of four A4 sheets has an edge due at this sensor within 20 mm of the first's mark.
+fn is_edge_near(sensor: Sensor, mark: Int) -> Bool {
+  Checkpoint.all.any(checkpoint => {
+    edges = [checkpoint.arrival(:a4), checkpoint.departure(:a4)]
+    checkpoint.sensor == sensor
+      and [0, 1, 2, 3].any(sheet => edges.any(edge => (mark - 694 * sheet - edge).abs() <= 20))
+  })
+}
+
+test "a flicker between edges changes nothing but its count, with or without paper there" {
+  set_time_limit(120s)
+  var plain = Bench.unattended(:a4, [8])
+  plain.expect_to_finish()
+
+  sensor = each(timing_sensors)
+  for mark in 1..4880 by 131 {
+    if is_edge_near(sensor, mark) { continue }
+    var bench = Bench.unattended(:a4, [8])
+    bench.run_to_mark(mark)
+    bench.printer.inject(:flicker(sensor))
+    expect bench.tick() == :busy and bench.printer.controls.running == printer.all_sections
+    bench.expect_to_finish()
+    expect bench.printer.ticks == plain.printer.ticks
+    expect flickers(bench.driver.counts()) == [(sensor, 1)]
+  }
+}
+
+test "so does one at the start, in a stop, in a run-out, or in a wait for paper" {
+  (fault, sensor) = (each(Fault.misfeed, Fault.double_feed(0)), each(timing_sensors))
+  var plain = Bench.unattended(:a4, [4]), bench = Bench.unattended(:a4, [4])
+  plain.inject_at_pickup(2, fault)
+  plain.expect_to_finish()
+
+  // The first sheet is confirmed in tick 3307, and the run-out begins in the next.
+  time = each(0, 1, 1500, 3306, 3307, 3308, 3400, 3812)
+  while bench.printer.ticks <= max(time, 505) {
+    if bench.printer.ticks == time { bench.printer.inject(:flicker(sensor)) }
+    _ = bench.tick()
+    if bench.printer.ticks == 506 { bench.printer.inject(fault) }
+  }
+
+  bench.expect_to_finish()
+  expect bench.printer.ticks == plain.printer.ticks
+  expect flickers(bench.driver.counts()) == [(sensor, 1)]
+}
+
+// Returns the first alarm, and the ticks until the driver was no longer busy.
+fn first_alarm(is_unattended: Bool, mark: Int, fault: Fault) -> (Alarm, Int) {
+  var bench = Bench.new(:a4, [2], is_unattended: is_unattended)
+  bench.run_to_mark(mark)
+  bench.printer.inject(fault)
+  while bench.tick() == :busy {}
+  ticks = bench.printer.ticks
+  jam = bench.run_to_jam()
+  expect falsehoods(jam, bench.printer, bench.wanted) == [] and jam.alarms.size == 1
+  expect bench.driver.counts() == Counts {}
+  bench.finish_after(jam)
+  (jam.alarms[0], ticks)
+}
+
+test "a change that lasts raises the usual alarm, one tick later" {
+  (mark, fault, alarm) = each(
+    (200, Fault.blocked_sensor(:loop), Alarm { sensor: :loop, symptom: :unexpected }),
+    (1500, Fault.blind_sensor(:loop), Alarm { sensor: :loop, symptom: :short }),
+
+    // These are one tick too early for an edge.
+    (1427 - 7, Fault.blocked_sensor(:loop), Alarm { sensor: :loop, symptom: :unexpected }),
+    (2782 - 7, Fault.blind_sensor(:exit), Alarm { sensor: :exit, symptom: :short }),
+  )
+
+  expect first_alarm(false, mark, fault) == (alarm, 505 + mark + 1)
+  expect first_alarm(true, mark, fault) == (alarm, 505 + mark + 2)
+}
+
+test "a change that passes for an edge still does" {
+  var bench = Bench.unattended(:a4, [2])
+  bench.run_to_mark(190 - 6)
+  bench.printer.inject(:flicker(:registration))
+  jam = bench.run_to_jam()
+  expect jam.alarms == [Alarm { sensor: :registration, symptom: :short }]
+  expect jam.remove[0].printed.size == 1
+  bench.finish_after(jam)
+}
+
+test "the thickness, tray and bin sensors get no grace" {
+  fault = Fault.flicker(each(Sensor.thickness, Sensor.tray, Sensor.bin))
+  expect first_alarm(true, 1000, fault).1 == 505 + 1000 + 1
+}
+
+test "a resume keeps the count of flickers" {
+  var bench = Bench.unattended(:a4, [2])
+  for sensor in [Sensor.loop, Sensor.exit, Sensor.loop, Sensor.tray] {
+    bench.run_for(2)
+    bench.printer.inject(:flicker(sensor))
+  }
+
+  bench.finish_after(bench.run_to_jam())
+  expect flickers(bench.driver.counts()) == [(:loop, 2), (:exit, 1)]
+}
+
+test "a list doesn't wait a tick for a sensor that shows paper" {
+  var bench = Bench.unattended(:a4, [2])
+  bench.printer.inject(:blocked_sensor(:loop))
+  bench.printer.inject(:flicker(:tray))
+  expect bench.tick() == :jammed
+  expect bench.driver.jam()?.sections_to_open() == [:loop, :exit]
+}
+
+test "a new driver moves nothing while it waits to see whether there's paper in the path" {
+  // The first sheet is entering the flipper, or leaving through the gate.
+  var bench = Bench.unattended(:a4, [20])
+  bench.run_to_mark(each(700, 2402))
+  bench.driver = Driver.new(:a4, is_unattended: true)
+  expect bench.tick() == :busy and bench.printer.controls == Controls {}
+  expect bench.tick() == :jammed and bench.printer.mistakes == []
+}
