@@ -40,7 +40,8 @@ pub data Lying { pickup: Size, printed: Printed, sections: Sections, is_left_beh
 
 // Harm that a driver has done. It isn't counted if the sheet, or the one that it ran into, had
 // stalled, gone the wrong way, or slipped or stuck out by more than 10 mm between two sensors. Nor
-// is it if that sheet was left in the path after a jam, and has since reached a blind sensor.
+// is it if that sheet was left in the path after a jam, and has since reached a blind sensor, or if
+// it came into the engine with the feed and registration sensors both blind.
 pub type Mistake =
   | collision           // One sheet ran into another, or into the end of the flipper.
   | tear                // Two sections' rollers pulled a sheet different ways.
@@ -143,8 +144,9 @@ pub type Simulator {
   // The same two, for the bin.
   pub readonly bin_pickups: List<Size> = [],
   has_bin_landing: Bool = false,
-  // The pickup of the latest paper that the driver met with a jam as it landed. It can't have been
-  // confirmed, so this is how the operator, who can't read the images, knows stray paper.
+  // The pickup of the latest paper that the driver met with a jam as it landed, or meant for the
+  // bin. It can't have been confirmed, so this is how the operator, who can't read the images,
+  // knows stray paper.
   stray_pickup: Size? = none,
   path: List<Sheet> = [],
   swing_left: Size = 0,
@@ -279,6 +281,7 @@ fn Simulator.stack(edit self, take sheet: Sheet) {
     @output.append(sheet.landed())
     @output_pickups.grow_to(@output.size, sheet.pickup)
     @has_landing = true
+    if @controls.diverter == :to_bin { @stray_pickup = sheet.pickup }
   }
 }
 
@@ -384,6 +387,12 @@ fn Simulator.move(edit self, index: Size) {
   if sheet.is_left_behind {
     is_missed = sheet.sensors.list().any(sensor => @faults.has(:blind_sensor(sensor)))
     if is_missed { sheet.is_astray = true }
+  }
+
+  // To an unattended driver, that's a misfeed with no paper.
+  if sheet.came_from == :feed and sheet.nose == Sensor.registration.offset {
+    is_unseen = @faults.has(:blind_sensor(:feed)) and @faults.has(:blind_sensor(:registration))
+    if is_unseen { sheet.is_astray = true }
   }
 }
 

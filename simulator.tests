@@ -319,3 +319,15 @@ test "the bin sensor can fail like any other" {
   simulator.inject(fault)
   expect simulator.pulse(:bin).size == reports and simulator.bin.size == 1
 }
+
+test "harm to a sheet that entered the engine unseen is excused only if both sensors were blind" {
+  blind = each(
+    [Sensor.feed, Sensor.fuser],
+    [Sensor.registration, Sensor.fuser],
+    [Sensor.feed, Sensor.registration],
+  )
+  var simulator = Simulator.new(:a4, 1)
+  for sensor in blind { simulator.inject(:blind_sensor(sensor)) }
+  simulator.feed(Controls { ..inward, flipper: :outward }, 700)
+  expect simulator.mistakes.is_empty() == not blind.has(:fuser)
+}

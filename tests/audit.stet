@@ -20,6 +20,15 @@ pub fn would_hide_double_feed(next: Fault, unmended: [Fault]) -> Bool {
     and faults.any(fault => fault is :double_feed(overhang) and overhang <= 10)
 }
 
+// Whether a listed sheet has gone to the bin past a silent sensor, which README.md gives as a
+// limit.
+pub fn has_binned_unseen(jam: Jam, machine: Simulator, unmended: [Fault]) -> Bool {
+  unmended.has(:stuck_diverter)
+    and unmended.has(:blind_sensor(:bin))
+    and machine.bin_pickups.last() is some(pickup)
+    and pickup == machine.pickups - jam.remove.size
+}
+
 // A way in which a list is false. Each number is that of a line, from 0.
 pub type Falsehood =
   | wrong_deliveries    // The tray doesn't start with the sheets that are said to be delivered.
@@ -65,7 +74,7 @@ pub fn falsehoods(jam: Jam, machine: Simulator, wanted: [Printed]) -> List<False
     } else if line < extra.size {
       if labels(extra[line]) != pages { found.push(:wrong_pages(line)) }
       if not listed.may_be_in_output_tray { found.push(:wrong_place(line)) }
-    } else if machine.bin_pickups.find(first_pickup + line) is some(at) {
+    } else if machine.bin_pickups.find_where(pickup => pickup == first_pickup + line) is some(at) {
       if labels(machine.bin[at]) != pages { found.push(:wrong_pages(line)) }
       if not listed.may_be_in_bin { found.push(:wrong_place(line)) }
     } else if not pages.is_empty() {

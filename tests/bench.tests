@@ -31,6 +31,9 @@ pub data Bench {
   pickup_times: List<Int> = [],
   // Whether printing has restarted with a sheet from before the last jam still in the path.
   has_sweep_missed: Bool = false,
+  // The same, for a sheet that a run-out has waited for in vain.
+  has_run_out_missed: Bool = false,
+  misfeeds_at_pickup: Int = 0,
 }
 
 pub fn Bench.new(
@@ -68,6 +71,12 @@ pub fn Bench.tick(edit self) -> Status {
   if @printer.controls.pickup {
     @pickup_times.push(@printer.ticks - 1)
     if @printer.sheets_in_path().any(lying => lying.is_left_behind) { @has_sweep_missed = true }
+    is_alone = @printer.sheets_in_path().all(lying => lying.pickup == @printer.pickups - 1)
+    if @driver.counts().misfeeds > @misfeeds_at_pickup and not is_alone {
+      @has_run_out_missed = true
+    }
+
+    @misfeeds_at_pickup = @driver.counts().misfeeds
   }
 
   status
@@ -105,7 +114,7 @@ pub fn Bench.run_to_jam(edit self) -> Jam {
 
 pub fn Bench.resume(edit self) {
   with Printer = edit @printer { @driver.resume() }
-  @has_sweep_missed = false
+  (@has_sweep_missed, @has_run_out_missed) = (false, false)
 }
 
 // Empties a section only when the driver refuses to resume with paper in it.

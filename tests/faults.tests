@@ -9,7 +9,10 @@ import ../simulator { Fault }
 import ./audit { label, labels }
 import ./bench { Bench }
 
-fn Bench.expect_true_list(self, jam: Jam) { expect audit.falsehoods(jam, @printer, @wanted) == [] }
+// A sheet that no sensor shows during a run-out's wait is taken for none, and is on no later line.
+fn Bench.expect_true_list(self, jam: Jam) {
+  if not @has_run_out_missed { expect audit.falsehoods(jam, @printer, @wanted) == [] }
+}
 
 // Clears the jam by the list alone, and expects that to leave nothing behind.
 fn Bench.recover(edit self, jam: Jam) {
@@ -34,8 +37,8 @@ fn every_fault() -> List<Fault> {
   faults + [:stuck_diverter]
 }
 
-fn survive(paper: Paper, mark: Int, fault: Fault) {
-  var bench = Bench.new(paper, [3, 4, 4])
+fn survive(paper: Paper, mark: Int, fault: Fault, is_unattended: Bool) {
+  var bench = Bench.new(paper, [3, 4, 4], is_unattended: is_unattended)
   bench.run_to_mark(mark)
   bench.printer.inject(fault)
   if bench.run() == :jammed {
@@ -54,9 +57,9 @@ fn survive(paper: Paper, mark: Int, fault: Fault) {
 
 test "any one fault leaves the output right, and harms no other sheet" {
   set_time_limit(120s)
-  paper = each(Paper.all)
+  (paper, is_unattended) = (each(Paper.all), each(false, true))
   for count, fault in every_fault() {
-    for mark in 1 + 7 * count..4000 by 997 { survive(paper, mark, fault) }
+    for mark in 1 + 7 * count..4000 by 997 { survive(paper, mark, fault, is_unattended) }
   }
 }
 
@@ -65,7 +68,42 @@ test "so does a fault in the exit or tray sensor, on any tick around a landing" 
   sensor = each(Sensor.exit, Sensor.tray)
   fault: Fault =
     each(Fault.blind_sensor(sensor), Fault.blocked_sensor(sensor), Fault.flicker(sensor))
-  for mark in 2782 - 14..=2782 + 22 { survive(:a4, mark, fault) }
+  is_unattended = each(false, true)
+  for mark in 2782 - 14..=2782 + 22 { survive(:a4, mark, fault, is_unattended) }
+}
+
+// The second pickup fails, and another fault strikes this many ticks into its run-out.
+fn survive_run_out(paper: Paper, cause: Fault, delay: Int, fault: Fault) {
+  var bench = Bench.unattended(paper, [2, 3])
+  bench.run_to_mark(200)
+  bench.printer.inject(cause)
+  while bench.driver.delivered_sheets() == 0 { _ = bench.tick() }
+  bench.run_for(delay)
+  bench.printer.inject(fault)
+  while bench.run() == :jammed {
+    jam = bench.run_to_jam()
+    bench.expect_true_list(jam)
+    bench.recover(jam)
+  }
+
+  bench.expect_to_finish()
+}
+
+test "so does any one fault during a run-out" {
+  set_time_limit(120s)
+  paper = each(Paper.all)
+  cause = each(Fault.misfeed, Fault.slip(:feed, 100), Fault.double_feed(60))
+  for count, fault in every_fault() {
+    for delay in 7 * count..1200 by 401 { survive_run_out(paper, cause, delay, fault) }
+  }
+}
+
+test "so does a fault at the diverter, on any tick around a pair's landing" {
+  set_time_limit(120s)
+  sensor = each(Sensor.exit, Sensor.tray, Sensor.bin)
+  fault: Fault =
+    each(Fault.blind_sensor(sensor), Fault.blocked_sensor(sensor), Fault.flicker(sensor))
+  for delay in 987 - 14..=987 + 22 { survive_run_out(:a4, :double_feed(0), delay, fault) }
 }
 
 // Whether a sheet's edge could pass this sensor now or on the next tick, without being a jam.
@@ -89,8 +127,9 @@ fn Bench.inject_between_edges(edit self, fault: Fault) {
 
 // The faults strike close together or far apart, on a worn printer, and some operators resume
 // without opening anything.
-fn weather(paper: Paper, seed: Int, faults: [Fault]) {
-  var rng = random.new(seed), bench = Bench.new(paper, [3, 4, 1, 6]), unmended = List<Fault>()
+fn weather(paper: Paper, seed: Int, faults: [Fault], is_unattended: Bool = false) {
+  var rng = random.new(seed), unmended = List<Fault>()
+  var bench = Bench.new(paper, [3, 4, 1, 6], is_unattended: is_unattended)
   bench.printer.wear_out(seed)
   for _ in 0..6 {
     bench.run_for(rng.below(if rng.chance(0.5) { 40 } else { 3000 }))
@@ -101,20 +140,29 @@ fn weather(paper: Paper, seed: Int, faults: [Fault]) {
     }
 
     if bench.driver.jam() is some(jam) {
-      bench.attend(jam, is_careless: rng.chance(0.3))
+      bench.attend(jam, is_careless: rng.chance(0.3), unmended: unmended)
       unmended.clear()
     }
   }
 
-  while bench.run() == :jammed { bench.attend(bench.run_to_jam(), is_careless: false) }
+  // An unattended driver can be idle for a tick before it jams.
+  _ = bench.tick()
+  while bench.run() == :jammed {
+    bench.attend(bench.run_to_jam(), is_careless: false, unmended: unmended)
+    unmended.clear()
+  }
+
   bench.expect_to_finish()
 }
 
-fn Bench.attend(edit self, jam: Jam, is_careless: Bool) {
+fn Bench.attend(edit self, jam: Jam, is_careless: Bool, unmended: [Fault] = []) {
   expect @printer.output[..jam.delivered_sheets] == @wanted[..jam.delivered_sheets]
 
   // A sheet that the sweep missed can take a new one's place, and no sensor could tell them apart.
-  if not @has_sweep_missed { @expect_true_list(jam) }
+  if not @has_sweep_missed and not audit.has_binned_unseen(jam, @printer, unmended) {
+    @expect_true_list(jam)
+  }
+
   if is_careless {
     @printer.clear_jam(Jam {
       ..jam,
@@ -143,11 +191,31 @@ test "so do faults among slips that raise no alarm" (paper: Paper, seed: Int) {
   weather(paper, seed, faults)
 }
 
+// Most of the faults start a run-out or bear on one.
+fn unattended_faults() -> List<Fault> {
+  var faults = every_fault()
+  for _ in 0..4 {
+    faults.extend([:misfeed, :misfeed, :slip(:feed, 100), :double_feed(0), :double_feed(40)])
+    faults.extend([:stuck_diverter, :blind_sensor(:bin), :flicker(:bin), :blind_sensor(:tray)])
+  }
+
+  faults
+}
+
+test "so do faults that strike an unattended driver" (paper: Paper, seed: Int) {
+  set_time_limit(120s)
+  weather(paper, seed, every_fault(), is_unattended: true)
+  weather(paper, seed, unattended_faults(), is_unattended: true)
+}
+
 test "the list names every section whose sensor shows paper" (paper: Paper, seed: Int) {
   set_time_limit(120s)
-  var rng = random.new(seed), bench = Bench.new(paper, [12])
+  is_unattended = each(false, true)
+  var rng = random.new(seed), bench = Bench.new(paper, [12], is_unattended: is_unattended)
   bench.run_for(rng.below(5000))
-  if rng.chance(0.5) { bench.driver = Driver.new(paper) }
+  if rng.chance(0.5) {
+    bench.driver = Driver.new(paper, is_unattended: is_unattended)
+  }
 
   // They all strike in the same tick.
   faults = every_fault()
@@ -158,8 +226,8 @@ test "the list names every section whose sensor shows paper" (paper: Paper, seed
     if bench.tick() == :idle { return }
     jam = bench.driver.jam() else continue
     for sensor in covered.list() {
-      // This driver has no use for the bin.
-      expect sensor == :bin or jam.sections_to_open().has(sensor.section)
+      is_ignored = sensor == :bin and not is_unattended
+      expect is_ignored or jam.sections_to_open().has(sensor.section)
     }
 
     return

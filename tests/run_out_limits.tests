@@ -168,3 +168,15 @@ test "later pickups run into a sheet that's stuck short of the feed sensor" {
   expect jam.remove.size == 1 and jam.sections_to_open() == [:feed]
   bench.finish_after(jam)
 }
+
+// A long search found this. The list was right, but the simulator's operator left the sheet there.
+test "a sheet that's run out for a later misfeed is warned of too" {
+  var bench = Bench.unattended(:a4, [2])
+  bench.printer.inject(:slip(:feed, 694))
+  bench.inject_at_pickup(2, :misfeed)
+  bench.printer.inject(:stuck_diverter)
+  bench.printer.inject(:blind_sensor(:tray))
+  jam = bench.run_to_jam()
+  expect bench.printer.output == [Printed {}] and jam.stray is not none
+  bench.finish_after(jam)
+}

@@ -11,10 +11,10 @@ import ./bench { Bench }
 type Mark = Int where 1 <= it <= 4000
 
 // Replaces the driver once the first sheet of a long job has moved this far.
-fn take_over(paper: Paper, mark: Int) -> Bench {
+fn take_over(paper: Paper, mark: Int, is_unattended: Bool = false) -> Bench {
   var bench = Bench.new(paper, [20])
   bench.run_to_mark(mark)
-  bench.driver = Driver.new(paper)
+  bench.driver = Driver.new(paper, is_unattended: is_unattended)
   bench
 }
 
@@ -31,7 +31,7 @@ test "a new driver doesn't swing the gate on a sheet that's leaving" {
 
 test "a new driver harms nothing, and its lists alone clear the path" (paper: Paper, mark: Mark) {
   set_time_limit(120s)
-  var bench = take_over(paper, mark)
+  var bench = take_over(paper, mark, is_unattended: each(false, true))
 
   // A sheet that's landing at that very tick is stray paper to the new driver.
   is_landing = with Printer = edit bench.printer { Printer.covered().has(:tray) }
