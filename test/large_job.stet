@@ -1,11 +1,12 @@
 // Prints 5,000 documents on a worn printer that breaks about every 20 sheets, and checks every
-// line of each list, that no sheet is harmed, and every page in the output tray.
+// line of each list, that no sheet is harmed, and every page in the output tray. Then it does the
+// same unattended.
 
 import paperpath { Driver, Page, Renderer }
 import random
 import ../printer { Printer, Section, Sensor }
 import ../simulator { Fault, Printed, Simulator }
-import ../tests/audit { label }
+import ../tests/audit { Waits, label }
 
 const document_count = 5000
 
@@ -21,7 +22,7 @@ Labeler is Renderer {
 fn random_fault(edit rng: random.Rng) -> Fault {
   section = Section.all[rng.below(Section.all.size)]
   sensor = Sensor.all[rng.below(Sensor.all.size)]
-  match rng.below(8) {
+  match rng.below(9) {
     0 => :misfeed
     1 => :double_feed(rng.between(0, 90))
     2 => :stall(section)
@@ -29,13 +30,16 @@ fn random_fault(edit rng: random.Rng) -> Fault {
     4 => :stuck_gate
     5 => :blind_sensor(sensor)
     6 => :blocked_sensor(sensor)
+    7 => :stuck_diverter
     else => :flicker(sensor)
   }
 }
 
-fn main() -> u8 {
+// Returns whether all was well.
+fn print_job(is_unattended: Bool) -> Bool {
   var rng = random.new(2027), wanted = List<Printed>()
-  var machine = Simulator.new(:letter, sheets: 500), driver = Driver.new(:letter)
+  var machine = Simulator.new(:letter, sheets: 500)
+  var driver = Driver.new(:letter, is_unattended: is_unattended)
   machine.wear_out(1)
   for _ in 0..document_count {
     pages = rng.between(1, 12)
@@ -47,7 +51,7 @@ fn main() -> u8 {
   }
 
   start = Clock.monotonic()
-  var jams = 0, next_fault = 0, unmended = List<Fault>()
+  var jams = 0, next_fault = 0, unmended = List<Fault>(), waits = Waits {}
   loop {
     if machine.ticks == next_fault {
       fault = random_fault(edit rng)
@@ -59,19 +63,22 @@ fn main() -> u8 {
       next_fault += rng.between(1, 30_000)
     }
 
+    if machine.controls.pickup { waits.note_pickup(machine, driver.counts()) }
     match with Printer = edit machine, Renderer = Labeler {} { driver.tick() } {
       :idle => break
       :busy | :stopping => {}
       :out_of_paper => machine.load_paper(500)
       :jammed => if driver.jam() is some(jam) {
         jams += 1
-        if audit.falsehoods(jam, machine, wanted).first() is some(falsehood) {
+        if not waits.has_missed
+            and audit.falsehoods(jam, machine, wanted).first() is some(falsehood) {
           Log.line("the list after jam {jams} is false: {falsehood}")
-          return 1
+          return false
         }
 
         machine.clear_jam(jam)
         unmended.clear()
+        waits.has_missed = false
         with Printer = edit machine { driver.resume() }
       }
     }
@@ -81,10 +88,22 @@ fn main() -> u8 {
   Console.print("{wanted.size} sheets, {jams} jams and {machine.ticks} ticks in {took}")
   if not machine.mistakes.is_empty() {
     Log.line("the driver did harm: {machine.mistakes}")
-    return 1
+    return false
   }
 
-  if machine.output == wanted and jams > 0 { return 0 }
+  counts = driver.counts()
+  dealt_with = [counts.misfeeds, counts.double_feeds, counts.flickers.sum()]
+  Console.print("Misfeeds, double feeds and flickers that needed nobody: {dealt_with}")
+  if dealt_with.any(count => (count > 0) != is_unattended) {
+    Log.line("the counts are wrong")
+    return false
+  }
+
+  if machine.output == wanted and jams > 0 { return true }
   Log.line("the output tray is wrong, or nothing jammed")
-  1
+  false
+}
+
+fn main() -> u8 {
+  if print_job(is_unattended: false) and print_job(is_unattended: true) { 0 } else { 1 }
 }

@@ -1,7 +1,7 @@
 // Judges a driver's list by where the simulator's sheets really are. The tests and the script in
 // test/ share it.
 
-import paperpath { Jam }
+import paperpath { Counts, Jam }
 import ../printer
 import ../simulator { Fault, Printed, Simulator }
 
@@ -27,6 +27,16 @@ pub fn has_binned_unseen(jam: Jam, machine: Simulator, unmended: [Fault]) -> Boo
     and unmended.has(:blind_sensor(:bin))
     and machine.bin_pickups.last() is some(pickup)
     and pickup == machine.pickups - jam.remove.size
+}
+
+// A sheet that no sensor shows while a run-out waits for it is taken for none, and is on no later
+// line. README.md gives that as a limit. This notes whether it has happened since the last jam.
+pub data Waits { has_missed: Bool = false, misfeeds: Int = 0 }
+
+pub fn Waits.note_pickup(edit self, machine: Simulator, counts: Counts) {
+  is_alone = machine.sheets_in_path().all(lying => lying.pickup == machine.pickups - 1)
+  if counts.misfeeds > @misfeeds and not is_alone { @has_missed = true }
+  @misfeeds = counts.misfeeds
 }
 
 // A way in which a list is false. Each number is that of a line, from 0.

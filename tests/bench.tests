@@ -3,7 +3,7 @@
 import paperpath { Driver, Jam, Page, Renderer, Status }
 import ../printer { Paper, Printer }
 import ../simulator { Fault, Printed, Simulator }
-import ./audit { label }
+import ./audit { Waits, label }
 
 // Draws each page as its label, at the end of whatever the buffer has.
 pub type Labeler { pub ticks_per_page: Int = 1, pub rendered: List<Page> = [], spent: Int = 0 }
@@ -31,9 +31,7 @@ pub data Bench {
   pickup_times: List<Int> = [],
   // Whether printing has restarted with a sheet from before the last jam still in the path.
   has_sweep_missed: Bool = false,
-  // The same, for a sheet that a run-out has waited for in vain.
-  has_run_out_missed: Bool = false,
-  misfeeds_at_pickup: Int = 0,
+  waits: Waits = Waits {},
 }
 
 pub fn Bench.new(
@@ -71,12 +69,7 @@ pub fn Bench.tick(edit self) -> Status {
   if @printer.controls.pickup {
     @pickup_times.push(@printer.ticks - 1)
     if @printer.sheets_in_path().any(lying => lying.is_left_behind) { @has_sweep_missed = true }
-    is_alone = @printer.sheets_in_path().all(lying => lying.pickup == @printer.pickups - 1)
-    if @driver.counts().misfeeds > @misfeeds_at_pickup and not is_alone {
-      @has_run_out_missed = true
-    }
-
-    @misfeeds_at_pickup = @driver.counts().misfeeds
+    @waits.note_pickup(@printer, @driver.counts())
   }
 
   status
@@ -114,7 +107,7 @@ pub fn Bench.run_to_jam(edit self) -> Jam {
 
 pub fn Bench.resume(edit self) {
   with Printer = edit @printer { @driver.resume() }
-  (@has_sweep_missed, @has_run_out_missed) = (false, false)
+  (@has_sweep_missed, @waits.has_missed) = (false, false)
 }
 
 // Empties a section only when the driver refuses to resume with paper in it.

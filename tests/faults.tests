@@ -9,9 +9,8 @@ import ../simulator { Fault }
 import ./audit { label, labels }
 import ./bench { Bench }
 
-// A sheet that no sensor shows during a run-out's wait is taken for none, and is on no later line.
 fn Bench.expect_true_list(self, jam: Jam) {
-  if not @has_run_out_missed { expect audit.falsehoods(jam, @printer, @wanted) == [] }
+  if not @waits.has_missed { expect audit.falsehoods(jam, @printer, @wanted) == [] }
 }
 
 // Clears the jam by the list alone, and expects that to leave nothing behind.
