@@ -59,7 +59,7 @@ The limits that the owner has accepted are at the end of README.md.
 - The diverter is set when the paper that's to leave reaches the fuser sensor, and so never during an
   empty run or a jam.
 - After a misfeed or a double feed, the status is `stopping` for at least a tick, and `busy` during
-  the run-out. The next pickup comes in the tick after the run-out ends, if its pages are rendered.
+  the run-out. The next pickup comes in the tick that the run-out ends, if its pages are rendered.
 - Misfeeds and double feeds share a sheet's three pickups.
 - The alarm that led to a run-out isn't on the list of a jam that comes during it.
 - Paper that comes after a misfeed is timed from the feed sensor, once that has shown it for two
@@ -73,8 +73,8 @@ The limits that the owner has accepted are at the end of README.md.
   sensor looks just like a silent bin sensor.
 - Each tick of a report from the bin sensor counts as a landing, whatever has stopped.
 - A change that's too early for an edge raises its alarm on the next tick, even if an edge could have
-  come by then. If something else jams the printer first, that alarm comes with it, so that the list
-  is complete.
+  come by then. If something else jams the printer first, an unexpected pulse gets no grace, so that
+  the list is complete.
 - If a sensor shows paper in the first tick after a start or a resume, the rollers and the gate wait
   for the next reading. That tick still counts toward the empty run.
 - A flicker is counted even if its section has stopped.

@@ -257,9 +257,11 @@ pub fn Driver.tick(edit self) -> Status uses Printer, Renderer {
     }
   }
 
-  if @path.can_run_out() { @begin_run_out() }
+  // A run-out waits for one more reading, which settles any change that might have been a flicker.
+  could_run_out = @path.can_run_out()
   @sense_and_print()
   @confirm_delivery()
+  if could_run_out and @path.can_run_out() { @begin_run_out() }
 
   // With both of its images in hand, a sheet never has to wait in the path for the renderer.
   has_paper = Printer.has_paper()

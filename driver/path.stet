@@ -305,10 +305,11 @@ fn PaperPath.raise_untimely(edit self, sensor: Sensor, is_covered: Bool) {
   }
 }
 
-// Once everything has stopped, the list may be read at once, so no alarm can wait for another tick.
+// Once everything has stopped, the list may be read at once, and has to name wherever paper shows.
 fn PaperPath.raise_suspects(edit self) {
-  for sensor in @suspects.list() { @raise_untimely(sensor, is_covered: @covered.has(sensor)) }
-  (@doubted, @suspects) = (printer.no_sensors, printer.no_sensors)
+  for sensor in Sensor.all {
+    if @suspects.has(sensor) and @covered.has(sensor) { @raise_unexpected(sensor) }
+  }
 }
 
 // Whether a sensor is taken to be covered. A change that may be a flicker doesn't count yet.
@@ -361,7 +362,7 @@ pub fn PaperPath.can_run_out(self) -> Bool {
     and @failed_pickups < max_pickups - 1
 }
 
-// Gives up on the sheet's pickup, and starts the rollers again. It's done before a tick's reading.
+// Gives up on the sheet's pickup, and starts the rollers again.
 pub fn PaperPath.begin_run_out(edit self) {
   require @can_run_out()
 
@@ -371,7 +372,7 @@ pub fn PaperPath.begin_run_out(edit self) {
   var paper = RunOut.new(@sheets[0], @now, is_pair, wait: sweep_ticks)
 
   // A sheet that's held in the very tick that it's due for its front has missed that edge.
-  if @covered.has(:registration) { _ = paper.arrive(:registration) }
+  if @shows_paper(:registration) { _ = paper.arrive(:registration) }
 
   (@sheets, @run_out) = ([], paper)
   (@alarms, @stopped) = ([], printer.no_sections)

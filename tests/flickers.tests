@@ -129,3 +129,14 @@ test "a new driver moves nothing while it waits to see whether there's paper in 
   expect bench.tick() == :busy and bench.printer.controls == Controls {}
   expect bench.tick() == :jammed and bench.printer.mistakes == []
 }
+
+test "a change that lasts prevents a run-out, even if it comes with the double feed" {
+  var bench = Bench.unattended(:a4, [2])
+  bench.printer.inject(:double_feed(0))
+  bench.run_to_mark(60)
+  bench.printer.inject(:blocked_sensor(:loop))
+  jam = bench.run_to_jam()
+  expect jam.alarms.map(alarm => alarm.symptom) == [:double_feed, :unexpected]
+  expect bench.driver.counts() == Counts {}
+  bench.finish_after(jam)
+}
