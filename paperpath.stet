@@ -67,6 +67,7 @@ pub unique type Driver { queue: Queue, images: Images, path: PaperPath }
   // Sheets are rendered, picked up and delivered in one order, and none gets ahead of a step.
   claim @queue.delivered + @path.sheets.size <= @images.next.serial <= @queue.submitted
   claim @images.next.position() <= 2 * @queue.submitted
+  claim @path.run_out is none or @queue.delivered < @queue.submitted
 
   // It holds an image for each rendered face that's still to be printed, and none that it won't
   // print.
@@ -88,9 +89,10 @@ pub unique type Driver { queue: Queue, images: Images, path: PaperPath }
     @queue.delivered == old @queue.delivered and identical(@path, old @path)
   }
 
-  // Until a resume, a sheet that's held stays as it is, so it gets no image and isn't confirmed.
+  // Until a resume or its run-out, a sheet that's held stays as it is, so it gets no image and
+  // isn't confirmed.
   claim every method except [resume] {
-    every serial: Int {
+    @has_begun_run_out_since(old self) or every serial: Int {
       (old self).held_sheet(serial) is none or @held_sheet(serial) == (old self).held_sheet(serial)
     }
   }
@@ -131,6 +133,10 @@ fn Driver.next_sheet(self) -> Int { @queue.delivered + @path.sheets.size }
 spec fn Driver.held_sheet(self, serial: Int) -> Transit? {
   sheet = try @path.sheets.get(serial - @queue.delivered)
   if sheet.is_held() { sheet } else { none }
+}
+
+spec fn Driver.has_begun_run_out_since(self, before: Driver) -> Bool {
+  before.path.run_out is none and @path.run_out is not none
 }
 
 // How many sheets have been credited with a landing: those that are confirmed, and one that's next.
@@ -196,10 +202,14 @@ pub fn Driver.counts(self) -> Counts { @path.counts }
 
 // Reads the sensors, sets the controls, and then gives the renderer its turn.
 pub fn Driver.tick(edit self) -> Status uses Printer, Renderer {
-  // Each pickup is of the next sheet, and each delivery is of the oldest.
+  spec was_running_out = old @path.run_out is not none
+
+  // Each pickup is of the next sheet, and each delivery is of the oldest. A sheet that's run out is
+  // the next again.
   claim Printer.drive.calls.size == 1
   claim every Printer.drive(controls) returned _ {
-    @next_sheet() == (old self).next_sheet() + Int(controls.pickup)
+    @next_sheet()
+      == (old self).next_sheet() + Int(controls.pickup) - Int(@has_begun_run_out_since(old self))
   }
 
   claim old @queue.delivered <= @queue.delivered <= old @queue.delivered + 1
@@ -209,8 +219,37 @@ pub fn Driver.tick(edit self) -> Status uses Printer, Renderer {
   claim Printer.covered.calls.size == 1
   claim every Printer.covered() returned covered {
     credited = @landings() - (old self).landings()
-    credited == Int(covered.has(:tray))
-      or (credited == 0 and @path.has_stray_alarm() and result == :jammed)
+    if @has_begun_run_out_since(old self) {
+      credited <= 0 and not covered.has(:tray)
+    } else {
+      credited == Int(covered.has(:tray))
+        or (credited == 0 and @path.has_stray_alarm() and result == :jammed)
+    }
+  }
+
+  // Only an unattended driver runs paper out, and only a held sheet that has the path to itself.
+  claim if @has_begun_run_out_since(old self) {
+    @path.is_unattended and old @path.sheets.size == 1 and old @path.sheets[0].is_held()
+  }
+
+  // Nothing is picked up, printed or confirmed until that ends.
+  claim if was_running_out or @path.run_out is not none {
+    Printer.print never called and @queue.delivered == old @queue.delivered
+  }
+
+  claim every Printer.drive(controls) returned _ { @path.run_out is none or not controls.pickup }
+
+  // Any alarm in a run-out is a jam. Otherwise, once paper has come, it ends only with a landing in
+  // the bin. Any other landing there is a jam too.
+  claim @path.run_out is none or @path.alarms.is_empty() or result == :jammed
+  claim every Printer.covered() returned covered {
+    @has_begun_run_out_since(old self) or @path.has_watched_bin_since(old @path, covered)
+  }
+
+  claim every Printer.covered() returned covered {
+    if covered.has(:bin) and @path.is_unattended {
+      @queue.delivered == old @queue.delivered and not @has_begun_run_out_since(old self)
+    }
   }
 
   // Paper that's reported as a double feed is held, in that very tick.
@@ -247,13 +286,15 @@ pub fn Driver.tick(edit self) -> Status uses Printer, Renderer {
     }
   }
 
-  // No page is skipped or printed twice, so a sheet is confirmed only after all of its pages.
+  // No page is skipped, so a sheet is confirmed only after all of its pages. None is printed twice,
+  // unless its sheet is run out.
   claim Printer.print.calls.size <= 1
   claim every face: Face {
     if (old self).owes(face) and not @owes(face) {
       any Printer.print(image) returned _ { (old self).images.image(face) == image }
     } else {
       @owes(face) == (old self).owes(face)
+        or (@has_begun_run_out_since(old self) and face.serial == @queue.delivered)
     }
   }
 
@@ -274,6 +315,11 @@ pub fn Driver.tick(edit self) -> Status uses Printer, Renderer {
 
 fn Driver.begin_run_out(edit self) {
   require @path.can_run_out()
+  claim identical(@queue, old @queue) and @path.run_out is not none and @path.alarms.is_empty()
+  claim @path.sheets.is_empty() and @path.has_reacted() and @path.holds_feed()
+  claim every face: Face {
+    @owes(face) == (old self).owes(face) or (@owes(face) and face.serial == @queue.delivered)
+  }
 
   // If the front has been printed, its image is gone.
   if @path.sheets[0].has_reached(:front_registration) { @images.rewind(@queue.delivered) }
@@ -300,6 +346,11 @@ fn Driver.sense_and_print(edit self) {
   // These are steps toward the claims of `tick`.
   claim identical(@queue, old @queue) and @next_sheet() == (old self).next_sheet()
   claim @path.has_reacted()
+  claim every Printer.covered() returned covered { @path.has_watched_bin_since(old @path, covered) }
+  claim if old @path.run_out is not none or (old self).path.can_run_out() {
+    Printer.print never called and @path.sheets == old @path.sheets
+  }
+
   claim Printer.covered.calls.size == 1 and PaperPath.sense.calls.size == 1
   claim Printer.print.calls.size <= 1
   claim every Printer.covered() returned covered {
@@ -324,6 +375,15 @@ fn Driver.confirm_delivery(edit self) {
   claim old @queue.delivered <= @queue.delivered <= old @queue.delivered + 1
   claim @path.alarms == old @path.alarms and @path.is_jammed() == (old self).path.is_jammed()
   claim if (old self).path.has_reacted() { @path.has_reacted() }
+  claim identical(@path.run_out, old @path.run_out)
+  claim if (old self).path.has_reacted() and (old self).path.is_jammed() {
+    identical(self, old self)
+  }
+
+  claim if old @path.sheets.is_empty() or old @path.sheets[0].is_held() {
+    identical(self, old self)
+  }
+
   claim if (old self).path.holds_feed() { @path.holds_feed() }
 
   if @path.take_delivered() { @queue.confirm_delivery() }
@@ -333,6 +393,7 @@ fn Driver.advance(edit self, pickup: Bool) -> Controls {
   require not pickup or (@images.is_ready(@next_sheet()) and @path.can_pick_up())
   claim every face: Face { @owes(face) == (old self).owes(face) }
   claim @landings() == (old self).landings() and identical(@queue, old @queue)
+  claim (@path.run_out is none) == (old @path.run_out is none)
   claim result.pickup == pickup and @next_sheet() == (old self).next_sheet() + Int(pickup)
   claim @path.alarms == old @path.alarms and @path.is_jammed() == (old self).path.is_jammed()
   claim if (old self).path.holds_feed() { @path.holds_feed() }
@@ -395,16 +456,14 @@ pub fn Driver.jam(self) -> Jam? {
   claim if result is some(report) {
     report.delivered_sheets == @queue.delivered
       and report.alarms == @path.alarms
-      and report.remove.size == @next_sheet() - @queue.delivered
-      and every index, listed in report.remove {
-        listed.sheet == @queue.sheet(@queue.delivered + index)
-          and listed.describes(@path.sheets[index], @path.now)
-      }
+      and jam.lists_sheets(report, @path, @queue)
   }
 
-  // After a stray landing it warns of that, and names the last confirmed sheet.
+  // After a stray landing, or a run-out that may have been one, it warns of that, and names the
+  // last confirmed sheet.
   claim if result is some(report) {
-    (report.stray is not none) == @path.has_stray_alarm()
+    (report.stray is not none)
+        == (@path.has_stray_alarm() or (@path.run_out is some(paper) and paper.may_have_left()))
       and (if report.stray is some(stray) { stray.last_confirmed == @queue.last_delivered })
   }
 
@@ -420,7 +479,7 @@ pub fn Driver.resume(edit self) fails CannotResume uses Printer {
         every sensor: Sensor { sensor is :tray | :bin or not covered.has(sensor) }
       })
 
-  claim identical(@queue, old @queue)
+  claim identical(@queue, old @queue) and @path.counts == old @path.counts
   claim if succeeds {
     @next_sheet() == @queue.delivered
       and @images.next == Face { serial: @queue.delivered, side: :front }

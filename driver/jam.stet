@@ -20,15 +20,24 @@ pub data Removal {
 }
 
 // Whether this line agrees with all that the sensors have shown of a sheet.
-pub spec fn Removal.describes(self, transit: Transit, now: Int) -> Bool {
+pub spec fn Removal.describes(self, transit: Transit, now: Int, has_binned: Bool) -> Bool {
   opaque
 
   sides = [Side.front, Side.back].filter(side => transit.has_registered(side))
   @printed == sides.filter_map(side => @sheet.page(side))
     and @may_be_in_output_tray == (transit.mark_at(now) + 12 >= Leg.exit.end(transit.paper))
+    and @may_be_in_bin == (@may_be_in_output_tray and has_binned)
     and every section: Section {
       if transit.may_lie_in(now, section) { @sections.has(section) }
     }
+}
+
+// The same, for paper that was being run out.
+spec fn Removal.describes_run_out(self, paper: RunOut) -> Bool {
+  @printed.size == Int(paper.has_front)
+    and (every page in @printed { @sheet.page(:front) == page })
+    and @may_be_in_output_tray == paper.may_have_left()
+    and @may_be_in_bin == paper.may_have_left()
 }
 
 // A warning that paper which is on no line of the list may be on top of the output tray. The report
@@ -49,16 +58,28 @@ pub data Jam {
   stray: StrayPaper? = none,
 }
 
+// Whether a list has a true line for each sheet that was picked up and isn't confirmed, and no
+// other.
+pub spec fn lists_sheets(jam: Jam, path: PaperPath, documents: Queue) -> Bool {
+  jam.remove.size == path.sheets.size + Int(path.run_out is not none)
+    and documents.delivered + jam.remove.size <= documents.submitted
+    and every index, listed in jam.remove {
+      listed.sheet == documents.sheet(documents.delivered + index)
+        and if path.run_out is some(paper) {
+          listed.describes_run_out(paper)
+        } else {
+          listed.describes(path.sheets[index], path.now, path.has_bin_alarm())
+        }
+    }
+}
+
 pub fn describe(path: PaperPath, documents: Queue) -> Jam {
   require documents.delivered + path.sheets.size <= documents.submitted
-  claim result.delivered_sheets == documents.delivered and result.remove.size == path.sheets.size
-  claim every index, listed in result.remove {
-    listed.sheet == documents.sheet(documents.delivered + index)
-      and listed.describes(path.sheets[index], path.now)
-  }
-
+  require path.run_out is none or documents.delivered < documents.submitted
+  claim result.delivered_sheets == documents.delivered and lists_sheets(result, path, documents)
   claim result.alarms == path.alarms
-  claim (result.stray is not none) == path.has_stray_alarm()
+  claim (result.stray is not none)
+    == (path.has_stray_alarm() or (path.run_out is some(paper) and paper.may_have_left()))
   claim if result.stray is some(stray) { stray.last_confirmed == documents.last_delivered }
 
   has_binned = path.alarms.has(Alarm { sensor: :bin, symptom: :unexpected })
@@ -82,7 +103,7 @@ pub fn describe(path: PaperPath, documents: Queue) -> Jam {
 }
 
 fn removal(sheet: Sheet, transit: Transit, now: Size, has_binned: Bool) -> Removal {
-  claim result.sheet == sheet and result.describes(transit, now)
+  claim result.sheet == sheet and result.describes(transit, now, has_binned)
 
   var printed = List<Page>()
   if transit.has_reached(:front_registration) and sheet.page(:front) is some(page) {

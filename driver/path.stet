@@ -62,6 +62,9 @@ pub type PaperPath {
     every j in 0..i { @sheets[j].picked_at < @sheets[i].picked_at }
   }
 
+  // Paper is run out only when no other sheet is in the path.
+  claim if @run_out is not none { @is_unattended and @sheets.is_empty() }
+
   // So one landing is never put down to two sheets.
   claim every i in 1..@sheets.size { not @sheets[i].has_landed }
 
@@ -75,12 +78,15 @@ pub type PaperPath {
     }
   }
 
-  // Nothing stops without an alarm, and nothing starts again. Resuming makes a new path.
+  // Nothing stops without an alarm, and only a run-out starts it again. Resuming makes a new path.
   claim if @alarms.is_empty() {
     @stopped == printer.no_sections and every sheet in @sheets { not sheet.is_held() }
   }
 
-  claim every method { @keeps_stops_of(old self) }
+  claim every method except [begin_run_out] { @keeps_stops_of(old self) }
+  claim every method except [begin_run_out, sense, watch_run_out] {
+    (@run_out is none) == (old @run_out is none)
+  }
 
 // Two sheets are never scheduled into the same stretch of path.
 pub proof fn sheets_never_clash(path: PaperPath, first: Size, second: Size) {
@@ -117,7 +123,7 @@ pub proof fn sheets_keep_apart(
 }
 
 pub fn PaperPath.new(paper: Paper, is_unattended: Bool, counts: Counts) -> PaperPath {
-  claim result.sheets.is_empty() and result.alarms.is_empty()
+  claim result.sheets.is_empty() and result.alarms.is_empty() and result.run_out is none
 
   PaperPath { paper, is_unattended, counts }
 }
@@ -151,10 +157,16 @@ pub fn PaperPath.sense(edit self, covered: Sensors) -> Registered? {
   claim every i, sheet in old @sheets { not sheet.is_held() or @sheets[i] == sheet }
 
   // Paper that's reported as too thick is held at once, and misses even this tick's image.
-  claim if (old self).is_new_thickness_report(covered) { @keeps_feed_from_engine(result) }
+  claim if (old self).is_new_thickness_report(covered) and old @run_out is none {
+    @keeps_feed_from_engine(result)
+  }
 
   // A landing is the oldest sheet's first, or else an alarm.
   claim if covered.has(:tray) { @has_taken_landing_since(old self) }
+
+  // The same goes for the bin and a run-out, in which any alarm stops everything.
+  claim @has_watched_bin_since(old self, covered)
+  claim @run_out is none or @alarms.is_empty() or @is_jammed()
 
   // Each tick of this sensor's report is a landing, so one that's stuck on can't pass for a sheet.
   if covered.has(:tray) { @take_landing() }
@@ -171,6 +183,7 @@ pub fn PaperPath.sense(edit self, covered: Sensors) -> Registered? {
 // Takes in each sensor that has changed, apart from those that report landings.
 fn PaperPath.take_edges(edit self, covered: Sensors) -> Registered? {
   spec is_too_thick = (old self).is_new_thickness_report(covered)
+  claim @awaits_paper() == (old self).awaits_paper()
   claim @has_held_for_cause_since(old self) and @has_landings_of(old self)
   claim if result is some(registered) { registered.index < @sheets.size }
   claim @follows(old self, covered) and @covered == covered
@@ -186,17 +199,18 @@ fn PaperPath.take_edges(edit self, covered: Sensors) -> Registered? {
     invariant @follows(old self, covered) and @covered == old @covered
     invariant if is_too_thick and at > Int(Sensor.thickness) { @keeps_feed_from_engine(registered) }
 
+    if sensor.reports_landings() { continue }
     has_changed = covered.has(sensor) != @covered.has(sensor)
-    if doubted.has(sensor) {
+    if sensor == :thickness {
+      if has_changed and covered.has(sensor) { @take_thickness_report(covered) }
+    } else if doubted.has(sensor) {
       if has_changed {
         @counts.flickers[Int(sensor)] += 1
       } else if suspects.has(sensor) {
         @raise_untimely(sensor, is_covered: covered.has(sensor))
       }
-    } else if not has_changed or sensor.reports_landings() {
+    } else if not has_changed {
       continue
-    } else if sensor == :thickness {
-      if covered.has(sensor) { @take_thickness_report(covered) }
     } else if @stopped.has(sensor.section) {
       if @is_unattended { @doubted.add(sensor) }
     } else if not covered.has(sensor) {
@@ -297,16 +311,23 @@ fn PaperPath.take_untimely(edit self, sensor: Sensor, is_covered: Bool) {
 }
 
 fn PaperPath.raise_untimely(edit self, sensor: Sensor, is_covered: Bool) {
+  claim @has_held_for_cause_since(old self) and @has_only_held_since(old self)
+
   if is_covered { return @raise_unexpected(sensor) }
   short = Alarm { sensor, symptom: :short }
   if @run_out is some(paper) and paper.is_over(sensor) { @sound(short) }
   for index in 0..@sheets.size {
+    invariant @has_held_for_cause_since(old self) and @has_only_held_since(old self)
+
     if @sheets[index].is_over(sensor) { @raise(short, index) }
   }
 }
 
 // Once everything has stopped, the list may be read at once, and has to name wherever paper shows.
 fn PaperPath.raise_suspects(edit self) {
+  require @is_jammed()
+  claim identical(self, PaperPath { ..old self, alarms: @alarms })
+
   for sensor in Sensor.all {
     if @suspects.has(sensor) and @covered.has(sensor) { @raise_unexpected(sensor) }
   }
@@ -359,12 +380,14 @@ pub fn PaperPath.can_run_out(self) -> Bool {
     and @alarms.size == 1
     and (@alarms[0] == misfeed or @alarms[0] == double_feed)
     and @sheets.size == 1
+    and @sheets[0].is_held()
     and @failed_pickups < max_pickups - 1
 }
 
 // Gives up on the sheet's pickup, and starts the rollers again.
 pub fn PaperPath.begin_run_out(edit self) {
   require @can_run_out()
+  claim @run_out is not none and @alarms.is_empty()
 
   is_pair = @alarms[0] == double_feed
   if is_pair { @counts.double_feeds += 1 } else { @counts.misfeeds += 1 }
@@ -380,6 +403,19 @@ pub fn PaperPath.begin_run_out(edit self) {
 
 // Ends any run-out that's done, and raises the alarm if it's overdue.
 fn PaperPath.watch_run_out(edit self) {
+  proved require @alarms.is_empty()
+  claim identical(self, PaperPath {
+    ..old self,
+    run_out: @run_out,
+    alarms: @alarms,
+    stopped: @stopped,
+  })
+
+  claim old @run_out is not none or identical(self, old self)
+  claim if old @run_out is not none and @run_out is none {
+    @alarms.is_empty() and (@covered.has(:bin) or (old self).awaits_paper())
+  }
+
   is_at_feed = @shows_paper(:feed)
   edit paper = @run_out else return
   if paper.is_awaited() and is_at_feed { paper.come() }
@@ -434,6 +470,7 @@ fn PaperPath.spread_stop(edit self) {
   proved require not @alarms.is_empty()
   claim @has_only_held_since(old self) and @is_settled()
   claim every alarm in @alarms { alarm.symptom != :unexpected or @is_jammed() }
+  claim @run_out is none or @is_jammed()
 
   loop {
     decreases @sheets.count(sheet => not sheet.is_held())
@@ -459,7 +496,7 @@ pub fn PaperPath.take_delivered(edit self) -> Bool {
   claim result == (old @sheets.size > 0 and old @sheets[0].is_delivered(@now))
   claim @sheets.size == old @sheets.size - Int(result)
   claim @sheets == (old @sheets)[Int(result)..] and @now == old @now
-  claim if (old self).is_settled() { @is_settled() }
+  claim if (old self).is_settled() { @is_settled() and not (result and @is_jammed()) }
   claim if result {
     old @sheets[0].has_cleared(:exit)
       and old @sheets[0].has_landed
@@ -544,6 +581,7 @@ spec fn PaperPath.is_settled(self) -> Bool {
 pub spec fn PaperPath.has_reacted(self) -> Bool {
   @is_settled()
     and (every sheet in @sheets { sheet.is_held() or sheet.is_on_time(@now) })
+    and (@run_out is none or @alarms.is_empty() or @is_jammed())
     and every alarm in @alarms { alarm.symptom != :unexpected or @is_jammed() }
 }
 
@@ -580,10 +618,10 @@ pub spec fn PaperPath.is_new_thickness_report(self, covered: Sensors) -> Bool {
   covered.has(:thickness) and not @covered.has(:thickness)
 }
 
-// Whether the feed has stopped, and any sheet at its sensor is held and isn't the one to be
-// printed.
+// Whether any sheet at the feed sensor is held and isn't the one to be printed, and the feed has
+// stopped unless it's running paper out.
 spec fn PaperPath.keeps_feed_from_engine(self, registered: Registered?) -> Bool {
-  @stopped.has(:feed)
+  (@stopped.has(:feed) or @run_out is not none)
     and @holds_feed()
     and if registered is some(face) {
       face.index < @sheets.size and not @sheets[face.index].is_at_feed()
@@ -612,6 +650,25 @@ pub spec fn PaperPath.has_landed_sheet(self) -> Bool { @sheets.size > 0 and @she
 
 pub spec fn PaperPath.has_stray_alarm(self) -> Bool {
   @alarms.has(Alarm { sensor: :tray, symptom: :unexpected })
+}
+
+pub spec fn PaperPath.has_bin_alarm(self) -> Bool {
+  @alarms.has(Alarm { sensor: :bin, symptom: :unexpected })
+}
+
+// Whether there's a run-out, and the feed sensor has shown no paper for it.
+pub spec fn PaperPath.awaits_paper(self) -> Bool { @run_out is some(paper) and paper.is_awaited() }
+
+// Whether this reading has raised the alarm for any bin landing but a run-out's. Nor may it have
+// begun a run-out, or ended one that has paper except by that paper's landing.
+pub spec fn PaperPath.has_watched_bin_since(self, before: PaperPath, covered: Sensors) -> Bool {
+  is_due = before.run_out is some(paper) and paper.may_have_left()
+  (is_due or @has_bin_alarm() or not covered.has(:bin) or not @is_unattended)
+    and if before.run_out is none {
+      @run_out is none
+    } else {
+      @run_out is not none or (@alarms.is_empty() and (covered.has(:bin) or before.awaits_paper()))
+    }
 }
 
 // Whether each sheet has changed only as this reading allows.

@@ -43,6 +43,8 @@ pub type RunOut {
 
 // Takes over from a sheet that was held before it had cleared the feed sensor.
 pub fn RunOut.new(sheet: Transit, now: Size, is_pair: Bool, wait: Size) -> RunOut {
+  require sheet.is_held()
+
   has_front = sheet.has_reached(:front_registration)
   RunOut {
     paper: sheet.paper,

@@ -55,6 +55,7 @@ pub type Transit {
   held_at: Size? = none,
 }
   claim @cleared <= @reached <= checkpoint_count
+  claim if @held_at is some(time) { @picked_at <= time }
 
 pub fn Transit.new(paper: Paper, now: Size) -> Transit {
   claim result.mark_at(now) == 0 and result.last_seen == 0 and result.reached == 0
@@ -151,6 +152,8 @@ pub fn Transit.is_held(self) -> Bool { @held_at is not none }
 
 // Gives up on the sheet. The caller has to stop all of its `possible_sections`.
 pub fn Transit.hold(edit self, now: Size) {
+  require @picked_at <= now
+
   if not @is_held() { @held_at = now }
 }
 
