@@ -77,3 +77,23 @@ test "a bin sensor that's stuck on doesn't refuse a resume, but jams again" {
   expect bench.tick() == :jammed
   bench.finish_after(bench.run_to_jam())
 }
+
+// These two are among the limits in README.md.
+test "a sheet that goes to the bin unreported is printed again, but its line doesn't say where it is" {
+  var bench = left_toward_bin(2)
+  bench.printer.inject(:stuck_diverter)
+  bench.printer.inject(:blind_sensor(:bin))
+  jam = bench.run_to_jam()
+  expect jam.alarms == [Alarm { sensor: :tray, symptom: :late }]
+  expect falsehoods(jam, bench.printer, bench.wanted) == [:wrong_place(0)]
+  bench.finish_after(jam)
+}
+
+test "that sheet is confirmed if the tray sensor fakes its landing too" {
+  var bench = left_toward_bin(2)
+  bench.printer.inject(:stuck_diverter)
+  bench.printer.inject(:blind_sensor(:bin))
+  bench.run_to_mark(2782)
+  bench.printer.inject(:flicker(:tray))
+  expect bench.run() == :idle and bench.printer.output == []
+}
