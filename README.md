@@ -3,7 +3,8 @@
 A driver for a two-sided printer, and a simulated printer to run it on. It keeps up to five sheets
 moving, with fronts and backs taking turns in the engine, while it holds four page images. It times
 every sheet between six sensors. A thickness sensor catches double feeds, and a tray sensor reports
-each landing. After a jam it lists the sheets to remove, and prints just those again.
+each landing. After a jam it lists the sheets to remove, and prints just those again. With a
+reject bin, it can print unattended through misfeeds, double feeds and flickering sensors.
 
 ## Using it
 
@@ -57,12 +58,13 @@ demo/main.stet is a longer one: `stet build demo/main.stet -o tmp/demo && tmp/de
 
 | Call | What it does |
 |-|-|
-| `Driver.new(paper, image_limit = 4)` | Makes a driver for `:a4`, `:letter` or `:legal`. Two images are enough to print, and four for full speed. More give a slow renderer a head start. |
+| `Driver.new(paper, image_limit = 4, is_unattended = false)` | Makes a driver for `:a4`, `:letter` or `:legal`. Two images are enough to print, and four for full speed. More give a slow renderer a head start. |
 | `submit(pages)` | Queues a document at any time, and returns its number, from 0. |
 | `tick()` | Runs the printer for one tick, which is 4 ms or 1 mm of paper. The driver has no other clock. |
-| `jam()` | Once everything has stopped, gives the alarms and each sheet to remove: its pages, and where it may be. If `stray` is some, stray paper may be on top of the output tray, and `last_confirmed` in it is the sheet that has to stay. |
+| `jam()` | Once everything has stopped, gives the alarms and each sheet to remove: its pages, and where it may be. If `stray` is some, stray paper may be on top of the output tray, and `last_confirmed` in it is the sheet that has to stay. A line's `may_be_in_bin` says that its sheet may be in the reject bin, where it can stay. |
 | `resume()` | Starts again from the first sheet that isn't confirmed. It fails while a sensor in the path is covered, or the thickness sensor reports. |
 | `finished_documents()`, `delivered_sheets()` | Say what's confirmed to be in the output tray. |
+| `counts()` | Gives the run-outs that have begun, as `misfeeds` and `double_feeds`, and each sensor's ignored flickers, by `flickers_at(sensor)`. A resume doesn't reset them. |
 
 You provide `Renderer`, which has to be able to draw any page of an unfinished document again. To
 drive something other than the simulator, provide `Printer` too. printer.stet has that port and a
@@ -71,13 +73,59 @@ leave its gate as it is when `Controls.gate` is none. Its `covered()` has to inc
 while more than one sheet lies there, and `:tray` for exactly one tick at each landing.
 
 At full speed it prints 21.6 sheets a minute on A4, 22.0 on letter and 13.6 on legal. A tick costs
-the driver about 30 ns. With the simulator, 5,000 documents and 1,000 jams take 2 seconds.
+the driver about 30 ns. With the simulator, 5,000 documents and 800 jams take 2 seconds.
+
+## Printing unattended
+
+An unattended driver needs a printer with a reject bin, and is just as fast. This uses the imports
+and the renderer from above.
+
+```stet
+fn main() {
+  var machine = Simulator.new(:a4, sheets: 500), driver = Driver.new(:a4, is_unattended: true)
+  _ = driver.submit(8)
+  machine.inject(:misfeed)
+  machine.inject(:double_feed(9))
+  machine.inject(:flicker(:loop))
+
+  loop {
+    match with Printer = edit machine, Renderer = Labels {} { driver.tick() } {
+      :idle => break
+      :busy | :stopping => {}
+      :out_of_paper | :jammed => return Console.print("Somebody has to come.")
+    }
+  }
+
+  counts = driver.counts()
+  Console.print("{machine.output.size} sheets in the tray, and {machine.bin.size} in the bin")
+  Console.print("Run-outs: {counts.misfeeds} misfeed and {counts.double_feeds} double feed")
+  Console.print("Flickers at the loop sensor: {counts.flickers_at(:loop)}")
+}
+```
+
+```text
+4 sheets in the tray, and 2 in the bin
+Run-outs: 1 misfeed and 1 double feed
+Flickers at the loop sensor: 1
+```
+
+- **A misfeed or a double feed is run out.** The feed stops, and the sheets ahead finish. The paper
+  then goes once through the engine, with no image, and into the bin, and the sheet is picked up
+  afresh. It's still a jam if there's another alarm, if a pair is in the way of the sheets ahead, or
+  if a sheet's third pickup fails.
+- **A flicker is ignored.** That's one of the six timing sensors changing for one tick while no edge
+  is due there. If the change lasts, its alarm comes one tick later than it otherwise would.
+
+Your printer has to set its diverter by `Controls.diverter`, leave it as it is when that's none, and
+report `:bin` for exactly one tick at each landing there. Any other driver never moves the diverter,
+so if there is one, it has to be toward the output tray.
 
 ## What's proved
 
 The proofs are about what the driver is told and what it commands. It *reckons* where a sheet is from
 the last edge that a sensor showed, and *holds* a sheet that it has given up on. That real paper is
-where the driver reckons is only tested.
+where the driver reckons is only tested. Paper that's being run out no longer counts as a sheet here,
+and its timing is only tested too.
 
 **Pages**
 - Each document gets a new number and sheets of its own, after those of all earlier ones. A sheet's
@@ -85,8 +133,8 @@ where the driver reckons is only tested.
 - The renderer begins each page on an empty image, and nothing else changes that image.
 - When a sheet's face reaches the registration sensor, the engine gets exactly the image that the
   renderer finished for that face's page. That image is always there, and nothing else is printed.
-- Between one resume and the next, no page is printed twice. No sheet is confirmed until all of its
-  pages have been sent to the engine.
+- Between one resume and the next, no page is printed twice, unless its sheet was run out. No sheet
+  is confirmed until all of its pages have been sent to the engine.
 - The driver never has more image buffers than its limit.
 
 **The path**
@@ -101,9 +149,9 @@ where the driver reckons is only tested.
 - A late or overlong pulse holds its sheet in that tick, and raises an alarm at one of the sensors
   where that sheet's pulse is bad. A landing that's missing when its sheet is due to be confirmed is
   a late pulse. A section doesn't run while one of its sensors has an alarm.
-- In the first tick of a report from the thickness sensor, the feed stops, and any sheet that's timed
-  as over the feed sensor is held and gets no image.
-- Until a resume, a held sheet gets no more images and isn't confirmed.
+- In the first tick of a report from the thickness sensor, the feed stops unless it's running paper
+  out, and any sheet that's timed as over the feed sensor is held and gets no image.
+- Until a resume or its run-out, a held sheet gets no more images and isn't confirmed.
 - No section runs in which a held sheet may be. That allows for it having stuck at any time since
   its last edge, or gone the wrong way at the gate.
 - Any other sheet has every section running that's within 12 mm of it, so none is driven into a
@@ -120,8 +168,20 @@ where the driver reckons is only tested.
 - Any other landing makes the status `jammed` in that tick. The list then warns of stray paper, and
   names the last sheet that was confirmed, if there is one.
 - The list after a jam has exactly the sheets that were picked up and not confirmed. Each line has
-  the pages that were sent for its sheet, and every section in which it may be.
+  the pages that were sent for its sheet, and every section in which it may be. For paper that's
+  being run out, those two are only tested.
 - Resuming goes back to the first of them, and a refused resume changes nothing.
+
+**Running out**
+- Only an unattended driver runs paper out, and only a held sheet that's the last one it has in the
+  path. Nothing is picked up, printed or confirmed until that ends.
+- Any alarm during a run-out makes the status `jammed` in that tick, and a reported landing in the
+  output tray is one.
+- Once the driver is timing the paper, a run-out ends only with a reported landing in the bin, or a
+  jam. If the paper is reckoned to have left the exit by then, that jam's list warns of stray paper.
+- A landing that's reported in the bin makes an unattended driver `jammed` in that tick, with nothing
+  confirmed, unless a run-out's paper is reckoned to be due there. The line for each sheet that may
+  have left the exit then says that it may be in the bin.
 
 The driver also has no index out of range, and no overflow except in a counter.
 
@@ -144,11 +204,15 @@ no driver could know. A slip of up to 10 mm is no excuse.
   of a job without harming one.
 - Clearing a jam by its list takes just the unconfirmed sheet and any stray paper out of the output
   tray, whatever else the tray holds.
+- A misfeed or a double feed does get run out, to the bin, and its pulses are timed. No paper is
+  caught in the diverter, each sheet gets three pickups, and the counts are right.
+- A flicker changes nothing but its count, and a change that lasts raises its alarm a tick later.
 - The wording of the list.
 - The output is right, no sheet is harmed, and each line of each list is true of its own sheet. That's
   checked after each kind of fault at several stages of a job, after random mixes of faults with worn
   rollers and an operator who leaves sheets in the path, and over 5,000 documents. The faults include
-  each sensor staying silent or reporting falsely.
+  each sensor staying silent or reporting falsely, and the diverter sticking. It's all done unattended
+  too, and with each kind of fault during a run-out.
 
 ## Limits
 
@@ -172,8 +236,19 @@ are beyond it.
   passes for that edge. If that sheet has also stalled, slipped badly or gone the wrong way, it's
   still listed and printed again. But its line can name a page that it doesn't have, or leave out one
   of the sections that it lies in.
+- **The bin is taken never to fill.**
+- **A sheet that's stuck short of the feed sensor looks like a misfeed,** so an unattended driver's
+  later pickups may run into it, and it has no line of its own. The same goes for a sheet that passes
+  a silent feed sensor, if the registration sensor doesn't show it during the wait.
+- **The bin sensor can fail together with the diverter.**
+  - If the diverter sticks toward the bin and that sensor is silent, the sheet that lands there is
+    listed and printed again, but its line doesn't mention the bin. It's confirmed if the tray sensor
+    fakes its landing too.
+  - Paper that's run out can reach the output tray with no warning if the diverter sticks, the tray
+    sensor is silent and the bin sensor fakes the landing.
 
-The random mixes leave out faked edges, and a small overhang with the thickness sensor silent. They
-mend the sensors at each jam, and don't judge the list after the empty run has missed a sheet.
-tests/fooled_sensors.tests, tests/double_feeds.tests and tests/taking_over.tests show what happens
-at those limits.
+The random mixes leave out faked edges, except in a run-out, and a small overhang with the thickness
+sensor silent. They mend the sensors at each jam. They don't judge the list after the empty run or a
+run-out has missed a sheet, or after a sheet has gone to the bin unreported.
+tests/fooled_sensors.tests, tests/double_feeds.tests, tests/taking_over.tests and
+tests/run_out_limits.tests show what happens at those limits.
