@@ -1,18 +1,24 @@
 # Notes
 
 ## Open questions
-- May the reject bin hold a customer's page? A thickness report can come after a sheet's front is
-  printed, if it's false. That sheet is run out like any double feed, and its front is printed again.
+- May a document be cancelled once some of its sheets are confirmed? It can have none in the path
+  then, after a resume or a run-out, or while it waits for paper or the renderer. The ticket would
+  drop it, but that would leave part of a document in the output tray, on no list and just under the
+  next customer's. Rule 1 forbids that, so it's refused as too late. The cost is that a document
+  which jams every time on a later sheet still holds up the rest. To allow it, somebody would have to
+  be told to take its first sheets out of the tray.
 
 The limits that the owner has accepted are at the end of README.md.
 
 ## Rules that must always hold
 1. Every document reaches the output tray complete and in order, with nothing else among its sheets.
+   If it's cancelled, none of it does.
 2. Every back is printed on its own front, and no sheet carries pages of two documents.
 3. Two sheets are never scheduled into the same stretch of path.
 4. A late or overlong pulse stops the affected section, and no sheet is driven into a stopped one.
 5. After a jam, the list has every sheet that has to come out, and none that was delivered.
-6. After a jam, exactly the sheets that weren't confirmed as delivered are printed again.
+6. After a jam, exactly the sheets that weren't confirmed as delivered are printed again, unless
+   their document is cancelled.
 7. The driver never holds more page images than it was allowed.
 8. Nothing is printed on paper after it's been reported as a double feed, and it's never confirmed.
 9. No sheet is confirmed unless the tray sensor reported its landing, and no landing confirms two
@@ -23,6 +29,11 @@ The limits that the owner has accepted are at the end of README.md.
     confirmed until that ends.
 12. Paper that's run out never reaches the output tray without a warning, and no sheet in the bin
     counts as delivered.
+13. Once a document is cancelled, none of its pages is rendered or printed, and no image of it is
+    held.
+14. A cancel changes nothing for a sheet of another document that's in the path, or for a jam's list.
+15. A refused cancel changes nothing at all.
+16. Every document keeps its number, and no number is used again.
 
 ## Other rules
 - A pulse's edge is late if it's over 8 mm later than the sheet's last edge implies, or if the sheet
@@ -52,6 +63,7 @@ The limits that the owner has accepted are at the end of README.md.
 - A document needs at least one page.
 - A sheet isn't picked up until both of its pages are rendered.
 - An empty paper tray isn't a jam. Printing carries on when it's filled.
+- A cancel keeps the images of later documents, even one that's partly rendered.
 - The driver saves nothing. A program that has to survive a restart keeps its own record.
 
 ## Other rules for an unattended driver
@@ -60,7 +72,10 @@ The limits that the owner has accepted are at the end of README.md.
   empty run or a jam.
 - After a misfeed or a double feed, the status is `stopping` for at least a tick, and `busy` during
   the run-out. The next pickup comes in the tick that the run-out ends, if its pages are rendered.
-- Misfeeds and double feeds share a sheet's three pickups.
+- Misfeeds and double feeds share a sheet's three pickups. If its document is cancelled between two
+  of them, the sheet that takes its place gets three of its own.
+- A false thickness report can come after a sheet's front is printed. That sheet is run out like any
+  double feed, and its front is printed again.
 - The alarm that led to a run-out isn't on the list of a jam that comes during it.
 - Paper that comes after a misfeed is timed from the feed sensor, once that has shown it for two
   ticks. So a flicker there is ignored during the wait too.
