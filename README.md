@@ -116,6 +116,8 @@ Flickers at the loop sensor: 1
 - **A flicker is ignored.** That's one of the six timing sensors changing for one tick while no edge
   is due there. If the change lasts, its alarm comes one tick later than it otherwise would.
 
+**Treat what's in the reject bin as confidential waste,** since it may hold a customer's page.
+
 Your printer has to set its diverter by `Controls.diverter`, leave it as it is when that's none, and
 report `:bin` for exactly one tick at each landing there. Any other driver never moves the diverter,
 so if there is one, it has to be toward the output tray.
