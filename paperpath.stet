@@ -185,14 +185,14 @@ pub fn Driver.finished_documents(self) -> Size {
     == if @queue.delivered < @queue.submitted {
       @queue.sheet(@queue.delivered).document
     } else {
-      @queue.documents()
+      @queue.documents
     }
 
   claim every serial in @queue.delivered..@queue.submitted {
     @queue.sheet(serial).document >= result
   }
 
-  @queue.finished_documents
+  @queue.finished_documents()
 }
 
 pub fn Driver.images_held(self) -> Size { @images.held() }

@@ -2,6 +2,7 @@
 //
 // Every sheet of every document has a serial number, which is its place in the output tray, from 0.
 // So the one count `delivered` says where printing has got to, and where it restarts after a jam.
+// When a document is cancelled, the sheets behind it move up, and so get lower serial numbers.
 
 // Documents are numbered from 0, in the order that they were submitted.
 pub type DocumentId = Size
@@ -37,12 +38,18 @@ BadPageCount is Shown {
 }
 
 // A document, whose sheets have the serial numbers first..end.
-type Entry { first: Size, end: Size, has_last_back: Bool }
+type Entry { document: DocumentId, first: Size, end: Size, has_last_back: Bool }
+
+// The sheets that have the serial numbers first..end.
+pub data Span { first: Size, end: Size } where first < end
+
+pub fn Span.size(self) -> Size { @end - @first }
 
 pub type Queue {
   entries: Deque<Entry> = Deque(),
-  pub readonly finished_documents: Size = 0,
-  // These two count sheets.
+  // How many have ever been submitted.
+  pub readonly documents: Size = 0,
+  // These two count sheets, and leave out those that were cancelled.
   pub readonly delivered: Size = 0,
   pub readonly submitted: Size = 0,
   // It's kept here because its document may be finished, and so forgotten.
@@ -59,15 +66,13 @@ pub type Queue {
   claim every i in 0..@entries.size {
     every j in 0..i { @entries[j].end <= @entries[i].first }
   }
-  // Each document has a sheet, so the documents' numbers can't run out before the sheets' do.
-  claim @finished_documents + @entries.size <= @submitted
-  claim every i in 0..@entries.size { @finished_documents + i <= @entries[i].first }
-
-// How many documents have ever been submitted.
-pub spec fn Queue.documents(self) -> Int { @finished_documents + @entries.size }
+  claim every i in 0..@entries.size {
+    @entries[i].document < @documents
+      and every j in 0..i { @entries[j].document < @entries[i].document }
+  }
 
 pub fn Queue.new() -> Queue {
-  claim result.delivered == 0 and result.submitted == 0 and result.documents() == 0
+  claim result.delivered == 0 and result.submitted == 0 and result.documents == 0
   claim result.last_delivered is none
 
   Queue {}
@@ -79,8 +84,8 @@ pub fn Queue.submit(edit self, pages: Int) -> DocumentId fails BadPageCount {
   claim @submitted == old @submitted + if succeeds { pages.ceil_div(2) } else { 0 }
 
   // No two documents get the same number.
-  claim @documents() == (old self).documents() + Int(succeeds)
-  claim if succeeds { result == (old self).documents() }
+  claim @documents == old @documents + Int(succeeds)
+  claim if succeeds { result == old @documents }
 
   // The document gets new sheets of its own, in order, after all the others.
   claim every serial in @delivered..old @submitted { @sheet(serial) == (old self).sheet(serial) }
@@ -94,8 +99,9 @@ pub fn Queue.submit(edit self, pages: Int) -> DocumentId fails BadPageCount {
 
   if pages < 1 { fail BadPageCount { pages } }
   end = Size.of(@submitted + pages.ceil_div(2)) else fail BadPageCount { pages }
-  document = @finished_documents + @entries.size
-  @entries.push_back(Entry { first: @submitted, end, has_last_back: pages % 2 == 0 })
+  document = @documents
+  @documents += 1
+  @entries.push_back(Entry { document, first: @submitted, end, has_last_back: pages % 2 == 0 })
   @submitted = end
   document
 }
@@ -104,10 +110,9 @@ pub fn Queue.sheet(self, serial: Int) -> Sheet {
   require @delivered <= serial < @submitted
   claim never panics
 
-  index = @find(serial)
-  entry = @entries[index]
+  entry = @entries[@find(serial)]
   Sheet {
-    document: @finished_documents + index,
+    document: entry.document,
     number: serial - entry.first + 1,
     has_back: entry.has_last_back or serial + 1 < entry.end,
   }
@@ -128,14 +133,43 @@ fn Queue.find(self, serial: Int) -> Size {
 pub fn Queue.confirm_delivery(edit self) {
   require @delivered < @submitted
   claim @delivered == old @delivered + 1 and @submitted == old @submitted
-  claim @documents() == (old self).documents()
+  claim @documents == old @documents
   claim @last_delivered == (old self).sheet(old @delivered)
   claim every serial in @delivered..@submitted { @sheet(serial) == (old self).sheet(serial) }
 
   @last_delivered = @sheet(@delivered)
   @delivered += 1
-  if @delivered == @entries[0].end {
-    @entries.pop_front()
-    @finished_documents += 1
+  if @delivered == @entries[0].end { @entries.pop_front() }
+}
+
+// Every document with a lower number has been delivered or cancelled.
+pub fn Queue.finished_documents(self) -> Size { @entries.first()?.document else @documents }
+
+// All of a document's sheets, or none if it isn't in the queue.
+pub fn Queue.span(self, document: Int) -> Span? {
+  entry = @entries[try @find_document(document)]
+  Span { first: entry.first, end: entry.end }
+}
+
+fn Queue.find_document(self, document: Int) -> Size? {
+  for index, entry in @entries {
+    if entry.document == document { return index }
   }
+
+  none
+}
+
+// Drops a document that has had no sheet delivered.
+pub fn Queue.cancel(edit self, document: Int) {
+  proved require @span(document) is some(span) and span.first >= @delivered
+
+  index = @find_document(document) else panic("the document is in the queue")
+  dropped = @entries.remove(index)
+  sheets = dropped.end - dropped.first
+  for later in index..@entries.size {
+    @entries[later].first -= sheets
+    @entries[later].end -= sheets
+  }
+
+  @submitted -= sheets
 }

@@ -20,8 +20,17 @@ test "a huge document takes no more room than a small one" {
   expect queue.sheet(1_000_000_000_000).page(:front)?.number == 2_000_000_000_001
 }
 
+test "the sheets behind a cancelled document move up, and keep their pages" {
+  var queue = Queue.new()
+  for pages in [2, 4, 3] { _ = queue.submit(pages) }
+  queue.cancel(1)
+  expect queue.span(1) is none and queue.span(2) == Span { first: 1, end: 3 }
+  expect queue.sheet(2) == Sheet { document: 2, number: 2, has_back: false }
+  expect queue.submitted == 3 and queue.submit(1) == 3
+}
+
 type FewPages = Int where 1 <= it <= 7
-type Step = submit(FewPages) | deliver
+type Step = submit(FewPages) | deliver | cancel(u8)
 
 test "it agrees with a plain list of sheets" (steps: List<Step>) {
   var queue = Queue.new(), waiting = List<Sheet>(), documents = 0
@@ -43,10 +52,19 @@ test "it agrees with a plain list of sheets" (steps: List<Step>) {
         queue.confirm_delivery()
         waiting.remove(0)
       }
+      :cancel(choice) => {
+        document = choice % (documents + 1)
+        expect (queue.span(document) is not none)
+          == waiting.any(sheet => sheet.document == document)
+        if waiting.any(sheet => sheet.document == document and sheet.number == 1) {
+          queue.cancel(document)
+          waiting.retain(sheet => sheet.document != document)
+        }
+      }
     }
 
     expect queue.submitted - queue.delivered == waiting.size
-    expect queue.finished_documents == (waiting.first()?.document else documents)
+    expect queue.finished_documents() == (waiting.first()?.document else documents)
     for offset, sheet in waiting { expect queue.sheet(queue.delivered + offset) == sheet }
   }
 }
