@@ -1,7 +1,7 @@
 // The few page images that the driver holds. Pages are rendered in reading order, as buffers come
 // free, and each is kept only until it's printed.
 
-import ./queue { Page, Queue, Side }
+import ./queue { Page, Queue, Side, Span }
 
 // A sheet isn't picked up until both of its pages are rendered, which takes two buffers.
 pub type ImageLimit = Int where it >= 2
@@ -20,6 +20,13 @@ fn Face.next(self) -> Face {
     :front => Face { serial: @serial, side: :back }
     :back => Face { serial: @serial + 1, side: :front }
   }
+}
+
+// What this face is called once those sheets are cancelled, or none if it's on one of them.
+fn Face.without(self, cancelled: Span) -> Face? {
+  if @serial < cancelled.first { return self }
+  if @serial < cancelled.end { return none }
+  Face { serial: @serial - cancelled.size(), side: @side }
 }
 
 // A buffer keeps its memory from page to page.
@@ -119,4 +126,17 @@ pub fn Images.rewind(edit self, serial: Size) {
   for edit buffer in @buffers { buffer.face = none }
   @drawing = none
   @next = Face { serial, side: :front }
+}
+
+// Drops the images of these sheets. Those of later sheets move up, as the sheets do in the queue.
+pub fn Images.cancel(edit self, cancelled: Span) {
+  for edit buffer in @buffers {
+    if buffer.face is some(face) { buffer.face = face.without(cancelled) }
+  }
+
+  if @next.without(cancelled) is some(next) {
+    @next = next
+  } else {
+    (@next, @drawing) = (Face { serial: cancelled.first, side: :front }, none)
+  }
 }

@@ -56,3 +56,29 @@ test "a rewind drops whole and partial images alike" {
   images.work(documents, 6)
   expect images.text(1, :front) == "0:3" and images.text(1, :back) == "0:4"
 }
+
+fn Images.cancel_document(edit self, edit documents: Queue, document: Int) {
+  @cancel(documents.span(document) else panic("the document is in the queue"))
+  documents.cancel(document)
+}
+
+test "a cancel keeps the images before and after, even a partial one" {
+  var documents = queue_of([2, 3, 2]), images = Images.new(9)
+  images.work(documents, 3 * 6 + 1 + 2)
+  expect images.held() == 7
+  images.cancel_document(edit documents, 1)
+  expect images.held() == 4 and images.is_ready(0) and not images.is_ready(1)
+  images.work(documents, 1)
+  expect images.text(0, :front) == "0:1" and images.text(0, :back) == "0:2"
+  expect images.text(1, :front) == "2:1" and images.text(1, :back) == "2:2"
+}
+
+test "however far rendering has got, nothing of a cancelled document is left" {
+  var documents = queue_of([2, 3, 2]), images = Images.new(9)
+  images.work(documents, each(0..=22))
+  images.cancel_document(edit documents, 1)
+  images.work(documents, 12)
+  expect images.held() == 4
+  expect images.text(0, :front) == "0:1" and images.text(0, :back) == "0:2"
+  expect images.text(1, :front) == "2:1" and images.text(1, :back) == "2:2"
+}
