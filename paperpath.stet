@@ -40,12 +40,13 @@ pub const default_image_limit = 4
 pub port Renderer {
   // Draws a page, and returns true when its image is complete. It has to return well within a tick,
   // so a slow renderer adds a part and returns false, and gets the same image back on the next.
-  // The image is empty when a page is begun. After a jam, a page may be asked for again.
+  // The image is empty when a page is begun. After a jam, a page may be asked for again. A page
+  // that's half drawn is never finished if its document is cancelled.
   render(page: Page, edit image: List<u8>) -> Bool
 }
 
 pub type Status =
-  | idle  // Everything that was submitted has been delivered.
+  | idle  // Everything that was submitted has been delivered or cancelled.
   | busy
   | out_of_paper  // Printing carries on by itself once there's more.
   | stopping      // A section has stopped, and the sheets ahead of the trouble are being finished.
@@ -58,6 +59,19 @@ CannotResume is Shown {
     match self {
       :not_jammed => "the printer isn't stopped by a jam"
       :paper_at(sensor) => "there's still paper at the {sensor} sensor"
+    }
+  }
+}
+
+pub type CannotCancel =
+  | unknown   // No document was given that number.
+  | too_late  // It's already cancelled, or one of its sheets is in the path or the output tray.
+
+CannotCancel is Shown {
+  fn text(self) -> Text {
+    match self {
+      :unknown => "there's no document with that number"
+      :too_late => "it's too late to cancel that document"
     }
   }
 }
@@ -176,10 +190,22 @@ pub fn Driver.submit(edit self, pages: Int) -> DocumentId fails BadPageCount {
   @queue.submit(pages)
 }
 
+// Drops a document from the queue, and frees its images. The next one takes its place.
+pub fn Driver.cancel(edit self, document: Int) fails CannotCancel {
+  if not (0 <= document < @queue.documents) { fail :unknown }
+  sheets = @queue.span(document) else fail :too_late
+
+  // A confirmed sheet counts too, or part of a document would be left in the output tray.
+  if sheets.first < @next_sheet() + Int(@path.run_out is not none) { fail :too_late }
+
+  @queue.cancel(document)
+  @images.cancel(sheets)
+}
+
 // How many sheets are confirmed to be in the output tray.
 pub fn Driver.delivered_sheets(self) -> Size { @queue.delivered }
 
-// How many documents are complete. Those with a lower id will never be rendered again.
+// Each document with a lower id is complete or cancelled, and will never be rendered again.
 pub fn Driver.finished_documents(self) -> Size {
   claim result
     == if @queue.delivered < @queue.submitted {

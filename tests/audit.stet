@@ -12,6 +12,10 @@ pub fn labels(printed: Printed) -> List<List<u8>> {
   [printed.front, printed.back].filter_map(it => it)
 }
 
+pub fn is_of(printed: Printed, document: Int) -> Bool {
+  printed.front is some(front) and front.starts_with("{document}:")
+}
+
 // Whether one more fault could get a double feed past every sensor, which README.md gives as a
 // limit. Timing allows for 8 mm of overhang, and an uneven cut can hide 2 more.
 pub fn would_hide_double_feed(next: Fault, unmended: [Fault]) -> Bool {

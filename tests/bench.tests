@@ -64,6 +64,11 @@ pub fn Bench.submit(edit self, pages: Int) {
   @documents += 1
 }
 
+pub fn Bench.cancel(edit self, document: Int) {
+  @driver.cancel(document)
+  @wanted.retain(printed => not audit.is_of(printed, document))
+}
+
 pub fn Bench.tick(edit self) -> Status {
   status = with Printer = edit @printer, Renderer = edit @renderer { @driver.tick() }
   if @printer.controls.pickup {

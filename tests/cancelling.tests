@@ -1,0 +1,168 @@
+// A caller cancels a document. These are the ticket's cases.
+
+import paperpath { Page, Renderer }
+import ../printer { Printer }
+import ../simulator { Printed, Simulator }
+import ./audit { label }
+import ./bench { Bench }
+
+fn sheet_of(document: Int) -> Printed {
+  Printed { front: label(document, 1), back: label(document, 2) }
+}
+
+fn finished_job(page_counts: [Int]) -> Bench {
+  var bench = Bench.new(:a4, page_counts)
+  bench.expect_to_finish()
+  bench
+}
+
+fn Bench.expect_to_finish_without_document_1(edit self) {
+  @expect_to_finish()
+  expect @printer.output == [sheet_of(0), sheet_of(2), Printed { front: label(2, 3) }]
+  expect @printer.ticks == finished_job([2, 3]).printer.ticks
+  expect @driver.delivered_sheets() == 3 and @driver.finished_documents() == 3
+}
+
+test "a document that's cancelled before the first tick is never rendered, and takes no time" {
+  var bench = Bench.new(:a4, [2, 4, 3])
+  bench.cancel(1)
+  expect bench.cancel(1) fails :too_late
+  bench.expect_to_finish_without_document_1()
+  expect bench.renderer.rendered.all(page => page.document != 1)
+  expect bench.driver.submit(1) == 3
+}
+
+test "its images are freed at once, and the finished count passes over it in its turn" {
+  var bench = Bench.new(:a4, [2, 4, 3])
+  bench.run_to_mark(100)
+  expect bench.renderer.rendered.map(page => page.document) == [0, 0, 1, 1]
+  expect bench.driver.images_held() == 4
+  bench.cancel(1)
+  expect bench.driver.images_held() == 2
+  while bench.driver.delivered_sheets() == 0 {
+    expect bench.driver.finished_documents() == 0
+    expect bench.tick() == :busy
+  }
+
+  expect bench.driver.finished_documents() == 2
+  bench.expect_to_finish_without_document_1()
+}
+
+// The tick on which each sheet is confirmed.
+fn Bench.delivery_times(edit self) -> List<Int> {
+  var times = List<Int>()
+  while @driver.finished_documents() < @documents {
+    expect @tick() is :busy | :idle
+    times.grow_to(@driver.delivered_sheets(), @printer.ticks)
+  }
+
+  times
+}
+
+test "a refused cancel gives its reason, and changes nothing" {
+  var bench = Bench.new(:a4, [2, 4, 3]), plain = Bench.new(:a4, [2, 4, 3])
+  bench.run_to_mark(100)
+  expect bench.cancel(0) fails :too_late
+  expect bench.cancel(each(3, -1, Int.min_value(), Int.max_value())) fails :unknown
+  expect bench.delivery_times() == plain.delivery_times()
+  expect bench.pickup_times == plain.pickup_times
+  bench.expect_to_finish()
+  expect bench.printer.output.size == 5
+  expect bench.cancel(2) fails :too_late
+}
+
+test "cancelling the only document leaves a printer with no paper idle" {
+  var bench = Bench.new(:a4, [4])
+  bench.printer = Simulator.new(:a4, 0)
+  expect bench.run() == :out_of_paper
+  bench.cancel(0)
+  expect bench.driver.images_held() == 0
+  expect bench.driver.finished_documents() == 1 and bench.driver.delivered_sheets() == 0
+  expect bench.tick() == :idle
+}
+
+// Adds a byte on each tick, and puts the page's label in their place on the 500th.
+type SlowLabeler { asked: List<(Page, Int)> = [] }
+
+SlowLabeler is Renderer {
+  fn render(edit self, page: Page, edit image: List<u8>) -> Bool {
+    @asked.push((page, image.size))
+    image.push('.')
+    if image.size < 500 { return false }
+    image = label(page.document, page.number)
+    true
+  }
+}
+
+test "a page that's half drawn is dropped, and the next begins on an empty image" {
+  var bench = Bench.new(:a4, [2, 2]), renderer = SlowLabeler {}
+  with Printer = edit bench.printer, Renderer = edit renderer {
+    for _ in 0..100 { _ = bench.driver.tick() }
+    bench.driver.cancel(0)
+    while bench.driver.tick() == :busy {}
+  }
+
+  expect renderer.asked[99] == (Page { document: 0, number: 1 }, 99)
+  expect renderer.asked[100] == (Page { document: 1, number: 1 }, 0)
+  expect bench.printer.output == [sheet_of(1)]
+}
+
+test "a listed sheet's document can be cancelled only after the resume" {
+  var bench = Bench.new(:a4, [2, 2, 2])
+  bench.printer.inject(:stall(:engine))
+  jam = bench.run_to_jam()
+  expect jam.remove.map(listed => listed.sheet.document) == [0]
+  expect bench.cancel(0) fails :too_late
+  bench.cancel(2)
+  expect bench.driver.jam() == jam
+  bench.printer.clear_jam(jam)
+  bench.resume()
+  bench.cancel(0)
+  bench.expect_to_finish()
+  expect bench.printer.output == [sheet_of(1)]
+}
+
+test "paper that's being run out keeps its own document from being cancelled, and no other" {
+  var bench = Bench.unattended(:a4, [2, 2])
+  bench.printer.inject(:double_feed(0))
+  while bench.driver.counts().double_feeds == 0 { _ = bench.tick() }
+  bench.run_for(each(0, 400, 900))
+  expect bench.printer.bin == []
+  expect bench.cancel(0) fails :too_late
+  bench.cancel(1)
+  bench.expect_to_finish()
+  expect bench.printer.output == [sheet_of(0)] and bench.printer.bin == [Printed {}, Printed {}]
+}
+
+// The rest aren't in the ticket.
+
+test "so does paper that's waited for after a misfeed" {
+  var bench = Bench.unattended(:a4, [2, 2])
+  bench.printer.inject(:misfeed)
+  bench.run_to_mark(1)
+  while bench.printer.pickups == 1 {
+    expect bench.cancel(0) fails :too_late
+    _ = bench.tick()
+  }
+
+  bench.expect_to_finish()
+}
+
+test "a document that's partly in the output tray is finished, though the paper has run out" {
+  var bench = Bench.new(:a4, [4, 2])
+  bench.printer = Simulator.new(:a4, 1)
+  expect bench.run() == :out_of_paper and bench.printer.output == [sheet_of(0)]
+  expect bench.cancel(0) fails :too_late
+  bench.printer.load_paper(2)
+  bench.expect_to_finish()
+}
+
+test "so is one whose second sheet has jammed" {
+  var bench = Bench.new(:a4, [4, 2])
+  bench.inject_at_pickup(2, :misfeed)
+  bench.printer.clear_jam(bench.run_to_jam())
+  bench.resume()
+  expect bench.driver.delivered_sheets() == 1
+  expect bench.cancel(0) fails :too_late
+  bench.expect_to_finish()
+}
