@@ -198,6 +198,7 @@ pub fn Driver.cancel(edit self, document: Int) fails CannotCancel {
   // A confirmed sheet counts too, or part of a document would be left in the output tray.
   if sheets.first < @next_sheet() + Int(@path.run_out is not none) { fail :too_late }
 
+  if sheets.first == @queue.delivered { @path.forget_failed_pickups() }
   @queue.cancel(document)
   @images.cancel(sheets)
 }

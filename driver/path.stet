@@ -511,6 +511,9 @@ pub fn PaperPath.take_delivered(edit self) -> Bool {
   true
 }
 
+// Another sheet has taken the place of the first unconfirmed one, and gets pickups of its own.
+pub fn PaperPath.forget_failed_pickups(edit self) { @failed_pickups = 0 }
+
 pub fn PaperPath.can_pick_up(self) -> Bool {
   if not @alarms.is_empty() or @is_sweeping() or @run_out is not none { return false }
   newest = @sheets.last() else return true

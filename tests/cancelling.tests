@@ -1,6 +1,6 @@
 // A caller cancels a document. These are the ticket's cases.
 
-import paperpath { Page, Renderer }
+import paperpath { Counts, Page, Renderer }
 import ../printer { Printer }
 import ../simulator { Printed, Simulator }
 import ./audit { label }
@@ -165,4 +165,29 @@ test "so is one whose second sheet has jammed" {
   expect bench.driver.delivered_sheets() == 1
   expect bench.cancel(0) fails :too_late
   bench.expect_to_finish()
+}
+
+// The first sheet's double feed uses up the paper, so its second pickup has to wait.
+fn between_pickups() -> Bench {
+  var bench = Bench.unattended(:a4, [2, 2])
+  bench.printer = Simulator.new(:a4, 2)
+  bench.printer.inject(:double_feed(0))
+  expect bench.run() == :out_of_paper and bench.printer.bin.size == 2
+  bench.printer.load_paper(9)
+  for _ in 0..2 { bench.printer.inject(:misfeed) }
+  bench
+}
+
+test "the sheet that takes a cancelled one's place gets three pickups of its own" {
+  var bench = between_pickups()
+  bench.cancel(0)
+  bench.expect_to_finish()
+  expect bench.printer.pickups == 1 + 3
+  expect bench.driver.counts() == Counts { misfeeds: 2, double_feeds: 1 }
+}
+
+test "cancelling a later document gives a sheet no more pickups" {
+  var bench = between_pickups()
+  bench.cancel(1)
+  expect bench.run() == :jammed and bench.printer.pickups == 3
 }
