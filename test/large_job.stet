@@ -1,6 +1,6 @@
 // Prints 5,000 documents on a worn printer that breaks about every 20 sheets, and checks every
 // line of each list, that no sheet is harmed, and every page in the output tray. Then it does the
-// same unattended.
+// same unattended, and once more with documents being cancelled.
 
 import paperpath { Driver, Page, Renderer }
 import random
@@ -35,8 +35,16 @@ fn random_fault(edit rng: random.Rng) -> Fault {
   }
 }
 
+// Tries to cancel the first unfinished document or one soon after it, and says whether that worked.
+fn cancel_at_random(edit driver: Driver, edit wanted: List<Printed>, edit rng: random.Rng) -> Bool {
+  document = driver.finished_documents() + rng.below(4)
+  driver.cancel(document) catch _ { return false }
+  wanted.retain(printed => not audit.is_of(printed, document))
+  true
+}
+
 // Returns whether all was well.
-fn print_job(is_unattended: Bool) -> Bool {
+fn print_job(is_unattended: Bool, has_cancels: Bool = false) -> Bool {
   var rng = random.new(2027), wanted = List<Printed>()
   var machine = Simulator.new(:letter, sheets: 500)
   var driver = Driver.new(:letter, is_unattended: is_unattended)
@@ -51,7 +59,7 @@ fn print_job(is_unattended: Bool) -> Bool {
   }
 
   start = Clock.monotonic()
-  var jams = 0, next_fault = 0, unmended = List<Fault>(), waits = Waits {}
+  var jams = 0, cancels = 0, next_fault = 0, unmended = List<Fault>(), waits = Waits {}
   loop {
     if machine.ticks == next_fault {
       fault = random_fault(edit rng)
@@ -60,6 +68,7 @@ fn print_job(is_unattended: Bool) -> Bool {
         unmended.push(fault)
       }
 
+      if has_cancels and cancel_at_random(edit driver, edit wanted, edit rng) { cancels += 1 }
       next_fault += rng.between(1, 30_000)
     }
 
@@ -80,12 +89,15 @@ fn print_job(is_unattended: Bool) -> Bool {
         unmended.clear()
         waits.has_missed = false
         with Printer = edit machine { driver.resume() }
+        if has_cancels and cancel_at_random(edit driver, edit wanted, edit rng) { cancels += 1 }
       }
     }
   }
 
   took = Clock.monotonic() - start
-  Console.print("{wanted.size} sheets, {jams} jams and {machine.ticks} ticks in {took}")
+  Console.print(
+    "{wanted.size} sheets, {jams} jams, {cancels} cancels and {machine.ticks} ticks in {took}"
+  )
   if not machine.mistakes.is_empty() {
     Log.line("the driver did harm: {machine.mistakes}")
     return false
@@ -94,7 +106,9 @@ fn print_job(is_unattended: Bool) -> Bool {
   counts = driver.counts()
   dealt_with = [counts.misfeeds, counts.double_feeds, counts.flickers.sum()]
   Console.print("Misfeeds, double feeds and flickers that needed nobody: {dealt_with}")
-  if dealt_with.any(count => (count > 0) != is_unattended) {
+  if dealt_with.any(count => (count > 0) != is_unattended)
+      or (cancels > 0) != has_cancels
+      or driver.finished_documents() != document_count {
     Log.line("the counts are wrong")
     return false
   }
@@ -105,5 +119,8 @@ fn print_job(is_unattended: Bool) -> Bool {
 }
 
 fn main() -> u8 {
-  if print_job(is_unattended: false) and print_job(is_unattended: true) { 0 } else { 1 }
+  is_well = print_job(is_unattended: false)
+    and print_job(is_unattended: true)
+    and print_job(is_unattended: true, has_cancels: true)
+  if is_well { 0 } else { 1 }
 }

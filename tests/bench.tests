@@ -6,10 +6,16 @@ import ../simulator { Fault, Printed, Simulator }
 import ./audit { Waits, label }
 
 // Draws each page as its label, at the end of whatever the buffer has.
-pub type Labeler { pub ticks_per_page: Int = 1, pub rendered: List<Page> = [], spent: Int = 0 }
+pub type Labeler {
+  pub ticks_per_page: Int = 1,
+  pub rendered: List<Page> = [],
+  spent: Int = 0,
+  cancelled: List<Int> = [],
+}
 
 pub Labeler is Renderer {
   fn render(edit self, page: Page, edit image: List<u8>) -> Bool {
+    expect not @cancelled.has(page.document)
     @spent += 1
     if @spent < @ticks_per_page { return false }
     @spent = 0
@@ -65,7 +71,10 @@ pub fn Bench.submit(edit self, pages: Int) {
 }
 
 pub fn Bench.cancel(edit self, document: Int) {
+  jam = @driver.jam()
   @driver.cancel(document)
+  expect @driver.jam() == jam
+  @renderer.cancelled.push(document)
   @wanted.retain(printed => not audit.is_of(printed, document))
 }
 

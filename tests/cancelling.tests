@@ -1,7 +1,7 @@
 // A caller cancels a document. These are the ticket's cases.
 
 import paperpath { Counts, Page, Renderer }
-import ../printer { Printer }
+import ../printer { Paper, Printer }
 import ../simulator { Printed, Simulator }
 import ./audit { label }
 import ./bench { Bench }
@@ -48,9 +48,9 @@ test "its images are freed at once, and the finished count passes over it in its
   bench.expect_to_finish_without_document_1()
 }
 
-// The tick on which each sheet is confirmed.
+// The tick on which each sheet is confirmed. One that's confirmed already gets this tick.
 fn Bench.delivery_times(edit self) -> List<Int> {
-  var times = List<Int>()
+  var times = List<Int>.filled(@driver.delivered_sheets(), @printer.ticks)
   while @driver.finished_documents() < @documents {
     expect @tick() is :busy | :idle
     times.grow_to(@driver.delivered_sheets(), @printer.ticks)
@@ -190,4 +190,28 @@ test "cancelling a later document gives a sheet no more pickups" {
   var bench = between_pickups()
   bench.cancel(1)
   expect bench.run() == :jammed and bench.printer.pickups == 3
+}
+
+test "a cancel works until the document's first pickup, and delays no sheet that's in the path" {
+  set_time_limit(120s)
+  (paper, image_limit) = (each(Paper.all), each(2, 4, 9))
+  var plain = Bench.new(paper, [3, 4, 1, 2], image_limit)
+  times = plain.delivery_times()
+  for document, first_sheet in [0, 2, 4, 5] {
+    pickup = plain.pickup_times[first_sheet]
+    for ticks in [1, pickup - 400, pickup, pickup + 1, times[first_sheet]] {
+      var bench = Bench.new(paper, [3, 4, 1, 2], image_limit)
+      bench.run_for(ticks)
+      (delivered, picked_up) = (bench.driver.delivered_sheets(), bench.printer.pickups)
+      if ticks > pickup {
+        expect bench.cancel(document) fails :too_late
+      } else {
+        bench.cancel(document)
+      }
+
+      expect bench.delivery_times()[delivered..picked_up] == times[delivered..picked_up]
+      bench.expect_to_finish()
+      expect bench.driver.images_held() == 0
+    }
+  }
 }

@@ -124,9 +124,21 @@ fn Bench.inject_between_edges(edit self, fault: Fault) {
   @printer.inject(fault)
 }
 
+// Tries to cancel the first unfinished document or one just behind it, and queues another instead.
+fn Bench.cancel_at_random(edit self, edit rng: random.Rng) {
+  @cancel(@driver.finished_documents() + rng.below(3)) catch _ { return }
+  @submit(rng.between(1, 4))
+}
+
 // The faults strike close together or far apart, on a worn printer, and some operators resume
 // without opening anything.
-fn weather(paper: Paper, seed: Int, faults: [Fault], is_unattended: Bool = false) {
+fn weather(
+  paper: Paper,
+  seed: Int,
+  faults: [Fault],
+  is_unattended: Bool = false,
+  has_cancels: Bool = false,
+) {
   var rng = random.new(seed), unmended = List<Fault>()
   var bench = Bench.new(paper, [3, 4, 1, 6], is_unattended: is_unattended)
   bench.printer.wear_out(seed)
@@ -138,9 +150,11 @@ fn weather(paper: Paper, seed: Int, faults: [Fault], is_unattended: Bool = false
       unmended.push(fault)
     }
 
+    if has_cancels { bench.cancel_at_random(edit rng) }
     if bench.driver.jam() is some(jam) {
       bench.attend(jam, is_careless: rng.chance(0.3), unmended: unmended)
       unmended.clear()
+      if has_cancels { bench.cancel_at_random(edit rng) }
     }
   }
 
@@ -205,6 +219,12 @@ test "so do faults that strike an unattended driver" (paper: Paper, seed: Int) {
   set_time_limit(120s)
   weather(paper, seed, every_fault(), is_unattended: true)
   weather(paper, seed, unattended_faults(), is_unattended: true)
+}
+
+test "so do faults among cancels" (paper: Paper, seed: Int) {
+  set_time_limit(120s)
+  weather(paper, seed, every_fault(), has_cancels: true)
+  weather(paper, seed, unattended_faults(), is_unattended: true, has_cancels: true)
 }
 
 test "the list names every section whose sensor shows paper" (paper: Paper, seed: Int) {
