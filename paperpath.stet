@@ -93,13 +93,14 @@ pub unique type Driver { queue: Queue, images: Images, path: PaperPath }
     }
   }
 
-  // Its settings are fixed, and only a tick or a resume does anything to the path.
+  // Its settings are fixed, and only a tick or a resume does anything to the path. A cancel may
+  // reset its count of failed pickups.
   claim every method {
     @images.limit == old @images.limit
       and @path.paper == old @path.paper
       and @path.is_unattended == old @path.is_unattended
   }
-  claim every pub method except [tick, resume] {
+  claim every pub method except [tick, resume, cancel] {
     @queue.delivered == old @queue.delivered and identical(@path, old @path)
   }
 
@@ -121,15 +122,22 @@ pub unique type Driver { queue: Queue, images: Images, path: PaperPath }
       }
   }
 
-  // No sheet's pages ever change.
-  claim every method {
+  // No sheet's pages ever change. A cancel gives some a new serial number, and has its own claims.
+  claim every method except [cancel] {
     every serial in @queue.delivered..old @queue.submitted {
       @queue.sheet(serial) == (old self).queue.sheet(serial)
     }
   }
 
+  // A document that's finished or cancelled never comes back, and nor does its number.
+  claim every method {
+    every document: Int {
+      if (old self).queue.is_done_with(document) { @queue.is_done_with(document) }
+    }
+  }
+
   // Only `render` makes or changes an image.
-  claim every method except [tick, render] {
+  claim every method except [tick, render, cancel] {
     every face: Face {
       @images.image(face) is none or @images.image(face) == (old self).images.image(face)
     }
@@ -192,6 +200,38 @@ pub fn Driver.submit(edit self, pages: Int) -> DocumentId fails BadPageCount {
 
 // Drops a document from the queue, and frees its images. The next one takes its place.
 pub fn Driver.cancel(edit self, document: Int) fails CannotCancel {
+  // The sheets from this one on haven't been picked up, and aren't being run out or waited for.
+  spec untouched = (old self).next_sheet() + Int(old @path.run_out is not none)
+
+  // It works just if the document's first sheet is one of those. A refusal changes nothing.
+  claim succeeds == any serial in untouched..old @queue.submitted {
+    (old self).queue.sheet(serial).document == document
+      and (old self).queue.sheet(serial).number == 1
+  }
+
+  claim (fails :unknown) == not (0 <= document < old @queue.documents)
+  claim if fails { identical(self, old self) }
+
+  // Nothing of the document is left to print, and no image of it.
+  claim if succeeds { @queue.is_done_with(document) }
+  claim if succeeds {
+    every face: Face {
+      @images.image(face) is none
+        or (@owes(face) and @queue.sheet(face.serial).document != document)
+    }
+  }
+
+  // Every other sheet keeps its pages, its images and its turn.
+  claim if succeeds and (old self).queue.span(document) is some(sheets) {
+    @queue.has_moved_up_from(old @queue, sheets) and @images.has_moved_up_from(old @images, sheets)
+  }
+
+  // Nothing changes for a sheet in the path, and so nothing that a jam's list is made from.
+  claim @path.is_undisturbed_since(old @path) and @queue.delivered == old @queue.delivered
+  claim every serial in @queue.delivered..untouched {
+    @queue.sheet(serial) == (old self).queue.sheet(serial)
+  }
+
   if not (0 <= document < @queue.documents) { fail :unknown }
   sheets = @queue.span(document) else fail :too_late
 
@@ -447,6 +487,9 @@ fn Driver.render(edit self) {
     page == (old self).queue.sheet(drawn.serial).page(drawn.side)
       and image == ((old self).images.image(drawn) else [])
   }
+
+  // It's never asked for a page of a document that's finished or cancelled.
+  claim before Renderer.render(page, _) { not (old self).queue.is_done_with(page.document) }
 
   // What it leaves is held for that face, which counts as rendered only if it says so.
   claim every Renderer.render(_, image) returned is_complete {

@@ -58,6 +58,20 @@ pub spec fn Images.image(self, face: Face) -> [u8]? {
   @buffers[try @buffers.find_where(buffer => buffer.face == face)].image
 }
 
+// Whether it has just the images that it had before, apart from those of these sheets, and the same
+// ones count as complete.
+pub spec fn Images.has_moved_up_from(self, before: Images, cancelled: Span) -> Bool {
+  every face: Face {
+    if Size.of(cancelled.old_serial(face.serial)) is some(serial) {
+      was = Face { serial, side: face.side }
+      @image(face) == before.image(was)
+        and (face.position() < @next.position()) == (was.position() < before.next.position())
+    } else {
+      @image(face) is none
+    }
+  }
+}
+
 pub fn Images.new(limit: ImageLimit) -> Images {
   claim every face: Face { result.image(face) is none }
 
@@ -130,6 +144,10 @@ pub fn Images.rewind(edit self, serial: Size) {
 
 // Drops the images of these sheets. Those of later sheets move up, as the sheets do in the queue.
 pub fn Images.cancel(edit self, cancelled: Span) {
+  claim @next
+    == ((old @next).without(cancelled) else Face { serial: cancelled.first, side: :front })
+  claim @has_moved_up_from(old self, cancelled)
+
   for edit buffer in @buffers {
     if buffer.face is some(face) { buffer.face = face.without(cancelled) }
   }

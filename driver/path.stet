@@ -552,6 +552,11 @@ pub fn PaperPath.advance(edit self, pickup: Bool) -> Controls {
 
 // The rest defines the words that the claims use.
 
+// Whether nothing has changed since then, unless it's the count of failed pickups.
+pub spec fn PaperPath.is_undisturbed_since(self, before: PaperPath) -> Bool {
+  identical(self, PaperPath { ..before, failed_pickups: @failed_pickups })
+}
+
 // Whether every alarm and every stop from before is still there.
 spec fn PaperPath.keeps_stops_of(self, before: PaperPath) -> Bool {
   before.alarms.is_prefix_of(@alarms) and every section: Section {

@@ -45,6 +45,11 @@ pub data Span { first: Size, end: Size } where first < end
 
 pub fn Span.size(self) -> Size { @end - @first }
 
+// The serial number that a sheet had before these were cancelled.
+pub spec fn Span.old_serial(self, serial: Int) -> Int {
+  if serial < @first { serial } else { serial + @size() }
+}
+
 pub type Queue {
   entries: Deque<Entry> = Deque(),
   // How many have ever been submitted.
@@ -70,6 +75,21 @@ pub type Queue {
     @entries[i].document < @documents
       and every j in 0..i { @entries[j].document < @entries[i].document }
   }
+
+// Whether this number has been given out, and no sheet of that document is left to deliver.
+pub spec fn Queue.is_done_with(self, document: Int) -> Bool {
+  0 <= document < @documents
+    and every serial in @delivered..@submitted { @sheet(serial).document != document }
+}
+
+// Whether it has just the sheets that it had before, in the same order, apart from these.
+pub spec fn Queue.has_moved_up_from(self, before: Queue, cancelled: Span) -> Bool {
+  @delivered == before.delivered
+    and @submitted == before.submitted - cancelled.size()
+    and every serial in @delivered..@submitted {
+      @sheet(serial) == before.sheet(cancelled.old_serial(serial))
+    }
+}
 
 pub fn Queue.new() -> Queue {
   claim result.delivered == 0 and result.submitted == 0 and result.documents == 0
@@ -121,6 +141,7 @@ pub fn Queue.sheet(self, serial: Int) -> Sheet {
 // The search is short, since the driver only asks about the next few sheets.
 fn Queue.find(self, serial: Int) -> Size {
   require @delivered <= serial < @submitted
+  claim never panics
   claim result < @entries.size and @entries[result].first <= serial < @entries[result].end
 
   var index = 0
@@ -147,11 +168,26 @@ pub fn Queue.finished_documents(self) -> Size { @entries.first()?.document else 
 
 // All of a document's sheets, or none if it isn't in the queue.
 pub fn Queue.span(self, document: Int) -> Span? {
+  claim if result is some(span) { @delivered < span.end <= @submitted }
+  claim every serial in @delivered..@submitted {
+    if result is some(span) and span.first <= serial < span.end {
+      @sheet(serial).document == document and @sheet(serial).number == serial - span.first + 1
+    } else {
+      @sheet(serial).document != document
+    }
+  }
+
   entry = @entries[try @find_document(document)]
   Span { first: entry.first, end: entry.end }
 }
 
 fn Queue.find_document(self, document: Int) -> Size? {
+  claim if result is some(index) {
+    index < @entries.size and @entries[index].document == document
+  } else {
+    every i in 0..@entries.size { @entries[i].document != document }
+  }
+
   for index, entry in @entries {
     if entry.document == document { return index }
   }
@@ -162,14 +198,44 @@ fn Queue.find_document(self, document: Int) -> Size? {
 // Drops a document that has had no sheet delivered.
 pub fn Queue.cancel(edit self, document: Int) {
   proved require @span(document) is some(span) and span.first >= @delivered
+  claim @delivered == old @delivered and @last_delivered == old @last_delivered
+  claim @documents == old @documents
+  claim if (old self).span(document) is some(span) { @has_moved_up_from(old self, span) }
 
   index = @find_document(document) else panic("the document is in the queue")
   dropped = @entries.remove(index)
   sheets = dropped.end - dropped.first
+  spec rest = @entries
+  prove every i in index..rest.size {
+    rest[i] == (old self).entries[i + 1] and dropped.end <= rest[i].first < rest[i].end
+  }
+
   for later in index..@entries.size {
+    invariant @entries.size == rest.size and every i in 0..rest.size {
+      shift = if index <= i < later { sheets } else { 0 }
+      @entries[i].document == rest[i].document
+        and @entries[i].has_last_back == rest[i].has_last_back
+        and @entries[i].first == rest[i].first - shift
+        and @entries[i].end == rest[i].end - shift
+    }
+
     @entries[later].first -= sheets
     @entries[later].end -= sheets
   }
 
   @submitted -= sheets
+
+  // Each sheet is found in the same entry as before.
+  spec span = Span { first: dropped.first, end: dropped.end }
+  prove (old self).span(document) == span
+  prove every i in 0..@entries.size {
+    was = (old self).entries[if i < index { i } else { i + 1 }]
+    shift = if i < index { 0 } else { sheets }
+    @entries[i].document == was.document
+      and @entries[i].has_last_back == was.has_last_back
+      and @entries[i].first == was.first - shift
+      and @entries[i].end == was.end - shift
+      and (i < index) == (@entries[i].first < span.first)
+      and (i < index) == (@entries[i].end <= span.first)
+  }
 }
