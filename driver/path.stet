@@ -194,8 +194,11 @@ fn PaperPath.take_edges(edit self, covered: Sensors) -> Registered? {
   suspects = replace(edit @suspects, printer.no_sensors)
   var registered: Registered? = none
   for at, sensor in Sensor.all {
+    // At most one face has reached the engine, and that was at the registration sensor's turn.
     invariant @has_registered_only(old self, registered)
     invariant registered is none or at > Int(Sensor.registration)
+
+    // Each edge is judged against the last reading, which isn't replaced until the end.
     invariant @follows(old self, covered) and @covered == old @covered
     invariant if is_too_thick and at > Int(Sensor.thickness) { @keeps_feed_from_engine(registered) }
 
