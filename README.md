@@ -60,10 +60,11 @@ demo/main.stet is a longer one: `stet build demo/main.stet -o tmp/demo && tmp/de
 |-|-|
 | `Driver.new(paper, image_limit = 4, is_unattended = false)` | Makes a driver for `:a4`, `:letter` or `:legal`. Two images are enough to print, and four for full speed. More give a slow renderer a head start. |
 | `submit(pages)` | Queues a document at any time, and returns its number, from 0. |
+| `cancel(document)` | Drops a document that hasn't begun to print, or fails with `:unknown` or `:too_late`. See below. |
 | `tick()` | Runs the printer for one tick, which is 4 ms or 1 mm of paper. The driver has no other clock. |
 | `jam()` | Once everything has stopped, gives the alarms and each sheet to remove: its pages, and where it may be. If `stray` is some, stray paper may be on top of the output tray, and `last_confirmed` in it is the sheet that has to stay. A line's `may_be_in_bin` says that its sheet may be in the reject bin, where it can stay. |
 | `resume()` | Starts again from the first sheet that isn't confirmed. It fails while a sensor in the path is covered, or the thickness sensor reports. |
-| `finished_documents()`, `delivered_sheets()` | Say what's confirmed to be in the output tray. |
+| `finished_documents()`, `delivered_sheets()` | Say how far the job has got. Every document whose number is below the first is complete or cancelled. The second counts the sheets that are confirmed to be in the output tray. |
 | `counts()` | Gives the run-outs that have begun, as `misfeeds` and `double_feeds`, and each sensor's ignored flickers, by `flickers_at(sensor)`. A resume doesn't reset them. |
 
 You provide `Renderer`, which has to be able to draw any page of an unfinished document again. To
@@ -74,6 +75,49 @@ while more than one sheet lies there, and `:tray` for exactly one tick at each l
 
 At full speed it prints 21.6 sheets a minute on A4, 22.0 on letter and 13.6 on legal. A tick costs
 the driver about 30 ns. With the simulator, 5,000 documents and 800 jams take 2 seconds.
+
+## Cancelling a document
+
+You can call `cancel` at any time, on any driver. This uses the imports from above.
+
+```stet
+fn main() {
+  var driver = Driver.new(:a4)
+  for pages in [2, 4, 3] { _ = driver.submit(pages) }
+  for document in [1, 1, 7] {
+    driver.cancel(document) catch reason {
+      Console.print(match reason {
+        :unknown => "There's no document {document}."
+        :too_late => "It's too late for document {document}."
+      })
+      continue
+    }
+
+    Console.print("Document {document} is cancelled.")
+  }
+}
+```
+
+```text
+Document 1 is cancelled.
+It's too late for document 1.
+There's no document 7.
+```
+
+The document's images are freed at once, and the next document takes its place. If your renderer was
+partway through one of its pages, it isn't asked for the rest. Every document keeps its number, and
+no number is used again. `finished_documents()` passes over a cancelled one as soon as every earlier
+one is finished or cancelled.
+
+It's too late if the document is finished or already cancelled, and in these two cases:
+
+- **One of its sheets is in the path.** That's from the sheet's pickup until it's confirmed, and while
+  paper is run out or waited for in its place. After a jam, the listed sheets are in the path until
+  the resume. So to be rid of a document that jams, cancel it straight after `resume()`.
+- **One of its sheets is confirmed,** since part of a document would be left in the output tray. So
+  one that jams on a later sheet still has to be finished.
+
+A cancel takes time in proportion to the queue, which is about 0.01 ms for 5,000 documents.
 
 ## Printing unattended
 
@@ -164,7 +208,7 @@ and its timing is only tested too.
 **Delivery and jams**
 - Each pickup is of the next sheet. Sheets are confirmed one at a time, and only when the oldest has
   cleared the exit sensor and run 20 mm further without being held. The status is `idle` only once
-  every sheet is confirmed.
+  every sheet is confirmed or cancelled.
 - No sheet is confirmed without a landing that the tray sensor reported, and no landing counts for
   two sheets. A landing counts only for the oldest sheet, and at most 18 mm ahead of its timetable.
 - Any other landing makes the status `jammed` in that tick. The list then warns of stray paper, and
@@ -184,6 +228,16 @@ and its timing is only tested too.
 - A landing that's reported in the bin makes an unattended driver `jammed` in that tick, with nothing
   confirmed, unless a run-out's paper is reckoned to be due there. The line for each sheet that may
   have left the exit then says that it may be in the bin.
+
+**Cancelling**
+- A cancel works exactly when the document's first sheet is still to be picked up, and no paper is
+  being run out or waited for in its place. A refusal is `unknown` exactly when the number was never
+  given out, and it changes nothing.
+- No sheet of a cancelled document is left in the queue or ever comes back, and the driver holds no
+  image for it. The renderer is never asked for its pages again, and none is printed.
+- Every other sheet keeps its pages, its images and its place in the order.
+- A cancel changes nothing in the path but the count of failed pickups. Nor does it change which
+  sheets are there, or which were confirmed. That a jam's list comes out the same is only tested.
 
 The driver also has no index out of range, and no overflow except in a counter.
 
@@ -209,12 +263,15 @@ no driver could know. A slip of up to 10 mm is no excuse.
 - A misfeed or a double feed does get run out, to the bin, and its pulses are timed. No paper is
   caught in the diverter, each sheet gets three pickups, and the counts are right.
 - A flicker changes nothing but its count, and a change that lasts raises its alarm a tick later.
+- A cancelled document takes no time if the next can be rendered for its turn, and `images_held()`
+  drops at once. The sheet that takes its place gets three pickups of its own.
 - The wording of the list.
 - The output is right, no sheet is harmed, and each line of each list is true of its own sheet. That's
   checked after each kind of fault at several stages of a job, after random mixes of faults with worn
   rollers and an operator who leaves sheets in the path, and over 5,000 documents. The faults include
   each sensor staying silent or reporting falsely, and the diverter sticking. It's all done unattended
-  too, and with each kind of fault during a run-out.
+  too, and with each kind of fault during a run-out. The random mixes and the 5,000 documents are also
+  run with cancels.
 
 ## Limits
 
