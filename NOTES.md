@@ -69,7 +69,8 @@ The limits that the owner has accepted are at the end of README.md.
 ## Other rules for an unattended driver
 - Any other driver never sets the diverter, and ignores the bin sensor.
 - The diverter is set when the paper that's to leave reaches the fuser sensor, and so never during an
-  empty run or a jam.
+  empty run or a jam. If a document is cancelled after its run-out, the diverter stays toward the bin
+  until another sheet is to leave, even if the driver is idle.
 - After a misfeed or a double feed, the status is `stopping` for at least a tick, and `busy` during
   the run-out. The next pickup comes in the tick that the run-out ends, if its pages are rendered.
 - Misfeeds and double feeds share a sheet's three pickups. If its document is cancelled between two
