@@ -307,7 +307,8 @@ are beyond it.
     sensor is silent and the bin sensor fakes the landing.
 
 The random mixes leave out faked edges, except in a run-out, and a small overhang with the thickness
-sensor silent. They mend the sensors at each jam. They don't judge the list after the empty run or a
+sensor silent. They also leave out a faked bin landing for paper that has reached the output tray
+unreported. They mend the sensors at each jam. They don't judge the list after the empty run or a
 run-out has missed a sheet, or after a sheet has gone to the bin unreported.
 tests/fooled_sensors.tests, tests/double_feeds.tests, tests/taking_over.tests and
 tests/run_out_limits.tests show what happens at those limits.

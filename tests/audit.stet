@@ -24,6 +24,21 @@ pub fn would_hide_double_feed(next: Fault, unmended: [Fault]) -> Bool {
     and faults.any(fault => fault is :double_feed(overhang) and overhang <= 10)
 }
 
+// Whether one more fault could pass off paper that has just gone to the output tray as a landing in
+// the bin, which README.md gives as a limit.
+pub fn would_fake_bin_landing(
+  next: Fault,
+  unmended: [Fault],
+  machine: Simulator,
+  delivered_sheets: Int,
+) -> Bool {
+  faults = unmended + [next]
+  machine.output.size > delivered_sheets
+    and faults.has(:stuck_diverter)
+    and faults.has(:blind_sensor(:tray))
+    and faults.any(fault => fault is :flicker(:bin) | :blocked_sensor(:bin))
+}
+
 // Whether a listed sheet has gone to the bin past a silent sensor, which README.md gives as a
 // limit.
 pub fn has_binned_unseen(jam: Jam, machine: Simulator, unmended: [Fault]) -> Bool {

@@ -145,7 +145,10 @@ fn weather(
   for _ in 0..6 {
     bench.run_for(rng.below(if rng.chance(0.5) { 40 } else { 3000 }))
     fault = faults[rng.below(faults.size)]
-    if not audit.would_hide_double_feed(fault, unmended) {
+    delivered = bench.driver.delivered_sheets()
+    is_beyond_limits = audit.would_hide_double_feed(fault, unmended)
+      or (is_unattended and audit.would_fake_bin_landing(fault, unmended, bench.printer, delivered))
+    if not is_beyond_limits {
       bench.inject_between_edges(fault)
       unmended.push(fault)
     }

@@ -1,7 +1,7 @@
 // What else can happen before, during and after a run-out.
 
 import paperpath { Alarm, Counts, Jam }
-import ../printer { Paper }
+import ../printer { Paper, Printer, Sensors }
 import ../simulator { Fault, Overhang, Printed, Simulator }
 import ./audit { falsehoods, label }
 import ./bench { Bench }
@@ -179,4 +179,28 @@ test "a sheet that's run out for a later misfeed is warned of too" {
   jam = bench.run_to_jam()
   expect bench.printer.output == [Printed {}] and jam.stray is not none
   bench.finish_after(jam)
+}
+
+// This is one of the limits in README.md, and a long search came upon it.
+test "a faked landing in the bin hides a pair that has gone to the output tray unreported" {
+  var bench = Bench.unattended(:legal, [2]), healthy = Bench.unattended(:legal, [2])
+  healthy.printer.inject(:double_feed(0))
+  for fault in [Fault.double_feed(0), Fault.stuck_diverter, Fault.blind_sensor(:tray)] {
+    bench.printer.inject(fault)
+  }
+
+  // No driver could tell this from a run-out that went well.
+  while healthy.printer.pickups < 2 {
+    if not bench.printer.output.is_empty() { bench.printer.inject(:flicker(:bin)) }
+    expect bench.reading() == healthy.reading()
+    expect bench.tick() == healthy.tick()
+  }
+
+  bench.printer.repair()
+  expect bench.run() == :idle
+  expect bench.printer.output == [Printed {}, Printed {}] + bench.wanted
+}
+
+fn Bench.reading(edit self) -> Sensors {
+  with Printer = edit @printer { Printer.covered() }
 }
