@@ -109,6 +109,9 @@ partway through one of its pages, it isn't asked for the rest. Every document ke
 no number is used again. `finished_documents()` passes over a cancelled one as soon as every earlier
 one is finished or cancelled.
 
+A freed image isn't wiped. Its buffer is kept for a later page, so the old page stays in the
+program's memory until it's drawn over.
+
 It's too late if the document is finished or already cancelled, and in these two cases:
 
 - **One of its sheets is in the path.** That's from the sheet's pickup until it's confirmed, and while
@@ -169,9 +172,18 @@ so if there is one, it has to be toward the output tray.
 ## What's proved
 
 The proofs are about what the driver is told and what it commands. It *reckons* where a sheet is from
-the last edge that a sensor showed, and *holds* a sheet that it has given up on. That real paper is
-where the driver reckons is only tested. Paper that's being run out no longer counts as a sheet here,
-and its timing is only tested too.
+the last edge that a sensor showed. It *holds* a sheet that it has given up on, and *confirms* one
+that it takes to be in the output tray. A sheet's *timetable* is where it would be if it never slipped.
+
+The rules below all share three gaps:
+
+- That real paper is where the driver reckons, and that the gate, the flipper and the diverter send it
+  the right way, is only tested. So it's tested, and not proved, that each document really reaches the
+  output tray complete and in order, with every back on its own front.
+- They cover only the sheets that the driver is following. That leaves out one that was in the path
+  before a start or a resume, and one that an unattended driver took for a misfeed and never saw.
+- Paper that's being run out no longer counts as a sheet. Its timing is only tested, and so is the
+  reckoning of when it has left the exit.
 
 **Pages**
 - Each document gets a new number and sheets of its own, after those of all earlier ones. A sheet's
@@ -184,24 +196,23 @@ and its timing is only tested too.
 - The driver never has more image buffers than its limit.
 
 **The path**
-- No two sheets in the path ever have the same millimeter booked at once, or the flipper. A booking
-  allows for a sheet being 24 mm behind or 6 mm ahead, with 20 mm to spare.
-- A moving sheet is always reckoned to be inside its booking, so any two are reckoned to be at least
-  20 mm apart along their route.
-- An edge counts only if its sensor has just changed that way, while that sheet is due there by its
-  timetable.
+- No two sheets are ever scheduled into the same stretch of path, or the flipper, at once. That allows
+  for each being 24 mm behind its timetable or 6 mm ahead, with 20 mm to spare.
+- A moving sheet is always reckoned to be within that allowance, so any two are reckoned to be at
+  least 20 mm apart along their route.
+- A sheet is taken to have reached or cleared a sensor only if that sensor has just changed that way,
+  while the sheet is due there by its timetable.
 
 **Stops**
-- A late or overlong pulse holds its sheet in that tick, and raises an alarm at one of the sensors
-  where that sheet's pulse is bad. A landing that's missing when its sheet is due to be confirmed is
-  a late pulse. A section doesn't run while one of its sensors has an alarm.
+- A sheet whose pulse is late or overlong is held in that tick, with an alarm about it. A landing
+  that's missing when its sheet is due to be confirmed is a late pulse.
+- A section doesn't run while one of its sensors has an alarm.
 - In the first tick of a report from the thickness sensor, the feed stops unless it's running paper
   out, and any sheet that's timed as over the feed sensor is held and gets no image.
 - Until a resume or its run-out, a held sheet gets no more images and isn't confirmed.
 - No section runs in which a held sheet may be. That allows for it having stuck at any time since
   its last edge, or gone the wrong way at the gate.
-- Any other sheet has every section running that's within 12 mm of it, so none is driven into a
-  stopped one.
+- Every section within 12 mm of a moving sheet is running, so no sheet is driven into a stopped one.
 - An alarm about an unexpected pulse makes the status `jammed` in that tick. While it's `jammed`, no
   roller runs and the gate isn't told to move.
 
@@ -211,33 +222,34 @@ and its timing is only tested too.
   every sheet is confirmed or cancelled.
 - No sheet is confirmed without a landing that the tray sensor reported, and no landing counts for
   two sheets. A landing counts only for the oldest sheet, and at most 18 mm ahead of its timetable.
-- Any other landing makes the status `jammed` in that tick. The list then warns of stray paper, and
-  names the last sheet that was confirmed, if there is one.
-- The list after a jam has exactly the sheets that were picked up and not confirmed. Each line has
-  the pages that were sent for its sheet, and every section in which it may be. For paper that's
-  being run out, those two are only tested.
-- Resuming goes back to the first of them, and a refused resume changes nothing.
+- Any other landing that the tray sensor reports makes the status `jammed` in that tick. The list then
+  warns of stray paper, and names the last sheet that was confirmed, if there is one.
+- The list after a jam has exactly the sheets that were picked up and not confirmed, and any paper
+  that's still being run out. A sheet's line has the pages that were sent for it, and every section in
+  which it may be. For paper that's being run out, the pages and the sections are only tested.
+- Resuming goes back to the first sheet that isn't confirmed, and a refused resume changes nothing.
 
 **Running out**
-- Only an unattended driver runs paper out, and only a held sheet that's the last one it has in the
-  path. Nothing is picked up, printed or confirmed until that ends.
-- Any alarm during a run-out makes the status `jammed` in that tick, and a reported landing in the
-  output tray is one.
-- Once the driver is timing the paper, a run-out ends only with a reported landing in the bin, or a
-  jam. If the paper is reckoned to have left the exit by then, that jam's list warns of stray paper.
-- A landing that's reported in the bin makes an unattended driver `jammed` in that tick, with nothing
-  confirmed, unless a run-out's paper is reckoned to be due there. The line for each sheet that may
-  have left the exit then says that it may be in the bin.
+- Only an unattended driver runs paper out, and only a held sheet that's alone in the path. Nothing is
+  picked up, printed or confirmed until that ends.
+- During a run-out, any alarm or any report from the tray sensor makes the status `jammed` in that tick.
+- A run-out ends only with a reported landing in the bin or a jam, unless the driver is still waiting
+  for paper to reach the feed sensor. If the paper is reckoned to have left the exit, that jam's list
+  warns of stray paper.
+- If the bin sensor reports a landing when no run-out is due there, an unattended driver is `jammed`
+  in that tick, and confirms nothing. The line for each sheet that may have left the exit then says
+  that it may be in the bin.
 
 **Cancelling**
 - A cancel works exactly when the document's first sheet is still to be picked up, and no paper is
   being run out or waited for in its place. A refusal is `unknown` exactly when the number was never
   given out, and it changes nothing.
-- No sheet of a cancelled document is left in the queue or ever comes back, and the driver holds no
-  image for it. The renderer is never asked for its pages again, and none is printed.
+- No sheet of a cancelled document is left in the queue or ever comes back. The renderer is never
+  asked for its pages again, and none is printed.
+- Its image buffers are all free for other pages. That doesn't mean that they're wiped.
 - Every other sheet keeps its pages, its images and its place in the order.
-- A cancel changes nothing in the path but the count of failed pickups. Nor does it change which
-  sheets are there, or which were confirmed. That a jam's list comes out the same is only tested.
+- A cancel changes nothing for a sheet that's in the path or confirmed, though it may reset the count
+  of failed pickups. That a jam's list comes out the same is only tested.
 
 The driver also has no index out of range, and no overflow except in a counter.
 
