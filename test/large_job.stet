@@ -2,22 +2,14 @@
 // line of each list, that no sheet is harmed, and every page in the output tray. Then it does the
 // same unattended, and once more with documents being cancelled.
 
-import paperpath { Driver, Page, Renderer }
+import paperpath { Driver, Renderer }
 import random
 import ../printer { Printer, Section, Sensor }
 import ../simulator { Fault, Printed, Simulator }
-import ../tests/audit { Waits, label }
+import ../tests/audit { Waits }
+import ../tests/rig { Labeler }
 
 const document_count = 5000
-
-type Labeler {}
-
-Labeler is Renderer {
-  fn render(self, page: Page, edit image: List<u8>) -> Bool {
-    image.extend(label(page.document, page.number))
-    true
-  }
-}
 
 fn random_fault(edit rng: random.Rng) -> Fault {
   section = Section.all[rng.below(Section.all.size)]
@@ -51,11 +43,7 @@ fn print_job(is_unattended: Bool, has_cancels: Bool = false) -> Bool {
   machine.wear_out(1)
   for _ in 0..document_count {
     pages = rng.between(1, 12)
-    document = driver.submit(pages)
-    for page in 1..=pages by 2 {
-      back = if page < pages { label(document, page + 1) } else { none }
-      wanted.push(Printed { front: label(document, page), back })
-    }
+    wanted.append(audit.sheets_of(driver.submit(pages), pages))
   }
 
   start = Clock.monotonic()

@@ -1,4 +1,4 @@
-// Judges a driver's list by where the simulator's sheets really are. The tests and the script in
+// Judges a driver's list by where the simulator's sheets really are. The tests and the scripts in
 // test/ share it.
 
 import paperpath { Counts, Jam }
@@ -7,6 +7,17 @@ import ../simulator { Fault, Printed, Simulator }
 
 // The image that the tests draw for a page.
 pub fn label(document: Int, page: Int) -> List<u8> { copy "{document}:{page}".bytes }
+
+// What a document should come out as.
+pub fn sheets_of(document: Int, pages: Int) -> List<Printed> {
+  var sheets = List<Printed>()
+  for page in 1..=pages by 2 {
+    back = if page < pages { label(document, page + 1) } else { none }
+    sheets.push(Printed { front: label(document, page), back })
+  }
+
+  sheets
+}
 
 pub fn labels(printed: Printed) -> List<List<u8>> {
   [printed.front, printed.back].filter_map(it => it)

@@ -62,11 +62,7 @@ pub fn Bench.unattended(paper: Paper, page_counts: [Int]) -> Bench {
 
 pub fn Bench.submit(edit self, pages: Int) {
   expect @driver.submit(pages) == @documents
-  for page in 1..=pages by 2 {
-    back = if page < pages { label(@documents, page + 1) } else { none }
-    @wanted.push(Printed { front: label(@documents, page), back })
-  }
-
+  @wanted.append(audit.sheets_of(@documents, pages))
   @documents += 1
 }
 
