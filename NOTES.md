@@ -34,10 +34,13 @@ The limits that the owner has accepted are at the end of README.md.
 14. A cancel changes nothing for a sheet of another document that's in the path, or for a jam's list.
 15. A refused cancel changes nothing at all.
 16. Every document keeps its number, and no number is used again.
+17. No single fault of a sensor, however briefly it lasts, makes the driver harm a sheet.
 
 ## Other rules
 - A pulse's edge is late if it's over 8 mm later than the sheet's last edge implies, or if the sheet
   is over 24 mm behind its timetable. An edge that's too early is a jam too.
+- The gate swings when paper is reckoned to reach the fuser sensor, or when that sensor shows it, if
+  that's sooner.
 - In the first tick of a report from the thickness sensor, the sheet that's over the feed sensor is
   held as a double feed. The pair gets one line in the list.
 - After a double feed or a late, overlong or short pulse, the other sections run only while they can

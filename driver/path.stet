@@ -177,7 +177,18 @@ pub fn PaperPath.sense(edit self, covered: Sensors) -> Registered? {
   if @alarms.is_empty() { @watch_run_out() }
   if not @alarms.is_empty() { @spread_stop() }
   if @is_jammed() { @raise_suspects() }
+  if not covered.has(:fuser) { @swing_gate_if_due() }
   registered
+}
+
+// The fuser sensor's edge sets the gate, but it may come 8 ticks late with the paper on time. The
+// gate is only 15 mm further and takes 10 ticks, so it doesn't wait beyond when that edge is due.
+fn PaperPath.swing_gate_if_due(edit self) {
+  if @run_out is some(paper) and paper.is_due_at(:fuser) { @gate = :to_exit }
+  for sheet in @sheets {
+    if sheet.is_due_at(:front_fuser, @now) { @gate = :to_flipper }
+    if sheet.is_due_at(:back_fuser, @now) { @gate = :to_exit }
+  }
 }
 
 // Takes in each sensor that has changed, apart from those that report landings.

@@ -65,6 +65,11 @@ pub fn RunOut.has_waited_in_vain(self) -> Bool { @is_awaited() and @wait_left ==
 
 pub fn RunOut.is_over(self, sensor: Sensor) -> Bool { sensors[@cleared..@reached].has(sensor) }
 
+// Whether it's reckoned to reach this sensor in this very tick.
+pub fn RunOut.is_due_at(self, sensor: Sensor) -> Bool {
+  not @is_awaited() and @age - @drift == arrival(sensor)
+}
+
 // The rollers move it 1 mm.
 pub fn RunOut.advance(edit self) {
   @age += 1

@@ -148,6 +148,11 @@ pub fn Transit.age(self, now: Size) -> Int { (@held_at else now) - @picked_at }
 
 fn Transit.reckoned_mark(self, now: Size) -> Int { @age(now) - @drift }
 
+// Whether it's reckoned to reach this checkpoint in this very tick.
+pub fn Transit.is_due_at(self, checkpoint: Checkpoint, now: Size) -> Bool {
+  not @is_held() and @reckoned_mark(now) == checkpoint.arrival(@paper)
+}
+
 pub fn Transit.is_held(self) -> Bool { @held_at is not none }
 
 // Gives up on the sheet. The caller has to stop all of its `possible_sections`.
