@@ -1,8 +1,8 @@
 // The diverter and the reject bin, apart from running paper out.
 
-import paperpath { Alarm }
+import paperpath { Alarm, Driver }
 import ../printer { Controls, Paper, Printer }
-import ../simulator { Fault }
+import ../simulator { Fault, Printed, Simulator }
 import ./audit { falsehoods }
 import ./bench { Bench }
 
@@ -33,6 +33,42 @@ test "a diverter that was left toward the bin is turned before the first sheet g
   var bench = left_toward_bin(4)
   bench.expect_to_finish()
   expect bench.printer.bin == []
+}
+
+// A driver that isn't unattended takes over the printer, and has no documents yet.
+fn Bench.taken_over(self) -> Bench {
+  Bench { paper: @paper, driver: Driver.new(@paper), printer: @printer }
+}
+
+fn Bench.expect_to_print_past_bin(edit self) {
+  @submit(2)
+  @expect_to_finish()
+  expect @printer.bin == [Printed {}, Printed {}]
+}
+
+test "a driver that isn't unattended prints to the output tray after a run-out and a cancel" {
+  var bench = Bench.unattended(:a4, [2])
+  bench.printer = Simulator.new(:a4, 2)
+  bench.printer.inject(:double_feed(0))
+  expect bench.run() == :out_of_paper
+  bench.cancel(0)
+  bench.printer.load_paper(9)
+  bench = bench.taken_over()
+  bench.expect_to_print_past_bin()
+}
+
+test "it does so after a run-out and a restart too" {
+  var bench = Bench.unattended(:a4, [2])
+  bench.printer.inject(:double_feed(0))
+  bench.run_for(2500)
+  bench = bench.taken_over()
+  while bench.run() == :jammed {
+    bench.printer.clear_jam(bench.run_to_jam())
+    bench.resume()
+  }
+
+  expect bench.printer.output == []
+  bench.expect_to_print_past_bin()
 }
 
 test "a sheet that lands in the bin stops everything, and its line says where it may be" {
