@@ -7,7 +7,7 @@
 import random
 import ../printer { Paper, Printer, Sensor }
 import ../simulator { Fault }
-import ../tests/rig { Rig }
+import ../tests/rig { Rig, Trouble }
 
 // This is a little more than the driver allows.
 const max_shift = 10
@@ -69,22 +69,21 @@ fn random_spells(edges: [Edge], edit rng: random.Rng) -> List<Spell> {
   spells
 }
 
-fn Job.survives(self, sensor: Sensor, spells: [Spell]) -> Bool {
-  var rig = @start()
-  for spell in spells {
+data Trial { job: Job, sensor: Sensor, spells: List<Spell>, trouble: Trouble? = none }
+
+fn Trial.run(edit self) {
+  var rig = @job.start()
+  for spell in @spells {
     while rig.machine.ticks < spell.from { _ = rig.tick() }
-    rig.machine.inject(
-      if spell.is_covered { :blocked_sensor(sensor) } else { :blind_sensor(sensor) }
-    )
+    fault: Fault = if spell.is_covered { :blocked_sensor(@sensor) } else { :blind_sensor(@sensor) }
+    rig.machine.inject(fault)
     while rig.machine.ticks < spell.until { _ = rig.tick() }
     rig.machine.repair()
   }
 
   // An unattended driver can be idle for a tick before it jams.
   _ = rig.tick()
-  trouble = rig.finish() else return true
-  Log.line("{trouble} {rig.machine.mistakes}: {self}, with the {sensor} sensor stuck for {spells}")
-  false
+  @trouble = rig.finish()
 }
 
 fn jobs() -> List<Job> {
@@ -102,14 +101,13 @@ fn jobs() -> List<Job> {
 }
 
 fn main() -> u8 {
-  var rng = random.new(2027), outcomes = List<Bool>()
+  var rng = random.new(2027), trials = List<Trial>()
   for job in jobs() {
     edges = job.edges()
     for edge in edges {
       for ticks in -max_shift..=max_shift {
-        if ticks != 0 {
-          outcomes.push(job.survives(edge.sensor, [edge.shifted(ticks)]))
-        }
+        if ticks == 0 { continue }
+        trials.push(Trial { job, sensor: edge.sensor, spells: [edge.shifted(ticks)] })
       }
     }
 
@@ -117,11 +115,13 @@ fn main() -> u8 {
       first = rng.below(edges.size)
       sensor = edges[first].sensor
       spells = random_spells(edges[first..].filter(edge => edge.sensor == sensor), edit rng)
-      outcomes.push(job.survives(sensor, spells))
+      trials.push(Trial { job, sensor, spells })
     }
   }
 
-  failures = outcomes.count(is_well => not is_well)
-  Console.print("{failures} of {outcomes.size} faults did harm")
-  if failures == 0 and not outcomes.is_empty() { 0 } else { 1 }
+  trials.parallel_each((_, edit trial) => trial.run())
+  failed = trials.filter(trial => trial.trouble is not none)
+  for trial in failed { Log.line("{trial}") }
+  Console.print("{failed.size} of {trials.size} faults did harm")
+  if failed.is_empty() and not trials.is_empty() { 0 } else { 1 }
 }
