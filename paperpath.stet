@@ -319,6 +319,10 @@ pub fn Driver.tick(edit self) -> Status uses Printer, Renderer {
     }
   }
 
+  // Any driver has the diverter toward the output tray for a sheet that's on its way out, and only
+  // an unattended one ever has it toward the bin.
+  claim every Printer.drive(controls) returned _ { @path.is_diverted_by(controls) }
+
   // Paper that's reported as a double feed is held, in that very tick.
   claim every Printer.covered() returned covered {
     if (old self).path.is_new_thickness_report(covered) { @path.holds_feed() }
@@ -469,6 +473,7 @@ fn Driver.advance(edit self, pickup: Bool) -> Controls {
     every sheet in @path.sheets { sheet.is_held() or sheet.is_on_time(@path.now - 1) }
   }
 
+  claim @path.is_diverted_by(result)
   claim every alarm in @path.alarms { not result.running.has(alarm.sensor.section) }
   claim if @path.is_jammed() {
     result.gate is none

@@ -65,6 +65,10 @@ pub type PaperPath {
   // Paper is run out only when no other sheet is in the path.
   claim if @run_out is not none { @is_unattended and @sheets.is_empty() }
 
+  // The diverter is set for any sheet that's leaving, and only a run-out turns it to the bin.
+  claim every sheet in @sheets { not sheet.has_reached(:back_fuser) or @diverter == :to_tray }
+  claim @is_unattended or @diverter != :to_bin
+
   // So one landing is never put down to two sheets.
   claim every i in 1..@sheets.size { not @sheets[i].has_landed }
 
@@ -545,6 +549,7 @@ pub fn PaperPath.advance(edit self, pickup: Bool) -> Controls {
 
   claim every alarm in @alarms { not result.running.has(alarm.sensor.section) }
   claim if (old self).is_settled() { @is_safe_under(result) }
+  claim @is_diverted_by(result)
 
   if @sheets.is_empty() { @now = 0 }
   if pickup { @sheets.push(Transit.new(@paper, @now)) }
@@ -592,6 +597,14 @@ pub spec fn PaperPath.is_safe_under(self, controls: Controls) -> Bool {
       }
     }
   }
+}
+
+// Whether these controls send every sheet that's leaving to the output tray, unless everything has
+// stopped, and turn the diverter toward the bin only for an unattended driver.
+pub spec fn PaperPath.is_diverted_by(self, controls: Controls) -> Bool {
+  is_leaving = @sheets.any(sheet => sheet.has_reached(:back_fuser))
+  (controls.diverter == :to_tray or not is_leaving or @is_jammed())
+    and (controls.diverter != :to_bin or @is_unattended)
 }
 
 // Whether the stop has spread as far as it has to.

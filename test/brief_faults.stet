@@ -5,7 +5,7 @@
 // with healthy sensors. Each of those is shown early and late, and then there are random faults.
 
 import random
-import ../printer { Paper, Printer, Sensor }
+import ../printer { Controls, Paper, Printer, Sensor }
 import ../simulator { Fault }
 import ../tests/rig { Rig, Trouble }
 
@@ -19,8 +19,15 @@ data Job { paper: Paper, is_unattended: Bool, feed_fault: Fault? = none, wear: I
 // With four sheets, a front follows a back through the gate on any paper.
 fn Job.start(self) -> Rig {
   var rig = Rig.new(@paper, [if @feed_fault is none { 8 } else { 2 }], @is_unattended)
-  if @feed_fault is some(fault) { rig.machine.inject(fault) }
   if @wear is some(seed) { rig.machine.wear_out(seed) }
+
+  // Either way, the diverter has to be turned for the first paper that leaves.
+  if @feed_fault is some(fault) {
+    rig.machine.inject(fault)
+  } else {
+    with Printer = edit rig.machine { Printer.drive(Controls { diverter: :to_bin }) }
+  }
+
   rig
 }
 

@@ -23,14 +23,14 @@ test "an unattended driver is as fast as any other" {
   expect unattended.printer.ticks == attended.printer.ticks
 }
 
-fn left_toward_bin(pages: Int) -> Bench {
-  var bench = Bench.unattended(:a4, [pages])
+fn left_toward_bin(pages: Int, is_unattended: Bool = true, paper: Paper = :a4) -> Bench {
+  var bench = Bench.new(paper, [pages], is_unattended: is_unattended)
   with Printer = edit bench.printer { Printer.drive(Controls { diverter: :to_bin }) }
   bench
 }
 
 test "a diverter that was left toward the bin is turned before the first sheet gets there" {
-  var bench = left_toward_bin(4)
+  var bench = left_toward_bin(4, is_unattended: each(true, false), paper: each(Paper.all))
   bench.expect_to_finish()
   expect bench.printer.bin == []
 }
