@@ -35,12 +35,17 @@ The limits that the owner has accepted are at the end of README.md.
 15. A refused cancel changes nothing at all.
 16. Every document keeps its number, and no number is used again.
 17. No single fault of a sensor, however briefly it lasts, makes the driver harm a sheet.
+18. Every driver sends its sheets to the output tray, however the diverter was left. Only an
+    unattended driver ever turns the diverter toward the bin, and none turns it with paper in it.
 
 ## Other rules
 - A pulse's edge is late if it's over 8 mm later than the sheet's last edge implies, or if the sheet
   is over 24 mm behind its timetable. An edge that's too early is a jam too.
 - The gate swings when paper is reckoned to reach the fuser sensor, or when that sensor shows it, if
   that's sooner.
+- The diverter is set when the paper that's to leave reaches the fuser sensor, and so never during an
+  empty run or a jam. After a run-out, it stays toward the bin until another sheet is to leave, even
+  if the driver is idle or has been replaced.
 - In the first tick of a report from the thickness sensor, the sheet that's over the feed sensor is
   held as a double feed. The pair gets one line in the list.
 - After a double feed or a late, overlong or short pulse, the other sections run only while they can
@@ -70,10 +75,7 @@ The limits that the owner has accepted are at the end of README.md.
 - The driver saves nothing. A program that has to survive a restart keeps its own record.
 
 ## Other rules for an unattended driver
-- Any other driver never sets the diverter, and ignores the bin sensor.
-- The diverter is set when the paper that's to leave reaches the fuser sensor, and so never during an
-  empty run or a jam. If a document is cancelled after its run-out, the diverter stays toward the bin
-  until another sheet is to leave, even if the driver is idle.
+- Any other driver ignores the bin sensor.
 - After a misfeed or a double feed, the status is `stopping` for at least a tick, and `busy` during
   the run-out. The next pickup comes in the tick that the run-out ends, if its pages are rendered.
 - Misfeeds and double feeds share a sheet's three pickups. If its document is cancelled between two

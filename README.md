@@ -70,8 +70,9 @@ demo/main.stet is a longer one: `stet build demo/main.stet -o tmp/demo && tmp/de
 You provide `Renderer`, which has to be able to draw any page of an unfinished document again. To
 drive something other than the simulator, provide `Printer` too. printer.stet has that port and a
 drawing of the path, and simulator.stet lists the faults that you can inject. Your printer has to
-leave its gate as it is when `Controls.gate` is none. Its `covered()` has to include `:thickness`
-while more than one sheet lies there, and `:tray` for exactly one tick at each landing.
+leave its gate as it is when `Controls.gate` is none, and likewise its diverter. If it has no
+diverter, it ignores `Controls.diverter`. Its `covered()` has to include `:thickness` while more than
+one sheet lies there, and `:tray` for exactly one tick at each landing.
 
 At full speed it prints 21.6 sheets a minute on A4, 22.0 on letter and 13.6 on legal. A tick costs
 the driver about 30 ns. With the simulator, 5,000 documents and 800 jams take 2 seconds.
@@ -165,9 +166,9 @@ Flickers at the loop sensor: 1
 
 **Treat what's in the reject bin as confidential waste,** since it may hold a customer's page.
 
-Your printer has to set its diverter by `Controls.diverter`, leave it as it is when that's none, and
-report `:bin` for exactly one tick at each landing there. Any other driver never moves the diverter,
-so if there is one, it has to be toward the output tray.
+Your printer has to report `:bin` for exactly one tick at each landing there. Only an unattended
+driver uses the bin or heeds that sensor. Every driver sends its sheets to the output tray, however
+the diverter was left.
 
 ## What's proved
 
@@ -202,6 +203,9 @@ The rules below all share three gaps:
   least 20 mm apart along their route.
 - A sheet is taken to have reached or cleared a sensor only if that sensor has just changed that way,
   while the sheet is due there by its timetable.
+- Once a sheet's back is taken to have reached the fuser sensor, the diverter is told to be toward the
+  output tray until that sheet is confirmed or the printer jams. Only an unattended driver ever tells
+  it to turn toward the bin. That it turns in time, and with no paper in it, is only tested.
 
 **Stops**
 - A sheet whose pulse is late or overlong is held in that tick, with an alarm about it. A landing
@@ -314,7 +318,7 @@ are beyond it.
 - **The bin sensor can fail together with the diverter.**
   - If the diverter sticks toward the bin and that sensor is silent, the sheet that lands there is
     listed and printed again, but its line doesn't mention the bin. It's confirmed if the tray sensor
-    fakes its landing too.
+    fakes its landing too. To a driver that isn't unattended, that sensor is always silent.
   - Paper that's run out can reach the output tray with no warning if the diverter sticks, the tray
     sensor is silent and the bin sensor fakes the landing.
 

@@ -565,7 +565,7 @@ pub fn PaperPath.advance(edit self, pickup: Bool) -> Controls {
 
   // Nor does it move the gate once it has jammed.
   gate = if @is_jammed() or is_unsure { none } else { @gate }
-  diverter = if @is_jammed() or not @is_unattended { none } else { @diverter }
+  diverter = if @is_jammed() { none } else { @diverter }
   Controls { running: wanted.without(@stopped), pickup, gate, flipper: @flipper, diverter }
 }
 

@@ -6,10 +6,10 @@ import ../simulator { Fault, Printed, Simulator }
 import ./audit { falsehoods }
 import ./bench { Bench }
 
-test "a driver that isn't unattended never sets the diverter, and ignores the bin sensor" {
+test "a driver that isn't unattended never uses the bin, and ignores the bin sensor" {
   var bench = Bench.new(:a4, [4])
   bench.printer.inject(each(Fault.blocked_sensor(:bin), Fault.flicker(:bin)))
-  while bench.tick() == :busy { expect bench.printer.controls.diverter is none }
+  while bench.tick() == :busy { expect bench.printer.controls.diverter != :to_bin }
   bench.expect_to_finish()
 }
 
@@ -115,10 +115,11 @@ test "a bin sensor that's stuck on doesn't refuse a resume, but jams again" {
 }
 
 // These two are among the limits in README.md.
-test "a sheet that goes to the bin unreported is printed again, but its line doesn't say where it is" {
-  var bench = left_toward_bin(2)
+test "a sheet that goes to the bin unnoticed is printed again, but its line doesn't say where it is" {
+  is_unattended = each(true, false)
+  var bench = left_toward_bin(2, is_unattended)
   bench.printer.inject(:stuck_diverter)
-  bench.printer.inject(:blind_sensor(:bin))
+  if is_unattended { bench.printer.inject(:blind_sensor(:bin)) }
   jam = bench.run_to_jam()
   expect jam.alarms == [Alarm { sensor: :tray, symptom: :late }]
   expect falsehoods(jam, bench.printer, bench.wanted) == [:wrong_place(0)]
