@@ -30,7 +30,7 @@ The limits that the owner has accepted are at the end of README.md.
 12. Paper that's run out never reaches the output tray without a warning, and no sheet in the bin
     counts as delivered.
 13. Once a document is cancelled, none of its pages is rendered or printed, and no image of it is
-    held.
+    held. Straight after the cancel, the driver keeps memory only for the images that it still holds.
 14. A cancel changes nothing for a sheet of another document that's in the path, or for a jam's list.
 15. A refused cancel changes nothing at all.
 16. Every document keeps its number, and no number is used again.

@@ -110,8 +110,10 @@ partway through one of its pages, it isn't asked for the rest. Every document ke
 no number is used again. `finished_documents()` passes over a cancelled one as soon as every earlier
 one is finished or cancelled.
 
-A freed image isn't wiped. Its buffer is kept for a later page, so the old page stays in the
-program's memory until it's drawn over.
+The driver reuses an image's memory from page to page. Straight after a cancel that works, it keeps
+memory only for the images that it still holds, with any spare room that your renderer gave their
+buffers. Stet's runtime may keep freed memory for reuse before it returns it to the system. A freed
+image isn't wiped, so the old page can stay in the program's memory until something is written over it.
 
 It's too late if the document is finished or already cancelled, and in these two cases:
 
@@ -122,6 +124,8 @@ It's too late if the document is finished or already cancelled, and in these two
   one that jams on a later sheet still has to be finished.
 
 A cancel takes time in proportion to the queue, which is about 0.01 ms for 5,000 documents.
+Giving memory back adds about 0.5 ms for each 30 MB. A held image whose buffer has had a larger page
+is moved to a smaller one, which takes about 10 ms for 30 MB.
 
 ## Printing unattended
 
@@ -250,7 +254,7 @@ The rules below all share three gaps:
   given out, and it changes nothing.
 - No sheet of a cancelled document is left in the queue or ever comes back. The renderer is never
   asked for its pages again, and none is printed.
-- Its image buffers are all free for other pages. That doesn't mean that they're wiped.
+- None of its images is held. That their memory is given back is only tested, and they aren't wiped.
 - Every other sheet keeps its pages, its images and its place in the order.
 - A cancel changes nothing for a sheet that's in the path or confirmed, though it may reset the count
   of failed pickups. That a jam's list comes out the same is only tested.

@@ -29,8 +29,25 @@ fn Face.without(self, cancelled: Span) -> Face? {
   Face { serial: @serial - cancelled.size(), side: @side }
 }
 
-// A buffer keeps its memory from page to page.
-type Buffer { face: Face? = none, image: List<u8> = [] }
+// A buffer keeps its memory from page to page, until a cancel.
+type Buffer {
+  face: Face? = none,
+  image: List<u8> = [],
+  // The size of the largest earlier page whose memory it still has.
+  kept: Size = 0,
+}
+
+// Gives back any memory that isn't for the image that it holds.
+fn Buffer.trim(edit self) {
+  if @face is none {
+    @image = []
+  } else if @kept > @image.size {
+    // This copies the image, which takes a few ticks for a large one.
+    @image.shrink_to_fit()
+  }
+
+  @kept = 0
+}
 
 pub type Images {
   pub readonly limit: ImageLimit,
@@ -114,6 +131,7 @@ fn Images.take_buffer(edit self) -> Size? {
   }
 
   @buffers[index].face = @next
+  @buffers[index].kept = max(@buffers[index].kept, @buffers[index].image.size)
   @drawing = index
 
   // Nothing of the last page, which may be another customer's, can be left to show through.
@@ -143,6 +161,7 @@ pub fn Images.rewind(edit self, serial: Size) {
 }
 
 // Drops the images of these sheets. Those of later sheets move up, as the sheets do in the queue.
+// It keeps memory only for the images that are left.
 pub fn Images.cancel(edit self, cancelled: Span) {
   claim @next
     == ((old @next).without(cancelled) else Face { serial: cancelled.first, side: :front })
@@ -150,6 +169,7 @@ pub fn Images.cancel(edit self, cancelled: Span) {
 
   for edit buffer in @buffers {
     if buffer.face is some(face) { buffer.face = face.without(cancelled) }
+    buffer.trim()
   }
 
   if @next.without(cancelled) is some(next) {
