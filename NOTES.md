@@ -1,12 +1,11 @@
 # Notes
 
 ## Open questions
-- May a document be cancelled once some of its sheets are confirmed? It can have none in the path
-  then, after a resume or a run-out, or while it waits for paper or the renderer. The ticket would
-  drop it, but that would leave part of a document in the output tray, on no list and just under the
-  next customer's. Rule 1 forbids that, so it's refused as too late. The cost is that a document
-  which jams every time on a later sheet still holds up the rest. To allow it, somebody would have to
-  be told to take its first sheets out of the tray.
+- Does rule 17 cover a sensor that's silent just as a new driver takes over paper in the path? It's
+  taken not to. If the fuser sensor hides a sheet that's in the gate, the readings are those of an
+  empty path, and the empty run can wreck that sheet. It would have been thrown away anyway. Sparing
+  it would mean leaving the gate open to the exit, and no setting of the flipper is safe both for it
+  and for a sheet that's backing out.
 
 The limits that the owner has accepted are at the end of README.md.
 
@@ -37,6 +36,8 @@ The limits that the owner has accepted are at the end of README.md.
 17. No single fault of a sensor, however briefly it lasts, makes the driver harm a sheet.
 18. Every driver sends its sheets to the output tray, however the diverter was left. Only an
     unattended driver ever turns the diverter toward the bin, and none turns it with paper in it.
+19. After a restart by the steps in README.md, at any tick, the output tray ends up with each document
+    once, complete and in order.
 
 ## Other rules
 - A pulse's edge is late if it's over 8 mm later than the sheet's last edge implies, or if the sheet
@@ -72,7 +73,6 @@ The limits that the owner has accepted are at the end of README.md.
 - A sheet isn't picked up until both of its pages are rendered.
 - An empty paper tray isn't a jam. Printing carries on when it's filled.
 - A cancel keeps the images of later documents, even one that's partly rendered.
-- The driver saves nothing. A program that has to survive a restart keeps its own record.
 
 ## Other rules for an unattended driver
 - Any other driver ignores the bin sensor.

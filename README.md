@@ -121,11 +121,30 @@ It's too late if the document is finished or already cancelled, and in these two
   paper is run out or waited for in its place. After a jam, the listed sheets are in the path until
   the resume. So to be rid of a document that jams, cancel it straight after `resume()`.
 - **One of its sheets is confirmed,** since part of a document would be left in the output tray. So
-  one that jams on a later sheet still has to be finished.
+  one that always jams on a later sheet, or whose later page is never rendered, holds up the queue.
+  In the second case the status just stays `busy`. The way out is a restart by the steps below,
+  leaving that document out.
 
 A cancel takes time in proportion to the queue, which is about 0.01 ms for 5,000 documents.
 Giving memory back adds about 0.5 ms for each 30 MB. A held image whose buffer has had a larger page
 is moved to a smaller one, which takes about 10 ms for 30 MB.
+
+## Restarting
+
+The driver saves nothing, so a new one knows nothing of the job or of the paper that's in the printer.
+Your program has to record which documents are finished, by `finished_documents()`, and which it has
+cancelled.
+
+**If you just submit the unfinished documents again, sheets can come out twice.** That goes for every
+sheet of theirs that had reached the output tray, confirmed or not, including one that a jam had
+listed as maybe there. No list of the new driver's names them. So after any restart:
+
+1. Run the new driver with nothing submitted until it's `idle`, clearing any jam.
+2. Take off the output tray all of this job's paper above the last document that the program recorded
+   as finished.
+3. Submit every later document again, whole, unless it was cancelled.
+
+The new driver numbers those from 0.
 
 ## Printing unattended
 
@@ -278,6 +297,9 @@ no driver could know. A slip of up to 10 mm is no excuse.
 - The list names every section whose sensor shows paper.
 - The empty run finds a sheet that was left in the path, and a new driver can take over in the middle
   of a job without harming one.
+- After a restart by the steps, the output tray ends up with each document once, complete and in
+  order. slow/restarts.stet tries every tick of a job on each paper, with either kind of driver before
+  and after, and with a double feed or a silent tray sensor too. The tests try a sample of those.
 - Clearing a jam by its list takes just the unconfirmed sheet and any stray paper out of the output
   tray, whatever else the tray holds.
 - A misfeed or a double feed does get run out, to the bin, and its pulses are timed. No paper is
@@ -300,8 +322,11 @@ are beyond it.
 
 - **Nothing checks that the operator takes paper off the output tray.** If a listed sheet or stray
   paper stays there, a document can have a sheet twice.
-- **A sheet that lands just as the program restarts is on no list.** That's in the 80 ms before it
-  would be confirmed. If the program prints it again, its document has it twice.
+- **Nothing checks that a restart follows the steps above.** If it doesn't, an unfinished document's
+  sheets can be in the output tray twice, with no warning.
+- **A new driver knows of paper in the path only from the sensors.** If one is silent just as the driver
+  starts, a sheet that the last driver left can be torn at the flipper or caught in the gate. That
+  sheet was to be thrown away in any case.
 - **A thickness or tray sensor can fail together with the fault that it's there to catch.**
   - With the thickness sensor silent, timing catches a double feed only if it overhangs by more than
     8 mm, or 10 mm if the sheets are cut short. Otherwise its pages land on two sheets, with no alarm.
@@ -330,5 +355,5 @@ The random mixes leave out faked edges, except in a run-out, and a small overhan
 sensor silent. They also leave out a faked bin landing for paper that has reached the output tray
 unreported. They mend the sensors at each jam. They don't judge the list after the empty run or a
 run-out has missed a sheet, or after a sheet has gone to the bin unreported.
-tests/fooled_sensors.tests, tests/double_feeds.tests, tests/taking_over.tests and
-tests/run_out_limits.tests show what happens at those limits.
+tests/fooled_sensors.tests, tests/double_feeds.tests, tests/taking_over.tests,
+tests/restarts.tests and tests/run_out_limits.tests show what happens at those limits.

@@ -56,7 +56,7 @@ test "a sheet that a new driver sees land is taken off as stray paper" {
   bench.finish_after(bench.run_to_jam())
 }
 
-// This is one of the limits in README.md.
+// This is why README.md has steps for a restart.
 test "a sheet that has landed unconfirmed when the program restarts is on no list" {
   var bench = Bench.new(:a4, [2])
   bench.run_to_mark(2790)
