@@ -74,6 +74,11 @@ leave its gate as it is when `Controls.gate` is none, and likewise its diverter.
 diverter, it ignores `Controls.diverter`. Its `covered()` has to include `:thickness` while more than
 one sheet lies there, and `:tray` for exactly one tick at each landing.
 
+**Your printer has to report each sensor with no delay,** in the very tick that it changes. A delay
+uses up the allowance for slipping, so a healthy printer jams. On worn rollers, one tick on every
+sensor jams 1 to 3 in 100 five-sheet jobs, and four ticks jam about 40. Five ticks jam every job,
+even with no wear.
+
 At full speed it prints 21.6 sheets a minute on A4, 22.0 on letter and 13.6 on legal. A tick costs
 the driver about 30 ns. With the simulator, 5,000 documents and 800 jams take 2 seconds.
 

@@ -115,7 +115,8 @@ pub data Controls {
 pub port Printer {
   // The sensors that have paper over them. The thickness sensor needs more than one sheet. The
   // tray sensor is among them for just one tick each time that paper lands in the output tray, and
-  // so is the bin sensor for the bin.
+  // so is the bin sensor for the bin. The reading has to be of this very tick, since the driver's
+  // allowances leave no room for a delay.
   covered() readonly -> Sensors
 
   // Whether there's any paper in the paper tray.
