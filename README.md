@@ -294,6 +294,10 @@ no driver could know. A slip of up to 10 mm is no excuse.
 - Every job finishes, in order and at full speed, and a healthy printer raises no alarm.
 - The reckoning matches the real path, and the gate and the flipper move in time. So each image
   lands on its face, and no sheet collides, tears or is caught in the gate.
+- No single fault of a sensor makes the driver harm a sheet, however briefly it lasts. That's tried
+  with each edge of a job shown up to 10 ticks early or late, and with sensors that lag, chatter or
+  stick for a while, on each paper, attended or not, and in run-outs. The limits give one exception,
+  for paper that a new driver takes over.
 - A short or unexpected pulse raises its alarm, and so does an edge that's over 8 mm early. A stop
   spreads no further than it has to, and the sheets ahead of it finish.
 - A double feed gets its own alarm and one line in the list, and is stopped before its front is
@@ -311,7 +315,8 @@ no driver could know. A slip of up to 10 mm is no excuse.
   caught in the diverter, each sheet gets three pickups, and the counts are right.
 - A flicker changes nothing but its count, and a change that lasts raises its alarm a tick later.
 - A cancelled document takes no time if the next can be rendered for its turn, and `images_held()`
-  drops at once. The sheet that takes its place gets three pickups of its own.
+  drops at once, as does the memory that's in use. The sheet that takes its place gets three pickups
+  of its own.
 - The wording of the list.
 - The output is right, no sheet is harmed, and each line of each list is true of its own sheet. That's
   checked after each kind of fault at several stages of a job, after random mixes of faults with worn
@@ -347,8 +352,10 @@ are beyond it.
   of the sections that it lies in.
 - **The bin is taken never to fill.**
 - **A sheet that's stuck short of the feed sensor looks like a misfeed,** so an unattended driver's
-  later pickups may run into it, and it has no line of its own. The same goes for a sheet that passes
-  a silent feed sensor, if the registration sensor doesn't show it during the wait.
+  later pickups may run into it, and it has no line of its own. If they get past, the driver can end
+  `idle` with that blank sheet still stuck there, and the only sign is one misfeed in its counts. A
+  sheet that passes a silent feed sensor looks like a misfeed too, if the registration sensor doesn't
+  show it during the wait.
 - **The bin sensor can fail together with the diverter.**
   - If the diverter sticks toward the bin and that sensor is silent, the sheet that lands there is
     listed and printed again, but its line doesn't mention the bin. It's confirmed if the tray sensor
@@ -356,9 +363,9 @@ are beyond it.
   - Paper that's run out can reach the output tray with no warning if the diverter sticks, the tray
     sensor is silent and the bin sensor fakes the landing.
 
-The random mixes leave out faked edges, except in a run-out, and a small overhang with the thickness
-sensor silent. They also leave out a faked bin landing for paper that has reached the output tray
-unreported. They mend the sensors at each jam. They don't judge the list after the empty run or a
-run-out has missed a sheet, or after a sheet has gone to the bin unreported.
-tests/fooled_sensors.tests, tests/double_feeds.tests, tests/taking_over.tests,
-tests/restarts.tests and tests/run_out_limits.tests show what happens at those limits.
+The random mixes of several faults leave out faked edges, except in a run-out, and a small overhang
+with the thickness sensor silent. They also leave out a faked bin landing for paper that has reached
+the output tray unreported. They mend the sensors at each jam. They don't judge the list after the
+empty run or a run-out has missed a sheet, or after a sheet has gone to the bin unreported.
+tests/fooled_sensors.tests, tests/double_feeds.tests, tests/taking_over.tests, tests/restarts.tests
+and tests/run_out_limits.tests show what happens at those limits.

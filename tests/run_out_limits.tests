@@ -158,7 +158,15 @@ test "a sensor that reports at the end of a wait for paper is a jam" {
   bench.finish_after(jam)
 }
 
-// This is one of the limits in README.md.
+// These two are among the limits in README.md.
+test "a job can end idle with a blank sheet stuck short of the feed sensor" {
+  var bench = Bench.unattended(:a4, [2])
+  bench.printer.inject(:stall(:feed))
+  bench.expect_to_finish()
+  expect bench.printer.sheets_in_path().map(lying => lying.printed) == [Printed {}]
+  expect bench.driver.counts() == Counts { misfeeds: 1 }
+}
+
 test "later pickups run into a sheet that's stuck short of the feed sensor" {
   var bench = Bench.unattended(:a4, [2])
   bench.run_to_mark(30)
