@@ -7,7 +7,7 @@
   it would mean leaving the gate open to the exit, and no setting of the flipper is safe both for it
   and for a sheet that's backing out.
 
-The limits that the owner has accepted are at the end of README.md.
+That limit is at the end of README.md, with those that the owner has accepted.
 
 ## Rules that must always hold
 1. Every document reaches the output tray complete and in order, with nothing else among its sheets.
@@ -75,7 +75,6 @@ The limits that the owner has accepted are at the end of README.md.
 - A cancel keeps the images of later documents, even one that's partly rendered.
 
 ## Other rules for an unattended driver
-- Any other driver ignores the bin sensor.
 - After a misfeed or a double feed, the status is `stopping` for at least a tick, and `busy` during
   the run-out. The next pickup comes in the tick that the run-out ends, if its pages are rendered.
 - Misfeeds and double feeds share a sheet's three pickups. If its document is cancelled between two

@@ -70,9 +70,9 @@ demo/main.stet is a longer one: `stet build demo/main.stet -o tmp/demo && tmp/de
 You provide `Renderer`, which has to be able to draw any page of an unfinished document again. To
 drive something other than the simulator, provide `Printer` too. printer.stet has that port and a
 drawing of the path, and simulator.stet lists the faults that you can inject. Your printer has to
-leave its gate as it is when `Controls.gate` is none, and likewise its diverter. If it has no
-diverter, it ignores `Controls.diverter`. Its `covered()` has to include `:thickness` while more than
-one sheet lies there, and `:tray` for exactly one tick at each landing.
+set its gate by `Controls.gate` and its diverter by `Controls.diverter`, and leave either as it is
+when that's none. A printer with no diverter ignores that control. Its `covered()` has to include
+`:thickness` while more than one sheet lies there, and `:tray` for exactly one tick at each landing.
 
 **Your printer has to report each sensor with no delay,** in the very tick that it changes. A delay
 uses up the allowance for slipping, so a healthy printer jams. On worn rollers, one tick on every
@@ -118,7 +118,7 @@ one is finished or cancelled.
 The driver reuses an image's memory from page to page. Straight after a cancel that works, it keeps
 memory only for the images that it still holds, with any spare room that your renderer gave their
 buffers. Stet's runtime may keep freed memory for reuse before it returns it to the system. A freed
-image isn't wiped, so the old page can stay in the program's memory until something is written over it.
+image isn't wiped, so the old page can stay in the program's memory until it's written over.
 
 It's too late if the document is finished or already cancelled, and in these two cases:
 

@@ -554,6 +554,9 @@ pub fn Driver.resume(edit self) fails CannotResume uses Printer {
         every sensor: Sensor { sensor is :tray | :bin or not covered.has(sensor) }
       })
 
+  // So the claims of `tick` are about all that the printer is told to do.
+  claim Printer.drive never called
+
   claim identical(@queue, old @queue) and @path.counts == old @path.counts
   claim if succeeds {
     @next_sheet() == @queue.delivered

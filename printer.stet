@@ -108,7 +108,7 @@ pub data Controls {
   // If it's none, the gate is left as it is.
   gate: Gate? = none,
   flipper: Direction = :outward,
-  // If it's none, the diverter is left as it is. A printer that has none ignores this.
+  // If it's none, the diverter is left as it is. A printer with no diverter ignores this.
   diverter: Diverter? = none,
 }
 

@@ -65,7 +65,7 @@ pub type PaperPath {
   // Paper is run out only when no other sheet is in the path.
   claim if @run_out is not none { @is_unattended and @sheets.is_empty() }
 
-  // The diverter is set for any sheet that's leaving, and only a run-out turns it to the bin.
+  // The diverter is set for any sheet that's leaving, and only an unattended driver uses the bin.
   claim every sheet in @sheets { not sheet.has_reached(:back_fuser) or @diverter == :to_tray }
   claim @is_unattended or @diverter != :to_bin
 
