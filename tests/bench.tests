@@ -89,6 +89,12 @@ pub fn Bench.run_for(edit self, ticks: Int) {
   for _ in 0..ticks { _ = @tick() }
 }
 
+// Runs until the printer's count of ticks is this, and then injects the fault.
+pub fn Bench.inject_at_tick(edit self, tick: Int, fault: Fault) {
+  @run_for(tick - @printer.ticks)
+  @printer.inject(fault)
+}
+
 // Runs until the driver has finished or needs help.
 pub fn Bench.run(edit self) -> Status {
   loop {
@@ -113,6 +119,12 @@ pub fn Bench.inject_at_pickup(edit self, pickup: Int, fault: Fault) {
 pub fn Bench.run_to_jam(edit self) -> Jam {
   expect @run() == :jammed
   @driver.jam() else panic("a driver that's jammed has a list")
+}
+
+pub fn Bench.expect_jam_at(edit self, tick: Int) -> Jam {
+  jam = @run_to_jam()
+  expect @printer.ticks == tick
+  jam
 }
 
 pub fn Bench.resume(edit self) {

@@ -1,6 +1,6 @@
 // A caller cancels a document. These are the ticket's cases.
 
-import paperpath { Counts, Page, Renderer }
+import paperpath { CannotCancel, Counts, Page, Renderer }
 import ../printer { Paper, Printer }
 import ../simulator { Printed, Simulator }
 import ./audit { label }
@@ -214,4 +214,29 @@ test "a cancel works until the document's first pickup, and delays no sheet that
       expect bench.driver.images_held() == 0
     }
   }
+}
+
+test "while the path is stopping, only a document that has had no pickup can be cancelled" {
+  var bench = Bench.new(:a4, [2, 2, 2])
+  bench.inject_at_pickup(2, :misfeed)
+  while bench.tick() == :busy {}
+  expect bench.printer.ticks == 1268
+  while bench.printer.ticks < 2000 { expect bench.tick() == :stopping }
+
+  expect bench.cancel(1) fails :too_late
+  expect bench.driver.images_held() == 4
+  bench.cancel(2)
+  expect bench.driver.images_held() == 3
+
+  jam = bench.expect_jam_at(3309)
+  expect jam.remove.size == 1
+  expect jam.text().ends_with("Remove sheet 1 of document 1 (blank): feed.")
+  bench.finish_after(jam)
+  expect bench.printer.ticks == 6617 and bench.printer.output == [sheet_of(0), sheet_of(1)]
+  expect bench.driver.finished_documents() == 3
+}
+
+test "a refused cancel says why in words" {
+  expect "{CannotCancel.unknown}" == "there's no document with that number"
+  expect "{CannotCancel.too_late}" == "it's too late to cancel that document"
 }

@@ -140,3 +140,32 @@ test "a change that lasts prevents a run-out, even if it comes with the double f
   expect bench.driver.counts() == Counts {}
   bench.finish_after(jam)
 }
+
+test "flickers are counted one by one, even at two sensors at once or two ticks apart" {
+  var bench = Bench.unattended(:a4, [2])
+  bench.inject_at_tick(1000, :flicker(:loop))
+  bench.inject_at_tick(1000, :flicker(:exit))
+  bench.inject_at_tick(1002, :flicker(:loop))
+  bench.expect_to_finish()
+  expect bench.printer.ticks == 3308
+  expect flickers(bench.driver.counts()) == [(:loop, 2), (:exit, 1)]
+}
+
+test "a change of two ticks is a jam, and isn't counted as a flicker" {
+  var bench = Bench.unattended(:a4, [2])
+  for tick in [1000, 1001] { bench.inject_at_tick(tick, :flicker(:loop)) }
+  jam = bench.expect_jam_at(1002)
+  expect jam.alarms == [Alarm { sensor: :loop, symptom: :unexpected }]
+  bench.finish_after(jam)
+  expect bench.printer.ticks == 4310 and bench.driver.counts() == Counts {}
+}
+
+test "a flicker during a jam is counted, and leaves the list as it was" {
+  var bench = Bench.unattended(:a4, [2])
+  bench.printer.inject(:stall(:engine))
+  jam = bench.expect_jam_at(704)
+  bench.inject_at_tick(1000, :flicker(:loop))
+  bench.run_for(10)
+  expect bench.driver.jam() == jam and flickers(bench.driver.counts()) == [(:loop, 1)]
+  bench.finish_after(jam)
+}

@@ -44,6 +44,13 @@ fn ticks_to_print(paper: Paper, sheets: Int, image_limit: Int) -> Int {
   bench.printer.ticks
 }
 
+// These include the empty run.
+test ticks_to_print {
+  :a4, 1, 4     => 3308
+  :letter, 1, 4 => 3272
+  :legal, 1, 4  => 3426
+}
+
 test "with the default images, each further sheet takes one beat" {
   (paper, beat) = each((Paper.a4, 694), (Paper.letter, 682), (Paper.legal, 1100))
   limit = paperpath.default_image_limit

@@ -130,3 +130,42 @@ test "a sheet that follows the pair into the bin is printed again" {
   bench.finish_after(jam)
   expect bench.printer.bin == blank_pair + bench.wanted
 }
+
+test "a sheet that stalls as it's run out is listed with its front" {
+  var bench = Bench.unattended(:a4, [2])
+  bench.inject_at_tick(700, :flicker(:thickness))
+  bench.inject_at_tick(900, :stall(:engine))
+  jam = bench.expect_jam_at(1092)
+  expect jam.text() == """
+    Jam: overlong pulse at the registration sensor.
+    Open and empty: feed, engine.
+    Remove sheet 1 of document 0 (page 1): feed, engine.
+    """
+
+  bench.finish_after(jam)
+  expect bench.printer.ticks == 4400 and bench.printer.bin == []
+  expect bench.driver.counts() == Counts { double_feeds: 1 }
+}
+
+test "a pair that a stuck gate sends into the flipper is listed on both sides of the gate" {
+  var bench = Bench.unattended(:a4, [2])
+  bench.printer.inject(:double_feed(0))
+  bench.inject_at_tick(605, :stuck_gate)
+  jam = bench.expect_jam_at(1265)
+  expect jam.text() == """
+    Jam: late pulse at the exit sensor.
+    Open and empty: engine, flipper, exit.
+    Remove sheet 1 of document 0 (blank): engine, flipper, exit.
+    """
+
+  bench.finish_after(jam)
+  expect bench.printer.ticks == 4573 and bench.printer.bin == []
+}
+
+test "running out the longest pair takes a fixed time on each paper" {
+  (paper, end) = each((Paper.a4, 4446), (Paper.letter, 4392), (Paper.legal, 4623))
+  var bench = Bench.unattended(paper, [2])
+  bench.printer.inject(:double_feed(90))
+  bench.expect_to_finish()
+  expect bench.printer.ticks == end and bench.printer.bin == blank_pair
+}
