@@ -1,9 +1,13 @@
 // Times the paper that's run out after a misfeed or a double feed. It goes once through the engine
 // and straight on through the exit, with the path to itself, so any alarm stops everything.
+//
+// Its edges are timed as a sheet's are, but for three things. Its route is shorter, a pair's
+// trailing edge may overhang, and after a misfeed it has to wait and see whether any paper comes.
 
 import ../printer { Paper, Section, Sections, Sensor }
+import ./reckoning { Reckoning, margin }
 import ./route { gate_mark }
-import ./transit { Alarm, Drift, Transit, earliest, latest, margin }
+import ./transit { Alarm, Transit }
 
 // How much longer than a sheet's the pulses of a double feed may be.
 const max_overhang = 90
@@ -31,15 +35,12 @@ pub type RunOut {
   age: Size,
   // The ticks that are left for paper to reach the feed sensor, if none has.
   wait_left: Size,
-  // These four are as in a Transit.
-  reached: Size,
-  cleared: Size = 0,
-  last_seen: Size,
-  drift: Drift,
+  // It counts the sensors as `sensors` has them.
+  reckoning: Reckoning,
   // Its age at its last trailing edge.
   cleared_at: Size = 0,
 }
-  claim @cleared <= @reached <= sensors.size
+  claim @reckoning.reached <= sensors.size
 
 // Takes over from a sheet that was held before it had cleared the feed sensor.
 pub fn RunOut.new(sheet: Transit, now: Size, is_pair: Bool, wait: Size) -> RunOut {
@@ -52,22 +53,22 @@ pub fn RunOut.new(sheet: Transit, now: Size, is_pair: Bool, wait: Size) -> RunOu
     is_pair,
     age: sheet.age(now),
     wait_left: wait,
-    reached: Int(sheet.has_reached(:feed)) + Int(has_front),
-    last_seen: sheet.last_seen,
-    drift: sheet.drift,
+    reckoning: sheet.reckoning.rerouted(reached: Int(sheet.has_reached(:feed)) + Int(has_front)),
   }
 }
 
 // Whether no paper has reached the feed sensor, so that there may be none.
-pub fn RunOut.is_awaited(self) -> Bool { @reached == 0 }
+pub fn RunOut.is_awaited(self) -> Bool { @reckoning.reached == 0 }
 
 pub fn RunOut.has_waited_in_vain(self) -> Bool { @is_awaited() and @wait_left == 0 }
 
-pub fn RunOut.is_over(self, sensor: Sensor) -> Bool { sensors[@cleared..@reached].has(sensor) }
+pub fn RunOut.is_over(self, sensor: Sensor) -> Bool {
+  sensors[@reckoning.cleared..@reckoning.reached].has(sensor)
+}
 
 // Whether it's reckoned to reach this sensor in this very tick.
 pub fn RunOut.is_due_at(self, sensor: Sensor) -> Bool {
-  not @is_awaited() and @age - @drift == arrival(sensor)
+  not @is_awaited() and @reckoning.mark_at(@age) == arrival(sensor)
 }
 
 // The rollers move it 1 mm.
@@ -80,7 +81,7 @@ pub fn RunOut.advance(edit self) {
 pub fn RunOut.come(edit self) {
   require @is_awaited()
 
-  (@reached, @last_seen, @drift) = (1, arrival(:feed), 0)
+  @reckoning = Reckoning.from_first_sensor(arrival(:feed))
   @age = arrival(:feed) + 1
 }
 
@@ -89,31 +90,25 @@ pub fn RunOut.take_as_pair(edit self) { @is_pair = true }
 
 // A sensor has just been covered. Returns whether that's this paper arriving on time.
 pub fn RunOut.arrive(edit self, sensor: Sensor) -> Bool {
-  if @is_awaited() or sensors.get(@reached) != sensor { return false }
-  drift = @age - arrival(sensor)
-  if not (earliest(@drift) <= drift <= latest(@drift)) { return false }
-  (@last_seen, @drift) = (arrival(sensor), drift)
-  @reached += 1
-  true
+  if @is_awaited() or sensors.get(@reckoning.reached) != sensor { return false }
+  @reckoning.arrive(arrival(sensor), @age)
 }
 
 // A sensor has just been uncovered. Returns whether that's this paper leaving on time.
 pub fn RunOut.depart(edit self, sensor: Sensor) -> Bool {
-  if @cleared == @reached or sensors[@cleared] != sensor { return false }
-  drift = @age - @departure(sensor)
-  if not (earliest(@drift) <= drift <= latest(@drift) + @overhang()) { return false }
+  if @reckoning.cleared == @reckoning.reached or sensors[@reckoning.cleared] != sensor {
+    return false
+  }
 
-  // A pair's length isn't known, so its trailing edge can't correct the reckoning.
-  if not @is_pair { @drift = drift }
-  (@last_seen, @cleared_at) = (@departure(sensor), @age)
-  @cleared += 1
+  if not @reckoning.depart(@departure(sensor), @age, @overhang()) { return false }
+  @cleared_at = @age
   true
 }
 
 // Ask once this tick's edges have been taken in, unless its landing has been reported.
 pub fn RunOut.overdue(self) -> Alarm? {
   if @is_awaited() { return none }
-  if @cleared == sensors.size {
+  if @reckoning.cleared == sensors.size {
     return if @age >= @cleared_at + transit.run_on {
       Alarm { sensor: :bin, symptom: :late }
     } else {
@@ -121,15 +116,15 @@ pub fn RunOut.overdue(self) -> Alarm? {
     }
   }
 
-  if @cleared < @reached {
-    sensor = sensors[@cleared]
-    if @age >= @departure(sensor) + latest(@drift) + @overhang() {
+  if @reckoning.cleared < @reckoning.reached {
+    sensor = sensors[@reckoning.cleared]
+    if @age >= @reckoning.deadline(@departure(sensor)) + @overhang() {
       return Alarm { sensor, symptom: :overlong }
     }
   }
 
-  sensor = try sensors.get(@reached)
-  if @age >= arrival(sensor) + latest(@drift) { Alarm { sensor, symptom: :late } } else { none }
+  sensor = try sensors.get(@reckoning.reached)
+  if @age >= @reckoning.deadline(arrival(sensor)) { Alarm { sensor, symptom: :late } } else { none }
 }
 
 // Whether it could have dropped out of the exit.
@@ -138,19 +133,19 @@ pub fn RunOut.may_have_left(self) -> Bool { @furthest() >= @departure(:exit) }
 // Everywhere that it could be. It may have stuck at any time since its last edge, or gone the wrong
 // way at the gate. Paper that's awaited may have passed the feed sensor unseen.
 pub fn RunOut.possible_sections(self) -> Sections {
-  tail = @last_seen - margin - @paper.length - @overhang()
+  tail = @reckoning.last_seen - margin - @paper.length - @overhang()
   var sections = printer.no_sections
   if tail < Section.feed.length { sections.add(:feed) }
   if tail < gate_mark and @furthest() > Section.feed.length { sections.add(:engine) }
   if @furthest() > gate_mark {
     sections.add(:exit)
-    if @reached < sensors.size { sections.add(:flipper) }
+    if @reckoning.reached < sensors.size { sections.add(:flipper) }
   }
 
   sections
 }
 
-fn RunOut.furthest(self) -> Int { @age - @drift + margin }
+fn RunOut.furthest(self) -> Int { @reckoning.mark_at(@age) + margin }
 
 fn RunOut.overhang(self) -> Size {
   if @is_pair { max_overhang } else { 0 }

@@ -1,20 +1,10 @@
-// Times one sheet from sensor to sensor.
-//
-// The sensors are far apart, so between them a sheet's position is reckoned from the last edge of
-// it that was seen. Each edge has to come within `tolerance` of that reckoning, and also keep the
-// sheet inside its booking.
+// Follows one sheet along the route, from its pickup until it's delivered or held.
 
 import ../printer { Paper, Section, Sections, Sensor, Sensors }
 import ./queue { Side }
+import ./reckoning { Reckoning, margin }
 import ./route { Checkpoint, Leg, covers, lies_in }
-import ./timetable { has_booked, max_ahead, max_behind }
-
-// How far a sheet may slip between two edges. It also allows for sheets that are cut unevenly.
-pub const tolerance = 8
-
-// How far a sheet that will meet its next edge may be from where it's reckoned to be: its slip, and
-// a little for an uneven cut.
-pub const margin = tolerance + 4
+import ./timetable { has_booked }
 
 // How long the exit runs after a sheet has cleared its sensor, before the sheet counts as
 // delivered. A sensor that drops out a little early can't then confirm a sheet that's still there.
@@ -29,63 +19,64 @@ pub type Symptom =
 
 pub data Alarm { sensor: Sensor, symptom: Symptom }
 
-// A sheet that's still being timed is never reckoned to be outside its booking.
-pub type Drift = Int where -max_ahead <= it <= max_behind
-
-// The least and the most that a sheet may be behind at its next edge, given its drift at the last.
-pub fn earliest(drift: Drift) -> Drift { max(drift - tolerance, -max_ahead) }
-pub fn latest(drift: Drift) -> Drift { min(drift + tolerance, max_behind) }
-
 const checkpoint_count = Checkpoint.all.size
 
 pub type Transit {
   pub readonly paper: Paper,
   pub readonly picked_at: Size,
-  // How many checkpoints the leading edge has reached, and how many the trailing edge has cleared.
-  reached: Size = 0,
-  cleared: Size = 0,
+  // It counts the sensors as `Checkpoint.all` has them.
+  internal readonly reckoning: Reckoning = Reckoning.new(),
   // Whether the tray sensor has reported it.
   pub readonly has_landed: Bool = false,
-  // The mark of the last edge, and how far behind its timetable the sheet was there.
-  internal readonly last_seen: Size = 0,
-  internal readonly drift: Drift = 0,
   // The age by which the next edge has to come. It's kept so that a quiet tick costs one test.
   deadline: Int,
   // When it was stopped. A sheet that's held never moves again.
   held_at: Size? = none,
 }
-  claim @cleared <= @reached <= checkpoint_count
+  claim @reckoning.reached <= checkpoint_count
   claim if @held_at is some(time) { @picked_at <= time }
 
 pub fn Transit.new(paper: Paper, now: Size) -> Transit {
-  claim result.mark_at(now) == 0 and result.last_seen == 0 and result.reached == 0
+  claim result.mark_at(now) == 0
+    and result.reckoning.last_seen == 0
+    and result.reckoning.reached == 0
   claim not result.has_landed
 
-  Transit { paper, picked_at: now, deadline: Checkpoint.feed.arrival(paper) + tolerance }
+  Transit {
+    paper,
+    picked_at: now,
+    deadline: Reckoning.new().deadline(Checkpoint.feed.arrival(paper)),
+  }
 }
 
-pub fn Transit.has_reached(self, checkpoint: Checkpoint) -> Bool { Int(checkpoint) < @reached }
-pub fn Transit.has_cleared(self, checkpoint: Checkpoint) -> Bool { Int(checkpoint) < @cleared }
+pub fn Transit.has_reached(self, checkpoint: Checkpoint) -> Bool {
+  Int(checkpoint) < @reckoning.reached
+}
+
+pub fn Transit.has_cleared(self, checkpoint: Checkpoint) -> Bool {
+  Int(checkpoint) < @reckoning.cleared
+}
 
 pub fn Transit.is_over(self, sensor: Sensor) -> Bool {
-  Checkpoint.all[@cleared..@reached].any(checkpoint => checkpoint.sensor == sensor)
+  under_it = Checkpoint.all[@reckoning.cleared..@reckoning.reached]
+  under_it.any(checkpoint => checkpoint.sensor == sensor)
 }
 
 // A sensor has just been covered. Returns the checkpoint, if that's this sheet arriving on time.
 pub fn Transit.arrive(edit self, sensor: Sensor, now: Size) -> Checkpoint? {
-  checkpoint = try Checkpoint.all.get(@reached)
-  if checkpoint.sensor != sensor or not @take_fix(checkpoint.arrival(@paper), now) { return none }
-  @reached += 1
+  checkpoint = try Checkpoint.all.get(@reckoning.reached)
+  if checkpoint.sensor != sensor or @is_held() { return none }
+  if not @reckoning.arrive(checkpoint.arrival(@paper), now - @picked_at) { return none }
   @deadline = @next_deadline()
   checkpoint
 }
 
 // A sensor has just been uncovered. Returns the checkpoint, if that's this sheet leaving on time.
 pub fn Transit.depart(edit self, sensor: Sensor, now: Size) -> Checkpoint? {
-  if @cleared == @reached { return none }
-  checkpoint = Checkpoint.all[@cleared]
-  if checkpoint.sensor != sensor or not @take_fix(checkpoint.departure(@paper), now) { return none }
-  @cleared += 1
+  if @reckoning.cleared == @reckoning.reached { return none }
+  checkpoint = Checkpoint.all[@reckoning.cleared]
+  if checkpoint.sensor != sensor or @is_held() { return none }
+  if not @reckoning.depart(checkpoint.departure(@paper), now - @picked_at) { return none }
   @deadline = @next_deadline()
   checkpoint
 }
@@ -98,23 +89,15 @@ pub fn Transit.land(edit self, now: Size) -> Bool {
   true
 }
 
-// Corrects the reckoning to this mark, if the sheet could be there now.
-fn Transit.take_fix(edit self, mark: Size, now: Size) -> Bool {
-  drift = now - @picked_at - mark
-  if @is_held() or not (earliest(@drift) <= drift <= latest(@drift)) { return false }
-  (@last_seen, @drift) = (mark, drift)
-  true
-}
-
 // The next edge that's due: its mark, and the alarm if it doesn't come.
 fn Transit.next_edge(self) -> (Size, Alarm)? {
   var next: (Size, Alarm)? = none
-  if Checkpoint.all.get(@reached) is some(ahead) {
+  if Checkpoint.all.get(@reckoning.reached) is some(ahead) {
     next = (ahead.arrival(@paper), Alarm { sensor: ahead.sensor, symptom: :late })
   }
 
-  if @cleared < @reached {
-    over = Checkpoint.all[@cleared]
+  if @reckoning.cleared < @reckoning.reached {
+    over = Checkpoint.all[@reckoning.cleared]
     mark = over.departure(@paper)
     if next is some((arrival, _)) and arrival < mark { return next }
     next = (mark, Alarm { sensor: over.sensor, symptom: :overlong })
@@ -124,8 +107,8 @@ fn Transit.next_edge(self) -> (Size, Alarm)? {
 }
 
 fn Transit.next_deadline(self) -> Int {
-  (mark, _) = @next_edge() else return Checkpoint.exit.departure(@paper) + @drift + run_on
-  mark + latest(@drift)
+  (mark, _) = @next_edge() else return Checkpoint.exit.departure(@paper) + @reckoning.drift + run_on
+  @reckoning.deadline(mark)
 }
 
 // Ask once this tick's edges have been taken in.
@@ -146,7 +129,7 @@ pub fn Transit.is_delivered(self, now: Size) -> Bool {
 // The ticks for which it has moved.
 pub fn Transit.age(self, now: Size) -> Int { (@held_at else now) - @picked_at }
 
-fn Transit.reckoned_mark(self, now: Size) -> Int { @age(now) - @drift }
+fn Transit.reckoned_mark(self, now: Size) -> Int { @reckoning.mark_at(@age(now)) }
 
 // Whether it's reckoned to reach this checkpoint in this very tick.
 pub fn Transit.is_due_at(self, checkpoint: Checkpoint, now: Size) -> Bool {
@@ -180,7 +163,7 @@ pub fn Transit.possible_sections(self, now: Size) -> Sections {
   }
 
   furthest = @reckoned_mark(now) + margin
-  var sections = @sections_between(@last_seen - margin, furthest)
+  var sections = @sections_between(@reckoning.last_seen - margin, furthest)
   if furthest > Leg.flip.start(@paper) and not @has_reached(:flipper_in) { sections.add(:exit) }
   if furthest > Leg.exit.start(@paper) and not @has_reached(:exit) { sections.add(:flipper) }
   sections
@@ -210,8 +193,8 @@ fn Transit.sections_between(self, first: Int, last: Int) -> Sections {
   sections
 }
 
-// The rest is for the claims. It gives its own numbers, so that a slip in a constant above can't
-// change the claims too.
+// The rest is for the claims. It gives its own numbers, so that a slip in one of the code's
+// constants can't change the claims too.
 
 // Whether this side has come to the place where it gets its image.
 pub spec fn Transit.has_registered(self, side: Side) -> Bool {
@@ -252,17 +235,20 @@ spec fn Transit.lands_only_when_reported(
 
 // A new edge puts the reckoning at that edge's mark, and nothing else changes it.
 spec fn Transit.is_reckoned_from_last_edge(self, before: Transit, now: Int) -> Bool {
-  if @reached == before.reached and @cleared == before.cleared {
-    return @drift == before.drift and @last_seen == before.last_seen
+  if @reckoning.reached == before.reckoning.reached
+      and @reckoning.cleared == before.reckoning.cleared {
+    return @reckoning.drift == before.reckoning.drift
+      and @reckoning.last_seen == before.reckoning.last_seen
   }
 
-  @reached >= before.reached
-    and @cleared >= before.cleared
+  @reckoning.reached >= before.reckoning.reached
+    and @reckoning.cleared >= before.reckoning.cleared
     and not before.is_held()
-    and @mark_at(now) == @last_seen
+    and @mark_at(now) == @reckoning.last_seen
     and any checkpoint: Checkpoint {
-      (@has_just_reached(checkpoint, before) and @last_seen == checkpoint.arrival(@paper))
-        or (@has_just_cleared(checkpoint, before) and @last_seen == checkpoint.departure(@paper))
+      (@has_just_reached(checkpoint, before) and @reckoning.last_seen == checkpoint.arrival(@paper))
+        or (@has_just_cleared(checkpoint, before)
+          and @reckoning.last_seen == checkpoint.departure(@paper))
     }
 }
 
@@ -300,7 +286,7 @@ pub spec fn Transit.has_fresh_deadline(self) -> Bool { @deadline == @next_deadli
 // Whether an edge that's due at this mark has run out of time. It gets 8 mm more than the last edge
 // implies, and at most 24 mm more than the timetable.
 spec fn Transit.has_missed(self, mark: Int, now: Int) -> Bool {
-  @mark_at(now) >= mark + 8 or @mark_at(now) + @drift >= mark + 24
+  @mark_at(now) >= mark + 8 or @mark_at(now) + @reckoning.drift >= mark + 24
 }
 
 // Whether one of its pulses is late or overlong, as this alarm says.
@@ -345,7 +331,7 @@ pub spec fn Transit.is_near(self, now: Int, section: Section) -> Bool {
 pub spec fn Transit.may_lie_in(self, now: Int, section: Section) -> Bool {
   furthest = @mark_at(now) + 12
   (any mark: Int {
-    @last_seen - 12 <= mark <= furthest and lies_in(@paper, mark, section)
+    @reckoning.last_seen - 12 <= mark <= furthest and lies_in(@paper, mark, section)
   })
     or (section == :exit and furthest > Leg.flip.start(@paper) and not @has_reached(:flipper_in))
     or (section == :flipper and furthest > Leg.exit.start(@paper) and not @has_reached(:exit))
@@ -365,4 +351,6 @@ pub proof fn stays_in_booking(sheet: Transit, now: Size, section: Section, offse
 }
 
 // Where it's reckoned to be.
-pub spec fn Transit.mark_at(self, now: Int) -> Int { (@held_at else now) - @picked_at - @drift }
+pub spec fn Transit.mark_at(self, now: Int) -> Int {
+  (@held_at else now) - @picked_at - @reckoning.drift
+}
