@@ -25,6 +25,8 @@ const max_pickups = 3
 const misfeed = Alarm { sensor: :feed, symptom: :late }
 const double_feed = Alarm { sensor: :thickness, symptom: :double_feed }
 
+fn unexpected(sensor: Sensor) -> Alarm { Alarm { sensor, symptom: :unexpected } }
+
 // The sheet at this index is ready for this side's image.
 pub data Registered { index: Size, side: Side }
 
@@ -177,7 +179,7 @@ pub fn PaperPath.sense(edit self, covered: Sensors) -> Registered? {
   if covered.has(:bin) and @is_unattended { @take_bin_landing() }
   is_quiet = covered == @covered and @doubted == printer.no_sensors
   registered = if is_quiet { none } else { @take_edges(covered) }
-  @raise_overdue()
+  @hold_overdue_sheets()
   if @alarms.is_empty() { @watch_run_out() }
   if not @alarms.is_empty() { @spread_stop() }
   if @is_jammed() { @raise_suspects() }
@@ -225,7 +227,11 @@ fn PaperPath.take_edges(edit self, covered: Sensors) -> Registered? {
       if has_changed {
         @counts.flickers[Int(sensor)] += 1
       } else if suspects.has(sensor) {
-        @raise_untimely(sensor, is_covered: covered.has(sensor))
+        if covered.has(sensor) {
+          @raise_without_hold(unexpected(sensor))
+        } else {
+          @hold_for_short_pulse(sensor)
+        }
       }
     } else if not has_changed {
       continue
@@ -242,7 +248,7 @@ fn PaperPath.take_edges(edit self, covered: Sensors) -> Registered? {
   registered
 }
 
-fn PaperPath.raise_overdue(edit self) {
+fn PaperPath.hold_overdue_sheets(edit self) {
   claim @has_held_for_cause_since(old self) and @has_only_held_since(old self)
   claim every sheet in @sheets { sheet.overdue(@now) is none }
 
@@ -252,7 +258,7 @@ fn PaperPath.raise_overdue(edit self) {
     // A sheet that raises an alarm is held, and so is no longer overdue.
     invariant every i in 0..index { @sheets[i].overdue(@now) is none }
 
-    if @sheets[index].overdue(@now) is some(alarm) { @raise(alarm, index) }
+    if @sheets[index].overdue(@now) is some(alarm) { @raise_and_hold(alarm, index) }
   }
 }
 
@@ -296,7 +302,13 @@ fn PaperPath.take_leading_edge(edit self, sensor: Sensor) -> Registered? {
     return none
   }
 
-  @take_untimely(sensor, is_covered: true)
+  if @is_unattended {
+    @doubted.add(sensor)
+    @suspects.add(sensor)
+  } else {
+    @raise_without_hold(unexpected(sensor))
+  }
+
   none
 }
 
@@ -315,29 +327,24 @@ fn PaperPath.take_trailing_edge(edit self, sensor: Sensor) {
     return
   }
 
-  @take_untimely(sensor, is_covered: false)
-}
-
-// A sensor has changed with no edge due. An unattended driver gives it a tick to change back.
-fn PaperPath.take_untimely(edit self, sensor: Sensor, is_covered: Bool) {
   if @is_unattended {
     @doubted.add(sensor)
     @suspects.add(sensor)
   } else {
-    @raise_untimely(sensor, is_covered)
+    @hold_for_short_pulse(sensor)
   }
 }
 
-fn PaperPath.raise_untimely(edit self, sensor: Sensor, is_covered: Bool) {
+// The sensor has been uncovered too soon for the paper that's over it.
+fn PaperPath.hold_for_short_pulse(edit self, sensor: Sensor) {
   claim @has_held_for_cause_since(old self) and @has_only_held_since(old self)
 
-  if is_covered { return @raise_unexpected(sensor) }
   short = Alarm { sensor, symptom: :short }
-  if @run_out is some(paper) and paper.is_over(sensor) { @sound(short) }
+  if @run_out is some(paper) and paper.is_over(sensor) { @raise_without_hold(short) }
   for index in 0..@sheets.size {
     invariant @has_held_for_cause_since(old self) and @has_only_held_since(old self)
 
-    if @sheets[index].is_over(sensor) { @raise(short, index) }
+    if @sheets[index].is_over(sensor) { @raise_and_hold(short, index) }
   }
 }
 
@@ -347,7 +354,7 @@ fn PaperPath.raise_suspects(edit self) {
   claim identical(self, PaperPath { ..old self, alarms: @alarms })
 
   for sensor in Sensor.all {
-    if @suspects.has(sensor) and @covered.has(sensor) { @raise_unexpected(sensor) }
+    if @suspects.has(sensor) and @covered.has(sensor) { @raise_without_hold(unexpected(sensor)) }
   }
 }
 
@@ -371,11 +378,13 @@ fn PaperPath.take_thickness_report(edit self, covered: Sensors) {
     invariant @has_held_for_cause_since(old self) and @has_only_held_since(old self)
     invariant every i in 0..index { @sheets[i].is_held() or not @sheets[i].is_at_feed() }
 
-    if @sheets[index].is_over(:feed) and not @sheets[index].is_held() { @raise(double_feed, index) }
+    if @sheets[index].is_over(:feed) and not @sheets[index].is_held() {
+      @raise_and_hold(double_feed, index)
+    }
   }
 
   // Any sheet that's there has stopped the feed by now.
-  if not @stopped.has(:feed) { @raise_unexpected(:thickness) }
+  if not @stopped.has(:feed) { @raise_without_hold(unexpected(:thickness)) }
 }
 
 // Sheets leave in order, so only the oldest can have landed.
@@ -383,13 +392,13 @@ fn PaperPath.take_landing(edit self) {
   if not @sheets.is_empty() and @sheets[0].land(@now) { return }
 
   // This counts even if the exit has stopped, since the paper is in the tray all the same.
-  @raise_unexpected(:tray)
+  @raise_without_hold(unexpected(:tray))
 }
 
 // The only paper that's meant for the bin is what's being run out.
 fn PaperPath.take_bin_landing(edit self) {
   if @alarms.is_empty() and @run_out is some(paper) and paper.may_have_left() { return }
-  @raise_unexpected(:bin)
+  @raise_without_hold(unexpected(:bin))
 }
 
 // Whether the only trouble is a misfeed or a double feed, and every sheet ahead of it is confirmed.
@@ -442,28 +451,25 @@ fn PaperPath.watch_run_out(edit self) {
   if @covered.has(:bin) or (paper.has_waited_in_vain() and not @covered.has(:feed)) {
     for sensor in Sensor.all {
       if @shows_paper(sensor) and not sensor.reports_landings() {
-        @sound(Alarm { sensor, symptom: :overlong })
+        @raise_without_hold(Alarm { sensor, symptom: :overlong })
       }
     }
 
     if @alarms.is_empty() { @run_out = none }
   } else if paper.overdue() is some(alarm) {
-    @sound(alarm)
+    @raise_without_hold(alarm)
   }
 }
 
-// The rest of the path stops in `spread_stop`, once its sensors have been looked at too.
-fn PaperPath.raise_unexpected(edit self, sensor: Sensor) {
-  @sound(Alarm { sensor, symptom: :unexpected })
-}
-
-// Raises an alarm that holds none of the sheets.
-fn PaperPath.sound(edit self, alarm: Alarm) {
+// Stops the alarm's own section. Any sheet that needs that section is held later, in `spread_stop`,
+// once the other sensors have been looked at too.
+fn PaperPath.raise_without_hold(edit self, alarm: Alarm) {
   @alarms.push_unique(alarm)
   @stopped.add(alarm.sensor.section)
 }
 
-fn PaperPath.raise(edit self, alarm: Alarm, index: Size) {
+// Stops the alarm's own section, and holds the sheet that it's about.
+fn PaperPath.raise_and_hold(edit self, alarm: Alarm, index: Size) {
   require index < @sheets.size
   claim @has_only_held_since(old self) and @sheets[index].is_held()
   claim @alarms == old @alarms + [alarm]
@@ -474,6 +480,7 @@ fn PaperPath.raise(edit self, alarm: Alarm, index: Size) {
   @hold(index)
 }
 
+// Gives up on a sheet, and stops every section that it may be in.
 fn PaperPath.hold(edit self, index: Size) {
   require index < @sheets.size
   proved require not @alarms.is_empty()
