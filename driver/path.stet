@@ -8,6 +8,7 @@
 
 import ../printer { Controls, Direction, Diverter, Gate, Paper, Section, Sections, Sensor, Sensors }
 import ./counts { Counts }
+import ./flickers { Doubts, no_doubts }
 import ./queue { Side }
 import ./route { Checkpoint }
 import ./run_out { RunOut }
@@ -45,10 +46,8 @@ pub type PaperPath {
   // The ticks since a sheet last entered an empty path, which is when the beat starts.
   pub readonly now: Size = 0,
   covered: Sensors = printer.no_sensors,
-  // The sensors that have just changed with no edge due, which may be flickers, and those of them
-  // that raise an alarm if they aren't. Only an unattended driver has any.
-  doubted: Sensors = printer.no_sensors,
-  suspects: Sensors = printer.no_sensors,
+  // The changes in that reading that may be flickers. Only an unattended driver has any.
+  doubts: Doubts = no_doubts,
   sweep_left: Size = sweep_ticks,
   // It starts shut, so that a sheet left before it can't get out even if sensors miss it.
   gate: Gate = :to_flipper,
@@ -177,12 +176,12 @@ pub fn PaperPath.sense(edit self, covered: Sensors) -> Registered? {
   // Each tick of this sensor's report is a landing, so one that's stuck on can't pass for a sheet.
   if covered.has(:tray) { @take_landing() }
   if covered.has(:bin) and @is_unattended { @take_bin_landing() }
-  is_quiet = covered == @covered and @doubted == printer.no_sensors
+  is_quiet = covered == @covered and @doubts.is_empty()
   registered = if is_quiet { none } else { @take_edges(covered) }
   @hold_overdue_sheets()
   if @alarms.is_empty() { @watch_run_out() }
   if not @alarms.is_empty() { @spread_stop() }
-  if @is_jammed() { @raise_suspects() }
+  if @is_jammed() { @raise_doubted_pulses() }
   if not covered.has(:fuser) { @swing_gate_if_due() }
   registered
 }
@@ -207,8 +206,7 @@ fn PaperPath.take_edges(edit self, covered: Sensors) -> Registered? {
   claim @has_registered_only(old self, result)
   claim if is_too_thick { @keeps_feed_from_engine(result) }
 
-  doubted = replace(edit @doubted, printer.no_sensors)
-  suspects = replace(edit @suspects, printer.no_sensors)
+  doubts = replace(edit @doubts, no_doubts)
   var registered: Registered? = none
   for at, sensor in Sensor.all {
     // At most one face has reached the engine, and that was at the registration sensor's turn.
@@ -223,20 +221,17 @@ fn PaperPath.take_edges(edit self, covered: Sensors) -> Registered? {
     has_changed = covered.has(sensor) != @covered.has(sensor)
     if sensor == :thickness {
       if has_changed and covered.has(sensor) { @take_thickness_report(covered) }
-    } else if doubted.has(sensor) {
-      if has_changed {
-        @counts.flickers[Int(sensor)] += 1
-      } else if suspects.has(sensor) {
-        if covered.has(sensor) {
-          @raise_without_hold(unexpected(sensor))
-        } else {
-          @hold_for_short_pulse(sensor)
-        }
+    } else if doubts.verdict(sensor, @covered, covered) is some(verdict) {
+      match verdict {
+        :flicker => @counts.flickers[Int(sensor)] += 1
+        :unexpected_pulse => @raise_without_hold(unexpected(sensor))
+        :short_pulse => @hold_for_short_pulse(sensor)
+        :harmless => {}
       }
     } else if not has_changed {
       continue
     } else if @stopped.has(sensor.section) {
-      if @is_unattended { @doubted.add(sensor) }
+      if @is_unattended { @doubts.add(sensor, is_alarm_if_it_lasts: false) }
     } else if not covered.has(sensor) {
       @take_trailing_edge(sensor)
     } else if @take_leading_edge(sensor) is some(sheet) {
@@ -276,7 +271,7 @@ fn PaperPath.take_leading_edge(edit self, sensor: Sensor) -> Registered? {
   if edit @run_out is some(paper) {
     // If it's no flicker, `watch_run_out` takes it for the paper on the next tick.
     if paper.is_awaited() and sensor == :feed {
-      @doubted.add(sensor)
+      @doubts.add(sensor, is_alarm_if_it_lasts: false)
       return none
     }
 
@@ -303,8 +298,7 @@ fn PaperPath.take_leading_edge(edit self, sensor: Sensor) -> Registered? {
   }
 
   if @is_unattended {
-    @doubted.add(sensor)
-    @suspects.add(sensor)
+    @doubts.add(sensor, is_alarm_if_it_lasts: true)
   } else {
     @raise_without_hold(unexpected(sensor))
   }
@@ -328,8 +322,7 @@ fn PaperPath.take_trailing_edge(edit self, sensor: Sensor) {
   }
 
   if @is_unattended {
-    @doubted.add(sensor)
-    @suspects.add(sensor)
+    @doubts.add(sensor, is_alarm_if_it_lasts: true)
   } else {
     @hold_for_short_pulse(sensor)
   }
@@ -349,18 +342,13 @@ fn PaperPath.hold_for_short_pulse(edit self, sensor: Sensor) {
 }
 
 // Once everything has stopped, the list may be read at once, and has to name wherever paper shows.
-fn PaperPath.raise_suspects(edit self) {
+fn PaperPath.raise_doubted_pulses(edit self) {
   require @is_jammed()
   claim identical(self, PaperPath { ..old self, alarms: @alarms })
 
   for sensor in Sensor.all {
-    if @suspects.has(sensor) and @covered.has(sensor) { @raise_without_hold(unexpected(sensor)) }
+    if @doubts.may_be_unexpected(sensor, @covered) { @raise_without_hold(unexpected(sensor)) }
   }
-}
-
-// Whether a sensor is taken to be covered. A change that may be a flicker doesn't count yet.
-fn PaperPath.shows_paper(self, sensor: Sensor) -> Bool {
-  @covered.has(sensor) != @doubted.has(sensor)
 }
 
 fn PaperPath.take_thickness_report(edit self, covered: Sensors) {
@@ -422,7 +410,7 @@ pub fn PaperPath.begin_run_out(edit self) {
   var paper = RunOut.new(@sheets[0], @now, is_pair, wait: sweep_ticks)
 
   // A sheet that's held in the very tick that it's due for its front has missed that edge.
-  if @shows_paper(:registration) { _ = paper.arrive(:registration) }
+  if @doubts.shows_paper(:registration, @covered) { _ = paper.arrive(:registration) }
 
   (@sheets, @run_out) = ([], paper)
   (@alarms, @stopped) = ([], printer.no_sections)
@@ -443,14 +431,14 @@ fn PaperPath.watch_run_out(edit self) {
     @alarms.is_empty() and (@covered.has(:bin) or (old self).awaits_paper())
   }
 
-  is_at_feed = @shows_paper(:feed)
+  is_at_feed = @doubts.shows_paper(:feed, @covered)
   edit paper = @run_out else return
   if paper.is_awaited() and is_at_feed { paper.come() }
 
   // A landing that wasn't this paper's would have raised an alarm.
   if @covered.has(:bin) or (paper.has_waited_in_vain() and not @covered.has(:feed)) {
     for sensor in Sensor.all {
-      if @shows_paper(sensor) and not sensor.reports_landings() {
+      if @doubts.shows_paper(sensor, @covered) and not sensor.reports_landings() {
         @raise_without_hold(Alarm { sensor, symptom: :overlong })
       }
     }
@@ -565,7 +553,7 @@ pub fn PaperPath.advance(edit self, pickup: Bool) -> Controls {
 
   // A new driver can't tell which way the gate and the flipper are set, and may have found a sheet
   // in them. So it starts nothing until it knows whether its first reading was a flicker.
-  is_unsure = @sweep_left == sweep_ticks and @suspects != printer.no_sensors
+  is_unsure = @sweep_left == sweep_ticks and @doubts.may_raise_alarm()
   is_needed = (@is_sweeping() and not is_unsure) or not @sheets.is_empty() or @run_out is not none
   if @is_sweeping() { @sweep_left -= 1 }
   wanted = if is_needed { printer.all_sections } else { printer.no_sections }
