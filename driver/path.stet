@@ -6,12 +6,13 @@
 // nothing more can be delivered in order, so everything stops. But if that's just a misfeed or a
 // double feed, an unattended driver runs the paper out to the bin, and picks the sheet up again.
 
-import ../printer { Controls, Direction, Diverter, Gate, Paper, Section, Sections, Sensor, Sensors }
+import ../printer { Controls, Paper, Section, Sections, Sensor, Sensors }
 import ./counts { Counts }
 import ./flickers { Doubts, no_doubts }
 import ./queue { Side }
 import ./route { Checkpoint }
 import ./run_out { RunOut }
+import ./steering { Heading, Steering, heading_after }
 import ./timetable { ever_clash, is_on_beat }
 import ./transit { Alarm, Transit }
 
@@ -49,11 +50,7 @@ pub type PaperPath {
   // The changes in that reading that may be flickers. Only an unattended driver has any.
   doubts: Doubts = no_doubts,
   sweep_left: Size = sweep_ticks,
-  // It starts shut, so that a sheet left before it can't get out even if sensors miss it.
-  gate: Gate = :to_flipper,
-  flipper: Direction = :outward,
-  // It's left alone until paper is on its way there, since the empty run may find a sheet in it.
-  diverter: Diverter? = none,
+  steering: Steering = Steering.new(),
 }
   claim every sheet in @sheets {
     sheet.paper == @paper and sheet.picked_at < @now and is_on_beat(@paper, sheet.picked_at)
@@ -67,8 +64,10 @@ pub type PaperPath {
   claim if @run_out is not none { @is_unattended and @sheets.is_empty() }
 
   // The diverter is set for any sheet that's leaving, and only an unattended driver uses the bin.
-  claim every sheet in @sheets { not sheet.has_reached(:back_fuser) or @diverter == :to_tray }
-  claim @is_unattended or @diverter != :to_bin
+  claim every sheet in @sheets {
+    not sheet.has_reached(:back_fuser) or @steering.diverter == :to_tray
+  }
+  claim @is_unattended or @steering.diverter != :to_bin
 
   // So one landing is never put down to two sheets.
   claim every i in 1..@sheets.size { not @sheets[i].has_landed }
@@ -182,18 +181,28 @@ pub fn PaperPath.sense(edit self, covered: Sensors) -> Registered? {
   if @alarms.is_empty() { @watch_run_out() }
   if not @alarms.is_empty() { @spread_stop() }
   if @is_jammed() { @raise_doubted_pulses() }
-  if not covered.has(:fuser) { @swing_gate_if_due() }
+
+  // This comes last, so that the gate doesn't swing for a sheet that has just been held.
+  if @heading_of_unseen_paper() is some(heading) { @steering.swing_gate(heading) }
   registered
 }
 
-// The fuser sensor's edge sets the gate, but it may come 8 ticks late with the paper on time. The
-// gate is only 15 mm further and takes 10 ticks, so it doesn't wait beyond when that edge is due.
-fn PaperPath.swing_gate_if_due(edit self) {
-  if @run_out is some(paper) and paper.is_due_at(:fuser) { @gate = :to_exit }
+// Where paper is heading that's due at the fuser sensor in this very tick, but isn't shown there.
+// Its edge may still come 8 ticks late with the paper on time. The gate is only 15 mm further and
+// takes 10 ticks, so it can't wait for that.
+fn PaperPath.heading_of_unseen_paper(self) -> Heading? {
+  // Either the edge has come and has set the gate, or a swing could catch whatever is there.
+  if @covered.has(:fuser) { return none }
+
+  if @run_out is some(paper) and paper.is_due_at(:fuser) { return :bin }
   for sheet in @sheets {
-    if sheet.is_due_at(:front_fuser, @now) { @gate = :to_flipper }
-    if sheet.is_due_at(:back_fuser, @now) { @gate = :to_exit }
+    if sheet.due_checkpoint(@now) is some(checkpoint)
+        and heading_after(checkpoint) is some(heading) {
+      return heading
+    }
   }
+
+  none
 }
 
 // Takes in each sensor that has changed, apart from those that report landings.
@@ -276,25 +285,19 @@ fn PaperPath.take_leading_edge(edit self, sensor: Sensor) -> Registered? {
     }
 
     if paper.arrive(sensor) {
-      if sensor == :fuser { (@gate, @diverter) = (:to_exit, :to_bin) }
+      if sensor == :fuser { @steering.steer(:bin) }
       return none
     }
   }
 
   for index in 0..@sheets.size {
     checkpoint = @sheets[index].arrive(sensor, @now) else continue
-    match checkpoint {
-      :front_registration => return Registered { index, side: :front }
-      :back_registration => return Registered { index, side: :back }
-
-      // The sheet ahead is clear of both the gate and the flipper by now, or this one would have
-      // been booked too close to it.
-      :front_fuser => (@gate, @flipper) = (:to_flipper, :inward)
-      :back_fuser => (@gate, @diverter) = (:to_exit, :to_tray)
-      :feed | :flipper_in | :flipper_out | :loop | :exit => {}
+    if heading_after(checkpoint) is some(heading) { @steering.steer(heading) }
+    return match checkpoint {
+      :front_registration => Registered { index, side: :front }
+      :back_registration => Registered { index, side: :back }
+      else => none
     }
-
-    return none
   }
 
   if @is_unattended {
@@ -317,7 +320,7 @@ fn PaperPath.take_trailing_edge(edit self, sensor: Sensor) {
   if edit @run_out is some(paper) and paper.depart(sensor) { return }
   for index in 0..@sheets.size {
     checkpoint = @sheets[index].depart(sensor, @now) else continue
-    if checkpoint == :flipper_in { @flipper = :outward }
+    if checkpoint == :flipper_in { @steering.reverse_flipper() }
     return
   }
 
@@ -559,9 +562,9 @@ pub fn PaperPath.advance(edit self, pickup: Bool) -> Controls {
   wanted = if is_needed { printer.all_sections } else { printer.no_sections }
 
   // Nor does it move the gate once it has jammed.
-  gate = if @is_jammed() or is_unsure { none } else { @gate }
-  diverter = if @is_jammed() { none } else { @diverter }
-  Controls { running: wanted.without(@stopped), pickup, gate, flipper: @flipper, diverter }
+  gate = if @is_jammed() or is_unsure { none } else { @steering.gate }
+  diverter = if @is_jammed() { none } else { @steering.diverter }
+  Controls { running: wanted.without(@stopped), pickup, gate, flipper: @steering.flipper, diverter }
 }
 
 // The rest defines the words that the claims use.

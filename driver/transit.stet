@@ -131,9 +131,10 @@ pub fn Transit.age(self, now: Size) -> Int { (@held_at else now) - @picked_at }
 
 fn Transit.reckoned_mark(self, now: Size) -> Int { @reckoning.mark_at(@age(now)) }
 
-// Whether it's reckoned to reach this checkpoint in this very tick.
-pub fn Transit.is_due_at(self, checkpoint: Checkpoint, now: Size) -> Bool {
-  not @is_held() and @reckoned_mark(now) == checkpoint.arrival(@paper)
+// Its next checkpoint, if it's reckoned to reach that in this very tick.
+pub fn Transit.due_checkpoint(self, now: Size) -> Checkpoint? {
+  next = try Checkpoint.all.get(@reckoning.reached)
+  if not @is_held() and @reckoned_mark(now) == next.arrival(@paper) { next } else { none }
 }
 
 pub fn Transit.is_held(self) -> Bool { @held_at is not none }
