@@ -518,7 +518,7 @@ fn Driver.render(edit self) {
 fn Driver.status(self, has_paper: Bool) -> Status {
   if @path.is_jammed() { return :jammed }
   if not @path.alarms.is_empty() { return :stopping }
-  if @path.is_sweeping() or @path.run_out is not none { return :busy }
+  if @path.is_running_empty() or @path.run_out is not none { return :busy }
   if @queue.delivered == @queue.submitted { return :idle }
   if @path.sheets.is_empty() and not has_paper { :out_of_paper } else { :busy }
 }

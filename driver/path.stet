@@ -8,6 +8,7 @@
 
 import ../printer { Controls, Paper, Section, Sections, Sensor, Sensors }
 import ./counts { Counts }
+import ./empty_run { EmptyRun, empty_run_ticks }
 import ./flickers { Doubts, no_doubts }
 import ./queue { Side }
 import ./route { Checkpoint }
@@ -15,11 +16,6 @@ import ./run_out { RunOut }
 import ./steering { Heading, Steering, heading_after }
 import ./timetable { ever_clash, is_on_beat }
 import ./transit { Alarm, Transit }
-
-// A sheet can lie between two sensors unseen. So at the start, and after each jam, the rollers run
-// with nothing picked up, for long enough to bring one to the next sensor. The widest gap is the
-// one from the flipper's sensor to the loop's.
-const sweep_ticks = Sensor.flipper.offset + Sensor.loop.offset
 
 // How many pickups an unattended driver gives a sheet.
 const max_pickups = 3
@@ -49,7 +45,7 @@ pub type PaperPath {
   covered: Sensors = printer.no_sensors,
   // The changes in that reading that may be flickers. Only an unattended driver has any.
   doubts: Doubts = no_doubts,
-  sweep_left: Size = sweep_ticks,
+  empty_run: EmptyRun = EmptyRun.new(),
   steering: Steering = Steering.new(),
 }
   claim every sheet in @sheets {
@@ -135,7 +131,7 @@ pub fn PaperPath.new(paper: Paper, is_unattended: Bool, counts: Counts) -> Paper
 // Whether everything has stopped, and is waiting for the operator.
 pub fn PaperPath.is_jammed(self) -> Bool { @stopped == printer.all_sections }
 
-pub fn PaperPath.is_sweeping(self) -> Bool { @sweep_left > 0 }
+pub fn PaperPath.is_running_empty(self) -> Bool { not @empty_run.is_over() }
 
 // Takes in this tick's reading of the sensors.
 pub fn PaperPath.sense(edit self, covered: Sensors) -> Registered? {
@@ -410,7 +406,7 @@ pub fn PaperPath.begin_run_out(edit self) {
   is_pair = @alarms[0] == double_feed
   if is_pair { @counts.double_feeds += 1 } else { @counts.misfeeds += 1 }
   @failed_pickups += 1
-  var paper = RunOut.new(@sheets[0], @now, is_pair, wait: sweep_ticks)
+  var paper = RunOut.new(@sheets[0], @now, is_pair, wait: empty_run_ticks)
 
   // A sheet that's held in the very tick that it's due for its front has missed that edge.
   if @doubts.shows_paper(:registration, @covered) { _ = paper.arrive(:registration) }
@@ -531,7 +527,7 @@ pub fn PaperPath.take_delivered(edit self) -> Bool {
 pub fn PaperPath.forget_failed_pickups(edit self) { @failed_pickups = 0 }
 
 pub fn PaperPath.can_pick_up(self) -> Bool {
-  if not @alarms.is_empty() or @is_sweeping() or @run_out is not none { return false }
+  if not @alarms.is_empty() or @is_running_empty() or @run_out is not none { return false }
   newest = @sheets.last() else return true
   newest.picked_at < @now and is_on_beat(@paper, @now)
 }
@@ -556,9 +552,10 @@ pub fn PaperPath.advance(edit self, pickup: Bool) -> Controls {
 
   // A new driver can't tell which way the gate and the flipper are set, and may have found a sheet
   // in them. So it starts nothing until it knows whether its first reading was a flicker.
-  is_unsure = @sweep_left == sweep_ticks and @doubts.may_raise_alarm()
-  is_needed = (@is_sweeping() and not is_unsure) or not @sheets.is_empty() or @run_out is not none
-  if @is_sweeping() { @sweep_left -= 1 }
+  is_unsure = @empty_run.is_starting() and @doubts.may_raise_alarm()
+  is_needed =
+    (@is_running_empty() and not is_unsure) or not @sheets.is_empty() or @run_out is not none
+  @empty_run.advance()
   wanted = if is_needed { printer.all_sections } else { printer.no_sections }
 
   // Nor does it move the gate once it has jammed.

@@ -36,7 +36,7 @@ pub data Bench {
   // The printer's tick count before each pickup.
   pickup_times: List<Int> = [],
   // Whether printing has restarted with a sheet from before the last jam still in the path.
-  has_sweep_missed: Bool = false,
+  has_empty_run_missed: Bool = false,
   waits: Waits = Waits {},
 }
 
@@ -78,7 +78,7 @@ pub fn Bench.tick(edit self) -> Status {
   status = with Printer = edit @printer, Renderer = edit @renderer { @driver.tick() }
   if @printer.controls.pickup {
     @pickup_times.push(@printer.ticks - 1)
-    if @printer.sheets_in_path().any(lying => lying.is_left_behind) { @has_sweep_missed = true }
+    if @printer.sheets_in_path().any(lying => lying.is_left_behind) { @has_empty_run_missed = true }
     @waits.note_pickup(@printer, @driver.counts())
   }
 
@@ -129,7 +129,7 @@ pub fn Bench.expect_jam_at(edit self, tick: Int) -> Jam {
 
 pub fn Bench.resume(edit self) {
   with Printer = edit @printer { @driver.resume() }
-  (@has_sweep_missed, @waits.has_missed) = (false, false)
+  (@has_empty_run_missed, @waits.has_missed) = (false, false)
 }
 
 // Empties a section only when the driver refuses to resume with paper in it.

@@ -174,8 +174,8 @@ fn weather(
 fn Bench.attend(edit self, jam: Jam, is_careless: Bool, unmended: [Fault] = []) {
   expect @printer.output[..jam.delivered_sheets] == @wanted[..jam.delivered_sheets]
 
-  // A sheet that the sweep missed can take a new one's place, and no sensor could tell them apart.
-  if not @has_sweep_missed and not audit.has_binned_unseen(jam, @printer, unmended) {
+  // A sheet that the empty run missed can take a new one's place, and no sensor could tell.
+  if not @has_empty_run_missed and not audit.has_binned_unseen(jam, @printer, unmended) {
     @expect_true_list(jam)
   }
 
@@ -256,7 +256,7 @@ test "the list names every section whose sensor shows paper" (paper: Paper, seed
   }
 }
 
-// A long search found this: the sheet used to be swept into the output tray, and printed again too.
+// A long search found this: the sheet used to be run into the output tray, and printed again too.
 test "a sheet that's left behind doesn't get out past two blind sensors" {
   var bench = Bench.new(:legal, [3, 4, 1, 6])
   bench.printer.wear_out(11279)

@@ -92,7 +92,7 @@ fn leave_sheet_in_loop() -> Bench {
   bench
 }
 
-test "a sheet that the sweep can't move is found when the next one runs into it" {
+test "a sheet that the empty run can't move is found when the next one runs into it" {
   var bench = leave_sheet_in_loop()
   bench.printer.inject(:stall(:loop))
   expect bench.finish() == [] and bench.printer.pickups == 3

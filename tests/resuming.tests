@@ -125,7 +125,7 @@ test "a new driver finds a sheet that an earlier one left behind" {
   expect jam.sections_to_open() == [:loop] and jam.remove == []
 }
 
-test "the sweep lets nothing through the gate, even past blind sensors" {
+test "the empty run lets nothing through the gate, even past blind sensors" {
   var bench = jam_with_sheet_at(:a4, 2280)
   bench.resume()
   bench.printer.inject(:blind_sensor(:fuser))
