@@ -1,12 +1,10 @@
 // The sheets in the paper path, and the controls that move them. It takes in what the sensors see
 // and says what to do, but uses no port.
 //
-// An alarm holds its sheet, and stops the sections that the sheet may be in. The other sheets go on
-// until they'd meet a stopped section, and are then held in turn. Once the oldest sheet is held,
-// nothing more can be delivered in order, so everything stops. But if that's just a misfeed or a
-// double feed, an unattended driver runs the paper out to the bin, and picks the sheet up again.
+// Each tick is a call of `sense` and then one of `advance`. The parts in path/ have what `sense`
+// does with the edges in a reading, how an alarm stops the path, and how paper is run out.
 
-part path/vocabulary
+part path/edges, path/stops, path/run_outs, path/vocabulary
 
 import ../printer { Controls, Paper, Section, Sections, Sensor, Sensors }
 import ./counts { Counts }
@@ -18,14 +16,6 @@ import ./run_out { RunOut }
 import ./steering { Heading, Steering, heading_after }
 import ./timetable { ever_clash, is_on_beat }
 import ./transit { Alarm, Transit }
-
-// How many pickups an unattended driver gives a sheet.
-const max_pickups = 3
-
-const misfeed = Alarm { sensor: :feed, symptom: :late }
-const double_feed = Alarm { sensor: :thickness, symptom: :double_feed }
-
-fn unexpected(sensor: Sensor) -> Alarm { Alarm { sensor, symptom: :unexpected } }
 
 // The sheet at this index is ready for this side's image.
 pub data Registered { index: Size, side: Side }
@@ -185,326 +175,6 @@ pub fn PaperPath.sense(edit self, covered: Sensors) -> Registered? {
   registered
 }
 
-// Where paper is heading that's due at the fuser sensor in this very tick, but isn't shown there.
-// Its edge may still come 8 ticks late with the paper on time. The gate is only 15 mm further and
-// takes 10 ticks, so it can't wait for that.
-fn PaperPath.heading_of_unseen_paper(self) -> Heading? {
-  // Either the edge has come and has set the gate, or a swing could catch whatever is there.
-  if @covered.has(:fuser) { return none }
-
-  if @run_out is some(paper) and paper.is_due_at(:fuser) { return :bin }
-  for sheet in @sheets {
-    if sheet.due_checkpoint(@now) is some(checkpoint)
-        and heading_after(checkpoint) is some(heading) {
-      return heading
-    }
-  }
-
-  none
-}
-
-// Takes in each sensor that has changed, apart from those that report landings.
-fn PaperPath.take_edges(edit self, covered: Sensors) -> Registered? {
-  spec is_too_thick = (old self).is_new_thickness_report(covered)
-  claim @awaits_paper() == (old self).awaits_paper()
-  claim @has_held_for_cause_since(old self) and @has_landings_of(old self)
-  claim if result is some(registered) { registered.index < @sheets.size }
-  claim @follows(old self, covered) and @covered == covered
-  claim @has_registered_only(old self, result)
-  claim if is_too_thick { @keeps_feed_from_engine(result) }
-
-  doubts = replace(edit @doubts, no_doubts)
-  var registered: Registered? = none
-  for at, sensor in Sensor.all {
-    // At most one face has reached the engine, and that was at the registration sensor's turn.
-    invariant @has_registered_only(old self, registered)
-    invariant registered is none or at > Int(Sensor.registration)
-
-    // Each edge is judged against the last reading, which isn't replaced until the end.
-    invariant @follows(old self, covered) and @covered == old @covered
-    invariant if is_too_thick and at > Int(Sensor.thickness) { @keeps_feed_from_engine(registered) }
-
-    if sensor.reports_landings() { continue }
-    has_changed = covered.has(sensor) != @covered.has(sensor)
-    if sensor == :thickness {
-      if has_changed and covered.has(sensor) { @take_thickness_report(covered) }
-    } else if doubts.verdict(sensor, @covered, covered) is some(verdict) {
-      match verdict {
-        :flicker => @counts.flickers[Int(sensor)] += 1
-        :unexpected_pulse => @raise_without_hold(unexpected(sensor))
-        :short_pulse => @hold_for_short_pulse(sensor)
-        :harmless => {}
-      }
-    } else if not has_changed {
-      continue
-    } else if @stopped.has(sensor.section) {
-      if @is_unattended { @doubts.add(sensor, is_alarm_if_it_lasts: false) }
-    } else if not covered.has(sensor) {
-      @take_trailing_edge(sensor)
-    } else if @take_leading_edge(sensor) is some(sheet) {
-      registered = sheet
-    }
-  }
-
-  @covered = covered
-  registered
-}
-
-fn PaperPath.hold_overdue_sheets(edit self) {
-  claim @has_held_for_cause_since(old self) and @has_only_held_since(old self)
-  claim every sheet in @sheets { sheet.overdue(@now) is none }
-
-  for index in 0..@sheets.size {
-    invariant @has_held_for_cause_since(old self) and @has_only_held_since(old self)
-
-    // A sheet that raises an alarm is held, and so is no longer overdue.
-    invariant every i in 0..index { @sheets[i].overdue(@now) is none }
-
-    if @sheets[index].overdue(@now) is some(alarm) { @raise_and_hold(alarm, index) }
-  }
-}
-
-fn PaperPath.take_leading_edge(edit self, sensor: Sensor) -> Registered? {
-  claim @has_held_for_cause_since(old self)
-  claim if result is some(registered) { registered.index < @sheets.size }
-  claim @has_registered_only(old self, result) and (result is none or sensor == :registration)
-  claim @has_landings_of(old self)
-  claim if result is some(registered) { not old @sheets[registered.index].is_held() }
-  claim sensor == :feed or @has_no_more_at_feed_than(old self)
-  claim every covered: Sensors {
-    if covered.has(sensor) and not @covered.has(sensor) { @follows(old self, covered) }
-  }
-
-  if edit @run_out is some(paper) {
-    // If it's no flicker, `watch_run_out` takes it for the paper on the next tick.
-    if paper.is_awaited() and sensor == :feed {
-      @doubts.add(sensor, is_alarm_if_it_lasts: false)
-      return none
-    }
-
-    if paper.arrive(sensor) {
-      if sensor == :fuser { @steering.steer(:bin) }
-      return none
-    }
-  }
-
-  for index in 0..@sheets.size {
-    checkpoint = @sheets[index].arrive(sensor, @now) else continue
-    if heading_after(checkpoint) is some(heading) { @steering.steer(heading) }
-    return match checkpoint {
-      :front_registration => Registered { index, side: :front }
-      :back_registration => Registered { index, side: :back }
-      else => none
-    }
-  }
-
-  if @is_unattended {
-    @doubts.add(sensor, is_alarm_if_it_lasts: true)
-  } else {
-    @raise_without_hold(unexpected(sensor))
-  }
-
-  none
-}
-
-fn PaperPath.take_trailing_edge(edit self, sensor: Sensor) {
-  claim @has_held_for_cause_since(old self)
-  claim @has_registered_only(old self, none)
-  claim @has_landings_of(old self) and @has_no_more_at_feed_than(old self)
-  claim every covered: Sensors {
-    if @covered.has(sensor) and not covered.has(sensor) { @follows(old self, covered) }
-  }
-
-  if edit @run_out is some(paper) and paper.depart(sensor) { return }
-  for index in 0..@sheets.size {
-    checkpoint = @sheets[index].depart(sensor, @now) else continue
-    if checkpoint == :flipper_in { @steering.reverse_flipper() }
-    return
-  }
-
-  if @is_unattended {
-    @doubts.add(sensor, is_alarm_if_it_lasts: true)
-  } else {
-    @hold_for_short_pulse(sensor)
-  }
-}
-
-// The sensor has been uncovered too soon for the paper that's over it.
-fn PaperPath.hold_for_short_pulse(edit self, sensor: Sensor) {
-  claim @has_held_for_cause_since(old self) and @has_only_held_since(old self)
-
-  short = Alarm { sensor, symptom: :short }
-  if @run_out is some(paper) and paper.is_over(sensor) { @raise_without_hold(short) }
-  for index in 0..@sheets.size {
-    invariant @has_held_for_cause_since(old self) and @has_only_held_since(old self)
-
-    if @sheets[index].is_over(sensor) { @raise_and_hold(short, index) }
-  }
-}
-
-// Once everything has stopped, the list may be read at once, and has to name wherever paper shows.
-fn PaperPath.raise_doubted_pulses(edit self) {
-  require @is_jammed()
-  claim identical(self, PaperPath { ..old self, alarms: @alarms })
-
-  for sensor in Sensor.all {
-    if @doubts.may_be_unexpected(sensor, @covered) { @raise_without_hold(unexpected(sensor)) }
-  }
-}
-
-fn PaperPath.take_thickness_report(edit self, covered: Sensors) {
-  claim @has_held_for_cause_since(old self) and @has_only_held_since(old self)
-  claim @keeps_feed_from_engine(none)
-
-  if edit @run_out is some(paper) {
-    if paper.is_over(:feed) or (paper.is_awaited() and covered.has(:feed)) {
-      paper.take_as_pair()
-      return
-    }
-  }
-
-  for index in 0..@sheets.size {
-    invariant @has_held_for_cause_since(old self) and @has_only_held_since(old self)
-    invariant every i in 0..index { @sheets[i].is_held() or not @sheets[i].is_at_feed() }
-
-    if @sheets[index].is_over(:feed) and not @sheets[index].is_held() {
-      @raise_and_hold(double_feed, index)
-    }
-  }
-
-  // Any sheet that's there has stopped the feed by now.
-  if not @stopped.has(:feed) { @raise_without_hold(unexpected(:thickness)) }
-}
-
-// Sheets leave in order, so only the oldest can have landed.
-fn PaperPath.take_landing(edit self) {
-  if not @sheets.is_empty() and @sheets[0].land(@now) { return }
-
-  // This counts even if the exit has stopped, since the paper is in the tray all the same.
-  @raise_without_hold(unexpected(:tray))
-}
-
-// The only paper that's meant for the bin is what's being run out.
-fn PaperPath.take_bin_landing(edit self) {
-  if @alarms.is_empty() and @run_out is some(paper) and paper.may_have_left() { return }
-  @raise_without_hold(unexpected(:bin))
-}
-
-// Whether the only trouble is a misfeed or a double feed, and every sheet ahead of it is confirmed.
-pub fn PaperPath.can_run_out(self) -> Bool {
-  @is_unattended
-    and @alarms.size == 1
-    and (@alarms[0] == misfeed or @alarms[0] == double_feed)
-    and @sheets.size == 1
-    and @sheets[0].is_held()
-    and @failed_pickups < max_pickups - 1
-}
-
-// Gives up on the sheet's pickup, and starts the rollers again.
-pub fn PaperPath.begin_run_out(edit self) {
-  require @can_run_out()
-  claim @run_out is not none and @alarms.is_empty()
-
-  is_pair = @alarms[0] == double_feed
-  if is_pair { @counts.double_feeds += 1 } else { @counts.misfeeds += 1 }
-  @failed_pickups += 1
-  var paper = RunOut.new(@sheets[0], @now, is_pair, wait: empty_run_ticks)
-
-  // A sheet that's held in the very tick that it's due for its front has missed that edge.
-  if @doubts.shows_paper(:registration, @covered) { _ = paper.arrive(:registration) }
-
-  (@sheets, @run_out) = ([], paper)
-  (@alarms, @stopped) = ([], printer.no_sections)
-}
-
-// Ends any run-out that's done, and raises the alarm if it's overdue.
-fn PaperPath.watch_run_out(edit self) {
-  proved require @alarms.is_empty()
-  claim identical(self, PaperPath {
-    ..old self,
-    run_out: @run_out,
-    alarms: @alarms,
-    stopped: @stopped,
-  })
-
-  claim old @run_out is not none or identical(self, old self)
-  claim if old @run_out is not none and @run_out is none {
-    @alarms.is_empty() and (@covered.has(:bin) or (old self).awaits_paper())
-  }
-
-  is_at_feed = @doubts.shows_paper(:feed, @covered)
-  edit paper = @run_out else return
-  if paper.is_awaited() and is_at_feed { paper.come() }
-
-  // A landing that wasn't this paper's would have raised an alarm.
-  if @covered.has(:bin) or (paper.has_waited_in_vain() and not @covered.has(:feed)) {
-    for sensor in Sensor.all {
-      if @doubts.shows_paper(sensor, @covered) and not sensor.reports_landings() {
-        @raise_without_hold(Alarm { sensor, symptom: :overlong })
-      }
-    }
-
-    if @alarms.is_empty() { @run_out = none }
-  } else if paper.overdue() is some(alarm) {
-    @raise_without_hold(alarm)
-  }
-}
-
-// Stops the alarm's own section. Any sheet that needs that section is held later, in `spread_stop`,
-// once the other sensors have been looked at too.
-fn PaperPath.raise_without_hold(edit self, alarm: Alarm) {
-  @alarms.push_unique(alarm)
-  @stopped.add(alarm.sensor.section)
-}
-
-// Stops the alarm's own section, and holds the sheet that it's about.
-fn PaperPath.raise_and_hold(edit self, alarm: Alarm, index: Size) {
-  require index < @sheets.size
-  claim @has_only_held_since(old self) and @sheets[index].is_held()
-  claim @alarms == old @alarms + [alarm]
-  claim every i, sheet in @sheets { i == index or sheet == old @sheets[i] }
-
-  @alarms.push(alarm)
-  @stopped.add(alarm.sensor.section)
-  @hold(index)
-}
-
-// Gives up on a sheet, and stops every section that it may be in.
-fn PaperPath.hold(edit self, index: Size) {
-  require index < @sheets.size
-  proved require not @alarms.is_empty()
-  claim @has_only_held_since(old self) and @sheets[index].is_held()
-
-  @sheets[index].hold(@now)
-  @stopped = @stopped.union(@sheets[index].possible_sections(@now))
-}
-
-// Each sheet that's held stops more sections, which may hold more sheets.
-fn PaperPath.spread_stop(edit self) {
-  proved require not @alarms.is_empty()
-  claim @has_only_held_since(old self) and @is_settled()
-  claim every alarm in @alarms { alarm.symptom != :unexpected or @is_jammed() }
-  claim @run_out is none or @is_jammed()
-
-  loop {
-    decreases @sheets.count(sheet => not sheet.is_held())
-
-    // There's no telling where the rest of some unexpected paper lies, or whose it is.
-    if @alarms.any(alarm => alarm.symptom == :unexpected) { @stopped = printer.all_sections }
-    if @run_out is not none { @stopped = printer.all_sections }
-    if @sheets.first() is some(oldest) and oldest.is_held() and not @can_run_out() {
-      @stopped = printer.all_sections
-    }
-
-    index = @sheets.find_where(sheet => @is_blocked(sheet)) else return
-    @hold(index)
-  }
-}
-
-fn PaperPath.is_blocked(self, sheet: Transit) -> Bool {
-  not sheet.is_held() and sheet.needed_sections(@now).overlaps(@stopped)
-}
-
 // Forgets the oldest sheet if it's now in the output tray, and says whether it was.
 pub fn PaperPath.take_delivered(edit self) -> Bool {
   claim result == (old @sheets.size > 0 and old @sheets[0].is_delivered(@now))
@@ -524,9 +194,6 @@ pub fn PaperPath.take_delivered(edit self) -> Bool {
   @failed_pickups = 0
   true
 }
-
-// Another sheet has taken the place of the first unconfirmed one, and gets pickups of its own.
-pub fn PaperPath.forget_failed_pickups(edit self) { @failed_pickups = 0 }
 
 pub fn PaperPath.can_pick_up(self) -> Bool {
   if not @alarms.is_empty() or @is_running_empty() or @run_out is not none { return false }
