@@ -10,18 +10,10 @@ import ./driver/images { Face, Images }
 import ./driver/jam
 import ./driver/path { PaperPath }
 import ./driver/queue { Queue }
-import ./driver/transit
+import ./driver/transit { Transit }
 import ./printer { Controls, Paper, Printer, Section, Sensor }
-import ./driver/route
-
-pub type Leg = route.Leg
-
-pub type Checkpoint = route.Checkpoint
-
-pub type Transit = transit.Transit
 
 pub type Side = queue.Side
-
 pub type DocumentId = queue.DocumentId
 pub type Page = queue.Page
 pub type Sheet = queue.Sheet
@@ -151,6 +143,13 @@ claim never uses Images.render except [Driver.render]
 // The serial number of the sheet that's picked up next. The path has those from `delivered` to it.
 fn Driver.next_sheet(self) -> Int { @queue.delivered + @path.sheets.size }
 
+// The sheets before this one are confirmed, are in the path, or have paper being run out or waited
+// for in their place. A confirmed one counts, or part of a document would be left in the output
+// tray.
+fn Driver.first_cancellable_sheet(self) -> Int {
+  if @path.run_out is none { @next_sheet() } else { @next_sheet() + 1 }
+}
+
 // The sheet with this serial number, if it's in the path and held.
 spec fn Driver.held_sheet(self, serial: Int) -> Transit? {
   sheet = try @path.sheets.get(serial - @queue.delivered)
@@ -234,9 +233,7 @@ pub fn Driver.cancel(edit self, document: Int) fails CannotCancel {
 
   if not (0 <= document < @queue.documents) { fail :unknown }
   sheets = @queue.span(document) else fail :too_late
-
-  // A confirmed sheet counts too, or part of a document would be left in the output tray.
-  if sheets.first < @next_sheet() + Int(@path.run_out is not none) { fail :too_late }
+  if sheets.first < @first_cancellable_sheet() { fail :too_late }
 
   if sheets.first == @queue.delivered { @path.forget_failed_pickups() }
   @queue.cancel(document)
@@ -400,9 +397,11 @@ fn Driver.begin_run_out(edit self) {
 fn Driver.sense_and_print(edit self) {
   // The engine gets the image that's held for the face that has just reached it.
   claim before Printer.print(image) {
-    any PaperPath.sense(_, _) returned some(sheet) {
-      (old self).images.image(Face { serial: old @queue.delivered + sheet.index, side: sheet.side })
-        == image
+    any PaperPath.sense(_, _) returned some(registered) {
+      (old self).images.image(Face {
+        serial: old @queue.delivered + registered.index,
+        side: registered.side,
+      }) == image
     }
   }
 
@@ -433,8 +432,8 @@ fn Driver.sense_and_print(edit self) {
     if (old self).path.is_new_thickness_report(covered) { @path.holds_feed() }
   }
 
-  sheet = @path.sense(Printer.covered()) else return
-  face = Face { serial: @queue.delivered + sheet.index, side: sheet.side }
+  registered = @path.sense(Printer.covered()) else return
+  face = Face { serial: @queue.delivered + registered.index, side: registered.side }
   if @queue.sheet(face.serial).page(face.side) is not none {
     @images.spend(face, image => Printer.print(image))
   }
@@ -460,6 +459,8 @@ fn Driver.confirm_delivery(edit self) {
   if @path.take_delivered() { @queue.confirm_delivery() }
 }
 
+// This exists for its claims. They say what the path's step means for the queue and the images, so
+// that the proof of `tick`, which is the slowest, can take that as given.
 fn Driver.advance(edit self, pickup: Bool) -> Controls {
   require not pickup or (@images.is_ready(@next_sheet()) and @path.can_pick_up())
   claim every face: Face { @owes(face) == (old self).owes(face) }

@@ -20,7 +20,7 @@ pub data Removal {
 }
 
 // Whether this line agrees with all that the sensors have shown of a sheet.
-pub spec fn Removal.describes(self, transit: Transit, now: Int, has_binned: Bool) -> Bool {
+spec fn Removal.describes(self, transit: Transit, now: Int, has_binned: Bool) -> Bool {
   opaque
 
   sides = [Side.front, Side.back].filter(side => transit.has_registered(side))
