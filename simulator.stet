@@ -5,16 +5,16 @@
 
 pub module
 
+part simulator/excuses
+
 import random
 import ./paperpath { Jam }
-import ./printer { Controls, Diverter, Gate, Paper, Printer, Section, Sections, Sensor, Sensors }
+import ./printer {
+  Controls, Direction, Diverter, Gate, Paper, Printer, Section, Sections, Sensor, Sensors,
+}
 
 // An image lands on a sheet whose leading edge is this close to the registration sensor.
 const print_reach = 16
-
-// A driver has to keep a sheet from harm until it's this far from where the sensors last put it.
-// That's the 8 mm that raise no alarm, and 2 mm that an uneven cut can hide.
-const unseen_slip = 10
 
 // What's on a sheet. The front is the face that was up in the paper tray.
 pub data Printed { front: List<u8>? = none, back: List<u8>? = none }
@@ -64,6 +64,7 @@ type Sheet {
   printed: Printed = Printed {},
   // It's some for two sheets that were fed as one.
   overhang: Overhang? = none,
+  // It has stalled or been wrecked, and never moves again.
   is_stuck: Bool = false,
   // It was still in the path after a jam was cleared.
   is_left_behind: Bool = false,
@@ -235,9 +236,7 @@ pub Simulator is Printer {
       return
     }
 
-    is_misled =
-      @faults.any(fault => fault is :blocked_sensor(:registration) | :flicker(:registration))
-    if not is_misled { @mistakes.push(:wasted_image) }
+    if not @excuses_wasted_image() { @mistakes.push(:wasted_image) }
   }
 
   fn drive(edit self, controls: Controls) {
@@ -253,16 +252,22 @@ pub Simulator is Printer {
     @swing_gate()
     @swing_diverter()
     if controls.pickup { @pick_up() }
-    for index in 0..@path.size { @move(index) }
+    for index in 0..@path.size {
+      has_moved = @move(index)
+      @note_if_astray(index, has_moved)
+    }
+
     for index in 0..@path.size { @look_for_harm(index) }
     if @path.find_where(has_left) is some(index) { @stack(@path.remove(index)) }
   }
 }
 
+fn Simulator.is_blind(self, sensor: Sensor) -> Bool { @faults.has(:blind_sensor(sensor)) }
+
 fn Simulator.misread(self, covered: Sensors) -> Sensors {
   var read = printer.no_sensors
   for sensor in Sensor.all {
-    if @faults.has(:blind_sensor(sensor)) { continue }
+    if @is_blind(sensor) { continue }
     is_flickering = @faults.has(:flicker(sensor))
     if @faults.has(:blocked_sensor(sensor)) or covered.has(sensor) != is_flickering {
       read.add(sensor)
@@ -328,7 +333,7 @@ fn Simulator.pick_up(edit self) {
   if fault is some(:double_feed(overhang)) and @paper_left > 0 {
     @paper_left -= 1
     sheet.length += overhang
-    (sheet.overhang, sheet.is_astray) = (overhang, overhang > unseen_slip)
+    sheet.overhang = overhang
   }
 
   @path.push(sheet)
@@ -339,61 +344,57 @@ fn Simulator.keeps_grip(edit self, index: Size) -> Bool {
   section = @path[index].section
   fault = @strike(fault => fault is :stall(place) | :slip(place, _) and place == section)
   edit sheet = @path[index]
-  if fault is some(:stall(_)) { (sheet.is_stuck, sheet.is_astray) = (true, true) }
+  if fault is some(:stall(_)) { sheet.is_stuck = true }
   if fault is some(:slip(_, distance)) { sheet.slip_left += distance }
   if sheet.slip_interval is some(interval) and @ticks % interval == 0 { sheet.slip_left += 1 }
   if sheet.slip_left == 0 { return not sheet.is_stuck }
   sheet.slip_left -= 1
   sheet.lag += 1
-  if sheet.lag + (sheet.overhang else 0) > unseen_slip { sheet.is_astray = true }
   false
 }
 
-fn Simulator.move(edit self, index: Size) {
+// Moves the sheet 1 mm if its rollers can, and says whether they did.
+fn Simulator.move(edit self, index: Size) -> Bool {
   gripped_by = @path[index].sections()
-  if @path[index].is_stuck or not gripped_by.overlaps(@controls.running) { return }
-  if not @keeps_grip(index) { return }
-  edit sheet = @path[index]
+  if @path[index].is_stuck or not gripped_by.overlaps(@controls.running) { return false }
+  if not @keeps_grip(index) { return false }
 
-  // A sheet that's wholly in the flipper turns around when the rollers do.
-  if sheet.section == :flipper and sheet.behind() is none and @controls.flipper == :outward {
-    sheet.section = :loop
-    sheet.came_from = :flipper
-    sheet.nose = sheet.length - sheet.nose
-    sheet.is_flipped = not sheet.is_flipped
-  }
-
-  is_against_flipper = match @controls.flipper {
-    :inward => sheet.behind() == :flipper
-    :outward => sheet.section == :flipper
-  }
-
-  if is_against_flipper or gripped_by.without(@controls.running) != printer.no_sections {
+  if @controls.flipper == :outward { @path[index].turn_if_in_flipper() }
+  is_held_back = gripped_by.without(@controls.running) != printer.no_sections
+  if is_held_back or @path[index].is_against_flipper(@controls.flipper) {
     @wreck(index, :tear)
-    return
+    return false
   }
 
-  sheet.nose += 1
-  if sheet.nose > sheet.section.length and section_after(sheet.section, @gate) is some(next) {
-    is_gate_wrong = @controls.gate is some(wanted) and @gate != wanted
-    if sheet.section == :engine and is_gate_wrong { sheet.is_astray = true }
-    sheet.came_from = sheet.section
-    sheet.section = next
-    sheet.nose = 1
+  @path[index].advance(@gate, @diverter)
+  true
+}
+
+// A sheet that's wholly in the flipper turns around when the rollers do.
+fn Sheet.turn_if_in_flipper(edit self) {
+  if @section != :flipper or @behind() is not none { return }
+  (@section, @came_from) = (:loop, :flipper)
+  @nose = @length - @nose
+  @is_flipped = not @is_flipped
+}
+
+fn Sheet.is_against_flipper(self, direction: Direction) -> Bool {
+  match direction {
+    :inward => @behind() == :flipper
+    :outward => @section == :flipper
+  }
+}
+
+// Moves it 1 mm, and the way that the gate or the diverter is set if it has come to one.
+fn Sheet.advance(edit self, gate: Gate, diverter: Diverter) {
+  @nose += 1
+  if @nose > @section.length and section_after(@section, gate) is some(next) {
+    @came_from = @section
+    (@section, @nose) = (next, 1)
   }
 
-  if sheet.sent is none and sheet.is_in_diverter() { sheet.sent = @diverter }
-  sheet.note_sensors()
-  if sheet.is_left_behind {
-    is_missed = sheet.sensors.list().any(sensor => @faults.has(:blind_sensor(sensor)))
-    if is_missed { sheet.is_astray = true }
-  }
-
-  // To an unattended driver, that's a misfeed with no paper.
-  if sheet.came_from == :feed and sheet.nose == Sensor.registration.offset {
-    is_unseen = @faults.has(:blind_sensor(:feed)) and @faults.has(:blind_sensor(:registration))
-    if is_unseen { sheet.is_astray = true }
-  }
+  if @sent is none and @is_in_diverter() { @sent = diverter }
+  @note_sensors()
 }
 
 table section_after(section: Section, gate: Gate) -> Section? {
@@ -413,8 +414,7 @@ fn Simulator.look_for_harm(edit self, index: Size) {
   } else if sheet.section == :flipper and sheet.nose > Section.flipper.length {
     @wreck(index, :collision)
   } else if @obstacle(index) is some(other) {
-    if @path[other].is_astray { @path[index].is_astray = true }
-    @wreck(index, :collision)
+    @wreck(index, :collision, ran_into: other)
   }
 }
 
@@ -436,8 +436,7 @@ fn Simulator.obstacle(self, index: Size) -> Size? {
   none
 }
 
-fn Simulator.wreck(edit self, index: Size, mistake: Mistake) {
-  edit sheet = @path[index]
-  if not sheet.is_astray { @mistakes.push(mistake) }
-  (sheet.is_stuck, sheet.is_astray) = (true, true)
+fn Simulator.wreck(edit self, index: Size, mistake: Mistake, ran_into: Size? = none) {
+  if not @excuses_harm(index, ran_into) { @mistakes.push(mistake) }
+  @path[index].is_stuck = true
 }
