@@ -19,6 +19,14 @@ const print_reach = 16
 // What's on a sheet. The front is the face that was up in the paper tray.
 pub data Printed { front: List<u8>? = none, back: List<u8>? = none }
 
+// Where paper can land, and the sensor that reports it there.
+pub table Pile | sensor: Sensor {
+  output       | :tray
+  bin          | :bin
+}
+
+const pile_count = Pile.all.size
+
 // How far the second sheet of a double feed sticks out behind the first.
 pub type Overhang = Int where 0 <= it <= 90
 
@@ -129,22 +137,19 @@ fn Sheet.note_sensors(edit self) {
 pub type Simulator {
   paper: Paper,
   pub readonly paper_left: Size,
-  // The output tray, from the bottom up.
+  // What's in each pile, from the bottom up. Neither ever fills. Callers read these two by name,
+  // and the code here goes through `sheets_in`.
   pub readonly output: List<Printed> = [],
-  // The reject bin, from the bottom up. It never fills.
   pub readonly bin: List<Printed> = [],
   pub readonly mistakes: List<Mistake> = [],
   pub readonly controls: Controls = Controls {},
   pub readonly ticks: Size = 0,
   // How often the pickup roller has turned, whether or not it took a sheet.
   pub readonly pickups: Size = 0,
-  // Which pickup brought in each sheet of `output`.
-  output_pickups: List<Size> = [],
-  // Whether paper landed there in the last tick.
-  has_landing: Bool = false,
-  // The same two, for the bin.
-  pub readonly bin_pickups: List<Size> = [],
-  has_bin_landing: Bool = false,
+  // Which pickup brought in each sheet of each pile, in the order of `Pile.all`.
+  pile_pickups: [List<Size>; pile_count] = [[], []],
+  // The pile that paper landed on in the last tick.
+  landing: Pile? = none,
   // The pickup of the latest paper that the driver met with a jam as it landed, or meant for the
   // bin. It can't have been confirmed, so this is how the operator, who can't read the images,
   // knows stray paper.
@@ -182,6 +187,16 @@ pub fn Simulator.sheets_in_path(self) -> List<Lying> {
   })
 }
 
+// Which pickup brought in each of a pile's sheets, from the bottom up.
+pub fn Simulator.pickups_in(self, pile: Pile) -> [Size] { @pile_pickups[Int(pile)] }
+
+fn Simulator.sheets_in(self, pile: Pile) -> edit List<Printed> {
+  match pile {
+    :output => @output
+    :bin => @bin
+  }
+}
+
 // Takes out every sheet that's even partly in this section.
 pub fn Simulator.empty_section(edit self, section: Section) {
   @path.retain(sheet => not sheet.sections().has(section))
@@ -190,7 +205,7 @@ pub fn Simulator.empty_section(edit self, section: Section) {
 // Takes off whatever lies on top of this many sheets in the output tray.
 pub fn Simulator.trim_output(edit self, sheets: Size) {
   @output.truncate(sheets)
-  @output_pickups.truncate(sheets)
+  @pile_pickups[Int(Pile.output)].truncate(sheets)
 }
 
 // Does what the driver's list asks of an operator, and no more, and repairs the faults.
@@ -208,7 +223,7 @@ pub fn Simulator.clear_jam(edit self, jam: Jam) {
 
 // Takes this pickup's paper out of the output tray, if it's on top.
 fn Simulator.take_off_top(edit self, pickup: Int) {
-  while @output_pickups.last() == pickup { @trim_output(@output.size - 1) }
+  while @pickups_in(:output).last() == pickup { @trim_output(@output.size - 1) }
 }
 
 pub Simulator is Printer {
@@ -219,8 +234,7 @@ pub Simulator is Printer {
       if sheet.is_seen_double() { covered.add(:thickness) }
     }
 
-    if @has_landing { covered.add(:tray) }
-    if @has_bin_landing { covered.add(:bin) }
+    if @landing is some(pile) { covered.add(pile.sensor) }
     if @faults.is_empty() { covered } else { @misread(covered) }
   }
 
@@ -245,8 +259,8 @@ pub Simulator is Printer {
 
     // A driver that has only run out of work stops the rollers too, but still sets the gate.
     is_jammed = controls.running == printer.no_sections and controls.gate is none
-    if @has_landing and is_jammed { @stray_pickup = @output_pickups.last() }
-    (@has_landing, @has_bin_landing) = (false, false)
+    if @landing == :output and is_jammed { @stray_pickup = @pickups_in(:output).last() }
+    @landing = none
 
     @faults.retain(fault => fault is not :flicker(_))
     @swing_gate()
@@ -278,16 +292,11 @@ fn Simulator.misread(self, covered: Sensors) -> Sensors {
 }
 
 fn Simulator.stack(edit self, take sheet: Sheet) {
-  if sheet.sent == :to_bin {
-    @bin.append(sheet.landed())
-    @bin_pickups.grow_to(@bin.size, sheet.pickup)
-    @has_bin_landing = true
-  } else {
-    @output.append(sheet.landed())
-    @output_pickups.grow_to(@output.size, sheet.pickup)
-    @has_landing = true
-    if @controls.diverter == :to_bin { @stray_pickup = sheet.pickup }
-  }
+  pile: Pile = if sheet.sent == :to_bin { :bin } else { :output }
+  @sheets_in(pile).append(sheet.landed())
+  @pile_pickups[Int(pile)].grow_to(@sheets_in(pile).size, sheet.pickup)
+  @landing = pile
+  if pile == :output and @controls.diverter == :to_bin { @stray_pickup = sheet.pickup }
 }
 
 // Uses up the first waiting fault of this kind.

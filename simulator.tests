@@ -282,7 +282,9 @@ test "the diverter sends paper to the bin, whose sensor reports it for one tick"
 
   // It stays as it is when the controls don't set it.
   simulator.feed(outward, 1047)
-  expect simulator.bin_pickups == [0, 0, 1] and simulator.output == [] and simulator.mistakes == []
+  expect simulator.pickups_in(:bin) == [0, 0, 1]
+    and simulator.output == []
+    and simulator.mistakes == []
 }
 
 // The sheets in the bin and the mistakes, if the diverter is set once a sheet has moved this far.

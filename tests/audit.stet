@@ -55,7 +55,7 @@ pub fn would_fake_bin_landing(
 pub fn has_binned_unseen(jam: Jam, machine: Simulator, unmended: [Fault]) -> Bool {
   unmended.has(:stuck_diverter)
     and unmended.has(:blind_sensor(:bin))
-    and machine.bin_pickups.last() is some(pickup)
+    and machine.pickups_in(:bin).last() is some(pickup)
     and pickup == machine.pickups - jam.remove.size
 }
 
@@ -114,7 +114,8 @@ pub fn falsehoods(jam: Jam, machine: Simulator, wanted: [Printed]) -> List<False
     } else if line < extra.size {
       if labels(extra[line]) != pages { found.push(:wrong_pages(line)) }
       if not listed.may_be_in_output_tray { found.push(:wrong_place(line)) }
-    } else if machine.bin_pickups.find_where(pickup => pickup == first_pickup + line) is some(at) {
+    } else if machine.pickups_in(:bin).find_where(pickup => pickup == first_pickup + line)
+        is some(at) {
       if labels(machine.bin[at]) != pages { found.push(:wrong_pages(line)) }
       if not listed.may_be_in_bin { found.push(:wrong_place(line)) }
     } else if not pages.is_empty() {
