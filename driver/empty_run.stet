@@ -15,6 +15,4 @@ pub fn EmptyRun.is_starting(self) -> Bool { @ticks_done == 0 }
 
 pub fn EmptyRun.is_over(self) -> Bool { @ticks_done >= empty_run_ticks }
 
-pub fn EmptyRun.advance(edit self) {
-  if not @is_over() { @ticks_done += 1 }
-}
+pub fn EmptyRun.advance(edit self) { @ticks_done += 1 }

@@ -167,8 +167,10 @@ pub fn PaperPath.sense(edit self, covered: Sensors) -> Registered? {
   registered = if is_quiet { none } else { @take_edges(covered) }
   @hold_overdue_sheets()
   if @alarms.is_empty() { @watch_run_out() }
-  if not @alarms.is_empty() { @spread_stop() }
-  if @is_jammed() { @raise_doubted_pulses() }
+  if not @alarms.is_empty() {
+    @spread_stop()
+    if @is_jammed() { @raise_doubted_pulses() }
+  }
 
   // This comes last, so that the gate doesn't swing for a sheet that has just been held.
   if @heading_of_unseen_paper() is some(heading) { @steering.swing_gate(heading) }
@@ -219,12 +221,15 @@ pub fn PaperPath.advance(edit self, pickup: Bool) -> Controls {
   @now += 1
   if @alarms.is_empty() and edit @run_out is some(paper) { paper.advance() }
 
-  // A new driver can't tell which way the gate and the flipper are set, and may have found a sheet
-  // in them. So it starts nothing until it knows whether its first reading was a flicker.
-  is_unsure = @empty_run.is_starting() and @doubts.may_raise_alarm()
-  is_needed =
-    (@is_running_empty() and not is_unsure) or not @sheets.is_empty() or @run_out is not none
-  @empty_run.advance()
+  var is_needed = not @sheets.is_empty() or @run_out is not none, is_unsure = false
+  if @is_running_empty() {
+    // A new driver can't tell which way the gate and the flipper are set, and may have found a
+    // sheet in them. So it starts nothing until it knows whether its first reading was a flicker.
+    is_unsure = @empty_run.is_starting() and @doubts.may_raise_alarm()
+    if not is_unsure { is_needed = true }
+    @empty_run.advance()
+  }
+
   wanted = if is_needed { printer.all_sections } else { printer.no_sections }
 
   // Nor does it move the gate once it has jammed.

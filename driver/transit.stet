@@ -57,6 +57,8 @@ pub fn Transit.has_cleared(self, checkpoint: Checkpoint) -> Bool {
   Int(checkpoint) < @reckoning.cleared
 }
 
+pub fn Transit.next_checkpoint(self) -> Checkpoint? { Checkpoint.all.get(@reckoning.reached) }
+
 pub fn Transit.is_over(self, sensor: Sensor) -> Bool {
   under_it = Checkpoint.all[@reckoning.cleared..@reckoning.reached]
   under_it.any(checkpoint => checkpoint.sensor == sensor)
@@ -64,7 +66,7 @@ pub fn Transit.is_over(self, sensor: Sensor) -> Bool {
 
 // A sensor has just been covered. Returns the checkpoint, if that's this sheet arriving on time.
 pub fn Transit.arrive(edit self, sensor: Sensor, now: Size) -> Checkpoint? {
-  checkpoint = try Checkpoint.all.get(@reckoning.reached)
+  checkpoint = try @next_checkpoint()
   if checkpoint.sensor != sensor or @is_held() { return none }
   if not @reckoning.arrive(checkpoint.arrival(@paper), now - @picked_at) { return none }
   @deadline = @next_deadline()
@@ -92,7 +94,7 @@ pub fn Transit.land(edit self, now: Size) -> Bool {
 // The next edge that's due: its mark, and the alarm if it doesn't come.
 fn Transit.next_edge(self) -> (Size, Alarm)? {
   var next: (Size, Alarm)? = none
-  if Checkpoint.all.get(@reckoning.reached) is some(ahead) {
+  if @next_checkpoint() is some(ahead) {
     next = (ahead.arrival(@paper), Alarm { sensor: ahead.sensor, symptom: :late })
   }
 
@@ -131,10 +133,9 @@ pub fn Transit.age(self, now: Size) -> Int { (@held_at else now) - @picked_at }
 
 fn Transit.reckoned_mark(self, now: Size) -> Int { @reckoning.mark_at(@age(now)) }
 
-// Its next checkpoint, if it's reckoned to reach that in this very tick.
-pub fn Transit.due_checkpoint(self, now: Size) -> Checkpoint? {
-  next = try Checkpoint.all.get(@reckoning.reached)
-  if not @is_held() and @reckoned_mark(now) == next.arrival(@paper) { next } else { none }
+// Whether it's reckoned to reach this checkpoint in this very tick.
+pub fn Transit.is_due_at(self, checkpoint: Checkpoint, now: Size) -> Bool {
+  not @is_held() and @reckoned_mark(now) == checkpoint.arrival(@paper)
 }
 
 pub fn Transit.is_held(self) -> Bool { @held_at is not none }

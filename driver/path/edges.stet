@@ -155,10 +155,9 @@ fn PaperPath.heading_of_unseen_paper(self) -> Heading? {
 
   if @run_out is some(paper) and paper.is_due_at(:fuser) { return :bin }
   for sheet in @sheets {
-    if sheet.due_checkpoint(@now) is some(checkpoint)
-        and heading_after(checkpoint) is some(heading) {
-      return heading
-    }
+    checkpoint = sheet.next_checkpoint() else continue
+    heading = heading_after(checkpoint) else continue
+    if sheet.is_due_at(checkpoint, @now) { return heading }
   }
 
   none

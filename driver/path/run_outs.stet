@@ -54,9 +54,8 @@ fn PaperPath.watch_run_out(edit self) {
     @alarms.is_empty() and (@covered.has(:bin) or (old self).awaits_paper())
   }
 
-  is_at_feed = @doubts.shows_paper(:feed, @covered)
   edit paper = @run_out else return
-  if paper.is_awaited() and is_at_feed { paper.come() }
+  if paper.is_awaited() and @doubts.shows_paper(:feed, @covered) { paper.come() }
 
   // A landing that wasn't this paper's would have raised an alarm.
   if @covered.has(:bin) or (paper.has_waited_in_vain() and not @covered.has(:feed)) {
