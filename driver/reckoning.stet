@@ -17,6 +17,9 @@ pub const margin = tolerance + 4
 // Paper that's still being timed is never reckoned to be outside its booking.
 type Drift = Int where -max_ahead <= it <= max_behind
 
+// An age is the difference between two counts of ticks, each of which is a Size.
+pub type Age = Int where -(1 << 56) <= it <= 1 << 56
+
 pub type Reckoning {
   // How many sensors the leading edge has reached, and how many the trailing edge has cleared.
   pub readonly reached: Size = 0,
@@ -40,20 +43,20 @@ pub fn Reckoning.rerouted(self, reached: Size) -> Reckoning {
   Reckoning { reached, last_seen: @last_seen, drift: @drift }
 }
 
-pub fn Reckoning.mark_at(self, age: Int) -> Int { age - @drift }
+pub fn Reckoning.mark_at(self, age: Age) -> Int { age - @drift }
 
 // The age by which the edge at this mark has to come.
 pub fn Reckoning.deadline(self, mark: Size) -> Int { mark + min(@drift + tolerance, max_behind) }
 
 // Takes the next leading edge, if it's on time for this mark.
-pub fn Reckoning.arrive(edit self, mark: Size, age: Int) -> Bool {
+pub fn Reckoning.arrive(edit self, mark: Size, age: Age) -> Bool {
   if not @take_fix(mark, age, overhang: 0) { return false }
   @reached += 1
   true
 }
 
 // Takes the next trailing edge, if it's on time for this mark or late by no more than the overhang.
-pub fn Reckoning.depart(edit self, mark: Size, age: Int, overhang: Size = 0) -> Bool {
+pub fn Reckoning.depart(edit self, mark: Size, age: Age, overhang: Size = 0) -> Bool {
   require @cleared < @reached
 
   if not @take_fix(mark, age, overhang) { return false }
@@ -62,7 +65,7 @@ pub fn Reckoning.depart(edit self, mark: Size, age: Int, overhang: Size = 0) -> 
 }
 
 // Corrects the reckoning to this mark, if the paper could be there at this age.
-fn Reckoning.take_fix(edit self, mark: Size, age: Int, overhang: Size) -> Bool {
+fn Reckoning.take_fix(edit self, mark: Size, age: Age, overhang: Size) -> Bool {
   earliest = mark + max(@drift - tolerance, -max_ahead)
   if not (earliest <= age <= @deadline(mark) + overhang) { return false }
   @last_seen = mark

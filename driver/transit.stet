@@ -2,7 +2,7 @@
 
 import ../printer { Paper, Section, Sections, Sensor, Sensors }
 import ./queue { Side }
-import ./reckoning { Reckoning, margin }
+import ./reckoning { Age, Reckoning, margin }
 import ./route { Checkpoint, Leg, covers, lies_in }
 import ./timetable { has_booked }
 
@@ -129,7 +129,7 @@ pub fn Transit.is_delivered(self, now: Size) -> Bool {
 }
 
 // The ticks for which it has moved.
-pub fn Transit.age(self, now: Size) -> Int { (@held_at else now) - @picked_at }
+pub fn Transit.age(self, now: Size) -> Age { (@held_at else now) - @picked_at }
 
 fn Transit.reckoned_mark(self, now: Size) -> Int { @reckoning.mark_at(@age(now)) }
 
