@@ -15,9 +15,9 @@ type Lie =
 fn falsehoods_after(lie: Lie) -> List<Falsehood> {
   var bench = Bench.new(:a4, [12])
   bench.run_to_mark(2600)
-  bench.printer.inject(:blocked_sensor(:exit))
+  bench.machine.inject(:blocked_sensor(:exit))
   var jam = bench.run_to_jam()
-  expect falsehoods(jam, bench.printer, bench.wanted) == []
+  expect falsehoods(jam, bench.machine, bench.wanted) == []
 
   match lie {
     :overcount => jam.delivered_sheets = 2
@@ -30,7 +30,7 @@ fn falsehoods_after(lie: Lie) -> List<Falsehood> {
     :keep_unconfirmed => jam.stray = StrayPaper { last_confirmed: jam.remove[0].sheet }
   }
 
-  falsehoods(jam, bench.printer, bench.wanted).first_items(1)
+  falsehoods(jam, bench.machine, bench.wanted).first_items(1)
 }
 
 test falsehoods_after {

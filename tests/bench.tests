@@ -28,7 +28,7 @@ pub Labeler is Renderer {
 pub data Bench {
   paper: Paper,
   driver: Driver,
-  printer: Simulator,
+  machine: Simulator,
   renderer: Labeler = Labeler {},
   // What the output tray should end up with, worked out from the page counts alone.
   wanted: List<Printed> = [],
@@ -49,7 +49,7 @@ pub fn Bench.new(
   var bench = Bench {
     paper,
     driver: Driver.new(paper, image_limit, is_unattended),
-    printer: Simulator.new(paper, 9999),
+    machine: Simulator.new(paper, 9999),
   }
 
   for pages in page_counts { bench.submit(pages) }
@@ -75,11 +75,11 @@ pub fn Bench.cancel(edit self, document: Int) {
 }
 
 pub fn Bench.tick(edit self) -> Status {
-  status = with Printer = edit @printer, Renderer = edit @renderer { @driver.tick() }
-  if @printer.controls.pickup {
-    @pickup_times.push(@printer.ticks - 1)
-    if @printer.sheets_in_path().any(lying => lying.is_left_behind) { @has_empty_run_missed = true }
-    @waits.note_pickup(@printer, @driver.counts())
+  status = with Printer = edit @machine, Renderer = edit @renderer { @driver.tick() }
+  if @machine.controls.pickup {
+    @pickup_times.push(@machine.ticks - 1)
+    if @machine.sheets_in_path().any(lying => lying.is_left_behind) { @has_empty_run_missed = true }
+    @waits.note_pickup(@machine, @driver.counts())
   }
 
   status
@@ -91,8 +91,8 @@ pub fn Bench.run_for(edit self, ticks: Int) {
 
 // Runs until the printer's count of ticks is this, and then injects the fault.
 pub fn Bench.inject_at_tick(edit self, tick: Int, fault: Fault) {
-  @run_for(tick - @printer.ticks)
-  @printer.inject(fault)
+  @run_for(tick - @machine.ticks)
+  @machine.inject(fault)
 }
 
 // Runs until the driver has finished or needs help.
@@ -100,20 +100,20 @@ pub fn Bench.run(edit self) -> Status {
   loop {
     status = @tick()
     if status is not :busy | :stopping { return status }
-    expect @printer.ticks < 1_000_000
+    expect @machine.ticks < 1_000_000
   }
 }
 
 // Runs until the first sheet has moved this far.
 pub fn Bench.run_to_mark(edit self, mark: Int) {
-  while not @printer.controls.pickup { _ = @tick() }
+  while not @machine.controls.pickup { _ = @tick() }
   @run_for(mark - 1)
 }
 
 // Runs until this pickup, from 1, is the next, and then injects the fault.
 pub fn Bench.inject_at_pickup(edit self, pickup: Int, fault: Fault) {
-  while @printer.pickups < pickup - 1 { expect @tick() is :busy | :stopping }
-  @printer.inject(fault)
+  while @machine.pickups < pickup - 1 { expect @tick() is :busy | :stopping }
+  @machine.inject(fault)
 }
 
 pub fn Bench.run_to_jam(edit self) -> Jam {
@@ -123,12 +123,12 @@ pub fn Bench.run_to_jam(edit self) -> Jam {
 
 pub fn Bench.expect_jam_at(edit self, tick: Int) -> Jam {
   jam = @run_to_jam()
-  expect @printer.ticks == tick
+  expect @machine.ticks == tick
   jam
 }
 
 pub fn Bench.resume(edit self) {
-  with Printer = edit @printer { @driver.resume() }
+  with Printer = edit @machine { @driver.resume() }
   (@has_empty_run_missed, @waits.has_missed) = (false, false)
 }
 
@@ -136,7 +136,7 @@ pub fn Bench.resume(edit self) {
 pub fn Bench.resume_with_least_effort(edit self) {
   loop {
     @resume() catch :paper_at(sensor) {
-      @printer.empty_section(sensor.section)
+      @machine.empty_section(sensor.section)
       continue
     }
 
@@ -146,14 +146,14 @@ pub fn Bench.resume_with_least_effort(edit self) {
 
 pub fn Bench.expect_to_finish(edit self) {
   expect @run() == :idle
-  expect @printer.output == @wanted
-  expect @printer.mistakes == []
+  expect @machine.output == @wanted
+  expect @machine.mistakes == []
   expect @driver.delivered_sheets() == @wanted.size and @driver.finished_documents() == @documents
 }
 
 // Clears this jam by its list, and expects the job to finish without another.
 pub fn Bench.finish_after(edit self, jam: Jam) {
-  @printer.clear_jam(jam)
+  @machine.clear_jam(jam)
   @resume()
   @expect_to_finish()
 }

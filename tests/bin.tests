@@ -8,8 +8,8 @@ import ./bench { Bench }
 
 test "a driver that isn't unattended never uses the bin, and ignores the bin sensor" {
   var bench = Bench.new(:a4, [4])
-  bench.printer.inject(each(Fault.blocked_sensor(:bin), Fault.flicker(:bin)))
-  while bench.tick() == :busy { expect bench.printer.controls.diverter != :to_bin }
+  bench.machine.inject(each(Fault.blocked_sensor(:bin), Fault.flicker(:bin)))
+  while bench.tick() == :busy { expect bench.machine.controls.diverter != :to_bin }
   bench.expect_to_finish()
 }
 
@@ -20,65 +20,65 @@ test "an unattended driver is as fast as any other" {
   attended.expect_to_finish()
   unattended.expect_to_finish()
   expect unattended.pickup_times == attended.pickup_times
-  expect unattended.printer.ticks == attended.printer.ticks
+  expect unattended.machine.ticks == attended.machine.ticks
 }
 
 fn left_toward_bin(pages: Int, is_unattended: Bool = true, paper: Paper = :a4) -> Bench {
   var bench = Bench.new(paper, [pages], is_unattended: is_unattended)
-  with Printer = edit bench.printer { Printer.drive(Controls { diverter: :to_bin }) }
+  with Printer = edit bench.machine { Printer.drive(Controls { diverter: :to_bin }) }
   bench
 }
 
 test "a diverter that was left toward the bin is turned before the first sheet gets there" {
   var bench = left_toward_bin(4, is_unattended: each(true, false), paper: each(Paper.all))
   bench.expect_to_finish()
-  expect bench.printer.bin == []
+  expect bench.machine.bin == []
 }
 
 // A driver that isn't unattended takes over the printer, and has no documents yet.
 fn Bench.taken_over(self) -> Bench {
-  Bench { paper: @paper, driver: Driver.new(@paper), printer: @printer }
+  Bench { paper: @paper, driver: Driver.new(@paper), machine: @machine }
 }
 
 fn Bench.expect_to_print_past_bin(edit self) {
   @submit(2)
   @expect_to_finish()
-  expect @printer.bin == [Printed {}, Printed {}]
+  expect @machine.bin == [Printed {}, Printed {}]
 }
 
 test "a driver that isn't unattended prints to the output tray after a run-out and a cancel" {
   var bench = Bench.unattended(:a4, [2])
-  bench.printer = Simulator.new(:a4, 2)
-  bench.printer.inject(:double_feed(0))
+  bench.machine = Simulator.new(:a4, 2)
+  bench.machine.inject(:double_feed(0))
   expect bench.run() == :out_of_paper
   bench.cancel(0)
-  bench.printer.load_paper(9)
+  bench.machine.load_paper(9)
   bench = bench.taken_over()
   bench.expect_to_print_past_bin()
 }
 
 test "it does so after a run-out and a restart too" {
   var bench = Bench.unattended(:a4, [2])
-  bench.printer.inject(:double_feed(0))
+  bench.machine.inject(:double_feed(0))
   bench.run_for(2500)
   bench = bench.taken_over()
   while bench.run() == :jammed {
-    bench.printer.clear_jam(bench.run_to_jam())
+    bench.machine.clear_jam(bench.run_to_jam())
     bench.resume()
   }
 
-  expect bench.printer.output == []
+  expect bench.machine.output == []
   bench.expect_to_print_past_bin()
 }
 
 test "a sheet that lands in the bin stops everything, and its line says where it may be" {
   var bench = left_toward_bin(4)
-  bench.printer.inject(:stuck_diverter)
-  while bench.printer.bin.is_empty() { expect bench.tick() == :busy }
+  bench.machine.inject(:stuck_diverter)
+  while bench.machine.bin.is_empty() { expect bench.tick() == :busy }
   expect bench.tick() == :jammed
 
   var jam = bench.run_to_jam()
-  expect jam.delivered_sheets == 0 and falsehoods(jam, bench.printer, bench.wanted) == []
+  expect jam.delivered_sheets == 0 and falsehoods(jam, bench.machine, bench.wanted) == []
   expect jam.remove.map(listed => listed.may_be_in_bin) == [true, false]
   expect jam.text() == """
     Jam: unexpected pulse at the bin sensor.
@@ -89,16 +89,16 @@ test "a sheet that lands in the bin stops everything, and its line says where it
 
   // The audit would notice if it didn't.
   jam.remove[0].may_be_in_bin = false
-  expect falsehoods(jam, bench.printer, bench.wanted) == [:wrong_place(0)]
+  expect falsehoods(jam, bench.machine, bench.wanted) == [:wrong_place(0)]
   bench.finish_after(jam)
-  expect bench.printer.bin == bench.wanted[..1]
+  expect bench.machine.bin == bench.wanted[..1]
 }
 
 test "a sheet in the bin isn't confirmed, even if the tray sensor fakes its landing" {
   var bench = left_toward_bin(2)
-  bench.printer.inject(:stuck_diverter)
+  bench.machine.inject(:stuck_diverter)
   bench.run_to_mark(2782 + each(-12, -1, 0))
-  bench.printer.inject(:flicker(:tray))
+  bench.machine.inject(:flicker(:tray))
   jam = bench.run_to_jam()
   expect jam.delivered_sheets == 0 and jam.remove[0].may_be_in_bin
   bench.finish_after(jam)
@@ -106,7 +106,7 @@ test "a sheet in the bin isn't confirmed, even if the tray sensor fakes its land
 
 test "a bin sensor that's stuck on doesn't refuse a resume, but jams again" {
   var bench = Bench.unattended(:a4, [2])
-  bench.printer.inject(:blocked_sensor(:bin))
+  bench.machine.inject(:blocked_sensor(:bin))
   bench.run_for(10)
   expect bench.run_to_jam().alarms == [Alarm { sensor: :bin, symptom: :unexpected }]
   bench.resume()
@@ -118,19 +118,19 @@ test "a bin sensor that's stuck on doesn't refuse a resume, but jams again" {
 test "a sheet that goes to the bin unnoticed is printed again, but its line doesn't say where it is" {
   is_unattended = each(true, false)
   var bench = left_toward_bin(2, is_unattended)
-  bench.printer.inject(:stuck_diverter)
-  if is_unattended { bench.printer.inject(:blind_sensor(:bin)) }
+  bench.machine.inject(:stuck_diverter)
+  if is_unattended { bench.machine.inject(:blind_sensor(:bin)) }
   jam = bench.run_to_jam()
   expect jam.alarms == [Alarm { sensor: :tray, symptom: :late }]
-  expect falsehoods(jam, bench.printer, bench.wanted) == [:wrong_place(0)]
+  expect falsehoods(jam, bench.machine, bench.wanted) == [:wrong_place(0)]
   bench.finish_after(jam)
 }
 
 test "that sheet is confirmed if the tray sensor fakes its landing too" {
   var bench = left_toward_bin(2)
-  bench.printer.inject(:stuck_diverter)
-  bench.printer.inject(:blind_sensor(:bin))
+  bench.machine.inject(:stuck_diverter)
+  bench.machine.inject(:blind_sensor(:bin))
   bench.run_to_mark(2782)
-  bench.printer.inject(:flicker(:tray))
-  expect bench.run() == :idle and bench.printer.output == []
+  bench.machine.inject(:flicker(:tray))
+  expect bench.run() == :idle and bench.machine.output == []
 }

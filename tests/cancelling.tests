@@ -18,8 +18,8 @@ fn finished_job(page_counts: [Int]) -> Bench {
 
 fn Bench.expect_to_finish_without_document_1(edit self) {
   @expect_to_finish()
-  expect @printer.output == [sheet_of(0), sheet_of(2), Printed { front: label(2, 3) }]
-  expect @printer.ticks == finished_job([2, 3]).printer.ticks
+  expect @machine.output == [sheet_of(0), sheet_of(2), Printed { front: label(2, 3) }]
+  expect @machine.ticks == finished_job([2, 3]).machine.ticks
   expect @driver.delivered_sheets() == 3 and @driver.finished_documents() == 3
 }
 
@@ -50,10 +50,10 @@ test "its images are freed at once, and the finished count passes over it in its
 
 // The tick on which each sheet is confirmed. One that's confirmed already gets this tick.
 fn Bench.delivery_times(edit self) -> List<Int> {
-  var times = List<Int>.filled(@driver.delivered_sheets(), @printer.ticks)
+  var times = List<Int>.filled(@driver.delivered_sheets(), @machine.ticks)
   while @driver.finished_documents() < @documents {
     expect @tick() is :busy | :idle
-    times.grow_to(@driver.delivered_sheets(), @printer.ticks)
+    times.grow_to(@driver.delivered_sheets(), @machine.ticks)
   }
 
   times
@@ -67,13 +67,13 @@ test "a refused cancel gives its reason, and changes nothing" {
   expect bench.delivery_times() == plain.delivery_times()
   expect bench.pickup_times == plain.pickup_times
   bench.expect_to_finish()
-  expect bench.printer.output.size == 5
+  expect bench.machine.output.size == 5
   expect bench.cancel(2) fails :too_late
 }
 
 test "cancelling the only document leaves a printer with no paper idle" {
   var bench = Bench.new(:a4, [4])
-  bench.printer = Simulator.new(:a4, 0)
+  bench.machine = Simulator.new(:a4, 0)
   expect bench.run() == :out_of_paper
   bench.cancel(0)
   expect bench.driver.images_held() == 0
@@ -96,7 +96,7 @@ SlowLabeler is Renderer {
 
 test "a page that's half drawn is dropped, and the next begins on an empty image" {
   var bench = Bench.new(:a4, [2, 2]), renderer = SlowLabeler {}
-  with Printer = edit bench.printer, Renderer = edit renderer {
+  with Printer = edit bench.machine, Renderer = edit renderer {
     for _ in 0..100 { _ = bench.driver.tick() }
     bench.driver.cancel(0)
     while bench.driver.tick() == :busy {}
@@ -104,43 +104,43 @@ test "a page that's half drawn is dropped, and the next begins on an empty image
 
   expect renderer.asked[99] == (Page { document: 0, number: 1 }, 99)
   expect renderer.asked[100] == (Page { document: 1, number: 1 }, 0)
-  expect bench.printer.output == [sheet_of(1)]
+  expect bench.machine.output == [sheet_of(1)]
 }
 
 test "a listed sheet's document can be cancelled only after the resume" {
   var bench = Bench.new(:a4, [2, 2, 2])
-  bench.printer.inject(:stall(:engine))
+  bench.machine.inject(:stall(:engine))
   jam = bench.run_to_jam()
   expect jam.remove.map(listed => listed.sheet.document) == [0]
   expect bench.cancel(0) fails :too_late
   bench.cancel(2)
   expect bench.driver.jam() == jam
-  bench.printer.clear_jam(jam)
+  bench.machine.clear_jam(jam)
   bench.resume()
   bench.cancel(0)
   bench.expect_to_finish()
-  expect bench.printer.output == [sheet_of(1)]
+  expect bench.machine.output == [sheet_of(1)]
 }
 
 test "paper that's being run out keeps its own document from being cancelled, and no other" {
   var bench = Bench.unattended(:a4, [2, 2])
-  bench.printer.inject(:double_feed(0))
+  bench.machine.inject(:double_feed(0))
   while bench.driver.counts().double_feeds == 0 { _ = bench.tick() }
   bench.run_for(each(0, 400, 900))
-  expect bench.printer.bin == []
+  expect bench.machine.bin == []
   expect bench.cancel(0) fails :too_late
   bench.cancel(1)
   bench.expect_to_finish()
-  expect bench.printer.output == [sheet_of(0)] and bench.printer.bin == [Printed {}, Printed {}]
+  expect bench.machine.output == [sheet_of(0)] and bench.machine.bin == [Printed {}, Printed {}]
 }
 
 // The rest aren't in the ticket.
 
 test "so does paper that's waited for after a misfeed" {
   var bench = Bench.unattended(:a4, [2, 2])
-  bench.printer.inject(:misfeed)
+  bench.machine.inject(:misfeed)
   bench.run_to_mark(1)
-  while bench.printer.pickups == 1 {
+  while bench.machine.pickups == 1 {
     expect bench.cancel(0) fails :too_late
     _ = bench.tick()
   }
@@ -150,17 +150,17 @@ test "so does paper that's waited for after a misfeed" {
 
 test "a document that's partly in the output tray is finished, though the paper has run out" {
   var bench = Bench.new(:a4, [4, 2])
-  bench.printer = Simulator.new(:a4, 1)
-  expect bench.run() == :out_of_paper and bench.printer.output == [sheet_of(0)]
+  bench.machine = Simulator.new(:a4, 1)
+  expect bench.run() == :out_of_paper and bench.machine.output == [sheet_of(0)]
   expect bench.cancel(0) fails :too_late
-  bench.printer.load_paper(2)
+  bench.machine.load_paper(2)
   bench.expect_to_finish()
 }
 
 test "so is one whose second sheet has jammed" {
   var bench = Bench.new(:a4, [4, 2])
   bench.inject_at_pickup(2, :misfeed)
-  bench.printer.clear_jam(bench.run_to_jam())
+  bench.machine.clear_jam(bench.run_to_jam())
   bench.resume()
   expect bench.driver.delivered_sheets() == 1
   expect bench.cancel(0) fails :too_late
@@ -170,11 +170,11 @@ test "so is one whose second sheet has jammed" {
 // The first sheet's double feed uses up the paper, so its second pickup has to wait.
 fn between_pickups() -> Bench {
   var bench = Bench.unattended(:a4, [2, 2])
-  bench.printer = Simulator.new(:a4, 2)
-  bench.printer.inject(:double_feed(0))
-  expect bench.run() == :out_of_paper and bench.printer.bin.size == 2
-  bench.printer.load_paper(9)
-  for _ in 0..2 { bench.printer.inject(:misfeed) }
+  bench.machine = Simulator.new(:a4, 2)
+  bench.machine.inject(:double_feed(0))
+  expect bench.run() == :out_of_paper and bench.machine.bin.size == 2
+  bench.machine.load_paper(9)
+  for _ in 0..2 { bench.machine.inject(:misfeed) }
   bench
 }
 
@@ -182,14 +182,14 @@ test "the sheet that takes a cancelled one's place gets three pickups of its own
   var bench = between_pickups()
   bench.cancel(0)
   bench.expect_to_finish()
-  expect bench.printer.pickups == 1 + 3
+  expect bench.machine.pickups == 1 + 3
   expect bench.driver.counts() == Counts { misfeeds: 2, double_feeds: 1 }
 }
 
 test "cancelling a later document gives a sheet no more pickups" {
   var bench = between_pickups()
   bench.cancel(1)
-  expect bench.run() == :jammed and bench.printer.pickups == 3
+  expect bench.run() == :jammed and bench.machine.pickups == 3
 }
 
 test "a cancel works until the document's first pickup, and delays no sheet that's in the path" {
@@ -202,7 +202,7 @@ test "a cancel works until the document's first pickup, and delays no sheet that
     for ticks in [1, pickup - 400, pickup, pickup + 1, times[first_sheet]] {
       var bench = Bench.new(paper, [3, 4, 1, 2], image_limit)
       bench.run_for(ticks)
-      (delivered, picked_up) = (bench.driver.delivered_sheets(), bench.printer.pickups)
+      (delivered, picked_up) = (bench.driver.delivered_sheets(), bench.machine.pickups)
       if ticks > pickup {
         expect bench.cancel(document) fails :too_late
       } else {
@@ -220,8 +220,8 @@ test "while the path is stopping, only a document that has had no pickup can be 
   var bench = Bench.new(:a4, [2, 2, 2])
   bench.inject_at_pickup(2, :misfeed)
   while bench.tick() == :busy {}
-  expect bench.printer.ticks == 1268
-  while bench.printer.ticks < 2000 { expect bench.tick() == :stopping }
+  expect bench.machine.ticks == 1268
+  while bench.machine.ticks < 2000 { expect bench.tick() == :stopping }
 
   expect bench.cancel(1) fails :too_late
   expect bench.driver.images_held() == 4
@@ -232,7 +232,7 @@ test "while the path is stopping, only a document that has had no pickup can be 
   expect jam.remove.size == 1
   expect jam.text().ends_with("Remove sheet 1 of document 1 (blank): feed.")
   bench.finish_after(jam)
-  expect bench.printer.ticks == 6617 and bench.printer.output == [sheet_of(0), sheet_of(1)]
+  expect bench.machine.ticks == 6617 and bench.machine.output == [sheet_of(0), sheet_of(1)]
   expect bench.driver.finished_documents() == 3
 }
 

@@ -8,20 +8,20 @@ import ./bench { Bench }
 
 test "a double feed jams with nothing printed on it, however little it overhangs" {
   var bench = Bench.new(:a4, [2])
-  bench.printer.inject(:double_feed(each(0, 8, 9, 90)))
+  bench.machine.inject(:double_feed(each(0, 8, 9, 90)))
   jam = bench.run_to_jam()
   expect jam.alarms == [Alarm { sensor: :thickness, symptom: :double_feed }]
   expect jam.delivered_sheets == 0
   expect jam.remove.map(listed => (listed.sheet, listed.printed.size))
     == [(Sheet { document: 0, number: 1, has_back: true }, 0)]
-  expect bench.printer.sheets_in_path().map(lying => audit.labels(lying.printed).size) == [0]
+  expect bench.machine.sheets_in_path().map(lying => audit.labels(lying.printed).size) == [0]
   bench.finish_after(jam)
 }
 
 test "the sheets ahead of a double feed finish" {
   var bench = Bench.new(:a4, [8])
   bench.run_to_mark(3 * 694 - 4)
-  bench.printer.inject(:double_feed(0))
+  bench.machine.inject(:double_feed(0))
 
   // The pair reaches the feed sensor 60 mm after its pickup.
   bench.run_for(4 + 60)
@@ -50,22 +50,22 @@ test "no double feed is printed on or delivered" (
 ) {
   set_time_limit(120s)
   var bench = Bench.new(paper, [3, 4, 4])
-  bench.printer.wear_out(seed)
-  while bench.printer.pickups < pickup { _ = bench.tick() }
-  bench.printer.inject(:double_feed(overhang))
+  bench.machine.wear_out(seed)
+  while bench.machine.pickups < pickup { _ = bench.tick() }
+  bench.machine.inject(:double_feed(overhang))
 
   jam = bench.run_to_jam()
-  expect audit.falsehoods(jam, bench.printer, bench.wanted) == []
-  pair = bench.printer.sheets_in_path().filter(lying => lying.pickup == pickup)
+  expect audit.falsehoods(jam, bench.machine, bench.wanted) == []
+  pair = bench.machine.sheets_in_path().filter(lying => lying.pickup == pickup)
   expect pair.map(lying => audit.labels(lying.printed).size) == [0]
   bench.finish_after(jam)
 }
 
 test "it won't resume while the thickness sensor reports" {
   var bench = Bench.new(:a4, [2])
-  bench.printer.inject(:double_feed(0))
+  bench.machine.inject(:double_feed(0))
   jam = bench.run_to_jam()
-  bench.printer.inject(:blind_sensor(:feed))
+  bench.machine.inject(:blind_sensor(:feed))
   expect bench.resume() fails :paper_at(:thickness)
   bench.finish_after(jam)
 }
@@ -74,10 +74,10 @@ test "it won't resume while the thickness sensor reports" {
 fn false_report_at(mark: Int) -> (List<Text>, Int) {
   var bench = Bench.new(:a4, [2])
   bench.run_to_mark(mark)
-  bench.printer.inject(:flicker(:thickness))
+  bench.machine.inject(:flicker(:thickness))
   expect bench.tick() == :jammed
   jam = bench.run_to_jam()
-  expect audit.falsehoods(jam, bench.printer, bench.wanted) == []
+  expect audit.falsehoods(jam, bench.machine, bench.wanted) == []
   bench.finish_after(jam)
   (jam.alarms.map(alarm => "{alarm.sensor} {alarm.symptom}"), jam.remove[0].printed.size)
 }
@@ -94,8 +94,8 @@ test false_report_at {
 
 fn unseen_double_feed(overhang: Overhang) -> Bench {
   var bench = Bench.new(:a4, [2])
-  bench.printer.inject(:blind_sensor(:thickness))
-  bench.printer.inject(:double_feed(overhang))
+  bench.machine.inject(:blind_sensor(:thickness))
+  bench.machine.inject(:double_feed(overhang))
   bench
 }
 
@@ -103,7 +103,7 @@ test "with the thickness sensor silent, timing catches an overhang of over 8 mm"
   var bench = unseen_double_feed(each(9, 11, 90))
   jam = bench.run_to_jam()
   expect jam.alarms == [Alarm { sensor: :feed, symptom: :overlong }]
-  expect audit.falsehoods(jam, bench.printer, bench.wanted) == []
+  expect audit.falsehoods(jam, bench.machine, bench.wanted) == []
   bench.finish_after(jam)
 }
 
@@ -111,5 +111,5 @@ test "with the thickness sensor silent, timing catches an overhang of over 8 mm"
 test "with the thickness sensor silent, a smaller overhang can't be seen" {
   var bench = unseen_double_feed(each(0, 8))
   expect bench.run() == :idle
-  expect bench.printer.output == [Printed { front: label(0, 1) }, Printed { back: label(0, 2) }]
+  expect bench.machine.output == [Printed { front: label(0, 1) }, Printed { back: label(0, 2) }]
 }

@@ -10,14 +10,14 @@ import ./audit { label, labels }
 import ./bench { Bench }
 
 fn Bench.expect_true_list(self, jam: Jam) {
-  if not @waits.has_missed { expect audit.falsehoods(jam, @printer, @wanted) == [] }
+  if not @waits.has_missed { expect audit.falsehoods(jam, @machine, @wanted) == [] }
 }
 
 // Clears the jam by the list alone, and expects that to leave nothing behind.
 fn Bench.recover(edit self, jam: Jam) {
-  @printer.clear_jam(jam)
-  expect @printer.sheets_in_path() == []
-  expect @printer.output == @wanted[..jam.delivered_sheets]
+  @machine.clear_jam(jam)
+  expect @machine.sheets_in_path() == []
+  expect @machine.output == @wanted[..jam.delivered_sheets]
   @renderer.rendered.clear()
   @resume()
 }
@@ -39,7 +39,7 @@ fn every_fault() -> List<Fault> {
 fn survive(paper: Paper, mark: Int, fault: Fault, is_unattended: Bool) {
   var bench = Bench.new(paper, [3, 4, 4], is_unattended: is_unattended)
   bench.run_to_mark(mark)
-  bench.printer.inject(fault)
+  bench.machine.inject(fault)
   if bench.run() == :jammed {
     jam = bench.run_to_jam()
     bench.expect_true_list(jam)
@@ -75,10 +75,10 @@ test "so does a fault in the exit or tray sensor, on any tick around a landing" 
 fn survive_run_out(paper: Paper, cause: Fault, delay: Int, fault: Fault) {
   var bench = Bench.unattended(paper, [2, 3])
   bench.run_to_mark(200)
-  bench.printer.inject(cause)
+  bench.machine.inject(cause)
   while bench.driver.delivered_sheets() == 0 { _ = bench.tick() }
   bench.run_for(delay)
-  bench.printer.inject(fault)
+  bench.machine.inject(fault)
   while bench.run() == :jammed {
     jam = bench.run_to_jam()
     bench.expect_true_list(jam)
@@ -110,7 +110,7 @@ fn Bench.is_edge_due(self, sensor: Sensor) -> Bool {
   Checkpoint.all.any(checkpoint => {
     marks = [checkpoint.arrival(@paper), checkpoint.departure(@paper)]
     checkpoint.sensor == sensor
-      and @pickup_times.any(time => marks.any(mark => -7 <= @printer.ticks - time - mark <= 24))
+      and @pickup_times.any(time => marks.any(mark => -7 <= @machine.ticks - time - mark <= 24))
   })
 }
 
@@ -121,7 +121,7 @@ fn Bench.inject_between_edges(edit self, fault: Fault) {
     while @is_edge_due(sensor) { _ = @tick() }
   }
 
-  @printer.inject(fault)
+  @machine.inject(fault)
 }
 
 // Tries to cancel the first unfinished document or one just behind it, and queues another instead.
@@ -141,13 +141,13 @@ fn weather(
 ) {
   var rng = random.new(seed), unmended = List<Fault>()
   var bench = Bench.new(paper, [3, 4, 1, 6], is_unattended: is_unattended)
-  bench.printer.wear_out(seed)
+  bench.machine.wear_out(seed)
   for _ in 0..6 {
     bench.run_for(rng.below(if rng.chance(0.5) { 40 } else { 3000 }))
     fault = faults[rng.below(faults.size)]
     delivered = bench.driver.delivered_sheets()
     is_beyond_limits = audit.would_hide_double_feed(fault, unmended)
-      or (is_unattended and audit.would_fake_bin_landing(fault, unmended, bench.printer, delivered))
+      or (is_unattended and audit.would_fake_bin_landing(fault, unmended, bench.machine, delivered))
     if not is_beyond_limits {
       bench.inject_between_edges(fault)
       unmended.push(fault)
@@ -172,21 +172,21 @@ fn weather(
 }
 
 fn Bench.attend(edit self, jam: Jam, is_careless: Bool, unmended: [Fault] = []) {
-  expect @printer.output[..jam.delivered_sheets] == @wanted[..jam.delivered_sheets]
+  expect @machine.output[..jam.delivered_sheets] == @wanted[..jam.delivered_sheets]
 
   // A sheet that the empty run missed can take a new one's place, and no sensor could tell.
-  if not @has_empty_run_missed and not audit.has_binned_unseen(jam, @printer, unmended) {
+  if not @has_empty_run_missed and not audit.has_binned_unseen(jam, @machine, unmended) {
     @expect_true_list(jam)
   }
 
   if is_careless {
-    @printer.clear_jam(Jam {
+    @machine.clear_jam(Jam {
       ..jam,
       alarms: [],
       remove: jam.remove.map(listed => Removal { ..listed, sections: printer.no_sections }),
     })
   } else {
-    @printer.clear_jam(jam)
+    @machine.clear_jam(jam)
   }
 
   @resume_with_least_effort()
@@ -241,10 +241,10 @@ test "the list names every section whose sensor shows paper" (paper: Paper, seed
 
   // They all strike in the same tick.
   faults = every_fault()
-  for _ in 0..rng.below(9) { bench.printer.inject(faults[rng.below(faults.size)]) }
+  for _ in 0..rng.below(9) { bench.machine.inject(faults[rng.below(faults.size)]) }
 
   loop {
-    covered = with Printer = edit bench.printer { Printer.covered() }
+    covered = with Printer = edit bench.machine { Printer.covered() }
     if bench.tick() == :idle { return }
     jam = bench.driver.jam() else continue
     for sensor in covered.list() {
@@ -259,7 +259,7 @@ test "the list names every section whose sensor shows paper" (paper: Paper, seed
 // A long search found this: the sheet used to be run into the output tray, and printed again too.
 test "a sheet that's left behind doesn't get out past two blind sensors" {
   var bench = Bench.new(:legal, [3, 4, 1, 6])
-  bench.printer.wear_out(11279)
+  bench.machine.wear_out(11279)
   faults: List<(Int, Fault)> = [
     (1835, :stall(:feed)),
     (1862, :slip(:exit, 694)),
@@ -270,8 +270,8 @@ test "a sheet that's left behind doesn't get out past two blind sensors" {
   ]
 
   for (time, fault) in faults {
-    bench.run_for(time - bench.printer.ticks)
-    bench.printer.inject(fault)
+    bench.run_for(time - bench.machine.ticks)
+    bench.machine.inject(fault)
     if fault == :misfeed { bench.attend(bench.run_to_jam(), is_careless: true) }
   }
 

@@ -32,10 +32,10 @@ test "a flicker between edges changes nothing but its count, with or without pap
     if is_edge_near(sensor, mark) { continue }
     var bench = Bench.unattended(:a4, [8])
     bench.run_to_mark(mark)
-    bench.printer.inject(:flicker(sensor))
-    expect bench.tick() == :busy and bench.printer.controls.running == printer.all_sections
+    bench.machine.inject(:flicker(sensor))
+    expect bench.tick() == :busy and bench.machine.controls.running == printer.all_sections
     bench.expect_to_finish()
-    expect bench.printer.ticks == plain.printer.ticks
+    expect bench.machine.ticks == plain.machine.ticks
     expect flickers(bench.driver.counts()) == [(sensor, 1)]
   }
 }
@@ -48,14 +48,14 @@ test "so does one at the start, in a stop, in a run-out, or in a wait for paper"
 
   // The first sheet is confirmed in tick 3307, and the run-out begins in the next.
   time = each(0, 1, 1500, 3306, 3307, 3308, 3400, 3812)
-  while bench.printer.ticks <= max(time, 505) {
-    if bench.printer.ticks == time { bench.printer.inject(:flicker(sensor)) }
+  while bench.machine.ticks <= max(time, 505) {
+    if bench.machine.ticks == time { bench.machine.inject(:flicker(sensor)) }
     _ = bench.tick()
-    if bench.printer.ticks == 506 { bench.printer.inject(fault) }
+    if bench.machine.ticks == 506 { bench.machine.inject(fault) }
   }
 
   bench.expect_to_finish()
-  expect bench.printer.ticks == plain.printer.ticks
+  expect bench.machine.ticks == plain.machine.ticks
   expect flickers(bench.driver.counts()) == [(sensor, 1)]
 }
 
@@ -63,11 +63,11 @@ test "so does one at the start, in a stop, in a run-out, or in a wait for paper"
 fn first_alarm(is_unattended: Bool, mark: Int, fault: Fault) -> (Alarm, Int) {
   var bench = Bench.new(:a4, [2], is_unattended: is_unattended)
   bench.run_to_mark(mark)
-  bench.printer.inject(fault)
+  bench.machine.inject(fault)
   while bench.tick() == :busy {}
-  ticks = bench.printer.ticks
+  ticks = bench.machine.ticks
   jam = bench.run_to_jam()
-  expect falsehoods(jam, bench.printer, bench.wanted) == [] and jam.alarms.size == 1
+  expect falsehoods(jam, bench.machine, bench.wanted) == [] and jam.alarms.size == 1
   expect bench.driver.counts() == Counts {}
   bench.finish_after(jam)
   (jam.alarms[0], ticks)
@@ -90,7 +90,7 @@ test "a change that lasts raises the usual alarm, one tick later" {
 test "a change that passes for an edge still does" {
   var bench = Bench.unattended(:a4, [2])
   bench.run_to_mark(190 - 6)
-  bench.printer.inject(:flicker(:registration))
+  bench.machine.inject(:flicker(:registration))
   jam = bench.run_to_jam()
   expect jam.alarms == [Alarm { sensor: :registration, symptom: :short }]
   expect jam.remove[0].printed.size == 1
@@ -106,7 +106,7 @@ test "a resume keeps the count of flickers" {
   var bench = Bench.unattended(:a4, [2])
   for sensor in [Sensor.loop, Sensor.exit, Sensor.loop, Sensor.tray] {
     bench.run_for(2)
-    bench.printer.inject(:flicker(sensor))
+    bench.machine.inject(:flicker(sensor))
   }
 
   bench.finish_after(bench.run_to_jam())
@@ -115,8 +115,8 @@ test "a resume keeps the count of flickers" {
 
 test "a list doesn't wait a tick for a sensor that shows paper" {
   var bench = Bench.unattended(:a4, [2])
-  bench.printer.inject(:blocked_sensor(:loop))
-  bench.printer.inject(:flicker(:tray))
+  bench.machine.inject(:blocked_sensor(:loop))
+  bench.machine.inject(:flicker(:tray))
   expect bench.tick() == :jammed
   expect bench.driver.jam()?.sections_to_open() == [:loop, :exit]
 }
@@ -126,15 +126,15 @@ test "a new driver moves nothing while it waits to see whether there's paper in 
   var bench = Bench.unattended(:a4, [20])
   bench.run_to_mark(each(700, 2402))
   bench.driver = Driver.new(:a4, is_unattended: true)
-  expect bench.tick() == :busy and bench.printer.controls == Controls {}
-  expect bench.tick() == :jammed and bench.printer.mistakes == []
+  expect bench.tick() == :busy and bench.machine.controls == Controls {}
+  expect bench.tick() == :jammed and bench.machine.mistakes == []
 }
 
 test "a change that lasts prevents a run-out, even if it comes with the double feed" {
   var bench = Bench.unattended(:a4, [2])
-  bench.printer.inject(:double_feed(0))
+  bench.machine.inject(:double_feed(0))
   bench.run_to_mark(60)
-  bench.printer.inject(:blocked_sensor(:loop))
+  bench.machine.inject(:blocked_sensor(:loop))
   jam = bench.run_to_jam()
   expect jam.alarms.map(alarm => alarm.symptom) == [:double_feed, :unexpected]
   expect bench.driver.counts() == Counts {}
@@ -147,7 +147,7 @@ test "flickers are counted one by one, even at two sensors at once or two ticks 
   bench.inject_at_tick(1000, :flicker(:exit))
   bench.inject_at_tick(1002, :flicker(:loop))
   bench.expect_to_finish()
-  expect bench.printer.ticks == 3308
+  expect bench.machine.ticks == 3308
   expect flickers(bench.driver.counts()) == [(:loop, 2), (:exit, 1)]
 }
 
@@ -157,12 +157,12 @@ test "a change of two ticks is a jam, and isn't counted as a flicker" {
   jam = bench.expect_jam_at(1002)
   expect jam.alarms == [Alarm { sensor: :loop, symptom: :unexpected }]
   bench.finish_after(jam)
-  expect bench.printer.ticks == 4310 and bench.driver.counts() == Counts {}
+  expect bench.machine.ticks == 4310 and bench.driver.counts() == Counts {}
 }
 
 test "a flicker during a jam is counted, and leaves the list as it was" {
   var bench = Bench.unattended(:a4, [2])
-  bench.printer.inject(:stall(:engine))
+  bench.machine.inject(:stall(:engine))
   jam = bench.expect_jam_at(704)
   bench.inject_at_tick(1000, :flicker(:loop))
   bench.run_for(10)

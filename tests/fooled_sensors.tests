@@ -24,9 +24,9 @@ fn Bench.finish(edit self) -> List<Falsehood> {
   var found = List<Falsehood>()
   while @run() == :jammed {
     jam = @run_to_jam()
-    found.extend(falsehoods(jam, @printer, @wanted))
-    @printer.clear_jam(jam)
-    expect @printer.sheets_in_path() == []
+    found.extend(falsehoods(jam, @machine, @wanted))
+    @machine.clear_jam(jam)
+    expect @machine.sheets_in_path() == []
     @resume()
   }
 
@@ -39,7 +39,7 @@ test "a faked edge misleads nobody if its sheet is on time" {
   (checkpoint, edge) = (each(Checkpoint.all), each(Edge.all))
   var bench = Bench.new(:a4, [3, 2])
   bench.run_to_mark(mark_of(checkpoint, edge) + each(-7, -6, -1, 0))
-  bench.printer.inject(each(fakes(checkpoint, edge)))
+  bench.machine.inject(each(fakes(checkpoint, edge)))
   expect bench.finish() == []
 }
 
@@ -47,9 +47,9 @@ test "a faked edge misleads nobody if its sheet is on time" {
 fn stall_and_fake(checkpoint: Checkpoint, edge: Edge, fake: Fault) -> Bench {
   var bench = Bench.new(:a4, [2])
   bench.run_to_mark(mark_of(checkpoint, edge) - 20)
-  for section in Section.all { bench.printer.inject(:stall(section)) }
+  for section in Section.all { bench.machine.inject(:stall(section)) }
   bench.run_for(20)
-  bench.printer.inject(fake)
+  bench.machine.inject(fake)
   bench
 }
 
@@ -63,9 +63,9 @@ test "a stalled sheet behind a faked edge is found, though it may be listed with
 
 test "a stalled sheet is confirmed if the tray sensor fakes its landing too" {
   var bench = stall_and_fake(:exit, :trailing, :blind_sensor(:exit))
-  bench.printer.inject(:flicker(:tray))
+  bench.machine.inject(:flicker(:tray))
   expect bench.run() == :idle and bench.driver.delivered_sheets() == 1
-  expect bench.printer.output == []
+  expect bench.machine.output == []
 }
 
 test "a sheet that goes the wrong way behind a faked edge is found, though its line lacks a section" {
@@ -76,9 +76,9 @@ test "a sheet that goes the wrong way behind a faked edge is found, though its l
 
   var bench = Bench.new(:a4, [2 * sheets])
   bench.run_to_mark(stuck_at)
-  bench.printer.inject(:stuck_gate)
+  bench.machine.inject(:stuck_gate)
   bench.run_for(694 * (sheets - 1) + checkpoint.arrival(:a4) - stuck_at)
-  bench.printer.inject(each(fakes(checkpoint, :leading)))
+  bench.machine.inject(each(fakes(checkpoint, :leading)))
   expect bench.finish() == [:wrong_place(line)]
 }
 
@@ -86,34 +86,34 @@ test "a sheet that goes the wrong way behind a faked edge is found, though its l
 fn leave_sheet_in_loop() -> Bench {
   var bench = Bench.new(:a4, [2])
   bench.run_to_mark(1233)
-  bench.printer.inject(:flicker(:feed))
-  bench.printer.clear_jam(Jam { ..bench.run_to_jam(), remove: [] })
+  bench.machine.inject(:flicker(:feed))
+  bench.machine.clear_jam(Jam { ..bench.run_to_jam(), remove: [] })
   bench.resume()
   bench
 }
 
 test "a sheet that the empty run can't move is found when the next one runs into it" {
   var bench = leave_sheet_in_loop()
-  bench.printer.inject(:stall(:loop))
-  expect bench.finish() == [] and bench.printer.pickups == 3
+  bench.machine.inject(:stall(:loop))
+  expect bench.finish() == [] and bench.machine.pickups == 3
 }
 
 test "a sheet that gets past a blind sensor can take a new one's image, but isn't delivered" {
   var bench = leave_sheet_in_loop()
-  bench.printer.inject(:blind_sensor(:loop))
+  bench.machine.inject(:blind_sensor(:loop))
   expect bench.finish() == [:wrong_pages(0)]
 }
 
 test "a sheet that's left in the exit is handed over twice if the tray sensor is silent too" {
   var bench = Bench.new(:a4, [2])
   bench.run_to_mark(2700)
-  bench.printer.inject(:blind_sensor(:exit))
+  bench.machine.inject(:blind_sensor(:exit))
   _ = bench.run_to_jam()
-  bench.printer.inject(:blind_sensor(:tray))
+  bench.machine.inject(:blind_sensor(:tray))
 
   // The operator neither takes the sheet out nor mends the sensors until the second jam.
   bench.resume()
-  bench.printer.clear_jam(bench.run_to_jam())
+  bench.machine.clear_jam(bench.run_to_jam())
   bench.resume()
-  expect bench.run() == :idle and bench.printer.output == bench.wanted + bench.wanted
+  expect bench.run() == :idle and bench.machine.output == bench.wanted + bench.wanted
 }

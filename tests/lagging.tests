@@ -23,7 +23,7 @@ Lagging is Printer {
 fn Bench.run_with_delay(edit self, ticks: Int) -> Status {
   var lagging = Lagging { readings: Deque() }
   for _ in 0..=ticks { lagging.readings.push_back(printer.no_sensors) }
-  with Printer = edit @printer, Renderer = edit @renderer {
+  with Printer = edit @machine, Renderer = edit @renderer {
     with Printer = edit lagging {
       loop {
         status = @driver.tick()
@@ -39,9 +39,9 @@ fn worn_jams(delay: Int) -> Int {
   for paper in Paper.all {
     for seed in 0..200 {
       var bench = Bench.new(paper, [10])
-      bench.printer.wear_out(seed)
+      bench.machine.wear_out(seed)
       if bench.run_with_delay(delay) == :jammed { jams += 1 }
-      expect bench.printer.mistakes == []
+      expect bench.machine.mistakes == []
     }
   }
 

@@ -11,9 +11,9 @@ import ./bench { Bench }
 fn stall_behind_blind_exit(pages: Int) -> Bench {
   var bench = Bench.new(:a4, [pages])
   bench.run_to_mark(2762)
-  bench.printer.inject(:stall(:exit))
+  bench.machine.inject(:stall(:exit))
   bench.run_for(20)
-  bench.printer.inject(:blind_sensor(:exit))
+  bench.machine.inject(:blind_sensor(:exit))
   bench
 }
 
@@ -35,21 +35,21 @@ test "whatever the exit sensor shows, each confirmed sheet is in the tray" (
 ) {
   set_time_limit(120s)
   var rng = random.new(seed), bench = Bench.new(paper, [3, 2])
-  if rng.chance(0.5) { bench.printer.wear_out(seed) }
+  if rng.chance(0.5) { bench.machine.wear_out(seed) }
 
   // One of the sheets is held up shortly before it lands, and the sensor fails about when it's due.
   sheet = rng.below(3)
   while bench.pickup_times.size <= sheet { _ = bench.tick() }
   lands_at = bench.pickup_times[sheet] + Checkpoint.exit.departure(paper)
-  bench.run_for(lands_at - rng.between(10, 200) - bench.printer.ticks)
-  bench.printer.inject(if rng.chance(0.3) { :stall(:exit) } else { :slip(:exit, rng.below(40)) })
-  bench.run_for(lands_at + rng.between(-10, 16) - bench.printer.ticks)
-  bench.printer.inject(if rng.chance(0.8) { :blind_sensor(:exit) } else { :flicker(:exit) })
+  bench.run_for(lands_at - rng.between(10, 200) - bench.machine.ticks)
+  bench.machine.inject(if rng.chance(0.3) { :stall(:exit) } else { :slip(:exit, rng.below(40)) })
+  bench.run_for(lands_at + rng.between(-10, 16) - bench.machine.ticks)
+  bench.machine.inject(if rng.chance(0.8) { :blind_sensor(:exit) } else { :flicker(:exit) })
 
   while bench.tick() != :idle {
-    expect bench.driver.delivered_sheets() <= bench.printer.output.size
+    expect bench.driver.delivered_sheets() <= bench.machine.output.size
     jam = bench.driver.jam() else continue
-    bench.printer.clear_jam(jam)
+    bench.machine.clear_jam(jam)
     bench.resume()
   }
 
@@ -58,7 +58,7 @@ test "whatever the exit sensor shows, each confirmed sheet is in the tray" (
 
 test "a sheet is confirmed 20 ticks after it lands" {
   var bench = Bench.new(:a4, [2])
-  while bench.printer.output.is_empty() { _ = bench.tick() }
+  while bench.machine.output.is_empty() { _ = bench.tick() }
   bench.run_for(20)
   expect bench.driver.delivered_sheets() == 0
   expect bench.tick() == :idle
@@ -66,9 +66,9 @@ test "a sheet is confirmed 20 ticks after it lands" {
 
 test "a sheet that lands with the tray sensor silent is listed, and printed again" {
   var bench = Bench.new(:a4, [2])
-  bench.printer.inject(:blind_sensor(:tray))
+  bench.machine.inject(:blind_sensor(:tray))
   jam = bench.run_to_jam()
-  expect bench.printer.output.size == 1 and jam.delivered_sheets == 0
+  expect bench.machine.output.size == 1 and jam.delivered_sheets == 0
   expect jam.text() == """
     Jam: late pulse at the tray sensor.
     Open and empty: exit.
@@ -81,13 +81,13 @@ test "a sheet that lands with the tray sensor silent is listed, and printed agai
 test "a sheet that the empty run pushes out past a blind sensor isn't handed over twice" {
   var bench = Bench.new(:a4, [2])
   bench.run_to_mark(2700)
-  bench.printer.inject(:blind_sensor(:exit))
+  bench.machine.inject(:blind_sensor(:exit))
   _ = bench.run_to_jam()
 
   // The operator neither takes the sheet out nor mends the sensor.
   bench.resume()
-  while bench.printer.output.is_empty() { expect bench.tick() == :busy }
-  expect bench.tick() == :jammed and bench.printer.pickups == 1
+  while bench.machine.output.is_empty() { expect bench.tick() == :busy }
+  expect bench.tick() == :jammed and bench.machine.pickups == 1
   jam = bench.run_to_jam()
   expect jam.stray == StrayPaper { last_confirmed: none }
   expect jam.text() == """
@@ -103,7 +103,7 @@ test "a false landing stops everything, and the sheet on top of the tray stays" 
   var bench = Bench.new(:a4, [8])
   while bench.driver.delivered_sheets() < 2 { _ = bench.tick() }
   bench.run_for(99)
-  bench.printer.inject(:flicker(:tray))
+  bench.machine.inject(:flicker(:tray))
   expect bench.tick() == :jammed
 
   jam = bench.run_to_jam()
@@ -111,8 +111,8 @@ test "a false landing stops everything, and the sheet on top of the tray stays" 
     == StrayPaper { last_confirmed: Sheet { document: 0, number: 2, has_back: true } }
   expect listed_sheets(jam) == [3, 4]
   expect jam.text().ends_with("above sheet 2 of document 0, which has to stay.")
-  bench.printer.clear_jam(jam)
-  expect bench.printer.output == bench.wanted[..2]
+  bench.machine.clear_jam(jam)
+  expect bench.machine.output == bench.wanted[..2]
   bench.resume()
   bench.expect_to_finish()
 }
@@ -121,7 +121,7 @@ test "the sheet to stay is still named after its document has finished, and afte
   var bench = Bench.new(:a4, [2, 3])
   bench.expect_to_finish()
   for _ in 0..2 {
-    bench.printer.inject(:flicker(:tray))
+    bench.machine.inject(:flicker(:tray))
     jam = bench.run_to_jam()
     expect jam.stray?.last_confirmed == Sheet { document: 1, number: 2, has_back: false }
     bench.finish_after(jam)
@@ -131,18 +131,18 @@ test "the sheet to stay is still named after its document has finished, and afte
 test "a sheet that's confirmed as it lands isn't taken for stray paper" {
   var bench = Bench.new(:a4, [2])
   bench.run_to_mark(2762)
-  bench.printer.inject(:slip(:exit, 20))
+  bench.machine.inject(:slip(:exit, 20))
   bench.run_for(20)
-  bench.printer.inject(:blind_sensor(:exit))
-  while bench.printer.output.is_empty() { _ = bench.tick() }
+  bench.machine.inject(:blind_sensor(:exit))
+  while bench.machine.output.is_empty() { _ = bench.tick() }
   expect bench.tick() == :idle
-  bench.printer.inject(:flicker(:tray))
+  bench.machine.inject(:flicker(:tray))
   bench.finish_after(bench.run_to_jam())
 }
 
 test "a tray sensor that's stuck on gives one warning, and jams again after a resume" {
   var bench = Bench.new(:a4, [2])
-  bench.printer.inject(:blocked_sensor(:tray))
+  bench.machine.inject(:blocked_sensor(:tray))
   bench.run_for(10)
   expect bench.run_to_jam().alarms == [Alarm { sensor: :tray, symptom: :unexpected }]
   bench.resume()
@@ -152,16 +152,16 @@ test "a tray sensor that's stuck on gives one warning, and jams again after a re
 
 test "a landing is warned of even when the exit has stopped already" {
   var bench = Bench.new(:a4, [2])
-  bench.printer.inject(:stall(:exit))
+  bench.machine.inject(:stall(:exit))
   expect bench.run_to_jam().stray is none
-  bench.printer.inject(:flicker(:tray))
+  bench.machine.inject(:flicker(:tray))
   expect bench.run_to_jam().stray is not none
 }
 
 test "paper that's left in the path never ends up in a document" (paper: Paper, seed: Int) {
   set_time_limit(120s)
   var rng = random.new(seed), bench = Bench.new(paper, []), collected = List<Printed>()
-  if rng.chance(0.5) { bench.printer.wear_out(seed) }
+  if rng.chance(0.5) { bench.machine.wear_out(seed) }
   if rng.chance(0.5) {
     // The tray starts with an earlier driver's job.
     bench.submit(1)
@@ -174,24 +174,24 @@ test "paper that's left in the path never ends up in a document" (paper: Paper, 
   pickup = bench.pickup_times.size + rng.below(3)
   while bench.pickup_times.size <= pickup { _ = bench.tick() }
   lands_at = bench.pickup_times[pickup] + Checkpoint.exit.departure(paper)
-  bench.run_for(lands_at - rng.between(10, 400) - bench.printer.ticks)
-  bench.printer.inject(:blind_sensor(:exit))
+  bench.run_for(lands_at - rng.between(10, 400) - bench.machine.ticks)
+  bench.machine.inject(:blind_sensor(:exit))
 
   // An empty list tells the simulator that the sheets are left in, so that it doesn't blame the
   // driver for shutting the gate on one that no sensor shows.
-  bench.printer.clear_jam(Jam { ..bench.run_to_jam(), alarms: [], remove: [] })
-  bench.printer.inject(:blind_sensor(:exit))
+  bench.machine.clear_jam(Jam { ..bench.run_to_jam(), alarms: [], remove: [] })
+  bench.machine.inject(:blind_sensor(:exit))
   if rng.chance(0.3) {
-    collected = bench.printer.output
-    bench.printer.trim_output(0)
+    collected = bench.machine.output
+    bench.machine.trim_output(0)
   }
 
   bench.resume_with_least_effort()
   while bench.run() == :jammed {
-    bench.printer.clear_jam(bench.run_to_jam())
+    bench.machine.clear_jam(bench.run_to_jam())
     bench.resume_with_least_effort()
   }
 
-  expect collected + bench.printer.output == bench.wanted
-  expect bench.printer.mistakes == []
+  expect collected + bench.machine.output == bench.wanted
+  expect bench.machine.mistakes == []
 }

@@ -6,10 +6,10 @@ import ../simulator { Printed }
 import ./bench { Bench }
 
 fn Bench.silence_fuser(edit self, from_tick: Int, ticks: Int) {
-  @run_for(from_tick - @printer.ticks)
-  @printer.inject(:blind_sensor(:fuser))
+  @run_for(from_tick - @machine.ticks)
+  @machine.inject(:blind_sensor(:fuser))
   @run_for(ticks)
-  @printer.repair()
+  @machine.repair()
 }
 
 test "a back that the fuser sensor shows up to 8 ticks late is delivered on time" {
@@ -17,14 +17,14 @@ test "a back that the fuser sensor shows up to 8 ticks late is delivered on time
   var bench = Bench.new(:a4, [pages])
   bench.silence_fuser(2825, each(5..=8))
   bench.expect_to_finish()
-  expect bench.printer.ticks == end
+  expect bench.machine.ticks == end
 }
 
 test "one that it shows 9 ticks late is stopped unharmed" {
   var bench = Bench.new(:a4, [2])
   bench.silence_fuser(2825, 9)
   expect bench.driver.jam()?.alarms == [Alarm { sensor: :fuser, symptom: :late }]
-  expect bench.printer.ticks == 2834
+  expect bench.machine.ticks == 2834
   bench.finish_after(bench.run_to_jam())
 }
 
@@ -38,16 +38,16 @@ test "a front that it shows late is flipped, though the sheet before it left" {
 
 test "a pair that it shows late is run out" {
   var bench = Bench.unattended(:a4, [2])
-  bench.printer.inject(:double_feed(0))
+  bench.machine.inject(:double_feed(0))
   bench.silence_fuser(1091, each(6..=8))
   bench.expect_to_finish()
-  expect bench.printer.ticks == 4356 and bench.printer.bin == [Printed {}, Printed {}]
+  expect bench.machine.ticks == 4356 and bench.machine.bin == [Printed {}, Printed {}]
 }
 
 test "a sheet that really is 8 mm late there is delivered 8 ticks later" {
   var bench = Bench.new(:a4, [2])
   bench.run_for(2800)
-  bench.printer.inject(:slip(:engine, 8))
+  bench.machine.inject(:slip(:engine, 8))
   bench.expect_to_finish()
-  expect bench.printer.ticks == 3316
+  expect bench.machine.ticks == 3316
 }

@@ -12,8 +12,8 @@ import ./bench { Bench }
 fn Bench.print_through_jam_at_exit(edit self) {
   _ = @driver.submit(1)
   @run_to_mark(2600)
-  @printer.inject(:blocked_sensor(:exit))
-  @printer.clear_jam(@run_to_jam())
+  @machine.inject(:blocked_sensor(:exit))
+  @machine.clear_jam(@run_to_jam())
   @resume()
   expect @run() == :idle
 }
@@ -23,23 +23,23 @@ test "clearing a jam leaves an earlier driver's documents in the tray" {
   bench.expect_to_finish()
   bench.driver = Driver.new(:a4)
   bench.print_through_jam_at_exit()
-  expect bench.printer.output == bench.wanted + [Printed { front: label(0, 1) }]
+  expect bench.machine.output == bench.wanted + [Printed { front: label(0, 1) }]
 }
 
 test "clearing a jam takes the listed sheet out of a tray that was emptied earlier" {
   var bench = Bench.new(:a4, [6])
   bench.expect_to_finish()
-  bench.printer.trim_output(0)
+  bench.machine.trim_output(0)
   bench.print_through_jam_at_exit()
-  expect bench.printer.output == [Printed { front: label(1, 1) }]
+  expect bench.machine.output == [Printed { front: label(1, 1) }]
 }
 
 test "two sheets that land as one are taken out as one" {
   var bench = Bench.new(:a4, [])
-  bench.printer.inject(:blind_sensor(:thickness))
-  bench.printer.inject(:double_feed(0))
+  bench.machine.inject(:blind_sensor(:thickness))
+  bench.machine.inject(:double_feed(0))
   bench.print_through_jam_at_exit()
-  expect bench.printer.output == [Printed { front: label(0, 1) }]
+  expect bench.machine.output == [Printed { front: label(0, 1) }]
 }
 
 // The jam comes as the second sheet leaves: before it lands, before it's confirmed, or just after.
@@ -52,16 +52,16 @@ test "each sheet is handed over once, whatever the tray held and whenever it was
   bench.submit(5)
   bench.run_to_mark(Checkpoint.exit.departure(paper) + 100)
   if each(false, true) {
-    collected = bench.printer.output
-    bench.printer.trim_output(0)
+    collected = bench.machine.output
+    bench.machine.trim_output(0)
   }
 
   second_pickup = bench.pickup_times[bench.pickup_times.size - 2]
   lands_at = second_pickup + Checkpoint.exit.departure(paper)
-  bench.run_for(lands_at + each(-30, -1, 0, 19, 20) - bench.printer.ticks)
-  bench.printer.inject(each(Fault.blocked_sensor(:exit), Fault.flicker(:feed)))
-  bench.printer.clear_jam(bench.run_to_jam())
+  bench.run_for(lands_at + each(-30, -1, 0, 19, 20) - bench.machine.ticks)
+  bench.machine.inject(each(Fault.blocked_sensor(:exit), Fault.flicker(:feed)))
+  bench.machine.clear_jam(bench.run_to_jam())
   bench.resume()
   expect bench.run() == :idle
-  expect collected + bench.printer.output == bench.wanted
+  expect collected + bench.machine.output == bench.wanted
 }

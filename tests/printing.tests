@@ -7,7 +7,7 @@ import ./bench { Bench }
 test "documents come out in order, and each starts on its own sheet" {
   var bench = Bench.new(each(Paper.all), [3, 1, 2])
   bench.expect_to_finish()
-  expect bench.printer.output == [
+  expect bench.machine.output == [
     Printed { front: label(0, 1), back: label(0, 2) },
     Printed { front: label(0, 3) },
     Printed { front: label(1, 1) },
@@ -29,7 +29,7 @@ Recorder is Printer {
 
 test "fronts and backs take turns, with three sheets between a front and its back" {
   var bench = Bench.new(:a4, [12]), recorder = Recorder {}
-  with Printer = edit bench.printer, paperpath.Renderer = edit bench.renderer {
+  with Printer = edit bench.machine, paperpath.Renderer = edit bench.renderer {
     with Printer = edit recorder {
       while bench.driver.tick() == :busy {}
     }
@@ -41,7 +41,7 @@ test "fronts and backs take turns, with three sheets between a front and its bac
 fn ticks_to_print(paper: Paper, sheets: Int, image_limit: Int) -> Int {
   var bench = Bench.new(paper, [2 * sheets], image_limit)
   bench.expect_to_finish()
-  bench.printer.ticks
+  bench.machine.ticks
 }
 
 // These include the empty run.
@@ -83,33 +83,33 @@ test "a document can be submitted at any moment" {
 test "the motors are off while there's nothing to print" {
   var bench = Bench.new(:a4, [1])
   bench.expect_to_finish()
-  expect bench.printer.controls.running == printer.no_sections
+  expect bench.machine.controls.running == printer.no_sections
 }
 
 test "an empty paper tray pauses printing, after the sheets in the path are finished" {
   var bench = Bench.new(:a4, [10])
-  bench.printer = Simulator.new(:a4, 2)
-  expect bench.run() == :out_of_paper and bench.printer.output.size == 2
-  bench.printer.load_paper(3)
+  bench.machine = Simulator.new(:a4, 2)
+  expect bench.run() == :out_of_paper and bench.machine.output.size == 2
+  bench.machine.load_paper(3)
   bench.expect_to_finish()
 }
 
 test "paper of the wrong size jams, and none of it is delivered" {
   var bench = Bench.new(:a4, [4])
-  bench.printer = Simulator.new(each(Paper.letter, Paper.legal), 9)
-  expect bench.run() == :jammed and bench.printer.output == []
+  bench.machine = Simulator.new(each(Paper.letter, Paper.legal), 9)
+  expect bench.run() == :jammed and bench.machine.output == []
 }
 
 test "a worn printer prints without a jam" (paper: Paper, seed: Int) {
   var bench = Bench.new(paper, [5, 6, 3])
-  bench.printer.wear_out(seed)
+  bench.machine.wear_out(seed)
   bench.expect_to_finish()
 }
 
 test "a worn printer prints a hundred documents without an alarm" {
   set_time_limit(120s)
   var bench = Bench.new(:a4, List.filled(100, 2))
-  bench.printer.wear_out(each(1..=3))
+  bench.machine.wear_out(each(1..=3))
   bench.expect_to_finish()
 }
 

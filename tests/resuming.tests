@@ -5,7 +5,7 @@ import ./bench { Bench }
 test "the list says which sheets to remove, what's on them and where they are" {
   var bench = Bench.new(:a4, [3, 8])
   bench.run_to_mark(2200)
-  bench.printer.inject(:stall(:loop))
+  bench.machine.inject(:stall(:loop))
   jam = bench.run_to_jam()
   expect jam.delivered_sheets == 1
   expect jam.text() == """
@@ -20,8 +20,8 @@ test "the list says which sheets to remove, what's on them and where they are" {
 test "only the sheets that weren't delivered are printed again" {
   var bench = Bench.new(:a4, [3, 4])
   bench.run_to_mark(2200)
-  bench.printer.inject(:stall(:loop))
-  bench.printer.clear_jam(bench.run_to_jam())
+  bench.machine.inject(:stall(:loop))
+  bench.machine.clear_jam(bench.run_to_jam())
   bench.renderer.rendered.clear()
   bench.resume()
   bench.expect_to_finish()
@@ -32,7 +32,7 @@ test "only the sheets that weren't delivered are printed again" {
 test "a misfeed lists one blank sheet, and wastes nothing that was printed" {
   var bench = Bench.new(:a4, [10])
   bench.run_to_mark(2000)
-  bench.printer.inject(:misfeed)
+  bench.machine.inject(:misfeed)
   jam = bench.run_to_jam()
   expect jam.remove.map(listed => (listed.sheet.number, listed.printed.size)) == [(4, 0)]
   expect jam.sections_to_open() == [:feed]
@@ -44,11 +44,11 @@ test "a misfeed lists one blank sheet, and wastes nothing that was printed" {
 test "a sheet that lands in the tray unconfirmed is listed, and printed again" {
   var bench = Bench.new(:a4, [2])
   bench.run_to_mark(2600)
-  bench.printer.inject(:blocked_sensor(:exit))
+  bench.machine.inject(:blocked_sensor(:exit))
   jam = bench.run_to_jam()
-  expect bench.printer.output.size == 1 and jam.delivered_sheets == 0
+  expect bench.machine.output.size == 1 and jam.delivered_sheets == 0
   expect jam.text().ends_with("(pages 1 and 2): engine, exit, or on top of the output tray.")
-  bench.printer.clear_jam(jam)
+  bench.machine.clear_jam(jam)
   bench.resume()
   bench.expect_to_finish()
 }
@@ -56,9 +56,9 @@ test "a sheet that lands in the tray unconfirmed is listed, and printed again" {
 test "a flicker just before a sheet leaves doesn't confirm it" {
   var bench = Bench.new(:a4, [2])
   bench.run_to_mark(2782 - 5)
-  bench.printer.inject(:flicker(:exit))
+  bench.machine.inject(:flicker(:exit))
   jam = bench.run_to_jam()
-  expect bench.printer.output == [] and jam.delivered_sheets == 0 and jam.remove.size == 1
+  expect bench.machine.output == [] and jam.delivered_sheets == 0 and jam.remove.size == 1
 }
 
 test "there's no list, and no resuming, until everything has stopped" {
@@ -66,7 +66,7 @@ test "there's no list, and no resuming, until everything has stopped" {
   bench.run_to_mark(2000)
   expect bench.driver.jam() is none
   expect bench.resume() fails :not_jammed
-  bench.printer.inject(:misfeed)
+  bench.machine.inject(:misfeed)
   while bench.tick() == :busy {}
   expect bench.tick() == :stopping and bench.driver.jam() is none
   expect bench.resume() fails :not_jammed
@@ -74,7 +74,7 @@ test "there's no list, and no resuming, until everything has stopped" {
 
 test "it won't resume with paper on a sensor, and keeps the list" {
   var bench = Bench.new(:a4, [2])
-  bench.printer.inject(:stall(:exit))
+  bench.machine.inject(:stall(:exit))
   jam = bench.run_to_jam()
   expect bench.resume() fails :paper_at(:fuser)
   expect bench.driver.jam() == jam
@@ -82,10 +82,10 @@ test "it won't resume with paper on a sensor, and keeps the list" {
 
 test "a document that's submitted during a jam waits its turn" {
   var bench = Bench.new(:letter, [5])
-  bench.printer.inject(:stall(:flipper))
+  bench.machine.inject(:stall(:flipper))
   jam = bench.run_to_jam()
   bench.submit(2)
-  bench.printer.clear_jam(jam)
+  bench.machine.clear_jam(jam)
   bench.resume()
   bench.expect_to_finish()
 }
@@ -94,15 +94,15 @@ test "a document that's submitted during a jam waits its turn" {
 fn jam_with_sheet_at(paper: Paper, mark: Int) -> Bench {
   var bench = Bench.new(paper, [2])
   bench.run_to_mark(mark)
-  bench.printer.inject(:flicker(if mark < 1000 { :loop } else { :feed }))
+  bench.machine.inject(:flicker(if mark < 1000 { :loop } else { :feed }))
   _ = bench.run_to_jam()
   bench
 }
 
 test "a sheet that's left in the path is found before anything is picked up" {
   var bench = jam_with_sheet_at(each(Paper.all), 3 + 47 * each(0..57))
-  paper_left = bench.printer.paper_left
-  covered = with Printer = edit bench.printer { Printer.covered() }
+  paper_left = bench.machine.paper_left
+  covered = with Printer = edit bench.machine { Printer.covered() }
   if covered != printer.no_sensors {
     expect bench.resume() fails :paper_at(_)
     return
@@ -111,8 +111,8 @@ test "a sheet that's left in the path is found before anything is picked up" {
   bench.resume()
   jam = bench.run_to_jam()
   expect jam.alarms.map(alarm => alarm.symptom) == [:unexpected]
-  expect bench.printer.paper_left == paper_left and bench.printer.output == []
-  bench.printer.clear_jam(jam)
+  expect bench.machine.paper_left == paper_left and bench.machine.output == []
+  bench.machine.clear_jam(jam)
   bench.resume()
   bench.expect_to_finish()
 }
@@ -128,10 +128,10 @@ test "a new driver finds a sheet that an earlier one left behind" {
 test "the empty run lets nothing through the gate, even past blind sensors" {
   var bench = jam_with_sheet_at(:a4, 2280)
   bench.resume()
-  bench.printer.inject(:blind_sensor(:fuser))
-  bench.printer.inject(:blind_sensor(:exit))
+  bench.machine.inject(:blind_sensor(:fuser))
+  bench.machine.inject(:blind_sensor(:exit))
   _ = bench.run_to_jam()
-  expect bench.printer.output == []
+  expect bench.machine.output == []
 }
 
 test "a refusal says why" {

@@ -16,66 +16,66 @@ test "paper is run out alone, and nothing else happens meanwhile" (
 ) {
   set_time_limit(120s)
   var bench = Bench.unattended(paper, [3, 4, 4])
-  bench.printer.wear_out(seed)
+  bench.machine.wear_out(seed)
 
   // A longer overhang can be in the way of the sheets ahead.
   fault: Fault = each(
     Fault.double_feed(if pickup == 1 { overhang } else { overhang % 71 }),
     Fault.slip(:feed, 9 + overhang),
   )
-  while bench.printer.pickups < pickup - 1 { _ = bench.tick() }
+  while bench.machine.pickups < pickup - 1 { _ = bench.tick() }
   if pickup > 1 { bench.run_for(200) }
-  bench.printer.inject(fault)
+  bench.machine.inject(fault)
   while bench.driver.counts() == Counts {} { expect bench.tick() is :busy | :stopping }
-  while bench.printer.bin.is_empty() {
-    expect bench.printer.sheets_in_path().map(lying => lying.pickup) == [pickup - 1]
-    expect bench.printer.pickups == pickup and bench.driver.delivered_sheets() == pickup - 1
+  while bench.machine.bin.is_empty() {
+    expect bench.machine.sheets_in_path().map(lying => lying.pickup) == [pickup - 1]
+    expect bench.machine.pickups == pickup and bench.driver.delivered_sheets() == pickup - 1
     expect bench.tick() == :busy
   }
 
   bench.expect_to_finish()
-  expect bench.printer.bin.all(sheet => sheet == Printed {}) and bench.printer.pickups == 7
+  expect bench.machine.bin.all(sheet => sheet == Printed {}) and bench.machine.pickups == 7
 }
 
 test "each sheet gets three pickups of its own, and three more after a resume" {
   var bench = Bench.unattended(:a4, [4])
-  bench.printer.inject(:misfeed)
-  bench.printer.inject(:double_feed(5))
+  bench.machine.inject(:misfeed)
+  bench.machine.inject(:double_feed(5))
 
   // The third pickup is the first sheet's last, and the second sheet fails with that in the path.
   bench.inject_at_pickup(4, :double_feed(0))
-  for _ in 0..2 { bench.printer.inject(:misfeed) }
-  expect bench.run_to_jam().delivered_sheets == 1 and bench.printer.pickups == 6
+  for _ in 0..2 { bench.machine.inject(:misfeed) }
+  expect bench.run_to_jam().delivered_sheets == 1 and bench.machine.pickups == 6
 
   bench.resume()
-  for _ in 0..2 { bench.printer.inject(:misfeed) }
+  for _ in 0..2 { bench.machine.inject(:misfeed) }
   bench.expect_to_finish()
   expect bench.driver.counts() == Counts { misfeeds: 4, double_feeds: 2 }
 }
 
 test "a pair that comes late is run out as one misfeed" {
   var bench = Bench.unattended(:a4, [2])
-  bench.printer.inject(:double_feed(each(0, 1, 90)))
-  bench.printer.inject(:slip(:feed, 100))
+  bench.machine.inject(:double_feed(each(0, 1, 90)))
+  bench.machine.inject(:slip(:feed, 100))
   bench.expect_to_finish()
-  expect bench.printer.bin.size == 2 and bench.driver.counts() == Counts { misfeeds: 1 }
+  expect bench.machine.bin.size == 2 and bench.driver.counts() == Counts { misfeeds: 1 }
 }
 
 test "a sheet that's falsely reported as a double feed is printed again, even if it has its front" {
   mark = each(60, 189, 190, 191, 356)
   var bench = Bench.new(:a4, [3], image_limit: each(2, 4), is_unattended: true)
   bench.run_to_mark(mark)
-  bench.printer.inject(:flicker(:thickness))
+  bench.machine.inject(:flicker(:thickness))
   bench.expect_to_finish()
-  expect bench.printer.bin == [Printed { front: if mark > 190 { label(0, 1) } else { none } }]
+  expect bench.machine.bin == [Printed { front: if mark > 190 { label(0, 1) } else { none } }]
 }
 
 test "a run-out that took the last paper is finished before the driver asks for more" {
   var bench = Bench.unattended(:a4, [2])
-  bench.printer = Simulator.new(:a4, 2)
-  bench.printer.inject(:double_feed(0))
-  expect bench.run() == :out_of_paper and bench.printer.bin.size == 2
-  bench.printer.load_paper(1)
+  bench.machine = Simulator.new(:a4, 2)
+  bench.machine.inject(:double_feed(0))
+  expect bench.run() == :out_of_paper and bench.machine.bin.size == 2
+  bench.machine.load_paper(1)
   bench.expect_to_finish()
 }
 
@@ -83,20 +83,20 @@ test "nothing is run out after another alarm" {
   var bench = Bench.unattended(:a4, [8])
   bench.inject_at_pickup(4, :double_feed(0))
   while bench.tick() == :busy {}
-  bench.printer.inject(each(Fault.stall(:loop), Fault.blind_sensor(:tray), Fault.flicker(:bin)))
+  bench.machine.inject(each(Fault.stall(:loop), Fault.blind_sensor(:tray), Fault.flicker(:bin)))
   bench.finish_after(bench.run_to_jam())
-  expect bench.printer.bin == [] and bench.driver.counts() == Counts {}
+  expect bench.machine.bin == [] and bench.driver.counts() == Counts {}
 }
 
 // The first pickup fails, and a second fault strikes this many ticks after it.
 fn jam_in_run_out(first: Fault, delay: Int, second: Fault) -> Jam {
   var bench = Bench.unattended(:a4, [2])
-  bench.printer.inject(first)
+  bench.machine.inject(first)
   bench.run_to_mark(delay)
-  bench.printer.inject(second)
+  bench.machine.inject(second)
   jam = bench.run_to_jam()
-  expect jam.remove.size == 1 and bench.printer.pickups == 1
-  expect falsehoods(jam, bench.printer, bench.wanted) == []
+  expect jam.remove.size == 1 and bench.machine.pickups == 1
+  expect falsehoods(jam, bench.machine, bench.wanted) == []
   bench.finish_after(jam)
   jam
 }
@@ -130,11 +130,11 @@ test alarms_in_run_out {
 test "a pair that lands in the output tray unreported is warned of all the same" {
   var bench = Bench.unattended(:a4, [2])
   for fault in [Fault.double_feed(0), Fault.stuck_diverter, Fault.blind_sensor(:tray)] {
-    bench.printer.inject(fault)
+    bench.machine.inject(fault)
   }
 
   jam = bench.run_to_jam()
-  expect bench.printer.output.size == 2
+  expect bench.machine.output.size == 2
   expect jam.text() == """
     Jam: late pulse at the bin sensor.
     Open and empty: exit.
@@ -151,28 +151,28 @@ test "a sensor that reports at the end of a wait for paper is a jam" {
   while bench.tick() == :busy {}
 
   // It's ignored at first, since the feed has stopped.
-  bench.printer.inject(:blocked_sensor(:thickness))
+  bench.machine.inject(:blocked_sensor(:thickness))
   jam = bench.run_to_jam()
   expect jam.alarms == [Alarm { sensor: :thickness, symptom: :overlong }]
-  expect jam.remove.size == 1 and jam.delivered_sheets == 1 and bench.printer.pickups == 2
+  expect jam.remove.size == 1 and jam.delivered_sheets == 1 and bench.machine.pickups == 2
   bench.finish_after(jam)
 }
 
 // These two are among the limits in README.md.
 test "a job can end idle with a blank sheet stuck short of the feed sensor" {
   var bench = Bench.unattended(:a4, [2])
-  bench.printer.inject(:stall(:feed))
+  bench.machine.inject(:stall(:feed))
   bench.expect_to_finish()
-  expect bench.printer.sheets_in_path().map(lying => lying.printed) == [Printed {}]
+  expect bench.machine.sheets_in_path().map(lying => lying.printed) == [Printed {}]
   expect bench.driver.counts() == Counts { misfeeds: 1 }
 }
 
 test "later pickups run into a sheet that's stuck short of the feed sensor" {
   var bench = Bench.unattended(:a4, [2])
   bench.run_to_mark(30)
-  bench.printer.inject(:stall(:feed))
+  bench.machine.inject(:stall(:feed))
   jam = bench.run_to_jam()
-  expect bench.printer.sheets_in_path().size == 3
+  expect bench.machine.sheets_in_path().size == 3
   expect jam.remove.size == 1 and jam.sections_to_open() == [:feed]
   bench.finish_after(jam)
 }
@@ -180,35 +180,35 @@ test "later pickups run into a sheet that's stuck short of the feed sensor" {
 // A long search found this. The list was right, but the simulator's operator left the sheet there.
 test "a sheet that's run out for a later misfeed is warned of too" {
   var bench = Bench.unattended(:a4, [2])
-  bench.printer.inject(:slip(:feed, 694))
+  bench.machine.inject(:slip(:feed, 694))
   bench.inject_at_pickup(2, :misfeed)
-  bench.printer.inject(:stuck_diverter)
-  bench.printer.inject(:blind_sensor(:tray))
+  bench.machine.inject(:stuck_diverter)
+  bench.machine.inject(:blind_sensor(:tray))
   jam = bench.run_to_jam()
-  expect bench.printer.output == [Printed {}] and jam.stray is not none
+  expect bench.machine.output == [Printed {}] and jam.stray is not none
   bench.finish_after(jam)
 }
 
 // This is one of the limits in README.md, and a long search came upon it.
 test "a faked landing in the bin hides a pair that has gone to the output tray unreported" {
   var bench = Bench.unattended(:legal, [2]), healthy = Bench.unattended(:legal, [2])
-  healthy.printer.inject(:double_feed(0))
+  healthy.machine.inject(:double_feed(0))
   for fault in [Fault.double_feed(0), Fault.stuck_diverter, Fault.blind_sensor(:tray)] {
-    bench.printer.inject(fault)
+    bench.machine.inject(fault)
   }
 
   // No driver could tell this from a run-out that went well.
-  while healthy.printer.pickups < 2 {
-    if not bench.printer.output.is_empty() { bench.printer.inject(:flicker(:bin)) }
+  while healthy.machine.pickups < 2 {
+    if not bench.machine.output.is_empty() { bench.machine.inject(:flicker(:bin)) }
     expect bench.reading() == healthy.reading()
     expect bench.tick() == healthy.tick()
   }
 
-  bench.printer.repair()
+  bench.machine.repair()
   expect bench.run() == :idle
-  expect bench.printer.output == [Printed {}, Printed {}] + bench.wanted
+  expect bench.machine.output == [Printed {}, Printed {}] + bench.wanted
 }
 
 fn Bench.reading(edit self) -> Sensors {
-  with Printer = edit @printer { Printer.covered() }
+  with Printer = edit @machine { Printer.covered() }
 }

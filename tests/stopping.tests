@@ -16,15 +16,15 @@ fn busy_bench() -> Bench {
 fn outcome(fault: Fault, delay: Int) -> (List<Section>, Int) {
   var bench = busy_bench()
   bench.run_for(delay)
-  bench.printer.inject(fault)
+  bench.machine.inject(fault)
   while bench.tick() == :busy {}
-  stopped = printer.all_sections.without(bench.printer.controls.running)
+  stopped = printer.all_sections.without(bench.machine.controls.running)
 
   expect bench.run() == :jammed
-  expect bench.printer.controls.running == printer.no_sections
-  expect bench.printer.mistakes == []
+  expect bench.machine.controls.running == printer.no_sections
+  expect bench.machine.mistakes == []
   delivered = bench.driver.delivered_sheets()
-  expect bench.printer.output == bench.wanted[..delivered]
+  expect bench.machine.output == bench.wanted[..delivered]
   (stopped.list(), delivered)
 }
 
@@ -52,17 +52,17 @@ test outcome {
 
 test "a small slip stops nothing" {
   var bench = busy_bench()
-  bench.printer.inject(:slip(each(Section.all), 8))
+  bench.machine.inject(:slip(each(Section.all), 8))
   bench.expect_to_finish()
 }
 
 test "no sheet is picked up once there's an alarm" {
   var bench = busy_bench()
-  bench.printer.inject(:misfeed)
-  paper_left = bench.printer.paper_left
+  bench.machine.inject(:misfeed)
+  paper_left = bench.machine.paper_left
   expect bench.run() == :jammed
   bench.run_for(3000)
-  expect bench.printer.paper_left == paper_left and bench.tick() == :jammed
+  expect bench.machine.paper_left == paper_left and bench.tick() == :jammed
 }
 
 test "a slip that's large enough for the simulator to excuse raises an alarm" (seed: Int) {
@@ -76,20 +76,20 @@ test "a slip that's large enough for the simulator to excuse raises an alarm" (s
   )
 
   var bench = Bench.new(:a4, [2])
-  bench.printer.wear_out(seed)
+  bench.machine.wear_out(seed)
   bench.run_to_mark(1 + seed.floor_mod(last_mark))
-  bench.printer.inject(:slip(section, 11))
+  bench.machine.inject(:slip(section, 11))
   expect bench.run() == :jammed
 }
 
 test "a sheet that has slipped unseen isn't torn when the section behind it stops" {
   var bench = Bench.new(:a4, [20])
   bench.run_to_mark(2000)
-  bench.printer.inject(:slip(:engine, each(0, 4, 8)))
+  bench.machine.inject(:slip(:engine, each(0, 4, 8)))
 
   // The first sheet is due to leave the loop at mark 2182, and the second is over its sensor.
   bench.run_for(each(175..205))
-  bench.printer.inject(:blind_sensor(:loop))
+  bench.machine.inject(:blind_sensor(:loop))
   expect bench.run() == :jammed
-  expect bench.printer.mistakes == []
+  expect bench.machine.mistakes == []
 }

@@ -26,7 +26,7 @@ test "a new driver names every section in which it sees paper" {
 test "a new driver doesn't swing the gate on a sheet that's leaving" {
   var bench = take_over(:a4, 2402)
   _ = bench.run_to_jam()
-  expect bench.printer.mistakes == []
+  expect bench.machine.mistakes == []
 }
 
 test "a new driver harms nothing, and its lists alone clear the path" (paper: Paper, mark: Mark) {
@@ -34,23 +34,23 @@ test "a new driver harms nothing, and its lists alone clear the path" (paper: Pa
   var bench = take_over(paper, mark, is_unattended: each(false, true))
 
   // A sheet that's landing at that very tick is stray paper to the new driver.
-  is_landing = with Printer = edit bench.printer { Printer.covered().has(:tray) }
-  earlier = copy bench.printer.output[..bench.printer.output.size - Int(is_landing)]
+  is_landing = with Printer = edit bench.machine { Printer.covered().has(:tray) }
+  earlier = copy bench.machine.output[..bench.machine.output.size - Int(is_landing)]
   _ = bench.driver.submit(1)
   while bench.run() == :jammed {
-    bench.printer.clear_jam(bench.run_to_jam())
+    bench.machine.clear_jam(bench.run_to_jam())
     bench.resume()
   }
 
-  expect bench.printer.mistakes == []
-  expect bench.printer.sheets_in_path() == []
-  expect bench.printer.output == earlier + [Printed { front: label(0, 1) }]
+  expect bench.machine.mistakes == []
+  expect bench.machine.sheets_in_path() == []
+  expect bench.machine.output == earlier + [Printed { front: label(0, 1) }]
 }
 
 test "a sheet that a new driver sees land is taken off as stray paper" {
   var bench = Bench.new(:a4, [2])
   bench.run_to_mark(each(2700, 2782))
-  bench.printer.inject(:blind_sensor(:exit))
+  bench.machine.inject(:blind_sensor(:exit))
   bench.driver = Driver.new(:a4)
   _ = bench.driver.submit(2)
   bench.finish_after(bench.run_to_jam())
@@ -63,5 +63,5 @@ test "a sheet that has landed unconfirmed when the program restarts is on no lis
   expect bench.driver.delivered_sheets() == 0
   bench.driver = Driver.new(:a4)
   _ = bench.driver.submit(2)
-  expect bench.run() == :idle and bench.printer.output == bench.wanted + bench.wanted
+  expect bench.run() == :idle and bench.machine.output == bench.wanted + bench.wanted
 }
