@@ -3,29 +3,29 @@
 
 import ../printer { Paper }
 import ../simulator { Fault }
-import ../tests/rig { Rig, Trouble }
+import ../tests/bench { Bench, Trouble }
 
 data Job { paper: Paper, is_unattended: Bool, fault: Fault? }
 
-fn Job.start(self) -> Rig {
-  var rig = Rig.new(@paper, [2, 4, 3], @is_unattended)
-  if @fault is some(fault) { rig.machine.inject(fault) }
-  rig
+fn Job.start(self) -> Bench {
+  var bench = Bench.new(@paper, [2, 4, 3], is_unattended: @is_unattended)
+  if @fault is some(fault) { bench.machine.inject(fault) }
+  bench
 }
 
 data Trial { job: Job, tick: Int, is_next_unattended: Bool, trouble: Trouble? = none }
 
 fn Trial.run(edit self) {
-  var rig = @job.start()
-  for _ in 0..@tick { _ = rig.attend_and_tick() }
-  rig.restart(@is_next_unattended)
-  @trouble = rig.finish()
+  var bench = @job.start()
+  for _ in 0..@tick { _ = bench.attend_and_tick() }
+  bench.restart(@is_next_unattended)
+  @trouble = bench.finish()
 }
 
 fn Job.trials(self) -> List<Trial> {
-  var rig = @start(), trials = List<Trial>()
-  if rig.finish() is some(trouble) { panic("{trouble} with no restart") }
-  for tick in 0..=rig.machine.ticks {
+  var bench = @start(), trials = List<Trial>()
+  if bench.finish() is some(trouble) { panic("{trouble} with no restart") }
+  for tick in 0..=bench.machine.ticks {
     for is_next_unattended in [false, true] {
       trials.push(Trial { job: self, tick, is_next_unattended })
     }

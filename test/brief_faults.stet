@@ -7,7 +7,7 @@
 import random
 import ../printer { Controls, Paper, Printer, Sensor }
 import ../simulator { Fault }
-import ../tests/rig { Rig, Trouble }
+import ../tests/bench { Bench, Trouble }
 
 // This is a little more than the driver allows.
 const max_shift = 10
@@ -17,29 +17,30 @@ const random_faults_per_job = 400
 data Job { paper: Paper, is_unattended: Bool, feed_fault: Fault? = none, wear: Int? = none }
 
 // With four sheets, a front follows a back through the gate on any paper.
-fn Job.start(self) -> Rig {
-  var rig = Rig.new(@paper, [if @feed_fault is none { 8 } else { 2 }], @is_unattended)
-  if @wear is some(seed) { rig.machine.wear_out(seed) }
+fn Job.start(self) -> Bench {
+  var bench =
+    Bench.new(@paper, [if @feed_fault is none { 8 } else { 2 }], is_unattended: @is_unattended)
+  if @wear is some(seed) { bench.machine.wear_out(seed) }
 
   // Either way, the diverter has to be turned for the first paper that leaves.
   if @feed_fault is some(fault) {
-    rig.machine.inject(fault)
+    bench.machine.inject(fault)
   } else {
-    with Printer = edit rig.machine { Printer.drive(Controls { diverter: :to_bin }) }
+    with Printer = edit bench.machine { Printer.drive(Controls { diverter: :to_bin }) }
   }
 
-  rig
+  bench
 }
 
 data Edge { tick: Int, sensor: Sensor, is_leading: Bool }
 
 fn Job.edges(self) -> List<Edge> {
-  var rig = @start(), edges = List<Edge>(), was = printer.no_sensors
-  while rig.tick() is :busy | :stopping {
-    covered = with Printer = edit rig.machine { Printer.covered() }
+  var bench = @start(), edges = List<Edge>(), was = printer.no_sensors
+  while bench.tick() is :busy | :stopping {
+    covered = with Printer = edit bench.machine { Printer.covered() }
     for sensor in Sensor.all {
       if covered.has(sensor) == was.has(sensor) { continue }
-      edges.push(Edge { tick: rig.machine.ticks, sensor, is_leading: covered.has(sensor) })
+      edges.push(Edge { tick: bench.machine.ticks, sensor, is_leading: covered.has(sensor) })
     }
 
     was = covered
@@ -79,18 +80,18 @@ fn random_spells(edges: [Edge], edit rng: random.Rng) -> List<Spell> {
 data Trial { job: Job, sensor: Sensor, spells: List<Spell>, trouble: Trouble? = none }
 
 fn Trial.run(edit self) {
-  var rig = @job.start()
+  var bench = @job.start()
   for spell in @spells {
-    while rig.machine.ticks < spell.from { _ = rig.tick() }
+    while bench.machine.ticks < spell.from { _ = bench.tick() }
     fault: Fault = if spell.is_covered { :blocked_sensor(@sensor) } else { :blind_sensor(@sensor) }
-    rig.machine.inject(fault)
-    while rig.machine.ticks < spell.until { _ = rig.tick() }
-    rig.machine.repair()
+    bench.machine.inject(fault)
+    while bench.machine.ticks < spell.until { _ = bench.tick() }
+    bench.machine.repair()
   }
 
   // An unattended driver can be idle for a tick before it jams.
-  _ = rig.tick()
-  @trouble = rig.finish()
+  _ = bench.tick()
+  @trouble = bench.finish()
 }
 
 fn jobs() -> List<Job> {

@@ -2,12 +2,11 @@
 // line of each list, that no sheet is harmed, and every page in the output tray. Then it does the
 // same unattended, and once more with documents being cancelled.
 
-import paperpath { Driver, Renderer }
 import random
-import ../printer { Printer, Section, Sensor }
-import ../simulator { Fault, Printed, Simulator }
-import ../tests/audit { Waits }
-import ../tests/rig { Labeler }
+import ../printer { Section, Sensor }
+import ../simulator { Fault, Simulator }
+import ../tests/audit
+import ../tests/bench { Bench }
 
 const document_count = 5000
 
@@ -27,81 +26,64 @@ fn random_fault(edit rng: random.Rng) -> Fault {
   }
 }
 
-// Tries to cancel the first unfinished document or one soon after it, and says whether that worked.
-fn cancel_at_random(edit driver: Driver, edit wanted: List<Printed>, edit rng: random.Rng) -> Bool {
-  document = driver.finished_documents() + rng.below(4)
-  driver.cancel(document) catch _ { return false }
-  wanted.retain(printed => not audit.is_of(printed, document))
-  true
-}
-
 // Returns whether all was well.
 fn print_job(is_unattended: Bool, has_cancels: Bool = false) -> Bool {
-  var rng = random.new(2027), wanted = List<Printed>()
-  var machine = Simulator.new(:letter, sheets: 500)
-  var driver = Driver.new(:letter, is_unattended: is_unattended)
-  machine.wear_out(1)
-  for _ in 0..document_count {
-    pages = rng.between(1, 12)
-    wanted.append(audit.sheets_of(driver.submit(pages), pages))
-  }
+  var rng = random.new(2027), bench = Bench.new(:letter, [], is_unattended: is_unattended)
+  bench.machine = Simulator.new(:letter, sheets: 500)
+  bench.machine.wear_out(1)
+  for _ in 0..document_count { bench.submit(rng.between(1, 12)) }
 
   start = Clock.monotonic()
-  var jams = 0, cancels = 0, next_fault = 0, unmended = List<Fault>(), waits = Waits {}
+  var cancels = 0, next_fault = 0, unmended = List<Fault>()
   loop {
-    if machine.ticks == next_fault {
+    if bench.machine.ticks == next_fault {
       fault = random_fault(edit rng)
       if not audit.would_hide_double_feed(fault, unmended) {
-        machine.inject(fault)
+        bench.machine.inject(fault)
         unmended.push(fault)
       }
 
-      if has_cancels and cancel_at_random(edit driver, edit wanted, edit rng) { cancels += 1 }
+      if has_cancels and bench.cancel_at_random(edit rng, among: 4) { cancels += 1 }
       next_fault += rng.between(1, 30_000)
     }
 
-    if machine.controls.pickup { waits.note_pickup(machine, driver.counts()) }
-    match with Printer = edit machine, Renderer = Labeler {} { driver.tick() } {
+    match bench.tick() {
       :idle => break
       :busy | :stopping => {}
-      :out_of_paper => machine.load_paper(500)
-      :jammed => if driver.jam() is some(jam) {
-        jams += 1
-        if not waits.has_missed
-            and audit.falsehoods(jam, machine, wanted).first() is some(falsehood) {
-          Log.line("the list after jam {jams} is false: {falsehood}")
+      :out_of_paper => bench.machine.load_paper(500)
+      :jammed => if bench.driver.jam() is some(jam) {
+        if not bench.waits.has_missed
+            and audit.falsehoods(jam, bench.machine, bench.wanted).first() is some(falsehood) {
+          Log.line("the list after jam {bench.jams.size + 1} is false: {falsehood}")
           return false
         }
 
-        machine.clear_jam(jam)
+        bench.follow(jam)
         unmended.clear()
-        waits.has_missed = false
-        with Printer = edit machine { driver.resume() }
-        if has_cancels and cancel_at_random(edit driver, edit wanted, edit rng) { cancels += 1 }
+        if has_cancels and bench.cancel_at_random(edit rng, among: 4) { cancels += 1 }
       }
     }
   }
 
   took = Clock.monotonic() - start
-  Console.print(
-    "{wanted.size} sheets, {jams} jams, {cancels} cancels and {machine.ticks} ticks in {took}"
-  )
-  if not machine.mistakes.is_empty() {
-    Log.line("the driver did harm: {machine.mistakes}")
+  (sheets, jams, ticks) = (bench.wanted.size, bench.jams.size, bench.machine.ticks)
+  Console.print("{sheets} sheets, {jams} jams, {cancels} cancels and {ticks} ticks in {took}")
+  if not bench.machine.mistakes.is_empty() {
+    Log.line("the driver did harm: {bench.machine.mistakes}")
     return false
   }
 
-  counts = driver.counts()
+  counts = bench.driver.counts()
   dealt_with = [counts.misfeeds, counts.double_feeds, counts.flickers.sum()]
   Console.print("Misfeeds, double feeds and flickers that needed nobody: {dealt_with}")
   if dealt_with.any(count => (count > 0) != is_unattended)
       or (cancels > 0) != has_cancels
-      or driver.finished_documents() != document_count {
+      or bench.driver.finished_documents() != document_count {
     Log.line("the counts are wrong")
     return false
   }
 
-  if machine.output == wanted and jams > 0 { return true }
+  if bench.machine.output == bench.wanted and jams > 0 { return true }
   Log.line("the output tray is wrong, or nothing jammed")
   false
 }

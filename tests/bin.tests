@@ -4,21 +4,21 @@ import paperpath { Alarm, Driver }
 import ../printer { Controls, Paper, Printer }
 import ../simulator { Fault, Printed, Simulator }
 import ./audit { falsehoods }
-import ./bench { Bench }
+import ./bench { Bench, expect_to_finish, finish_after }
 
 test "a driver that isn't unattended never uses the bin, and ignores the bin sensor" {
   var bench = Bench.new(:a4, [4])
   bench.machine.inject(each(Fault.blocked_sensor(:bin), Fault.flicker(:bin)))
   while bench.tick() == :busy { expect bench.machine.controls.diverter != :to_bin }
-  bench.expect_to_finish()
+  expect_to_finish(edit bench)
 }
 
 test "an unattended driver is as fast as any other" {
   (paper, limit) = (each(Paper.all), each(2, 4))
   var attended = Bench.new(paper, [7, 4], limit)
   var unattended = Bench.new(paper, [7, 4], limit, is_unattended: true)
-  attended.expect_to_finish()
-  unattended.expect_to_finish()
+  expect_to_finish(edit attended)
+  expect_to_finish(edit unattended)
   expect unattended.pickup_times == attended.pickup_times
   expect unattended.machine.ticks == attended.machine.ticks
 }
@@ -31,7 +31,7 @@ fn left_toward_bin(pages: Int, is_unattended: Bool = true, paper: Paper = :a4) -
 
 test "a diverter that was left toward the bin is turned before the first sheet gets there" {
   var bench = left_toward_bin(4, is_unattended: each(true, false), paper: each(Paper.all))
-  bench.expect_to_finish()
+  expect_to_finish(edit bench)
   expect bench.machine.bin == []
 }
 
@@ -42,7 +42,7 @@ fn Bench.taken_over(self) -> Bench {
 
 fn Bench.expect_to_print_past_bin(edit self) {
   @submit(2)
-  @expect_to_finish()
+  expect_to_finish(edit self)
   expect @machine.bin == [Printed {}, Printed {}]
 }
 
@@ -90,7 +90,7 @@ test "a sheet that lands in the bin stops everything, and its line says where it
   // The audit would notice if it didn't.
   jam.remove[0].may_be_in_bin = false
   expect falsehoods(jam, bench.machine, bench.wanted) == [:wrong_place(0)]
-  bench.finish_after(jam)
+  finish_after(edit bench, jam)
   expect bench.machine.bin == bench.wanted[..1]
 }
 
@@ -101,7 +101,7 @@ test "a sheet in the bin isn't confirmed, even if the tray sensor fakes its land
   bench.machine.inject(:flicker(:tray))
   jam = bench.run_to_jam()
   expect jam.delivered_sheets == 0 and jam.remove[0].may_be_in_bin
-  bench.finish_after(jam)
+  finish_after(edit bench, jam)
 }
 
 test "a bin sensor that's stuck on doesn't refuse a resume, but jams again" {
@@ -111,7 +111,7 @@ test "a bin sensor that's stuck on doesn't refuse a resume, but jams again" {
   expect bench.run_to_jam().alarms == [Alarm { sensor: :bin, symptom: :unexpected }]
   bench.resume()
   expect bench.tick() == :jammed
-  bench.finish_after(bench.run_to_jam())
+  finish_after(edit bench, bench.run_to_jam())
 }
 
 // These two are among the limits in README.md.
@@ -123,7 +123,7 @@ test "a sheet that goes to the bin unnoticed is printed again, but its line does
   jam = bench.run_to_jam()
   expect jam.alarms == [Alarm { sensor: :tray, symptom: :late }]
   expect falsehoods(jam, bench.machine, bench.wanted) == [:wrong_place(0)]
-  bench.finish_after(jam)
+  finish_after(edit bench, jam)
 }
 
 test "that sheet is confirmed if the tray sensor fakes its landing too" {

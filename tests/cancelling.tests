@@ -4,7 +4,7 @@ import paperpath { CannotCancel, Counts, Page, Renderer }
 import ../printer { Paper, Printer }
 import ../simulator { Printed, Simulator }
 import ./audit { label }
-import ./bench { Bench }
+import ./bench { Bench, expect_jam_at, expect_to_finish, finish_after }
 
 fn sheet_of(document: Int) -> Printed {
   Printed { front: label(document, 1), back: label(document, 2) }
@@ -12,12 +12,12 @@ fn sheet_of(document: Int) -> Printed {
 
 fn finished_job(page_counts: [Int]) -> Bench {
   var bench = Bench.new(:a4, page_counts)
-  bench.expect_to_finish()
+  expect_to_finish(edit bench)
   bench
 }
 
 fn Bench.expect_to_finish_without_document_1(edit self) {
-  @expect_to_finish()
+  expect_to_finish(edit self)
   expect @machine.output == [sheet_of(0), sheet_of(2), Printed { front: label(2, 3) }]
   expect @machine.ticks == finished_job([2, 3]).machine.ticks
   expect @driver.delivered_sheets() == 3 and @driver.finished_documents() == 3
@@ -51,7 +51,7 @@ test "its images are freed at once, and the finished count passes over it in its
 // The tick on which each sheet is confirmed. One that's confirmed already gets this tick.
 fn Bench.delivery_times(edit self) -> List<Int> {
   var times = List<Int>.filled(@driver.delivered_sheets(), @machine.ticks)
-  while @driver.finished_documents() < @documents {
+  while @driver.finished_documents() < @page_counts.size {
     expect @tick() is :busy | :idle
     times.grow_to(@driver.delivered_sheets(), @machine.ticks)
   }
@@ -66,7 +66,7 @@ test "a refused cancel gives its reason, and changes nothing" {
   expect bench.cancel(each(3, -1, Int.min_value(), Int.max_value())) fails :unknown
   expect bench.delivery_times() == plain.delivery_times()
   expect bench.pickup_times == plain.pickup_times
-  bench.expect_to_finish()
+  expect_to_finish(edit bench)
   expect bench.machine.output.size == 5
   expect bench.cancel(2) fails :too_late
 }
@@ -118,7 +118,7 @@ test "a listed sheet's document can be cancelled only after the resume" {
   bench.machine.clear_jam(jam)
   bench.resume()
   bench.cancel(0)
-  bench.expect_to_finish()
+  expect_to_finish(edit bench)
   expect bench.machine.output == [sheet_of(1)]
 }
 
@@ -130,7 +130,7 @@ test "paper that's being run out keeps its own document from being cancelled, an
   expect bench.machine.bin == []
   expect bench.cancel(0) fails :too_late
   bench.cancel(1)
-  bench.expect_to_finish()
+  expect_to_finish(edit bench)
   expect bench.machine.output == [sheet_of(0)] and bench.machine.bin == [Printed {}, Printed {}]
 }
 
@@ -145,7 +145,7 @@ test "so does paper that's waited for after a misfeed" {
     _ = bench.tick()
   }
 
-  bench.expect_to_finish()
+  expect_to_finish(edit bench)
 }
 
 test "a document that's partly in the output tray is finished, though the paper has run out" {
@@ -154,7 +154,7 @@ test "a document that's partly in the output tray is finished, though the paper 
   expect bench.run() == :out_of_paper and bench.machine.output == [sheet_of(0)]
   expect bench.cancel(0) fails :too_late
   bench.machine.load_paper(2)
-  bench.expect_to_finish()
+  expect_to_finish(edit bench)
 }
 
 test "so is one whose second sheet has jammed" {
@@ -164,7 +164,7 @@ test "so is one whose second sheet has jammed" {
   bench.resume()
   expect bench.driver.delivered_sheets() == 1
   expect bench.cancel(0) fails :too_late
-  bench.expect_to_finish()
+  expect_to_finish(edit bench)
 }
 
 // The first sheet's double feed uses up the paper, so its second pickup has to wait.
@@ -181,7 +181,7 @@ fn between_pickups() -> Bench {
 test "the sheet that takes a cancelled one's place gets three pickups of its own" {
   var bench = between_pickups()
   bench.cancel(0)
-  bench.expect_to_finish()
+  expect_to_finish(edit bench)
   expect bench.machine.pickups == 1 + 3
   expect bench.driver.counts() == Counts { misfeeds: 2, double_feeds: 1 }
 }
@@ -210,7 +210,7 @@ test "a cancel works until the document's first pickup, and delays no sheet that
       }
 
       expect bench.delivery_times()[delivered..picked_up] == times[delivered..picked_up]
-      bench.expect_to_finish()
+      expect_to_finish(edit bench)
       expect bench.driver.images_held() == 0
     }
   }
@@ -228,10 +228,10 @@ test "while the path is stopping, only a document that has had no pickup can be 
   bench.cancel(2)
   expect bench.driver.images_held() == 3
 
-  jam = bench.expect_jam_at(3309)
+  jam = expect_jam_at(edit bench, 3309)
   expect jam.remove.size == 1
   expect jam.text().ends_with("Remove sheet 1 of document 1 (blank): feed.")
-  bench.finish_after(jam)
+  finish_after(edit bench, jam)
   expect bench.machine.ticks == 6617 and bench.machine.output == [sheet_of(0), sheet_of(1)]
   expect bench.driver.finished_documents() == 3
 }

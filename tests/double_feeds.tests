@@ -4,7 +4,7 @@ import paperpath { Alarm, Sheet }
 import ../printer { Paper }
 import ../simulator { Overhang, Printed }
 import ./audit { label }
-import ./bench { Bench }
+import ./bench { Bench, finish_after }
 
 test "a double feed jams with nothing printed on it, however little it overhangs" {
   var bench = Bench.new(:a4, [2])
@@ -15,7 +15,7 @@ test "a double feed jams with nothing printed on it, however little it overhangs
   expect jam.remove.map(listed => (listed.sheet, listed.printed.size))
     == [(Sheet { document: 0, number: 1, has_back: true }, 0)]
   expect bench.machine.sheets_in_path().map(lying => audit.labels(lying.printed).size) == [0]
-  bench.finish_after(jam)
+  finish_after(edit bench, jam)
 }
 
 test "the sheets ahead of a double feed finish" {
@@ -37,7 +37,7 @@ test "the sheets ahead of a double feed finish" {
     Remove sheet 4 of document 0 (blank): feed.
     """
 
-  bench.finish_after(jam)
+  finish_after(edit bench, jam)
 }
 
 type Pickup = Int where 0 <= it < 6
@@ -58,7 +58,7 @@ test "no double feed is printed on or delivered" (
   expect audit.falsehoods(jam, bench.machine, bench.wanted) == []
   pair = bench.machine.sheets_in_path().filter(lying => lying.pickup == pickup)
   expect pair.map(lying => audit.labels(lying.printed).size) == [0]
-  bench.finish_after(jam)
+  finish_after(edit bench, jam)
 }
 
 test "it won't resume while the thickness sensor reports" {
@@ -67,7 +67,7 @@ test "it won't resume while the thickness sensor reports" {
   jam = bench.run_to_jam()
   bench.machine.inject(:blind_sensor(:feed))
   expect bench.resume() fails :paper_at(:thickness)
-  bench.finish_after(jam)
+  finish_after(edit bench, jam)
 }
 
 // The alarms and the pages on the sheet, after a false report in the one tick at this mark.
@@ -78,7 +78,7 @@ fn false_report_at(mark: Int) -> (List<Text>, Int) {
   expect bench.tick() == :jammed
   jam = bench.run_to_jam()
   expect audit.falsehoods(jam, bench.machine, bench.wanted) == []
-  bench.finish_after(jam)
+  finish_after(edit bench, jam)
   (jam.alarms.map(alarm => "{alarm.sensor} {alarm.symptom}"), jam.remove[0].printed.size)
 }
 
@@ -104,7 +104,7 @@ test "with the thickness sensor silent, timing catches an overhang of over 8 mm"
   jam = bench.run_to_jam()
   expect jam.alarms == [Alarm { sensor: :feed, symptom: :overlong }]
   expect audit.falsehoods(jam, bench.machine, bench.wanted) == []
-  bench.finish_after(jam)
+  finish_after(edit bench, jam)
 }
 
 // This is one of the limits in README.md.

@@ -7,7 +7,7 @@ import ../driver/route { Checkpoint }
 import ../printer { Paper, Printer, Section, Sensor }
 import ../simulator { Fault }
 import ./audit { label, labels }
-import ./bench { Bench }
+import ./bench { Bench, expect_to_finish }
 
 fn Bench.expect_true_list(self, jam: Jam) {
   if not @waits.has_missed { expect audit.falsehoods(jam, @machine, @wanted) == [] }
@@ -44,14 +44,14 @@ fn survive(paper: Paper, mark: Int, fault: Fault, is_unattended: Bool) {
     jam = bench.run_to_jam()
     bench.expect_true_list(jam)
     bench.recover(jam)
-    bench.expect_to_finish()
+    expect_to_finish(edit bench)
 
     // What was rendered afterward is just the pages of the sheets that weren't confirmed.
     expect bench.renderer.rendered.map(page => label(page.document, page.number))
       == bench.wanted[jam.delivered_sheets..].flat_map(labels)
   }
 
-  bench.expect_to_finish()
+  expect_to_finish(edit bench)
 }
 
 test "any one fault leaves the output right, and harms no other sheet" {
@@ -85,7 +85,7 @@ fn survive_run_out(paper: Paper, cause: Fault, delay: Int, fault: Fault) {
     bench.recover(jam)
   }
 
-  bench.expect_to_finish()
+  expect_to_finish(edit bench)
 }
 
 test "so does any one fault during a run-out" {
@@ -124,10 +124,9 @@ fn Bench.inject_between_edges(edit self, fault: Fault) {
   @machine.inject(fault)
 }
 
-// Tries to cancel the first unfinished document or one just behind it, and queues another instead.
-fn Bench.cancel_at_random(edit self, edit rng: random.Rng) {
-  @cancel(@driver.finished_documents() + rng.below(3)) catch _ { return }
-  @submit(rng.between(1, 4))
+// Queues another document for each that's cancelled, so that the job doesn't run dry.
+fn Bench.swap_document(edit self, edit rng: random.Rng) {
+  if @cancel_at_random(edit rng, among: 3) { @submit(rng.between(1, 4)) }
 }
 
 // The faults strike close together or far apart, on a worn printer, and some operators resume
@@ -153,11 +152,11 @@ fn weather(
       unmended.push(fault)
     }
 
-    if has_cancels { bench.cancel_at_random(edit rng) }
+    if has_cancels { bench.swap_document(edit rng) }
     if bench.driver.jam() is some(jam) {
       bench.attend(jam, is_careless: rng.chance(0.3), unmended: unmended)
       unmended.clear()
-      if has_cancels { bench.cancel_at_random(edit rng) }
+      if has_cancels { bench.swap_document(edit rng) }
     }
   }
 
@@ -168,7 +167,7 @@ fn weather(
     unmended.clear()
   }
 
-  bench.expect_to_finish()
+  expect_to_finish(edit bench)
 }
 
 fn Bench.attend(edit self, jam: Jam, is_careless: Bool, unmended: [Fault] = []) {
@@ -276,5 +275,5 @@ test "a sheet that's left behind doesn't get out past two blind sensors" {
   }
 
   bench.attend(bench.run_to_jam(), is_careless: false)
-  bench.expect_to_finish()
+  expect_to_finish(edit bench)
 }

@@ -5,7 +5,7 @@ import ../driver/route { Checkpoint }
 import ../printer { Controls, Sensor }
 import ../simulator { Fault }
 import ./audit { falsehoods }
-import ./bench { Bench }
+import ./bench { Bench, expect_jam_at, expect_to_finish, finish_after }
 
 const timing_sensors: List<Sensor> = [:feed, :registration, :fuser, :flipper, :loop, :exit]
 
@@ -25,7 +25,7 @@ fn is_edge_near(sensor: Sensor, mark: Int) -> Bool {
 test "a flicker between edges changes nothing but its count, with or without paper there" {
   set_time_limit(120s)
   var plain = Bench.unattended(:a4, [8])
-  plain.expect_to_finish()
+  expect_to_finish(edit plain)
 
   sensor = each(timing_sensors)
   for mark in 1..4880 by 131 {
@@ -34,7 +34,7 @@ test "a flicker between edges changes nothing but its count, with or without pap
     bench.run_to_mark(mark)
     bench.machine.inject(:flicker(sensor))
     expect bench.tick() == :busy and bench.machine.controls.running == printer.all_sections
-    bench.expect_to_finish()
+    expect_to_finish(edit bench)
     expect bench.machine.ticks == plain.machine.ticks
     expect flickers(bench.driver.counts()) == [(sensor, 1)]
   }
@@ -44,7 +44,7 @@ test "so does one at the start, in a stop, in a run-out, or in a wait for paper"
   (fault, sensor) = (each(Fault.misfeed, Fault.double_feed(0)), each(timing_sensors))
   var plain = Bench.unattended(:a4, [4]), bench = Bench.unattended(:a4, [4])
   plain.inject_at_pickup(2, fault)
-  plain.expect_to_finish()
+  expect_to_finish(edit plain)
 
   // The first sheet is confirmed in tick 3307, and the run-out begins in the next.
   time = each(0, 1, 1500, 3306, 3307, 3308, 3400, 3812)
@@ -54,7 +54,7 @@ test "so does one at the start, in a stop, in a run-out, or in a wait for paper"
     if bench.machine.ticks == 506 { bench.machine.inject(fault) }
   }
 
-  bench.expect_to_finish()
+  expect_to_finish(edit bench)
   expect bench.machine.ticks == plain.machine.ticks
   expect flickers(bench.driver.counts()) == [(sensor, 1)]
 }
@@ -69,7 +69,7 @@ fn first_alarm(is_unattended: Bool, mark: Int, fault: Fault) -> (Alarm, Int) {
   jam = bench.run_to_jam()
   expect falsehoods(jam, bench.machine, bench.wanted) == [] and jam.alarms.size == 1
   expect bench.driver.counts() == Counts {}
-  bench.finish_after(jam)
+  finish_after(edit bench, jam)
   (jam.alarms[0], ticks)
 }
 
@@ -94,7 +94,7 @@ test "a change that passes for an edge still does" {
   jam = bench.run_to_jam()
   expect jam.alarms == [Alarm { sensor: :registration, symptom: :short }]
   expect jam.remove[0].printed.size == 1
-  bench.finish_after(jam)
+  finish_after(edit bench, jam)
 }
 
 test "the thickness, tray and bin sensors get no grace" {
@@ -109,7 +109,7 @@ test "a resume keeps the count of flickers" {
     bench.machine.inject(:flicker(sensor))
   }
 
-  bench.finish_after(bench.run_to_jam())
+  finish_after(edit bench, bench.run_to_jam())
   expect flickers(bench.driver.counts()) == [(:loop, 2), (:exit, 1)]
 }
 
@@ -138,7 +138,7 @@ test "a change that lasts prevents a run-out, even if it comes with the double f
   jam = bench.run_to_jam()
   expect jam.alarms.map(alarm => alarm.symptom) == [:double_feed, :unexpected]
   expect bench.driver.counts() == Counts {}
-  bench.finish_after(jam)
+  finish_after(edit bench, jam)
 }
 
 test "flickers are counted one by one, even at two sensors at once or two ticks apart" {
@@ -146,7 +146,7 @@ test "flickers are counted one by one, even at two sensors at once or two ticks 
   bench.inject_at_tick(1000, :flicker(:loop))
   bench.inject_at_tick(1000, :flicker(:exit))
   bench.inject_at_tick(1002, :flicker(:loop))
-  bench.expect_to_finish()
+  expect_to_finish(edit bench)
   expect bench.machine.ticks == 3308
   expect flickers(bench.driver.counts()) == [(:loop, 2), (:exit, 1)]
 }
@@ -154,18 +154,18 @@ test "flickers are counted one by one, even at two sensors at once or two ticks 
 test "a change of two ticks is a jam, and isn't counted as a flicker" {
   var bench = Bench.unattended(:a4, [2])
   for tick in [1000, 1001] { bench.inject_at_tick(tick, :flicker(:loop)) }
-  jam = bench.expect_jam_at(1002)
+  jam = expect_jam_at(edit bench, 1002)
   expect jam.alarms == [Alarm { sensor: :loop, symptom: :unexpected }]
-  bench.finish_after(jam)
+  finish_after(edit bench, jam)
   expect bench.machine.ticks == 4310 and bench.driver.counts() == Counts {}
 }
 
 test "a flicker during a jam is counted, and leaves the list as it was" {
   var bench = Bench.unattended(:a4, [2])
   bench.machine.inject(:stall(:engine))
-  jam = bench.expect_jam_at(704)
+  jam = expect_jam_at(edit bench, 704)
   bench.inject_at_tick(1000, :flicker(:loop))
   bench.run_for(10)
   expect bench.driver.jam() == jam and flickers(bench.driver.counts()) == [(:loop, 1)]
-  bench.finish_after(jam)
+  finish_after(edit bench, jam)
 }

@@ -5,7 +5,7 @@ import ../driver/route { Checkpoint }
 import ../printer { Section }
 import ../simulator { Fault }
 import ./audit { Falsehood, falsehoods }
-import ./bench { Bench }
+import ./bench { Bench, expect_to_finish }
 
 type Edge = leading | trailing
 
@@ -20,7 +20,7 @@ fn fakes(checkpoint: Checkpoint, edge: Edge) -> [Fault; 2] {
 }
 
 // Clears each jam by its list alone, and returns what was false in the lists.
-fn Bench.finish(edit self) -> List<Falsehood> {
+fn Bench.falsehoods_to_the_end(edit self) -> List<Falsehood> {
   var found = List<Falsehood>()
   while @run() == :jammed {
     jam = @run_to_jam()
@@ -30,7 +30,7 @@ fn Bench.finish(edit self) -> List<Falsehood> {
     @resume()
   }
 
-  @expect_to_finish()
+  expect_to_finish(edit self)
   found
 }
 
@@ -40,7 +40,7 @@ test "a faked edge misleads nobody if its sheet is on time" {
   var bench = Bench.new(:a4, [3, 2])
   bench.run_to_mark(mark_of(checkpoint, edge) + each(-7, -6, -1, 0))
   bench.machine.inject(each(fakes(checkpoint, edge)))
-  expect bench.finish() == []
+  expect bench.falsehoods_to_the_end() == []
 }
 
 // The only sheet stalls 20 mm before the edge, which the sensor then fakes.
@@ -58,7 +58,7 @@ test "a stalled sheet behind a faked edge is found, though it may be listed with
   fake = each(fakes(checkpoint, edge))
   var bench = stall_and_fake(checkpoint, edge, fake), expected = List<Falsehood>()
   if checkpoint.sensor == :registration and edge == :leading { expected.push(:wrong_pages(0)) }
-  expect bench.finish() == expected
+  expect bench.falsehoods_to_the_end() == expected
 }
 
 test "a stalled sheet is confirmed if the tray sensor fakes its landing too" {
@@ -79,7 +79,7 @@ test "a sheet that goes the wrong way behind a faked edge is found, though its l
   bench.machine.inject(:stuck_gate)
   bench.run_for(694 * (sheets - 1) + checkpoint.arrival(:a4) - stuck_at)
   bench.machine.inject(each(fakes(checkpoint, :leading)))
-  expect bench.finish() == [:wrong_place(line)]
+  expect bench.falsehoods_to_the_end() == [:wrong_place(line)]
 }
 
 // Stops the printer with its only sheet in the loop, and resumes without taking it out.
@@ -95,13 +95,13 @@ fn leave_sheet_in_loop() -> Bench {
 test "a sheet that the empty run can't move is found when the next one runs into it" {
   var bench = leave_sheet_in_loop()
   bench.machine.inject(:stall(:loop))
-  expect bench.finish() == [] and bench.machine.pickups == 3
+  expect bench.falsehoods_to_the_end() == [] and bench.machine.pickups == 3
 }
 
 test "a sheet that gets past a blind sensor can take a new one's image, but isn't delivered" {
   var bench = leave_sheet_in_loop()
   bench.machine.inject(:blind_sensor(:loop))
-  expect bench.finish() == [:wrong_pages(0)]
+  expect bench.falsehoods_to_the_end() == [:wrong_pages(0)]
 }
 
 test "a sheet that's left in the exit is handed over twice if the tray sensor is silent too" {

@@ -5,7 +5,7 @@ import random
 import ../driver/route { Checkpoint }
 import ../printer { Paper }
 import ../simulator { Printed }
-import ./bench { Bench }
+import ./bench { Bench, expect_to_finish, finish_after }
 
 // The first sheet stalls 20 mm before it would land, and the exit sensor then fakes its leaving.
 fn stall_behind_blind_exit(pages: Int) -> Bench {
@@ -26,7 +26,7 @@ test "a sheet that stalls in the exit just as that sensor goes blind isn't confi
   expect jam.alarms == [Alarm { sensor: :tray, symptom: :late }]
   expect jam.delivered_sheets == 0 and bench.driver.finished_documents() == 0
   expect listed_sheets(jam) == [1, 2][..pages / 2]
-  bench.finish_after(jam)
+  finish_after(edit bench, jam)
 }
 
 test "whatever the exit sensor shows, each confirmed sheet is in the tray" (
@@ -53,7 +53,7 @@ test "whatever the exit sensor shows, each confirmed sheet is in the tray" (
     bench.resume()
   }
 
-  bench.expect_to_finish()
+  expect_to_finish(edit bench)
 }
 
 test "a sheet is confirmed 20 ticks after it lands" {
@@ -75,7 +75,7 @@ test "a sheet that lands with the tray sensor silent is listed, and printed agai
     Remove sheet 1 of document 0 (pages 1 and 2): exit, or on top of the output tray.
     """
 
-  bench.finish_after(jam)
+  finish_after(edit bench, jam)
 }
 
 test "a sheet that the empty run pushes out past a blind sensor isn't handed over twice" {
@@ -96,7 +96,7 @@ test "a sheet that the empty run pushes out past a blind sensor isn't handed ove
     Stray paper may be on top of the output tray. Take off any that you find, but leave earlier jobs.
     """
 
-  bench.finish_after(jam)
+  finish_after(edit bench, jam)
 }
 
 test "a false landing stops everything, and the sheet on top of the tray stays" {
@@ -114,17 +114,17 @@ test "a false landing stops everything, and the sheet on top of the tray stays" 
   bench.machine.clear_jam(jam)
   expect bench.machine.output == bench.wanted[..2]
   bench.resume()
-  bench.expect_to_finish()
+  expect_to_finish(edit bench)
 }
 
 test "the sheet to stay is still named after its document has finished, and after a resume" {
   var bench = Bench.new(:a4, [2, 3])
-  bench.expect_to_finish()
+  expect_to_finish(edit bench)
   for _ in 0..2 {
     bench.machine.inject(:flicker(:tray))
     jam = bench.run_to_jam()
     expect jam.stray?.last_confirmed == Sheet { document: 1, number: 2, has_back: false }
-    bench.finish_after(jam)
+    finish_after(edit bench, jam)
   }
 }
 
@@ -137,7 +137,7 @@ test "a sheet that's confirmed as it lands isn't taken for stray paper" {
   while bench.machine.output.is_empty() { _ = bench.tick() }
   expect bench.tick() == :idle
   bench.machine.inject(:flicker(:tray))
-  bench.finish_after(bench.run_to_jam())
+  finish_after(edit bench, bench.run_to_jam())
 }
 
 test "a tray sensor that's stuck on gives one warning, and jams again after a resume" {
@@ -147,7 +147,7 @@ test "a tray sensor that's stuck on gives one warning, and jams again after a re
   expect bench.run_to_jam().alarms == [Alarm { sensor: :tray, symptom: :unexpected }]
   bench.resume()
   expect bench.tick() == :jammed
-  bench.finish_after(bench.run_to_jam())
+  finish_after(edit bench, bench.run_to_jam())
 }
 
 test "a landing is warned of even when the exit has stopped already" {
@@ -165,8 +165,8 @@ test "paper that's left in the path never ends up in a document" (paper: Paper, 
   if rng.chance(0.5) {
     // The tray starts with an earlier driver's job.
     bench.submit(1)
-    bench.expect_to_finish()
-    (bench.driver, bench.documents) = (Driver.new(paper), 0)
+    expect_to_finish(edit bench)
+    (bench.driver, bench.page_counts) = (Driver.new(paper), [])
   }
 
   // The exit sensor goes blind under one of the sheets, and isn't mended at that jam.

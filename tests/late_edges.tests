@@ -3,7 +3,7 @@
 import paperpath { Alarm }
 import ../printer { Paper }
 import ../simulator { Printed }
-import ./bench { Bench }
+import ./bench { Bench, expect_to_finish, finish_after }
 
 fn Bench.silence_fuser(edit self, from_tick: Int, ticks: Int) {
   @run_for(from_tick - @machine.ticks)
@@ -16,7 +16,7 @@ test "a back that the fuser sensor shows up to 8 ticks late is delivered on time
   (pages, end) = each((2, 3308), (20, 9554))
   var bench = Bench.new(:a4, [pages])
   bench.silence_fuser(2825, each(5..=8))
-  bench.expect_to_finish()
+  expect_to_finish(edit bench)
   expect bench.machine.ticks == end
 }
 
@@ -25,7 +25,7 @@ test "one that it shows 9 ticks late is stopped unharmed" {
   bench.silence_fuser(2825, 9)
   expect bench.driver.jam()?.alarms == [Alarm { sensor: :fuser, symptom: :late }]
   expect bench.machine.ticks == 2834
-  bench.finish_after(bench.run_to_jam())
+  finish_after(edit bench, bench.run_to_jam())
 }
 
 test "a front that it shows late is flipped, though the sheet before it left" {
@@ -33,14 +33,14 @@ test "a front that it shows late is flipped, though the sheet before it left" {
   (paper, tick) = each((Paper.a4, 3172), (Paper.letter, 3136), (Paper.legal, 3290))
   var bench = Bench.new(paper, [8])
   bench.silence_fuser(tick, each(5..=8))
-  bench.expect_to_finish()
+  expect_to_finish(edit bench)
 }
 
 test "a pair that it shows late is run out" {
   var bench = Bench.unattended(:a4, [2])
   bench.machine.inject(:double_feed(0))
   bench.silence_fuser(1091, each(6..=8))
-  bench.expect_to_finish()
+  expect_to_finish(edit bench)
   expect bench.machine.ticks == 4356 and bench.machine.bin == [Printed {}, Printed {}]
 }
 
@@ -48,6 +48,6 @@ test "a sheet that really is 8 mm late there is delivered 8 ticks later" {
   var bench = Bench.new(:a4, [2])
   bench.run_for(2800)
   bench.machine.inject(:slip(:engine, 8))
-  bench.expect_to_finish()
+  expect_to_finish(edit bench)
   expect bench.machine.ticks == 3316
 }

@@ -6,7 +6,7 @@ import ../driver/route { Checkpoint }
 import ../printer { Paper }
 import ../simulator { Fault, Printed }
 import ./audit { label }
-import ./bench { Bench }
+import ./bench { Bench, expect_to_finish }
 
 // Prints a one-page document, which lands unconfirmed and so is printed again.
 fn Bench.print_through_jam_at_exit(edit self) {
@@ -20,7 +20,7 @@ fn Bench.print_through_jam_at_exit(edit self) {
 
 test "clearing a jam leaves an earlier driver's documents in the tray" {
   var bench = Bench.new(:a4, [6])
-  bench.expect_to_finish()
+  expect_to_finish(edit bench)
   bench.driver = Driver.new(:a4)
   bench.print_through_jam_at_exit()
   expect bench.machine.output == bench.wanted + [Printed { front: label(0, 1) }]
@@ -28,7 +28,7 @@ test "clearing a jam leaves an earlier driver's documents in the tray" {
 
 test "clearing a jam takes the listed sheet out of a tray that was emptied earlier" {
   var bench = Bench.new(:a4, [6])
-  bench.expect_to_finish()
+  expect_to_finish(edit bench)
   bench.machine.trim_output(0)
   bench.print_through_jam_at_exit()
   expect bench.machine.output == [Printed { front: label(1, 1) }]
@@ -47,8 +47,8 @@ test "each sheet is handed over once, whatever the tray held and whenever it was
   set_time_limit(120s)
   paper = each(Paper.all)
   var bench = Bench.new(paper, each([], [1], [4, 3])), collected = List<Printed>()
-  bench.expect_to_finish()
-  (bench.driver, bench.documents) = (Driver.new(paper), 0)
+  expect_to_finish(edit bench)
+  (bench.driver, bench.page_counts) = (Driver.new(paper), [])
   bench.submit(5)
   bench.run_to_mark(Checkpoint.exit.departure(paper) + 100)
   if each(false, true) {

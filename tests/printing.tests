@@ -2,11 +2,11 @@ import paperpath { Driver }
 import ../printer { Paper, Printer }
 import ../simulator { Printed, Simulator }
 import ./audit { label }
-import ./bench { Bench }
+import ./bench { Bench, expect_to_finish }
 
 test "documents come out in order, and each starts on its own sheet" {
   var bench = Bench.new(each(Paper.all), [3, 1, 2])
-  bench.expect_to_finish()
+  expect_to_finish(edit bench)
   expect bench.machine.output == [
     Printed { front: label(0, 1), back: label(0, 2) },
     Printed { front: label(0, 3) },
@@ -40,7 +40,7 @@ test "fronts and backs take turns, with three sheets between a front and its bac
 
 fn ticks_to_print(paper: Paper, sheets: Int, image_limit: Int) -> Int {
   var bench = Bench.new(paper, [2 * sheets], image_limit)
-  bench.expect_to_finish()
+  expect_to_finish(edit bench)
   bench.machine.ticks
 }
 
@@ -61,7 +61,7 @@ test "fewer images slow it down, and it never holds more than it may" {
   limit = each(2, 3, 4, 9)
   var bench = Bench.new(:a4, [7, 8, 1, 4], limit), most = 0
   while bench.tick() == :busy { most = max(most, bench.driver.images_held()) }
-  bench.expect_to_finish()
+  expect_to_finish(edit bench)
   expect most == limit and bench.driver.images_held() == 0
   expect (ticks_to_print(:a4, 8, limit) > ticks_to_print(:a4, 8, 4)) == (limit < 4)
 }
@@ -69,7 +69,7 @@ test "fewer images slow it down, and it never holds more than it may" {
 test "a slow renderer delays sheets, and each page is rendered once" {
   var bench = Bench.new(:a4, [5, 4])
   bench.renderer.ticks_per_page = each(100, 400, 3000)
-  bench.expect_to_finish()
+  expect_to_finish(edit bench)
   expect bench.renderer.rendered.size == 9
 }
 
@@ -77,12 +77,12 @@ test "a document can be submitted at any moment" {
   var bench = Bench.new(:letter, [3])
   bench.run_for(each(0..45) * 113)
   bench.submit(4)
-  bench.expect_to_finish()
+  expect_to_finish(edit bench)
 }
 
 test "the motors are off while there's nothing to print" {
   var bench = Bench.new(:a4, [1])
-  bench.expect_to_finish()
+  expect_to_finish(edit bench)
   expect bench.machine.controls.running == printer.no_sections
 }
 
@@ -91,7 +91,7 @@ test "an empty paper tray pauses printing, after the sheets in the path are fini
   bench.machine = Simulator.new(:a4, 2)
   expect bench.run() == :out_of_paper and bench.machine.output.size == 2
   bench.machine.load_paper(3)
-  bench.expect_to_finish()
+  expect_to_finish(edit bench)
 }
 
 test "paper of the wrong size jams, and none of it is delivered" {
@@ -103,14 +103,14 @@ test "paper of the wrong size jams, and none of it is delivered" {
 test "a worn printer prints without a jam" (paper: Paper, seed: Int) {
   var bench = Bench.new(paper, [5, 6, 3])
   bench.machine.wear_out(seed)
-  bench.expect_to_finish()
+  expect_to_finish(edit bench)
 }
 
 test "a worn printer prints a hundred documents without an alarm" {
   set_time_limit(120s)
   var bench = Bench.new(:a4, List.filled(100, 2))
   bench.machine.wear_out(each(1..=3))
-  bench.expect_to_finish()
+  expect_to_finish(edit bench)
 }
 
 fn sheets_a_minute(paper: Paper) -> Text {

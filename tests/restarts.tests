@@ -4,9 +4,9 @@ import paperpath { Alarm, Driver, Page, Renderer }
 import ../printer { Paper, Printer }
 import ../simulator { Fault, Mistake }
 import ./audit { label, sheets_of }
-import ./rig { Rig }
+import ./bench { Bench }
 
-fn Rig.run_for(edit self, ticks: Int) {
+fn Bench.attend_for(edit self, ticks: Int) {
   for _ in 0..ticks { _ = @attend_and_tick() }
 }
 
@@ -20,58 +20,57 @@ test "after a restart at any tick, each document comes out once" (
   is_unattended: Bool,
 ) {
   set_time_limit(120s)
-  var rig = Rig.new(paper, [2, 4, 3], was_unattended)
+  var bench = Bench.new(paper, [2, 4, 3], is_unattended: was_unattended)
   for fault in each<List<Fault>>([], [:double_feed(0)], [:blind_sensor(:tray)]) {
-    rig.machine.inject(fault)
+    bench.machine.inject(fault)
   }
 
-  rig.run_for(tick)
-  rig.restart(is_unattended)
-  expect rig.finish() is none and rig.machine.output.size == 5
+  bench.attend_for(tick)
+  bench.restart(is_unattended)
+  expect bench.finish() is none and bench.machine.output.size == 5
 }
 
 test "the first sheet of an unfinished document is taken off, and printed again" {
-  var rig = Rig.new(:a4, [4], is_unattended: false)
-  rig.run_for(3500)
-  expect rig.machine.output == sheets_of(0, 2)
-  rig.restart(is_unattended: false)
-  expect rig.machine.output == []
-  expect rig.finish() is none and rig.machine.output == sheets_of(0, 4)
-  expect rig.jams.map(jam => jam.alarms) == [[Alarm { sensor: :fuser, symptom: :unexpected }]]
+  var bench = Bench.new(:a4, [4])
+  bench.attend_for(3500)
+  expect bench.machine.output == sheets_of(0, 2)
+  bench.restart(is_unattended: false)
+  expect bench.machine.output == []
+  expect bench.finish() is none and bench.machine.output == sheets_of(0, 4)
+  expect bench.jams.map(jam => jam.alarms) == [[Alarm { sensor: :fuser, symptom: :unexpected }]]
 }
 
 test "so is a sheet that a lost list had as maybe on the output tray" {
-  var rig = Rig.new(:a4, [2], is_unattended: false)
-  rig.machine.inject(:blind_sensor(:tray))
-  while rig.tick() != :jammed {}
-  expect rig.driver.jam() is some(jam) and jam.remove[0].may_be_in_output_tray
-  rig.restart(each(false, true))
-  expect rig.finish() is none
+  var bench = Bench.new(:a4, [2])
+  bench.machine.inject(:blind_sensor(:tray))
+  while bench.tick() != :jammed {}
+  expect bench.driver.jam() is some(jam) and jam.remove[0].may_be_in_output_tray
+  bench.restart(each(false, true))
+  expect bench.finish() is none
 }
 
 test "a cancelled document stays out, whether or not the finished count had passed over it" {
-  var rig = Rig.new(:a4, [2, 4, 3], is_unattended: false)
-  rig.driver.cancel(1)
-  rig.leave_out(1)
-  rig.run_for(each(3000, 4200))
-  rig.restart(is_unattended: false)
-  expect rig.finish() is none and rig.machine.output == sheets_of(0, 2) + sheets_of(2, 3)
+  var bench = Bench.new(:a4, [2, 4, 3])
+  bench.cancel(1)
+  bench.attend_for(each(3000, 4200))
+  bench.restart(is_unattended: false)
+  expect bench.finish() is none and bench.machine.output == sheets_of(0, 2) + sheets_of(2, 3)
 }
 
 test "a restart gets rid of a document that always jams on a later sheet" {
-  var rig = Rig.new(:a4, [2, 4, 3], is_unattended: false)
-  while rig.machine.pickups < 2 { _ = rig.tick() }
+  var bench = Bench.new(:a4, [2, 4, 3])
+  while bench.machine.pickups < 2 { _ = bench.tick() }
   for _ in 0..3 {
-    rig.machine.inject(:misfeed)
-    while rig.tick() != :jammed {}
-    _ = rig.attend_and_tick()
-    expect rig.driver.delivered_sheets() == 2
-    expect rig.driver.cancel(1) fails :too_late
+    bench.machine.inject(:misfeed)
+    while bench.tick() != :jammed {}
+    _ = bench.attend_and_tick()
+    expect bench.driver.delivered_sheets() == 2
+    expect bench.driver.cancel(1) fails :too_late
   }
 
-  rig.leave_out(1)
-  rig.restart(is_unattended: false)
-  expect rig.finish() is none and rig.machine.output == sheets_of(0, 2) + sheets_of(2, 3)
+  bench.leave_out(1)
+  bench.restart(is_unattended: false)
+  expect bench.finish() is none and bench.machine.output == sheets_of(0, 2) + sheets_of(2, 3)
 }
 
 // Never finishes a document's third page.
@@ -85,35 +84,35 @@ Stumped is Renderer {
 }
 
 test "it gets rid of one whose later page is never rendered" {
-  var rig = Rig.new(:a4, [4, 2], is_unattended: false)
-  with Printer = edit rig.machine, Renderer = Stumped {} {
-    for _ in 0..20_000 { expect rig.driver.tick() == :busy }
+  var bench = Bench.new(:a4, [4, 2])
+  with Printer = edit bench.machine, Renderer = Stumped {} {
+    for _ in 0..20_000 { expect bench.driver.tick() == :busy }
   }
 
-  expect rig.driver.delivered_sheets() == 1
-  expect rig.driver.cancel(0) fails :too_late
-  rig.leave_out(0)
-  rig.restart(is_unattended: false)
-  expect rig.finish() is none and rig.machine.output == sheets_of(1, 2)
+  expect bench.driver.delivered_sheets() == 1
+  expect bench.driver.cancel(0) fails :too_late
+  bench.leave_out(0)
+  bench.restart(is_unattended: false)
+  expect bench.finish() is none and bench.machine.output == sheets_of(1, 2)
 }
 
 // This is one of the limits in README.md.
 test "a new driver can wreck a sheet that it finds under a silent fuser sensor, but prints it again" {
   // The sheet is just entering the flipper, or the exit.
   (tick, mistake) = each((1115, Mistake.tear), (2850, Mistake.caught_in_gate))
-  var rig = Rig.new(:a4, [2], is_unattended: false)
-  rig.run_for(tick)
-  rig.machine.inject(:blind_sensor(:fuser))
-  rig.restart(is_unattended: false)
-  expect rig.run_until_idle() and rig.machine.output == rig.wanted
-  expect rig.machine.mistakes.first() == mistake
+  var bench = Bench.new(:a4, [2])
+  bench.attend_for(tick)
+  bench.machine.inject(:blind_sensor(:fuser))
+  bench.restart(is_unattended: false)
+  expect bench.run_until_idle() and bench.machine.output == bench.wanted
+  expect bench.machine.mistakes.first() == mistake
 }
 
 // This is the risk that README.md gives.
 test "without the steps, an unfinished document's first sheet is in the tray twice" {
-  var rig = Rig.new(:a4, [4], is_unattended: false)
-  rig.run_for(3500)
-  rig.driver = Driver.new(:a4)
-  _ = rig.driver.submit(4)
-  expect rig.run_until_idle() and rig.machine.output == sheets_of(0, 2) + sheets_of(0, 4)
+  var bench = Bench.new(:a4, [4])
+  bench.attend_for(3500)
+  bench.driver = Driver.new(:a4)
+  _ = bench.driver.submit(4)
+  expect bench.run_until_idle() and bench.machine.output == sheets_of(0, 2) + sheets_of(0, 4)
 }

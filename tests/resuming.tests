@@ -1,6 +1,6 @@
 import paperpath
 import ../printer { Paper, Printer }
-import ./bench { Bench }
+import ./bench { Bench, expect_to_finish }
 
 test "the list says which sheets to remove, what's on them and where they are" {
   var bench = Bench.new(:a4, [3, 8])
@@ -24,7 +24,7 @@ test "only the sheets that weren't delivered are printed again" {
   bench.machine.clear_jam(bench.run_to_jam())
   bench.renderer.rendered.clear()
   bench.resume()
-  bench.expect_to_finish()
+  expect_to_finish(edit bench)
   expect bench.renderer.rendered.map(page => (page.document, page.number))
     == [(0, 3), (1, 1), (1, 2), (1, 3), (1, 4)]
 }
@@ -38,7 +38,7 @@ test "a misfeed lists one blank sheet, and wastes nothing that was printed" {
   expect jam.sections_to_open() == [:feed]
   expect jam.text().ends_with("Remove sheet 4 of document 0 (blank): feed.")
   bench.resume()
-  bench.expect_to_finish()
+  expect_to_finish(edit bench)
 }
 
 test "a sheet that lands in the tray unconfirmed is listed, and printed again" {
@@ -50,7 +50,7 @@ test "a sheet that lands in the tray unconfirmed is listed, and printed again" {
   expect jam.text().ends_with("(pages 1 and 2): engine, exit, or on top of the output tray.")
   bench.machine.clear_jam(jam)
   bench.resume()
-  bench.expect_to_finish()
+  expect_to_finish(edit bench)
 }
 
 test "a flicker just before a sheet leaves doesn't confirm it" {
@@ -87,7 +87,7 @@ test "a document that's submitted during a jam waits its turn" {
   bench.submit(2)
   bench.machine.clear_jam(jam)
   bench.resume()
-  bench.expect_to_finish()
+  expect_to_finish(edit bench)
 }
 
 // Stops the printer with one sheet at this mark, by a flicker of a sensor that it isn't over.
@@ -114,7 +114,7 @@ test "a sheet that's left in the path is found before anything is picked up" {
   expect bench.machine.paper_left == paper_left and bench.machine.output == []
   bench.machine.clear_jam(jam)
   bench.resume()
-  bench.expect_to_finish()
+  expect_to_finish(edit bench)
 }
 
 test "a new driver finds a sheet that an earlier one left behind" {

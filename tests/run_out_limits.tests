@@ -4,7 +4,7 @@ import paperpath { Alarm, Counts, Jam }
 import ../printer { Paper, Printer, Sensors }
 import ../simulator { Fault, Overhang, Printed, Simulator }
 import ./audit { falsehoods, label }
-import ./bench { Bench }
+import ./bench { Bench, expect_to_finish, finish_after }
 
 type Pickup = Int where 1 <= it <= 6
 
@@ -33,7 +33,7 @@ test "paper is run out alone, and nothing else happens meanwhile" (
     expect bench.tick() == :busy
   }
 
-  bench.expect_to_finish()
+  expect_to_finish(edit bench)
   expect bench.machine.bin.all(sheet => sheet == Printed {}) and bench.machine.pickups == 7
 }
 
@@ -49,7 +49,7 @@ test "each sheet gets three pickups of its own, and three more after a resume" {
 
   bench.resume()
   for _ in 0..2 { bench.machine.inject(:misfeed) }
-  bench.expect_to_finish()
+  expect_to_finish(edit bench)
   expect bench.driver.counts() == Counts { misfeeds: 4, double_feeds: 2 }
 }
 
@@ -57,7 +57,7 @@ test "a pair that comes late is run out as one misfeed" {
   var bench = Bench.unattended(:a4, [2])
   bench.machine.inject(:double_feed(each(0, 1, 90)))
   bench.machine.inject(:slip(:feed, 100))
-  bench.expect_to_finish()
+  expect_to_finish(edit bench)
   expect bench.machine.bin.size == 2 and bench.driver.counts() == Counts { misfeeds: 1 }
 }
 
@@ -66,7 +66,7 @@ test "a sheet that's falsely reported as a double feed is printed again, even if
   var bench = Bench.new(:a4, [3], image_limit: each(2, 4), is_unattended: true)
   bench.run_to_mark(mark)
   bench.machine.inject(:flicker(:thickness))
-  bench.expect_to_finish()
+  expect_to_finish(edit bench)
   expect bench.machine.bin == [Printed { front: if mark > 190 { label(0, 1) } else { none } }]
 }
 
@@ -76,7 +76,7 @@ test "a run-out that took the last paper is finished before the driver asks for 
   bench.machine.inject(:double_feed(0))
   expect bench.run() == :out_of_paper and bench.machine.bin.size == 2
   bench.machine.load_paper(1)
-  bench.expect_to_finish()
+  expect_to_finish(edit bench)
 }
 
 test "nothing is run out after another alarm" {
@@ -84,7 +84,7 @@ test "nothing is run out after another alarm" {
   bench.inject_at_pickup(4, :double_feed(0))
   while bench.tick() == :busy {}
   bench.machine.inject(each(Fault.stall(:loop), Fault.blind_sensor(:tray), Fault.flicker(:bin)))
-  bench.finish_after(bench.run_to_jam())
+  finish_after(edit bench, bench.run_to_jam())
   expect bench.machine.bin == [] and bench.driver.counts() == Counts {}
 }
 
@@ -97,7 +97,7 @@ fn jam_in_run_out(first: Fault, delay: Int, second: Fault) -> Jam {
   jam = bench.run_to_jam()
   expect jam.remove.size == 1 and bench.machine.pickups == 1
   expect falsehoods(jam, bench.machine, bench.wanted) == []
-  bench.finish_after(jam)
+  finish_after(edit bench, jam)
   jam
 }
 
@@ -142,7 +142,7 @@ test "a pair that lands in the output tray unreported is warned of all the same"
     Stray paper may be on top of the output tray. Take off any that you find, but leave earlier jobs.
     """
 
-  bench.finish_after(jam)
+  finish_after(edit bench, jam)
 }
 
 test "a sensor that reports at the end of a wait for paper is a jam" {
@@ -155,14 +155,14 @@ test "a sensor that reports at the end of a wait for paper is a jam" {
   jam = bench.run_to_jam()
   expect jam.alarms == [Alarm { sensor: :thickness, symptom: :overlong }]
   expect jam.remove.size == 1 and jam.delivered_sheets == 1 and bench.machine.pickups == 2
-  bench.finish_after(jam)
+  finish_after(edit bench, jam)
 }
 
 // These two are among the limits in README.md.
 test "a job can end idle with a blank sheet stuck short of the feed sensor" {
   var bench = Bench.unattended(:a4, [2])
   bench.machine.inject(:stall(:feed))
-  bench.expect_to_finish()
+  expect_to_finish(edit bench)
   expect bench.machine.sheets_in_path().map(lying => lying.printed) == [Printed {}]
   expect bench.driver.counts() == Counts { misfeeds: 1 }
 }
@@ -174,7 +174,7 @@ test "later pickups run into a sheet that's stuck short of the feed sensor" {
   jam = bench.run_to_jam()
   expect bench.machine.sheets_in_path().size == 3
   expect jam.remove.size == 1 and jam.sections_to_open() == [:feed]
-  bench.finish_after(jam)
+  finish_after(edit bench, jam)
 }
 
 // A long search found this. The list was right, but the simulator's operator left the sheet there.
@@ -186,7 +186,7 @@ test "a sheet that's run out for a later misfeed is warned of too" {
   bench.machine.inject(:blind_sensor(:tray))
   jam = bench.run_to_jam()
   expect bench.machine.output == [Printed {}] and jam.stray is not none
-  bench.finish_after(jam)
+  finish_after(edit bench, jam)
 }
 
 // This is one of the limits in README.md, and a long search came upon it.

@@ -4,7 +4,7 @@ import paperpath { Alarm, Counts, Sheet }
 import ../printer { Paper, Section }
 import ../simulator { Fault, Printed }
 import ./audit { falsehoods }
-import ./bench { Bench }
+import ./bench { Bench, expect_jam_at, expect_to_finish, finish_after }
 
 const blank_pair: List<Printed> = [Printed {}, Printed {}]
 
@@ -17,7 +17,7 @@ test "a double feed waits for the sheets ahead, and then goes blank to the bin" 
     expect bench.tick() == :stopping
   }
 
-  bench.expect_to_finish()
+  expect_to_finish(edit bench)
   expect bench.machine.pickups == 5 and bench.machine.bin == blank_pair
   expect bench.driver.counts() == Counts { double_feeds: 1 }
 }
@@ -28,14 +28,14 @@ test "the same double feed jams a driver that isn't unattended" {
   jam = bench.run_to_jam()
   expect jam.alarms == [Alarm { sensor: :thickness, symptom: :double_feed }]
   expect jam.delivered_sheets == 3 and jam.remove.size == 1
-  bench.finish_after(jam)
+  finish_after(edit bench, jam)
   expect bench.machine.bin == [] and bench.driver.counts() == Counts {}
 }
 
 test "the longest overhang is run out if no sheet is ahead of it" {
   var bench = Bench.unattended(each(Paper.all), [4])
   bench.machine.inject(:double_feed(90))
-  bench.expect_to_finish()
+  expect_to_finish(edit bench)
   expect bench.machine.bin == blank_pair
 }
 
@@ -46,7 +46,7 @@ test "a pair that's in the way of the sheets ahead jams as it does for any drive
   jam = bench.run_to_jam()
   expect jam == attended.run_to_jam() and bench.machine.ticks == attended.machine.ticks
   expect jam.remove.map(listed => listed.sheet.number) == [1, 2, 3, 4]
-  bench.finish_after(jam)
+  finish_after(edit bench, jam)
   expect bench.machine.bin == [] and bench.driver.counts() == Counts {}
 }
 
@@ -58,7 +58,7 @@ fn misfeeding(times: Int) -> Bench {
 
 test "a sheet is printed at its third pickup" {
   var bench = misfeeding(2)
-  bench.expect_to_finish()
+  expect_to_finish(edit bench)
   expect bench.machine.bin == [] and bench.driver.counts() == Counts { misfeeds: 2 }
 
   // The pulse is late after 68 ticks. The feed stops for one, and then runs as an empty run does.
@@ -75,14 +75,14 @@ test "a third misfeed jams" {
     Remove sheet 1 of document 0 (blank): feed.
     """
 
-  bench.finish_after(jam)
+  finish_after(edit bench, jam)
   expect bench.driver.counts() == Counts { misfeeds: 2 }
 }
 
 test "a sheet that slips as it's picked up goes blank to the bin" {
   var bench = Bench.unattended(:a4, [2])
   bench.machine.inject(:slip(:feed, each(9, 100, 513)))
-  bench.expect_to_finish()
+  expect_to_finish(edit bench)
   expect bench.machine.bin == [Printed {}] and bench.driver.counts() == Counts { misfeeds: 1 }
 }
 
@@ -97,7 +97,7 @@ test "a pair that stalls as it enters the engine jams, and gets one line" {
     Remove sheet 1 of document 0 (blank): feed, engine.
     """
 
-  bench.finish_after(jam)
+  finish_after(edit bench, jam)
   expect bench.machine.bin == []
 }
 
@@ -112,7 +112,7 @@ test "a pair that a stuck diverter sends to the output tray is stray paper" {
   expect jam.alarms == [Alarm { sensor: :tray, symptom: :unexpected }]
   expect jam.stray?.last_confirmed == Sheet { document: 0, number: 1, has_back: true }
   expect falsehoods(jam, bench.machine, bench.wanted) == []
-  bench.finish_after(jam)
+  finish_after(edit bench, jam)
 }
 
 test "a sheet that follows the pair into the bin is printed again" {
@@ -127,7 +127,7 @@ test "a sheet that follows the pair into the bin is printed again" {
   expect jam.alarms == [Alarm { sensor: :bin, symptom: :unexpected }] and jam.delivered_sheets == 0
   expect jam.remove.map(listed => (listed.sheet.number, listed.may_be_in_bin)) == [(1, true)]
   expect jam.remove[0].printed.map(page => page.number) == [1, 2]
-  bench.finish_after(jam)
+  finish_after(edit bench, jam)
   expect bench.machine.bin == blank_pair + bench.wanted
 }
 
@@ -135,14 +135,14 @@ test "a sheet that stalls as it's run out is listed with its front" {
   var bench = Bench.unattended(:a4, [2])
   bench.inject_at_tick(700, :flicker(:thickness))
   bench.inject_at_tick(900, :stall(:engine))
-  jam = bench.expect_jam_at(1092)
+  jam = expect_jam_at(edit bench, 1092)
   expect jam.text() == """
     Jam: overlong pulse at the registration sensor.
     Open and empty: feed, engine.
     Remove sheet 1 of document 0 (page 1): feed, engine.
     """
 
-  bench.finish_after(jam)
+  finish_after(edit bench, jam)
   expect bench.machine.ticks == 4400 and bench.machine.bin == []
   expect bench.driver.counts() == Counts { double_feeds: 1 }
 }
@@ -151,14 +151,14 @@ test "a pair that a stuck gate sends into the flipper is listed on both sides of
   var bench = Bench.unattended(:a4, [2])
   bench.machine.inject(:double_feed(0))
   bench.inject_at_tick(605, :stuck_gate)
-  jam = bench.expect_jam_at(1265)
+  jam = expect_jam_at(edit bench, 1265)
   expect jam.text() == """
     Jam: late pulse at the exit sensor.
     Open and empty: engine, flipper, exit.
     Remove sheet 1 of document 0 (blank): engine, flipper, exit.
     """
 
-  bench.finish_after(jam)
+  finish_after(edit bench, jam)
   expect bench.machine.ticks == 4573 and bench.machine.bin == []
 }
 
@@ -166,6 +166,6 @@ test "running out the longest pair takes a fixed time on each paper" {
   (paper, end) = each((Paper.a4, 4446), (Paper.letter, 4392), (Paper.legal, 4623))
   var bench = Bench.unattended(paper, [2])
   bench.machine.inject(:double_feed(90))
-  bench.expect_to_finish()
+  expect_to_finish(edit bench)
   expect bench.machine.ticks == end and bench.machine.bin == blank_pair
 }

@@ -1,6 +1,6 @@
 import ../printer { Section }
 import ../simulator { Fault }
-import ./bench { Bench }
+import ./bench { Bench, expect_to_finish }
 
 const everything: List<Section> = [:feed, :engine, :flipper, :loop, :exit]
 
@@ -53,7 +53,7 @@ test outcome {
 test "a small slip stops nothing" {
   var bench = busy_bench()
   bench.machine.inject(:slip(each(Section.all), 8))
-  bench.expect_to_finish()
+  expect_to_finish(edit bench)
 }
 
 test "no sheet is picked up once there's an alarm" {

@@ -5,7 +5,7 @@ import paperpath { Driver }
 import ../printer { Paper, Printer }
 import ../simulator { Printed }
 import ./audit { label }
-import ./bench { Bench }
+import ./bench { Bench, finish_after }
 
 // By the last of these, the path has been full for a whole beat.
 type Mark = Int where 1 <= it <= 4000
@@ -53,7 +53,7 @@ test "a sheet that a new driver sees land is taken off as stray paper" {
   bench.machine.inject(:blind_sensor(:exit))
   bench.driver = Driver.new(:a4)
   _ = bench.driver.submit(2)
-  bench.finish_after(bench.run_to_jam())
+  finish_after(edit bench, bench.run_to_jam())
 }
 
 // This is why README.md has steps for a restart.
