@@ -37,7 +37,7 @@ data Edge { tick: Int, sensor: Sensor, is_leading: Bool }
 fn Job.edges(self) -> List<Edge> {
   var bench = @start(), edges = List<Edge>(), was = printer.no_sensors
   while bench.tick() is :busy | :stopping {
-    covered = with Printer = edit bench.machine { Printer.covered() }
+    covered = bench.reading()
     for sensor in Sensor.all {
       if covered.has(sensor) == was.has(sensor) { continue }
       edges.push(Edge { tick: bench.machine.ticks, sensor, is_leading: covered.has(sensor) })

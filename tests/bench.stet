@@ -1,9 +1,10 @@
 // A driver, a simulated printer and a renderer, wired together, with an operator to clear the jams.
 // The tests and the scripts both use it. The helpers that `expect` are in bench.tests.
 
-import paperpath { Driver, Jam, Page, Renderer, Status }
+import paperpath { CannotResume, Driver, Jam, Page, Renderer, Status }
 import random
-import ../printer { Paper, Printer }
+import ../driver/route { Checkpoint }
+import ../printer { Paper, Printer, Sensor, Sensors }
 import ../simulator { Fault, Printed, Simulator }
 import ./audit { Waits, label }
 
@@ -109,6 +110,23 @@ pub fn Bench.tick(edit self) -> Status {
   status
 }
 
+// What the sensors show now.
+pub fn Bench.reading(edit self) -> Sensors {
+  with Printer = edit @machine { Printer.covered() }
+}
+
+// Whether it's now at most this many ticks before or after a sheet's edge at this sensor, by that
+// sheet's timetable.
+pub fn Bench.is_near_edge(self, sensor: Sensor, early: Int, late: Int) -> Bool {
+  Checkpoint.all.any(checkpoint => {
+    marks = [checkpoint.arrival(@paper), checkpoint.departure(@paper)]
+    checkpoint.sensor == sensor
+      and @pickup_times.any(
+        time => marks.any(mark => -early <= @machine.ticks - time - mark <= late)
+      )
+  })
+}
+
 pub fn Bench.run_for(edit self, ticks: Int) {
   for _ in 0..ticks { _ = @tick() }
 }
@@ -180,13 +198,20 @@ pub fn Bench.attend_and_tick(edit self) -> Status {
   @tick()
 }
 
-// Runs until the driver is idle, following each list, and says whether it got there.
-pub fn Bench.run_until_idle(edit self) -> Bool {
+// Runs until the driver is idle, and says whether it got there. `attend` is the operator, who has
+// to clear each jam and resume.
+pub fn Bench.run_attended_by(edit self, attend: fn(edit Bench, Jam) fails CannotResume) -> Bool {
   for _ in 0..100_000 {
-    if @attend_and_tick() == :idle { return true }
+    if @driver.jam() is some(jam) { attend(edit self, jam) }
+    if @tick() == :idle { return true }
   }
 
   false
+}
+
+// The same, with an operator who just follows each list.
+pub fn Bench.run_until_idle(edit self) -> Bool {
+  @run_attended_by((edit bench, jam) => bench.follow(jam))
 }
 
 // Replaces the first driver, by the three steps in README.md.

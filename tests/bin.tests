@@ -62,11 +62,7 @@ test "it does so after a run-out and a restart too" {
   bench.machine.inject(:double_feed(0))
   bench.run_for(2500)
   bench = bench.taken_over()
-  while bench.run() == :jammed {
-    bench.machine.clear_jam(bench.run_to_jam())
-    bench.resume()
-  }
-
+  expect bench.run_until_idle()
   expect bench.machine.output == []
   bench.expect_to_print_past_bin()
 }

@@ -115,8 +115,7 @@ test "a listed sheet's document can be cancelled only after the resume" {
   expect bench.cancel(0) fails :too_late
   bench.cancel(2)
   expect bench.driver.jam() == jam
-  bench.machine.clear_jam(jam)
-  bench.resume()
+  bench.follow(jam)
   bench.cancel(0)
   expect_to_finish(edit bench)
   expect bench.machine.output == [sheet_of(1)]
@@ -160,8 +159,7 @@ test "a document that's partly in the output tray is finished, though the paper 
 test "so is one whose second sheet has jammed" {
   var bench = Bench.new(:a4, [4, 2])
   bench.inject_at_pickup(2, :misfeed)
-  bench.machine.clear_jam(bench.run_to_jam())
-  bench.resume()
+  bench.follow(bench.run_to_jam())
   expect bench.driver.delivered_sheets() == 1
   expect bench.cancel(0) fails :too_late
   expect_to_finish(edit bench)

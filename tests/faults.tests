@@ -13,13 +13,13 @@ fn Bench.expect_true_list(self, jam: Jam) {
   if not @waits.has_missed { expect audit.falsehoods(jam, @machine, @wanted) == [] }
 }
 
-// Clears the jam by the list alone, and expects that to leave nothing behind.
+// Expects the list to be true, and following it to leave nothing behind.
 fn Bench.recover(edit self, jam: Jam) {
-  @machine.clear_jam(jam)
+  @expect_true_list(jam)
+  @follow(jam)
   expect @machine.sheets_in_path() == []
   expect @machine.output == @wanted[..jam.delivered_sheets]
   @renderer.rendered.clear()
-  @resume()
 }
 
 fn every_fault() -> List<Fault> {
@@ -42,7 +42,6 @@ fn survive(paper: Paper, mark: Int, fault: Fault, is_unattended: Bool) {
   bench.machine.inject(fault)
   if bench.run() == :jammed {
     jam = bench.run_to_jam()
-    bench.expect_true_list(jam)
     bench.recover(jam)
     expect_to_finish(edit bench)
 
@@ -79,12 +78,7 @@ fn survive_run_out(paper: Paper, cause: Fault, delay: Int, fault: Fault) {
   while bench.driver.delivered_sheets() == 0 { _ = bench.tick() }
   bench.run_for(delay)
   bench.machine.inject(fault)
-  while bench.run() == :jammed {
-    jam = bench.run_to_jam()
-    bench.expect_true_list(jam)
-    bench.recover(jam)
-  }
-
+  expect bench.run_attended_by((edit attended, jam) => attended.recover(jam))
   expect_to_finish(edit bench)
 }
 
@@ -105,20 +99,12 @@ test "so does a fault at the diverter, on any tick around a pair's landing" {
   for delay in 987 - 14..=987 + 22 { survive_run_out(:a4, :double_feed(0), delay, fault) }
 }
 
-// Whether a sheet's edge could pass this sensor now or on the next tick, without being a jam.
-fn Bench.is_edge_due(self, sensor: Sensor) -> Bool {
-  Checkpoint.all.any(checkpoint => {
-    marks = [checkpoint.arrival(@paper), checkpoint.departure(@paper)]
-    checkpoint.sensor == sensor
-      and @pickup_times.any(time => marks.any(mark => -7 <= @machine.ticks - time - mark <= 24))
-  })
-}
-
 // A sensor that fails just as an edge is due fakes that edge, and no driver could tell it from a
 // real one. So such a fault waits here, and fooled_sensors.tests has that case.
 fn Bench.inject_between_edges(edit self, fault: Fault) {
   if fault is :blind_sensor(sensor) | :blocked_sensor(sensor) | :flicker(sensor) {
-    while @is_edge_due(sensor) { _ = @tick() }
+    // An edge may be 24 ticks late, or 6 early on the next tick.
+    while @is_near_edge(sensor, early: 7, late: 24) { _ = @tick() }
   }
 
   @machine.inject(fault)
@@ -162,10 +148,10 @@ fn weather(
 
   // An unattended driver can be idle for a tick before it jams.
   _ = bench.tick()
-  while bench.run() == :jammed {
-    bench.attend(bench.run_to_jam(), is_careless: false, unmended: unmended)
+  expect bench.run_attended_by((edit attended, jam) => {
+    attended.attend(jam, is_careless: false, unmended: unmended)
     unmended.clear()
-  }
+  })
 
   expect_to_finish(edit bench)
 }
@@ -243,7 +229,7 @@ test "the list names every section whose sensor shows paper" (paper: Paper, seed
   for _ in 0..rng.below(9) { bench.machine.inject(faults[rng.below(faults.size)]) }
 
   loop {
-    covered = with Printer = edit bench.machine { Printer.covered() }
+    covered = bench.reading()
     if bench.tick() == :idle { return }
     jam = bench.driver.jam() else continue
     for sensor in covered.list() {

@@ -13,15 +13,6 @@ fn flickers(counts: Counts) -> List<(Sensor, Int)> {
   Sensor.all.map(sensor => (sensor, Int(counts.flickers_at(sensor)))).filter(pair => pair.1 > 0)
 }
 
-// Whether one of four A4 sheets has an edge due at this sensor within 20 mm of the first's mark.
-fn is_edge_near(sensor: Sensor, mark: Int) -> Bool {
-  Checkpoint.all.any(checkpoint => {
-    edges = [checkpoint.arrival(:a4), checkpoint.departure(:a4)]
-    checkpoint.sensor == sensor
-      and [0, 1, 2, 3].any(sheet => edges.any(edge => (mark - 694 * sheet - edge).abs() <= 20))
-  })
-}
-
 test "a flicker between edges changes nothing but its count, with or without paper there" {
   set_time_limit(120s)
   var plain = Bench.unattended(:a4, [8])
@@ -29,9 +20,9 @@ test "a flicker between edges changes nothing but its count, with or without pap
 
   sensor = each(timing_sensors)
   for mark in 1..4880 by 131 {
-    if is_edge_near(sensor, mark) { continue }
     var bench = Bench.unattended(:a4, [8])
     bench.run_to_mark(mark)
+    if bench.is_near_edge(sensor, early: 20, late: 20) { continue }
     bench.machine.inject(:flicker(sensor))
     expect bench.tick() == :busy and bench.machine.controls.running == printer.all_sections
     expect_to_finish(edit bench)

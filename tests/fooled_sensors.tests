@@ -22,13 +22,11 @@ fn fakes(checkpoint: Checkpoint, edge: Edge) -> [Fault; 2] {
 // Clears each jam by its list alone, and returns what was false in the lists.
 fn Bench.falsehoods_to_the_end(edit self) -> List<Falsehood> {
   var found = List<Falsehood>()
-  while @run() == :jammed {
-    jam = @run_to_jam()
-    found.extend(falsehoods(jam, @machine, @wanted))
-    @machine.clear_jam(jam)
-    expect @machine.sheets_in_path() == []
-    @resume()
-  }
+  expect @run_attended_by((edit bench, jam) => {
+    found.extend(falsehoods(jam, bench.machine, bench.wanted))
+    bench.follow(jam)
+    expect bench.machine.sheets_in_path() == []
+  })
 
   expect_to_finish(edit self)
   found
@@ -113,7 +111,6 @@ test "a sheet that's left in the exit is handed over twice if the tray sensor is
 
   // The operator neither takes the sheet out nor mends the sensors until the second jam.
   bench.resume()
-  bench.machine.clear_jam(bench.run_to_jam())
-  bench.resume()
+  bench.follow(bench.run_to_jam())
   expect bench.run() == :idle and bench.machine.output == bench.wanted + bench.wanted
 }

@@ -46,11 +46,8 @@ test "whatever the exit sensor shows, each confirmed sheet is in the tray" (
   bench.run_for(lands_at + rng.between(-10, 16) - bench.machine.ticks)
   bench.machine.inject(if rng.chance(0.8) { :blind_sensor(:exit) } else { :flicker(:exit) })
 
-  while bench.tick() != :idle {
+  while bench.attend_and_tick() != :idle {
     expect bench.driver.delivered_sheets() <= bench.machine.output.size
-    jam = bench.driver.jam() else continue
-    bench.machine.clear_jam(jam)
-    bench.resume()
   }
 
   expect_to_finish(edit bench)
@@ -187,10 +184,10 @@ test "paper that's left in the path never ends up in a document" (paper: Paper, 
   }
 
   bench.resume_with_least_effort()
-  while bench.run() == :jammed {
-    bench.machine.clear_jam(bench.run_to_jam())
-    bench.resume_with_least_effort()
-  }
+  expect bench.run_attended_by((edit attended, jam) => {
+    attended.machine.clear_jam(jam)
+    attended.resume_with_least_effort()
+  })
 
   expect collected + bench.machine.output == bench.wanted
   expect bench.machine.mistakes == []

@@ -13,8 +13,7 @@ fn Bench.print_through_jam_at_exit(edit self) {
   _ = @driver.submit(1)
   @run_to_mark(2600)
   @machine.inject(:blocked_sensor(:exit))
-  @machine.clear_jam(@run_to_jam())
-  @resume()
+  @follow(@run_to_jam())
   expect @run() == :idle
 }
 
@@ -60,8 +59,7 @@ test "each sheet is handed over once, whatever the tray held and whenever it was
   lands_at = second_pickup + Checkpoint.exit.departure(paper)
   bench.run_for(lands_at + each(-30, -1, 0, 19, 20) - bench.machine.ticks)
   bench.machine.inject(each(Fault.blocked_sensor(:exit), Fault.flicker(:feed)))
-  bench.machine.clear_jam(bench.run_to_jam())
-  bench.resume()
+  bench.follow(bench.run_to_jam())
   expect bench.run() == :idle
   expect collected + bench.machine.output == bench.wanted
 }

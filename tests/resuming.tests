@@ -1,6 +1,6 @@
 import paperpath
 import ../printer { Paper, Printer }
-import ./bench { Bench, expect_to_finish }
+import ./bench { Bench, expect_to_finish, finish_after }
 
 test "the list says which sheets to remove, what's on them and where they are" {
   var bench = Bench.new(:a4, [3, 8])
@@ -48,9 +48,7 @@ test "a sheet that lands in the tray unconfirmed is listed, and printed again" {
   jam = bench.run_to_jam()
   expect bench.machine.output.size == 1 and jam.delivered_sheets == 0
   expect jam.text().ends_with("(pages 1 and 2): engine, exit, or on top of the output tray.")
-  bench.machine.clear_jam(jam)
-  bench.resume()
-  expect_to_finish(edit bench)
+  finish_after(edit bench, jam)
 }
 
 test "a flicker just before a sheet leaves doesn't confirm it" {
@@ -85,9 +83,7 @@ test "a document that's submitted during a jam waits its turn" {
   bench.machine.inject(:stall(:flipper))
   jam = bench.run_to_jam()
   bench.submit(2)
-  bench.machine.clear_jam(jam)
-  bench.resume()
-  expect_to_finish(edit bench)
+  finish_after(edit bench, jam)
 }
 
 // Stops the printer with one sheet at this mark, by a flicker of a sensor that it isn't over.
@@ -102,7 +98,7 @@ fn jam_with_sheet_at(paper: Paper, mark: Int) -> Bench {
 test "a sheet that's left in the path is found before anything is picked up" {
   var bench = jam_with_sheet_at(each(Paper.all), 3 + 47 * each(0..57))
   paper_left = bench.machine.paper_left
-  covered = with Printer = edit bench.machine { Printer.covered() }
+  covered = bench.reading()
   if covered != printer.no_sensors {
     expect bench.resume() fails :paper_at(_)
     return
@@ -112,9 +108,7 @@ test "a sheet that's left in the path is found before anything is picked up" {
   jam = bench.run_to_jam()
   expect jam.alarms.map(alarm => alarm.symptom) == [:unexpected]
   expect bench.machine.paper_left == paper_left and bench.machine.output == []
-  bench.machine.clear_jam(jam)
-  bench.resume()
-  expect_to_finish(edit bench)
+  finish_after(edit bench, jam)
 }
 
 test "a new driver finds a sheet that an earlier one left behind" {

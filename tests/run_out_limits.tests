@@ -208,7 +208,3 @@ test "a faked landing in the bin hides a pair that has gone to the output tray u
   expect bench.run() == :idle
   expect bench.machine.output == [Printed {}, Printed {}] + bench.wanted
 }
-
-fn Bench.reading(edit self) -> Sensors {
-  with Printer = edit @machine { Printer.covered() }
-}

@@ -34,14 +34,10 @@ test "a new driver harms nothing, and its lists alone clear the path" (paper: Pa
   var bench = take_over(paper, mark, is_unattended: each(false, true))
 
   // A sheet that's landing at that very tick is stray paper to the new driver.
-  is_landing = with Printer = edit bench.machine { Printer.covered().has(:tray) }
+  is_landing = bench.reading().has(:tray)
   earlier = copy bench.machine.output[..bench.machine.output.size - Int(is_landing)]
   _ = bench.driver.submit(1)
-  while bench.run() == :jammed {
-    bench.machine.clear_jam(bench.run_to_jam())
-    bench.resume()
-  }
-
+  expect bench.run_until_idle()
   expect bench.machine.mistakes == []
   expect bench.machine.sheets_in_path() == []
   expect bench.machine.output == earlier + [Printed { front: label(0, 1) }]
