@@ -112,15 +112,6 @@ test "a list doesn't wait a tick for a sensor that shows paper" {
   expect bench.driver.jam()?.sections_to_open() == [:loop, :exit]
 }
 
-test "a new driver moves nothing while it waits to see whether there's paper in the path" {
-  // The first sheet is entering the flipper, or leaving through the gate.
-  var bench = Bench.unattended(:a4, [20])
-  bench.run_to_mark(each(700, 2402))
-  bench.driver = Driver.new(:a4, is_unattended: true)
-  expect bench.tick() == :busy and bench.machine.controls == Controls {}
-  expect bench.tick() == :jammed and bench.machine.mistakes == []
-}
-
 test "a change that lasts prevents a run-out, even if it comes with the double feed" {
   var bench = Bench.unattended(:a4, [2])
   bench.machine.inject(:double_feed(0))

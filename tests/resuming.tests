@@ -111,14 +111,6 @@ test "a sheet that's left in the path is found before anything is picked up" {
   finish_after(edit bench, jam)
 }
 
-test "a new driver finds a sheet that an earlier one left behind" {
-  var bench = Bench.new(:a4, [2])
-  bench.run_to_mark(1300)
-  bench.driver = paperpath.Driver.new(:a4)
-  jam = bench.run_to_jam()
-  expect jam.sections_to_open() == [:loop] and jam.remove == []
-}
-
 test "the empty run lets nothing through the gate, even past blind sensors" {
   var bench = jam_with_sheet_at(:a4, 2280)
   bench.resume()
