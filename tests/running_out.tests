@@ -1,10 +1,11 @@
-// An unattended driver runs misfeeds and double feeds out to the bin. These are the ticket's cases.
+// An unattended driver runs misfeeds and double feeds out to the bin. These test when it does, and
+// what comes of it. run_out_jams.tests has the run-outs that go wrong.
 
-import paperpath { Alarm, Counts, Sheet }
-import ../printer { Paper, Section }
-import ../simulator { Fault, Printed }
-import ./audit { falsehoods }
-import ./bench { Bench, expect_jam_at, expect_to_finish, finish_after }
+import paperpath { Alarm, Counts }
+import ../printer { Paper }
+import ../simulator { Fault, Overhang, Printed, Simulator }
+import ./audit { label }
+import ./bench { Bench, expect_to_finish, finish_after }
 
 const blank_pair: List<Printed> = [Printed {}, Printed {}]
 
@@ -86,86 +87,92 @@ test "a sheet that slips as it's picked up goes blank to the bin" {
   expect bench.machine.bin == [Printed {}] and bench.driver.counts() == Counts { misfeeds: 1 }
 }
 
-test "a pair that stalls as it enters the engine jams, and gets one line" {
-  var bench = Bench.unattended(:a4, [2])
-  bench.machine.inject(:double_feed(0))
-  bench.machine.inject(:stall(:engine))
-  jam = bench.run_to_jam()
-  expect jam.text() == """
-    Jam: late pulse at the registration sensor.
-    Open and empty: feed, engine.
-    Remove sheet 1 of document 0 (blank): feed, engine.
-    """
-
-  finish_after(edit bench, jam)
-  expect bench.machine.bin == []
-}
-
-test "a pair that a stuck diverter sends to the output tray is stray paper" {
-  var bench = Bench.unattended(:a4, [4])
-  bench.machine.inject(:stuck_diverter)
-  bench.inject_at_pickup(2, :double_feed(0))
-  while bench.machine.output.size < 3 { expect bench.tick() is :busy | :stopping }
-  expect bench.tick() == :jammed
-
-  jam = bench.run_to_jam()
-  expect jam.alarms == [Alarm { sensor: :tray, symptom: :unexpected }]
-  expect jam.stray?.last_confirmed == Sheet { document: 0, number: 1, has_back: true }
-  expect falsehoods(jam, bench.machine, bench.wanted) == []
-  finish_after(edit bench, jam)
-}
-
-test "a sheet that follows the pair into the bin is printed again" {
-  var bench = Bench.unattended(:a4, [2])
-  bench.machine.inject(:double_feed(0))
-  bench.run_to_mark(900)
-  bench.machine.inject(:stuck_diverter)
-  while bench.machine.bin.size < 3 { expect bench.tick() == :busy }
-  expect bench.tick() == :jammed
-
-  jam = bench.run_to_jam()
-  expect jam.alarms == [Alarm { sensor: :bin, symptom: :unexpected }] and jam.delivered_sheets == 0
-  expect jam.remove.map(listed => (listed.sheet.number, listed.may_be_in_bin)) == [(1, true)]
-  expect jam.remove[0].printed.map(page => page.number) == [1, 2]
-  finish_after(edit bench, jam)
-  expect bench.machine.bin == blank_pair + bench.wanted
-}
-
-test "a sheet that stalls as it's run out is listed with its front" {
-  var bench = Bench.unattended(:a4, [2])
-  bench.inject_at_tick(700, :flicker(:thickness))
-  bench.inject_at_tick(900, :stall(:engine))
-  jam = expect_jam_at(edit bench, 1092)
-  expect jam.text() == """
-    Jam: overlong pulse at the registration sensor.
-    Open and empty: feed, engine.
-    Remove sheet 1 of document 0 (page 1): feed, engine.
-    """
-
-  finish_after(edit bench, jam)
-  expect bench.machine.ticks == 4400 and bench.machine.bin == []
-  expect bench.driver.counts() == Counts { double_feeds: 1 }
-}
-
-test "a pair that a stuck gate sends into the flipper is listed on both sides of the gate" {
-  var bench = Bench.unattended(:a4, [2])
-  bench.machine.inject(:double_feed(0))
-  bench.inject_at_tick(605, :stuck_gate)
-  jam = expect_jam_at(edit bench, 1265)
-  expect jam.text() == """
-    Jam: late pulse at the exit sensor.
-    Open and empty: engine, flipper, exit.
-    Remove sheet 1 of document 0 (blank): engine, flipper, exit.
-    """
-
-  finish_after(edit bench, jam)
-  expect bench.machine.ticks == 4573 and bench.machine.bin == []
-}
-
 test "running out the longest pair takes a fixed time on each paper" {
   (paper, end) = each((Paper.a4, 4446), (Paper.letter, 4392), (Paper.legal, 4623))
   var bench = Bench.unattended(paper, [2])
   bench.machine.inject(:double_feed(90))
   expect_to_finish(edit bench)
   expect bench.machine.ticks == end and bench.machine.bin == blank_pair
+}
+
+type Pickup = Int where 1 <= it <= 6
+
+test "paper is run out alone, and nothing else happens meanwhile" (
+  paper: Paper,
+  overhang: Overhang,
+  pickup: Pickup,
+  seed: Int,
+) {
+  set_time_limit(120s)
+  var bench = Bench.unattended(paper, [3, 4, 4])
+  bench.machine.wear_out(seed)
+
+  // A longer overhang can be in the way of the sheets ahead.
+  fault: Fault = each(
+    Fault.double_feed(if pickup == 1 { overhang } else { overhang % 71 }),
+    Fault.slip(:feed, 9 + overhang),
+  )
+  while bench.machine.pickups < pickup - 1 { _ = bench.tick() }
+  if pickup > 1 { bench.run_for(200) }
+  bench.machine.inject(fault)
+  while bench.driver.counts() == Counts {} { expect bench.tick() is :busy | :stopping }
+  while bench.machine.bin.is_empty() {
+    expect bench.machine.sheets_in_path().map(lying => lying.pickup) == [pickup - 1]
+    expect bench.machine.pickups == pickup and bench.driver.delivered_sheets() == pickup - 1
+    expect bench.tick() == :busy
+  }
+
+  expect_to_finish(edit bench)
+  expect bench.machine.bin.all(sheet => sheet == Printed {}) and bench.machine.pickups == 7
+}
+
+test "each sheet gets three pickups of its own, and three more after a resume" {
+  var bench = Bench.unattended(:a4, [4])
+  bench.machine.inject(:misfeed)
+  bench.machine.inject(:double_feed(5))
+
+  // The third pickup is the first sheet's last, and the second sheet fails with that in the path.
+  bench.inject_at_pickup(4, :double_feed(0))
+  for _ in 0..2 { bench.machine.inject(:misfeed) }
+  expect bench.run_to_jam().delivered_sheets == 1 and bench.machine.pickups == 6
+
+  bench.resume()
+  for _ in 0..2 { bench.machine.inject(:misfeed) }
+  expect_to_finish(edit bench)
+  expect bench.driver.counts() == Counts { misfeeds: 4, double_feeds: 2 }
+}
+
+test "a pair that comes late is run out as one misfeed" {
+  var bench = Bench.unattended(:a4, [2])
+  bench.machine.inject(:double_feed(each(0, 1, 90)))
+  bench.machine.inject(:slip(:feed, 100))
+  expect_to_finish(edit bench)
+  expect bench.machine.bin.size == 2 and bench.driver.counts() == Counts { misfeeds: 1 }
+}
+
+test "a sheet that's falsely reported as a double feed is printed again, even if it has its front" {
+  mark = each(60, 189, 190, 191, 356)
+  var bench = Bench.new(:a4, [3], image_limit: each(2, 4), is_unattended: true)
+  bench.run_to_mark(mark)
+  bench.machine.inject(:flicker(:thickness))
+  expect_to_finish(edit bench)
+  expect bench.machine.bin == [Printed { front: if mark > 190 { label(0, 1) } else { none } }]
+}
+
+test "a run-out that took the last paper is finished before the driver asks for more" {
+  var bench = Bench.unattended(:a4, [2])
+  bench.machine = Simulator.new(:a4, 2)
+  bench.machine.inject(:double_feed(0))
+  expect bench.run() == :out_of_paper and bench.machine.bin.size == 2
+  bench.machine.load_paper(1)
+  expect_to_finish(edit bench)
+}
+
+test "nothing is run out after another alarm" {
+  var bench = Bench.unattended(:a4, [8])
+  bench.inject_at_pickup(4, :double_feed(0))
+  while bench.tick() == :busy {}
+  bench.machine.inject(each(Fault.stall(:loop), Fault.blind_sensor(:tray), Fault.flicker(:bin)))
+  finish_after(edit bench, bench.run_to_jam())
+  expect bench.machine.bin == [] and bench.driver.counts() == Counts {}
 }
