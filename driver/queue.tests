@@ -32,7 +32,7 @@ test "the sheets behind a cancelled document move up, and keep their pages" {
 type FewPages = Int where 1 <= it <= 7
 type Step = submit(FewPages) | deliver | cancel(u8)
 
-test "it agrees with a plain list of sheets" (steps: List<Step>) {
+test "the queue agrees with a plain list of sheets" (steps: List<Step>) {
   var queue = Queue.new(), waiting = List<Sheet>(), documents = 0
   for step in steps {
     match step {

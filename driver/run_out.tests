@@ -48,13 +48,13 @@ test "an edge may be 6 ticks early or 8 late, and a pair's trailing edge 90 late
   }
 }
 
-test "small slips can't add up to more than a sheet's may" {
+test "a run-out's small slips can't add up to more than a sheet's may" {
   var paper = after_edges(0, false)
   for count in 0..3 { expect paper.accepts(edges[count], 7 * (count + 1)) }
   expect not paper.accepts(edges[3], 25)
 }
 
-test "a landing is overdue 20 ticks after the exit sensor has cleared" {
+test "a run-out's landing is overdue 20 ticks after the exit sensor has cleared" {
   overhang = each(0, 90)
   var paper = after_edges(6, true)
   expect paper.accepts(edges[6], overhang)
@@ -64,7 +64,7 @@ test "a landing is overdue 20 ticks after the exit sensor has cleared" {
   expect paper.overdue() == Alarm { sensor: :bin, symptom: :late }
 }
 
-test "it may have left from 12 ticks before it's due to" {
+test "paper that's run out may have left from 12 ticks before it's due to" {
   var paper = after_edges(6, each(false, true))
   paper.run_to(1047 - 13)
   expect not paper.may_have_left()

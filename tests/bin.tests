@@ -57,7 +57,7 @@ test "a driver that isn't unattended prints to the output tray after a run-out a
   bench.expect_to_print_past_bin()
 }
 
-test "it does so after a run-out and a restart too" {
+test "a driver that isn't unattended prints to the output tray after a run-out and a restart" {
   var bench = Bench.unattended(:a4, [2])
   bench.machine.inject(:double_feed(0))
   bench.run_for(2500)
@@ -122,7 +122,7 @@ test "a sheet that goes to the bin unnoticed is printed again, but its line does
   finish_after(edit bench, jam)
 }
 
-test "that sheet is confirmed if the tray sensor fakes its landing too" {
+test "a sheet that goes to the bin unnoticed is confirmed if the tray sensor fakes its landing" {
   var bench = left_toward_bin(2)
   bench.machine.inject(:stuck_diverter)
   bench.machine.inject(:blind_sensor(:bin))

@@ -1,4 +1,4 @@
-// A caller cancels a document. These are the ticket's cases.
+// A caller cancels a document, at each stage of a job.
 
 import paperpath { CannotCancel, Counts, Page, Renderer }
 import ../printer { Paper, Printer }
@@ -32,7 +32,7 @@ test "a document that's cancelled before the first tick is never rendered, and t
   expect bench.driver.submit(1) == 3
 }
 
-test "its images are freed at once, and the finished count passes over it in its turn" {
+test "a cancelled document's images are freed at once, and it counts as finished in its turn" {
   var bench = Bench.new(:a4, [2, 4, 3])
   bench.run_to_mark(100)
   expect bench.renderer.rendered.map(page => page.document) == [0, 0, 1, 1]
@@ -94,7 +94,7 @@ SlowLabeler is Renderer {
   }
 }
 
-test "a page that's half drawn is dropped, and the next begins on an empty image" {
+test "a cancelled page that's half drawn is dropped, and the next begins on an empty image" {
   var bench = Bench.new(:a4, [2, 2]), renderer = SlowLabeler {}
   with Printer = edit bench.machine, Renderer = edit renderer {
     for _ in 0..100 { _ = bench.driver.tick() }
@@ -133,9 +133,7 @@ test "paper that's being run out keeps its own document from being cancelled, an
   expect bench.machine.output == [sheet_of(0)] and bench.machine.bin == [Printed {}, Printed {}]
 }
 
-// The rest aren't in the ticket.
-
-test "so does paper that's waited for after a misfeed" {
+test "a document can't be cancelled while its paper is waited for after a misfeed" {
   var bench = Bench.unattended(:a4, [2, 2])
   bench.machine.inject(:misfeed)
   bench.run_to_mark(1)
@@ -156,7 +154,7 @@ test "a document that's partly in the output tray is finished, though the paper 
   expect_to_finish(edit bench)
 }
 
-test "so is one whose second sheet has jammed" {
+test "a document whose second sheet has jammed can't be cancelled, and is finished" {
   var bench = Bench.new(:a4, [4, 2])
   bench.inject_at_pickup(2, :misfeed)
   bench.follow(bench.run_to_jam())

@@ -61,7 +61,7 @@ test "no double feed is printed on or delivered" (
   finish_after(edit bench, jam)
 }
 
-test "it won't resume while the thickness sensor reports" {
+test "a resume is refused while the thickness sensor reports" {
   var bench = Bench.new(:a4, [2])
   bench.machine.inject(:double_feed(0))
   jam = bench.run_to_jam()
@@ -108,7 +108,7 @@ test "with the thickness sensor silent, timing catches an overhang of over 8 mm"
 }
 
 // This is one of the limits in README.md.
-test "with the thickness sensor silent, a smaller overhang can't be seen" {
+test "with the thickness sensor silent, an overhang of up to 8 mm can't be seen" {
   var bench = unseen_double_feed(each(0, 8))
   expect bench.run() == :idle
   expect bench.machine.output == [Printed { front: label(0, 1) }, Printed { back: label(0, 2) }]

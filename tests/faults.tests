@@ -61,7 +61,7 @@ test "any one fault leaves the output right, and harms no other sheet" {
   }
 }
 
-test "so does a fault in the exit or tray sensor, on any tick around a landing" {
+test "an exit or tray sensor's fault around a landing leaves the output right" {
   set_time_limit(120s)
   sensor = each(Sensor.exit, Sensor.tray)
   fault: Fault =
@@ -82,7 +82,7 @@ fn survive_run_out(paper: Paper, cause: Fault, delay: Int, fault: Fault) {
   expect_to_finish(edit bench)
 }
 
-test "so does any one fault during a run-out" {
+test "any one fault during a run-out leaves the output right" {
   set_time_limit(120s)
   paper = each(Paper.all)
   cause = each(Fault.misfeed, Fault.slip(:feed, 100), Fault.double_feed(60))
@@ -91,7 +91,7 @@ test "so does any one fault during a run-out" {
   }
 }
 
-test "so does a fault at the diverter, on any tick around a pair's landing" {
+test "a sensor's fault around a pair's landing in the bin leaves the output right" {
   set_time_limit(120s)
   sensor = each(Sensor.exit, Sensor.tray, Sensor.bin)
   fault: Fault =
@@ -182,7 +182,7 @@ test "several faults at once harm nothing, and each list is true" (paper: Paper,
   weather(paper, seed, every_fault())
 }
 
-test "so do faults among slips that raise no alarm" (paper: Paper, seed: Int) {
+test "several faults among small slips harm nothing" (paper: Paper, seed: Int) {
   set_time_limit(120s)
   var faults = every_fault()
   for section in Section.all {
@@ -203,13 +203,13 @@ fn unattended_faults() -> List<Fault> {
   faults
 }
 
-test "so do faults that strike an unattended driver" (paper: Paper, seed: Int) {
+test "several faults harm nothing with an unattended driver" (paper: Paper, seed: Int) {
   set_time_limit(120s)
   weather(paper, seed, every_fault(), is_unattended: true)
   weather(paper, seed, unattended_faults(), is_unattended: true)
 }
 
-test "so do faults among cancels" (paper: Paper, seed: Int) {
+test "several faults among cancels harm nothing" (paper: Paper, seed: Int) {
   set_time_limit(120s)
   weather(paper, seed, every_fault(), has_cancels: true)
   weather(paper, seed, unattended_faults(), is_unattended: true, has_cancels: true)

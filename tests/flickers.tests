@@ -31,7 +31,7 @@ test "a flicker between edges changes nothing but its count, with or without pap
   }
 }
 
-test "so does one at the start, in a stop, in a run-out, or in a wait for paper" {
+test "a flicker at the start, in a stop, in a run-out or in a wait changes only its count" {
   (fault, sensor) = (each(Fault.misfeed, Fault.double_feed(0)), each(timing_sensors))
   var plain = Bench.unattended(:a4, [4]), bench = Bench.unattended(:a4, [4])
   plain.inject_at_pickup(2, fault)
@@ -78,7 +78,7 @@ test "a change that lasts raises the usual alarm, one tick later" {
   expect first_alarm(true, mark, fault) == (alarm, 505 + mark + 2)
 }
 
-test "a change that passes for an edge still does" {
+test "a flicker that comes when an edge is due is taken for that edge" {
   var bench = Bench.unattended(:a4, [2])
   bench.run_to_mark(190 - 6)
   bench.machine.inject(:flicker(:registration))
@@ -88,7 +88,7 @@ test "a change that passes for an edge still does" {
   finish_after(edit bench, jam)
 }
 
-test "the thickness, tray and bin sensors get no grace" {
+test "the thickness, tray and bin sensors jam at once on a flicker" {
   fault = Fault.flicker(each(Sensor.thickness, Sensor.tray, Sensor.bin))
   expect first_alarm(true, 1000, fault).1 == 505 + 1000 + 1
 }

@@ -20,7 +20,7 @@ test "a back that the fuser sensor shows up to 8 ticks late is delivered on time
   expect bench.machine.ticks == end
 }
 
-test "one that it shows 9 ticks late is stopped unharmed" {
+test "a back that the fuser sensor shows 9 ticks late is stopped unharmed" {
   var bench = Bench.new(:a4, [2])
   bench.silence_fuser(2825, 9)
   expect bench.driver.jam()?.alarms == [Alarm { sensor: :fuser, symptom: :late }]
@@ -28,7 +28,7 @@ test "one that it shows 9 ticks late is stopped unharmed" {
   finish_after(edit bench, bench.run_to_jam())
 }
 
-test "a front that it shows late is flipped, though the sheet before it left" {
+test "a front that the fuser sensor shows late is flipped, though the sheet before it left" {
   // This is the first front to follow a back.
   (paper, tick) = each((Paper.a4, 3172), (Paper.letter, 3136), (Paper.legal, 3290))
   var bench = Bench.new(paper, [8])
@@ -36,7 +36,7 @@ test "a front that it shows late is flipped, though the sheet before it left" {
   expect_to_finish(edit bench)
 }
 
-test "a pair that it shows late is run out" {
+test "a pair that the fuser sensor shows late is run out" {
   var bench = Bench.unattended(:a4, [2])
   bench.machine.inject(:double_feed(0))
   bench.silence_fuser(1091, each(6..=8))
@@ -44,7 +44,7 @@ test "a pair that it shows late is run out" {
   expect bench.machine.ticks == 4356 and bench.machine.bin == [Printed {}, Printed {}]
 }
 
-test "a sheet that really is 8 mm late there is delivered 8 ticks later" {
+test "a sheet that really is 8 mm late at the fuser sensor is delivered 8 ticks later" {
   var bench = Bench.new(:a4, [2])
   bench.run_for(2800)
   bench.machine.inject(:slip(:engine, 8))

@@ -94,7 +94,7 @@ test "after a restart at any tick, each document comes out once" (
   expect bench.finish() is none and bench.machine.output.size == 5
 }
 
-test "the first sheet of an unfinished document is taken off, and printed again" {
+test "a restart takes off the first sheet of an unfinished document, and prints it again" {
   var bench = Bench.new(:a4, [4])
   bench.attend_for(3500)
   expect bench.machine.output == sheets_of(0, 2)
@@ -104,7 +104,7 @@ test "the first sheet of an unfinished document is taken off, and printed again"
   expect bench.jams.map(jam => jam.alarms) == [[Alarm { sensor: :fuser, symptom: :unexpected }]]
 }
 
-test "so is a sheet that a lost list had as maybe on the output tray" {
+test "a restart takes off a sheet that the lost list had as maybe on the output tray" {
   var bench = Bench.new(:a4, [2])
   bench.machine.inject(:blind_sensor(:tray))
   while bench.tick() != :jammed {}
@@ -113,7 +113,7 @@ test "so is a sheet that a lost list had as maybe on the output tray" {
   expect bench.finish() is none
 }
 
-test "a cancelled document stays out, whether or not the finished count had passed over it" {
+test "a restart leaves a cancelled document out, whether or not it counted as finished" {
   var bench = Bench.new(:a4, [2, 4, 3])
   bench.cancel(1)
   bench.attend_for(each(3000, 4200))
@@ -147,7 +147,7 @@ Stumped is Renderer {
   }
 }
 
-test "it gets rid of one whose later page is never rendered" {
+test "a restart gets rid of a document whose later page is never rendered" {
   var bench = Bench.new(:a4, [4, 2])
   with Printer = edit bench.machine, Renderer = Stumped {} {
     for _ in 0..20_000 { expect bench.driver.tick() == :busy }
@@ -173,7 +173,7 @@ test "a new driver can wreck a sheet that it finds under a silent fuser sensor, 
 }
 
 // This is the risk that README.md gives.
-test "without the steps, an unfinished document's first sheet is in the tray twice" {
+test "a restart without the steps leaves a document's first sheet in the tray twice" {
   var bench = Bench.new(:a4, [4])
   bench.attend_for(3500)
   bench.driver = Driver.new(:a4)

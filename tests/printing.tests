@@ -1,3 +1,5 @@
+// A healthy printer prints a job: its order, its speed and its images.
+
 import paperpath { Driver }
 import ../printer { Paper, Printer }
 import ../simulator { Printed, Simulator }
@@ -57,7 +59,7 @@ test "with the default images, each further sheet takes one beat" {
   expect ticks_to_print(paper, 10, limit) - ticks_to_print(paper, 1, limit) == 9 * beat
 }
 
-test "fewer images slow it down, and it never holds more than it may" {
+test "fewer images slow the driver down, and it never holds more than it may" {
   limit = each(2, 3, 4, 9)
   var bench = Bench.new(:a4, [7, 8, 1, 4], limit), most = 0
   while bench.tick() == :busy { most = max(most, bench.driver.images_held()) }

@@ -1,3 +1,5 @@
+// The list after a jam, resuming, and the empty run that follows.
+
 import paperpath
 import ../printer { Paper, Printer }
 import ./bench { Bench, expect_to_finish, finish_after }
@@ -70,7 +72,7 @@ test "there's no list, and no resuming, until everything has stopped" {
   expect bench.resume() fails :not_jammed
 }
 
-test "it won't resume with paper on a sensor, and keeps the list" {
+test "a resume is refused with paper on a sensor, and keeps the list" {
   var bench = Bench.new(:a4, [2])
   bench.machine.inject(:stall(:exit))
   jam = bench.run_to_jam()
@@ -120,7 +122,7 @@ test "the empty run lets nothing through the gate, even past blind sensors" {
   expect bench.machine.output == []
 }
 
-test "a refusal says why" {
+test "a refused resume or page count says why in words" {
   expect "{paperpath.CannotResume.not_jammed}" == "the printer isn't stopped by a jam"
   expect "{paperpath.CannotResume.paper_at(:loop)}" == "there's still paper at the loop sensor"
   expect "{paperpath.BadPageCount { pages: 0 }}" == "a document can't have 0 pages"

@@ -123,7 +123,7 @@ test "a pair that lands in the output tray unreported is warned of all the same"
 }
 
 // A long search found this. The list was right, but the simulator's operator left the sheet there.
-test "a sheet that's run out for a later misfeed is warned of too" {
+test "a late sheet that's run out to the output tray for a later misfeed is warned of" {
   var bench = Bench.unattended(:a4, [2])
   bench.machine.inject(:slip(:feed, 694))
   bench.inject_at_pickup(2, :misfeed)
@@ -147,7 +147,7 @@ test "a sensor that reports at the end of a wait for paper is a jam" {
   finish_after(edit bench, jam)
 }
 
-test "a sheet that follows the pair into the bin is printed again" {
+test "a sheet that follows a pair into the bin is printed again" {
   var bench = Bench.unattended(:a4, [2])
   bench.machine.inject(:double_feed(0))
   bench.run_to_mark(900)

@@ -23,7 +23,7 @@ test "a double feed waits for the sheets ahead, and then goes blank to the bin" 
   expect bench.driver.counts() == Counts { double_feeds: 1 }
 }
 
-test "the same double feed jams a driver that isn't unattended" {
+test "a double feed isn't run out by a driver that isn't unattended" {
   var bench = Bench.new(:a4, [8])
   bench.inject_at_pickup(4, :double_feed(each(0, 9, 60)))
   jam = bench.run_to_jam()

@@ -1,3 +1,5 @@
+// Which sections an alarm stops, and which sheets are still delivered.
+
 import ../printer { Section }
 import ../simulator { Fault }
 import ./bench { Bench, expect_to_finish }
