@@ -1,3 +1,5 @@
+import ./tests/timings { a4_beat }
+
 const inward = Controls { running: printer.all_sections, gate: :to_flipper, flipper: :inward }
 const outward = Controls { running: printer.all_sections, gate: :to_exit, flipper: :outward }
 
@@ -198,8 +200,8 @@ test "a stuck gate sends a sheet the wrong way until it's repaired" {
 test "a pile-up isn't the driver's mistake, and opening a section takes its sheets out" {
   var simulator = Simulator.new(:a4, 2)
   simulator.inject(:stall(:exit))
-  simulator.feed(outward, 694)
-  simulator.feed(outward, 694)
+  simulator.feed(outward, a4_beat)
+  simulator.feed(outward, a4_beat)
   expect simulator.mistakes == []
   expect simulator.sheets_in_path().map(sheet => sheet.sections.list())
     == [[:engine, :exit], [:feed, :engine]]

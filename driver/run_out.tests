@@ -1,3 +1,5 @@
+import ../tests/timings { empty_run_ticks }
+
 data Edge { mark: Int, sensor: Sensor, is_leading: Bool }
 
 // The edges of an A4 sheet after the feed sensor has seen it, from the printer's measurements.
@@ -25,7 +27,7 @@ fn after_edges(count: Int, is_pair: Bool) -> RunOut {
   var sheet = Transit.new(:a4, 0)
   expect sheet.arrive(:feed, 60) == :feed
   sheet.hold(60)
-  var paper = RunOut.new(sheet, 5000, is_pair, wait: 505)
+  var paper = RunOut.new(sheet, 5000, is_pair, wait: empty_run_ticks)
   for edge in edges[..count] { expect paper.accepts(edge, 0) }
   paper
 }
@@ -75,8 +77,8 @@ test "paper that's run out may have left from 12 ticks before it's due to" {
 test "late paper may come at any time in the wait, and is timed from then on" {
   var sheet = Transit.new(:a4, 0)
   sheet.hold(68)
-  var paper = RunOut.new(sheet, 69, is_pair: false, wait: 505)
-  for _ in 0..505 {
+  var paper = RunOut.new(sheet, 69, is_pair: false, wait: empty_run_ticks)
+  for _ in 0..empty_run_ticks {
     expect not paper.has_waited_in_vain() and not paper.arrive(:registration)
     paper.advance()
   }

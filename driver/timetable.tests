@@ -1,3 +1,5 @@
+import ../tests/timings { a4_landing }
+
 // Worked out from the printer's measurements alone: whether sheets that are picked up this many
 // ticks apart would meet, either in the flipper or when the first comes back for its second pass.
 fn would_meet(paper: Paper, apart: Int) -> Bool {
@@ -23,5 +25,5 @@ test "each period is the shortest safe one" {
 
 test "an A4 sheet's legs start and end where the simulator's tests find it" {
   expect Leg.all.map(leg => leg.start(:a4)) == [0, 150, 600, 947, 1885, 2335]
-  expect Leg.all.map(leg => leg.end(:a4)) == [447, 897, 1244, 2182, 2632, 2782]
+  expect Leg.all.map(leg => leg.end(:a4)) == [447, 897, 1244, 2182, 2632, a4_landing]
 }

@@ -1,3 +1,5 @@
+import ../tests/timings { a4_landing }
+
 data Edge { time: Int, sensor: Sensor, is_leading: Bool }
 
 // The 18 edges of a sheet that's picked up at time 0 and keeps to its timetable.
@@ -25,25 +27,25 @@ fn after_edges(paper: Paper, count: Int) -> Transit {
 
 test "a sheet is delivered only when the exit has run on after its last edge" {
   var sheet = after_edges(:a4, 18)
-  expect sheet.land(2782)
-  expect not sheet.is_delivered(2782 + 19) and sheet.is_delivered(2782 + 20)
+  expect sheet.land(a4_landing)
+  expect not sheet.is_delivered(a4_landing + 19) and sheet.is_delivered(a4_landing + 20)
   expect sheet.overdue(9999) is none
   sheet = after_edges(:a4, 17)
-  expect sheet.land(2782) and not sheet.is_delivered(9999)
+  expect sheet.land(a4_landing) and not sheet.is_delivered(9999)
 }
 
 test "a sheet with no landing is late at the tray when it would have been delivered" {
   sheet = after_edges(:a4, 18)
-  expect sheet.overdue(2782 + 19) is none
-  expect sheet.overdue(2782 + 20) == Alarm { sensor: :tray, symptom: :late }
+  expect sheet.overdue(a4_landing + 19) is none
+  expect sheet.overdue(a4_landing + 20) == Alarm { sensor: :tray, symptom: :late }
   expect not sheet.is_delivered(9999)
 }
 
 test "a sheet accounts for one landing, from 12 ticks before it's due" {
   var sheet = after_edges(:a4, 17)
-  expect not sheet.land(2782 - 13)
-  expect sheet.land(2782 - 12)
-  expect not sheet.land(2782)
+  expect not sheet.land(a4_landing - 13)
+  expect sheet.land(a4_landing - 12)
+  expect not sheet.land(a4_landing)
 }
 
 test "any edge may be up to 6 ticks early or 8 late" {
@@ -104,7 +106,7 @@ test "a sheet that's missed at the flipper may have gone through the gate either
 
 test "a sheet that's held is never delivered" {
   var sheet = after_edges(:a4, 18)
-  expect sheet.land(2782)
-  sheet.hold(2790)
+  expect sheet.land(a4_landing)
+  sheet.hold(a4_landing + 8)
   expect not sheet.is_delivered(9999) and sheet.possible_sections(9999).list() == [:exit]
 }

@@ -41,6 +41,7 @@ Meter is Printer {
   fn print(edit self, image: [u8]) { @printed.get_or_insert(Int(image[0]), 0) += image.size }
 }
 
+// A Bench won't do here, since its renderer and its records would be weighed too.
 type Shop { driver: Driver, machine: Simulator, painter: Painter, meter: Meter = Meter {} }
 
 fn Shop.new(sheets: Size, image_limit: Int = 4) -> Shop {

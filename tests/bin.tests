@@ -5,6 +5,7 @@ import ../printer { Controls, Paper, Printer }
 import ../simulator { Fault, Printed, Simulator }
 import ./audit { falsehoods }
 import ./bench { Bench, expect_to_finish, finish_after }
+import ./timings { a4_landing }
 
 test "a driver that isn't unattended never uses the bin, and ignores the bin sensor" {
   var bench = Bench.new(:a4, [4])
@@ -93,7 +94,7 @@ test "a sheet that lands in the bin stops everything, and its line says where it
 test "a sheet in the bin isn't confirmed, even if the tray sensor fakes its landing" {
   var bench = left_toward_bin(2)
   bench.machine.inject(:stuck_diverter)
-  bench.run_to_mark(2782 + each(-12, -1, 0))
+  bench.run_to_mark(a4_landing + each(-12, -1, 0))
   bench.machine.inject(:flicker(:tray))
   jam = bench.run_to_jam()
   expect jam.delivered_sheets == 0 and jam.remove[0].may_be_in_bin
@@ -126,7 +127,7 @@ test "a sheet that goes to the bin unnoticed is confirmed if the tray sensor fak
   var bench = left_toward_bin(2)
   bench.machine.inject(:stuck_diverter)
   bench.machine.inject(:blind_sensor(:bin))
-  bench.run_to_mark(2782)
+  bench.run_to_mark(a4_landing)
   bench.machine.inject(:flicker(:tray))
   expect bench.run() == :idle and bench.machine.output == []
 }

@@ -5,6 +5,7 @@ import ../printer { Paper }
 import ../simulator { Overhang, Printed }
 import ./audit { label }
 import ./bench { Bench, finish_after }
+import ./timings { a4_beat }
 
 test "a double feed jams with nothing printed on it, however little it overhangs" {
   var bench = Bench.new(:a4, [2])
@@ -20,7 +21,7 @@ test "a double feed jams with nothing printed on it, however little it overhangs
 
 test "the sheets ahead of a double feed finish" {
   var bench = Bench.new(:a4, [8])
-  bench.run_to_mark(3 * 694 - 4)
+  bench.run_to_mark(3 * a4_beat - 4)
   bench.machine.inject(:double_feed(0))
 
   // The pair reaches the feed sensor 60 mm after its pickup.

@@ -3,11 +3,11 @@
 
 import paperpath { Driver, Jam, Removal }
 import random
-import ../driver/route { Checkpoint }
-import ../printer { Paper, Printer, Section, Sensor }
+import ../printer { Paper, Section, Sensor }
 import ../simulator { Fault }
 import ./audit { label, labels }
 import ./bench { Bench, expect_to_finish }
+import ./timings { a4_beat, a4_landing }
 
 fn Bench.expect_true_list(self, jam: Jam) {
   if not @waits.has_missed { expect audit.falsehoods(jam, @machine, @wanted) == [] }
@@ -26,7 +26,7 @@ fn every_fault() -> List<Fault> {
   var faults: List<Fault> = [:misfeed, :stuck_gate]
   for overhang in [0, 9, 11, 90] { faults.push(:double_feed(overhang)) }
   for section in Section.all {
-    faults.extend([:stall(section), :slip(section, 9), :slip(section, 60), :slip(section, 694)])
+    faults.extend([:stall(section), :slip(section, 9), :slip(section, 60), :slip(section, a4_beat)])
   }
 
   for sensor in Sensor.all {
@@ -67,7 +67,7 @@ test "an exit or tray sensor's fault around a landing leaves the output right" {
   fault: Fault =
     each(Fault.blind_sensor(sensor), Fault.blocked_sensor(sensor), Fault.flicker(sensor))
   is_unattended = each(false, true)
-  for mark in 2782 - 14..=2782 + 22 { survive(:a4, mark, fault, is_unattended) }
+  for mark in a4_landing - 14..=a4_landing + 22 { survive(:a4, mark, fault, is_unattended) }
 }
 
 // The second pickup fails, and another fault strikes this many ticks into its run-out.
@@ -247,7 +247,7 @@ test "a sheet that's left behind doesn't get out past two blind sensors" {
   bench.machine.wear_out(11279)
   faults: List<(Int, Fault)> = [
     (1835, :stall(:feed)),
-    (1862, :slip(:exit, 694)),
+    (1862, :slip(:exit, a4_beat)),
     (2853, :flicker(:registration)),
     (5065, :misfeed),
     (5081, :blind_sensor(:fuser)),

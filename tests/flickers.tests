@@ -1,11 +1,11 @@
 // An unattended driver ignores a timing sensor that misreads for one tick.
 
-import paperpath { Alarm, Counts, Driver }
-import ../driver/route { Checkpoint }
-import ../printer { Controls, Sensor }
+import paperpath { Alarm, Counts }
+import ../printer { Sensor }
 import ../simulator { Fault }
 import ./audit { falsehoods }
 import ./bench { Bench, expect_jam_at, expect_to_finish, finish_after }
+import ./timings { a4_landing, empty_run_ticks }
 
 const timing_sensors: List<Sensor> = [:feed, :registration, :fuser, :flipper, :loop, :exit]
 
@@ -39,10 +39,10 @@ test "a flicker at the start, in a stop, in a run-out or in a wait changes only 
 
   // The first sheet is confirmed in tick 3307, and the run-out begins in the next.
   time = each(0, 1, 1500, 3306, 3307, 3308, 3400, 3812)
-  while bench.machine.ticks <= max(time, 505) {
+  while bench.machine.ticks <= max(time, empty_run_ticks) {
     if bench.machine.ticks == time { bench.machine.inject(:flicker(sensor)) }
     _ = bench.tick()
-    if bench.machine.ticks == 506 { bench.machine.inject(fault) }
+    if bench.machine.ticks == empty_run_ticks + 1 { bench.machine.inject(fault) }
   }
 
   expect_to_finish(edit bench)
@@ -71,11 +71,11 @@ test "a change that lasts raises the usual alarm, one tick later" {
 
     // These are one tick too early for an edge.
     (1427 - 7, Fault.blocked_sensor(:loop), Alarm { sensor: :loop, symptom: :unexpected }),
-    (2782 - 7, Fault.blind_sensor(:exit), Alarm { sensor: :exit, symptom: :short }),
+    (a4_landing - 7, Fault.blind_sensor(:exit), Alarm { sensor: :exit, symptom: :short }),
   )
 
-  expect first_alarm(false, mark, fault) == (alarm, 505 + mark + 1)
-  expect first_alarm(true, mark, fault) == (alarm, 505 + mark + 2)
+  expect first_alarm(false, mark, fault) == (alarm, empty_run_ticks + mark + 1)
+  expect first_alarm(true, mark, fault) == (alarm, empty_run_ticks + mark + 2)
 }
 
 test "a flicker that comes when an edge is due is taken for that edge" {
@@ -90,7 +90,7 @@ test "a flicker that comes when an edge is due is taken for that edge" {
 
 test "the thickness, tray and bin sensors jam at once on a flicker" {
   fault = Fault.flicker(each(Sensor.thickness, Sensor.tray, Sensor.bin))
-  expect first_alarm(true, 1000, fault).1 == 505 + 1000 + 1
+  expect first_alarm(true, 1000, fault).1 == empty_run_ticks + 1000 + 1
 }
 
 test "a resume keeps the count of flickers" {

@@ -6,6 +6,7 @@ import ../printer { Section }
 import ../simulator { Fault }
 import ./audit { Falsehood, falsehoods }
 import ./bench { Bench, expect_to_finish }
+import ./timings { a4_beat }
 
 type Edge = leading | trailing
 
@@ -75,7 +76,7 @@ test "a sheet that goes the wrong way behind a faked edge is found, though its l
   var bench = Bench.new(:a4, [2 * sheets])
   bench.run_to_mark(stuck_at)
   bench.machine.inject(:stuck_gate)
-  bench.run_for(694 * (sheets - 1) + checkpoint.arrival(:a4) - stuck_at)
+  bench.run_for(a4_beat * (sheets - 1) + checkpoint.arrival(:a4) - stuck_at)
   bench.machine.inject(each(fakes(checkpoint, :leading)))
   expect bench.falsehoods_to_the_end() == [:wrong_place(line)]
 }

@@ -6,11 +6,12 @@ import ../driver/route { Checkpoint }
 import ../printer { Paper }
 import ../simulator { Printed }
 import ./bench { Bench, expect_to_finish, finish_after }
+import ./timings { a4_landing }
 
 // The first sheet stalls 20 mm before it would land, and the exit sensor then fakes its leaving.
 fn stall_behind_blind_exit(pages: Int) -> Bench {
   var bench = Bench.new(:a4, [pages])
-  bench.run_to_mark(2762)
+  bench.run_to_mark(a4_landing - 20)
   bench.machine.inject(:stall(:exit))
   bench.run_for(20)
   bench.machine.inject(:blind_sensor(:exit))
@@ -127,7 +128,7 @@ test "the sheet to stay is still named after its document has finished, and afte
 
 test "a sheet that's confirmed as it lands isn't taken for stray paper" {
   var bench = Bench.new(:a4, [2])
-  bench.run_to_mark(2762)
+  bench.run_to_mark(a4_landing - 20)
   bench.machine.inject(:slip(:exit, 20))
   bench.run_for(20)
   bench.machine.inject(:blind_sensor(:exit))

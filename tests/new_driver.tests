@@ -7,6 +7,7 @@ import ../printer { Controls, Paper, Printer }
 import ../simulator { Fault, Mistake, Printed }
 import ./audit { label, sheets_of }
 import ./bench { Bench, finish_after }
+import ./timings { a4_landing }
 
 // By the last of these, the path has been full for a whole beat.
 type Mark = Int where 1 <= it <= 4000
@@ -46,7 +47,7 @@ test "a new driver harms nothing, and its lists alone clear the path" (paper: Pa
 
 test "a sheet that a new driver sees land is taken off as stray paper" {
   var bench = Bench.new(:a4, [2])
-  bench.run_to_mark(each(2700, 2782))
+  bench.run_to_mark(each(2700, a4_landing))
   bench.machine.inject(:blind_sensor(:exit))
   bench.driver = Driver.new(:a4)
   _ = bench.driver.submit(2)
@@ -184,7 +185,7 @@ test "a restart without the steps leaves a document's first sheet in the tray tw
 // This is why README.md has steps for a restart.
 test "a sheet that has landed unconfirmed when the program restarts is on no list" {
   var bench = Bench.new(:a4, [2])
-  bench.run_to_mark(2790)
+  bench.run_to_mark(a4_landing + 8)
   expect bench.driver.delivered_sheets() == 0
   bench.driver = Driver.new(:a4)
   _ = bench.driver.submit(2)

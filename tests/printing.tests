@@ -1,10 +1,11 @@
 // A healthy printer prints a job: its order, its speed and its images.
 
-import paperpath { Driver }
+import paperpath
 import ../printer { Paper, Printer }
 import ../simulator { Printed, Simulator }
 import ./audit { label }
 import ./bench { Bench, expect_to_finish }
+import ./timings { a4_beat }
 
 test "documents come out in order, and each starts on its own sheet" {
   var bench = Bench.new(each(Paper.all), [3, 1, 2])
@@ -54,7 +55,7 @@ test ticks_to_print {
 }
 
 test "with the default images, each further sheet takes one beat" {
-  (paper, beat) = each((Paper.a4, 694), (Paper.letter, 682), (Paper.legal, 1100))
+  (paper, beat) = each((Paper.a4, a4_beat), (Paper.letter, 682), (Paper.legal, 1100))
   limit = paperpath.default_image_limit
   expect ticks_to_print(paper, 10, limit) - ticks_to_print(paper, 1, limit) == 9 * beat
 }

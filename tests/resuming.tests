@@ -1,8 +1,9 @@
 // The list after a jam, resuming, and the empty run that follows.
 
 import paperpath
-import ../printer { Paper, Printer }
+import ../printer { Paper }
 import ./bench { Bench, expect_to_finish, finish_after }
+import ./timings { a4_landing }
 
 test "the list says which sheets to remove, what's on them and where they are" {
   var bench = Bench.new(:a4, [3, 8])
@@ -55,7 +56,7 @@ test "a sheet that lands in the tray unconfirmed is listed, and printed again" {
 
 test "a flicker just before a sheet leaves doesn't confirm it" {
   var bench = Bench.new(:a4, [2])
-  bench.run_to_mark(2782 - 5)
+  bench.run_to_mark(a4_landing - 5)
   bench.machine.inject(:flicker(:exit))
   jam = bench.run_to_jam()
   expect bench.machine.output == [] and jam.delivered_sheets == 0 and jam.remove.size == 1

@@ -4,6 +4,7 @@ import paperpath { Alarm, Counts, Jam, Sheet }
 import ../simulator { Fault, Printed }
 import ./audit { falsehoods }
 import ./bench { Bench, expect_jam_at, finish_after }
+import ./timings { a4_beat }
 
 // The first pickup fails, and a second fault strikes this many ticks after it.
 fn jam_in_run_out(first: Fault, delay: Int, second: Fault) -> Jam {
@@ -125,7 +126,7 @@ test "a pair that lands in the output tray unreported is warned of all the same"
 // A long search found this. The list was right, but the simulator's operator left the sheet there.
 test "a late sheet that's run out to the output tray for a later misfeed is warned of" {
   var bench = Bench.unattended(:a4, [2])
-  bench.machine.inject(:slip(:feed, 694))
+  bench.machine.inject(:slip(:feed, a4_beat))
   bench.inject_at_pickup(2, :misfeed)
   bench.machine.inject(:stuck_diverter)
   bench.machine.inject(:blind_sensor(:tray))

@@ -6,6 +6,7 @@ import ../printer { Paper }
 import ../simulator { Fault, Overhang, Printed, Simulator }
 import ./audit { label }
 import ./bench { Bench, expect_to_finish, finish_after }
+import ./timings { empty_run_ticks }
 
 const blank_pair: List<Printed> = [Printed {}, Printed {}]
 
@@ -63,7 +64,7 @@ test "a sheet is printed at its third pickup" {
   expect bench.machine.bin == [] and bench.driver.counts() == Counts { misfeeds: 2 }
 
   // The pulse is late after 68 ticks. The feed stops for one, and then runs as an empty run does.
-  expect bench.pickup_times == [505, 505 + 574, 505 + 2 * 574]
+  expect bench.pickup_times == [empty_run_ticks, empty_run_ticks + 574, empty_run_ticks + 2 * 574]
 }
 
 test "a third misfeed jams" {

@@ -3,6 +3,7 @@
 import ../printer { Section }
 import ../simulator { Fault }
 import ./bench { Bench, expect_to_finish }
+import ./timings { a4_beat }
 
 const everything: List<Section> = [:feed, :engine, :flipper, :loop, :exit]
 
@@ -10,7 +11,7 @@ const everything: List<Section> = [:feed, :engine, :flipper, :loop, :exit]
 // engine for its back, the second is in the loop, and the third is entering the flipper.
 fn busy_bench() -> Bench {
   var bench = Bench.new(:a4, [20])
-  bench.run_to_mark(3 * 694 - 4)
+  bench.run_to_mark(3 * a4_beat - 4)
   bench
 }
 
