@@ -1,7 +1,7 @@
 # Notes
 
 ## Rules that must always hold
-The limits at the end of README.md say where these stop.
+The limits in README.md say where these stop.
 
 1. Every document reaches the output tray complete and in order, with every back on its own front and
    nothing else among its sheets. No sheet carries pages of two documents.
@@ -71,6 +71,8 @@ The limits at the end of README.md say where these stop.
   pair, and its run-out is counted only for what began it.
 - A bin landing ends a run-out from 12 mm before a single sheet would be due. It's overdue 20 mm after
   the exit sensor has cleared. A sensor that still reports at the end has an overlong pulse.
+- Any other landing in the bin jams an unattended driver in that tick. The line of each sheet that may
+  have left the exit then says that it may be in the bin.
 - The list of a jam during a run-out leaves out the alarm that led to it. Once the paper may have left
   the exit, its line says that it may be in the bin or on top of the output tray, and the list warns of
   stray paper. A stuck diverter with a silent tray sensor looks just like a silent bin sensor.

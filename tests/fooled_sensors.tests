@@ -1,4 +1,4 @@
-// Faults that look to the sensors just like a sheet that's on time. README.md ends with them.
+// Faults that look to the sensors just like a sheet that's on time. They're limits in README.md.
 
 import paperpath { Jam }
 import ../driver/route { Checkpoint }
